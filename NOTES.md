@@ -1,0 +1,16 @@
+# Notes
+
+## Open questions about the spec
+- **Which block "prevents a shorter result"?** Often several do so together. We name the first block at which every shorter height runs out: the blocks before it would fit in shorter columns, and with it they don't. Each stretch has its own, unless its height is 0.
+- **Does a margin count at the foot of a column?** The spec only drops margins at the top. We take the two margins at a break to merge into one, which falls at the top of the next column and is dropped. So no column's height has a margin at either end.
+- **What is "each side" when a paragraph is split twice?** We count the lines in the piece beside the split, and not all that are left of the paragraph. So a middle piece has to meet both minimums.
+
+## Rules that must always hold
+1. No smaller whole-number height would hold a stretch in that many columns under the same rules.
+2. Reading down and then across gives the original order, with no line lost or repeated.
+3. A paragraph is split only where I allowed it, and with at least the lines I asked for on each side.
+4. A block that stays with the next one ends in the column where that one starts.
+5. Nothing overlaps or sticks out: margins merge in a column and are dropped at its top, and the columns restart beneath a full-width block.
+6. The block that's named really prevents a shorter result.
+
+## Other rules
