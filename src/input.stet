@@ -1,0 +1,73 @@
+// The blocks that a caller gives, and the check that they make sense.
+
+// A heading, a picture, a paragraph or anything else that takes up height. Lengths are whole
+// numbers in any one unit, and can't be negative.
+pub data Block {
+  // The height of each line. Something solid, such as a picture, is one line.
+  lines: List<Int>,
+  margin_top: Int = 0,
+  margin_bottom: Int = 0,
+  splits: Splits = :nowhere,
+
+  // The fewest lines in the piece before a split and in the piece after it, which CSS calls orphans
+  // and widows.
+  min_lines_before: Int = 1,
+  min_lines_after: Int = 1,
+
+  // Keeps this block's last line in the same column as the next block's first.
+  keep_with_next: Bool = false,
+}
+
+// Where a block may be split. `:after([2, 5])` allows it after the second line and after the fifth.
+pub type Splits = nowhere | anywhere | after(List<Int>)
+
+// Why the input was refused. A number is the index of the block at fault.
+pub type Problem =
+  | no_columns
+  | no_lines(Int)
+  | negative_number(Int)
+  | split_outside_block(Int)
+  | too_tall
+
+Problem is Shown {
+  fn text(self) -> Text {
+    match self {
+      :no_columns => "there has to be at least one column"
+      :no_lines(at) => "block {at} has no lines"
+      :negative_number(at) => "block {at} has a negative height, margin or number of lines"
+      :split_outside_block(at) => "block {at} has a split point that isn't between two of its lines"
+      :too_tall => "the heights and margins add up to more than an Int holds"
+    }
+  }
+}
+
+// Once this has passed, no sum of the blocks' lengths can overflow.
+pub fn check_input(blocks: [Block], column_count: Int) fails Problem {
+  if column_count < 1 { fail :no_columns }
+
+  var total = 0
+  for at, block in blocks {
+    check_block(block, at)
+    total = add_lengths(total, block) else fail :too_tall
+  }
+}
+
+fn check_block(block: Block, at: Int) fails Problem {
+  if block.lines.is_empty() { fail :no_lines(at) }
+
+  is_negative = block.lines.any(height => height < 0)
+    or min(block.margin_top, block.margin_bottom) < 0
+    or min(block.min_lines_before, block.min_lines_after) < 0
+  if is_negative { fail :negative_number(at) }
+
+  if block.splits is :after(points) and not points.all(point => 0 < point < block.lines.size) {
+    fail :split_outside_block(at)
+  }
+}
+
+// Adds a block's margins and lines to a total, or returns none if that overflows.
+fn add_lengths(total: Int, block: Block) -> Int? {
+  var sum = try total.checked_add(block.margin_top)
+  for height in block.lines { sum = try sum.checked_add(height) }
+  sum.checked_add(block.margin_bottom)
+}

@@ -1,0 +1,41 @@
+const plain = Block { lines: [10, 10, 10] }
+
+test "there has to be a column" {
+  check_input([plain], 1)
+  expect check_input([plain], each(0, -1)) fails :no_columns
+}
+
+test "a block needs a line, though it may have no height" {
+  check_input([Block { lines: [0] }], 2)
+  expect check_input([plain, Block { lines: [] }], 2) fails :no_lines(1)
+}
+
+test "no number may be negative" {
+  bad = each(
+    Block { lines: [10, -1] },
+    Block { ..plain, margin_top: -1 },
+    Block { ..plain, margin_bottom: -1 },
+    Block { ..plain, min_lines_before: -1 },
+    Block { ..plain, min_lines_after: -1 },
+  )
+  expect check_input([plain, bad], 2) fails :negative_number(1)
+}
+
+test "split points lie between lines, in any order" {
+  check_input([Block { ..plain, splits: :after([2, 1, 2]) }], 2)
+  bad = Block { ..plain, splits: :after([1, each(-1, 0, 3)]) }
+  expect check_input([bad], 2) fails :split_outside_block(0)
+}
+
+test "the lengths may add up to the largest Int, and no more" {
+  huge = Block { lines: [Int.max_value() - 30] }
+  check_input([huge, plain], 2)
+  extra = each(
+    Block { lines: [31] },
+    Block { ..plain, margin_top: 31 },
+    Block { ..plain, margin_bottom: 1 },
+  )
+  expect check_input([huge, extra], 2) fails :too_tall
+}
+
+expect "{Problem.no_lines(4)}" == "block 4 has no lines"
