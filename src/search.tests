@@ -1,0 +1,28 @@
+// A paragraph whose lines are 1 high, and which needs `least` of them on each side of a split.
+fn paragraph(size: Size, least: Int) -> List<Row> {
+  List.filled_by(size, at => Row {
+    top: at,
+    bottom: at + 1,
+    min_rows: least,
+    can_break_after: least <= at + 1 <= size - least,
+  })
+}
+
+test "rows that can break anywhere are shared out" {
+  size = each(1..=12)
+  column_count = each(1..=5)
+  expect least_height(paragraph(size, 1), column_count) == size.ceil_div(column_count)
+}
+
+test "a column stops short where filling it would strand the rest" {
+  rows = paragraph(9, 3)
+  expect least_height(rows, 3) == 3
+  expect fits(rows, 3, 4)
+  expect choose_breaks(rows, 4) == [0, 3, 6, 9]
+}
+
+test "more columns don't help rows that can't break" {
+  rows = paragraph(5, 3)
+  expect least_height(rows, Int.max_value()) == 5
+  expect choose_breaks(rows, 5) == [0, 5]
+}
