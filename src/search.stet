@@ -6,6 +6,9 @@
 
 // A line of a block, with all that the search needs to know about it.
 pub data Row {
+  block: Size,
+  line: Size,
+
   // Where the line would be if everything were in one column. A column's height is its last row's
   // bottom less its first row's top, which leaves out the margins at both ends.
   top: Int,

@@ -1,6 +1,8 @@
 // A paragraph whose lines are 1 high, and which needs `least` of them on each side of a split.
 fn paragraph(size: Size, least: Int) -> List<Row> {
   List.filled_by(size, at => Row {
+    block: 0,
+    line: at,
     top: at,
     bottom: at + 1,
     min_rows: least,

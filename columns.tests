@@ -1,0 +1,78 @@
+fn solid(height: Int) -> Block { Block { lines: [height] } }
+
+// Its lines are 10 high.
+fn paragraph(line_count: Size, min_lines_before: Int = 1, min_lines_after: Int = 1) -> Block {
+  Block { lines: List.filled(line_count, 10), splits: :anywhere, min_lines_before, min_lines_after }
+}
+
+fn only_stretch(blocks: [Block], column_count: Int) -> Stretch {
+  [:stretch(stretch)] = balance(blocks, column_count).sections else panic("expected one stretch")
+  stretch
+}
+
+// Gives the height, and then each column's pieces as block[lines]@top.
+fn sketch(blocks: [Block], column_count: Int) -> Text {
+  stretch = only_stretch(blocks, column_count)
+  drawn = stretch.columns.map(pieces => pieces.map(sketch_piece).join(" "))
+  "{stretch.height}: {drawn.join(" | ")}"
+}
+
+fn sketch_piece(piece: Piece) -> Text {
+  "{piece.block}[{piece.first_line}..{piece.end_line}]@{piece.top}"
+}
+
+test "no blocks take no room" { expect balance([], 3) == Layout { height: 0, sections: [] } }
+
+test "bad input is refused" {
+  expect balance([], 0) fails :no_columns
+  expect balance([solid(5), solid(-5)], 2) fails :negative_number(1)
+}
+
+test "blocks keep their order, even where another would be shorter" {
+  blocks = [solid(30), solid(30), solid(10), solid(10)]
+  expect sketch(blocks, 2) == "50: 0[0..1]@0 | 1[0..1]@0 2[0..1]@30 3[0..1]@40"
+}
+
+test "adjoining margins merge, and those at a column's ends are dropped" {
+  spaced = Block { lines: [10], margin_top: 4, margin_bottom: 7 }
+  blocks = [spaced, spaced, spaced, Block { ..spaced, margin_top: 9 }]
+  expect sketch(blocks, 2) == "29: 0[0..1]@0 1[0..1]@17 | 2[0..1]@0 3[0..1]@19"
+}
+
+test "a block is split only where it allows" {
+  expect sketch([paragraph(6)], 2) == "30: 0[0..3]@0 | 0[3..6]@0"
+  expect sketch([Block { ..paragraph(6), splits: :after([4, 1]) }], 2)
+    == "40: 0[0..4]@0 | 0[4..6]@0"
+  expect sketch([Block { ..paragraph(6), splits: :nowhere }], 2) == "60: 0[0..6]@0"
+}
+
+test "a split leaves the lines that were asked for" {
+  expect sketch([paragraph(6, 4, 1)], 2) == "40: 0[0..4]@0 | 0[4..6]@0"
+  expect sketch([paragraph(6, 1, 4)], 2) == "40: 0[0..2]@0 | 0[2..6]@0"
+  expect sketch([paragraph(6, 4, each(3, Int.max_value()))], 2) == "60: 0[0..6]@0"
+}
+
+test "a piece between two splits meets both minimums" {
+  // Splitting after lines 2 and 3 would give the tall line a column to itself.
+  block = Block { ..paragraph(5, 2, 2), lines: [10, 10, 50, 10, 11] }
+  expect sketch([block], 3) == "70: 0[0..3]@0 | 0[3..5]@0"
+}
+
+test "a heading stays with the start of its paragraph" {
+  heading = Block { lines: [10], keep_with_next: true }
+  expect sketch([solid(30), heading, paragraph(4, 2, 2)], 2)
+    == "50: 0[0..1]@0 | 1[0..1]@0 2[0..4]@10"
+  expect sketch([heading, paragraph(5, 2, 2)], 2) == "30: 0[0..1]@0 1[0..2]@10 | 1[2..5]@0"
+}
+
+test "a block that stays with the next may still be split, and may come last" {
+  kept = Block { ..paragraph(4), keep_with_next: true }
+  expect sketch([kept, solid(40)], 2) == "50: 0[0..3]@0 | 0[3..4]@0 1[0..1]@10"
+  expect sketch([kept], 2) == "20: 0[0..2]@0 | 0[2..4]@0"
+}
+
+test "the largest numbers don't overflow" {
+  most = Int.max_value()
+  expect balance([solid(most - 1), solid(1)], 1).height == most
+  expect balance([solid(most - 1), solid(1)], each(2, most)).height == most - 1
+}

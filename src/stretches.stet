@@ -1,0 +1,55 @@
+// Balances one stretch of blocks.
+
+import ./flow
+import ./input { Block }
+import ./search { Row }
+
+// A block, or the part of one that's in one column. It has the lines from `first_line` up to but
+// not including `end_line`. Its top is measured from the top of the whole layout.
+pub data Piece { block: Size, first_line: Size, end_line: Size, top: Int, height: Int }
+
+// Blocks that flow through one set of columns.
+pub data Stretch {
+  top: Int,
+  height: Int,
+
+  // The pieces in each column. None is empty, so there may be fewer columns than were asked for.
+  columns: List<List<Piece>>,
+}
+
+// Pours the blocks from `first` up to `end` into columns that start at `top`.
+pub fn pour(blocks: [Block], first: Size, end: Size, column_count: Int, top: Int) -> Stretch {
+  rows = flow.rows_of(blocks, first, end)
+  height = search.least_height(rows, column_count)
+  breaks = search.choose_breaks(rows, height)
+  Stretch { top, height, columns: cut_columns(blocks, rows, breaks, top) }
+}
+
+fn cut_columns(blocks: [Block], rows: [Row], breaks: [Size], top: Int) -> List<List<Piece>> {
+  var columns = List<List<Piece>>()
+  for at in 0..breaks.size - 1 {
+    columns.push(cut_pieces(blocks, rows, breaks[at], breaks[at + 1], top))
+  }
+
+  columns
+}
+
+// Returns the pieces of the column that holds the rows from `start` up to `end`.
+fn cut_pieces(blocks: [Block], rows: [Row], start: Size, end: Size, top: Int) -> List<Piece> {
+  var pieces = List<Piece>(), at = start
+  while at < end {
+    row = rows[at]
+    line_count = min(blocks[row.block].lines.size - row.line, end - at)
+    pieces.push(Piece {
+      block: row.block,
+      first_line: row.line,
+      end_line: row.line + line_count,
+      top: top + (row.top - rows[start].top),
+      height: rows[at + line_count - 1].bottom - row.top,
+    })
+
+    at += line_count
+  }
+
+  pieces
+}
