@@ -2,7 +2,8 @@
 
 ## Open questions about the spec
 - **Which block "prevents a shorter result"?** Often several do so together. We name the first block at which every shorter height runs out: the blocks before it would fit in shorter columns, and with it they don't. Each stretch has its own, unless its height is 0.
-- **Does a margin count at the foot of a column?** The spec only drops margins at the top. We take the two margins at a break to merge into one, which falls at the top of the next column and is dropped. So no column's height has a margin at either end.
+- **Does a margin count at the foot of a column?** The spec only drops margins at the top. We leave them out of a column's height at both ends, since a margin at the foot shouldn't push a block out of a column that has room for it.
+- **What of the margins around a full-width block?** Its top margin merges with the bottom margin of each column above, and it clears them all. Its bottom margin is kept, and the columns beneath start level there, with their own top margins dropped.
 - **What is "each side" when a paragraph is split twice?** We count the lines in the piece beside the split, and not all that are left of the paragraph. So a middle piece has to meet both minimums.
 
 ## Rules that must always hold

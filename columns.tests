@@ -76,3 +76,41 @@ test "the largest numbers don't overflow" {
   expect balance([solid(most - 1), solid(1)], 1).height == most
   expect balance([solid(most - 1), solid(1)], each(2, most)).height == most - 1
 }
+
+const banner = Block { lines: [20], margin_top: 5, margin_bottom: 3, spans_columns: true }
+
+// Gives where each section starts and ends, and then the layout's height.
+fn outline(blocks: [Block], column_count: Int) -> Text {
+  layout = balance(blocks, column_count)
+  drawn = layout.sections.map(section => match section {
+    :stretch(stretch) => "stretch {stretch.top}..{stretch.top + stretch.height}"
+    :full_width(piece) => "block {piece.block} {piece.top}..{piece.bottom()}"
+  })
+
+  "{drawn.join(", ")} = {layout.height}"
+}
+
+test "columns restart beneath a full-width block" {
+  blocks = [paragraph(4), banner, Block { ..paragraph(6), margin_top: 50 }]
+  expect outline(blocks, 2) == "stretch 0..20, block 1 25..45, stretch 48..78 = 78"
+}
+
+test "full-width blocks merge their margins, and have none at the layout's ends" {
+  expect outline([banner, banner], 2) == "block 0 0..20, block 1 25..45 = 45"
+}
+
+test "a full-width block clears the bottom margin of every column" {
+  spaced = Block { lines: [28], margin_bottom: 9 }
+  expect outline([spaced, solid(30), banner], 2) == "stretch 0..30, block 2 37..57 = 57"
+  expect outline([solid(40), spaced, banner], 2) == "stretch 0..40, block 2 45..65 = 65"
+
+  // Only the last piece of a paragraph has its bottom margin.
+  split = Block { ..paragraph(3), margin_bottom: 16 }
+  expect outline([split, banner], 2) == "stretch 0..20, block 1 26..46 = 46"
+}
+
+test "a full-width block isn't split, and needs no keeping" {
+  wide = Block { ..paragraph(4), spans_columns: true, keep_with_next: true }
+  kept = Block { ..paragraph(2), keep_with_next: true }
+  expect outline([kept, wide, kept], 2) == "stretch 0..10, block 1 10..50, stretch 50..60 = 60"
+}

@@ -16,6 +16,9 @@ pub data Block {
 
   // Keeps this block's last line in the same column as the next block's first.
   keep_with_next: Bool = false,
+
+  // Runs across all the columns, which start again beneath it. Such a block is never split.
+  spans_columns: Bool = false,
 }
 
 // Where a block may be split. `:after([2, 5])` allows it after the second line and after the fifth.

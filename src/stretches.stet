@@ -8,7 +8,9 @@ import ./search { Row }
 // not including `end_line`. Its top is measured from the top of the whole layout.
 pub data Piece { block: Size, first_line: Size, end_line: Size, top: Int, height: Int }
 
-// Blocks that flow through one set of columns.
+pub fn Piece.bottom(self) -> Int { @top + @height }
+
+// A run of blocks with no full-width one among them, which flow through one set of columns.
 pub data Stretch {
   top: Int,
   height: Int,
