@@ -114,3 +114,26 @@ test "a full-width block isn't split, and needs no keeping" {
   kept = Block { ..paragraph(2), keep_with_next: true }
   expect outline([kept, wide, kept], 2) == "stretch 0..10, block 1 10..50, stretch 50..60 = 60"
 }
+
+test "a tall block is named, and not one that just uses the room it makes" {
+  expect only_stretch([solid(10), solid(10), solid(10), solid(30)], 3).limiting_block == 3
+  expect only_stretch([solid(30), solid(10), solid(10), solid(10)], 3).limiting_block == 0
+}
+
+test "where there's just too much, the first block to overflow is named" {
+  expect only_stretch(List.filled(6, solid(10)), 2).limiting_block == 4
+}
+
+test "of two blocks that each set the height, the first is named" {
+  expect only_stretch([solid(5), solid(30), solid(30)], 3).limiting_block == 1
+}
+
+test "nothing limits a stretch with no height" {
+  expect only_stretch([solid(0), solid(0)], 2).limiting_block is none
+}
+
+test "the limiting block is numbered among all the blocks" {
+  [_, :stretch(stretch)] =
+    balance([banner, solid(5), solid(9)], 2).sections else panic("no stretch")
+  expect stretch.limiting_block == 2
+}

@@ -17,6 +17,10 @@ pub data Stretch {
 
   // The pieces in each column. None is empty, so there may be fewer columns than were asked for.
   columns: List<List<Piece>>,
+
+  // The block that prevents a shorter result: the stretch's blocks before it would fit in shorter
+  // columns, but with it they don't. It's none if the height is 0.
+  limiting_block: Size?,
 }
 
 // Pours the blocks from `first` up to `end` into columns that start at `top`.
@@ -24,7 +28,34 @@ pub fn pour(blocks: [Block], first: Size, end: Size, column_count: Int, top: Int
   rows = flow.rows_of(blocks, first, end)
   height = search.least_height(rows, column_count)
   breaks = search.choose_breaks(rows, height)
-  Stretch { top, height, columns: cut_columns(blocks, rows, breaks, top) }
+  columns = cut_columns(blocks, rows, breaks, top)
+  limiting_block = find_limiting_block(rows, first, end, column_count, height)
+  Stretch { top, height, columns, limiting_block }
+}
+
+// The foot of the tallest column won't do, since that column may only be full because a tall block
+// elsewhere gave it the room.
+fn find_limiting_block(
+  rows: [Row],
+  first: Size,
+  end: Size,
+  column_count: Int,
+  height: Int,
+) -> Size? {
+  if height == 0 { return none }
+
+  var low = first, high = end - 1
+  while low < high {
+    middle = (low + high) / 2
+    row_count = rows.partition_point(row => row.block <= middle)
+    if search.fits(rows[..row_count], column_count, height - 1) {
+      low = middle + 1
+    } else {
+      high = middle
+    }
+  }
+
+  high
 }
 
 fn cut_columns(blocks: [Block], rows: [Row], breaks: [Size], top: Int) -> List<List<Piece>> {
