@@ -137,3 +137,15 @@ test "the limiting block is numbered among all the blocks" {
     balance([banner, solid(5), solid(9)], 2).sections else panic("no stretch")
   expect stretch.limiting_block == 2
 }
+
+test "equal items use every column, differ by at most one, and put the longer columns first" {
+  size = each(1..=13)
+  column_count = each(1..=5)
+  item = Block { lines: [each(1, 10)], margin_bottom: each(0, 25) }
+  sizes = only_stretch(List.filled(size, item), column_count).columns.map(pieces => pieces.size)
+  expect sizes == List.filled_by(min(size, column_count), at => (size - at).ceil_div(column_count))
+}
+
+test "what follows a tall block is shared among the other columns" {
+  expect sketch([solid(90), paragraph(6)], 3) == "90: 0[0..1]@0 | 1[0..3]@0 | 1[3..6]@0"
+}

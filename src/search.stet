@@ -40,16 +40,29 @@ pub fn fits(rows: [Row], column_count: Int, height: Int) -> Bool {
 }
 
 // Returns the row at which each column starts, and then the number of rows. The rows have to fit.
-pub fn choose_breaks(rows: [Row], height: Int) -> List<Size> {
+pub fn choose_breaks(rows: [Row], column_count: Int, height: Int) -> List<Size> {
   steps = plan(rows, height)
-  var breaks: List<Size> = [0], start: Size = 0
+  var breaks: List<Size> = [0], start: Size = 0, columns_left = column_count
   while start < rows.size {
-    step = steps[start] else panic("a column only ends where the rest fits")
-    start = step.end
+    start = choose_end(rows, steps, start, columns_left)
     breaks.push(start)
+    columns_left -= 1
   }
 
   breaks
+}
+
+// Ends a column as soon as it has its share of what's left and the rest will fit. Filling it would
+// leave the last columns short, as when four items in three columns come out as 2, 2 and 0.
+fn choose_end(rows: [Row], steps: [Step?], start: Size, columns_left: Int) -> Size {
+  furthest = steps[start] else panic("a column only ends where the rest fits")
+  share = (rows[rows.size - 1].bottom - rows[start].top).ceil_div(columns_left)
+  for end in start + rows[start].min_rows..furthest.end {
+    has_share = rows[end].top - rows[start].top >= share
+    if has_share and steps[end] is some(rest) and rest.columns < columns_left { return end }
+  }
+
+  furthest.end
 }
 
 // Returns a step for each row and one for the end, or none where no column can start. It takes one

@@ -27,7 +27,7 @@ pub data Stretch {
 pub fn pour(blocks: [Block], first: Size, end: Size, column_count: Int, top: Int) -> Stretch {
   rows = flow.rows_of(blocks, first, end)
   height = search.least_height(rows, column_count)
-  breaks = search.choose_breaks(rows, height)
+  breaks = search.choose_breaks(rows, column_count, height)
   columns = cut_columns(blocks, rows, breaks, top)
   limiting_block = find_limiting_block(rows, first, end, column_count, height)
   Stretch { top, height, columns, limiting_block }
