@@ -149,3 +149,9 @@ test "equal items use every column, differ by at most one, and put the longer co
 test "what follows a tall block is shared among the other columns" {
   expect sketch([solid(90), paragraph(6)], 3) == "90: 0[0..1]@0 | 1[0..3]@0 | 1[3..6]@0"
 }
+
+test "a block goes to the next column if that's more even" {
+  expect sketch([solid(30), solid(10), solid(15)], 3) == "30: 0[0..1]@0 | 1[0..1]@0 | 2[0..1]@0"
+  stretch = only_stretch([100, 20, 20, 45, 5].map(height => solid(height)), 3)
+  expect stretch.columns.map(pieces => pieces.sum(piece => piece.height)) == [100, 40, 50]
+}

@@ -56,13 +56,30 @@ pub fn choose_breaks(rows: [Row], column_count: Int, height: Int) -> List<Size> 
 // leave the last columns short, as when four items in three columns come out as 2, 2 and 0.
 fn choose_end(rows: [Row], steps: [Step?], start: Size, columns_left: Int) -> Size {
   furthest = steps[start] else panic("a column only ends where the rest fits")
-  share = (rows[rows.size - 1].bottom - rows[start].top).ceil_div(columns_left)
-  for end in start + rows[start].min_rows..furthest.end {
-    has_share = rows[end].top - rows[start].top >= share
-    if has_share and steps[end] is some(rest) and rest.columns < columns_left { return end }
+  goal = rows[start].top + (level(rows, rows.size) - rows[start].top).ceil_div(columns_left)
+  var chosen = start, last_gain = 0
+  for end in start + rows[start].min_rows..furthest.end + 1 {
+    rest = steps[end] else continue
+    if rest.columns >= columns_left { continue }
+
+    // A block that's taller than the one before it goes to the side of the goal that has most of
+    // it. Others round up, so that a list of equal items has its longer columns first.
+    gain = level(rows, end) - level(rows, chosen)
+    shortfall = goal - level(rows, chosen)
+    is_too_far = gain > last_gain and gain - shortfall >= shortfall
+    if chosen > start and is_too_far { break }
+
+    chosen = end
+    last_gain = gain
+    if gain >= shortfall { break }
   }
 
-  furthest.end
+  chosen
+}
+
+// How far down the one long column a break is.
+fn level(rows: [Row], at: Size) -> Int {
+  if at < rows.size { rows[at].top } else { rows[rows.size - 1].bottom }
 }
 
 // Returns a step for each row and one for the end, or none where no column can start. It takes one
