@@ -1,0 +1,179 @@
+// Compares the package with a model that tries every way of breaking a stretch into columns.
+
+import columns { Block, Piece, Splits, Stretch }
+import random
+
+data Arrangement { height: Int, columns: List<List<Piece>> }
+
+// Deals the lines out one at a time. Each bit of `breaks` says whether a column ends after a line.
+fn deal(blocks: [Block], first: Size, end: Size, top: Int, breaks: Int) -> Arrangement {
+  var dealt: List<List<Piece>> = [[]], bits = breaks, y = top, height = 0
+  for at in first..end {
+    for line, line_height in blocks[at].lines {
+      edit pieces = dealt[dealt.size - 1]
+      if line == 0 and not pieces.is_empty() {
+        y += max(blocks[at - 1].margin_bottom, blocks[at].margin_top)
+      }
+
+      if line == 0 or pieces.is_empty() {
+        pieces.push(Piece { block: at, first_line: line, end_line: line, top: y, height: 0 })
+      }
+
+      edit piece = pieces[pieces.size - 1]
+      piece.end_line += 1
+      piece.height += line_height
+      y += line_height
+      height = max(height, y - top)
+      if bits % 2 == 1 {
+        dealt.push([])
+        y = top
+      }
+
+      bits /= 2
+    }
+  }
+
+  Arrangement { height, columns: dealt }
+}
+
+fn is_allowed_break(blocks: [Block], before: Piece, after: Piece) -> Bool {
+  block = blocks[before.block]
+  if before.block != after.block { return not block.keep_with_next }
+
+  is_split_point = match block.splits {
+    :nowhere => false
+    :anywhere => true
+    :after(points) => points.has(before.end_line)
+  }
+
+  is_split_point
+    and before.end_line - before.first_line >= block.min_lines_before
+    and after.end_line - after.first_line >= block.min_lines_after
+}
+
+fn arrangements(
+  blocks: [Block],
+  first: Size,
+  end: Size,
+  column_count: Int,
+  top: Int,
+) -> List<Arrangement> {
+  line_count = blocks[first..end].sum(block => block.lines.size)
+  var found = List<Arrangement>()
+  for breaks in 0..1 << (line_count - 1) {
+    arrangement = deal(blocks, first, end, top, breaks)
+    dealt = arrangement.columns
+    is_allowed = dealt.size <= column_count and every at in 1..dealt.size {
+      is_allowed_break(blocks, dealt[at - 1][dealt[at - 1].size - 1], dealt[at][0])
+    }
+
+    if is_allowed { found.push(arrangement) }
+  }
+
+  found
+}
+
+fn least_height(blocks: [Block], first: Size, end: Size, column_count: Int) -> Int {
+  heights = arrangements(blocks, first, end, column_count, 0).map(each => each.height)
+  heights.min() else panic("one column is always allowed")
+}
+
+fn check_stretch(blocks: [Block], first: Size, end: Size, column_count: Int, stretch: Stretch) {
+  expect stretch.height == least_height(blocks, first, end, column_count)
+
+  chosen = Arrangement { height: stretch.height, columns: stretch.columns }
+  expect arrangements(blocks, first, end, column_count, stretch.top).has(chosen)
+
+  var limiting = first
+  while least_height(blocks, first, limiting + 1, column_count) < stretch.height { limiting += 1 }
+  expect stretch.limiting_block == if stretch.height > 0 { some(limiting) } else { none }
+}
+
+fn check_layout(blocks: [Block], column_count: Int) {
+  layout = columns.balance(blocks, column_count)
+
+  // Each edge is the bottom of something in the section above, with the margin that it asks for.
+  var next: Size = 0, edges = List<(Int, Int)>()
+  for section in layout.sections {
+    margin_top = if blocks[next].spans_columns { blocks[next].margin_top } else { 0 }
+    top = edges.map(((y, margin)) => y + max(margin, margin_top)).max() else 0
+    match section {
+      :full_width(piece) => {
+        block = blocks[next]
+        expect block.spans_columns
+        height = block.lines.sum()
+        expect piece
+          == Piece { block: next, first_line: 0, end_line: block.lines.size, top, height }
+        edges = [edge_of(blocks, piece)]
+        next += 1
+      }
+      :stretch(stretch) => {
+        first = next
+        while next < blocks.size and not blocks[next].spans_columns { next += 1 }
+        expect stretch.top == top
+        check_stretch(blocks, first, next, column_count, stretch)
+        edges = stretch.columns.map(pieces => edge_of(blocks, pieces[pieces.size - 1]))
+      }
+    }
+  }
+
+  expect next == blocks.size
+  expect layout.height == (edges.map(edge => edge.0).max() else 0)
+}
+
+fn edge_of(blocks: [Block], piece: Piece) -> (Int, Int) {
+  block = blocks[piece.block]
+  (
+    piece.top + piece.height,
+    if piece.end_line == block.lines.size { block.margin_bottom } else { 0 },
+  )
+}
+
+fn random_block(edit rng: random.Rng, line_count: Size) -> Block {
+  var lines = List<Int>(), points = List<Int>()
+  for line in 0..line_count {
+    lines.push([0, 1, 2, 2, 2, 3, 9][rng.below(7)])
+    if line > 0 and rng.below(2) == 0 { points.push(line) }
+  }
+
+  rng.shuffle(edit points)
+  splits: Splits = match rng.below(5) {
+    0 => :nowhere
+    1 => :after(points)
+    else => :anywhere
+  }
+
+  Block {
+    lines,
+    splits,
+    margin_top: rng.below(4),
+    margin_bottom: rng.below(4),
+    min_lines_before: rng.below(4),
+    min_lines_after: rng.below(4),
+    keep_with_next: rng.below(4) == 0,
+    spans_columns: rng.below(7) == 0,
+  }
+}
+
+test "a layout is among the best that trying every break finds" (seed: u64) {
+  var rng = random.new(seed), blocks = List<Block>(), lines_left: Size = 10
+  longest = 1 + rng.below(10)
+  while lines_left > 0 {
+    line_count = min(1 + rng.below(longest), lines_left)
+    blocks.push(random_block(edit rng, line_count))
+    lines_left -= line_count
+  }
+
+  for column_count in 1..=5 { check_layout(blocks, column_count) }
+}
+
+// These are the cases that filling each column in turn gets wrong.
+test "so is that of every paragraph of seven short or tall lines" {
+  for tall in 0..128 {
+    lines = List.filled_by(7, line => if (tall >> line) % 2 == 1 { 3 } else { 1 })
+    for (min_lines_before, min_lines_after) in [(1, 2), (2, 1), (2, 2), (3, 1), (1, 3)] {
+      block = Block { lines, splits: :anywhere, min_lines_before, min_lines_after }
+      for column_count in 3..=4 { check_layout([block], column_count) }
+    }
+  }
+}
