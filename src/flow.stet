@@ -1,14 +1,59 @@
 // Turns blocks into rows, as if they all stood in one long column.
 
-import ./input { Block }
-import ./search { Row }
+import ./input { Block, are_well_formed, is_well_formed }
+import ./rules
+import ./search { Row, runs_down }
+
+// The row says what its block does about its line.
+spec fn is_row_of(block: Block, row: Row) -> Bool {
+  lines_left = block.lines.size - row.line
+  least = max(block.min_lines_before, if row.line > 0 { block.min_lines_after } else { 0 })
+  can_split = rules.is_split_point(block, row.line + 1)
+    and row.line + 1 >= block.min_lines_before
+    and lines_left - 1 >= block.min_lines_after
+
+  lines_left > 0
+    and row.bottom == row.top + block.lines[row.line]
+    and row.min_rows == min(max(least, 1), lines_left)
+    and row.can_break_after == if lines_left == 1 { not block.keep_with_next } else { can_split }
+}
+
+spec fn is_next_row(blocks: [Block], above: Row, row: Row) -> Bool {
+  if above.block >= blocks.size or row.block >= blocks.size { return false }
+  if above.line + 1 < blocks[above.block].lines.size {
+    return row.block == above.block and row.line == above.line + 1 and row.top == above.bottom
+  }
+
+  row.block == above.block + 1
+    and row.line == 0
+    and row.top == above.bottom + rules.gap(blocks[above.block], blocks[row.block])
+}
+
+// The rows are the lines of the blocks from `first` up to `end`, in order.
+pub spec fn are_rows_of(blocks: [Block], first: Int, end: Int, rows: [Row]) -> Bool {
+  0 <= first < end <= blocks.size
+    and rows.size > 0
+    and rows[0].block == first
+    and rows[0].line == 0
+    and rows[0].top == 0
+    and rows[rows.size - 1].block == end - 1
+    and rows[rows.size - 1].line == blocks[end - 1].lines.size - 1
+    and (every at in 0..rows.size {
+      first <= rows[at].block < end and is_row_of(blocks[rows[at].block], rows[at])
+    })
+    and every at in 1..rows.size { is_next_row(blocks, rows[at - 1], rows[at]) }
+}
 
 // Returns a row for each line of the blocks from `first` up to `end`.
 pub fn rows_of(blocks: [Block], first: Size, end: Size) -> List<Row> {
   require first < end <= blocks.size
+  proved require are_well_formed(blocks)
+  claim are_rows_of(blocks, first, end, result)
 
   var rows = List<Row>()
   for at in first..end {
+    invariant if at == first { rows.size == 0 } else { are_rows_of(blocks, first, at, rows) }
+
     top = if rows.last() is some(above) {
       above.bottom + merged_margin(blocks[at - 1], blocks[at])
     } else {
@@ -25,10 +70,36 @@ pub fn merged_margin(above: Block, below: Block) -> Int {
   max(above.margin_bottom, below.margin_top)
 }
 
+// `rows` is `before` and then the block's first `line_count` lines.
+spec fn has_added(
+  before: [Row],
+  rows: [Row],
+  block: Block,
+  index: Int,
+  top: Int,
+  line_count: Int,
+) -> Bool {
+  rows.size == before.size + line_count
+    and line_count >= 0
+    and (every at in 0..before.size { rows[at] == before[at] })
+    and every at in before.size..rows.size {
+      rows[at].block == index
+        and rows[at].line == at - before.size
+        and rows[at].top == (if at == before.size { top } else { rows[at - 1].bottom })
+        and is_row_of(block, rows[at])
+    }
+}
+
 fn add_rows(edit rows: List<Row>, block: Block, at: Size, block_top: Int) {
+  proved require is_well_formed(block)
+  claim has_added(old rows, rows, block, at, block_top, block.lines.size)
+
   is_split_point = split_points(block)
   var top = block_top
   for line, height in block.lines {
+    invariant has_added(old rows, rows, block, at, block_top, line)
+    invariant top == if line == 0 { block_top } else { rows[rows.size - 1].bottom }
+
     before = line + 1
     after = block.lines.size - before
     can_break_after = if after == 0 {
@@ -45,6 +116,9 @@ fn add_rows(edit rows: List<Row>, block: Block, at: Size, block_top: Int) {
 
 // Says for each line whether the block allows a split just above it.
 fn split_points(block: Block) -> List<Bool> {
+  claim result.size == block.lines.size
+  claim every line in 0..result.size { result[line] == rules.is_split_point(block, line) }
+
   var is_split_point = List.filled(block.lines.size, block.splits is :anywhere)
   if block.splits is :after(points) {
     for point in points { is_split_point[point] = true }
@@ -58,4 +132,58 @@ fn split_points(block: Block) -> List<Bool> {
 fn shortest_piece(block: Block, line: Size) -> Int {
   after_split = if line > 0 { block.min_lines_after } else { 0 }
   min(max(1, max(block.min_lines_before, after_split)), block.lines.size - line)
+}
+
+pub proof fn rows_run_down(blocks: [Block], first: Int, end: Int, rows: [Row]) {
+  require are_well_formed(blocks), are_rows_of(blocks, first, end, rows)
+  claim runs_down(rows) and rows[0].min_rows <= rows.size
+  claim every later in 0..rows.size {
+    every at in 0..later { rows[at].block <= rows[later].block }
+  }
+
+  prove every later in 0..rows.size {
+    every at in 0..later {
+      rows[at].bottom <= rows[later].top and rows[at].block <= rows[later].block
+    }
+  } by {
+    row_is_lowest(blocks, first, end, rows, later)
+  }
+
+  lines_are_rows(blocks, first, end, rows, 0, blocks[first].lines.size)
+}
+
+proof fn row_is_lowest(blocks: [Block], first: Int, end: Int, rows: [Row], later: Int) {
+  require are_well_formed(blocks), are_rows_of(blocks, first, end, rows), 0 <= later < rows.size
+  claim every at in 0..later {
+    rows[at].bottom <= rows[later].top and rows[at].block <= rows[later].block
+  }
+
+  decreases later
+
+  if later > 0 { row_is_lowest(blocks, first, end, rows, later - 1) }
+}
+
+// The next `line_count` lines of a row's block are the next rows.
+pub proof fn lines_are_rows(
+  blocks: [Block],
+  first: Int,
+  end: Int,
+  rows: [Row],
+  at: Int,
+  line_count: Int,
+) {
+  require are_rows_of(blocks, first, end, rows), 0 <= at < rows.size
+  require 0 < line_count <= blocks[rows[at].block].lines.size - rows[at].line
+
+  spec row = rows[at]
+  spec last = at + line_count - 1
+  claim last < rows.size
+    and rows[last].block == row.block
+    and rows[last].line == row.line + line_count - 1
+    and rows[last].bottom - row.top
+      == blocks[row.block].lines[row.line..row.line + line_count].sum()
+
+  decreases line_count
+
+  if line_count > 1 { lines_are_rows(blocks, first, end, rows, at, line_count - 1) }
 }

@@ -44,18 +44,61 @@ Problem is Shown {
   }
 }
 
+pub spec fn is_well_formed(block: Block) -> Bool {
+  block.lines.size > 0
+    and (every height in block.lines { height >= 0 })
+    and block.margin_top >= 0
+    and block.margin_bottom >= 0
+    and block.min_lines_before >= 0
+    and block.min_lines_after >= 0
+    and if block.splits is :after(points) {
+      every point in points { 0 < point < block.lines.size }
+    } else {
+      true
+    }
+}
+
+pub spec fn are_well_formed(blocks: [Block]) -> Bool {
+  every block in blocks { is_well_formed(block) }
+}
+
+spec fn outer_height(block: Block) -> Int {
+  block.margin_top + block.lines.sum() + block.margin_bottom
+}
+
+pub spec fn is_acceptable(blocks: [Block], column_count: Int) -> Bool {
+  column_count > 0
+    and are_well_formed(blocks)
+    and blocks.sum(block => outer_height(block)) <= Int.max_value()
+}
+
 // Once this has passed, no sum of the blocks' lengths can overflow.
 pub fn check_input(blocks: [Block], column_count: Int) fails Problem {
+  claim succeeds == is_acceptable(blocks, column_count)
+
   if column_count < 1 { fail :no_columns }
 
   var total = 0
   for at, block in blocks {
+    invariant are_well_formed(blocks[..at])
+    invariant total >= 0 and total == blocks[..at].sum(each => outer_height(each))
+
+    prove if are_well_formed(blocks) {
+      every each in blocks { outer_height(each) >= 0 }
+    }
+
+    prove if are_well_formed(blocks) {
+      total + outer_height(block) <= blocks.sum(each => outer_height(each))
+    }
+
     check_block(block, at)
     total = add_lengths(total, block) else fail :too_tall
   }
 }
 
 fn check_block(block: Block, at: Int) fails Problem {
+  claim succeeds == is_well_formed(block)
+
   if block.lines.is_empty() { fail :no_lines(at) }
 
   is_negative = block.lines.any(height => height < 0)
@@ -70,7 +113,20 @@ fn check_block(block: Block, at: Int) fails Problem {
 
 // Adds a block's margins and lines to a total, or returns none if that overflows.
 fn add_lengths(total: Int, block: Block) -> Int? {
+  proved require total >= 0 and is_well_formed(block)
+  claim if result is some(added) {
+    added == total + outer_height(block)
+  } else {
+    total + outer_height(block) > Int.max_value()
+  }
+
   var sum = try total.checked_add(block.margin_top)
-  for height in block.lines { sum = try sum.checked_add(height) }
+  for line, height in block.lines {
+    invariant sum >= 0 and sum == total + block.margin_top + block.lines[..line].sum()
+
+    prove block.lines[..line].sum() + height <= block.lines.sum()
+    sum = try sum.checked_add(height)
+  }
+
   sum.checked_add(block.margin_bottom)
 }

@@ -23,11 +23,85 @@ pub data Row {
 // after it, and the furthest that the first of them can reach.
 data Step { columns: Size, end: Size }
 
+pub spec fn runs_down(rows: [Row]) -> Bool {
+  (every at in 0..rows.size {
+    0 <= rows[at].top <= rows[at].bottom and rows[at].min_rows > 0
+  })
+    and every later in 0..rows.size {
+      every at in 0..later { rows[at].bottom <= rows[later].top }
+    }
+}
+
+pub spec fn is_break(rows: [Row], at: Int) -> Bool {
+  at == 0 or at == rows.size or (0 < at < rows.size and rows[at - 1].can_break_after)
+}
+
+// The rows from `start` up to `end` may make up a column of this height.
+pub spec fn is_run(rows: [Row], start: Int, end: Int, height: Int) -> Bool {
+  0 <= start < end <= rows.size
+    and is_break(rows, start)
+    and is_break(rows, end)
+    and end - start >= rows[start].min_rows
+    and rows[end - 1].bottom - rows[start].top <= height
+}
+
+// Some choice of breaks gets the rows from `start` on into this many columns, or fewer.
+pub spec fn can_hold(rows: [Row], start: Int, column_count: Int, height: Int) -> Bool {
+  decreases max(column_count, 0)
+
+  if start == rows.size { return column_count >= 0 }
+  column_count > 0 and any end in 0..rows.size + 1 {
+    is_run(rows, start, end, height) and can_hold(rows, end, column_count - 1, height)
+  }
+}
+
+pub spec fn are_breaks(rows: [Row], breaks: [Size], height: Int) -> Bool {
+  breaks.size > 0
+    and breaks[0] == 0
+    and every at in 1..breaks.size { is_run(rows, breaks[at - 1], breaks[at], height) }
+}
+
+// Each step leads on to one that needs a column less.
+spec fn is_sound(rows: [Row], height: Int, steps: [Step?], start: Int) -> Bool {
+  require steps.size == rows.size + 1, 0 <= start < rows.size
+
+  step = steps[start] else return true
+  is_run(rows, start, step.end, height)
+    and steps[step.end] is some(rest)
+    and step.columns == rest.columns + 1
+}
+
+spec fn needs_at_most(step: Step?, column_count: Int) -> Bool {
+  step is some(found) and found.columns <= column_count
+}
+
+// Every step can be followed, and no other first column would do better.
+spec fn is_plan(rows: [Row], height: Int, steps: [Step?], from: Int) -> Bool {
+  from >= 0
+    and steps.size == rows.size + 1
+    and needs_at_most(steps[rows.size], 0)
+    and (every start in from..rows.size { is_sound(rows, height, steps, start) })
+    and every start in from..rows.size {
+      every end in 0..rows.size + 1 {
+        if is_run(rows, start, end, height) and steps[end] is some(rest) {
+          needs_at_most(steps[start], rest.columns + 1)
+        }
+      }
+    }
+}
+
 pub fn least_height(rows: [Row], column_count: Int) -> Int {
   require rows.size > 0, column_count > 0
+  proved require runs_down(rows) and rows[0].min_rows <= rows.size
+  claim result >= 0 and can_hold(rows, 0, column_count, result)
+  claim not can_hold(rows, 0, column_count, result - 1)
 
   var low = 0, high = rows[rows.size - 1].bottom - rows[0].top
+  prove is_run(rows, 0, rows.size, high) and can_hold(rows, rows.size, column_count - 1, high)
   while low < high {
+    invariant 0 <= low <= high and can_hold(rows, 0, column_count, high)
+    invariant not can_hold(rows, 0, column_count, low - 1)
+
     middle = low + (high - low) / 2
     if fits(rows, column_count, middle) { high = middle } else { low = middle + 1 }
   }
@@ -36,15 +110,31 @@ pub fn least_height(rows: [Row], column_count: Int) -> Int {
 }
 
 pub fn fits(rows: [Row], column_count: Int, height: Int) -> Bool {
-  plan(rows, height)[0] is some(step) and step.columns <= column_count
+  proved require runs_down(rows)
+  claim result == can_hold(rows, 0, column_count, height)
+
+  steps = plan(rows, height)
+  proof plan_decides(rows, height, steps, 0, column_count)
+  steps[0] is some(step) and step.columns <= column_count
 }
 
 // Returns the row at which each column starts, and then the number of rows. The rows have to fit.
 pub fn choose_breaks(rows: [Row], column_count: Int, height: Int) -> List<Size> {
+  proved require runs_down(rows) and can_hold(rows, 0, column_count, height)
+  claim are_breaks(rows, result, height) and result[result.size - 1] == rows.size
+  claim result.size - 1 <= column_count
+
   steps = plan(rows, height)
+  proof plan_decides(rows, height, steps, 0, column_count)
   var breaks: List<Size> = [0], start: Size = 0, columns_left = column_count
   while start < rows.size {
-    start = choose_end(rows, steps, start, columns_left)
+    invariant start <= rows.size and needs_at_most(steps[start], columns_left)
+    invariant are_breaks(rows, breaks, height) and breaks[breaks.size - 1] == start
+    invariant breaks.size - 1 + columns_left == column_count
+
+    end = choose_end(rows, steps, start, columns_left)
+    prove is_run(rows, start, end, height)
+    start = end
     breaks.push(start)
     columns_left -= 1
   }
@@ -55,10 +145,24 @@ pub fn choose_breaks(rows: [Row], column_count: Int, height: Int) -> List<Size> 
 // Ends a column as soon as it has its share of what's left and the rest will fit. Filling it would
 // leave the last columns short, as when four items in three columns come out as 2, 2 and 0.
 fn choose_end(rows: [Row], steps: [Step?], start: Size, columns_left: Int) -> Size {
-  furthest = steps[start] else panic("a column only ends where the rest fits")
+  proved require runs_down(rows) and steps.size == rows.size + 1 and start < rows.size
+  proved require steps[start] is some(step)
+    and start + rows[start].min_rows <= step.end <= rows.size
+    and needs_at_most(steps[step.end], columns_left - 1)
+  claim steps[start] is some(step) and start + rows[start].min_rows <= result <= step.end
+  claim needs_at_most(steps[result], columns_left - 1)
+
+  furthest = steps[start] else never
   goal = rows[start].top + (level(rows, rows.size) - rows[start].top).ceil_div(columns_left)
   var chosen = start, last_gain = 0
   for end in start + rows[start].min_rows..furthest.end + 1 {
+    invariant if chosen == start {
+      end <= furthest.end
+    } else {
+      start + rows[start].min_rows <= chosen < end
+        and needs_at_most(steps[chosen], columns_left - 1)
+    }
+
     rest = steps[end] else continue
     if rest.columns >= columns_left { continue }
 
@@ -85,19 +189,65 @@ fn level(rows: [Row], at: Size) -> Int {
 // Returns a step for each row and one for the end, or none where no column can start. It takes one
 // pass, since a column that starts earlier never reaches further.
 fn plan(rows: [Row], height: Int) -> List<Step?> {
+  proved require runs_down(rows)
+  claim is_plan(rows, height, result, 0)
+
   var steps = List<Step?>.filled(rows.size + 1, none), end = rows.size
   steps[end] = Step { columns: 0, end }
   for start in reverse 0..rows.size {
+    invariant start <= end <= rows.size and is_plan(rows, height, steps, start)
+    invariant every at in 0..start { steps[at] is none }
+    invariant every at in end + 1..steps.size {
+      steps[at] is none or rows[at - 1].bottom - rows[start].top > height
+    }
+
+    invariant every at in 0..steps.size {
+      if steps[at] is some(step) { end <= step.end }
+    }
+
+    // A later start never needs more columns, which is why the furthest end is the best.
+    invariant every later in 0..steps.size {
+      every at in 0..later {
+        if steps[at] is some(step) and steps[later] is some(rest) { rest.columns <= step.columns }
+      }
+    }
+
     row = rows[start]
     while end > start and (steps[end] is none or rows[end - 1].bottom - row.top > height) {
+      invariant start <= end <= rows.size
+      invariant every at in end + 1..steps.size {
+        steps[at] is none or rows[at - 1].bottom - row.top > height
+      }
+
+      invariant every at in 0..steps.size {
+        if steps[at] is some(step) { end <= step.end }
+      }
+
       end -= 1
     }
 
     can_start = start == 0 or rows[start - 1].can_break_after
     if can_start and end - start >= row.min_rows and steps[end] is some(rest) {
+      prove is_run(rows, start, end, height)
+      prove every at in start + 1..steps.size {
+        if steps[at] is some(step) { step.columns <= rest.columns + 1 }
+      }
+
       steps[start] = Step { columns: rest.columns + 1, end }
     }
   }
 
   steps
+}
+
+proof fn plan_decides(rows: [Row], height: Int, steps: [Step?], start: Int, column_count: Int) {
+  require is_plan(rows, height, steps, 0), 0 <= start <= rows.size
+  claim can_hold(rows, start, column_count, height) == needs_at_most(steps[start], column_count)
+  decreases rows.size - start
+
+  prove every end in start + 1..rows.size + 1 {
+    can_hold(rows, end, column_count - 1, height) == needs_at_most(steps[end], column_count - 1)
+  } by {
+    plan_decides(rows, height, steps, end, column_count - 1)
+  }
 }

@@ -10,6 +10,8 @@ pub data Layout { height: Int, sections: List<Section> }
 pub type Section = stretch(Stretch) | full_width(Piece)
 
 pub fn stack(blocks: [Block], column_count: Int) -> Layout {
+  proved require input.are_well_formed(blocks)
+
   var sections = List<Section>(), height = 0, first: Size = 0
   while first < blocks.size {
     block = blocks[first]

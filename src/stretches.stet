@@ -1,7 +1,7 @@
 // Balances one stretch of blocks.
 
-import ./flow
-import ./input { Block }
+import ./flow { are_rows_of }
+import ./input { Block, are_well_formed }
 import ./search { Row }
 
 // A block, or the part of one that's in one column. It has the lines from `first_line` up to but
@@ -25,7 +25,10 @@ pub data Stretch {
 
 // Pours the blocks from `first` up to `end` into columns that start at `top`.
 pub fn pour(blocks: [Block], first: Size, end: Size, column_count: Int, top: Int) -> Stretch {
+  proved require are_well_formed(blocks)
+
   rows = flow.rows_of(blocks, first, end)
+  proof flow.rows_run_down(blocks, first, end, rows)
   height = search.least_height(rows, column_count)
   breaks = search.choose_breaks(rows, column_count, height)
   columns = cut_columns(blocks, rows, breaks, top)
@@ -42,6 +45,8 @@ fn find_limiting_block(
   column_count: Int,
   height: Int,
 ) -> Size? {
+  proved require search.runs_down(rows)
+
   if height == 0 { return none }
 
   var low = first, high = end - 1
