@@ -2,6 +2,7 @@
 // does.
 
 import ./input { Block }
+import ./stretches { Piece }
 
 pub spec fn is_split_point(block: Block, lines_before: Int) -> Bool {
   match block.splits {
@@ -13,3 +14,78 @@ pub spec fn is_split_point(block: Block, lines_before: Int) -> Bool {
 
 // Adjoining margins merge into the larger one.
 pub spec fn gap(above: Block, below: Block) -> Int { max(above.margin_bottom, below.margin_top) }
+
+// A piece has some lines of one block, and has enough of them beside each split.
+pub spec fn is_piece(blocks: [Block], piece: Piece) -> Bool {
+  if piece.block >= blocks.size { return false }
+  block = blocks[piece.block]
+  line_count = piece.end_line - piece.first_line
+  starts_well = piece.first_line == 0
+    or (is_split_point(block, piece.first_line) and line_count >= block.min_lines_after)
+  ends_well = piece.end_line == block.lines.size
+    or (is_split_point(block, piece.end_line) and line_count >= block.min_lines_before)
+
+  piece.first_line < piece.end_line <= block.lines.size
+    and piece.height == block.lines[piece.first_line..piece.end_line].sum()
+    and starts_well
+    and ends_well
+}
+
+pub spec fn starts_block(piece: Piece, block: Int) -> Bool {
+  piece.block == block and piece.first_line == 0
+}
+
+pub spec fn ends_block(blocks: [Block], piece: Piece, block: Int) -> Bool {
+  piece.block == block and block < blocks.size and piece.end_line == blocks[block].lines.size
+}
+
+// Within a column, one block follows another at their merged margin.
+pub spec fn follows_down(blocks: [Block], above: Piece, below: Piece) -> Bool {
+  below.block < blocks.size
+    and ends_block(blocks, above, below.block - 1)
+    and below.first_line == 0
+    and below.top == above.top + above.height + gap(blocks[above.block], blocks[below.block])
+}
+
+// A column takes up where the one before it left off, and that isn't between two kept blocks.
+pub spec fn follows_across(blocks: [Block], left: [Piece], right: [Piece]) -> Bool {
+  if left.size == 0 or right.size == 0 { return false }
+  foot = left[left.size - 1]
+  head = right[0]
+  if head.block == foot.block { return head.first_line == foot.end_line }
+
+  ends_block(blocks, foot, head.block - 1)
+    and head.first_line == 0
+    and not blocks[foot.block].keep_with_next
+}
+
+// A column starts right at the top, with no margin, and nothing sticks out of it.
+pub spec fn is_column(blocks: [Block], pieces: [Piece], top: Int, height: Int) -> Bool {
+  pieces.size > 0
+    and pieces[0].top == top
+    and (every piece in pieces {
+      is_piece(blocks, piece) and piece.top + piece.height <= top + height
+    })
+    and every at in 1..pieces.size { follows_down(blocks, pieces[at - 1], pieces[at]) }
+}
+
+// The columns hold just the blocks from `first` up to `end`, in order and by all the rules.
+pub spec fn is_arrangement(
+  blocks: [Block],
+  first: Int,
+  end: Int,
+  columns: [List<Piece>],
+  top: Int,
+  height: Int,
+) -> Bool {
+  if columns.size == 0 { return false }
+  last = columns[columns.size - 1]
+
+  (every pieces in columns { is_column(blocks, pieces, top, height) })
+    and (every at in 1..columns.size { follows_across(blocks, columns[at - 1], columns[at]) })
+    and (every pieces in columns {
+      every piece in pieces { piece.block < end }
+    })
+    and starts_block(columns[0][0], first)
+    and ends_block(blocks, last[last.size - 1], end - 1)
+}

@@ -2,6 +2,7 @@
 
 import ./flow { are_rows_of }
 import ./input { Block, are_well_formed }
+import ./rules
 import ./search { Row }
 
 // A block, or the part of one that's in one column. It has the lines from `first_line` up to but
@@ -26,12 +27,14 @@ pub data Stretch {
 // Pours the blocks from `first` up to `end` into columns that start at `top`.
 pub fn pour(blocks: [Block], first: Size, end: Size, column_count: Int, top: Int) -> Stretch {
   proved require are_well_formed(blocks)
+  claim result.top == top and result.columns.size <= column_count
+  claim rules.is_arrangement(blocks, first, end, result.columns, top, result.height)
 
   rows = flow.rows_of(blocks, first, end)
   proof flow.rows_run_down(blocks, first, end, rows)
   height = search.least_height(rows, column_count)
   breaks = search.choose_breaks(rows, column_count, height)
-  columns = cut_columns(blocks, rows, breaks, top)
+  columns = cut_columns(blocks, rows, breaks, top, proof_only(height))
   limiting_block = find_limiting_block(rows, first, end, column_count, height)
   Stretch { top, height, columns, limiting_block }
 }
@@ -63,31 +66,120 @@ fn find_limiting_block(
   high
 }
 
-fn cut_columns(blocks: [Block], rows: [Row], breaks: [Size], top: Int) -> List<List<Piece>> {
+fn cut_columns(
+  blocks: [Block],
+  rows: [Row],
+  breaks: [Size],
+  top: Int,
+  height: ProofOnly<Int>,
+) -> List<List<Piece>> {
+  proved require is_flow(blocks, rows)
+  proved require search.are_breaks(rows, breaks, height) and breaks[breaks.size - 1] == rows.size
+  claim result.size == breaks.size - 1
+  claim rules.is_arrangement(
+    blocks,
+    rows[0].block,
+    rows[rows.size - 1].block + 1,
+    result,
+    top,
+    height,
+  )
+
   var columns = List<List<Piece>>()
   for at in 0..breaks.size - 1 {
-    columns.push(cut_pieces(blocks, rows, breaks[at], breaks[at + 1], top))
+    invariant columns.size == at
+    invariant every pieces in columns { rules.is_column(blocks, pieces, top, height) }
+    invariant every pieces in columns {
+      every piece in pieces { piece.block <= rows[rows.size - 1].block }
+    }
+
+    invariant every k in 1..at { rules.follows_across(blocks, columns[k - 1], columns[k]) }
+    invariant if at > 0 {
+      starts_at(columns[0], rows, 0) and ends_at(columns[at - 1], rows, breaks[at])
+    }
+
+    prove search.is_run(rows, breaks[at], breaks[at + 1], height)
+    column = cut_pieces(blocks, rows, breaks[at], breaks[at + 1], top, height)
+    prove if at > 0 { rules.follows_across(blocks, columns[at - 1], column) }
+    columns.push(column)
   }
 
   columns
 }
 
 // Returns the pieces of the column that holds the rows from `start` up to `end`.
-fn cut_pieces(blocks: [Block], rows: [Row], start: Size, end: Size, top: Int) -> List<Piece> {
+fn cut_pieces(
+  blocks: [Block],
+  rows: [Row],
+  start: Size,
+  end: Size,
+  top: Int,
+  height: ProofOnly<Int>,
+) -> List<Piece> {
+  proved require is_flow(blocks, rows) and search.is_run(rows, start, end, height)
+  claim rules.is_column(blocks, result, top, height)
+  claim starts_at(result, rows, start) and ends_at(result, rows, end)
+  claim every piece in result { piece.block <= rows[rows.size - 1].block }
+
   var pieces = List<Piece>(), at = start
   while at < end {
+    invariant start <= at <= end
+    invariant every piece in pieces { piece.block <= rows[rows.size - 1].block }
+    invariant if at == start {
+      pieces.size == 0
+    } else {
+      rules.is_column(blocks, pieces, top, height)
+        and starts_at(pieces, rows, start)
+        and ends_at(pieces, rows, at)
+        and pieces[pieces.size - 1].top + pieces[pieces.size - 1].height
+          == top + rows[at - 1].bottom - rows[start].top
+        and (at == end or rows[at].line == 0)
+    }
+
     row = rows[at]
     line_count = min(blocks[row.block].lines.size - row.line, end - at)
-    pieces.push(Piece {
+    proof flow.lines_are_rows(
+      blocks,
+      rows[0].block,
+      rows[rows.size - 1].block + 1,
+      rows,
+      at,
+      line_count,
+    )
+    next = Piece {
       block: row.block,
       first_line: row.line,
       end_line: row.line + line_count,
       top: top + (row.top - rows[start].top),
       height: rows[at + line_count - 1].bottom - row.top,
-    })
+    }
 
+    prove rules.is_piece(blocks, next)
+    prove next.top + next.height <= top + height
+    prove if at > start { rules.follows_down(blocks, pieces[pieces.size - 1], next) }
+    pieces.push(next)
     at += line_count
   }
 
   pieces
+}
+
+spec fn is_flow(blocks: [Block], rows: [Row]) -> Bool {
+  rows.size > 0
+    and are_rows_of(blocks, rows[0].block, rows[rows.size - 1].block + 1, rows)
+    and search.runs_down(rows)
+}
+
+spec fn starts_at(pieces: [Piece], rows: [Row], start: Int) -> Bool {
+  pieces.size > 0
+    and 0 <= start < rows.size
+    and pieces[0].block == rows[start].block
+    and pieces[0].first_line == rows[start].line
+}
+
+spec fn ends_at(pieces: [Piece], rows: [Row], end: Int) -> Bool {
+  pieces.size > 0
+    and 0 < end <= rows.size
+    and pieces[pieces.size - 1].block == rows[end - 1].block
+    and pieces[pieces.size - 1].end_line == rows[end - 1].line + 1
 }
