@@ -89,3 +89,17 @@ pub spec fn is_arrangement(
     and starts_block(columns[0][0], first)
     and ends_block(blocks, last[last.size - 1], end - 1)
 }
+
+// There's some arrangement of these blocks in `column_count` columns of this height, or in fewer.
+pub spec fn can_arrange(
+  blocks: [Block],
+  first: Int,
+  end: Int,
+  column_count: Int,
+  top: Int,
+  height: Int,
+) -> Bool {
+  any columns: List<List<Piece>> {
+    columns.size <= column_count and is_arrangement(blocks, first, end, columns, top, height)
+  }
+}

@@ -2,6 +2,7 @@
 
 import ./flow { are_rows_of }
 import ./input { Block, are_well_formed }
+import ./optimality
 import ./rules
 import ./search { Row }
 
@@ -29,10 +30,12 @@ pub fn pour(blocks: [Block], first: Size, end: Size, column_count: Int, top: Int
   proved require are_well_formed(blocks)
   claim result.top == top and result.columns.size <= column_count
   claim rules.is_arrangement(blocks, first, end, result.columns, top, result.height)
+  claim not rules.can_arrange(blocks, first, end, column_count, top, result.height - 1)
 
   rows = flow.rows_of(blocks, first, end)
   proof flow.rows_run_down(blocks, first, end, rows)
   height = search.least_height(rows, column_count)
+  proof optimality.search_misses_nothing(blocks, first, end, rows, column_count, top, height - 1)
   breaks = search.choose_breaks(rows, column_count, height)
   columns = cut_columns(blocks, rows, breaks, top, proof_only(height))
   limiting_block = find_limiting_block(rows, first, end, column_count, height)

@@ -1,0 +1,96 @@
+// Shows that the search over rows considers every arrangement that the rules allow.
+
+import ./flow { are_rows_of }
+import ./input { Block }
+import ./rules { is_arrangement }
+import ./search { Row, can_hold }
+import ./stretches { Piece }
+
+pub proof fn search_misses_nothing(
+  blocks: [Block],
+  first: Int,
+  end: Int,
+  rows: [Row],
+  column_count: Int,
+  top: Int,
+  height: Int,
+) {
+  require are_rows_of(blocks, first, end, rows)
+  claim if rules.can_arrange(blocks, first, end, column_count, top, height) {
+    can_hold(rows, 0, column_count, height)
+  }
+
+  prove every columns: List<List<Piece>> {
+    if columns.size <= column_count and is_arrangement(blocks, first, end, columns, top, height) {
+      can_hold(rows, 0, column_count, height)
+    }
+  } by {
+    follow_pieces(blocks, first, end, rows, columns, column_count, top, height, Place {
+      column: 0,
+      piece: 0,
+      start: 0,
+      row: 0,
+    })
+  }
+}
+
+// A piece of an arrangement, with the rows at which its column starts and at which it does.
+spec data Place { column: Int, piece: Int, start: Int, row: Int }
+
+spec fn is_place(rows: [Row], columns: [List<Piece>], top: Int, at: Place) -> Bool {
+  if not (0 <= at.column < columns.size and 0 <= at.piece < columns[at.column].size) {
+    return false
+  }
+
+  piece = columns[at.column][at.piece]
+
+  0 <= at.start <= at.row < rows.size
+    and search.is_break(rows, at.start)
+    and (at.row == at.start or at.row - at.start >= rows[at.start].min_rows)
+    and piece.block == rows[at.row].block
+    and piece.first_line == rows[at.row].line
+    and piece.top - top == rows[at.row].top - rows[at.start].top
+}
+
+// Reads the arrangement a piece at a time, and finds each of its columns to be a run of rows.
+proof fn follow_pieces(
+  blocks: [Block],
+  first: Int,
+  end: Int,
+  rows: [Row],
+  columns: [List<Piece>],
+  column_count: Int,
+  top: Int,
+  height: Int,
+  at: Place,
+) {
+  require are_rows_of(blocks, first, end, rows), is_place(rows, columns, top, at)
+  require is_arrangement(blocks, first, end, columns, top, height), columns.size <= column_count
+  claim can_hold(rows, at.start, column_count - at.column, height)
+  decreases rows.size - at.row
+
+  pieces = columns[at.column]
+  piece = pieces[at.piece]
+  line_count = piece.end_line - piece.first_line
+  row = at.row + line_count
+  prove rules.is_column(blocks, pieces, top, height) and rules.is_piece(blocks, piece)
+  flow.lines_are_rows(blocks, first, end, rows, at.row, line_count)
+  prove row - at.start >= rows[at.start].min_rows
+  if at.piece + 1 < pieces.size {
+    prove rules.follows_down(blocks, piece, pieces[at.piece + 1])
+    prove row < rows.size
+    next = Place { ..at, piece: at.piece + 1, row }
+    follow_pieces(blocks, first, end, rows, columns, column_count, top, height, next)
+  } else if at.column + 1 < columns.size {
+    prove rules.follows_across(blocks, pieces, columns[at.column + 1])
+    prove rules.is_piece(blocks, columns[at.column + 1][0])
+    prove row < rows.size
+    prove search.is_run(rows, at.start, row, height)
+    next = Place { column: at.column + 1, piece: 0, start: row, row }
+    follow_pieces(blocks, first, end, rows, columns, column_count, top, height, next)
+  } else {
+    prove if row < rows.size { rows[row].block == end }
+    prove search.is_run(rows, at.start, row, height)
+    prove can_hold(rows, row, column_count - at.column - 1, height)
+  }
+}
