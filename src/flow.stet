@@ -134,12 +134,16 @@ fn shortest_piece(block: Block, line: Size) -> Int {
   min(max(1, max(block.min_lines_before, after_split)), block.lines.size - line)
 }
 
+pub spec fn is_in_block_order(rows: [Row]) -> Bool {
+  every later in 0..rows.size {
+    every at in 0..later { rows[at].block <= rows[later].block }
+  }
+}
+
 pub proof fn rows_run_down(blocks: [Block], first: Int, end: Int, rows: [Row]) {
   require are_well_formed(blocks), are_rows_of(blocks, first, end, rows)
   claim runs_down(rows) and rows[0].min_rows <= rows.size
-  claim every later in 0..rows.size {
-    every at in 0..later { rows[at].block <= rows[later].block }
-  }
+  claim is_in_block_order(rows)
 
   prove every later in 0..rows.size {
     every at in 0..later {
@@ -186,4 +190,14 @@ pub proof fn lines_are_rows(
   decreases line_count
 
   if line_count > 1 { lines_are_rows(blocks, first, end, rows, at, line_count - 1) }
+}
+
+pub proof fn rows_are_unique(blocks: [Block], first: Int, end: Int, rows: [Row], others: [Row]) {
+  require are_rows_of(blocks, first, end, rows), are_rows_of(blocks, first, end, others)
+  claim rows == others
+
+  shared_size = min(rows.size, others.size)
+  prove every at in 0..shared_size { rows[at] == others[at] }
+  prove if shared_size < rows.size { rows[shared_size].block == end }
+  prove if shared_size < others.size { others[shared_size].block == end }
 }

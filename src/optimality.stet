@@ -1,10 +1,11 @@
-// Shows that the search over rows considers every arrangement that the rules allow.
+// Shows that the search over rows considers every arrangement that the rules allow, and that the
+// blocks before a limiting block really come out shorter.
 
 import ./flow { are_rows_of }
 import ./input { Block }
 import ./rules { is_arrangement }
 import ./search { Row, can_hold }
-import ./stretches { Piece }
+import ./stretches { Piece, Stretch }
 
 pub proof fn search_misses_nothing(
   blocks: [Block],
@@ -92,5 +93,59 @@ proof fn follow_pieces(
     prove if row < rows.size { rows[row].block == end }
     prove search.is_run(rows, at.start, row, height)
     prove can_hold(rows, row, column_count - at.column - 1, height)
+  }
+}
+
+pub proof fn shorter_before_limiting_block(
+  blocks: [Block],
+  first: Size,
+  end: Size,
+  column_count: Int,
+  stretch: Stretch,
+) {
+  require input.are_well_formed(blocks),
+    rules.is_balanced(blocks, first, end, column_count, stretch)
+  claim if stretch.limiting_block is some(block) and block > first {
+    if stretches.pour(blocks, first, block, column_count, stretch.top) returns before {
+      before.height < stretch.height
+    }
+  }
+}
+
+pub spec fn rows_fit(
+  blocks: [Block],
+  first: Int,
+  end: Int,
+  column_count: Int,
+  height: Int,
+) -> Bool {
+  any rows: List<Row> {
+    are_rows_of(blocks, first, end, rows) and can_hold(rows, 0, column_count, height)
+  }
+}
+
+pub proof fn nothing_shorter_fits(
+  blocks: [Block],
+  first: Int,
+  end: Int,
+  rows: [Row],
+  column_count: Int,
+  height: Int,
+) {
+  require are_rows_of(blocks, first, end, rows), not can_hold(rows, 0, column_count, height)
+  claim every other: Int {
+    if rows_fit(blocks, first, end, column_count, other) { other > height }
+  }
+
+  prove every same: List<Row> {
+    if are_rows_of(blocks, first, end, same) { same == rows }
+  } by {
+    flow.rows_are_unique(blocks, first, end, same, rows)
+  }
+
+  prove every other: Int {
+    if other <= height { not can_hold(rows, 0, column_count, other) }
+  } by {
+    search.taller_holds(rows, 0, column_count, other, height)
   }
 }

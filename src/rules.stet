@@ -2,7 +2,8 @@
 // does.
 
 import ./input { Block }
-import ./stretches { Piece }
+import ./optimality
+import ./stretches { Piece, Stretch }
 
 pub spec fn is_split_point(block: Block, lines_before: Int) -> Bool {
   match block.splits {
@@ -102,4 +103,27 @@ pub spec fn can_arrange(
   any columns: List<List<Piece>> {
     columns.size <= column_count and is_arrangement(blocks, first, end, columns, top, height)
   }
+}
+
+// The stretch follows the rules, none that does is shorter, and its limiting block is the reason.
+pub spec fn is_balanced(
+  blocks: [Block],
+  first: Int,
+  end: Int,
+  column_count: Int,
+  stretch: Stretch,
+) -> Bool {
+  shorter = stretch.height - 1
+
+  stretch.columns.size <= column_count
+    and is_arrangement(blocks, first, end, stretch.columns, stretch.top, stretch.height)
+    and not can_arrange(blocks, first, end, column_count, stretch.top, shorter)
+    and if stretch.limiting_block is some(block) {
+      stretch.height > 0
+        and first <= block < end
+        and not can_arrange(blocks, first, block + 1, column_count, stretch.top, shorter)
+        and (block == first or optimality.rows_fit(blocks, first, block, column_count, shorter))
+    } else {
+      stretch.height == 0
+    }
 }

@@ -28,17 +28,24 @@ pub data Stretch {
 // Pours the blocks from `first` up to `end` into columns that start at `top`.
 pub fn pour(blocks: [Block], first: Size, end: Size, column_count: Int, top: Int) -> Stretch {
   proved require are_well_formed(blocks)
-  claim result.top == top and result.columns.size <= column_count
-  claim rules.is_arrangement(blocks, first, end, result.columns, top, result.height)
-  claim not rules.can_arrange(blocks, first, end, column_count, top, result.height - 1)
+  claim result.top == top and rules.is_balanced(blocks, first, end, column_count, result)
+  claim every other: Int {
+    if optimality.rows_fit(blocks, first, end, column_count, other) { result.height <= other }
+  }
 
   rows = flow.rows_of(blocks, first, end)
   proof flow.rows_run_down(blocks, first, end, rows)
   height = search.least_height(rows, column_count)
-  proof optimality.search_misses_nothing(blocks, first, end, rows, column_count, top, height - 1)
   breaks = search.choose_breaks(rows, column_count, height)
   columns = cut_columns(blocks, rows, breaks, top, proof_only(height))
   limiting_block = find_limiting_block(rows, first, end, column_count, height)
+
+  proof optimality.search_misses_nothing(blocks, first, end, rows, column_count, top, height - 1)
+  proof optimality.nothing_shorter_fits(blocks, first, end, rows, column_count, height - 1)
+  spec limit = limiting_block else first
+  proof prefix_decides(blocks, first, end, rows, limit, column_count, top, height - 1)
+  proof prefix_decides(blocks, first, end, rows, limit + 1, column_count, top, height - 1)
+
   Stretch { top, height, columns, limiting_block }
 }
 
@@ -51,14 +58,27 @@ fn find_limiting_block(
   column_count: Int,
   height: Int,
 ) -> Size? {
-  proved require search.runs_down(rows)
+  proved require search.runs_down(rows) and first < end and every row in rows { row.block < end }
+  proved require flow.is_in_block_order(rows)
+    and not search.can_hold(rows, 0, column_count, height - 1)
+  claim (result is none) == (height == 0)
+  claim if result is some(block) {
+    first <= block < end
+      and not holds_before(rows, block + 1, column_count, height - 1)
+      and (block == first or holds_before(rows, block, column_count, height - 1))
+  }
 
   if height == 0 { return none }
 
   var low = first, high = end - 1
   while low < high {
+    invariant first <= low <= high < end
+      and not holds_before(rows, high + 1, column_count, height - 1)
+    invariant low == first or holds_before(rows, low, column_count, height - 1)
+
     middle = (low + high) / 2
     row_count = rows.partition_point(row => row.block <= middle)
+    prove row_count == rows_before(rows, middle + 1)
     if search.fits(rows[..row_count], column_count, height - 1) {
       low = middle + 1
     } else {
@@ -185,4 +205,39 @@ spec fn ends_at(pieces: [Piece], rows: [Row], end: Int) -> Bool {
     and 0 < end <= rows.size
     and pieces[pieces.size - 1].block == rows[end - 1].block
     and pieces[pieces.size - 1].end_line == rows[end - 1].line + 1
+}
+
+spec fn rows_before(rows: [Row], block: Int) -> Int {
+  rows.find_where(row => row.block >= block) else rows.size
+}
+
+spec fn holds_before(rows: [Row], block: Int, column_count: Int, height: Int) -> Bool {
+  search.can_hold(rows[..rows_before(rows, block)], 0, column_count, height)
+}
+
+// Searching the rows before a block is as good as searching the blocks before it by themselves.
+proof fn prefix_decides(
+  blocks: [Block],
+  first: Int,
+  end: Int,
+  rows: [Row],
+  block: Int,
+  column_count: Int,
+  top: Int,
+  height: Int,
+) {
+  require are_rows_of(blocks, first, end, rows), flow.is_in_block_order(rows), block <= end
+  claim if block > first {
+    if holds_before(rows, block, column_count, height) {
+      optimality.rows_fit(blocks, first, block, column_count, height)
+    } else {
+      not rules.can_arrange(blocks, first, block, column_count, top, height)
+    }
+  }
+
+  if block > first {
+    prefix = rows[..rows_before(rows, block)]
+    prove are_rows_of(blocks, first, block, prefix)
+    optimality.search_misses_nothing(blocks, first, block, prefix, column_count, top, height)
+  }
 }
