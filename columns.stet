@@ -3,6 +3,7 @@
 pub module
 
 import ./src/input
+import ./src/rules
 import ./src/stacking
 import ./src/stretches
 
@@ -16,6 +17,17 @@ pub type Layout = stacking.Layout
 
 // Lays the blocks out in at most `column_count` columns, with each stretch as short as it can be.
 pub fn balance(blocks: [Block], column_count: Int) -> Layout fails Problem {
+  claim succeeds == input.is_acceptable(blocks, column_count)
+  claim if succeeds {
+    rules.are_stacked(result.sections, blocks.size, result.height)
+  }
+
+  claim if succeeds {
+    every section in result.sections { rules.is_section(blocks, column_count, section) }
+  }
+
+  claim terminates
+
   input.check_input(blocks, column_count)
   stacking.stack(blocks, column_count)
 }

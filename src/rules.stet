@@ -3,6 +3,7 @@
 
 import ./input { Block }
 import ./optimality
+import ./stacking { Section }
 import ./stretches { Piece, Stretch }
 
 pub spec fn is_split_point(block: Block, lines_before: Int) -> Bool {
@@ -125,5 +126,63 @@ pub spec fn is_balanced(
         and (block == first or optimality.rows_fit(blocks, first, block, column_count, shorter))
     } else {
       stretch.height == 0
+    }
+}
+
+// The blocks that a section shows, from `first` up to `end`, and the room that it takes.
+pub spec data Extent { first: Int, end: Int, top: Int, bottom: Int }
+
+pub spec fn extent(section: Section) -> Extent {
+  match section {
+    :full_width(piece) => Extent {
+      first: piece.block,
+      end: piece.block + 1,
+      top: piece.top,
+      bottom: piece.top + piece.height,
+    }
+    :stretch(stretch) => Extent {
+      first: if stretch.columns.first() is some(left) and left.first() is some(head) {
+        head.block
+      } else {
+        0
+      },
+      end: if stretch.columns.last() is some(right) and right.last() is some(foot) {
+        foot.block + 1
+      } else {
+        0
+      },
+      top: stretch.top,
+      bottom: stretch.top + stretch.height,
+    }
+  }
+}
+
+// A section is the whole of a full-width block, or all the other blocks up to the next one.
+pub spec fn is_section(blocks: [Block], column_count: Int, section: Section) -> Bool {
+  first = extent(section).first
+  end = extent(section).end
+  match section {
+    :full_width(piece) => is_piece(blocks, piece)
+      and starts_block(piece, first)
+      and ends_block(blocks, piece, first)
+      and blocks[first].spans_columns
+    :stretch(stretch) => first < end <= blocks.size
+      and (every at in first..end { not blocks[at].spans_columns })
+      and (end == blocks.size or blocks[end].spans_columns)
+      and is_balanced(blocks, first, end, column_count, stretch)
+  }
+}
+
+// The sections hold the blocks before `end` in order, one beneath another, from 0 down to `height`.
+pub spec fn are_stacked(sections: [Section], end: Int, height: Int) -> Bool {
+  last = sections.last() else return end == 0 and height == 0
+
+  extent(sections[0]).first == 0
+    and extent(sections[0]).top == 0
+    and extent(last).end == end
+    and extent(last).bottom == height
+    and every at in 1..sections.size {
+      extent(sections[at]).first == extent(sections[at - 1]).end
+        and extent(sections[at]).top >= extent(sections[at - 1]).bottom
     }
 }

@@ -2,6 +2,7 @@
 
 import ./flow { merged_margin }
 import ./input { Block }
+import ./rules
 import ./stretches { Piece, Stretch }
 
 // The sections are in order from the top, and the height ends at the bottom of the last one.
@@ -11,9 +12,14 @@ pub type Section = stretch(Stretch) | full_width(Piece)
 
 pub fn stack(blocks: [Block], column_count: Int) -> Layout {
   proved require input.are_well_formed(blocks)
+  claim rules.are_stacked(result.sections, blocks.size, result.height)
+  claim every section in result.sections { rules.is_section(blocks, column_count, section) }
 
   var sections = List<Section>(), height = 0, first: Size = 0
   while first < blocks.size {
+    invariant first <= blocks.size and rules.are_stacked(sections, first, height)
+    invariant every section in sections { rules.is_section(blocks, column_count, section) }
+
     block = blocks[first]
     top = if sections.last() is some(above) { top_beneath(blocks, above, block) } else { 0 }
     if block.spans_columns {
@@ -26,12 +32,15 @@ pub fn stack(blocks: [Block], column_count: Int) -> Layout {
       }
 
       height = piece.bottom()
+      prove rules.is_section(blocks, column_count, :full_width(piece))
       sections.push(:full_width(piece))
       first += 1
     } else {
       end = stretch_end(blocks, first)
       stretch = stretches.pour(blocks, first, end, column_count, top)
       height = top + stretch.height
+      prove rules.extent(:stretch(stretch)) == rules.Extent { first, end, top, bottom: height }
+      prove rules.is_section(blocks, column_count, :stretch(stretch))
       sections.push(:stretch(stretch))
       first = end
     }
@@ -50,6 +59,9 @@ fn stretch_end(blocks: [Block], first: Size) -> Size {
 
 // Where the section that begins with `next` starts.
 fn top_beneath(blocks: [Block], above: Section, next: Block) -> Int {
+  proved require input.are_well_formed(blocks) and next.margin_top >= 0
+  claim result >= rules.extent(above).bottom
+
   match above {
     :full_width(piece) if next.spans_columns => clear_of(blocks, piece, next)
     :full_width(piece) => piece.bottom() + blocks[piece.block].margin_bottom
