@@ -97,7 +97,6 @@ fn add_rows(edit rows: List<Row>, block: Block, at: Size, block_top: Int) {
   is_split_point = split_points(block)
   var top = block_top
   for line, height in block.lines {
-    invariant has_added(old rows, rows, block, at, block_top, line)
     invariant top == if line == 0 { block_top } else { rows[rows.size - 1].bottom }
 
     before = line + 1
@@ -149,22 +148,9 @@ pub proof fn rows_run_down(blocks: [Block], first: Int, end: Int, rows: [Row]) {
     every at in 0..later {
       rows[at].bottom <= rows[later].top and rows[at].block <= rows[later].block
     }
-  } by {
-    row_is_lowest(blocks, first, end, rows, later)
   }
 
   lines_are_rows(blocks, first, end, rows, 0, blocks[first].lines.size)
-}
-
-proof fn row_is_lowest(blocks: [Block], first: Int, end: Int, rows: [Row], later: Int) {
-  require are_well_formed(blocks), are_rows_of(blocks, first, end, rows), 0 <= later < rows.size
-  claim every at in 0..later {
-    rows[at].bottom <= rows[later].top and rows[at].block <= rows[later].block
-  }
-
-  decreases later
-
-  if later > 0 { row_is_lowest(blocks, first, end, rows, later - 1) }
 }
 
 // The next `line_count` lines of a row's block are the next rows.
@@ -198,6 +184,4 @@ pub proof fn rows_are_unique(blocks: [Block], first: Int, end: Int, rows: [Row],
 
   shared_size = min(rows.size, others.size)
   prove every at in 0..shared_size { rows[at] == others[at] }
-  prove if shared_size < rows.size { rows[shared_size].block == end }
-  prove if shared_size < others.size { others[shared_size].block == end }
 }

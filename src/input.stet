@@ -80,16 +80,7 @@ pub fn check_input(blocks: [Block], column_count: Int) fails Problem {
 
   var total = 0
   for at, block in blocks {
-    invariant are_well_formed(blocks[..at])
     invariant total >= 0 and total == blocks[..at].sum(each => outer_height(each))
-
-    prove if are_well_formed(blocks) {
-      every each in blocks { outer_height(each) >= 0 }
-    }
-
-    prove if are_well_formed(blocks) {
-      total + outer_height(block) <= blocks.sum(each => outer_height(each))
-    }
 
     check_block(block, at)
     total = add_lengths(total, block) else fail :too_tall
@@ -121,12 +112,7 @@ fn add_lengths(total: Int, block: Block) -> Int? {
   }
 
   var sum = try total.checked_add(block.margin_top)
-  for line, height in block.lines {
-    invariant sum >= 0 and sum == total + block.margin_top + block.lines[..line].sum()
-
-    prove block.lines[..line].sum() + height <= block.lines.sum()
-    sum = try sum.checked_add(height)
-  }
+  for height in block.lines { sum = try sum.checked_add(height) }
 
   sum.checked_add(block.margin_bottom)
 }

@@ -78,21 +78,14 @@ proof fn follow_pieces(
   flow.lines_are_rows(blocks, first, end, rows, at.row, line_count)
   prove row - at.start >= rows[at.start].min_rows
   if at.piece + 1 < pieces.size {
-    prove rules.follows_down(blocks, piece, pieces[at.piece + 1])
-    prove row < rows.size
     next = Place { ..at, piece: at.piece + 1, row }
     follow_pieces(blocks, first, end, rows, columns, column_count, top, height, next)
   } else if at.column + 1 < columns.size {
-    prove rules.follows_across(blocks, pieces, columns[at.column + 1])
     prove rules.is_piece(blocks, columns[at.column + 1][0])
-    prove row < rows.size
-    prove search.is_run(rows, at.start, row, height)
     next = Place { column: at.column + 1, piece: 0, start: row, row }
     follow_pieces(blocks, first, end, rows, columns, column_count, top, height, next)
   } else {
-    prove if row < rows.size { rows[row].block == end }
     prove search.is_run(rows, at.start, row, height)
-    prove can_hold(rows, row, column_count - at.column - 1, height)
   }
 }
 

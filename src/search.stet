@@ -97,10 +97,9 @@ pub fn least_height(rows: [Row], column_count: Int) -> Int {
   claim not can_hold(rows, 0, column_count, result - 1)
 
   var low = 0, high = rows[rows.size - 1].bottom - rows[0].top
-  prove is_run(rows, 0, rows.size, high) and can_hold(rows, rows.size, column_count - 1, high)
   while low < high {
-    invariant 0 <= low <= high and can_hold(rows, 0, column_count, high)
-    invariant not can_hold(rows, 0, column_count, low - 1)
+    // The rows fit at `high`, and don't just below `low`.
+    invariant can_hold(rows, 0, column_count, high) and not can_hold(rows, 0, column_count, low - 1)
 
     middle = low + (high - low) / 2
     if fits(rows, column_count, middle) { high = middle } else { low = middle + 1 }
@@ -128,13 +127,9 @@ pub fn choose_breaks(rows: [Row], column_count: Int, height: Int) -> List<Size> 
   proof plan_decides(rows, height, steps, 0, column_count)
   var breaks: List<Size> = [0], start: Size = 0, columns_left = column_count
   while start < rows.size {
-    invariant start <= rows.size and needs_at_most(steps[start], columns_left)
     invariant are_breaks(rows, breaks, height) and breaks[breaks.size - 1] == start
-    invariant breaks.size - 1 + columns_left == column_count
 
-    end = choose_end(rows, steps, start, columns_left)
-    prove is_run(rows, start, end, height)
-    start = end
+    start = choose_end(rows, steps, start, columns_left)
     breaks.push(start)
     columns_left -= 1
   }
@@ -196,14 +191,6 @@ fn plan(rows: [Row], height: Int) -> List<Step?> {
   steps[end] = Step { columns: 0, end }
   for start in reverse 0..rows.size {
     invariant start <= end <= rows.size and is_plan(rows, height, steps, start)
-    invariant every at in 0..start { steps[at] is none }
-    invariant every at in end + 1..steps.size {
-      steps[at] is none or rows[at - 1].bottom - rows[start].top > height
-    }
-
-    invariant every at in 0..steps.size {
-      if steps[at] is some(step) { end <= step.end }
-    }
 
     // A later start never needs more columns, which is why the furthest end is the best.
     invariant every later in 0..steps.size {
@@ -214,13 +201,8 @@ fn plan(rows: [Row], height: Int) -> List<Step?> {
 
     row = rows[start]
     while end > start and (steps[end] is none or rows[end - 1].bottom - row.top > height) {
-      invariant start <= end <= rows.size
       invariant every at in end + 1..steps.size {
         steps[at] is none or rows[at - 1].bottom - row.top > height
-      }
-
-      invariant every at in 0..steps.size {
-        if steps[at] is some(step) { end <= step.end }
       }
 
       end -= 1
@@ -228,11 +210,6 @@ fn plan(rows: [Row], height: Int) -> List<Step?> {
 
     can_start = start == 0 or rows[start - 1].can_break_after
     if can_start and end - start >= row.min_rows and steps[end] is some(rest) {
-      prove is_run(rows, start, end, height)
-      prove every at in start + 1..steps.size {
-        if steps[at] is some(step) { step.columns <= rest.columns + 1 }
-      }
-
       steps[start] = Step { columns: rest.columns + 1, end }
     }
   }

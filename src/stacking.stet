@@ -39,7 +39,6 @@ pub fn stack(blocks: [Block], column_count: Int) -> Layout {
       end = stretch_end(blocks, first)
       stretch = stretches.pour(blocks, first, end, column_count, top)
       height = top + stretch.height
-      prove rules.extent(:stretch(stretch)) == rules.Extent { first, end, top, bottom: height }
       prove rules.is_section(blocks, column_count, :stretch(stretch))
       sections.push(:stretch(stretch))
       first = end

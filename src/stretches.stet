@@ -74,7 +74,6 @@ fn find_limiting_block(
   while low < high {
     invariant first <= low <= high < end
       and not holds_before(rows, high + 1, column_count, height - 1)
-    invariant low == first or holds_before(rows, low, column_count, height - 1)
 
     middle = (low + high) / 2
     row_count = rows.partition_point(row => row.block <= middle)
@@ -110,18 +109,10 @@ fn cut_columns(
 
   var columns = List<List<Piece>>()
   for at in 0..breaks.size - 1 {
-    invariant columns.size == at
-    invariant every pieces in columns { rules.is_column(blocks, pieces, top, height) }
-    invariant every pieces in columns {
-      every piece in pieces { piece.block <= rows[rows.size - 1].block }
-    }
-
-    invariant every k in 1..at { rules.follows_across(blocks, columns[k - 1], columns[k]) }
     invariant if at > 0 {
       starts_at(columns[0], rows, 0) and ends_at(columns[at - 1], rows, breaks[at])
     }
 
-    prove search.is_run(rows, breaks[at], breaks[at + 1], height)
     column = cut_pieces(blocks, rows, breaks[at], breaks[at + 1], top, height)
     prove if at > 0 { rules.follows_across(blocks, columns[at - 1], column) }
     columns.push(column)
@@ -147,7 +138,6 @@ fn cut_pieces(
   var pieces = List<Piece>(), at = start
   while at < end {
     invariant start <= at <= end
-    invariant every piece in pieces { piece.block <= rows[rows.size - 1].block }
     invariant if at == start {
       pieces.size == 0
     } else {
@@ -178,7 +168,6 @@ fn cut_pieces(
     }
 
     prove rules.is_piece(blocks, next)
-    prove next.top + next.height <= top + height
     prove if at > start { rules.follows_down(blocks, pieces[pieces.size - 1], next) }
     pieces.push(next)
     at += line_count
@@ -237,6 +226,8 @@ proof fn prefix_decides(
 
   if block > first {
     prefix = rows[..rows_before(rows, block)]
+
+    // No row depends on a later block.
     prove are_rows_of(blocks, first, block, prefix)
     optimality.search_misses_nothing(blocks, first, block, prefix, column_count, top, height)
   }
