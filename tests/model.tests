@@ -155,7 +155,8 @@ fn random_block(edit rng: random.Rng, line_count: Size) -> Block {
   }
 }
 
-test "a layout is among the best that trying every break finds" (seed: u64) {
+// They have ten lines in all.
+fn random_blocks(seed: u64) -> List<Block> {
   var rng = random.new(seed), blocks = List<Block>(), lines_left: Size = 10
   longest = 1 + rng.below(10)
   while lines_left > 0 {
@@ -164,7 +165,26 @@ test "a layout is among the best that trying every break finds" (seed: u64) {
     lines_left -= line_count
   }
 
+  blocks
+}
+
+test "a layout is among the best that trying every break finds" (seed: u64) {
+  blocks = random_blocks(seed)
   for column_count in 1..=5 { check_layout(blocks, column_count) }
+}
+
+test "so is one whose lengths add up to nearly the largest Int" (seed: u64) {
+  small = random_blocks(seed)
+  total = small.sum(block => block.margin_top + block.lines.sum() + block.margin_bottom)
+  scale = Int.max_value() / max(total, 1)
+  blocks = small.map(block => Block {
+    ..block,
+    lines: block.lines.map(height => height * scale),
+    margin_top: block.margin_top * scale,
+    margin_bottom: block.margin_bottom * scale,
+  })
+
+  for column_count in [1, 3, Int.max_value()] { check_layout(blocks, column_count) }
 }
 
 // These are the cases that filling each column in turn gets wrong.
