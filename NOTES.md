@@ -15,3 +15,10 @@
 6. The block that's named really prevents a shorter result.
 
 ## Other rules
+- Where several layouts share the least height, each column takes about an equal share of what's left. Equal items use every column and put the longer ones first, as in 2, 1, 1. This is a rule of thumb, and not always the most even layout.
+- A full-width block is never split, whatever its `splits` says.
+- `keep_with_next` does nothing on a full-width block, just before one, or on the last block. It doesn't stop its own block from being split.
+- No rule is ever relaxed to get a shorter result. A paragraph that's too short for its minimums stays whole.
+- Split points may come in any order and may repeat. A minimum of 0 lines means the same as 1.
+- A block of no height still has its margins, which don't merge through it.
+- The layout has no margin above its first section or below its last. With no blocks, it has no sections and a height of 0.
