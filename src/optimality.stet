@@ -112,7 +112,7 @@ pub spec fn rows_fit(
   column_count: Int,
   height: Int,
 ) -> Bool {
-  any rows: List<Row> {
+  any rows: [Row] {
     are_rows_of(blocks, first, end, rows) and can_hold(rows, 0, column_count, height)
   }
 }
@@ -130,7 +130,7 @@ pub proof fn nothing_shorter_fits(
     if rows_fit(blocks, first, end, column_count, other) { other > height }
   }
 
-  prove every same: List<Row> {
+  prove every same: [Row] {
     if are_rows_of(blocks, first, end, same) { same == rows }
   } by {
     flow.rows_are_unique(blocks, first, end, same, rows)
