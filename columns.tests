@@ -155,3 +155,59 @@ test "a block goes to the next column if that's more even" {
   stretch = only_stretch([100, 20, 20, 45, 5].map(height => solid(height)), 3)
   expect stretch.columns.map(pieces => pieces.sum(piece => piece.height)) == [100, 40, 50]
 }
+
+// A footer's group of links.
+fn group(height: Int) -> Block { Block { lines: [height], margin_bottom: 24 } }
+
+fn prose(line_count: Size) -> Block {
+  Block { ..paragraph(line_count, 2, 2), lines: List.filled(line_count, 16), margin_bottom: 8 }
+}
+
+const title = Block { lines: [24], margin_bottom: 6, keep_with_next: true }
+
+test "two groups don't share a column while another is blank" {
+  blocks = [204, 84, 84, 124].map(height => group(height))
+  expect sketch(blocks, 4) == "204: 0[0..1]@0 | 1[0..1]@0 | 2[0..1]@0 | 3[0..1]@0"
+  expect only_stretch(blocks, 4).limiting_block == 0
+}
+
+test "short groups before a tall one get a column each, however many more are asked for" {
+  blocks = [64, 64, 64, 64, 184].map(height => group(height))
+  column_count = each(5, 6, Int.max_value())
+  expect sketch(blocks, column_count)
+    == "184: 0[0..1]@0 | 1[0..1]@0 | 2[0..1]@0 | 3[0..1]@0 | 4[0..1]@0"
+  expect only_stretch(blocks, column_count).limiting_block == 4
+}
+
+test "a paragraph is split again to fill a column" {
+  blocks = [title, prose(2), prose(6), prose(3)]
+  expect sketch(blocks, 5)
+    == "62: 0[0..1]@0 1[0..2]@30 | 2[0..2]@0 | 2[2..4]@0 | 2[4..6]@0 | 3[0..3]@0"
+  expect only_stretch(blocks, 5).limiting_block == 1
+}
+
+test "no rule is bent to fill a column" {
+  blocks = [title, prose(3), solid(40)]
+  expect sketch(blocks, 4) == "78: 0[0..1]@0 1[0..3]@30 | 2[0..1]@0"
+  expect only_stretch(blocks, 4).limiting_block == 1
+}
+
+test "the stretches on both sides of a full-width block fill their columns" {
+  groups = [64, 64, 164].map(height => group(height))
+  blocks = groups + [Block { lines: [30], spans_columns: true }] + groups
+  expect outline(blocks, 3) == "stretch 0..164, block 3 188..218, stretch 218..382 = 382"
+
+  [:stretch(above), _, :stretch(below)] = balance(blocks, 3).sections else panic("no stretches")
+  expect above.columns.map(pieces => pieces.map(piece => piece.block)) == [[0], [1], [2]]
+  expect below.columns.map(pieces => pieces.map(piece => piece.block)) == [[4], [5], [6]]
+  expect above.limiting_block == 2 and below.limiting_block == 6
+}
+
+test "seven equal blocks in three columns come out as 3, 2 and 2" {
+  expect sketch(List.filled(7, solid(10)), 3)
+    == "30: 0[0..1]@0 1[0..1]@10 2[0..1]@20 | 3[0..1]@0 4[0..1]@10 | 5[0..1]@0 6[0..1]@10"
+}
+
+test "a block of no height fills a column" {
+  expect sketch([solid(0), solid(0), solid(10)], 3) == "10: 0[0..1]@0 | 1[0..1]@0 | 2[0..1]@0"
+}
