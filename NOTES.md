@@ -13,6 +13,8 @@
 4. A block that stays with the next one ends in the column where that one starts.
 5. Nothing overlaps or sticks out: margins merge in a column and are dropped at its top, and the columns restart beneath a full-width block.
 6. The block that's named really prevents a shorter result.
+7. No column is left blank if a layout of the same height, under the same rules, could use more of the columns that I asked for. A column is used if it holds a piece, even one of no height.
+8. No stretch is made taller, and no rule about splits or staying with the next block is bent, to fill a column.
 
 ## Other rules
 - Where several layouts share the least height, each column takes about an equal share of what's left. Equal items use every column and put the longer ones first, as in 2, 1, 1. This is a rule of thumb, and not always the most even layout.

@@ -106,7 +106,23 @@ pub spec fn can_arrange(
   }
 }
 
+// No arrangement of the stretch's height uses more of the `column_count` columns than it does.
+pub spec fn uses_most_columns(
+  blocks: [Block],
+  first: Int,
+  end: Int,
+  column_count: Int,
+  stretch: Stretch,
+) -> Bool {
+  every columns: List<List<Piece>> {
+    if stretch.columns.size < columns.size <= column_count {
+      not is_arrangement(blocks, first, end, columns, stretch.top, stretch.height)
+    }
+  }
+}
+
 // The stretch follows the rules, none that does is shorter, and its limiting block is the reason.
+// It leaves no column blank that could be used.
 pub spec fn is_balanced(
   blocks: [Block],
   first: Int,
@@ -119,6 +135,7 @@ pub spec fn is_balanced(
   stretch.columns.size <= column_count
     and is_arrangement(blocks, first, end, stretch.columns, stretch.top, stretch.height)
     and not can_arrange(blocks, first, end, column_count, stretch.top, shorter)
+    and uses_most_columns(blocks, first, end, column_count, stretch)
     and if stretch.limiting_block is some(block) {
       stretch.height > 0
         and first <= block < end

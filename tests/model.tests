@@ -82,7 +82,11 @@ fn check_stretch(blocks: [Block], first: Size, end: Size, column_count: Int, str
   expect stretch.height == least_height(blocks, first, end, column_count)
 
   chosen = Arrangement { height: stretch.height, columns: stretch.columns }
-  expect arrangements(blocks, first, end, column_count, stretch.top).has(chosen)
+  allowed = arrangements(blocks, first, end, column_count, stretch.top)
+  expect allowed.has(chosen)
+
+  shortest = allowed.filter(each => each.height == stretch.height)
+  expect stretch.columns.size == shortest.map(each => each.columns.size).max()
 
   var limiting = first
   while least_height(blocks, first, limiting + 1, column_count) < stretch.height { limiting += 1 }
@@ -185,6 +189,15 @@ test "so is one whose lengths add up to nearly the largest Int" (seed: u64) {
   })
 
   for column_count in [1, 3, Int.max_value()] { check_layout(blocks, column_count) }
+}
+
+test "so is a footer of solid groups, in any number of columns" (seed: u64) {
+  var rng = random.new(seed), groups = List<Block>()
+  for _ in 0..2 + rng.below(6) {
+    groups.push(Block { lines: [24 + 20 * rng.below(10)], margin_bottom: 24 })
+  }
+
+  for column_count in 1..=groups.size + 1 { check_layout(groups, column_count) }
 }
 
 // These are the cases that filling each column in turn gets wrong.
