@@ -63,7 +63,7 @@ It fails with a `Problem` if there are no columns, a block has no lines, a numbe
 ## What you get
 A `Layout` has its `height`, and its `sections` from the top. Each is a full-width `Piece`, or a `Stretch` of the blocks between those, which has:
 - `top` and `height`.
-- `columns`, the pieces in each column. Unused columns at the end are left out, so there may be fewer than you asked for.
+- `columns`, the pieces in each column. It uses as many columns as any layout of its height can, up to the number that you asked for. Those that can't be used are left out, so there may be fewer.
 - `limiting_block`, the block that prevents a shorter result: the stretch's blocks before it would fit in shorter columns, but with it they don't. It's none if the height is 0.
 
 A `Piece` has its `block`'s index, its lines from `first_line` up to but not including `end_line`, its `top` and its `height`. Indexes start at 0, and every `top` is measured from the top of the layout.
@@ -73,6 +73,7 @@ The time grows with the number of lines, times a logarithm. A million lines take
 ## What's proved
 These hold of every layout that `balance` returns. src/rules.stet states them.
 - No smaller whole-number height would hold a stretch in that many columns under the same rules.
+- No layout of a stretch that has the same height and follows the same rules uses more of the columns that you asked for.
 - Reading down and then across gives the original order, with no line lost or repeated.
 - A block is split only where it allows, and with the requested lines on each side.
 - Within a stretch, a block that stays with the next ends in the column where that one starts.
@@ -83,6 +84,6 @@ It's also proved that a call ends, and that it refuses just the input that's lis
 
 ## What's only tested
 - The exact gaps above and below a full-width block. Whole layouts are compared with a model that tries every set of breaks.
-- How evenly the columns end, where several layouts share the least height.
+- How evenly the columns end, where several layouts have the least height and use the most columns.
 - Which `Problem` is reported, and the speed.
 - That nothing panics. Sums and indexes are checked at run time, and tested up to the largest lengths that are accepted.

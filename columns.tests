@@ -211,3 +211,14 @@ test "seven equal blocks in three columns come out as 3, 2 and 2" {
 test "a block of no height fills a column" {
   expect sketch([solid(0), solid(0), solid(10)], 3) == "10: 0[0..1]@0 | 1[0..1]@0 | 2[0..1]@0"
 }
+
+test "the content is shared among the columns that can be used, however many are asked for" {
+  column_count = each(4, 5, Int.max_value())
+  expect sketch([solid(200), paragraph(19, 5, 5)], column_count)
+    == "200: 0[0..1]@0 | 1[0..7]@0 | 1[7..13]@0 | 1[13..19]@0"
+}
+
+test "a column stops short of its share where the rest couldn't fill the others" {
+  blocks = [10, 10, 10, 10, 100].map(height => solid(height))
+  expect sketch(blocks, 4) == "100: 0[0..1]@0 1[0..1]@10 | 2[0..1]@0 | 3[0..1]@0 | 4[0..1]@0"
+}

@@ -142,7 +142,7 @@ pub spec fn is_in_block_order(rows: [Row]) -> Bool {
 pub proof fn rows_run_down(blocks: [Block], first: Int, end: Int, rows: [Row]) {
   require are_well_formed(blocks), are_rows_of(blocks, first, end, rows)
   claim runs_down(rows) and rows[0].min_rows <= rows.size
-  claim is_in_block_order(rows)
+  claim is_in_block_order(rows) and search.has_ordered_minimums(rows)
 
   prove every later in 0..rows.size {
     every at in 0..later {

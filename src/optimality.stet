@@ -4,7 +4,7 @@
 import ./flow { are_rows_of }
 import ./input { Block }
 import ./rules { is_arrangement }
-import ./search { Row, can_hold }
+import ./search { Row, can_fill, can_hold }
 import ./stretches { Piece, Stretch }
 
 pub proof fn search_misses_nothing(
@@ -32,6 +32,25 @@ pub proof fn search_misses_nothing(
       start: 0,
       row: 0,
     })
+  }
+}
+
+pub proof fn arrangements_fill(
+  blocks: [Block],
+  first: Int,
+  end: Int,
+  rows: [Row],
+  top: Int,
+  height: Int,
+) {
+  require are_rows_of(blocks, first, end, rows)
+  claim every columns: List<List<Piece>> {
+    if is_arrangement(blocks, first, end, columns, top, height) {
+      can_fill(rows, 0, columns.size, height)
+    }
+  } by {
+    head = Place { column: 0, piece: 0, start: 0, row: 0 }
+    follow_pieces(blocks, first, end, rows, columns, columns.size, top, height, head)
   }
 }
 
@@ -68,6 +87,7 @@ proof fn follow_pieces(
   require are_rows_of(blocks, first, end, rows), is_place(rows, columns, top, at)
   require is_arrangement(blocks, first, end, columns, top, height), columns.size <= column_count
   claim can_hold(rows, at.start, column_count - at.column, height)
+  claim can_fill(rows, at.start, columns.size - at.column, height)
   decreases rows.size - at.row
 
   pieces = columns[at.column]

@@ -32,6 +32,11 @@ pub spec fn runs_down(rows: [Row]) -> Bool {
     }
 }
 
+// A column that starts later can't end sooner.
+pub spec fn has_ordered_minimums(rows: [Row]) -> Bool {
+  every at in 1..rows.size { rows[at - 1].min_rows <= rows[at].min_rows + 1 }
+}
+
 pub spec fn is_break(rows: [Row], at: Int) -> Bool {
   at == 0 or at == rows.size or (0 < at < rows.size and rows[at - 1].can_break_after)
 }
@@ -52,6 +57,16 @@ pub spec fn can_hold(rows: [Row], start: Int, column_count: Int, height: Int) ->
   if start == rows.size { return column_count >= 0 }
   column_count > 0 and any end in 0..rows.size + 1 {
     is_run(rows, start, end, height) and can_hold(rows, end, column_count - 1, height)
+  }
+}
+
+// Some choice of breaks gets the rows from `start` on into exactly this many columns.
+pub spec fn can_fill(rows: [Row], start: Int, column_count: Int, height: Int) -> Bool {
+  decreases max(column_count, 0)
+
+  if start == rows.size { return column_count == 0 }
+  column_count > 0 and any end in 0..rows.size + 1 {
+    is_run(rows, start, end, height) and can_fill(rows, end, column_count - 1, height)
   }
 }
 
@@ -90,6 +105,29 @@ spec fn is_plan(rows: [Row], height: Int, steps: [Step?], from: Int) -> Bool {
     }
 }
 
+// From `from` on, `most` counts the columns that come of ending each one as soon as the plan
+// allows.
+spec fn are_most_columns(rows: [Row], steps: [Step?], most: [Size], from: Int) -> Bool {
+  from >= 0
+    and steps.size == rows.size + 1
+    and most.size == rows.size + 1
+    and most[rows.size] == 0
+    and (every at in from..rows.size {
+      soonest = min(at + rows[at].min_rows, rows.size)
+      soonest > at
+        and if steps[at] is some(step) {
+          most[at] == most[soonest] + 1
+            and step.columns <= most[at + 1] + 1
+            and step.columns <= most[at]
+        } else {
+          most[at] == most[at + 1] and most[at] <= most[soonest] + 1
+        }
+    })
+    and every later in from..most.size {
+      every at in from..later { most[later] <= most[at] }
+    }
+}
+
 pub fn least_height(rows: [Row], column_count: Int) -> Int {
   require rows.size > 0, column_count > 0
   proved require runs_down(rows) and rows[0].min_rows <= rows.size
@@ -118,18 +156,32 @@ pub fn fits(rows: [Row], column_count: Int, height: Int) -> Bool {
 }
 
 // Returns the row at which each column starts, and then the number of rows. The rows have to fit.
+// They get as many of the columns as they can fill.
 pub fn choose_breaks(rows: [Row], column_count: Int, height: Int) -> List<Size> {
   proved require runs_down(rows) and can_hold(rows, 0, column_count, height)
+  proved require has_ordered_minimums(rows)
   claim are_breaks(rows, result, height) and result[result.size - 1] == rows.size
   claim result.size - 1 <= column_count
+  claim every more in result.size..column_count + 1 { not can_fill(rows, 0, more, height) }
 
   steps = plan(rows, height)
   proof plan_decides(rows, height, steps, 0, column_count)
-  var breaks: List<Size> = [0], start: Size = 0, columns_left = column_count
+  most = most_columns(rows, steps, proof_only(height))
+  prove every more: Int {
+    if can_fill(rows, 0, more, height) { more <= most[0] }
+  } by {
+    none_fills_more(rows, height, steps, most, 0, more)
+  }
+
+  var breaks: List<Size> = [0], start: Size = 0, columns_left = min(column_count, most[0])
   while start < rows.size {
     invariant are_breaks(rows, breaks, height) and breaks[breaks.size - 1] == start
+    invariant breaks.size - 1 + columns_left == min(column_count, most[0])
+    invariant start <= rows.size
+      and needs_at_most(steps[start], columns_left)
+      and columns_left <= most[start]
 
-    start = choose_end(rows, steps, start, columns_left)
+    start = choose_end(rows, steps, most, start, columns_left)
     breaks.push(start)
     columns_left -= 1
   }
@@ -138,25 +190,30 @@ pub fn choose_breaks(rows: [Row], column_count: Int, height: Int) -> List<Size> 
 }
 
 // Ends a column as soon as it has its share of what's left and the rest will fit. Filling it would
-// leave the last columns short, as when four items in three columns come out as 2, 2 and 0.
-fn choose_end(rows: [Row], steps: [Step?], start: Size, columns_left: Int) -> Size {
-  proved require runs_down(rows) and steps.size == rows.size + 1 and start < rows.size
+// leave the last columns short, as when four items in three columns come out as 2, 2 and 0. It
+// stops short of its share if that would leave too little to fill the other columns.
+fn choose_end(rows: [Row], steps: [Step?], most: [Size], start: Size, columns_left: Int) -> Size {
+  proved require runs_down(rows) and are_most_columns(rows, steps, most, 0) and start < rows.size
+  proved require columns_left <= most[start]
   proved require steps[start] is some(step)
     and start + rows[start].min_rows <= step.end <= rows.size
     and needs_at_most(steps[step.end], columns_left - 1)
   claim steps[start] is some(step) and start + rows[start].min_rows <= result <= step.end
-  claim needs_at_most(steps[result], columns_left - 1)
+  claim needs_at_most(steps[result], columns_left - 1) and columns_left - 1 <= most[result]
 
   furthest = steps[start] else never
   goal = rows[start].top + (level(rows, rows.size) - rows[start].top).ceil_div(columns_left)
   var chosen = start, last_gain = 0
   for end in start + rows[start].min_rows..furthest.end + 1 {
     invariant if chosen == start {
-      end <= furthest.end
+      end <= furthest.end and columns_left - 1 <= most[end]
     } else {
       start + rows[start].min_rows <= chosen < end
         and needs_at_most(steps[chosen], columns_left - 1)
+        and columns_left - 1 <= most[chosen]
     }
+
+    if most[end] < columns_left - 1 { break }
 
     rest = steps[end] else continue
     if rest.columns >= columns_left { continue }
@@ -215,6 +272,51 @@ fn plan(rows: [Row], height: Int) -> List<Step?> {
   }
 
   steps
+}
+
+// Returns, for each row and for the end, the most columns that can be filled from a start there or
+// later. Any number between a step's fewest and this can be filled too.
+fn most_columns(rows: [Row], steps: [Step?], height: ProofOnly<Int>) -> List<Size> {
+  proved require runs_down(rows) and has_ordered_minimums(rows) and is_plan(rows, height, steps, 0)
+  claim are_most_columns(rows, steps, result, 0)
+
+  var most = List<Size>.filled(rows.size + 1, 0)
+  for start in reverse 0..rows.size {
+    invariant are_most_columns(rows, steps, most, start)
+
+    most[start] = if steps[start] is none {
+      most[start + 1]
+    } else {
+      most[start + rows[start].min_rows] + 1
+    }
+  }
+
+  most
+}
+
+proof fn none_fills_more(
+  rows: [Row],
+  height: Int,
+  steps: [Step?],
+  most: [Size],
+  start: Int,
+  column_count: Int,
+) {
+  require is_plan(rows, height, steps, 0), are_most_columns(rows, steps, most, 0)
+  require 0 <= start <= rows.size
+  claim if can_fill(rows, start, column_count, height) {
+    steps[start] is not none and column_count <= most[start]
+  }
+
+  decreases rows.size - start
+
+  prove every end in start + 1..rows.size + 1 {
+    if can_fill(rows, end, column_count - 1, height) {
+      steps[end] is not none and column_count - 1 <= most[end]
+    }
+  } by {
+    none_fills_more(rows, height, steps, most, end, column_count - 1)
+  }
 }
 
 proof fn plan_decides(rows: [Row], height: Int, steps: [Step?], start: Int, column_count: Int) {

@@ -42,6 +42,7 @@ pub fn pour(blocks: [Block], first: Size, end: Size, column_count: Int, top: Int
 
   proof optimality.search_misses_nothing(blocks, first, end, rows, column_count, top, height - 1)
   proof optimality.nothing_shorter_fits(blocks, first, end, rows, column_count, height - 1)
+  proof optimality.arrangements_fill(blocks, first, end, rows, top, height)
   spec limit = limiting_block else first
   proof prefix_decides(blocks, first, end, rows, limit, column_count, top, height - 1)
   proof prefix_decides(blocks, first, end, rows, limit + 1, column_count, top, height - 1)
