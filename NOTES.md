@@ -1,20 +1,15 @@
 # Notes
 
-## Open questions about the spec
-- **Which block "prevents a shorter result"?** Often several do so together. We name the first block at which every shorter height runs out: the blocks before it would fit in shorter columns, and with it they don't. Each stretch has its own, unless its height is 0.
-- **Does a margin count at the foot of a column?** The spec only drops margins at the top. We leave them out of a column's height at both ends, since a margin at the foot shouldn't push a block out of a column that has room for it.
-- **What of the margins around a full-width block?** Its top margin merges with the bottom margin of each column above, and it clears them all. Its bottom margin is kept, and the columns beneath start level there, with their own top margins dropped.
-- **What is "each side" when a paragraph is split twice?** We count the lines in the piece beside the split, and not all that are left of the paragraph. So a middle piece has to meet both minimums.
-
 ## Rules that must always hold
 1. No smaller whole-number height would hold a stretch in that many columns under the same rules.
 2. Reading down and then across gives the original order, with no line lost or repeated.
-3. A paragraph is split only where I allowed it, and with at least the lines I asked for on each side.
+3. A paragraph is split only where I allowed it, and with at least the lines I asked for on each side. Those are counted in the piece beside the split, so a piece between two splits has to meet both minimums.
 4. A block that stays with the next one ends in the column where that one starts.
-5. Nothing overlaps or sticks out: margins merge in a column and are dropped at its top, and the columns restart beneath a full-width block.
-6. The block that's named really prevents a shorter result.
+5. Nothing overlaps or sticks out: margins merge in a column and don't count at its top or its foot, and the columns restart beneath a full-width block.
+6. The block that's named really prevents a shorter result. It's the first at which every shorter height runs out: the blocks before it would fit in shorter columns, and with it they don't. Each stretch has its own, unless its height is 0.
 7. No column is left blank if a layout of the same height, under the same rules, could use more of the columns that I asked for. A column is used if it holds a piece, even one of no height.
 8. No stretch is made taller, and no rule about splits or staying with the next block is bent, to fill a column.
+9. A full-width block's top margin merges with the bottom margin of each column above, and it clears them all. Its bottom margin is kept, and the columns beneath start level there, with their own top margins dropped.
 
 ## Other rules
 - Where several layouts have the least height and use the most columns, each column takes about an equal share of what's left. Columns that can't be used get no share, so asking for more of them changes nothing. Equal items use every column and put the longer ones first, as in 2, 1, 1. This is a rule of thumb, and not always the most even layout.
