@@ -12,7 +12,7 @@
 9. A full-width block's top margin merges with the bottom margin of each column above, and it clears them all. Its bottom margin is kept, and the columns beneath start level there, with their own top margins dropped.
 
 ## Other rules
-- Where several layouts have the least height and use the most columns, each column takes about an equal share of what's left. Columns that can't be used get no share, so asking for more of them changes nothing. Equal items use every column and put the longer ones first, as in 2, 1, 1. This is a rule of thumb, and not always the most even layout.
+- Where several layouts have the least height and use the most columns, each column takes about an equal share of what's left. Columns that can't be used get no share, so asking for more of them changes nothing. Equal items use every column and, if they have any height, put the longer ones first, as in 2, 1, 1. This is a rule of thumb, and not always the most even layout.
 - A full-width block is never split, whatever its `splits` says.
 - `keep_with_next` does nothing on a full-width block, just before one, or on the last block. It doesn't stop its own block from being split.
 - No rule is ever relaxed to get a shorter result. A paragraph that's too short for its minimums stays whole.
