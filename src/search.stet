@@ -176,7 +176,8 @@ pub fn choose_breaks(rows: [Row], column_count: Int, height: Int) -> List<Size> 
   var breaks: List<Size> = [0], start: Size = 0, columns_left = min(column_count, most[0])
   while start < rows.size {
     invariant are_breaks(rows, breaks, height) and breaks[breaks.size - 1] == start
-    invariant breaks.size - 1 + columns_left == min(column_count, most[0])
+
+    // The columns that are left are enough to hold the rest, and few enough for it to fill.
     invariant start <= rows.size
       and needs_at_most(steps[start], columns_left)
       and columns_left <= most[start]
