@@ -10,6 +10,7 @@
 7. No column is left blank if a layout of the same height, under the same rules, could use more of the columns that I asked for. A column is used if it holds a piece, even one of no height.
 8. No stretch is made taller, and no rule about splits or staying with the next block is bent, to fill a column.
 9. A full-width block's top margin merges with the bottom margin of each column above, and it clears them all. Its bottom margin is kept, and the columns beneath start level there, with their own top margins dropped.
+10. A `Problem` is one that the input really has. If it names a block, that block has it, and no earlier block has any.
 
 ## Other rules
 - Where several layouts have the least height and use the most columns, each column takes about an equal share of what's left. Columns that can't be used get no share, so asking for more of them changes nothing. Equal items use every column and, if they have any height, put the longer ones first, as in 2, 1, 1. This is a rule of thumb, and not always the most even layout.
@@ -17,5 +18,6 @@
 - `keep_with_next` does nothing on a full-width block, just before one, or on the last block. It doesn't stop its own block from being split.
 - No rule is ever relaxed to get a shorter result. A paragraph that's too short for its minimums stays whole.
 - Split points may come in any order and may repeat. A minimum of 0 lines means the same as 1.
+- Of several problems the first is reported: having no columns, and then each block's in turn. For a block the order is no lines, a negative number, a split point outside it, and then being too tall along with the blocks before it.
 - A block of no height still has its margins, which don't merge through it.
 - The layout has no margin above its first section or below its last. With no blocks, it has no sections and a height of 0.

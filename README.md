@@ -80,10 +80,13 @@ These hold of every layout that `balance` returns. src/rules.stet states them.
 - Each column starts at its stretch's top with no margin, its blocks are their merged margins apart, and none sticks out. Full-width blocks are whole, and no section overlaps the one above.
 - No shorter columns hold a stretch as far as its limiting block, and the blocks before that one come out shorter by themselves.
 
-It's also proved that a call ends, and that it refuses just the input that's listed above.
+These hold of every call. src/input.stet states the first two.
+- It refuses just the input that's listed above.
+- The input really has the `Problem` that's reported. If that names a block, the block has that problem, and the blocks before it would be accepted.
+- It ends.
 
 ## What's only tested
 - The exact gaps above and below a full-width block. Whole layouts are compared with a model that tries every set of breaks.
 - How evenly the columns end, where several layouts have the least height and use the most columns.
-- Which `Problem` is reported, and the speed.
+- Which `Problem` is reported where one block has several, the messages, and the speed.
 - That nothing panics. Sums and indexes are checked at run time, and tested up to the largest lengths that are accepted.

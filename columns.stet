@@ -18,6 +18,7 @@ pub type Layout = stacking.Layout
 // Lays the blocks out in at most `column_count` columns, with each stretch as short as it can be.
 pub fn balance(blocks: [Block], column_count: Int) -> Layout fails Problem {
   claim succeeds == input.is_acceptable(blocks, column_count)
+  claim if fails input.Problem(problem) { input.is_first_problem(blocks, column_count, problem) }
   claim if succeeds {
     rules.are_stacked(result.sections, blocks.size, result.height)
   }

@@ -72,9 +72,45 @@ pub spec fn is_acceptable(blocks: [Block], column_count: Int) -> Bool {
     and blocks.sum(block => outer_height(block)) <= Int.max_value()
 }
 
+// The input really has this problem, and no earlier block has any.
+pub spec fn is_first_problem(blocks: [Block], column_count: Int, problem: Problem) -> Bool {
+  match problem {
+    :no_columns => column_count < 1
+    :no_lines(at) | :negative_number(at) | :split_outside_block(at) => 0 <= at < blocks.size
+      and is_acceptable(blocks[..at], column_count)
+      and is_problem_of(blocks[at], at, problem)
+
+    // A later block may be at fault too, but a negative length there doesn't make up for these.
+    :too_tall => column_count > 0 and any end in 0..=blocks.size {
+      are_well_formed(blocks[..end])
+        and blocks[..end].sum(block => outer_height(block)) > Int.max_value()
+    }
+  }
+}
+
+spec fn is_problem_of(block: Block, index: Int, problem: Problem) -> Bool {
+  match problem {
+    :no_columns | :too_tall => false
+    :no_lines(at) => at == index and block.lines.size == 0
+    :negative_number(at) => at == index and has_negative_number(block)
+    :split_outside_block(at) => at == index
+      and block.splits is :after(points)
+      and any point in points { point <= 0 or point >= block.lines.size }
+  }
+}
+
+spec fn has_negative_number(block: Block) -> Bool {
+  (any height in block.lines { height < 0 })
+    or block.margin_top < 0
+    or block.margin_bottom < 0
+    or block.min_lines_before < 0
+    or block.min_lines_after < 0
+}
+
 // Once this has passed, no sum of the blocks' lengths can overflow.
 pub fn check_input(blocks: [Block], column_count: Int) fails Problem {
   claim succeeds == is_acceptable(blocks, column_count)
+  claim if fails Problem(problem) { is_first_problem(blocks, column_count, problem) }
 
   if column_count < 1 { fail :no_columns }
 
@@ -89,6 +125,7 @@ pub fn check_input(blocks: [Block], column_count: Int) fails Problem {
 
 fn check_block(block: Block, at: Int) fails Problem {
   claim succeeds == is_well_formed(block)
+  claim if fails Problem(problem) { is_problem_of(block, at, problem) }
 
   if block.lines.is_empty() { fail :no_lines(at) }
 
