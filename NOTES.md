@@ -9,7 +9,7 @@
 6. The block that's named really prevents a shorter result. It's the first at which every shorter height runs out: the blocks before it would fit in shorter columns, and with it they don't. Each stretch has its own, unless its height is 0.
 7. No column is left blank if a layout of the same height, under the same rules, could use more of the columns that I asked for. A column is used if it holds a piece, even one of no height.
 8. No stretch is made taller, and no rule about splits or staying with the next block is bent, to fill a column.
-9. A full-width block's top margin merges with the bottom margin of each column above, and it clears them all. Its bottom margin is kept, and the columns beneath start level there, with their own top margins dropped.
+9. A full-width block's top margin merges with the bottom margin of each column above, and it clears them all by no more than one of them needs. A column that ends at a split has no bottom margin. The block's own bottom margin is kept, and the columns beneath start level there, with their own top margins dropped.
 10. A `Problem` is one that the input really has. If it names a block, that block has it, and no earlier block has any.
 
 ## Other rules

@@ -77,7 +77,8 @@ These hold of every layout that `balance` returns. src/rules.stet states them.
 - Reading down and then across gives the original order, with no line lost or repeated.
 - A block is split only where it allows, and with the requested lines on each side.
 - Within a stretch, a block that stays with the next ends in the column where that one starts.
-- Each column starts at its stretch's top with no margin, its blocks are their merged margins apart, and none sticks out. Full-width blocks are whole, and no section overlaps the one above.
+- Each column starts at its stretch's top with no margin, its blocks are their merged margins apart, and none sticks out. The stretch ends at the foot of its tallest column.
+- Full-width blocks are whole, and no section overlaps the one above. A full-width block's top margin merges with the bottom margin of each column or full-width block above, and it's no lower than clearing them all takes. The columns beneath it start just its bottom margin below it.
 - No shorter columns hold a stretch as far as its limiting block, and the blocks before that one come out shorter by themselves.
 
 These hold of every call. src/input.stet states the first two.
@@ -86,7 +87,6 @@ These hold of every call. src/input.stet states the first two.
 - It ends.
 
 ## What's only tested
-- The exact gaps above and below a full-width block. Whole layouts are compared with a model that tries every set of breaks.
 - How evenly the columns end, where several layouts have the least height and use the most columns.
 - Which `Problem` is reported where one block has several, the messages, and the speed.
 - That nothing panics. Sums and indexes are checked at run time, and tested up to the largest lengths that are accepted.

@@ -20,7 +20,7 @@ pub fn balance(blocks: [Block], column_count: Int) -> Layout fails Problem {
   claim succeeds == input.is_acceptable(blocks, column_count)
   claim if fails input.Problem(problem) { input.is_first_problem(blocks, column_count, problem) }
   claim if succeeds {
-    rules.are_stacked(result.sections, blocks.size, result.height)
+    rules.are_stacked(blocks, result.sections, blocks.size, result.height)
   }
 
   claim if succeeds {

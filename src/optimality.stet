@@ -109,6 +109,39 @@ proof fn follow_pieces(
   }
 }
 
+// If no column reached the bottom, the same pieces would fit in shorter columns.
+pub proof fn least_height_is_reached(
+  blocks: [Block],
+  first: Int,
+  end: Int,
+  column_count: Int,
+  stretch: Stretch,
+) {
+  require input.are_well_formed(blocks), stretch.columns.size <= column_count
+  require is_arrangement(blocks, first, end, stretch.columns, stretch.top, stretch.height)
+  require not rules.can_arrange(blocks, first, end, column_count, stretch.top, stretch.height - 1)
+  claim rules.reaches_bottom(stretch)
+
+  prove every pieces in stretch.columns {
+    every piece in pieces {
+      piece.top + piece.height <= pieces[pieces.size - 1].top + pieces[pieces.size - 1].height
+    }
+  } by {
+    column_runs_down(blocks, pieces, stretch.top, stretch.height)
+  }
+
+  prove rules.reaches_bottom(stretch)
+    or is_arrangement(blocks, first, end, stretch.columns, stretch.top, stretch.height - 1)
+}
+
+proof fn column_runs_down(blocks: [Block], pieces: [Piece], top: Int, height: Int) {
+  require input.are_well_formed(blocks), rules.is_column(blocks, pieces, top, height)
+  claim every piece in pieces { piece.height >= 0 }
+  claim every later in 0..pieces.size {
+    every at in 0..later { pieces[at].top + pieces[at].height <= pieces[later].top }
+  }
+}
+
 pub proof fn shorter_before_limiting_block(
   blocks: [Block],
   first: Size,

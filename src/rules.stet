@@ -121,6 +121,13 @@ pub spec fn uses_most_columns(
   }
 }
 
+// The stretch ends at the foot of its tallest column, with no margin beneath that.
+pub spec fn reaches_bottom(stretch: Stretch) -> Bool {
+  any pieces in stretch.columns {
+    pieces.last() is some(foot) and foot.top + foot.height == stretch.top + stretch.height
+  }
+}
+
 // The stretch follows the rules, none that does is shorter, and its limiting block is the reason.
 // It leaves no column blank that could be used.
 pub spec fn is_balanced(
@@ -134,6 +141,7 @@ pub spec fn is_balanced(
 
   stretch.columns.size <= column_count
     and is_arrangement(blocks, first, end, stretch.columns, stretch.top, stretch.height)
+    and reaches_bottom(stretch)
     and not can_arrange(blocks, first, end, column_count, stretch.top, shorter)
     and uses_most_columns(blocks, first, end, column_count, stretch)
     and if stretch.limiting_block is some(block) {
@@ -190,16 +198,47 @@ pub spec fn is_section(blocks: [Block], column_count: Int, section: Section) -> 
   }
 }
 
+// The highest that the full-width block `wide` can be beneath a piece. A block has no bottom margin
+// at a split.
+pub spec fn clearance(blocks: [Block], piece: Piece, wide: Block) -> Int {
+  is_last = ends_block(blocks, piece, piece.block)
+  piece.top + piece.height + if is_last { gap(blocks[piece.block], wide) } else { wide.margin_top }
+}
+
+// The section that begins with the block `next` is just as far beneath the one above as the margins
+// ask, if it starts at `top`.
+pub spec fn is_top_beneath(blocks: [Block], above: Section, next: Block, top: Int) -> Bool {
+  match above {
+    :full_width(piece) if next.spans_columns => top == clearance(blocks, piece, next)
+
+    // Columns keep the bottom margin of a full-width block, and drop their own top margins.
+    :full_width(piece) => piece.block < blocks.size
+      and top == piece.top + piece.height + blocks[piece.block].margin_bottom
+
+    // A full-width block clears every column, and is no lower than one of them needs.
+    :stretch(stretch) => (every pieces in stretch.columns {
+      pieces.last() is some(foot) and top >= clearance(blocks, foot, next)
+    })
+      and any pieces in stretch.columns {
+        pieces.last() is some(foot) and top == clearance(blocks, foot, next)
+      }
+  }
+}
+
+pub spec fn follows_beneath(blocks: [Block], above: Section, below: Section) -> Bool {
+  extent(below).first == extent(above).end
+    and extent(below).top >= extent(above).bottom
+    and blocks.get(extent(below).first) is some(next)
+    and is_top_beneath(blocks, above, next, extent(below).top)
+}
+
 // The sections hold the blocks before `end` in order, one beneath another, from 0 down to `height`.
-pub spec fn are_stacked(sections: [Section], end: Int, height: Int) -> Bool {
+pub spec fn are_stacked(blocks: [Block], sections: [Section], end: Int, height: Int) -> Bool {
   last = sections.last() else return end == 0 and height == 0
 
   extent(sections[0]).first == 0
     and extent(sections[0]).top == 0
     and extent(last).end == end
     and extent(last).bottom == height
-    and every at in 1..sections.size {
-      extent(sections[at]).first == extent(sections[at - 1]).end
-        and extent(sections[at]).top >= extent(sections[at - 1]).bottom
-    }
+    and every at in 1..sections.size { follows_beneath(blocks, sections[at - 1], sections[at]) }
 }

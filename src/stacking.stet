@@ -12,16 +12,21 @@ pub type Section = stretch(Stretch) | full_width(Piece)
 
 pub fn stack(blocks: [Block], column_count: Int) -> Layout {
   proved require input.are_well_formed(blocks)
-  claim rules.are_stacked(result.sections, blocks.size, result.height)
+  claim rules.are_stacked(blocks, result.sections, blocks.size, result.height)
   claim every section in result.sections { rules.is_section(blocks, column_count, section) }
 
   var sections = List<Section>(), height = 0, first: Size = 0
   while first < blocks.size {
-    invariant first <= blocks.size and rules.are_stacked(sections, first, height)
+    invariant first <= blocks.size and rules.are_stacked(blocks, sections, first, height)
     invariant every section in sections { rules.is_section(blocks, column_count, section) }
 
     block = blocks[first]
-    top = if sections.last() is some(above) { top_beneath(blocks, above, block) } else { 0 }
+    top = if sections.last() is some(above) {
+      top_beneath(blocks, above, block, proof_only(column_count))
+    } else {
+      0
+    }
+
     if block.spans_columns {
       piece = Piece {
         block: first,
@@ -57,16 +62,27 @@ fn stretch_end(blocks: [Block], first: Size) -> Size {
 }
 
 // Where the section that begins with `next` starts.
-fn top_beneath(blocks: [Block], above: Section, next: Block) -> Int {
+fn top_beneath(blocks: [Block], above: Section, next: Block, column_count: ProofOnly<Int>) -> Int {
   proved require input.are_well_formed(blocks) and next.margin_top >= 0
+  proved require rules.is_section(blocks, column_count, above)
   claim result >= rules.extent(above).bottom
+  claim rules.is_top_beneath(blocks, above, next, result)
 
   match above {
     :full_width(piece) if next.spans_columns => clear_of(blocks, piece, next)
     :full_width(piece) => piece.bottom() + blocks[piece.block].margin_bottom
     :stretch(stretch) => {
       var top = stretch.top + stretch.height
-      for pieces in stretch.columns {
+      for at, pieces in stretch.columns {
+        invariant top >= stretch.top + stretch.height
+        invariant every done in 0..at {
+          stretch.columns[done].last() is some(foot) and top >= rules.clearance(blocks, foot, next)
+        }
+
+        invariant top == stretch.top + stretch.height or any done in 0..at {
+          stretch.columns[done].last() is some(foot) and top == rules.clearance(blocks, foot, next)
+        }
+
         top = max(top, clear_of(blocks, pieces[pieces.size - 1], next))
       }
 

@@ -47,7 +47,9 @@ pub fn pour(blocks: [Block], first: Size, end: Size, column_count: Int, top: Int
   proof prefix_decides(blocks, first, end, rows, limit, column_count, top, height - 1)
   proof prefix_decides(blocks, first, end, rows, limit + 1, column_count, top, height - 1)
 
-  Stretch { top, height, columns, limiting_block }
+  stretch = Stretch { top, height, columns, limiting_block }
+  proof optimality.least_height_is_reached(blocks, first, end, column_count, stretch)
+  stretch
 }
 
 // The foot of the tallest column won't do, since that column may only be full because a tall block
