@@ -11,6 +11,7 @@
 8. No stretch is made taller, and no rule about splits or staying with the next block is bent, to fill a column.
 9. A full-width block's top margin merges with the bottom margin of each column above, and it clears them all by no more than one of them needs. A column that ends at a split has no bottom margin. The block's own bottom margin is kept, and the columns beneath start level there, with their own top margins dropped.
 10. A `Problem` is one that the input really has. If it names a block, that block has it, and no earlier block has any.
+11. No input makes a call panic. It gets a layout or a `Problem`.
 
 ## Other rules
 - Where several layouts have the least height and use the most columns, each column takes about an equal share of what's left. Columns that can't be used get no share, so asking for more of them changes nothing. Equal items use every column and, if they have any height, put the longer ones first, as in 2, 1, 1. This is a rule of thumb, and not always the most even layout.

@@ -84,9 +84,8 @@ These hold of every layout that `balance` returns. src/rules.stet states them.
 These hold of every call. src/input.stet states the first two.
 - It refuses just the input that's listed above.
 - The input really has the `Problem` that's reported. If that names a block, the block has that problem, and the blocks before it would be accepted.
-- It ends.
+- It ends, and doesn't panic: no sum overflows, and no index is out of range. Running out of memory isn't covered.
 
 ## What's only tested
 - How evenly the columns end, where several layouts have the least height and use the most columns.
 - Which `Problem` is reported where one block has several, the messages, and the speed.
-- That nothing panics. Sums and indexes are checked at run time, and tested up to the largest lengths that are accepted.

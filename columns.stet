@@ -28,6 +28,7 @@ pub fn balance(blocks: [Block], column_count: Int) -> Layout fails Problem {
   }
 
   claim terminates
+  claim never panics
 
   input.check_input(blocks, column_count)
   stacking.stack(blocks, column_count)

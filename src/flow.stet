@@ -1,5 +1,6 @@
 // Turns blocks into rows, as if they all stood in one long column.
 
+import ./bounds
 import ./input { Block, are_well_formed, is_well_formed }
 import ./rules
 import ./search { Row, runs_down }
@@ -47,12 +48,19 @@ pub spec fn are_rows_of(blocks: [Block], first: Int, end: Int, rows: [Row]) -> B
 // Returns a row for each line of the blocks from `first` up to `end`.
 pub fn rows_of(blocks: [Block], first: Size, end: Size) -> List<Row> {
   require first < end <= blocks.size
-  proved require are_well_formed(blocks)
+  proved require bounds.fit_an_int(blocks)
   claim are_rows_of(blocks, first, end, result)
+  claim never panics
 
+  proof bounds.depth_grows(blocks)
   var rows = List<Row>()
   for at in first..end {
     invariant if at == first { rows.size == 0 } else { are_rows_of(blocks, first, at, rows) }
+
+    proof if at > first {
+      bounds.rows_are_within(blocks, first, at, rows)
+      rows_run_down(blocks, first, at, rows)
+    }
 
     top = if rows.last() is some(above) {
       above.bottom + merged_margin(blocks[at - 1], blocks[at])
@@ -92,12 +100,15 @@ spec fn has_added(
 
 fn add_rows(edit rows: List<Row>, block: Block, at: Size, block_top: Int) {
   proved require is_well_formed(block)
+  proved require block_top >= 0 and block_top + block.lines.sum() <= Int.max_value()
   claim has_added(old rows, rows, block, at, block_top, block.lines.size)
+  claim never panics
 
   is_split_point = split_points(block)
   var top = block_top
   for line, height in block.lines {
     invariant top == if line == 0 { block_top } else { rows[rows.size - 1].bottom }
+    invariant top == block_top + block.lines[..line].sum()
 
     before = line + 1
     after = block.lines.size - before

@@ -62,7 +62,7 @@ pub spec fn are_well_formed(blocks: [Block]) -> Bool {
   every block in blocks { is_well_formed(block) }
 }
 
-spec fn outer_height(block: Block) -> Int {
+pub spec fn outer_height(block: Block) -> Int {
   block.margin_top + block.lines.sum() + block.margin_bottom
 }
 

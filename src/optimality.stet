@@ -1,6 +1,7 @@
 // Shows that the search over rows considers every arrangement that the rules allow, and that the
 // blocks before a limiting block really come out shorter.
 
+import ./bounds
 import ./flow { are_rows_of }
 import ./input { Block }
 import ./rules { is_arrangement }
@@ -149,7 +150,8 @@ pub proof fn shorter_before_limiting_block(
   column_count: Int,
   stretch: Stretch,
 ) {
-  require input.are_well_formed(blocks),
+  require bounds.fit_an_int(blocks),
+    0 <= stretch.top <= bounds.depth(blocks, first),
     rules.is_balanced(blocks, first, end, column_count, stretch)
   claim if stretch.limiting_block is some(block) and block > first {
     if stretches.pour(blocks, first, block, column_count, stretch.top) returns before {

@@ -244,11 +244,15 @@ fn level(rows: [Row], at: Size) -> Int {
 fn plan(rows: [Row], height: Int) -> List<Step?> {
   proved require runs_down(rows)
   claim is_plan(rows, height, result, 0)
+  claim never panics
 
   var steps = List<Step?>.filled(rows.size + 1, none), end = rows.size
   steps[end] = Step { columns: 0, end }
   for start in reverse 0..rows.size {
     invariant start <= end <= rows.size and is_plan(rows, height, steps, start)
+    invariant every at in 0..steps.size {
+      if steps[at] is some(step) { step.columns <= rows.size - at }
+    }
 
     // A later start never needs more columns, which is why the furthest end is the best.
     invariant every later in 0..steps.size {

@@ -1,5 +1,6 @@
 // Stacks stretches and full-width blocks down the page.
 
+import ./bounds
 import ./flow { merged_margin }
 import ./input { Block }
 import ./rules
@@ -11,14 +12,17 @@ pub data Layout { height: Int, sections: List<Section> }
 pub type Section = stretch(Stretch) | full_width(Piece)
 
 pub fn stack(blocks: [Block], column_count: Int) -> Layout {
-  proved require input.are_well_formed(blocks)
+  proved require bounds.fit_an_int(blocks) and column_count > 0
   claim rules.are_stacked(blocks, result.sections, blocks.size, result.height)
   claim every section in result.sections { rules.is_section(blocks, column_count, section) }
+  claim never panics
 
+  proof bounds.depth_grows(blocks)
   var sections = List<Section>(), height = 0, first: Size = 0
   while first < blocks.size {
     invariant first <= blocks.size and rules.are_stacked(blocks, sections, first, height)
     invariant every section in sections { rules.is_section(blocks, column_count, section) }
+    invariant if sections.last() is some(above) { bounds.is_section_within(blocks, above) }
 
     block = blocks[first]
     top = if sections.last() is some(above) {
@@ -28,6 +32,8 @@ pub fn stack(blocks: [Block], column_count: Int) -> Layout {
     }
 
     if block.spans_columns {
+      proof bounds.lines_add_up(block)
+      prove top + block.lines.sum() + block.margin_bottom <= bounds.depth(blocks, first + 1)
       piece = Piece {
         block: first,
         first_line: 0,
@@ -54,6 +60,10 @@ pub fn stack(blocks: [Block], column_count: Int) -> Layout {
 }
 
 fn stretch_end(blocks: [Block], first: Size) -> Size {
+  proved require first < blocks.size and not blocks[first].spans_columns
+  claim first < result <= blocks.size and every at in first..result { not blocks[at].spans_columns }
+  claim result == blocks.size or blocks[result].spans_columns
+
   for at in first..blocks.size {
     if blocks[at].spans_columns { return at }
   }
@@ -63,18 +73,26 @@ fn stretch_end(blocks: [Block], first: Size) -> Size {
 
 // Where the section that begins with `next` starts.
 fn top_beneath(blocks: [Block], above: Section, next: Block, column_count: ProofOnly<Int>) -> Int {
-  proved require input.are_well_formed(blocks) and next.margin_top >= 0
-  proved require rules.is_section(blocks, column_count, above)
+  spec end = rules.extent(above).end
+  spec kept_margin = if next.spans_columns { next.margin_top } else { 0 }
+  proved require bounds.fit_an_int(blocks) and rules.is_section(blocks, column_count, above)
+  proved require bounds.is_section_within(blocks, above)
+    and 0 <= end < blocks.size
+    and next == blocks[end]
+  proved require above is :full_width(..) or next.spans_columns
+  claim 0 <= result <= bounds.depth(blocks, end) + kept_margin
   claim result >= rules.extent(above).bottom
   claim rules.is_top_beneath(blocks, above, next, result)
+  claim never panics
 
+  proof bounds.depth_grows(blocks)
   match above {
     :full_width(piece) if next.spans_columns => clear_of(blocks, piece, next)
     :full_width(piece) => piece.bottom() + blocks[piece.block].margin_bottom
     :stretch(stretch) => {
       var top = stretch.top + stretch.height
       for at, pieces in stretch.columns {
-        invariant top >= stretch.top + stretch.height
+        invariant stretch.top + stretch.height <= top <= bounds.depth(blocks, end) + next.margin_top
         invariant every done in 0..at {
           stretch.columns[done].last() is some(foot) and top >= rules.clearance(blocks, foot, next)
         }

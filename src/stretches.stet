@@ -1,7 +1,8 @@
 // Balances one stretch of blocks.
 
+import ./bounds
 import ./flow { are_rows_of }
-import ./input { Block, are_well_formed }
+import ./input { Block }
 import ./optimality
 import ./rules
 import ./search { Row }
@@ -27,14 +28,21 @@ pub data Stretch {
 
 // Pours the blocks from `first` up to `end` into columns that start at `top`.
 pub fn pour(blocks: [Block], first: Size, end: Size, column_count: Int, top: Int) -> Stretch {
-  proved require are_well_formed(blocks)
+  proved require bounds.fit_an_int(blocks) and first < end <= blocks.size and column_count > 0
+  proved require 0 <= top <= bounds.depth(blocks, first)
+  claim result.height >= 0 and top + result.height <= bounds.depth(blocks, end)
+  claim every pieces in result.columns { bounds.are_pieces_within(blocks, pieces) }
   claim result.top == top and rules.is_balanced(blocks, first, end, column_count, result)
   claim every other: Int {
     if optimality.rows_fit(blocks, first, end, column_count, other) { result.height <= other }
   }
 
+  claim never panics
+
   rows = flow.rows_of(blocks, first, end)
   proof flow.rows_run_down(blocks, first, end, rows)
+  proof bounds.depth_grows(blocks)
+  proof bounds.rows_are_within(blocks, first, end, rows)
   height = search.least_height(rows, column_count)
   breaks = search.choose_breaks(rows, column_count, height)
   columns = cut_columns(blocks, rows, breaks, top, proof_only(height))
@@ -64,12 +72,15 @@ fn find_limiting_block(
   proved require search.runs_down(rows) and first < end and every row in rows { row.block < end }
   proved require flow.is_in_block_order(rows)
     and not search.can_hold(rows, 0, column_count, height - 1)
+    and height >= 0
   claim (result is none) == (height == 0)
   claim if result is some(block) {
     first <= block < end
       and not holds_before(rows, block + 1, column_count, height - 1)
       and (block == first or holds_before(rows, block, column_count, height - 1))
   }
+
+  claim never panics
 
   if height == 0 { return none }
 
@@ -98,8 +109,9 @@ fn cut_columns(
   top: Int,
   height: ProofOnly<Int>,
 ) -> List<List<Piece>> {
-  proved require is_flow(blocks, rows)
+  proved require is_flow(blocks, rows, top)
   proved require search.are_breaks(rows, breaks, height) and breaks[breaks.size - 1] == rows.size
+  claim every pieces in result { bounds.are_pieces_within(blocks, pieces) }
   claim result.size == breaks.size - 1
   claim rules.is_arrangement(
     blocks,
@@ -109,6 +121,7 @@ fn cut_columns(
     top,
     height,
   )
+  claim never panics
 
   var columns = List<List<Piece>>()
   for at in 0..breaks.size - 1 {
@@ -133,14 +146,17 @@ fn cut_pieces(
   top: Int,
   height: ProofOnly<Int>,
 ) -> List<Piece> {
-  proved require is_flow(blocks, rows) and search.is_run(rows, start, end, height)
+  proved require is_flow(blocks, rows, top) and search.is_run(rows, start, end, height)
+  claim bounds.are_pieces_within(blocks, result)
   claim rules.is_column(blocks, result, top, height)
   claim starts_at(result, rows, start) and ends_at(result, rows, end)
   claim every piece in result { piece.block <= rows[rows.size - 1].block }
+  claim never panics
 
+  proof bounds.depth_grows(blocks)
   var pieces = List<Piece>(), at = start
   while at < end {
-    invariant start <= at <= end
+    invariant start <= at <= end and bounds.are_pieces_within(blocks, pieces)
     invariant if at == start {
       pieces.size == 0
     } else {
@@ -179,10 +195,13 @@ fn cut_pieces(
   pieces
 }
 
-spec fn is_flow(blocks: [Block], rows: [Row]) -> Bool {
+spec fn is_flow(blocks: [Block], rows: [Row], top: Int) -> Bool {
   rows.size > 0
     and are_rows_of(blocks, rows[0].block, rows[rows.size - 1].block + 1, rows)
     and search.runs_down(rows)
+    and bounds.fit_an_int(blocks)
+    and top >= 0
+    and bounds.are_rows_within(blocks, rows, top)
 }
 
 spec fn starts_at(pieces: [Piece], rows: [Row], start: Int) -> Bool {
