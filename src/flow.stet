@@ -188,11 +188,3 @@ pub proof fn lines_are_rows(
 
   if line_count > 1 { lines_are_rows(blocks, first, end, rows, at, line_count - 1) }
 }
-
-pub proof fn rows_are_unique(blocks: [Block], first: Int, end: Int, rows: [Row], others: [Row]) {
-  require are_rows_of(blocks, first, end, rows), are_rows_of(blocks, first, end, others)
-  claim rows == others
-
-  shared_size = min(rows.size, others.size)
-  prove every at in 0..shared_size { rows[at] == others[at] }
-}

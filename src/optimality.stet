@@ -158,42 +158,36 @@ pub proof fn shorter_before_limiting_block(
       before.height < stretch.height
     }
   }
-}
 
-pub spec fn rows_fit(
-  blocks: [Block],
-  first: Int,
-  end: Int,
-  column_count: Int,
-  height: Int,
-) -> Bool {
-  any rows: [Row] {
-    are_rows_of(blocks, first, end, rows) and can_hold(rows, 0, column_count, height)
+  if stretch.limiting_block is some(block) and block > first {
+    if stretches.pour(blocks, first, block, column_count, stretch.top) returns before {
+      if before.height >= stretch.height {
+        taller_columns_hold(
+          blocks,
+          first,
+          block,
+          column_count,
+          stretch.top,
+          stretch.height - 1,
+          before.height - 1,
+        )
+      }
+    }
   }
 }
 
-pub proof fn nothing_shorter_fits(
+// The rules only say that one unit less won't do. This is why no smaller height will.
+pub proof fn taller_columns_hold(
   blocks: [Block],
   first: Int,
   end: Int,
-  rows: [Row],
   column_count: Int,
+  top: Int,
   height: Int,
+  taller: Int,
 ) {
-  require are_rows_of(blocks, first, end, rows), not can_hold(rows, 0, column_count, height)
-  claim every other: Int {
-    if rows_fit(blocks, first, end, column_count, other) { other > height }
-  }
-
-  prove every same: [Row] {
-    if are_rows_of(blocks, first, end, same) { same == rows }
-  } by {
-    flow.rows_are_unique(blocks, first, end, same, rows)
-  }
-
-  prove every other: Int {
-    if other <= height { not can_hold(rows, 0, column_count, other) }
-  } by {
-    search.taller_holds(rows, 0, column_count, other, height)
+  require height <= taller
+  claim if rules.can_arrange(blocks, first, end, column_count, top, height) {
+    rules.can_arrange(blocks, first, end, column_count, top, taller)
   }
 }

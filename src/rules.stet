@@ -2,7 +2,6 @@
 // does.
 
 import ./input { Block }
-import ./optimality
 import ./stacking { Section }
 import ./stretches { Piece, Stretch }
 
@@ -148,7 +147,8 @@ pub spec fn is_balanced(
       stretch.height > 0
         and first <= block < end
         and not can_arrange(blocks, first, block + 1, column_count, stretch.top, shorter)
-        and (block == first or optimality.rows_fit(blocks, first, block, column_count, shorter))
+        and (block == first
+          or can_arrange(blocks, first, block, column_count, stretch.top, shorter))
     } else {
       stretch.height == 0
     }

@@ -335,22 +335,3 @@ proof fn plan_decides(rows: [Row], height: Int, steps: [Step?], start: Int, colu
     plan_decides(rows, height, steps, end, column_count - 1)
   }
 }
-
-pub proof fn taller_holds(rows: [Row], start: Int, column_count: Int, height: Int, taller: Int) {
-  require height <= taller
-  claim if can_hold(rows, start, column_count, height) {
-    can_hold(rows, start, column_count, taller)
-  }
-
-  decreases max(column_count, 0)
-
-  if column_count > 0 {
-    prove every end in 0..rows.size + 1 {
-      if can_hold(rows, end, column_count - 1, height) {
-        can_hold(rows, end, column_count - 1, taller)
-      }
-    } by {
-      taller_holds(rows, end, column_count - 1, height, taller)
-    }
-  }
-}

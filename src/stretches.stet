@@ -33,10 +33,6 @@ pub fn pour(blocks: [Block], first: Size, end: Size, column_count: Int, top: Int
   claim result.height >= 0 and top + result.height <= bounds.depth(blocks, end)
   claim every pieces in result.columns { bounds.are_pieces_within(blocks, pieces) }
   claim result.top == top and rules.is_balanced(blocks, first, end, column_count, result)
-  claim every other: Int {
-    if optimality.rows_fit(blocks, first, end, column_count, other) { result.height <= other }
-  }
-
   claim never panics
 
   rows = flow.rows_of(blocks, first, end)
@@ -49,7 +45,6 @@ pub fn pour(blocks: [Block], first: Size, end: Size, column_count: Int, top: Int
   limiting_block = find_limiting_block(rows, first, end, column_count, height)
 
   proof optimality.search_misses_nothing(blocks, first, end, rows, column_count, top, height - 1)
-  proof optimality.nothing_shorter_fits(blocks, first, end, rows, column_count, height - 1)
   proof optimality.arrangements_fill(blocks, first, end, rows, top, height)
   spec limit = limiting_block else first
   proof prefix_decides(blocks, first, end, rows, limit, column_count, top, height - 1)
@@ -147,7 +142,8 @@ fn cut_pieces(
   height: ProofOnly<Int>,
 ) -> List<Piece> {
   proved require is_flow(blocks, rows, top) and search.is_run(rows, start, end, height)
-  claim bounds.are_pieces_within(blocks, result)
+  claim result.size <= end - start and bounds.are_pieces_within(blocks, result)
+  claim terminates
   claim rules.is_column(blocks, result, top, height)
   claim starts_at(result, rows, start) and ends_at(result, rows, end)
   claim every piece in result { piece.block <= rows[rows.size - 1].block }
@@ -156,6 +152,7 @@ fn cut_pieces(
   proof bounds.depth_grows(blocks)
   var pieces = List<Piece>(), at = start
   while at < end {
+    invariant pieces.size <= at - start
     invariant start <= at <= end and bounds.are_pieces_within(blocks, pieces)
     invariant if at == start {
       pieces.size == 0
@@ -226,6 +223,13 @@ spec fn holds_before(rows: [Row], block: Int, column_count: Int, height: Int) ->
   search.can_hold(rows[..rows_before(rows, block)], 0, column_count, height)
 }
 
+// A proof's lists and numbers have no limits. These are small enough to pass to `cut_pieces`.
+spec fn suit_code(blocks: [Block], rows: [Row], top: Int, height: Int) -> Bool {
+  max(blocks.size, rows.size) <= Size.max_items()
+    and top <= Int.max_value()
+    and Int.min_value() <= height <= Int.max_value()
+}
+
 // Searching the rows before a block is as good as searching the blocks before it by themselves.
 proof fn prefix_decides(
   blocks: [Block],
@@ -237,13 +241,12 @@ proof fn prefix_decides(
   top: Int,
   height: Int,
 ) {
+  require bounds.fit_an_int(blocks), 0 <= top <= bounds.depth(blocks, first)
+  require suit_code(blocks, rows, top, height)
   require are_rows_of(blocks, first, end, rows), flow.is_in_block_order(rows), block <= end
   claim if block > first {
-    if holds_before(rows, block, column_count, height) {
-      optimality.rows_fit(blocks, first, block, column_count, height)
-    } else {
-      not rules.can_arrange(blocks, first, block, column_count, top, height)
-    }
+    holds_before(rows, block, column_count, height)
+      == rules.can_arrange(blocks, first, block, column_count, top, height)
   }
 
   if block > first {
@@ -252,5 +255,74 @@ proof fn prefix_decides(
     // No row depends on a later block.
     prove are_rows_of(blocks, first, block, prefix)
     optimality.search_misses_nothing(blocks, first, block, prefix, column_count, top, height)
+    if search.can_hold(prefix, 0, column_count, height) {
+      flow.rows_run_down(blocks, first, block, prefix)
+      bounds.rows_are_within(blocks, first, block, prefix)
+      arrange_rest(blocks, prefix, [], 0, column_count, top, height)
+    }
+  }
+}
+
+// The columns follow the rules, and hold the rows before `end`.
+spec fn hold_rows(
+  blocks: [Block],
+  rows: [Row],
+  columns: [List<Piece>],
+  end: Int,
+  top: Int,
+  height: Int,
+) -> Bool {
+  if columns.size == 0 { return end == 0 }
+
+  columns.size <= end
+    and starts_at(columns[0], rows, 0)
+    and ends_at(columns[columns.size - 1], rows, end)
+    and (every pieces in columns {
+      pieces.size <= rows.size
+        and rules.is_column(blocks, pieces, top, height)
+        and every piece in pieces { piece.block <= rows[rows.size - 1].block }
+    })
+    and every at in 1..columns.size { rules.follows_across(blocks, columns[at - 1], columns[at]) }
+}
+
+// If the search can hold the rows from `start` on, cutting them at its breaks finishes an
+// arrangement.
+proof fn arrange_rest(
+  blocks: [Block],
+  rows: [Row],
+  columns: [List<Piece>],
+  start: Int,
+  column_count: Int,
+  top: Int,
+  height: Int,
+) {
+  require is_flow(blocks, rows, top), hold_rows(blocks, rows, columns, start, top, height)
+  require search.can_hold(rows, start, column_count - columns.size, height)
+  require suit_code(blocks, rows, top, height)
+
+  spec first = rows[0].block
+  spec end = rows[rows.size - 1].block + 1
+  claim rules.can_arrange(blocks, first, end, column_count, top, height)
+
+  decreases rows.size - start
+
+  if start == rows.size {
+    prove columns.size <= column_count
+      and rules.is_arrangement(blocks, first, end, columns, top, height)
+  } else {
+    prove every next in 0..rows.size + 1 {
+      if search.is_run(rows, start, next, height)
+          and search.can_hold(rows, next, column_count - columns.size - 1, height) {
+        rules.can_arrange(blocks, first, end, column_count, top, height)
+      }
+    } by {
+      column = cut_pieces(blocks, rows, start, next, top, proof_only(height))
+      prove rules.is_column(blocks, column, top, height)
+      prove if columns.size > 0 {
+        rules.follows_across(blocks, columns[columns.size - 1], column)
+      }
+
+      arrange_rest(blocks, rows, columns + [column], next, column_count, top, height)
+    }
   }
 }
