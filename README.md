@@ -71,7 +71,7 @@ A `Piece` has its `block`'s index, its lines from `first_line` up to but not inc
 The time grows with the number of lines, times a logarithm. A million lines take about half a second.
 
 ## What's proved
-These hold of every layout that `balance` returns. src/rules.stet states them.
+These hold of every layout that `balance` returns. src/rules.stet states them, and proved.stet checks that those rules add up to what a caller expects.
 - No smaller whole-number height would hold a stretch in that many columns under the same rules.
 - No layout of a stretch that has the same height and follows the same rules uses more of the columns that you asked for.
 - Reading down and then across gives the original order, with no line lost or repeated.

@@ -1,0 +1,131 @@
+// Shows that a layout which follows the rules reads as its blocks were given.
+
+import ./input { Block }
+import ./rules { extent }
+import ./stacking { Section }
+import ./stretches { Piece }
+
+pub spec data Line { block: Int, index: Int }
+
+spec fn lines_of(block: Int, first: Int, end: Int) -> [Line] {
+  range_list(first, end).map(index => Line { block, index })
+}
+
+// The lines of the blocks before `end`.
+pub spec fn lines_given(blocks: [Block], end: Int) -> [Line] {
+  last = blocks.get(end - 1) else return []
+  lines_given(blocks, end - 1) + lines_of(end - 1, 0, last.lines.size)
+}
+
+// The lines that a reader meets, going down each column and then across, a section at a time.
+pub spec fn lines_read(sections: [Section]) -> [Line] {
+  sections.flat_map(section => read_section(section))
+}
+
+spec fn read_section(section: Section) -> [Line] {
+  match section {
+    :full_width(piece) => read_piece(piece)
+    :stretch(stretch) => read_across(stretch.columns)
+  }
+}
+
+spec fn read_across(columns: [List<Piece>]) -> [Line] {
+  columns.flat_map(pieces => read_down(pieces))
+}
+
+spec fn read_down(pieces: [Piece]) -> [Line] { pieces.flat_map(piece => read_piece(piece)) }
+
+spec fn read_piece(piece: Piece) -> [Line] {
+  lines_of(piece.block, piece.first_line, piece.end_line)
+}
+
+// The lines that were given before this line of this block.
+spec fn lines_before(blocks: [Block], block: Int, line: Int) -> [Line] {
+  lines_given(blocks, block) + lines_of(block, 0, line)
+}
+
+// Reading the first `count` sections gives the blocks as far as they go.
+pub proof fn sections_read_in_order(
+  blocks: [Block],
+  column_count: Int,
+  sections: [Section],
+  end: Int,
+  height: Int,
+  count: Int,
+) {
+  require rules.are_stacked(blocks, sections, end, height), 0 <= count <= sections.size
+  require every section in sections { rules.is_section(blocks, column_count, section) }
+  claim lines_read(sections[..count])
+    == lines_given(blocks, if count > 0 { extent(sections[count - 1]).end } else { 0 })
+  decreases count
+
+  if count > 0 {
+    sections_read_in_order(blocks, column_count, sections, end, height, count - 1)
+    section_reads_in_order(blocks, column_count, sections[count - 1])
+    prove lines_read(sections[..count])
+      == lines_read(sections[..count - 1]) + read_section(sections[count - 1])
+  }
+}
+
+proof fn section_reads_in_order(blocks: [Block], column_count: Int, section: Section) {
+  require rules.is_section(blocks, column_count, section)
+
+  spec first = extent(section).first
+  spec end = extent(section).end
+  claim lines_given(blocks, first) + read_section(section) == lines_given(blocks, end)
+
+  if section is :stretch(stretch) {
+    columns_read_in_order(
+      blocks, first, end, stretch.columns, stretch.top, stretch.height, stretch.columns.size,
+    )
+  }
+}
+
+proof fn columns_read_in_order(
+  blocks: [Block],
+  first: Int,
+  end: Int,
+  columns: [List<Piece>],
+  top: Int,
+  height: Int,
+  count: Int,
+) {
+  require rules.is_arrangement(blocks, first, end, columns, top, height), 0 < count <= columns.size
+
+  spec pieces = columns[count - 1]
+  spec foot = pieces[pieces.size - 1]
+  claim lines_given(blocks, first) + read_across(columns[..count])
+    == lines_before(blocks, foot.block, foot.end_line)
+
+  decreases count
+
+  column_reads_in_order(blocks, pieces, top, height, pieces.size)
+  prove read_across(columns[..count]) == read_across(columns[..count - 1]) + read_down(pieces)
+  if count > 1 {
+    columns_read_in_order(blocks, first, end, columns, top, height, count - 1)
+  }
+}
+
+proof fn column_reads_in_order(
+  blocks: [Block],
+  pieces: [Piece],
+  top: Int,
+  height: Int,
+  count: Int,
+) {
+  require rules.is_column(blocks, pieces, top, height), 0 < count <= pieces.size
+
+  spec head = pieces[0]
+  spec foot = pieces[count - 1]
+  claim lines_before(blocks, head.block, head.first_line) + read_down(pieces[..count])
+    == lines_before(blocks, foot.block, foot.end_line)
+
+  decreases count
+
+  prove lines_of(foot.block, 0, foot.first_line) + read_piece(foot)
+    == lines_of(foot.block, 0, foot.end_line)
+  prove read_down(pieces[..count]) == read_down(pieces[..count - 1]) + read_piece(foot)
+  if count > 1 {
+    column_reads_in_order(blocks, pieces, top, height, count - 1)
+  }
+}
