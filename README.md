@@ -78,7 +78,8 @@ These hold of every layout that `balance` returns. src/rules.stet states them, a
 - A block is split only where it allows, and with the requested lines on each side.
 - Within a stretch, a block that stays with the next ends in the column where that one starts.
 - Each column starts at its stretch's top with no margin, its blocks are their merged margins apart, and none sticks out. The stretch ends at the foot of its tallest column.
-- Full-width blocks are whole, and no section overlaps the one above. A full-width block's top margin merges with the bottom margin of each column or full-width block above, and it's no lower than clearing them all takes. The columns beneath it start just its bottom margin below it.
+- No piece overlaps another in its column or in another section, or lies outside the layout's height.
+- Full-width blocks are whole. A full-width block's top margin merges with the bottom margin of each column or full-width block above, and it's no lower than clearing them all takes. The columns beneath it start just its bottom margin below it.
 - No shorter columns hold a stretch as far as its limiting block, and the blocks before that one fit in shorter columns under the same rules.
 
 These hold of every call. src/input.stet states the first two.

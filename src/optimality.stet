@@ -6,6 +6,7 @@ import ./flow { are_rows_of }
 import ./input { Block }
 import ./rules { is_arrangement }
 import ./search { Row, can_fill, can_hold }
+import ./spacing
 import ./stretches { Piece, Stretch }
 
 pub proof fn search_misses_nothing(
@@ -128,19 +129,11 @@ pub proof fn least_height_is_reached(
       piece.top + piece.height <= pieces[pieces.size - 1].top + pieces[pieces.size - 1].height
     }
   } by {
-    column_runs_down(blocks, pieces, stretch.top, stretch.height)
+    spacing.column_runs_down(blocks, pieces, stretch.top, stretch.height)
   }
 
   prove rules.reaches_bottom(stretch)
     or is_arrangement(blocks, first, end, stretch.columns, stretch.top, stretch.height - 1)
-}
-
-proof fn column_runs_down(blocks: [Block], pieces: [Piece], top: Int, height: Int) {
-  require input.are_well_formed(blocks), rules.is_column(blocks, pieces, top, height)
-  claim every piece in pieces { piece.height >= 0 }
-  claim every later in 0..pieces.size {
-    every at in 0..later { pieces[at].top + pieces[at].height <= pieces[later].top }
-  }
 }
 
 pub proof fn shorter_before_limiting_block(

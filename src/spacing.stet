@@ -1,0 +1,77 @@
+// Shows that the pieces of a layout which follows the rules keep clear of each other.
+
+import ./input { Block, are_well_formed }
+import ./rules { extent }
+import ./stacking { Section }
+import ./stretches { Piece }
+
+pub spec fn bottom(piece: Piece) -> Int { piece.top + piece.height }
+
+pub spec fn columns_of(section: Section) -> [List<Piece>] {
+  match section {
+    :full_width(piece) => [[piece]]
+    :stretch(stretch) => stretch.columns
+  }
+}
+
+// No piece of the section reaches below this level.
+pub spec fn ends_by(section: Section, level: Int) -> Bool {
+  every pieces in columns_of(section) {
+    every piece in pieces { bottom(piece) <= level }
+  }
+}
+
+// The section's pieces are inside its extent, and each is beneath those before it in its column.
+spec fn is_tidy(section: Section) -> Bool {
+  extent(section).top <= extent(section).bottom and every pieces in columns_of(section) {
+    every place, piece in pieces {
+      extent(section).top <= piece.top <= bottom(piece) <= extent(section).bottom
+        and every higher in 0..place { bottom(pieces[higher]) <= piece.top }
+    }
+  }
+}
+
+pub proof fn sections_run_down(
+  blocks: [Block],
+  column_count: Int,
+  sections: [Section],
+  height: Int,
+) {
+  require are_well_formed(blocks), rules.are_stacked(blocks, sections, blocks.size, height)
+  require every section in sections { rules.is_section(blocks, column_count, section) }
+  claim every section in sections { is_tidy(section) } by {
+    section_is_tidy(blocks, column_count, section)
+  }
+
+  claim every later in 0..sections.size {
+    every at in 0..later { extent(sections[at]).bottom <= extent(sections[later]).top }
+  }
+
+  claim every section in sections {
+    extent(section).top >= 0 and extent(section).bottom <= height
+  }
+}
+
+proof fn section_is_tidy(blocks: [Block], column_count: Int, section: Section) {
+  require are_well_formed(blocks), rules.is_section(blocks, column_count, section)
+  claim is_tidy(section)
+
+  if section is :stretch(stretch) {
+    prove every pieces in stretch.columns {
+      every place, piece in pieces {
+        stretch.top <= piece.top <= bottom(piece)
+          and every higher in 0..place { bottom(pieces[higher]) <= piece.top }
+      }
+    } by {
+      column_runs_down(blocks, pieces, stretch.top, stretch.height)
+    }
+  }
+}
+
+pub proof fn column_runs_down(blocks: [Block], pieces: [Piece], top: Int, height: Int) {
+  require are_well_formed(blocks), rules.is_column(blocks, pieces, top, height)
+  claim every piece in pieces { piece.height >= 0 }
+  claim every later in 0..pieces.size {
+    every at in 0..later { pieces[at].top + pieces[at].height <= pieces[later].top }
+  }
+}
