@@ -80,7 +80,7 @@ These hold of every layout that `balance` returns. src/rules.stet states them, a
 - Each column starts at its stretch's top with no margin, its blocks are their merged margins apart, and none sticks out. The stretch ends at the foot of its tallest column.
 - No piece overlaps another in its column or in another section, or lies outside the layout's height.
 - Full-width blocks are whole. A full-width block's top margin merges with the bottom margin of each column or full-width block above, and it's no lower than clearing them all takes. The columns beneath it start just its bottom margin below it.
-- No shorter columns hold a stretch as far as its limiting block, and the blocks before that one fit in shorter columns under the same rules.
+- No shorter columns hold a stretch as far as its limiting block. The blocks before that one do fit in shorter columns under the same rules, and so do those before any earlier one.
 
 These hold of every call. src/input.stet states the first two.
 - It refuses just the input that's listed above.

@@ -1,8 +1,10 @@
-// What a caller can count on, worded from their side and without the terms of src/rules.stet. These
-// follow from the claims on `balance`, so a slip in one of those rules would show up here.
+// What a caller can count on, worded from their side. These follow from the claims on `balance`, so
+// a slip in a rule of src/rules.stet that let a layout do such harm would show up here.
 
-import ./columns { Block }
+import ./columns { Block, Stretch }
+import ./src/optimality
 import ./src/reading
+import ./src/rules
 import ./src/spacing { bottom, columns_of, ends_by }
 
 // Reading down and then across gives every line of every block once, in the order it was given.
@@ -35,4 +37,48 @@ pub proof fn nothing_overlaps(blocks: [Block], column_count: Int) {
   if columns.balance(blocks, column_count) returns layout {
     spacing.sections_run_down(blocks, column_count, layout.sections, layout.height)
   }
+}
+
+// No smaller height holds a stretch, or any part of it that includes the limiting block. Each part
+// that ends before that block does fit in shorter columns, so no earlier one could be named
+// instead.
+pub proof fn nothing_is_shorter(
+  blocks: [Block],
+  column_count: Int,
+  stretch: Stretch,
+  limiting: Int,
+) {
+  spec first = rules.extent(:stretch(stretch)).first
+  spec end = rules.extent(:stretch(stretch)).end
+
+  // `balance` claims this of each stretch that it returns.
+  require rules.is_section(blocks, column_count, :stretch(stretch))
+  require stretch.limiting_block == limiting
+
+  claim every part_end in limiting + 1..=end {
+    every height in 0..stretch.height {
+      not rules.can_arrange(blocks, first, part_end, column_count, stretch.top, height)
+    }
+  }
+
+  claim every part_end in first + 1..=limiting {
+    rules.can_arrange(blocks, first, part_end, column_count, stretch.top, stretch.height - 1)
+  }
+
+  optimality.more_blocks_need_the_height(
+    blocks,
+    first,
+    limiting + 1,
+    column_count,
+    stretch.top,
+    stretch.height,
+  )
+  optimality.fewer_blocks_fit(
+    blocks,
+    first,
+    limiting,
+    column_count,
+    stretch.top,
+    stretch.height - 1,
+  )
 }

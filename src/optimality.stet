@@ -1,10 +1,10 @@
-// Shows that the search over rows considers every arrangement that the rules allow, and that the
-// blocks before a limiting block really come out shorter.
+// Shows that the search over rows considers every arrangement that the rules allow, and what
+// follows from that about a stretch's height and its limiting block.
 
 import ./bounds
 import ./flow { are_rows_of }
 import ./input { Block }
-import ./rules { is_arrangement }
+import ./rules { can_arrange, is_arrangement }
 import ./search { Row, can_fill, can_hold }
 import ./spacing
 import ./stretches { Piece, Stretch }
@@ -19,7 +19,7 @@ pub proof fn search_misses_nothing(
   height: Int,
 ) {
   require are_rows_of(blocks, first, end, rows)
-  claim if rules.can_arrange(blocks, first, end, column_count, top, height) {
+  claim if can_arrange(blocks, first, end, column_count, top, height) {
     can_hold(rows, 0, column_count, height)
   }
 
@@ -121,7 +121,7 @@ pub proof fn least_height_is_reached(
 ) {
   require input.are_well_formed(blocks), stretch.columns.size <= column_count
   require is_arrangement(blocks, first, end, stretch.columns, stretch.top, stretch.height)
-  require not rules.can_arrange(blocks, first, end, column_count, stretch.top, stretch.height - 1)
+  require not can_arrange(blocks, first, end, column_count, stretch.top, stretch.height - 1)
   claim rules.reaches_bottom(stretch)
 
   prove every pieces in stretch.columns {
@@ -180,7 +180,86 @@ pub proof fn taller_columns_hold(
   taller: Int,
 ) {
   require height <= taller
-  claim if rules.can_arrange(blocks, first, end, column_count, top, height) {
-    rules.can_arrange(blocks, first, end, column_count, top, taller)
+  claim if can_arrange(blocks, first, end, column_count, top, height) {
+    can_arrange(blocks, first, end, column_count, top, taller)
+  }
+}
+
+pub proof fn more_blocks_need_the_height(
+  blocks: [Block],
+  first: Int,
+  end: Int,
+  column_count: Int,
+  top: Int,
+  height: Int,
+) {
+  require first < end, not can_arrange(blocks, first, end, column_count, top, height - 1)
+  claim every later in end..=blocks.size {
+    every shorter in 0..height {
+      not can_arrange(blocks, first, later, column_count, top, shorter)
+    }
+  } by {
+    fewer_blocks_fit(blocks, first, later, column_count, top, shorter)
+    taller_columns_hold(blocks, first, end, column_count, top, shorter, height - 1)
+  }
+}
+
+pub proof fn fewer_blocks_fit(
+  blocks: [Block],
+  first: Int,
+  end: Int,
+  column_count: Int,
+  top: Int,
+  height: Int,
+) {
+  claim every sooner in first + 1..=end {
+    if can_arrange(blocks, first, end, column_count, top, height) {
+      can_arrange(blocks, first, sooner, column_count, top, height)
+    }
+  } by {
+    prove every columns: List<List<Piece>> {
+      if columns.size <= column_count and is_arrangement(blocks, first, end, columns, top, height) {
+        can_arrange(blocks, first, sooner, column_count, top, height)
+      }
+    } by {
+      cut_short(blocks, first, end, columns, column_count, top, height, sooner, 0, 0)
+    }
+  }
+}
+
+// Reads on from a piece to the one that ends the blocks before `sooner`, and drops the rest.
+proof fn cut_short(
+  blocks: [Block],
+  first: Int,
+  end: Int,
+  columns: [List<Piece>],
+  column_count: Int,
+  top: Int,
+  height: Int,
+  sooner: Int,
+  column: Int,
+  at: Int,
+) {
+  require is_arrangement(blocks, first, end, columns, top, height), sooner <= end
+  require columns.size <= min(column_count, Size.max_items()),
+    every pieces in columns { pieces.size <= Size.max_items() }
+  require 0 <= column < columns.size, 0 <= at < columns[column].size
+  require every left in 0..column {
+    every piece in columns[left] { piece.block < sooner }
+  }
+
+  require every place in 0..=at { columns[column][place].block < sooner }
+  claim can_arrange(blocks, first, sooner, column_count, top, height)
+  decreases (columns.size - column, columns[column].size - at)
+
+  pieces = columns[column]
+  if rules.ends_block(blocks, pieces[at], sooner - 1) {
+    kept = columns[..column] + [pieces[..at + 1]]
+    prove rules.is_column(blocks, pieces[..at + 1], top, height)
+    prove kept.size <= column_count and is_arrangement(blocks, first, sooner, kept, top, height)
+  } else if at + 1 < pieces.size {
+    cut_short(blocks, first, end, columns, column_count, top, height, sooner, column, at + 1)
+  } else {
+    cut_short(blocks, first, end, columns, column_count, top, height, sooner, column + 1, 0)
   }
 }
