@@ -222,3 +222,23 @@ test "a column stops short of its share where the rest couldn't fill the others"
   blocks = [10, 10, 10, 10, 100].map(height => solid(height))
   expect sketch(blocks, 4) == "100: 0[0..1]@0 1[0..1]@10 | 2[0..1]@0 | 3[0..1]@0 | 4[0..1]@0"
 }
+
+test "a block only has to be taller than the one just before it to move on for evenness" {
+  stretch = only_stretch([100, 30, 10, 25, 20].map(height => solid(height)), 3)
+  expect stretch.columns.map(pieces => pieces.sum(piece => piece.height)) == [100, 40, 45]
+}
+
+test "the README's example comes out as it shows" {
+  blocks: List<Block> = [
+    Block { lines: [30], margin_bottom: 10, spans_columns: true },
+    Block { lines: [20], margin_bottom: 4, keep_with_next: true },
+    Block { lines: List.filled(7, 16), splits: :anywhere, min_lines_before: 2, min_lines_after: 2 },
+    Block { lines: [40], margin_top: 8 },
+  ]
+  expect outline(blocks, 2) == "block 0 0..30, stretch 40..136 = 136"
+
+  [_, :stretch(stretch)] = balance(blocks, 2).sections else panic("no stretch")
+  expect stretch.columns.map(pieces => pieces.map(sketch_piece).join(" "))
+    == ["1[0..1]@40 2[0..4]@64", "2[4..7]@40 3[0..1]@96"]
+  expect stretch.limiting_block == 3
+}

@@ -210,3 +210,39 @@ test "so is that of every paragraph of seven short or tall lines" {
     }
   }
 }
+
+// The model accepts any of the best layouts, so these check that the choice among them is steady.
+test "asking for more columns than can be used changes nothing" (seed: u64) {
+  blocks = random_blocks(seed).map(block => Block { ..block, spans_columns: false })
+  layout = columns.balance(blocks, Int.max_value())
+  [:stretch(stretch)] = layout.sections else panic("expected one stretch")
+  for column_count in stretch.columns.size..=11 {
+    expect columns.balance(blocks, column_count) == layout
+  }
+}
+
+// Says the same as `blocks[at]` in other words, and flips each setting that does nothing there.
+fn reworded(blocks: [Block], at: Size) -> Block {
+  var block = blocks[at]
+  block.min_lines_before = max(block.min_lines_before, 1)
+  block.min_lines_after = max(block.min_lines_after, 1)
+  block.splits = match blocks[at].splits {
+    :nowhere => if block.spans_columns { :anywhere } else { :after([]) }
+    :anywhere => :after(List.filled_by(block.lines.size - 1, line => line + 1))
+    :after(points) => :after(points.reversed() + points)
+  }
+
+  if block.spans_columns or at == blocks.size - 1 or blocks[at + 1].spans_columns {
+    block.keep_with_next = not block.keep_with_next
+  }
+
+  block
+}
+
+test "settings that mean the same give the same layout" (seed: u64) {
+  blocks = random_blocks(seed)
+  others = List.filled_by(blocks.size, at => reworded(blocks, at))
+  for column_count in 1..=5 {
+    expect columns.balance(others, column_count) == columns.balance(blocks, column_count)
+  }
+}
