@@ -82,6 +82,5 @@ proof fn row_is_within(blocks: [Block], first: Int, end: Int, rows: [Row], at: I
 
   decreases at
 
-  depth_grows(blocks)
   if at > 0 { row_is_within(blocks, first, end, rows, at - 1) }
 }

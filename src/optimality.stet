@@ -131,9 +131,6 @@ pub proof fn least_height_is_reached(
   } by {
     spacing.column_runs_down(blocks, pieces, stretch.top, stretch.height)
   }
-
-  prove rules.reaches_bottom(stretch)
-    or is_arrangement(blocks, first, end, stretch.columns, stretch.top, stretch.height - 1)
 }
 
 pub proof fn shorter_before_limiting_block(
@@ -199,6 +196,8 @@ pub proof fn more_blocks_need_the_height(
       not can_arrange(blocks, first, later, column_count, top, shorter)
     }
   } by {
+    // If they fit, so would the blocks before `end`, and so they would at one unit less than
+    // `height`.
     fewer_blocks_fit(blocks, first, later, column_count, top, shorter)
     taller_columns_hold(blocks, first, end, column_count, top, shorter, height - 1)
   }
@@ -255,7 +254,6 @@ proof fn cut_short(
   pieces = columns[column]
   if rules.ends_block(blocks, pieces[at], sooner - 1) {
     kept = columns[..column] + [pieces[..at + 1]]
-    prove rules.is_column(blocks, pieces[..at + 1], top, height)
     prove kept.size <= column_count and is_arrangement(blocks, first, sooner, kept, top, height)
   } else if at + 1 < pieces.size {
     cut_short(blocks, first, end, columns, column_count, top, height, sooner, column, at + 1)

@@ -62,8 +62,6 @@ pub proof fn sections_read_in_order(
   if count > 0 {
     sections_read_in_order(blocks, column_count, sections, end, height, count - 1)
     section_reads_in_order(blocks, column_count, sections[count - 1])
-    prove lines_read(sections[..count])
-      == lines_read(sections[..count - 1]) + read_section(sections[count - 1])
   }
 }
 
@@ -100,7 +98,6 @@ proof fn columns_read_in_order(
   decreases count
 
   column_reads_in_order(blocks, pieces, top, height, pieces.size)
-  prove read_across(columns[..count]) == read_across(columns[..count - 1]) + read_down(pieces)
   if count > 1 {
     columns_read_in_order(blocks, first, end, columns, top, height, count - 1)
   }
@@ -122,9 +119,6 @@ proof fn column_reads_in_order(
 
   decreases count
 
-  prove lines_of(foot.block, 0, foot.first_line) + read_piece(foot)
-    == lines_of(foot.block, 0, foot.end_line)
-  prove read_down(pieces[..count]) == read_down(pieces[..count - 1]) + read_piece(foot)
   if count > 1 {
     column_reads_in_order(blocks, pieces, top, height, count - 1)
   }

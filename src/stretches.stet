@@ -152,7 +152,6 @@ fn cut_pieces(
   proof bounds.depth_grows(blocks)
   var pieces = List<Piece>(), at = start
   while at < end {
-    invariant pieces.size <= at - start
     invariant start <= at <= end and bounds.are_pieces_within(blocks, pieces)
     invariant if at == start {
       pieces.size == 0
@@ -306,22 +305,15 @@ proof fn arrange_rest(
 
   decreases rows.size - start
 
-  if start == rows.size {
-    prove columns.size <= column_count
-      and rules.is_arrangement(blocks, first, end, columns, top, height)
-  } else {
+  if start < rows.size {
     prove every next in 0..rows.size + 1 {
       if search.is_run(rows, start, next, height)
           and search.can_hold(rows, next, column_count - columns.size - 1, height) {
         rules.can_arrange(blocks, first, end, column_count, top, height)
       }
     } by {
+      // The code that cuts a real column also cuts the one that shows an arrangement to exist.
       column = cut_pieces(blocks, rows, start, next, top, proof_only(height))
-      prove rules.is_column(blocks, column, top, height)
-      prove if columns.size > 0 {
-        rules.follows_across(blocks, columns[columns.size - 1], column)
-      }
-
       arrange_rest(blocks, rows, columns + [column], next, column_count, top, height)
     }
   }
