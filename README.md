@@ -80,13 +80,16 @@ These hold of every layout that `balance` returns. src/rules.stet states them, a
 - Each column starts at its stretch's top with no margin, its blocks are their merged margins apart, and none sticks out. The stretch ends at the foot of its tallest column.
 - No piece overlaps another in its column or in another section, or lies outside the layout's height.
 - Full-width blocks are whole. A full-width block's top margin merges with the bottom margin of each column or full-width block above, and it's no lower than clearing them all takes. The columns beneath it start just its bottom margin below it.
+- The first section starts at 0, and the layout's height ends at the bottom of the last.
 - No shorter columns hold a stretch as far as its limiting block. The blocks before that one do fit in shorter columns under the same rules, and so do those before any earlier one.
 
 These hold of every call. src/input.stet states the first two.
 - It refuses just the input that's listed above.
-- The input really has the `Problem` that's reported. If that names a block, the block has that problem, and the blocks before it would be accepted.
+- The input really has the `Problem` that's reported. If that names a block, the block has that problem, and the blocks before it would be accepted. If it's `:too_tall`, the blocks up to some point are otherwise sound, and add up to too much.
 - It ends, and doesn't panic: no sum overflows, and no index is out of range. Running out of memory isn't covered.
 
 ## What's only tested
-- How evenly the columns end, where several layouts have the least height and use the most columns.
-- Which `Problem` is reported where one block has several, the messages, and the speed.
+- That "the same rules" in the proofs allow every layout that this page does. If src/rules.stet were too strict, a height could be proved least and still be beaten. So layouts of up to ten lines are compared with a separate model that tries every set of breaks.
+- Which layout is chosen, where several have the least height and use the most columns: how evenly the columns end, and that asking for more columns than can be used changes nothing.
+- Which `Problem` is reported where one block has several, and the messages.
+- The speed. test/large.stet lays out a million lines in several shapes. It prints the times, and sets no limit on them.
