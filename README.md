@@ -89,7 +89,7 @@ These hold of every call. src/input.stet states the first two.
 - It ends, and doesn't panic: no sum overflows, and no index is out of range. Running out of memory isn't covered.
 
 ## What's only tested
-- That "the same rules" in the proofs allow every layout that this page does. If src/rules.stet were too strict, a height could be proved least and still be beaten. So layouts of up to ten lines are compared with a separate model that tries every set of breaks.
+- That "the same rules" in the proofs allow every layout that this page does. If src/rules.stet were too strict, a height could be proved least and still be beaten. So layouts of up to ten lines are compared with a separate model that tries every set of breaks, and stretches of sixty with one that tries every column.
 - Which layout is chosen, where several have the least height and use the most columns: how evenly the columns end, and that asking for more columns than can be used changes nothing.
 - Which `Problem` is reported where one block has several, and the messages.
 - The speed. test/large.stet lays out a million lines in several shapes. It prints the times, and sets no limit on them.

@@ -36,17 +36,19 @@ fn deal(blocks: [Block], first: Size, end: Size, top: Int, breaks: Int) -> Arran
   Arrangement { height, columns: dealt }
 }
 
+fn is_split_point(block: Block, lines_before: Int) -> Bool {
+  match block.splits {
+    :nowhere => false
+    :anywhere => true
+    :after(points) => points.has(lines_before)
+  }
+}
+
 fn is_allowed_break(blocks: [Block], before: Piece, after: Piece) -> Bool {
   block = blocks[before.block]
   if before.block != after.block { return not block.keep_with_next }
 
-  is_split_point = match block.splits {
-    :nowhere => false
-    :anywhere => true
-    :after(points) => points.has(before.end_line)
-  }
-
-  is_split_point
+  is_split_point(block, before.end_line)
     and before.end_line - before.first_line >= block.min_lines_before
     and after.end_line - after.first_line >= block.min_lines_after
 }
@@ -159,10 +161,9 @@ fn random_block(edit rng: random.Rng, line_count: Size) -> Block {
   }
 }
 
-// They have ten lines in all.
-fn random_blocks(seed: u64) -> List<Block> {
-  var rng = random.new(seed), blocks = List<Block>(), lines_left: Size = 10
-  longest = 1 + rng.below(10)
+fn random_blocks(seed: u64, total_lines: Size = 10) -> List<Block> {
+  var rng = random.new(seed), blocks = List<Block>(), lines_left = total_lines
+  longest = 1 + rng.below(total_lines)
   while lines_left > 0 {
     line_count = min(1 + rng.below(longest), lines_left)
     blocks.push(random_block(edit rng, line_count))
@@ -208,6 +209,75 @@ test "so is that of every paragraph of seven short or tall lines" {
       block = Block { lines, splits: :anywhere, min_lines_before, min_lines_after }
       for column_count in 3..=4 { check_layout([block], column_count) }
     }
+  }
+}
+
+// A column with a stretch's lines from `start` up to `end`, counted through all its blocks.
+data Column { start: Size, end: Size, height: Int }
+
+// Lists every column that the rules allow, whatever is beside it.
+fn allowed_columns(blocks: [Block]) -> List<Column> {
+  var lines = List<(Size, Size)>(), found = List<Column>()
+  for at, block in blocks {
+    for line in 0..block.lines.size { lines.push((at, line)) }
+  }
+
+  for start, (first_block, first_line) in lines {
+    var height = 0
+    for last in start..lines.size {
+      (at, line) = lines[last]
+      block = blocks[at]
+      if line == 0 and last > start {
+        height += max(blocks[at - 1].margin_bottom, block.margin_top)
+      }
+
+      height += block.lines[line]
+
+      line_count = last + 1 - start
+      head = blocks[first_block]
+      can_start =
+        first_line == 0 or min(line_count, head.lines.size - first_line) >= head.min_lines_after
+      can_end = if line + 1 < block.lines.size {
+        is_split_point(block, line + 1) and min(line_count, line + 1) >= block.min_lines_before
+      } else {
+        not block.keep_with_next or at == blocks.size - 1
+      }
+
+      if can_start and can_end { found.push(Column { start, end: last + 1, height }) }
+    }
+  }
+
+  found
+}
+
+test "a stretch too long to try every break has the least height and the most columns" (seed: u64) {
+  line_count = 60
+  var rng = random.new(seed), blocks = random_blocks(seed, line_count)
+  for edit block in blocks {
+    block.spans_columns = false
+    block.min_lines_before *= 1 + rng.below(3)
+    block.min_lines_after *= 1 + rng.below(3)
+  }
+
+  allowed = allowed_columns(blocks)
+
+  // `heights[n]` is the least height that gets the first n lines into just the columns so far.
+  var heights = Map.of_pairs([(0, 0)]), least = Int.max_value(), most_columns = 0
+  for column_count in 1..=12 {
+    var next = Map<Int, Int>()
+    for column in allowed {
+      height = max(heights.get(column.start) else continue, column.height)
+      next[column.end] = min(height, next.get(column.end) else height)
+    }
+
+    heights = next
+    if heights.get(line_count) is some(height) and height <= least {
+      least = height
+      most_columns = column_count
+    }
+
+    [:stretch(stretch)] = columns.balance(blocks, column_count).sections else panic("no stretch")
+    expect stretch.height == least and stretch.columns.size == most_columns
   }
 }
 
