@@ -68,7 +68,7 @@ A `Layout` has its `height`, and its `sections` from the top. Each is a full-wid
 
 A `Piece` has its `block`'s index, its lines from `first_line` up to but not including `end_line`, its `top` and its `height`. Indexes start at 0, and every `top` is measured from the top of the layout.
 
-The time grows with the number of lines, times a logarithm. A million lines take about half a second.
+The time grows with the number of lines, times the logarithm of their total height, so a finer unit is slower. A million lines take under a second in pixels, and up to two seconds at the largest lengths.
 
 ## What's proved
 These hold of every layout that `balance` returns. src/rules.stet states them, and proved.stet checks that those rules add up to what a caller expects.

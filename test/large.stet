@@ -32,6 +32,16 @@ fn main() {
     1,
   )
 
+  // The search takes a pass for each bit of the total height, so this needs the most passes.
+  tallest = Int.max_value() / size
+  check(
+    "the largest lengths",
+    List.filled(size, Block { lines: [tallest] }),
+    4,
+    size / 4 * tallest,
+    4,
+  )
+
   paragraph = Block {
     lines: List.filled(size, 16),
     splits: :after(List.filled_by(size - 1, at => size - 1 - at)),
