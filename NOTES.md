@@ -1,5 +1,11 @@
 # Notes
 
+## Open questions about the spec
+Each is about which layout to choose, where several have the least height and use the most columns. Any change would move breaks in layouts that callers have now.
+- **Should the columns be as even as they can be?** Today each takes its share of all that's left, even of a tall block that it can't have any of. Twelve links of 20 and then a picture of 400, in three columns, end at 220, 20 and 400. With the picture first, they end at 400, 120 and 120. The alternative is to make the shortest column as tall as it can be, which takes a second search.
+- **Do "equal items" include paragraphs, and items of no height?** Today they don't. Two paragraphs of two 16-high lines with a margin of 8, in three columns, end at 16, 16 and 32, and seven items of no height come out as 1, 1 and 5. The alternative is to put longer columns first wherever that's possible. For paragraphs it isn't always, and it can be less even.
+- **Should the choice keep the next full-width block high?** Today only the stretch's own height counts. Blocks of 10, 20 and 10, the last with a bottom margin of 20, in two columns, end at 10 and 30, which puts a full-width block at 50. Ending them at 30 and 10 would put it at 30.
+
 ## Rules that must always hold
 1. No smaller whole-number height would hold a stretch in that many columns under the same rules.
 2. Reading down and then across gives the original order, with no line lost or repeated.
@@ -14,7 +20,7 @@
 11. No input makes a call panic. It gets a layout or a `Problem`.
 
 ## Other rules
-- Where several layouts have the least height and use the most columns, each column takes about an equal share of what's left. Columns that can't be used get no share, so asking for more of them changes nothing. Equal items use every column and, if they have any height, put the longer ones first, as in 2, 1, 1. This is a rule of thumb, and not always the most even layout.
+- Where several layouts have the least height and use the most columns, each column takes about an equal share of what's left. Columns that can't be used get no share, so asking for more of them changes nothing. Equal items that can't be split use every column and, if they have any height, put the longer ones first, as in 2, 1, 1. This is a rule of thumb, and not always the most even layout.
 - A full-width block is never split, whatever its `splits` says.
 - `keep_with_next` does nothing on a full-width block, just before one, or on the last block. It doesn't stop its own block from being split.
 - No rule is ever relaxed to get a shorter result. A paragraph that's too short for its minimums stays whole.
