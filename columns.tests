@@ -242,3 +242,52 @@ test "the README's example comes out as it shows" {
     == ["1[0..1]@40 2[0..4]@64", "2[4..7]@40 3[0..1]@96"]
   expect stretch.limiting_block == 3
 }
+
+fn links(count: Size) -> List<Block> { List.filled(count, solid(20)) }
+
+// How far beneath the stretch's top each column ends.
+fn heights(stretch: Stretch) -> List<Int> {
+  stretch.columns.map(pieces => pieces[pieces.size - 1].bottom() - stretch.top)
+}
+
+fn counts(stretch: Stretch) -> List<Int> { stretch.columns.map(pieces => pieces.size) }
+
+test "links before a picture are shared between the other columns" {
+  stretch = only_stretch(links(12) + [solid(400)], 3)
+  expect heights(stretch) == [120, 120, 400] and counts(stretch) == [6, 6, 1]
+  expect stretch.limiting_block == 12
+}
+
+test "links that stay with the next aren't parted to level the columns" {
+  var blocks = links(12) + [solid(400)]
+  for at in [5, 6] { blocks[at].keep_with_next = true }
+  stretch = only_stretch(blocks, 3)
+  expect heights(stretch) == [100, 140, 400] and counts(stretch) == [5, 7, 1]
+}
+
+fn close_group(height: Int) -> Block { Block { lines: [height], margin_bottom: 20 } }
+
+test "a footer's shortest column is as tall as it can be" {
+  stretch = only_stretch([100, 80, 80, 100, 160, 120].map(close_group), 3)
+  expect heights(stretch) == [200, 200, 300] and counts(stretch) == [2, 2, 2]
+}
+
+test "a paragraph before a picture is split in the middle" {
+  text = Block { ..paragraph(10, 2, 2), lines: List.filled(10, 16) }
+  expect sketch([text, solid(300)], 3) == "300: 0[0..5]@0 | 0[5..10]@0 | 1[0..1]@0"
+}
+
+test "a paragraph with few split points is split at the one that's most level" {
+  text = Block { lines: List.filled(12, 16), splits: :after([2, 4, 9]) }
+  expect sketch([text, solid(300)], 3) == "300: 0[0..4]@0 | 0[4..12]@0 | 1[0..1]@0"
+}
+
+test "each stretch is leveled, and a full-width block clears the columns where they end" {
+  wide = Block { lines: [30], spans_columns: true }
+  blocks = [120, 40, 60, 200].map(close_group) + [wide] + links(12) + [solid(400)]
+  expect outline(blocks, 3) == "stretch 0..200, block 4 220..250, stretch 250..650 = 650"
+
+  [:stretch(above), _, :stretch(below)] = balance(blocks, 3).sections else panic("no stretches")
+  expect heights(above) == [120, 120, 200] and counts(above) == [1, 2, 1]
+  expect heights(below) == [120, 120, 400] and counts(below) == [6, 6, 1]
+}
