@@ -120,6 +120,26 @@ pub spec fn uses_most_columns(
   }
 }
 
+// A column's height runs from the stretch's top to the foot of its last piece.
+pub spec fn column_height(pieces: [Piece], top: Int) -> Int {
+  if pieces.last() is some(foot) { foot.top + foot.height - top } else { 0 }
+}
+
+// No arrangement with the stretch's height and number of columns has a taller shortest column: each
+// has a column that's no taller than any of the stretch's.
+pub spec fn is_level(blocks: [Block], first: Int, end: Int, stretch: Stretch) -> Bool {
+  every columns: List<List<Piece>> {
+    if columns.size == stretch.columns.size
+        and is_arrangement(blocks, first, end, columns, stretch.top, stretch.height) {
+      any short in columns {
+        every pieces in stretch.columns {
+          column_height(short, stretch.top) <= column_height(pieces, stretch.top)
+        }
+      }
+    }
+  }
+}
+
 // The stretch ends at the foot of its tallest column, with no margin beneath that.
 pub spec fn reaches_bottom(stretch: Stretch) -> Bool {
   any pieces in stretch.columns {
@@ -128,7 +148,7 @@ pub spec fn reaches_bottom(stretch: Stretch) -> Bool {
 }
 
 // The stretch follows the rules, none that does is shorter, and its limiting block is the reason.
-// It leaves no column blank that could be used.
+// It leaves no column blank that could be used, and its shortest is as tall as it can be.
 pub spec fn is_balanced(
   blocks: [Block],
   first: Int,
@@ -143,6 +163,7 @@ pub spec fn is_balanced(
     and reaches_bottom(stretch)
     and not can_arrange(blocks, first, end, column_count, stretch.top, shorter)
     and uses_most_columns(blocks, first, end, column_count, stretch)
+    and is_level(blocks, first, end, stretch)
     and if stretch.limiting_block is some(block) {
       stretch.height > 0
         and first <= block < end

@@ -80,6 +80,11 @@ fn least_height(blocks: [Block], first: Size, end: Size, column_count: Int) -> I
   heights.min() else panic("one column is always allowed")
 }
 
+fn shortest_column(dealt: [List<Piece>], top: Int) -> Int {
+  heights = dealt.map(pieces => pieces[pieces.size - 1].bottom() - top)
+  heights.min() else panic("a stretch has a column")
+}
+
 fn check_stretch(blocks: [Block], first: Size, end: Size, column_count: Int, stretch: Stretch) {
   expect stretch.height == least_height(blocks, first, end, column_count)
 
@@ -89,6 +94,10 @@ fn check_stretch(blocks: [Block], first: Size, end: Size, column_count: Int, str
 
   shortest = allowed.filter(each => each.height == stretch.height)
   expect stretch.columns.size == shortest.map(each => each.columns.size).max()
+
+  fullest = shortest.filter(each => each.columns.size == stretch.columns.size)
+  expect shortest_column(stretch.columns, stretch.top)
+    == fullest.map(each => shortest_column(each.columns, stretch.top)).max()
 
   var limiting = first
   while least_height(blocks, first, limiting + 1, column_count) < stretch.height { limiting += 1 }
@@ -201,6 +210,14 @@ test "so is a footer of solid groups, in any number of columns" (seed: u64) {
   for column_count in 1..=groups.size + 1 { check_layout(groups, column_count) }
 }
 
+// A tall block leaves the other columns room to differ.
+test "so is a menu with a picture anywhere in it" (seed: u64) {
+  var rng = random.new(seed)
+  var blocks = random_blocks(seed, 9).map(block => Block { ..block, spans_columns: false })
+  blocks.insert(rng.below(blocks.size + 1), Block { lines: [10 + rng.below(40)] })
+  for column_count in 3..=5 { check_layout(blocks, column_count) }
+}
+
 // These are the cases that filling each column in turn gets wrong.
 test "so is that of every paragraph of seven short or tall lines" {
   for tall in 0..128 {
@@ -250,7 +267,30 @@ fn allowed_columns(blocks: [Block]) -> List<Column> {
   found
 }
 
-test "a stretch too long to try every break has the least height and the most columns" (seed: u64) {
+// The tallest that the shortest column can be, where just so many of this height hold the lines.
+fn best_shortest_column(
+  allowed: [Column],
+  line_count: Size,
+  column_count: Int,
+  height: Int,
+) -> Int? {
+  // `best[n]` is the answer for the first n lines and the columns so far.
+  var best = Map.of_pairs([(0, height)])
+  for _ in 0..column_count {
+    var next = Map<Int, Int>()
+    for column in allowed {
+      if column.height > height { continue }
+      shortest = min(best.get(column.start) else continue, column.height)
+      next[column.end] = max(shortest, next.get(column.end) else shortest)
+    }
+
+    best = next
+  }
+
+  best.get(line_count)
+}
+
+test "a stretch too long to try every break is as short, full and level as it can be" (seed: u64) {
   line_count = 60
   var rng = random.new(seed), blocks = random_blocks(seed, line_count)
   for edit block in blocks {
@@ -278,6 +318,8 @@ test "a stretch too long to try every break has the least height and the most co
 
     [:stretch(stretch)] = columns.balance(blocks, column_count).sections else panic("no stretch")
     expect stretch.height == least and stretch.columns.size == most_columns
+    expect shortest_column(stretch.columns, stretch.top)
+      == best_shortest_column(allowed, line_count, most_columns, least)
   }
 }
 
