@@ -1,10 +1,7 @@
 # Notes
 
 ## Open questions about the spec
-Each is about which layout to choose, where several have the least height and use the most columns. Any change would move breaks in layouts that callers have now.
-- **Should the columns be as even as they can be?** Today each takes its share of all that's left, even of a tall block that it can't have any of. Twelve links of 20 and then a picture of 400, in three columns, end at 220, 20 and 400. With the picture first, they end at 400, 120 and 120. The alternative is to make the shortest column as tall as it can be, which takes a second search.
-- **Do "equal items" include paragraphs, and items of no height?** Today they don't. Two paragraphs of two 16-high lines with a margin of 8, in three columns, end at 16, 16 and 32, and seven items of no height come out as 1, 1 and 5. The alternative is to put longer columns first wherever that's possible. For paragraphs it isn't always, and it can be less even.
-- **Should the choice keep the next full-width block high?** Today only the stretch's own height counts. Blocks of 10, 20 and 10, the last with a bottom margin of 20, in two columns, end at 10 and 30, which puts a full-width block at 50. Ending them at 30 and 10 would put it at 30.
+None.
 
 ## Rules that must always hold
 1. No smaller whole-number height would hold a stretch in that many columns under the same rules.
@@ -14,13 +11,15 @@ Each is about which layout to choose, where several have the least height and us
 5. Nothing overlaps or sticks out: margins merge in a column and don't count at its top or its foot, and the columns restart beneath a full-width block.
 6. The block that's named really prevents a shorter result. It's the first at which every shorter height runs out: the blocks before it would fit in shorter columns, and with it they don't. Each stretch has its own, unless its height is 0.
 7. No column is left blank if a layout of the same height, under the same rules, could use more of the columns that I asked for. A column is used if it holds a piece, even one of no height.
-8. No stretch is made taller, and no rule about splits or staying with the next block is bent, to fill a column.
+8. No stretch is made taller, and no rule about splits or staying with the next block is bent, to fill a column or to level the columns. Nor is a column left blank to level them.
 9. A full-width block's top margin merges with the bottom margin of each column above, and it clears them all by no more than one of them needs. A column that ends at a split has no bottom margin. The block's own bottom margin is kept, and the columns beneath start level there, with their own top margins dropped.
 10. A `Problem` is one that the input really has. If it names a block, that block has it, and no earlier block has any.
 11. No input makes a call panic. It gets a layout or a `Problem`.
+12. No layout of a stretch with the same height and number of columns, under the same rules, has a taller shortest column. A column's height runs from the stretch's top to the foot of its last piece, and columns that are left out don't count.
 
 ## Other rules
-- Where several layouts have the least height and use the most columns, each column takes about an equal share of what's left. Columns that can't be used get no share, so asking for more of them changes nothing. Equal items that can't be split use every column and, if they have any height, put the longer ones first, as in 2, 1, 1. This is a rule of thumb, and not always the most even layout.
+- Where several layouts keep all those rules, each column takes about an equal share of what's left. Columns that can't be used get no share, so asking for more of them changes nothing. Equal items that can't be split use every column and, if they have any height, put the longer ones first, as in 2, 1, 1. This is a rule of thumb, and not always the most even layout.
+- A stretch's breaks depend only on its own blocks and the number of columns. They don't try to keep the next full-width block high.
 - A full-width block is never split, whatever its `splits` says.
 - `keep_with_next` does nothing on a full-width block, just before one, or on the last block. It doesn't stop its own block from being split.
 - No rule is ever relaxed to get a shorter result. A paragraph that's too short for its minimums stays whole.

@@ -291,3 +291,9 @@ test "each stretch is leveled, and a full-width block clears the columns where t
   expect heights(above) == [120, 120, 200] and counts(above) == [1, 2, 1]
   expect heights(below) == [120, 120, 400] and counts(below) == [6, 6, 1]
 }
+
+test "where the shortest column is settled, the others still share about equally" {
+  // The first column can't be more than 40, so 75, 50, 40 and 40 would be allowed too.
+  blocks = [40, 200, 10, 10, 10, 10, 35].map(solid) + List.filled(13, solid(10))
+  expect heights(only_stretch(blocks, 6)) == [40, 200, 40, 55, 60, 50]
+}

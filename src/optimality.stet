@@ -28,7 +28,7 @@ pub proof fn search_misses_nothing(
       can_hold(rows, 0, column_count, height)
     }
   } by {
-    follow_pieces(blocks, first, end, rows, columns, column_count, top, height, Place {
+    follow_pieces(blocks, first, end, rows, columns, column_count, top, 0, height, Place {
       column: 0,
       piece: 0,
       start: 0,
@@ -37,22 +37,27 @@ pub proof fn search_misses_nothing(
   }
 }
 
+spec fn all_reach(columns: [List<Piece>], top: Int, least: Int) -> Bool {
+  least <= 0 or every pieces in columns { rules.column_height(pieces, top) >= least }
+}
+
 pub proof fn arrangements_fill(
   blocks: [Block],
   first: Int,
   end: Int,
   rows: [Row],
   top: Int,
+  least: Int,
   height: Int,
 ) {
-  require are_rows_of(blocks, first, end, rows)
+  require are_rows_of(blocks, first, end, rows), search.runs_down(rows)
   claim every columns: List<List<Piece>> {
-    if is_arrangement(blocks, first, end, columns, top, height) {
-      can_fill(rows, 0, columns.size, height)
+    if is_arrangement(blocks, first, end, columns, top, height) and all_reach(columns, top, least) {
+      can_fill(rows, 0, columns.size, least, height)
     }
   } by {
     head = Place { column: 0, piece: 0, start: 0, row: 0 }
-    follow_pieces(blocks, first, end, rows, columns, columns.size, top, height, head)
+    follow_pieces(blocks, first, end, rows, columns, columns.size, top, least, height, head)
   }
 }
 
@@ -83,13 +88,17 @@ proof fn follow_pieces(
   columns: [List<Piece>],
   column_count: Int,
   top: Int,
+  least: Int,
   height: Int,
   at: Place,
 ) {
   require are_rows_of(blocks, first, end, rows), is_place(rows, columns, top, at)
   require is_arrangement(blocks, first, end, columns, top, height), columns.size <= column_count
   claim can_hold(rows, at.start, column_count - at.column, height)
-  claim can_fill(rows, at.start, columns.size - at.column, height)
+  claim if search.runs_down(rows) and all_reach(columns, top, least) {
+    can_fill(rows, at.start, columns.size - at.column, least, height)
+  }
+
   decreases rows.size - at.row
 
   pieces = columns[at.column]
@@ -101,11 +110,11 @@ proof fn follow_pieces(
   prove row - at.start >= rows[at.start].min_rows
   if at.piece + 1 < pieces.size {
     next = Place { ..at, piece: at.piece + 1, row }
-    follow_pieces(blocks, first, end, rows, columns, column_count, top, height, next)
+    follow_pieces(blocks, first, end, rows, columns, column_count, top, least, height, next)
   } else if at.column + 1 < columns.size {
     prove rules.is_piece(blocks, columns[at.column + 1][0])
     next = Place { column: at.column + 1, piece: 0, start: row, row }
-    follow_pieces(blocks, first, end, rows, columns, column_count, top, height, next)
+    follow_pieces(blocks, first, end, rows, columns, column_count, top, least, height, next)
   } else {
     prove search.is_run(rows, at.start, row, height)
   }

@@ -3,6 +3,10 @@
 // Filling each column as far as it goes isn't enough. Nine lines that need three on each side of a
 // split fit in three columns of four, but not once the first column has taken four. So the search
 // works back from the last row, and only ends a column where the rest is known to fit.
+//
+// A second search, at that height, finds how tall the shortest column can be.
+
+import ./filling
 
 // A line of a block, with all that the search needs to know about it.
 pub data Row {
@@ -22,6 +26,9 @@ pub data Row {
 // The best way on from a row that starts a column: the fewest columns that hold it and the rows
 // after it, and the furthest that the first of them can reach.
 data Step { columns: Size, end: Size }
+
+// The numbers of columns that a row and those after it can fill. There are no gaps between these.
+pub data Counts { fewest: Size, most: Size }
 
 pub spec fn runs_down(rows: [Row]) -> Bool {
   (every at in 0..rows.size {
@@ -60,20 +67,27 @@ pub spec fn can_hold(rows: [Row], start: Int, column_count: Int, height: Int) ->
   }
 }
 
-// Some choice of breaks gets the rows from `start` on into exactly this many columns.
-pub spec fn can_fill(rows: [Row], start: Int, column_count: Int, height: Int) -> Bool {
+// They may make up a column that's also at least `least` high.
+pub spec fn is_full_run(rows: [Row], start: Int, end: Int, least: Int, height: Int) -> Bool {
+  is_run(rows, start, end, height) and rows[end - 1].bottom - rows[start].top >= least
+}
+
+// Some choice of breaks gets the rows from `start` on into exactly this many columns, each of them
+// from `least` to `height` high.
+pub spec fn can_fill(rows: [Row], start: Int, column_count: Int, least: Int, height: Int) -> Bool {
   decreases max(column_count, 0)
 
   if start == rows.size { return column_count == 0 }
   column_count > 0 and any end in 0..rows.size + 1 {
-    is_run(rows, start, end, height) and can_fill(rows, end, column_count - 1, height)
+    is_full_run(rows, start, end, least, height)
+      and can_fill(rows, end, column_count - 1, least, height)
   }
 }
 
-pub spec fn are_breaks(rows: [Row], breaks: [Size], height: Int) -> Bool {
+pub spec fn are_breaks(rows: [Row], breaks: [Size], least: Int, height: Int) -> Bool {
   breaks.size > 0
     and breaks[0] == 0
-    and every at in 1..breaks.size { is_run(rows, breaks[at - 1], breaks[at], height) }
+    and every at in 1..breaks.size { is_full_run(rows, breaks[at - 1], breaks[at], least, height) }
 }
 
 // Each step leads on to one that needs a column less.
@@ -105,26 +119,17 @@ spec fn is_plan(rows: [Row], height: Int, steps: [Step?], from: Int) -> Bool {
     }
 }
 
-// From `from` on, `most` counts the columns that come of ending each one as soon as the plan
-// allows.
-spec fn are_most_columns(rows: [Row], steps: [Step?], most: [Size], from: Int) -> Bool {
+// From `from` on, each row has just the numbers of columns that it can fill.
+pub spec fn are_counts(rows: [Row], least: Int, height: Int, counts: [Counts?], from: Int) -> Bool {
   from >= 0
-    and steps.size == rows.size + 1
-    and most.size == rows.size + 1
-    and most[rows.size] == 0
-    and (every at in from..rows.size {
-      soonest = min(at + rows[at].min_rows, rows.size)
-      soonest > at
-        and if steps[at] is some(step) {
-          most[at] == most[soonest] + 1
-            and step.columns <= most[at + 1] + 1
-            and step.columns <= most[at]
-        } else {
-          most[at] == most[at + 1] and most[at] <= most[soonest] + 1
-        }
-    })
-    and every later in from..most.size {
-      every at in from..later { most[later] <= most[at] }
+    and counts.size == rows.size + 1
+    and every start in from..counts.size { is_counted(rows, start, least, height, counts[start]) }
+}
+
+spec fn is_counted(rows: [Row], start: Int, least: Int, height: Int, counts: Counts?) -> Bool {
+  (if counts is some(found) { found.fewest <= found.most <= rows.size - start })
+    and every column_count: Int {
+      can_fill(rows, start, column_count, least, height) == allows(counts, column_count)
     }
 }
 
@@ -133,6 +138,7 @@ pub fn least_height(rows: [Row], column_count: Int) -> Int {
   proved require runs_down(rows) and rows[0].min_rows <= rows.size
   claim result >= 0 and can_hold(rows, 0, column_count, result)
   claim not can_hold(rows, 0, column_count, result - 1)
+  claim result <= rows[rows.size - 1].bottom - rows[0].top
 
   var low = 0, high = rows[rows.size - 1].bottom - rows[0].top
   while low < high {
@@ -155,34 +161,54 @@ pub fn fits(rows: [Row], column_count: Int, height: Int) -> Bool {
   steps[0] is some(step) and step.columns <= column_count
 }
 
-// Returns the row at which each column starts, and then the number of rows. The rows have to fit.
-// They get as many of the columns as they can fill.
-pub fn choose_breaks(rows: [Row], column_count: Int, height: Int) -> List<Size> {
-  proved require runs_down(rows) and can_hold(rows, 0, column_count, height)
-  proved require has_ordered_minimums(rows)
-  claim are_breaks(rows, result, height) and result[result.size - 1] == rows.size
-  claim result.size - 1 <= column_count
-  claim every more in result.size..column_count + 1 { not can_fill(rows, 0, more, height) }
+// The most columns that the rows can fill, up to `column_count`. The rows have to fit.
+pub fn usable_columns(rows: [Row], column_count: Int, height: Int) -> Int {
+  proved require runs_down(rows) and has_ordered_minimums(rows)
+  proved require can_hold(rows, 0, column_count, height)
+  claim result <= column_count and can_fill(rows, 0, result, 0, height)
+  claim every more in result + 1..column_count + 1 { not can_fill(rows, 0, more, 0, height) }
 
-  steps = plan(rows, height)
-  proof plan_decides(rows, height, steps, 0, column_count)
-  most = most_columns(rows, steps, proof_only(height))
-  prove every more: Int {
-    if can_fill(rows, 0, more, height) { more <= most[0] }
-  } by {
-    none_fills_more(rows, height, steps, most, 0, more)
+  proof filling.held_rows_fill(rows, 0, column_count, height)
+  counts = count_columns(rows, 0, height)[0] else never
+  min(column_count, counts.most)
+}
+
+// The tallest that the shortest column can be, where the rows fill just this many.
+pub fn best_shortest_column(rows: [Row], column_count: Int, height: Int) -> Int {
+  proved require runs_down(rows) and has_ordered_minimums(rows) and rows.size > 0
+  proved require can_fill(rows, 0, column_count, 0, height)
+  claim can_fill(rows, 0, column_count, result, height)
+  claim not can_fill(rows, 0, column_count, result + 1, height)
+
+  var low = 0, high = height
+  while low < high {
+    // Every column can reach `low`, and they can't all get past `high`.
+    invariant 0 <= low <= high
+      and can_fill(rows, 0, column_count, low, height)
+      and not can_fill(rows, 0, column_count, high + 1, height)
+
+    middle = high - (high - low) / 2
+    counts = count_columns(rows, middle, height)
+    if allows(counts[0], column_count) { low = middle } else { high = middle - 1 }
   }
 
-  var breaks: List<Size> = [0], start: Size = 0, columns_left = min(column_count, most[0])
+  low
+}
+
+// Returns the row at which each column starts, and then the number of rows.
+pub fn choose_breaks(rows: [Row], column_count: Int, least: Int, height: Int) -> List<Size> {
+  proved require runs_down(rows) and has_ordered_minimums(rows)
+  proved require can_fill(rows, 0, column_count, least, height)
+  claim are_breaks(rows, result, least, height) and result[result.size - 1] == rows.size
+  claim result.size - 1 == column_count
+
+  counts = count_columns(rows, least, height)
+  var breaks: List<Size> = [0], start: Size = 0, columns_left = column_count
   while start < rows.size {
-    invariant are_breaks(rows, breaks, height) and breaks[breaks.size - 1] == start
+    invariant are_breaks(rows, breaks, least, height) and breaks[breaks.size - 1] == start
+    invariant start <= rows.size and can_fill(rows, start, columns_left, least, height)
 
-    // The columns that are left are enough to hold the rest, and few enough for it to fill.
-    invariant start <= rows.size
-      and needs_at_most(steps[start], columns_left)
-      and columns_left <= most[start]
-
-    start = choose_end(rows, steps, most, start, columns_left)
+    start = choose_end(rows, counts, start, columns_left, least, height)
     breaks.push(start)
     columns_left -= 1
   }
@@ -190,34 +216,51 @@ pub fn choose_breaks(rows: [Row], column_count: Int, height: Int) -> List<Size> 
   breaks
 }
 
-// Ends a column as soon as it has its share of what's left and the rest will fit. Filling it would
-// leave the last columns short, as when four items in three columns come out as 2, 2 and 0. It
-// stops short of its share if that would leave too little to fill the other columns.
-fn choose_end(rows: [Row], steps: [Step?], most: [Size], start: Size, columns_left: Int) -> Size {
-  proved require runs_down(rows) and are_most_columns(rows, steps, most, 0) and start < rows.size
-  proved require columns_left <= most[start]
-  proved require steps[start] is some(step)
-    and start + rows[start].min_rows <= step.end <= rows.size
-    and needs_at_most(steps[step.end], columns_left - 1)
-  claim steps[start] is some(step) and start + rows[start].min_rows <= result <= step.end
-  claim needs_at_most(steps[result], columns_left - 1) and columns_left - 1 <= most[result]
+// Picks an end that keeps this column and the rest from `least` to `height` high. Where there are
+// several, the column ends as soon as it has its share of what's left.
+fn choose_end(
+  rows: [Row],
+  counts: [Counts?],
+  start: Size,
+  columns_left: Int,
+  least: Int,
+  height: Int,
+) -> Size {
+  proved require runs_down(rows) and are_counts(rows, least, height, counts, 0)
+  proved require start < rows.size and can_fill(rows, start, columns_left, least, height)
+  claim is_full_run(rows, start, result, least, height)
+  claim can_fill(rows, result, columns_left - 1, least, height)
 
-  furthest = steps[start] else never
   goal = rows[start].top + (level(rows, rows.size) - rows[start].top).ceil_div(columns_left)
-  var chosen = start, last_gain = 0
-  for end in start + rows[start].min_rows..furthest.end + 1 {
+  var chosen = start, last_gain = 0, last_break = start
+  for end in start + 1..rows.size + 1 {
+    invariant last_break < end
     invariant if chosen == start {
-      end <= furthest.end and columns_left - 1 <= most[end]
+      every at in start + 1..end {
+        not (is_full_run(rows, start, at, least, height)
+          and can_fill(rows, at, columns_left - 1, least, height))
+      }
     } else {
-      start + rows[start].min_rows <= chosen < end
-        and needs_at_most(steps[chosen], columns_left - 1)
-        and columns_left - 1 <= most[chosen]
+      chosen < end
+        and is_full_run(rows, start, chosen, least, height)
+        and can_fill(rows, chosen, columns_left - 1, least, height)
     }
 
-    if most[end] < columns_left - 1 { break }
+    if end < rows.size and not rows[end - 1].can_break_after { continue }
 
-    rest = steps[end] else continue
-    if rest.columns >= columns_left { continue }
+    // This is what the column gained since the break before, even if it couldn't have ended there.
+    own_gain = level(rows, end) - level(rows, last_break)
+    last_break = end
+    if counts[end] is none { continue }
+
+    can_end = is_long_enough(rows, start, end, least)
+      and rows[end - 1].bottom - rows[start].top <= height
+      and allows(counts[end], columns_left - 1)
+    if not can_end {
+      // No later end would do either, and to look at them all for each column would be quadratic.
+      if chosen > start { break }
+      continue
+    }
 
     // A block that's taller than the one before it goes to the side of the goal that has most of
     // it. Others round up, so that a list of equal items has its longer columns first.
@@ -227,11 +270,20 @@ fn choose_end(rows: [Row], steps: [Step?], most: [Size], start: Size, columns_le
     if chosen > start and is_too_far { break }
 
     chosen = end
-    last_gain = gain
+    last_gain = own_gain
     if gain >= shortfall { break }
   }
 
   chosen
+}
+
+fn allows(counts: Counts?, column_count: Int) -> Bool {
+  counts is some(found) and found.fewest <= column_count <= found.most
+}
+
+// A column of the rows from `start` up to `end` has the lines and the height that it needs.
+fn is_long_enough(rows: [Row], start: Size, end: Size, least: Int) -> Bool {
+  end - start >= rows[start].min_rows and rows[end - 1].bottom - rows[start].top >= least
 }
 
 // How far down the one long column a break is.
@@ -279,49 +331,65 @@ fn plan(rows: [Row], height: Int) -> List<Step?> {
   steps
 }
 
-// Returns, for each row and for the end, the most columns that can be filled from a start there or
-// later. Any number between a step's fewest and this can be filled too.
-fn most_columns(rows: [Row], steps: [Step?], height: ProofOnly<Int>) -> List<Size> {
-  proved require runs_down(rows) and has_ordered_minimums(rows) and is_plan(rows, height, steps, 0)
-  claim are_most_columns(rows, steps, result, 0)
+// Returns the counts for each row and for the end, or none where no column can start. The soonest
+// end leads to the most columns, and the furthest to the fewest. It takes one pass, since neither
+// is ever later for a column that starts earlier.
+fn count_columns(rows: [Row], least: Int, height: Int) -> List<Counts?> {
+  proved require runs_down(rows) and has_ordered_minimums(rows)
+  claim are_counts(rows, least, height, result, 0)
+  claim never panics
 
-  var most = List<Size>.filled(rows.size + 1, 0)
+  var counts = List<Counts?>.filled(rows.size + 1, none)
+  counts[rows.size] = Counts { fewest: 0, most: 0 }
+
+  // `reach` is the first end that makes a column long enough, whether or not the rest can go on.
+  var furthest = rows.size, soonest = rows.size, reach = rows.size
   for start in reverse 0..rows.size {
-    invariant are_most_columns(rows, steps, most, start)
+    invariant are_counts(rows, least, height, counts, start)
+    invariant every at in 0..counts.size {
+      counts[at] is none or (at >= start and is_break(rows, at))
+    }
 
-    most[start] = if steps[start] is none {
-      most[start + 1]
-    } else {
-      most[start + rows[start].min_rows] + 1
+    invariant start <= furthest <= rows.size and every at in furthest + 1..counts.size {
+      counts[at] is none or rows[at - 1].bottom - rows[start].top > height
+    }
+
+    invariant start <= reach <= soonest <= rows.size
+      and counts[soonest] is not none
+      and every at in reach..soonest { counts[at] is none }
+    invariant reach == rows.size or (start < reach and is_long_enough(rows, start, reach, least))
+
+    if start > 0 and not rows[start - 1].can_break_after { continue }
+
+    top = rows[start].top
+    while furthest > start
+        and (counts[furthest] is none or rows[furthest - 1].bottom - top > height) {
+      invariant start <= furthest <= rows.size and every at in furthest + 1..counts.size {
+        counts[at] is none or rows[at - 1].bottom - top > height
+      }
+
+      furthest -= 1
+    }
+
+    while is_long_enough(rows, start, reach - 1, least) {
+      invariant start < reach <= soonest <= rows.size
+        and counts[soonest] is not none
+        and every at in reach..soonest { counts[at] is none }
+      invariant reach == rows.size or is_long_enough(rows, start, reach, least)
+
+      reach -= 1
+      if counts[reach] is not none { soonest = reach }
+    }
+
+    if is_long_enough(rows, start, furthest, least)
+        and counts[furthest] is some(far)
+        and counts[soonest] is some(near) {
+      proof filling.ends_decide(rows, least, height, counts, start, soonest, furthest)
+      counts[start] = Counts { fewest: far.fewest + 1, most: near.most + 1 }
     }
   }
 
-  most
-}
-
-proof fn none_fills_more(
-  rows: [Row],
-  height: Int,
-  steps: [Step?],
-  most: [Size],
-  start: Int,
-  column_count: Int,
-) {
-  require is_plan(rows, height, steps, 0), are_most_columns(rows, steps, most, 0)
-  require 0 <= start <= rows.size
-  claim if can_fill(rows, start, column_count, height) {
-    steps[start] is not none and column_count <= most[start]
-  }
-
-  decreases rows.size - start
-
-  prove every end in start + 1..rows.size + 1 {
-    if can_fill(rows, end, column_count - 1, height) {
-      steps[end] is not none and column_count - 1 <= most[end]
-    }
-  } by {
-    none_fills_more(rows, height, steps, most, end, column_count - 1)
-  }
+  counts
 }
 
 proof fn plan_decides(rows: [Row], height: Int, steps: [Step?], start: Int, column_count: Int) {

@@ -40,12 +40,16 @@ pub fn pour(blocks: [Block], first: Size, end: Size, column_count: Int, top: Int
   proof bounds.depth_grows(blocks)
   proof bounds.rows_are_within(blocks, first, end, rows)
   height = search.least_height(rows, column_count)
-  breaks = search.choose_breaks(rows, column_count, height)
-  columns = cut_columns(blocks, rows, breaks, top, proof_only(height))
+  prove top + height <= bounds.depth(blocks, end)
+  used = search.usable_columns(rows, column_count, height)
+  least = search.best_shortest_column(rows, used, height)
+  breaks = search.choose_breaks(rows, used, least, height)
+  columns = cut_columns(blocks, rows, breaks, top, proof_only(least), proof_only(height))
   limiting_block = find_limiting_block(rows, first, end, column_count, height)
 
   proof optimality.search_misses_nothing(blocks, first, end, rows, column_count, top, height - 1)
-  proof optimality.arrangements_fill(blocks, first, end, rows, top, height)
+  proof optimality.arrangements_fill(blocks, first, end, rows, top, 0, height)
+  proof optimality.arrangements_fill(blocks, first, end, rows, top, least + 1, height)
   spec limit = limiting_block else first
   proof prefix_decides(blocks, first, end, rows, limit, column_count, top, height - 1)
   proof prefix_decides(blocks, first, end, rows, limit + 1, column_count, top, height - 1)
@@ -102,12 +106,15 @@ fn cut_columns(
   rows: [Row],
   breaks: [Size],
   top: Int,
+  least: ProofOnly<Int>,
   height: ProofOnly<Int>,
 ) -> List<List<Piece>> {
   proved require is_flow(blocks, rows, top)
-  proved require search.are_breaks(rows, breaks, height) and breaks[breaks.size - 1] == rows.size
+  proved require search.are_breaks(rows, breaks, least, height)
+    and breaks[breaks.size - 1] == rows.size
   claim every pieces in result { bounds.are_pieces_within(blocks, pieces) }
   claim result.size == breaks.size - 1
+  claim every pieces in result { rules.column_height(pieces, top) >= least }
   claim rules.is_arrangement(
     blocks,
     rows[0].block,
@@ -146,6 +153,7 @@ fn cut_pieces(
   claim terminates
   claim rules.is_column(blocks, result, top, height)
   claim starts_at(result, rows, start) and ends_at(result, rows, end)
+  claim rules.column_height(result, top) == rows[end - 1].bottom - rows[start].top
   claim every piece in result { piece.block <= rows[rows.size - 1].block }
   claim never panics
 
