@@ -297,3 +297,15 @@ test "where the shortest column is settled, the others still share about equally
   blocks = [40, 200, 10, 10, 10, 10, 35].map(solid) + List.filled(13, solid(10))
   expect heights(only_stretch(blocks, 6)) == [40, 200, 40, 55, 60, 50]
 }
+
+test "seven blocks of no height come out as 3, 2 and 2" {
+  stretch = only_stretch(List.filled(7, solid(0)), 3)
+  expect counts(stretch) == [3, 2, 2]
+  expect stretch.height == 0 and stretch.limiting_block is none
+}
+
+test "so do seven that have only margins" {
+  stretch = only_stretch(List.filled(7, Block { lines: [0], margin_top: 8, margin_bottom: 8 }), 3)
+  expect counts(stretch) == [3, 2, 2] and heights(stretch) == [16, 8, 8]
+  expect stretch.limiting_block == 6
+}
