@@ -141,7 +141,7 @@ test "the limiting block is numbered among all the blocks" {
 test "equal items use every column, differ by at most one, and put the longer columns first" {
   size = each(1..=13)
   column_count = each(1..=5)
-  item = Block { lines: [each(1, 10)], margin_bottom: each(0, 25) }
+  item = Block { lines: [each(0, 1, 10)], margin_bottom: each(0, 1, 25) }
   sizes = only_stretch(List.filled(size, item), column_count).columns.map(pieces => pieces.size)
   expect sizes == List.filled_by(min(size, column_count), at => (size - at).ceil_div(column_count))
 }

@@ -323,6 +323,42 @@ test "a stretch too long to try every break is as short, full and level as it ca
   }
 }
 
+// Draws a block that can't be split, for any of the reasons, and doesn't stay with the next. Each
+// of its lengths is often 0, and `copies` of it can nearly fill an Int.
+fn random_whole_block(edit rng: random.Rng, copies: Size) -> Block {
+  line_count = 1 + rng.below(4)
+  longest = [1, 3, 100, Int.max_value() / copies / (line_count + 2)][rng.below(4)]
+  var lengths = List<Int>()
+  for _ in 0..line_count + 2 {
+    lengths.push(if rng.below(2) == 0 { 0 } else { 1 + rng.below(longest) })
+  }
+
+  block = Block { lines: lengths[2..], margin_top: lengths[0], margin_bottom: lengths[1] }
+  before = 1 + rng.below(line_count)
+  match rng.below(3) {
+    0 => block
+    1 => Block { ..block, splits: :after([]), min_lines_before: rng.below(9) }
+    else => Block {
+      ..block,
+      splits: :anywhere,
+      min_lines_before: before,
+      min_lines_after: line_count + 1 - before,
+    }
+  }
+}
+
+test "identical whole blocks are shared out evenly, with the longer columns first" (seed: u64) {
+  var rng = random.new(seed)
+  for size in 1..=30 {
+    blocks = List.filled(size, random_whole_block(edit rng, size))
+    column_count = 1 + rng.below(size + 1)
+    [:stretch(stretch)] = columns.balance(blocks, column_count).sections else panic("no stretch")
+    counts = stretch.columns.map(pieces => pieces.size)
+    expect counts.size == min(size, column_count) and counts.sum() == size
+    expect counts.reversed().is_sorted() and counts[0] - counts[counts.size - 1] <= 1
+  }
+}
+
 // The model accepts any of the best layouts, so these check that the choice among them is steady.
 test "asking for more columns than can be used changes nothing" (seed: u64) {
   blocks = random_blocks(seed).map(block => Block { ..block, spans_columns: false })
