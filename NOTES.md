@@ -16,9 +16,10 @@ None.
 10. A `Problem` is one that the input really has. If it names a block, that block has it, and no earlier block has any.
 11. No input makes a call panic. It gets a layout or a `Problem`.
 12. No layout of a stretch with the same height and number of columns, under the same rules, has a taller shortest column. A column's height runs from the stretch's top to the foot of its last piece, and columns that are left out don't count.
+13. In a stretch of identical blocks that can't be split and don't stay with the next, whatever their height and margins, the columns' counts of blocks differ by one at most, and the larger counts come first. This doesn't cover paragraphs that can be split.
 
 ## Other rules
-- Where several layouts keep all those rules, each column takes about an equal share of what's left. Columns that can't be used get no share, so asking for more of them changes nothing. Equal items that can't be split use every column and, if they have any height, put the longer ones first, as in 2, 1, 1. This is a rule of thumb, and not always the most even layout.
+- Where several layouts keep all those rules, each column takes about an equal share of what's left. Columns that can't be used get no share, so asking for more of them changes nothing. A column that has just its share of the height also takes the lines of no height that come next, up to its share of the lines. This is a rule of thumb, and not always the most even layout.
 - A stretch's breaks depend only on its own blocks and the number of columns. They don't try to keep the next full-width block high.
 - A full-width block is never split, whatever its `splits` says.
 - `keep_with_next` does nothing on a full-width block, just before one, or on the last block. It doesn't stop its own block from being split.

@@ -63,7 +63,7 @@ It fails with a `Problem` if there are no columns, a block has no lines, a numbe
 ## What you get
 A `Layout` has its `height`, and its `sections` from the top. Each is a full-width `Piece`, or a `Stretch` of the blocks between those, which has:
 - `top` and `height`.
-- `columns`, the pieces in each column. It uses as many columns as any layout of its height can, up to the number that you asked for. Those that can't be used are left out, so there may be fewer. Among such layouts, its shortest column is as tall as it can be, measured from the stretch's top to the foot of the column's last piece. Beyond that, the columns share the content about equally, by a rule of thumb. So the second shortest isn't always the best possible, above all where one column has to be short and a tall block comes later.
+- `columns`, the pieces in each column. It uses as many columns as any layout of its height can, up to the number that you asked for. Those that can't be used are left out, so there may be fewer. Among such layouts, its shortest column is as tall as it can be, measured from the stretch's top to the foot of the column's last piece. Beyond that, the columns share the content about equally, by a rule of thumb. So the second shortest isn't always the best possible, above all where one column has to be short and a tall block comes later. Identical blocks that can't be split and don't stay with the next are shared as evenly as their number allows, whatever their height and margins, with the longer columns first, as in 3, 2 and 2.
 - `limiting_block`, the block that prevents a shorter result: the stretch's blocks before it would fit in shorter columns, but with it they don't. So it may be a small block that a tall one has to stay with. It's none if the height is 0.
 
 A `Piece` has its `block`'s index, its lines from `first_line` up to but not including `end_line`, its `top` and its `height`. Indexes start at 0, and every `top` is measured from the top of the layout.
@@ -91,6 +91,7 @@ These hold of every call. src/input.stet states the first two.
 
 ## What's only tested
 - That "the same rules" in the proofs allow every layout that this page does. If src/rules.stet were too strict, a height could be proved least and still be beaten. So layouts of up to ten lines are compared with a separate model that tries every set of breaks, and stretches of sixty with one that tries every column.
+- That identical blocks are shared as evenly as their number allows, with the longer columns first. Tests draw stretches of up to thirty, with all kinds of heights and margins.
 - Which layout is chosen, where several are as short, as full and as level as that: how evenly the other columns end in some examples, and that asking for more columns than can be used changes nothing.
 - Which `Problem` is reported where one block has several, and the messages.
 - The speed. test/large.stet lays out a million lines in several shapes. It prints the times, and sets no limit on them.

@@ -309,3 +309,12 @@ test "so do seven that have only margins" {
   expect counts(stretch) == [3, 2, 2] and heights(stretch) == [16, 8, 8]
   expect stretch.limiting_block == 6
 }
+
+test "blocks of no height are shared out among others too, but not with a block that has some" {
+  expect counts(only_stretch([solid(100)] + List.filled(7, solid(0)), 4)) == [1, 3, 2, 2]
+  expect counts(only_stretch([10, 0, 0, 0, 0, 10].map(solid), 2)) == [3, 3]
+
+  var blocks = [5, 100, 40, 0, 10, 10, 10, 10].map(solid)
+  blocks[3].keep_with_next = true
+  expect heights(only_stretch(blocks, 4)) == [5, 100, 40, 40]
+}

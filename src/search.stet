@@ -232,6 +232,7 @@ fn choose_end(
   claim can_fill(rows, result, columns_left - 1, least, height)
 
   goal = rows[start].top + (level(rows, rows.size) - rows[start].top).ceil_div(columns_left)
+  row_goal = start + (rows.size - start).ceil_div(columns_left)
   var chosen = start, last_gain = 0, last_break = start
   for end in start + 1..rows.size + 1 {
     invariant last_break < end
@@ -244,6 +245,12 @@ fn choose_end(
       chosen < end
         and is_full_run(rows, start, chosen, least, height)
         and can_fill(rows, chosen, columns_left - 1, least, height)
+    }
+
+    // Rows of no height are shared out by number, so a column that's just at its goal goes on to
+    // take those.
+    if chosen > start and level(rows, chosen) == goal {
+      if chosen >= row_goal or rows[end - 1].bottom > rows[end - 1].top { break }
     }
 
     if end < rows.size and not rows[end - 1].can_break_after { continue }
@@ -271,7 +278,7 @@ fn choose_end(
 
     chosen = end
     last_gain = own_gain
-    if gain >= shortfall { break }
+    if gain > shortfall { break }
   }
 
   chosen
