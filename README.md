@@ -68,7 +68,7 @@ A `Layout` has its `height`, and its `sections` from the top. Each is a full-wid
 
 A `Piece` has its `block`'s index, its lines from `first_line` up to but not including `end_line`, its `top` and its `height`. Indexes start at 0, and every `top` is measured from the top of the layout.
 
-The time grows with the number of lines, times the logarithm of their total height, so a finer unit is slower. A million lines take under a second in pixels, and up to two seconds at the largest lengths.
+The time grows with the number of lines, times the logarithm of their total height, so a finer unit is slower. A million lines in pixels take about a second, and up to two where the heights and marks have no pattern, however many columns you ask for. Those take up to three seconds in 65536ths of a pixel, and nearly four at the largest lengths.
 
 ## What's proved
 These hold of every layout that `balance` returns. src/rules.stet states them, and proved.stet checks that those rules add up to what a caller expects.
@@ -94,4 +94,4 @@ These hold of every call. src/input.stet states the first two.
 - That identical blocks are shared as evenly as their number allows, with the longer columns first. Tests draw stretches of up to thirty, with all kinds of heights and margins.
 - Which layout is chosen, where several are as short, as full and as level as that: how evenly the other columns end in some examples, and that asking for more columns than can be used changes nothing.
 - Which `Problem` is reported where one block has several, and the messages.
-- The speed. test/large.stet lays out a million lines in several shapes. It prints the times, and sets no limit on them.
+- The speed. test/large.stet lays out a million lines in several shapes, and checks the height, the number of columns and the shortest one. It prints the times, and sets no limit on them.

@@ -2,37 +2,60 @@
 // quadratic.
 
 import columns { Block }
+import random
 
 const size = 1_000_000
 
-data WrongLayout { shape: Text, height: Int, columns_used: Int }
+data Outcome { height: Int, columns_used: Int, shortest_column: Int }
+data WrongLayout { shape: Text, outcome: Outcome }
 
-// `used` is the number of columns that are expected in the last stretch.
-fn check(shape: Str, blocks: [Block], column_count: Int, height: Int, used: Int) {
+// `used` and `shortest` are the number of columns and the least of their heights that are expected
+// in the last stretch.
+fn check(shape: Str, blocks: [Block], column_count: Int, height: Int, used: Int, shortest: Int) {
   started = Clock.monotonic()
   layout = columns.balance(blocks, column_count)
   [.., :stretch(last)] = layout.sections else panic("each shape ends with a stretch")
-  if layout.height != height or last.columns.size != used {
-    fail WrongLayout { shape, height: layout.height, columns_used: last.columns.size }
+  heights = last.columns.map(pieces => pieces[pieces.size - 1].bottom() - last.top)
+  outcome = Outcome {
+    height: layout.height,
+    columns_used: last.columns.size,
+    shortest_column: heights.min() else panic("a stretch has a column"),
+  }
+
+  if outcome != (Outcome { height, columns_used: used, shortest_column: shortest }) {
+    fail WrongLayout { shape, outcome }
   }
 
   Console.print("{shape}: {Clock.monotonic() - started}")
 }
 
+// Heights and marks with no pattern are the slowest. Each of the ten columns gets the same ones.
+fn check_drawn(shape: Str, tallest: Int) {
+  var rng = random.new(1), column = List<Block>()
+  for at in 1..=size / 10 {
+    is_kept = at < size / 10 and rng.below(2) == 0
+    column.push(Block { lines: [1 + rng.below(tallest)], keep_with_next: is_kept })
+  }
+
+  height = column.sum(block => block.lines[0])
+  check(shape, List.filled_by(size, at => column[at % column.size]), 10, height, 10, height)
+}
+
 fn main() {
   entry = Block { lines: [16], margin_top: 4 }
   entries = List.filled(size, entry)
-  check("an index", entries, 4, size / 4 * 20 - 4, 4)
-  check("a column for each entry", entries, Int.max_value(), 16, size)
+  check("an index", entries, 4, size / 4 * 20 - 4, 4, size / 4 * 20 - 4)
+  check("a column for each entry", entries, Int.max_value(), 16, size, 16)
   check(
     "all kept together",
     List.filled(size, Block { ..entry, keep_with_next: true }),
     4,
     size * 20 - 4,
     1,
+    size * 20 - 4,
   )
 
-  // The search takes a pass for each bit of the total height, so this needs the most passes.
+  // Each search takes a pass for each bit of a height, so this needs the most passes.
   tallest = Int.max_value() / size
   check(
     "the largest lengths",
@@ -40,7 +63,11 @@ fn main() {
     4,
     size / 4 * tallest,
     4,
+    size / 4 * tallest,
   )
+
+  check_drawn("drawn heights in pixels", 1000)
+  check_drawn("drawn heights of the largest lengths", tallest)
 
   paragraph = Block {
     lines: List.filled(size, 16),
@@ -48,15 +75,21 @@ fn main() {
     min_lines_before: 1000,
   }
 
-  check("one paragraph", [paragraph], size, 1000 * 16, 1000)
+  check("one paragraph", [paragraph], size, 1000 * 16, 1000, 1000 * 16)
 
   // All the entries would fit in one column beside the tall block.
   before_tall = entries + [Block { lines: [size * 20] }]
   for column_count in [1000, size / 2, Int.max_value()] {
     shape = "entries and a tall block, in {column_count} columns"
-    check(shape, before_tall, column_count, size * 20, min(column_count, size + 1))
+    used = min(column_count, size + 1)
+    check(shape, before_tall, column_count, size * 20, used, size / (used - 1) * 20 - 4)
+  }
+
+  nothing = List.filled(size, Block { lines: [0] })
+  for column_count in [3, size / 2] {
+    check("no height, in {column_count} columns", nothing, column_count, 0, column_count, 0)
   }
 
   sections = List.filled_by(size, at => Block { lines: [16], spans_columns: at % 10 == 0 })
-  check("many stretches", sections, 3, size / 10 * 4 * 16, 3)
+  check("many stretches", sections, 3, size / 10 * 4 * 16, 3, 3 * 16)
 }
