@@ -8,9 +8,7 @@ pub proof fn held_rows_fill(rows: [Row], start: Int, column_count: Int, height: 
   claim any count in 0..column_count + 1 { can_fill(rows, start, count, 0, height) }
   decreases max(column_count, 0)
 
-  if start == rows.size {
-    prove can_fill(rows, start, 0, 0, height)
-  } else {
+  if start != rows.size {
     prove every end in 0..rows.size + 1 {
       if search.is_run(rows, start, end, height) and can_hold(rows, end, column_count - 1, height) {
         any count in 0..column_count + 1 { can_fill(rows, start, count, 0, height) }
@@ -55,7 +53,6 @@ proof fn fill_between(
   decreases max(more, 0)
 
   if fewer < more {
-    prove 0 <= start <= later < rows.size
     minimums_are_ordered(rows, start, later)
     prove every end in 0..rows.size + 1 {
       if is_full_run(rows, start, end, least, height)
@@ -72,9 +69,9 @@ proof fn fill_between(
         if end <= next {
           fill_between(rows, end, fewer - 1, next, more - 1, count - 1, least, height)
         } else {
+          // The later column lies within the other, so either can take the other's end.
           prove is_full_run(rows, start, next, least, height)
-          prove is_full_run(rows, later, end, least, height)
-          prove can_fill(rows, later, fewer, least, height)
+            and is_full_run(rows, later, end, least, height)
           if count > fewer {
             fill_between(rows, later, fewer, next, more - 1, count - 1, least, height)
           }
@@ -84,6 +81,8 @@ proof fn fill_between(
   }
 }
 
+// A start can fill from one more than its furthest end's fewest columns, up to one more than its
+// soonest end's most.
 pub proof fn ends_decide(
   rows: [Row],
   least: Int,
@@ -111,10 +110,7 @@ pub proof fn ends_decide(
     can_fill(rows, start, count, least, height) == (far.fewest < count <= near.most + 1)
   }
 
-  prove can_fill(rows, furthest, far.fewest, least, height)
-  prove can_fill(rows, soonest, near.most, least, height)
   prove can_fill(rows, start, far.fewest + 1, least, height)
-  prove can_fill(rows, start, near.most + 1, least, height)
   prove every count: Int {
     if can_fill(rows, start, count, least, height) { far.fewest < count <= near.most + 1 }
   } by {
@@ -124,7 +120,6 @@ pub proof fn ends_decide(
         far.fewest < count <= near.most + 1
       }
     } by {
-      prove counts[end] is not none
       if count <= far.fewest {
         fill_between(rows, end, count - 1, furthest, far.fewest, count - 1, least, height)
       } else if count > near.most + 1 {

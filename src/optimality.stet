@@ -37,6 +37,7 @@ pub proof fn search_misses_nothing(
   }
 }
 
+// Every column is at least this high.
 spec fn all_reach(columns: [List<Piece>], top: Int, least: Int) -> Bool {
   least <= 0 or every pieces in columns { rules.column_height(pieces, top) >= least }
 }

@@ -206,6 +206,8 @@ pub fn choose_breaks(rows: [Row], column_count: Int, least: Int, height: Int) ->
   var breaks: List<Size> = [0], start: Size = 0, columns_left = column_count
   while start < rows.size {
     invariant are_breaks(rows, breaks, least, height) and breaks[breaks.size - 1] == start
+
+    // The rest can always fill just the columns that are left.
     invariant start <= rows.size and can_fill(rows, start, columns_left, least, height)
 
     start = choose_end(rows, counts, start, columns_left, least, height)
@@ -235,7 +237,6 @@ fn choose_end(
   row_goal = start + (rows.size - start).ceil_div(columns_left)
   var chosen = start, last_gain = 0, last_break = start
   for end in start + 1..rows.size + 1 {
-    invariant last_break < end
     invariant if chosen == start {
       every at in start + 1..end {
         not (is_full_run(rows, start, at, least, height)

@@ -37,7 +37,6 @@ pub fn pour(blocks: [Block], first: Size, end: Size, column_count: Int, top: Int
 
   rows = flow.rows_of(blocks, first, end)
   proof flow.rows_run_down(blocks, first, end, rows)
-  proof bounds.depth_grows(blocks)
   proof bounds.rows_are_within(blocks, first, end, rows)
   height = search.least_height(rows, column_count)
   prove top + height <= bounds.depth(blocks, end)
