@@ -68,7 +68,7 @@ A `Layout` has its `height`, and its `sections` from the top. Each is a full-wid
 
 A `Piece` has its `block`'s index, its lines from `first_line` up to but not including `end_line`, its `top` and its `height`. Indexes start at 0, and every `top` is measured from the top of the layout.
 
-The time grows with the number of lines, times the logarithm of their total height, so a finer unit is slower. A million lines in pixels take about a second, and up to two where the heights and marks have no pattern, however many columns you ask for. Those take up to three seconds in 65536ths of a pixel, and nearly four at the largest lengths.
+The time grows with the number of lines, times the logarithm of their total height, so a finer unit is slower. However many columns you ask for, a million lines in pixels take up to a second and a half, or two seconds where the heights and marks have no pattern. Those take up to three seconds in 65536ths of a pixel, and nearly four at the largest lengths.
 
 ## What's proved
 These hold of every layout that `balance` returns. src/rules.stet states them, and proved.stet checks that those rules add up to what a caller expects.
