@@ -154,13 +154,23 @@ pub proof fn shorter_before_limiting_block(
     0 <= stretch.top <= bounds.depth(blocks, first),
     rules.is_balanced(blocks, first, end, column_count, stretch)
   claim if stretch.limiting_block is some(block) and block > first {
-    if stretches.pour(blocks, first, block, column_count, stretch.top) returns before {
+    if stretches.pour(
+      blocks,
+      flow.rows_of(blocks, first, block),
+      column_count,
+      stretch.top,
+    ) returns before {
       before.height < stretch.height
     }
   }
 
   if stretch.limiting_block is some(block) and block > first {
-    if stretches.pour(blocks, first, block, column_count, stretch.top) returns before {
+    if stretches.pour(
+      blocks,
+      flow.rows_of(blocks, first, block),
+      column_count,
+      stretch.top,
+    ) returns before {
       if before.height >= stretch.height {
         taller_columns_hold(
           blocks,

@@ -48,7 +48,7 @@ pub fn stack(blocks: [Block], column_count: Int) -> Layout {
       first += 1
     } else {
       end = stretch_end(blocks, first)
-      stretch = stretches.pour(blocks, first, end, column_count, top)
+      stretch = stretches.pour(blocks, flow.rows_of(blocks, first, end), column_count, top)
       height = top + stretch.height
       prove rules.is_section(blocks, column_count, :stretch(stretch))
       sections.push(:stretch(stretch))

@@ -26,16 +26,19 @@ pub data Stretch {
   limiting_block: Size?,
 }
 
-// Pours the blocks from `first` up to `end` into columns that start at `top`.
-pub fn pour(blocks: [Block], first: Size, end: Size, column_count: Int, top: Int) -> Stretch {
-  proved require bounds.fit_an_int(blocks) and first < end <= blocks.size and column_count > 0
-  proved require 0 <= top <= bounds.depth(blocks, first)
+// Pours the rows into columns that start at `top`. They may begin and end within a paragraph.
+pub fn pour(blocks: [Block], rows: [Row], column_count: Int, top: Int) -> Stretch {
+  proved require rows.size > 0
+
+  spec first = rows[0].block
+  spec end = rows[rows.size - 1].block + 1
+  proved require bounds.fit_an_int(blocks) and are_rows_of(blocks, first, end, rows)
+  proved require column_count > 0 and 0 <= top <= bounds.depth(blocks, first)
   claim result.height >= 0 and top + result.height <= bounds.depth(blocks, end)
   claim every pieces in result.columns { bounds.are_pieces_within(blocks, pieces) }
   claim result.top == top and rules.is_balanced(blocks, first, end, column_count, result)
   claim never panics
 
-  rows = flow.rows_of(blocks, first, end)
   proof flow.rows_run_down(blocks, first, end, rows)
   proof bounds.rows_are_within(blocks, first, end, rows)
   height = search.least_height(rows, column_count)
@@ -44,7 +47,14 @@ pub fn pour(blocks: [Block], first: Size, end: Size, column_count: Int, top: Int
   least = search.best_shortest_column(rows, used, height)
   breaks = search.choose_breaks(rows, used, least, height)
   columns = cut_columns(blocks, rows, breaks, top, proof_only(least), proof_only(height))
-  limiting_block = find_limiting_block(rows, first, end, column_count, height)
+
+  // The foot of the tallest column won't do, since that column may only be full because a tall
+  // block elsewhere gave it the room.
+  limiting_block = if height > 0 {
+    some(first_misfit(rows, column_count, height - 1))
+  } else {
+    none
+  }
 
   proof optimality.search_misses_nothing(blocks, first, end, rows, column_count, top, height - 1)
   proof optimality.arrangements_fill(blocks, first, end, rows, top, 0, height)
@@ -58,39 +68,24 @@ pub fn pour(blocks: [Block], first: Size, end: Size, column_count: Int, top: Int
   stretch
 }
 
-// The foot of the tallest column won't do, since that column may only be full because a tall block
-// elsewhere gave it the room.
-fn find_limiting_block(
-  rows: [Row],
-  first: Size,
-  end: Size,
-  column_count: Int,
-  height: Int,
-) -> Size? {
-  proved require search.runs_down(rows) and first < end and every row in rows { row.block < end }
-  proved require flow.is_in_block_order(rows)
-    and not search.can_hold(rows, 0, column_count, height - 1)
-    and height >= 0
-  claim (result is none) == (height == 0)
-  claim if result is some(block) {
-    first <= block < end
-      and not holds_before(rows, block + 1, column_count, height - 1)
-      and (block == first or holds_before(rows, block, column_count, height - 1))
-  }
-
+// The first block that doesn't fit in these columns along with those before it.
+pub fn first_misfit(rows: [Row], column_count: Int, height: Int) -> Size {
+  proved require search.runs_down(rows) and flow.is_in_block_order(rows) and rows.size > 0
+  proved require not search.can_hold(rows, 0, column_count, height)
+  claim rows[0].block <= result <= rows[rows.size - 1].block
+  claim not holds_before(rows, result + 1, column_count, height)
+  claim result == rows[0].block or holds_before(rows, result, column_count, height)
   claim never panics
 
-  if height == 0 { return none }
-
-  var low = first, high = end - 1
+  var low = rows[0].block, high = rows[rows.size - 1].block
   while low < high {
-    invariant first <= low <= high < end
-      and not holds_before(rows, high + 1, column_count, height - 1)
+    invariant rows[0].block <= low <= high <= rows[rows.size - 1].block
+      and not holds_before(rows, high + 1, column_count, height)
 
     middle = (low + high) / 2
     row_count = rows.partition_point(row => row.block <= middle)
     prove row_count == rows_before(rows, middle + 1)
-    if search.fits(rows[..row_count], column_count, height - 1) {
+    if search.fits(rows[..row_count], column_count, height) {
       low = middle + 1
     } else {
       high = middle
