@@ -1,4 +1,5 @@
-// Turns blocks into rows, as if they all stood in one long column.
+// Turns blocks into rows, as if they all stood in one long column. Full-width blocks can be among
+// them, and are as far from their neighbors as in a layout of one column.
 
 import ./bounds
 import ./input { Block, are_well_formed, is_well_formed }
@@ -63,7 +64,7 @@ pub fn rows_of(blocks: [Block], first: Size, end: Size) -> List<Row> {
     }
 
     top = if rows.last() is some(above) {
-      above.bottom + merged_margin(blocks[at - 1], blocks[at])
+      above.bottom + gap(blocks[at - 1], blocks[at])
     } else {
       0
     }
@@ -74,7 +75,8 @@ pub fn rows_of(blocks: [Block], first: Size, end: Size) -> List<Row> {
   rows
 }
 
-pub fn merged_margin(above: Block, below: Block) -> Int {
+pub fn gap(above: Block, below: Block) -> Int {
+  if above.spans_columns and not below.spans_columns { return above.margin_bottom }
   max(above.margin_bottom, below.margin_top)
 }
 
@@ -128,6 +130,8 @@ fn add_rows(edit rows: List<Row>, block: Block, at: Size, block_top: Int) {
 fn split_points(block: Block) -> List<Bool> {
   claim result.size == block.lines.size
   claim every line in 0..result.size { result[line] == rules.is_split_point(block, line) }
+
+  if block.spans_columns { return List.filled(block.lines.size, false) }
 
   var is_split_point = List.filled(block.lines.size, block.splits is :anywhere)
   if block.splits is :after(points) {

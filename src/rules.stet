@@ -6,6 +6,7 @@ import ./stacking { Section }
 import ./stretches { Piece, Stretch }
 
 pub spec fn is_split_point(block: Block, lines_before: Int) -> Bool {
+  if block.spans_columns { return false }
   match block.splits {
     :nowhere => false
     :anywhere => true
@@ -13,8 +14,12 @@ pub spec fn is_split_point(block: Block, lines_before: Int) -> Bool {
   }
 }
 
-// Adjoining margins merge into the larger one.
-pub spec fn gap(above: Block, below: Block) -> Int { max(above.margin_bottom, below.margin_top) }
+// Adjoining margins merge into the larger one. But columns keep the bottom margin of a full-width
+// block, and drop their own top margins.
+pub spec fn gap(above: Block, below: Block) -> Int {
+  if above.spans_columns and not below.spans_columns { return above.margin_bottom }
+  max(above.margin_bottom, below.margin_top)
+}
 
 // A piece has some lines of one block, and has enough of them beside each split.
 pub spec fn is_piece(blocks: [Block], piece: Piece) -> Bool {

@@ -1,7 +1,7 @@
 // Stacks stretches and full-width blocks down the page.
 
 import ./bounds
-import ./flow { merged_margin }
+import ./flow
 import ./input { Block }
 import ./rules
 import ./stretches { Piece, Stretch }
@@ -113,5 +113,5 @@ fn top_beneath(blocks: [Block], above: Section, next: Block, column_count: Proof
 fn clear_of(blocks: [Block], piece: Piece, next: Block) -> Int {
   block = blocks[piece.block]
   is_split = piece.end_line < block.lines.size
-  piece.bottom() + if is_split { next.margin_top } else { merged_margin(block, next) }
+  piece.bottom() + if is_split { next.margin_top } else { flow.gap(block, next) }
 }
