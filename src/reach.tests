@@ -1,0 +1,34 @@
+import ./flow
+import ./input { Block }
+
+// A paragraph whose lines are 1 high, and which needs `least` of them on each side of a split.
+fn paragraph(size: Size, least: Int) -> List<Row> {
+  lines = List.filled(size, 1)
+  flow.rows_of(
+    [Block { lines, splits: :anywhere, min_lines_before: least, min_lines_after: least }],
+    0,
+    1,
+  )
+}
+
+test "more rows may fit where fewer don't" {
+  expect columns_needed(paragraph(6, 3), 2, 3) == [0, none, none, 1, none, none, 2]
+  expect columns_needed(paragraph(13, 3), 2, 4) == [0, none, none, 1, 1, none, 2, 2, 2]
+}
+
+test "the search stops where the columns are full, or a row is too tall" {
+  expect columns_needed(paragraph(1000, 1), 2, 2) == [0, 1, 1, 2, 2]
+  expect columns_needed(paragraph(1000, 1), Int.max_value(), 0) == [0]
+}
+
+test "it agrees with searching the rows before each break by themselves" {
+  rows = paragraph(12, each(1..=4))
+  column_count = each(1..=4)
+  height = each(0..=6)
+  needed = columns_needed(rows, column_count, height)
+  for end in 1..=rows.size {
+    is_reached = end < needed.size and needed[end] is not none
+    expect is_reached
+      == (rows[end - 1].can_break_after and search.fits(rows[..end], column_count, height))
+  }
+}
