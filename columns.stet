@@ -3,6 +3,7 @@
 pub module
 
 import ./src/input
+import ./src/paging
 import ./src/rules
 import ./src/stacking
 import ./src/stretches
@@ -10,6 +11,7 @@ import ./src/stretches
 pub type Block = input.Block
 pub type Splits = input.Splits
 pub type Problem = input.Problem
+pub type PageProblem = paging.PageProblem
 pub type Piece = stretches.Piece
 pub type Stretch = stretches.Stretch
 pub type Section = stacking.Section
@@ -32,4 +34,12 @@ pub fn balance(blocks: [Block], column_count: Int) -> Layout fails Problem {
 
   input.check_input(blocks, column_count)
   stacking.stack(blocks, column_count)
+}
+
+// Lays the blocks out on pages that are at most `page_height` high. Each page in turn takes as many
+// lines as it can, and is balanced.
+pub fn paginate(blocks: [Block], column_count: Int, page_height: Int) -> List<Layout>
+    fails Problem | PageProblem {
+  input.check_input(blocks, column_count)
+  paging.fill_pages(blocks, column_count, page_height)
 }

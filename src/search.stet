@@ -161,6 +161,14 @@ pub fn fits(rows: [Row], column_count: Int, height: Int) -> Bool {
   steps[0] is some(step) and step.columns <= column_count
 }
 
+// Says for each row, and for the end, whether a column can start there and the rest can follow, in
+// any number of columns.
+pub fn possible_starts(rows: [Row], height: Int) -> List<Bool> {
+  proved require runs_down(rows)
+
+  plan(rows, height).map(step => step is not none)
+}
+
 // The most columns that the rows can fill, up to `column_count`. The rows have to fit.
 pub fn usable_columns(rows: [Row], column_count: Int, height: Int) -> Int {
   proved require runs_down(rows) and has_ordered_minimums(rows)

@@ -11,6 +11,13 @@ pub data Layout { height: Int, sections: List<Section> }
 
 pub type Section = stretch(Stretch) | full_width(Piece)
 
+internal fn Section.bottom(self) -> Int {
+  match self {
+    :stretch(stretch) => stretch.top + stretch.height
+    :full_width(piece) => piece.bottom()
+  }
+}
+
 pub fn stack(blocks: [Block], column_count: Int) -> Layout {
   proved require bounds.fit_an_int(blocks) and column_count > 0
   claim rules.are_stacked(blocks, result.sections, blocks.size, result.height)
@@ -34,14 +41,7 @@ pub fn stack(blocks: [Block], column_count: Int) -> Layout {
     if block.spans_columns {
       proof bounds.lines_add_up(block)
       prove top + block.lines.sum() + block.margin_bottom <= bounds.depth(blocks, first + 1)
-      piece = Piece {
-        block: first,
-        first_line: 0,
-        end_line: block.lines.size,
-        top,
-        height: block.lines.sum(),
-      }
-
+      piece = whole_piece(blocks, first, top)
       height = piece.bottom()
       prove rules.is_section(blocks, column_count, :full_width(piece))
       sections.push(:full_width(piece))
@@ -59,6 +59,11 @@ pub fn stack(blocks: [Block], column_count: Int) -> Layout {
   Layout { height, sections }
 }
 
+pub fn whole_piece(blocks: [Block], block: Size, top: Int) -> Piece {
+  lines = blocks[block].lines
+  Piece { block, first_line: 0, end_line: lines.size, top, height: lines.sum() }
+}
+
 fn stretch_end(blocks: [Block], first: Size) -> Size {
   proved require first < blocks.size and not blocks[first].spans_columns
   claim first < result <= blocks.size and every at in first..result { not blocks[at].spans_columns }
@@ -72,7 +77,12 @@ fn stretch_end(blocks: [Block], first: Size) -> Size {
 }
 
 // Where the section that begins with `next` starts.
-fn top_beneath(blocks: [Block], above: Section, next: Block, column_count: ProofOnly<Int>) -> Int {
+pub fn top_beneath(
+  blocks: [Block],
+  above: Section,
+  next: Block,
+  column_count: ProofOnly<Int>,
+) -> Int {
   spec end = rules.extent(above).end
   spec kept_margin = if next.spans_columns { next.margin_top } else { 0 }
   proved require bounds.fit_an_int(blocks) and rules.is_section(blocks, column_count, above)

@@ -1,0 +1,128 @@
+// Examples of pages. All have two columns.
+
+import columns { Block, Layout, PageProblem, Piece, Section, Stretch }
+
+fn solid(height: Int) -> Block { Block { lines: [height] } }
+fn wide(height: Int) -> Block { Block { lines: [height], spans_columns: true } }
+fn kept(block: Block) -> Block { Block { ..block, keep_with_next: true } }
+fn links(count: Size) -> List<Block> { List.filled(count, solid(20)) }
+
+// Its lines are 10 high, and it needs `least` of them on each side of a split.
+fn paragraph(line_count: Size, least: Int) -> Block {
+  lines = List.filled(line_count, 10)
+  Block { lines, splits: :anywhere, min_lines_before: least, min_lines_after: least }
+}
+
+// Gives each page's height, and then its sections. A column is given by its pieces, as block@top,
+// with the lines of one that's split.
+fn sketch(blocks: [Block], page_height: Int = 100) -> List<Text> {
+  columns.paginate(blocks, 2, page_height).map(page => {
+    sections = page.sections.map(section => sketch_section(blocks, section))
+    "{page.height}: {sections.join(" / ")}"
+  })
+}
+
+fn sketch_section(blocks: [Block], section: Section) -> Text {
+  match section {
+    :full_width(piece) => sketch_piece(blocks, piece)
+    :stretch(stretch) => stretch.columns
+      .map(pieces => pieces.map(piece => sketch_piece(blocks, piece)).join(" "))
+      .join(" | ")
+  }
+}
+
+fn sketch_piece(blocks: [Block], piece: Piece) -> Text {
+  is_whole = piece.end_line - piece.first_line == blocks[piece.block].lines.size
+  lines = if is_whole { "" } else { "[{piece.first_line}..{piece.end_line}]" }
+  "{piece.block}{lines}@{piece.top}"
+}
+
+fn limiting_blocks(blocks: [Block], page_height: Int = 100) -> List<Size> {
+  var found = List<Size>()
+  for page in columns.paginate(blocks, 2, page_height) {
+    for section in page.sections {
+      if section is :stretch(stretch) and stretch.limiting_block is some(block) {
+        found.push(block)
+      }
+    }
+  }
+
+  found
+}
+
+test "links fill each page in turn, and the last is balanced too" {
+  expect sketch(links(23)) == [
+    "100: 0@0 1@20 2@40 3@60 4@80 | 5@0 6@20 7@40 8@60 9@80",
+    "100: 10@0 11@20 12@40 13@60 14@80 | 15@0 16@20 17@40 18@60 19@80",
+    "40: 20@0 21@20 | 22@0",
+  ]
+  expect limiting_blocks(links(23)) == [8, 18, 22]
+}
+
+test "a page stops short where filling it would strand the rest of a paragraph" {
+  expect sketch([paragraph(13, 3)], 40)
+    == ["40: 0[0..4]@0 | 0[4..7]@0", "30: 0[7..10]@0 | 0[10..13]@0"]
+}
+
+test "a full-width heading that stays with the next isn't left at the foot of a page" {
+  eight = "0@0 1@20 2@40 3@60 | 4@0 5@20 6@40 7@60"
+  expect sketch(links(8) + [kept(wide(20))] + links(4))
+    == ["80: {eight}", "60: 8@0 / 9@20 10@40 | 11@20 12@40"]
+  expect sketch(links(8) + [wide(20)] + links(4))
+    == ["100: {eight} / 8@80", "40: 9@0 10@20 | 11@0 12@20"]
+}
+
+test "a block that stays with a full-width one goes to its page" {
+  expect sketch(links(6) + [kept(solid(20)), wide(60)])
+    == ["60: 0@0 1@20 2@40 | 3@0 4@20 5@40", "80: 6@0 / 7@20"]
+  expect sketch(links(7) + [wide(60)]) == ["80: 0@0 1@20 2@40 3@60 | 4@0 5@20 6@40", "60: 7@0"]
+}
+
+test "a paragraph carries on overleaf, and no page has a margin at its top or foot" {
+  blocks = [
+    Block { ..kept(wide(20)), margin_top: 10, margin_bottom: 10 },
+    Block { ..paragraph(20, 2), margin_bottom: 6 },
+    Block { ..wide(30), margin_top: 15, margin_bottom: 5 },
+    Block { ..solid(50), margin_top: 8, margin_bottom: 8 },
+    Block { ..solid(45), margin_top: 8, margin_bottom: 8 },
+  ]
+  expect sketch(blocks) == [
+    "100: 0@0 / 1[0..7]@30 | 1[7..14]@30",
+    "75: 1[14..17]@0 | 1[17..20]@0 / 2@45",
+    "50: 3@0 | 4@0",
+  ]
+  expect limiting_blocks(blocks) == [1, 1, 3]
+}
+
+test "the README's example is one page if it fits, and else comes out as it shows" {
+  blocks: List<Block> = [
+    Block { lines: [30], margin_bottom: 10, spans_columns: true },
+    Block { lines: [20], margin_bottom: 4, keep_with_next: true },
+    Block { lines: List.filled(7, 16), splits: :anywhere, min_lines_before: 2, min_lines_after: 2 },
+    Block { lines: [40], margin_top: 8 },
+  ]
+  expect columns.paginate(blocks, 2, each(136, Int.max_value())) == [columns.balance(blocks, 2)]
+  expect sketch(blocks, 135) == ["112: 0@0 / 1@40 2[0..3]@64 | 2[3..7]@40", "40: 3@0"]
+  expect limiting_blocks(blocks, 135) == [2, 3]
+}
+
+test "no blocks make no pages" { expect columns.paginate([], 2, 100).is_empty() }
+
+test "content that doesn't fit is refused, naming the first block that can't be placed" {
+  link = solid(20)
+  expect sketch([link, solid(101), link]) fails :does_not_fit(1)
+  expect sketch([link, kept(wide(20)), solid(90), link]) fails :does_not_fit(2)
+  expect sketch([link, paragraph(5, 3)], 40) fails :does_not_fit(1)
+}
+
+test "bad blocks are refused first, and then a page with no height" {
+  expect sketch([solid(101), Block { lines: [] }], each(100, 0)) fails :no_lines(1)
+  expect columns.paginate(links(1), 0, 0) fails :no_columns
+  expect sketch(links(1), 0) fails :no_page_height
+  expect sketch([], -1) fails :no_page_height
+}
+
+test "each refusal's message says what's wrong, and with which block" {
+  expect "{PageProblem.no_page_height}" == "the page height has to be at least 1"
+  expect "{PageProblem.does_not_fit(7)}" == "block 7 can't be placed on pages of this height"
+}
