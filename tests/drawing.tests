@@ -1,0 +1,42 @@
+// Draws blocks with all kinds of heights, margins and marks, for the models to lay out.
+
+import columns { Block, Splits }
+import random
+
+fn random_block(edit rng: random.Rng, line_count: Size) -> Block {
+  var lines = List<Int>(), points = List<Int>()
+  for line in 0..line_count {
+    lines.push([0, 1, 2, 2, 2, 3, 9][rng.below(7)])
+    if line > 0 and rng.below(2) == 0 { points.push(line) }
+  }
+
+  rng.shuffle(edit points)
+  splits: Splits = match rng.below(5) {
+    0 => :nowhere
+    1 => :after(points)
+    else => :anywhere
+  }
+
+  Block {
+    lines,
+    splits,
+    margin_top: rng.below(4),
+    margin_bottom: rng.below(4),
+    min_lines_before: rng.below(4),
+    min_lines_after: rng.below(4),
+    keep_with_next: rng.below(4) == 0,
+    spans_columns: rng.below(7) == 0,
+  }
+}
+
+pub fn random_blocks(seed: u64, total_lines: Size = 10) -> List<Block> {
+  var rng = random.new(seed), blocks = List<Block>(), lines_left = total_lines
+  longest = 1 + rng.below(total_lines)
+  while lines_left > 0 {
+    line_count = min(1 + rng.below(longest), lines_left)
+    blocks.push(random_block(edit rng, line_count))
+    lines_left -= line_count
+  }
+
+  blocks
+}
