@@ -106,6 +106,23 @@ test "the README's example is one page if it fits, and else comes out as it show
   expect limiting_blocks(blocks, 135) == [2, 3]
 }
 
+test "columns aren't rearranged to squeeze in a full-width block" {
+  // With the first block alone in its column, the picture would fit at 60.
+  blocks = [solid(20), Block { ..solid(20), margin_bottom: 21 }, solid(19), wide(40)]
+  expect sketch(blocks) == ["40: 0@0 1@20 | 2@0", "40: 3@0"]
+  expect sketch(blocks[..2] + [kept(solid(19)), wide(40)]) == ["20: 0@0 | 1@0", "59: 2@0 / 3@19"]
+}
+
+test "a page takes the lines of no height that come next, unless a margin puts them too low" {
+  expect sketch([wide(100), solid(0), wide(0), solid(1)]) == ["100: 0@0 / 1@100 / 2@100", "1: 3@0"]
+  expect sketch([Block { ..wide(100), margin_bottom: 1 }, solid(0)]) == ["100: 0@0", "0: 1@0"]
+}
+
+test "the last block may stay with the next, and a full-width block isn't split between pages" {
+  expect sketch([kept(each(solid(20), wide(20)))]) == ["20: 0@0"]
+  expect sketch([Block { ..paragraph(11, 1), spans_columns: true }]) fails :does_not_fit(0)
+}
+
 test "no blocks make no pages" { expect columns.paginate([], 2, 100).is_empty() }
 
 test "content that doesn't fit is refused, naming the first block that can't be placed" {
