@@ -1,0 +1,112 @@
+// Lays out a million lines on pages in several shapes, any of which would take hours if a step were
+// quadratic.
+
+import columns { Block, PageProblem }
+import random
+
+const size = 1_000_000
+
+data Outcome { pages: Int, last_height: Int }
+data WrongPages { shape: Text, outcome: Outcome }
+data WrongRefusal { shape: Text, block: Int }
+
+fn check(
+  shape: Str,
+  blocks: [Block],
+  column_count: Int,
+  page_height: Int,
+  pages: Int,
+  last_height: Int,
+) {
+  started = Clock.monotonic()
+  found = columns.paginate(blocks, column_count, page_height)
+  outcome = Outcome { pages: found.size, last_height: found[found.size - 1].height }
+  if outcome != (Outcome { pages, last_height }) or found.any(page => page.height > page_height) {
+    fail WrongPages { shape, outcome }
+  }
+
+  Console.print("{shape}: {Clock.monotonic() - started}")
+}
+
+fn check_refused(shape: Str, blocks: [Block], page_height: Int, expected: Int) {
+  started = Clock.monotonic()
+  pages = columns.paginate(blocks, 3, page_height) catch PageProblem(:does_not_fit(block)) {
+    if block != expected { fail WrongRefusal { shape, block } }
+    Console.print("{shape}: {Clock.monotonic() - started}")
+    return
+  }
+
+  fail WrongPages {
+    shape,
+    outcome: Outcome { pages: pages.size, last_height: pages[pages.size - 1].height },
+  }
+}
+
+// Heights and marks with no pattern are the slowest. Each run of a tenth of them is the same.
+fn check_drawn() {
+  var rng = random.new(1), column = List<Block>()
+  for at in 1..=size / 10 {
+    is_kept = at < size / 10 and rng.below(2) == 0
+    column.push(Block { lines: [1 + rng.below(1000)], keep_with_next: is_kept })
+  }
+
+  height = column.sum(block => block.lines[0])
+  var blocks = List.filled_by(size, at => column[at % column.size])
+  check("drawn heights on one page", blocks, 10, height, 1, height)
+
+  // The whole stretch is balanced, and then again without the blocks that go overleaf.
+  blocks.append([
+    Block { lines: [0], keep_with_next: true },
+    Block { lines: [1], spans_columns: true },
+  ])
+  check("drawn heights that stay with a picture overleaf", blocks, 10, height, 2, 1)
+  check_refused(
+    "drawn heights and a block that's too tall",
+    blocks + [Block { lines: [height + 1] }],
+    height,
+    size + 2,
+  )
+}
+
+fn main() {
+  entry = Block { lines: [16], margin_top: 4 }
+  entries = List.filled(size, entry)
+  check("an index", entries, 3, 700, size.ceil_div(105), (size % 105).ceil_div(3) * 20 - 4)
+  check("a page for each entry", entries, 1, 16, size, 16)
+  check("a column for each entry", entries, Int.max_value(), 700, 1, 16)
+  check("an index on one page", entries, 4, Int.max_value(), 1, size / 4 * 20 - 4)
+  check_drawn()
+
+  paragraph = Block {
+    lines: List.filled(size, 16),
+    splits: :anywhere,
+    min_lines_before: 2,
+    min_lines_after: 2,
+  }
+
+  check("one paragraph on small pages", [paragraph], 2, 32, size / 4, 32)
+  check("one paragraph on large pages", [paragraph], 2, size * 4, 2, size * 4)
+
+  // No piece can have more than its minimum, or the rest couldn't be divided.
+  strict = Block { ..paragraph, min_lines_before: 100_000, min_lines_after: 100_000 }
+  check("one paragraph with large minimums", [strict], 2, 110_000 * 16, 5, 100_000 * 16)
+  check_refused(
+    "a paragraph that can't be divided",
+    [Block { ..strict, min_lines_after: 100_001 }],
+    110_000 * 16,
+    0,
+  )
+
+  sections = List.filled_by(size, at => Block {
+    lines: [16],
+    spans_columns: at % 10 == 0,
+    keep_with_next: at % 10 is 0 | 9,
+  })
+
+  check("many stretches that stay with their headings", sections, 3, 41 * 16, size / 100, 41 * 16)
+
+  banners = List.filled(size, Block { lines: [16], spans_columns: true, keep_with_next: true })
+  check("full-width blocks all kept together", banners, 3, size * 16, 1, size * 16)
+  check_refused("too many of them", banners, size * 16 - 1, size - 1)
+  check("no height", List.filled(size, Block { lines: [0] }), 3, 1, 1, 0)
+}
