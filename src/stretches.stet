@@ -4,6 +4,7 @@ import ./bounds
 import ./flow { are_rows_of }
 import ./input { Block }
 import ./optimality
+import ./reach
 import ./rules
 import ./search { Row }
 
@@ -77,22 +78,11 @@ pub fn first_misfit(rows: [Row], column_count: Int, height: Int) -> Size {
   claim result == rows[0].block or holds_before(rows, result, column_count, height)
   claim never panics
 
-  var low = rows[0].block, high = rows[rows.size - 1].block
-  while low < high {
-    invariant rows[0].block <= low <= high <= rows[rows.size - 1].block
-      and not holds_before(rows, high + 1, column_count, height)
-
-    middle = (low + high) / 2
-    row_count = rows.partition_point(row => row.block <= middle)
-    prove row_count == rows_before(rows, middle + 1)
-    if search.fits(rows[..row_count], column_count, height) {
-      low = middle + 1
-    } else {
-      high = middle
-    }
-  }
-
-  high
+  // A column that gets to the end of a block has all the lines that it needs, so the blocks before
+  // the first row that no column gets to do fit. If they get to every row, it's the last piece
+  // that's short of lines.
+  reached = reach.columns_needed(rows, column_count, height).size - 1
+  rows[min(reached, rows.size - 1)].block
 }
 
 fn cut_columns(
