@@ -4,7 +4,7 @@ pub module
 
 import ./src/input
 import ./src/paging
-import ./src/rules
+import ./src/rules { block_start }
 import ./src/stacking
 import ./src/stretches
 
@@ -22,7 +22,13 @@ pub fn balance(blocks: [Block], column_count: Int) -> Layout fails Problem {
   claim succeeds == input.is_acceptable(blocks, column_count)
   claim if fails input.Problem(problem) { input.is_first_problem(blocks, column_count, problem) }
   claim if succeeds {
-    rules.are_stacked(blocks, result.sections, blocks.size, result.height)
+    rules.are_stacked(
+      blocks,
+      result.sections,
+      block_start(0),
+      block_start(blocks.size),
+      result.height,
+    )
   }
 
   claim if succeeds {

@@ -4,7 +4,7 @@
 import ./columns { Block, Stretch }
 import ./src/optimality
 import ./src/reading
-import ./src/rules
+import ./src/rules { block_start, cut_before }
 import ./src/spacing { bottom, columns_of, ends_by }
 
 // Reading down and then across gives every line of every block once, in the order it was given.
@@ -15,7 +15,13 @@ pub proof fn reads_in_order(blocks: [Block], column_count: Int) {
 
   if columns.balance(blocks, column_count) returns layout {
     reading.sections_read_in_order(
-      blocks, column_count, layout.sections, blocks.size, layout.height, layout.sections.size,
+      blocks,
+      column_count,
+      layout.sections,
+      block_start(0),
+      block_start(blocks.size),
+      layout.height,
+      layout.sections.size,
     )
   }
 }
@@ -35,7 +41,14 @@ pub proof fn nothing_overlaps(blocks: [Block], column_count: Int) {
   }
 
   if columns.balance(blocks, column_count) returns layout {
-    spacing.sections_run_down(blocks, column_count, layout.sections, layout.height)
+    spacing.sections_run_down(
+      blocks,
+      column_count,
+      layout.sections,
+      block_start(0),
+      block_start(blocks.size),
+      layout.height,
+    )
   }
 }
 
@@ -48,26 +61,41 @@ pub proof fn nothing_is_shorter(
   stretch: Stretch,
   limiting: Int,
 ) {
-  spec first = rules.extent(:stretch(stretch)).first
-  spec end = rules.extent(:stretch(stretch)).end
+  spec first = rules.extent(blocks, :stretch(stretch)).first
+  spec end = rules.extent(blocks, :stretch(stretch)).end
 
   // `balance` claims this of each stretch that it returns.
   require rules.is_section(blocks, column_count, :stretch(stretch))
   require stretch.limiting_block == limiting
 
-  claim every part_end in limiting + 1..=end {
+  claim every part_end in limiting + 1..=end.block + 1 {
     every height in 0..stretch.height {
-      not rules.can_arrange(blocks, first, part_end, column_count, stretch.top, height)
+      not rules.can_arrange(
+        blocks,
+        first,
+        cut_before(end, part_end),
+        column_count,
+        stretch.top,
+        height,
+      )
     }
   }
 
-  claim every part_end in first + 1..=limiting {
-    rules.can_arrange(blocks, first, part_end, column_count, stretch.top, stretch.height - 1)
+  claim every part_end in first.block + 1..=limiting {
+    rules.can_arrange(
+      blocks,
+      first,
+      block_start(part_end),
+      column_count,
+      stretch.top,
+      stretch.height - 1,
+    )
   }
 
   optimality.more_blocks_need_the_height(
     blocks,
     first,
+    end,
     limiting + 1,
     column_count,
     stretch.top,
@@ -76,7 +104,7 @@ pub proof fn nothing_is_shorter(
   optimality.fewer_blocks_fit(
     blocks,
     first,
-    limiting,
+    block_start(limiting),
     column_count,
     stretch.top,
     stretch.height - 1,

@@ -23,8 +23,9 @@ pub spec fn is_within(blocks: [Block], block: Int, bottom: Int) -> Bool {
     and bottom + blocks[block].margin_bottom <= depth(blocks, block + 1)
 }
 
+// That holds of each row, if the first is put at `top`.
 pub spec fn are_rows_within(blocks: [Block], rows: [Row], top: Int) -> Bool {
-  every row in rows { is_within(blocks, row.block, top + row.bottom) }
+  every row in rows { is_within(blocks, row.block, top + row.bottom - rows[0].top) }
 }
 
 pub spec fn are_pieces_within(blocks: [Block], pieces: [Piece]) -> Bool {
@@ -59,28 +60,28 @@ pub proof fn depth_grows(blocks: [Block]) {
   }
 }
 
-pub proof fn rows_are_within(blocks: [Block], first: Int, end: Int, rows: [Row]) {
-  require are_well_formed(blocks), are_rows_of(blocks, first, end, rows)
-  claim are_rows_within(blocks, rows, depth(blocks, first))
+pub proof fn rows_are_within(blocks: [Block], rows: [Row]) {
+  require are_well_formed(blocks), are_rows_of(blocks, rows)
+  claim are_rows_within(blocks, rows, depth(blocks, rows[0].block))
 
   prove every at in 0..rows.size {
-    is_within(blocks, rows[at].block, depth(blocks, first) + rows[at].bottom)
+    is_within(blocks, rows[at].block, depth(blocks, rows[0].block) + rows[at].bottom - rows[0].top)
   } by {
-    row_is_within(blocks, first, end, rows, at)
+    row_is_within(blocks, rows, at)
   }
 }
 
-proof fn row_is_within(blocks: [Block], first: Int, end: Int, rows: [Row], at: Int) {
-  require are_well_formed(blocks), are_rows_of(blocks, first, end, rows), 0 <= at < rows.size
+proof fn row_is_within(blocks: [Block], rows: [Row], at: Int) {
+  require are_well_formed(blocks), are_rows_of(blocks, rows), 0 <= at < rows.size
 
   spec row = rows[at]
   spec block = blocks[row.block]
-  claim row.bottom >= 0
-    and depth(blocks, first) + row.bottom
+  claim row.bottom >= rows[0].top
+    and depth(blocks, rows[0].block) + row.bottom - rows[0].top
       <= depth(blocks, row.block) + block.margin_top + block.lines[..row.line + 1].sum()
-  claim is_within(blocks, row.block, depth(blocks, first) + row.bottom)
+  claim is_within(blocks, row.block, depth(blocks, rows[0].block) + row.bottom - rows[0].top)
 
   decreases at
 
-  if at > 0 { row_is_within(blocks, first, end, rows, at - 1) }
+  if at > 0 { row_is_within(blocks, rows, at - 1) }
 }

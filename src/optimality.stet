@@ -2,23 +2,23 @@
 // follows from that about a stretch's height and its limiting block.
 
 import ./bounds
-import ./flow { are_rows_of }
+import ./flow { are_rows_between }
 import ./input { Block }
-import ./rules { can_arrange, is_arrangement }
+import ./rules { Place, block_start, can_arrange, cut_before, is_arrangement, is_before }
 import ./search { Row, can_fill, can_hold }
 import ./spacing
 import ./stretches { Piece, Stretch }
 
 pub proof fn search_misses_nothing(
   blocks: [Block],
-  first: Int,
-  end: Int,
+  first: Place,
+  end: Place,
   rows: [Row],
   column_count: Int,
   top: Int,
   height: Int,
 ) {
-  require are_rows_of(blocks, first, end, rows)
+  require are_rows_between(blocks, first, end, rows)
   claim if can_arrange(blocks, first, end, column_count, top, height) {
     can_hold(rows, 0, column_count, height)
   }
@@ -28,7 +28,7 @@ pub proof fn search_misses_nothing(
       can_hold(rows, 0, column_count, height)
     }
   } by {
-    follow_pieces(blocks, first, end, rows, columns, column_count, top, 0, height, Place {
+    follow_pieces(blocks, first, end, rows, columns, column_count, top, 0, height, Cursor {
       column: 0,
       piece: 0,
       start: 0,
@@ -44,28 +44,28 @@ spec fn all_reach(columns: [List<Piece>], top: Int, least: Int) -> Bool {
 
 pub proof fn arrangements_fill(
   blocks: [Block],
-  first: Int,
-  end: Int,
+  first: Place,
+  end: Place,
   rows: [Row],
   top: Int,
   least: Int,
   height: Int,
 ) {
-  require are_rows_of(blocks, first, end, rows), search.runs_down(rows)
+  require are_rows_between(blocks, first, end, rows), search.runs_down(rows)
   claim every columns: List<List<Piece>> {
     if is_arrangement(blocks, first, end, columns, top, height) and all_reach(columns, top, least) {
       can_fill(rows, 0, columns.size, least, height)
     }
   } by {
-    head = Place { column: 0, piece: 0, start: 0, row: 0 }
+    head = Cursor { column: 0, piece: 0, start: 0, row: 0 }
     follow_pieces(blocks, first, end, rows, columns, columns.size, top, least, height, head)
   }
 }
 
 // A piece of an arrangement, with the rows at which its column starts and at which it does.
-spec data Place { column: Int, piece: Int, start: Int, row: Int }
+spec data Cursor { column: Int, piece: Int, start: Int, row: Int }
 
-spec fn is_place(rows: [Row], columns: [List<Piece>], top: Int, at: Place) -> Bool {
+spec fn is_cursor(rows: [Row], columns: [List<Piece>], top: Int, at: Cursor) -> Bool {
   if not (0 <= at.column < columns.size and 0 <= at.piece < columns[at.column].size) {
     return false
   }
@@ -83,17 +83,17 @@ spec fn is_place(rows: [Row], columns: [List<Piece>], top: Int, at: Place) -> Bo
 // Reads the arrangement a piece at a time, and finds each of its columns to be a run of rows.
 proof fn follow_pieces(
   blocks: [Block],
-  first: Int,
-  end: Int,
+  first: Place,
+  end: Place,
   rows: [Row],
   columns: [List<Piece>],
   column_count: Int,
   top: Int,
   least: Int,
   height: Int,
-  at: Place,
+  at: Cursor,
 ) {
-  require are_rows_of(blocks, first, end, rows), is_place(rows, columns, top, at)
+  require are_rows_between(blocks, first, end, rows), is_cursor(rows, columns, top, at)
   require is_arrangement(blocks, first, end, columns, top, height), columns.size <= column_count
   claim can_hold(rows, at.start, column_count - at.column, height)
   claim if search.runs_down(rows) and all_reach(columns, top, least) {
@@ -107,14 +107,15 @@ proof fn follow_pieces(
   line_count = piece.end_line - piece.first_line
   row = at.row + line_count
   prove rules.is_column(blocks, pieces, top, height) and rules.is_piece(blocks, piece)
-  flow.lines_are_rows(blocks, first, end, rows, at.row, line_count)
+  flow.lines_are_rows(blocks, rows, at.row, line_count)
+  flow.rows_are_in_order(blocks, rows)
   prove row - at.start >= rows[at.start].min_rows
   if at.piece + 1 < pieces.size {
-    next = Place { ..at, piece: at.piece + 1, row }
+    next = Cursor { ..at, piece: at.piece + 1, row }
     follow_pieces(blocks, first, end, rows, columns, column_count, top, least, height, next)
   } else if at.column + 1 < columns.size {
     prove rules.is_piece(blocks, columns[at.column + 1][0])
-    next = Place { column: at.column + 1, piece: 0, start: row, row }
+    next = Cursor { column: at.column + 1, piece: 0, start: row, row }
     follow_pieces(blocks, first, end, rows, columns, column_count, top, least, height, next)
   } else {
     prove search.is_run(rows, at.start, row, height)
@@ -124,8 +125,8 @@ proof fn follow_pieces(
 // If no column reached the bottom, the same pieces would fit in shorter columns.
 pub proof fn least_height_is_reached(
   blocks: [Block],
-  first: Int,
-  end: Int,
+  first: Place,
+  end: Place,
   column_count: Int,
   stretch: Stretch,
 ) {
@@ -152,7 +153,7 @@ pub proof fn shorter_before_limiting_block(
 ) {
   require bounds.fit_an_int(blocks),
     0 <= stretch.top <= bounds.depth(blocks, first),
-    rules.is_balanced(blocks, first, end, column_count, stretch)
+    rules.is_balanced(blocks, block_start(first), block_start(end), column_count, stretch)
   claim if stretch.limiting_block is some(block) and block > first {
     if stretches.pour(
       blocks,
@@ -174,8 +175,8 @@ pub proof fn shorter_before_limiting_block(
       if before.height >= stretch.height {
         taller_columns_hold(
           blocks,
-          first,
-          block,
+          block_start(first),
+          block_start(block),
           column_count,
           stretch.top,
           stretch.height - 1,
@@ -189,8 +190,8 @@ pub proof fn shorter_before_limiting_block(
 // The rules only say that one unit less won't do. This is why no smaller height will.
 pub proof fn taller_columns_hold(
   blocks: [Block],
-  first: Int,
-  end: Int,
+  first: Place,
+  end: Place,
   column_count: Int,
   top: Int,
   height: Int,
@@ -204,41 +205,51 @@ pub proof fn taller_columns_hold(
 
 pub proof fn more_blocks_need_the_height(
   blocks: [Block],
-  first: Int,
-  end: Int,
+  first: Place,
+  end: Place,
+  block: Int,
   column_count: Int,
   top: Int,
   height: Int,
 ) {
-  require first < end, not can_arrange(blocks, first, end, column_count, top, height - 1)
-  claim every later in end..=blocks.size {
+  require first.block < block
+  require not can_arrange(blocks, first, cut_before(end, block), column_count, top, height - 1)
+  claim every later in block..=end.block + 1 {
     every shorter in 0..height {
-      not can_arrange(blocks, first, later, column_count, top, shorter)
+      not can_arrange(blocks, first, cut_before(end, later), column_count, top, shorter)
     }
   } by {
-    // If they fit, so would the blocks before `end`, and so they would at one unit less than
+    // If they fit, so would the lines before `block`, and so they would at one unit less than
     // `height`.
-    fewer_blocks_fit(blocks, first, later, column_count, top, shorter)
-    taller_columns_hold(blocks, first, end, column_count, top, shorter, height - 1)
+    fewer_blocks_fit(blocks, first, cut_before(end, later), column_count, top, shorter)
+    taller_columns_hold(
+      blocks,
+      first,
+      cut_before(end, block),
+      column_count,
+      top,
+      shorter,
+      height - 1,
+    )
   }
 }
 
 pub proof fn fewer_blocks_fit(
   blocks: [Block],
-  first: Int,
-  end: Int,
+  first: Place,
+  end: Place,
   column_count: Int,
   top: Int,
   height: Int,
 ) {
-  claim every sooner in first + 1..=end {
+  claim every sooner in first.block + 1..=end.block {
     if can_arrange(blocks, first, end, column_count, top, height) {
-      can_arrange(blocks, first, sooner, column_count, top, height)
+      can_arrange(blocks, first, block_start(sooner), column_count, top, height)
     }
   } by {
     prove every columns: List<List<Piece>> {
       if columns.size <= column_count and is_arrangement(blocks, first, end, columns, top, height) {
-        can_arrange(blocks, first, sooner, column_count, top, height)
+        can_arrange(blocks, first, block_start(sooner), column_count, top, height)
       }
     } by {
       cut_short(blocks, first, end, columns, column_count, top, height, sooner, 0, 0)
@@ -249,8 +260,8 @@ pub proof fn fewer_blocks_fit(
 // Reads on from a piece to the one that ends the blocks before `sooner`, and drops the rest.
 proof fn cut_short(
   blocks: [Block],
-  first: Int,
-  end: Int,
+  first: Place,
+  end: Place,
   columns: [List<Piece>],
   column_count: Int,
   top: Int,
@@ -259,7 +270,7 @@ proof fn cut_short(
   column: Int,
   at: Int,
 ) {
-  require is_arrangement(blocks, first, end, columns, top, height), sooner <= end
+  require is_arrangement(blocks, first, end, columns, top, height), sooner <= end.block
   require columns.size <= min(column_count, Size.max_items()),
     every pieces in columns { pieces.size <= Size.max_items() }
   require 0 <= column < columns.size, 0 <= at < columns[column].size
@@ -268,13 +279,14 @@ proof fn cut_short(
   }
 
   require every place in 0..=at { columns[column][place].block < sooner }
-  claim can_arrange(blocks, first, sooner, column_count, top, height)
+  claim can_arrange(blocks, first, block_start(sooner), column_count, top, height)
   decreases (columns.size - column, columns[column].size - at)
 
   pieces = columns[column]
   if rules.ends_block(blocks, pieces[at], sooner - 1) {
     kept = columns[..column] + [pieces[..at + 1]]
-    prove kept.size <= column_count and is_arrangement(blocks, first, sooner, kept, top, height)
+    prove kept.size <= column_count
+      and is_arrangement(blocks, first, block_start(sooner), kept, top, height)
   } else if at + 1 < pieces.size {
     cut_short(blocks, first, end, columns, column_count, top, height, sooner, column, at + 1)
   } else {

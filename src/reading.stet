@@ -1,7 +1,7 @@
 // Shows that a layout which follows the rules reads as its blocks were given.
 
 import ./input { Block }
-import ./rules { extent }
+import ./rules { Place, end_of, extent, start_of }
 import ./stacking { Section }
 import ./stretches { Piece }
 
@@ -39,9 +39,9 @@ spec fn read_piece(piece: Piece) -> [Line] {
   lines_of(piece.block, piece.first_line, piece.end_line)
 }
 
-// The lines that were given before this line of this block.
-spec fn lines_before(blocks: [Block], block: Int, line: Int) -> [Line] {
-  lines_given(blocks, block) + lines_of(block, 0, line)
+// The lines that were given before this place.
+spec fn lines_before(blocks: [Block], place: Place) -> [Line] {
+  lines_given(blocks, place.block) + lines_of(place.block, 0, place.line)
 }
 
 // Reading the first `count` sections gives the blocks as far as they go.
@@ -49,18 +49,19 @@ pub proof fn sections_read_in_order(
   blocks: [Block],
   column_count: Int,
   sections: [Section],
-  end: Int,
+  first: Place,
+  end: Place,
   height: Int,
   count: Int,
 ) {
-  require rules.are_stacked(blocks, sections, end, height), 0 <= count <= sections.size
+  require rules.are_stacked(blocks, sections, first, end, height), 0 <= count <= sections.size
   require every section in sections { rules.is_section(blocks, column_count, section) }
-  claim lines_read(sections[..count])
-    == lines_given(blocks, if count > 0 { extent(sections[count - 1]).end } else { 0 })
+  claim lines_before(blocks, first) + lines_read(sections[..count])
+    == lines_before(blocks, if count > 0 { extent(blocks, sections[count - 1]).end } else { first })
   decreases count
 
   if count > 0 {
-    sections_read_in_order(blocks, column_count, sections, end, height, count - 1)
+    sections_read_in_order(blocks, column_count, sections, first, end, height, count - 1)
     section_reads_in_order(blocks, column_count, sections[count - 1])
   }
 }
@@ -68,21 +69,23 @@ pub proof fn sections_read_in_order(
 proof fn section_reads_in_order(blocks: [Block], column_count: Int, section: Section) {
   require rules.is_section(blocks, column_count, section)
 
-  spec first = extent(section).first
-  spec end = extent(section).end
-  claim lines_given(blocks, first) + read_section(section) == lines_given(blocks, end)
+  spec first = extent(blocks, section).first
+  spec end = extent(blocks, section).end
+  claim lines_before(blocks, first) + read_section(section) == lines_before(blocks, end)
 
   if section is :stretch(stretch) {
     columns_read_in_order(
       blocks, first, end, stretch.columns, stretch.top, stretch.height, stretch.columns.size,
     )
   }
+
+  if section is :full_width(piece) { piece_reads_in_order(blocks, piece) }
 }
 
 proof fn columns_read_in_order(
   blocks: [Block],
-  first: Int,
-  end: Int,
+  first: Place,
+  end: Place,
   columns: [List<Piece>],
   top: Int,
   height: Int,
@@ -92,8 +95,8 @@ proof fn columns_read_in_order(
 
   spec pieces = columns[count - 1]
   spec foot = pieces[pieces.size - 1]
-  claim lines_given(blocks, first) + read_across(columns[..count])
-    == lines_before(blocks, foot.block, foot.end_line)
+  claim lines_before(blocks, first) + read_across(columns[..count])
+    == lines_before(blocks, end_of(blocks, foot))
 
   decreases count
 
@@ -114,12 +117,19 @@ proof fn column_reads_in_order(
 
   spec head = pieces[0]
   spec foot = pieces[count - 1]
-  claim lines_before(blocks, head.block, head.first_line) + read_down(pieces[..count])
-    == lines_before(blocks, foot.block, foot.end_line)
+  claim lines_before(blocks, start_of(head)) + read_down(pieces[..count])
+    == lines_before(blocks, end_of(blocks, foot))
 
   decreases count
 
+  piece_reads_in_order(blocks, foot)
   if count > 1 {
     column_reads_in_order(blocks, pieces, top, height, count - 1)
   }
+}
+
+proof fn piece_reads_in_order(blocks: [Block], piece: Piece) {
+  require rules.is_piece(blocks, piece)
+  claim lines_before(blocks, start_of(piece)) + read_piece(piece)
+    == lines_before(blocks, end_of(blocks, piece))
 }

@@ -5,6 +5,21 @@ import ./input { Block }
 import ./stacking { Section }
 import ./stretches { Piece, Stretch }
 
+// Where a run of lines starts or ends: just above this line of this block. One that ends with a
+// whole block ends at the start of the next, even if there's none.
+pub spec data Place { block: Int, line: Int }
+
+pub spec fn block_start(block: Int) -> Place { Place { block, line: 0 } }
+
+pub spec fn is_before(place: Place, later: Place) -> Bool {
+  place.block < later.block or (place.block == later.block and place.line < later.line)
+}
+
+// Where the lines before `end` stop, if this block and those after it are left out.
+pub spec fn cut_before(end: Place, block: Int) -> Place {
+  if block <= end.block { block_start(block) } else { end }
+}
+
 pub spec fn is_split_point(block: Block, lines_before: Int) -> Bool {
   if block.spans_columns { return false }
   match block.splits {
@@ -37,8 +52,11 @@ pub spec fn is_piece(blocks: [Block], piece: Piece) -> Bool {
     and ends_well
 }
 
-pub spec fn starts_block(piece: Piece, block: Int) -> Bool {
-  piece.block == block and piece.first_line == 0
+pub spec fn start_of(piece: Piece) -> Place { Place { block: piece.block, line: piece.first_line } }
+
+pub spec fn end_of(blocks: [Block], piece: Piece) -> Place {
+  if ends_block(blocks, piece, piece.block) { return block_start(piece.block + 1) }
+  Place { block: piece.block, line: piece.end_line }
 }
 
 pub spec fn ends_block(blocks: [Block], piece: Piece, block: Int) -> Bool {
@@ -75,11 +93,11 @@ pub spec fn is_column(blocks: [Block], pieces: [Piece], top: Int, height: Int) -
     and every at in 1..pieces.size { follows_down(blocks, pieces[at - 1], pieces[at]) }
 }
 
-// The columns hold just the blocks from `first` up to `end`, in order and by all the rules.
+// The columns hold just the lines from `first` up to `end`, in order and by all the rules.
 pub spec fn is_arrangement(
   blocks: [Block],
-  first: Int,
-  end: Int,
+  first: Place,
+  end: Place,
   columns: [List<Piece>],
   top: Int,
   height: Int,
@@ -90,17 +108,17 @@ pub spec fn is_arrangement(
   (every pieces in columns { is_column(blocks, pieces, top, height) })
     and (every at in 1..columns.size { follows_across(blocks, columns[at - 1], columns[at]) })
     and (every pieces in columns {
-      every piece in pieces { piece.block < end }
+      every piece in pieces { not is_before(end, end_of(blocks, piece)) }
     })
-    and starts_block(columns[0][0], first)
-    and ends_block(blocks, last[last.size - 1], end - 1)
+    and start_of(columns[0][0]) == first
+    and end_of(blocks, last[last.size - 1]) == end
 }
 
-// There's some arrangement of these blocks in `column_count` columns of this height, or in fewer.
+// There's some arrangement of these lines in `column_count` columns of this height, or in fewer.
 pub spec fn can_arrange(
   blocks: [Block],
-  first: Int,
-  end: Int,
+  first: Place,
+  end: Place,
   column_count: Int,
   top: Int,
   height: Int,
@@ -113,8 +131,8 @@ pub spec fn can_arrange(
 // No arrangement of the stretch's height uses more of the `column_count` columns than it does.
 pub spec fn uses_most_columns(
   blocks: [Block],
-  first: Int,
-  end: Int,
+  first: Place,
+  end: Place,
   column_count: Int,
   stretch: Stretch,
 ) -> Bool {
@@ -132,7 +150,7 @@ pub spec fn column_height(pieces: [Piece], top: Int) -> Int {
 
 // No arrangement with the stretch's height and number of columns has a taller shortest column: each
 // has a column that's no taller than any of the stretch's.
-pub spec fn is_level(blocks: [Block], first: Int, end: Int, stretch: Stretch) -> Bool {
+pub spec fn is_level(blocks: [Block], first: Place, end: Place, stretch: Stretch) -> Bool {
   every columns: List<List<Piece>> {
     if columns.size == stretch.columns.size
         and is_arrangement(blocks, first, end, columns, stretch.top, stretch.height) {
@@ -156,8 +174,8 @@ pub spec fn reaches_bottom(stretch: Stretch) -> Bool {
 // It leaves no column blank that could be used, and its shortest is as tall as it can be.
 pub spec fn is_balanced(
   blocks: [Block],
-  first: Int,
-  end: Int,
+  first: Place,
+  end: Place,
   column_count: Int,
   stretch: Stretch,
 ) -> Bool {
@@ -171,36 +189,44 @@ pub spec fn is_balanced(
     and is_level(blocks, first, end, stretch)
     and if stretch.limiting_block is some(block) {
       stretch.height > 0
-        and first <= block < end
-        and not can_arrange(blocks, first, block + 1, column_count, stretch.top, shorter)
-        and (block == first
-          or can_arrange(blocks, first, block, column_count, stretch.top, shorter))
+        and first.block <= block
+        and is_before(block_start(block), end)
+        and not can_arrange(
+          blocks,
+          first,
+          cut_before(end, block + 1),
+          column_count,
+          stretch.top,
+          shorter,
+        )
+        and (block == first.block
+          or can_arrange(blocks, first, block_start(block), column_count, stretch.top, shorter))
     } else {
       stretch.height == 0
     }
 }
 
-// The blocks that a section shows, from `first` up to `end`, and the room that it takes.
-pub spec data Extent { first: Int, end: Int, top: Int, bottom: Int }
+// The lines that a section shows, from `first` up to `end`, and the room that it takes.
+pub spec data Extent { first: Place, end: Place, top: Int, bottom: Int }
 
-pub spec fn extent(section: Section) -> Extent {
+pub spec fn extent(blocks: [Block], section: Section) -> Extent {
   match section {
     :full_width(piece) => Extent {
-      first: piece.block,
-      end: piece.block + 1,
+      first: start_of(piece),
+      end: end_of(blocks, piece),
       top: piece.top,
       bottom: piece.top + piece.height,
     }
     :stretch(stretch) => Extent {
       first: if stretch.columns.first() is some(left) and left.first() is some(head) {
-        head.block
+        start_of(head)
       } else {
-        0
+        block_start(0)
       },
       end: if stretch.columns.last() is some(right) and right.last() is some(foot) {
-        foot.block + 1
+        end_of(blocks, foot)
       } else {
-        0
+        block_start(0)
       },
       top: stretch.top,
       bottom: stretch.top + stretch.height,
@@ -208,18 +234,24 @@ pub spec fn extent(section: Section) -> Extent {
   }
 }
 
-// A section is the whole of a full-width block, or all the other blocks up to the next one.
+// No line from `first` up to `end` belongs to a full-width block.
+pub spec fn are_narrow(blocks: [Block], first: Place, end: Place) -> Bool {
+  every at, block in blocks {
+    if first.block <= at and is_before(block_start(at), end) { not block.spans_columns }
+  }
+}
+
+// A section is the whole of a full-width block, or a balanced stretch of other lines.
 pub spec fn is_section(blocks: [Block], column_count: Int, section: Section) -> Bool {
-  first = extent(section).first
-  end = extent(section).end
+  first = extent(blocks, section).first
+  end = extent(blocks, section).end
   match section {
     :full_width(piece) => is_piece(blocks, piece)
-      and starts_block(piece, first)
-      and ends_block(blocks, piece, first)
-      and blocks[first].spans_columns
-    :stretch(stretch) => first < end <= blocks.size
-      and (every at in first..end { not blocks[at].spans_columns })
-      and (end == blocks.size or blocks[end].spans_columns)
+      and piece.first_line == 0
+      and ends_block(blocks, piece, piece.block)
+      and blocks[piece.block].spans_columns
+    :stretch(stretch) => is_before(first, end)
+      and are_narrow(blocks, first, end)
       and is_balanced(blocks, first, end, column_count, stretch)
   }
 }
@@ -251,20 +283,29 @@ pub spec fn is_top_beneath(blocks: [Block], above: Section, next: Block, top: In
   }
 }
 
+// A section takes up where the one above left off, and a stretch runs on to a full-width block.
 pub spec fn follows_beneath(blocks: [Block], above: Section, below: Section) -> Bool {
-  extent(below).first == extent(above).end
-    and extent(below).top >= extent(above).bottom
-    and blocks.get(extent(below).first) is some(next)
-    and is_top_beneath(blocks, above, next, extent(below).top)
+  extent(blocks, below).first == extent(blocks, above).end
+    and extent(blocks, below).top >= extent(blocks, above).bottom
+    and blocks.get(extent(blocks, below).first.block) is some(next)
+    and (above is :full_width(..) or next.spans_columns)
+    and is_top_beneath(blocks, above, next, extent(blocks, below).top)
 }
 
-// The sections hold the blocks before `end` in order, one beneath another, from 0 down to `height`.
-pub spec fn are_stacked(blocks: [Block], sections: [Section], end: Int, height: Int) -> Bool {
-  last = sections.last() else return end == 0 and height == 0
+// The sections hold the lines from `first` up to `end` in order, one beneath another, from 0 down
+// to `height`.
+pub spec fn are_stacked(
+  blocks: [Block],
+  sections: [Section],
+  first: Place,
+  end: Place,
+  height: Int,
+) -> Bool {
+  last = sections.last() else return first == end and height == 0
 
-  extent(sections[0]).first == 0
-    and extent(sections[0]).top == 0
-    and extent(last).end == end
-    and extent(last).bottom == height
+  extent(blocks, sections[0]).first == first
+    and extent(blocks, sections[0]).top == 0
+    and extent(blocks, last).end == end
+    and extent(blocks, last).bottom == height
     and every at in 1..sections.size { follows_beneath(blocks, sections[at - 1], sections[at]) }
 }

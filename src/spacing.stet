@@ -1,7 +1,7 @@
 // Shows that the pieces of a layout which follows the rules keep clear of each other.
 
 import ./input { Block, are_well_formed }
-import ./rules { extent }
+import ./rules { Place, extent }
 import ./stacking { Section }
 import ./stretches { Piece }
 
@@ -22,39 +22,44 @@ pub spec fn ends_by(section: Section, level: Int) -> Bool {
 }
 
 // The section's pieces are inside its extent, and each is beneath those before it in its column.
-spec fn is_tidy(section: Section) -> Bool {
-  extent(section).top <= extent(section).bottom and every pieces in columns_of(section) {
-    every place, piece in pieces {
-      extent(section).top <= piece.top <= bottom(piece) <= extent(section).bottom
-        and every higher in 0..place { bottom(pieces[higher]) <= piece.top }
+spec fn is_tidy(blocks: [Block], section: Section) -> Bool {
+  extent(blocks, section).top <= extent(blocks, section).bottom
+    and every pieces in columns_of(section) {
+      every place, piece in pieces {
+        extent(blocks, section).top <= piece.top <= bottom(piece) <= extent(blocks, section).bottom
+          and every higher in 0..place { bottom(pieces[higher]) <= piece.top }
+      }
     }
-  }
 }
 
 pub proof fn sections_run_down(
   blocks: [Block],
   column_count: Int,
   sections: [Section],
+  first: Place,
+  end: Place,
   height: Int,
 ) {
-  require are_well_formed(blocks), rules.are_stacked(blocks, sections, blocks.size, height)
+  require are_well_formed(blocks), rules.are_stacked(blocks, sections, first, end, height)
   require every section in sections { rules.is_section(blocks, column_count, section) }
-  claim every section in sections { is_tidy(section) } by {
+  claim every section in sections { is_tidy(blocks, section) } by {
     section_is_tidy(blocks, column_count, section)
   }
 
   claim every later in 0..sections.size {
-    every at in 0..later { extent(sections[at]).bottom <= extent(sections[later]).top }
+    every at in 0..later {
+      extent(blocks, sections[at]).bottom <= extent(blocks, sections[later]).top
+    }
   }
 
   claim every section in sections {
-    extent(section).top >= 0 and extent(section).bottom <= height
+    extent(blocks, section).top >= 0 and extent(blocks, section).bottom <= height
   }
 }
 
 proof fn section_is_tidy(blocks: [Block], column_count: Int, section: Section) {
   require are_well_formed(blocks), rules.is_section(blocks, column_count, section)
-  claim is_tidy(section)
+  claim is_tidy(blocks, section)
 
   if section is :stretch(stretch) {
     prove every pieces in stretch.columns {

@@ -3,7 +3,7 @@
 import ./bounds
 import ./flow
 import ./input { Block }
-import ./rules
+import ./rules { block_start, extent }
 import ./stretches { Piece, Stretch }
 
 // The sections are in order from the top, and the height ends at the bottom of the last one.
@@ -20,14 +20,25 @@ internal fn Section.bottom(self) -> Int {
 
 pub fn stack(blocks: [Block], column_count: Int) -> Layout {
   proved require bounds.fit_an_int(blocks) and column_count > 0
-  claim rules.are_stacked(blocks, result.sections, blocks.size, result.height)
+  claim rules.are_stacked(
+    blocks,
+    result.sections,
+    block_start(0),
+    block_start(blocks.size),
+    result.height,
+  )
   claim every section in result.sections { rules.is_section(blocks, column_count, section) }
   claim never panics
 
   proof bounds.depth_grows(blocks)
   var sections = List<Section>(), height = 0, first: Size = 0
   while first < blocks.size {
-    invariant first <= blocks.size and rules.are_stacked(blocks, sections, first, height)
+    invariant first <= blocks.size
+      and rules.are_stacked(blocks, sections, block_start(0), block_start(first), height)
+    invariant if sections.last() is some(:stretch(_)) {
+      first == blocks.size or blocks[first].spans_columns
+    }
+
     invariant every section in sections { rules.is_section(blocks, column_count, section) }
     invariant if sections.last() is some(above) { bounds.is_section_within(blocks, above) }
 
@@ -60,6 +71,11 @@ pub fn stack(blocks: [Block], column_count: Int) -> Layout {
 }
 
 pub fn whole_piece(blocks: [Block], block: Size, top: Int) -> Piece {
+  proved require bounds.fit_an_int(blocks) and block < blocks.size
+  claim never panics
+
+  proof bounds.depth_grows(blocks)
+  proof bounds.lines_add_up(blocks[block])
   lines = blocks[block].lines
   Piece { block, first_line: 0, end_line: lines.size, top, height: lines.sum() }
 }
@@ -83,15 +99,16 @@ pub fn top_beneath(
   next: Block,
   column_count: ProofOnly<Int>,
 ) -> Int {
-  spec end = rules.extent(above).end
+  spec end = extent(blocks, above).end.block
   spec kept_margin = if next.spans_columns { next.margin_top } else { 0 }
   proved require bounds.fit_an_int(blocks) and rules.is_section(blocks, column_count, above)
   proved require bounds.is_section_within(blocks, above)
+    and extent(blocks, above).end.line == 0
     and 0 <= end < blocks.size
     and next == blocks[end]
   proved require above is :full_width(..) or next.spans_columns
   claim 0 <= result <= bounds.depth(blocks, end) + kept_margin
-  claim result >= rules.extent(above).bottom
+  claim result >= extent(blocks, above).bottom
   claim rules.is_top_beneath(blocks, above, next, result)
   claim never panics
 
@@ -100,6 +117,10 @@ pub fn top_beneath(
     :full_width(piece) if next.spans_columns => clear_of(blocks, piece, next)
     :full_width(piece) => piece.bottom() + blocks[piece.block].margin_bottom
     :stretch(stretch) => {
+      prove every pieces in stretch.columns {
+        every piece in pieces { piece.block < end }
+      }
+
       var top = stretch.top + stretch.height
       for at, pieces in stretch.columns {
         invariant stretch.top + stretch.height <= top <= bounds.depth(blocks, end) + next.margin_top

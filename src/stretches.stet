@@ -1,11 +1,11 @@
 // Balances one stretch of blocks.
 
 import ./bounds
-import ./flow { are_rows_of }
+import ./flow { are_rows_between, are_rows_of, can_cut, place_above, place_below }
 import ./input { Block }
 import ./optimality
 import ./reach
-import ./rules
+import ./rules { Place, cut_before, is_before }
 import ./search { Row }
 
 // A block, or the part of one that's in one column. It has the lines from `first_line` up to but
@@ -29,21 +29,23 @@ pub data Stretch {
 
 // Pours the rows into columns that start at `top`. They may begin and end within a paragraph.
 pub fn pour(blocks: [Block], rows: [Row], column_count: Int, top: Int) -> Stretch {
-  proved require rows.size > 0
+  proved require are_rows_of(blocks, rows) and rows[0].min_rows <= rows.size
 
-  spec first = rows[0].block
-  spec end = rows[rows.size - 1].block + 1
-  proved require bounds.fit_an_int(blocks) and are_rows_of(blocks, first, end, rows)
-  proved require column_count > 0 and 0 <= top <= bounds.depth(blocks, first)
-  claim result.height >= 0 and top + result.height <= bounds.depth(blocks, end)
+  spec first = place_above(rows[0])
+  spec end = place_below(blocks, rows[rows.size - 1])
+  spec depth = bounds.depth(blocks, rows[rows.size - 1].block + 1)
+  proved require can_cut(blocks, first) and can_cut(blocks, end)
+  proved require bounds.fit_an_int(blocks) and column_count > 0
+  proved require 0 <= top <= bounds.depth(blocks, first.block)
+  claim result.height >= 0 and top + result.height <= depth
   claim every pieces in result.columns { bounds.are_pieces_within(blocks, pieces) }
   claim result.top == top and rules.is_balanced(blocks, first, end, column_count, result)
   claim never panics
 
-  proof flow.rows_run_down(blocks, first, end, rows)
-  proof bounds.rows_are_within(blocks, first, end, rows)
+  proof flow.rows_run_down(blocks, rows)
+  proof bounds.rows_are_within(blocks, rows)
   height = search.least_height(rows, column_count)
-  prove top + height <= bounds.depth(blocks, end)
+  prove top + height <= depth
   used = search.usable_columns(rows, column_count, height)
   least = search.best_shortest_column(rows, used, height)
   breaks = search.choose_breaks(rows, used, least, height)
@@ -60,7 +62,7 @@ pub fn pour(blocks: [Block], rows: [Row], column_count: Int, top: Int) -> Stretc
   proof optimality.search_misses_nothing(blocks, first, end, rows, column_count, top, height - 1)
   proof optimality.arrangements_fill(blocks, first, end, rows, top, 0, height)
   proof optimality.arrangements_fill(blocks, first, end, rows, top, least + 1, height)
-  spec limit = limiting_block else first
+  spec limit = limiting_block else first.block
   proof prefix_decides(blocks, first, end, rows, limit, column_count, top, height - 1)
   proof prefix_decides(blocks, first, end, rows, limit + 1, column_count, top, height - 1)
 
@@ -71,7 +73,8 @@ pub fn pour(blocks: [Block], rows: [Row], column_count: Int, top: Int) -> Stretc
 
 // The first block that doesn't fit in these columns along with those before it.
 pub fn first_misfit(rows: [Row], column_count: Int, height: Int) -> Size {
-  proved require search.runs_down(rows) and flow.is_in_block_order(rows) and rows.size > 0
+  proved require search.runs_down(rows) and search.has_ordered_minimums(rows) and column_count > 0
+  proved require flow.is_in_order(rows) and flow.has_minimums_in_blocks(rows) and rows.size > 0
   proved require not search.can_hold(rows, 0, column_count, height)
   claim rows[0].block <= result <= rows[rows.size - 1].block
   claim not holds_before(rows, result + 1, column_count, height)
@@ -82,7 +85,11 @@ pub fn first_misfit(rows: [Row], column_count: Int, height: Int) -> Size {
   // the first row that no column gets to do fit. If they get to every row, it's the last piece
   // that's short of lines.
   reached = reach.columns_needed(rows, column_count, height).size - 1
-  rows[min(reached, rows.size - 1)].block
+  block = rows[min(reached, rows.size - 1)].block
+  prove rows_before(rows, block + 1) > min(reached, rows.size - 1)
+  prove rows_before(rows, block) <= reached
+  prove reach.is_clean_end(rows, rows_before(rows, block))
+  block
 }
 
 fn cut_columns(
@@ -101,8 +108,8 @@ fn cut_columns(
   claim every pieces in result { rules.column_height(pieces, top) >= least }
   claim rules.is_arrangement(
     blocks,
-    rows[0].block,
-    rows[rows.size - 1].block + 1,
+    place_above(rows[0]),
+    place_below(blocks, rows[rows.size - 1]),
     result,
     top,
     height,
@@ -138,7 +145,7 @@ fn cut_pieces(
   claim rules.is_column(blocks, result, top, height)
   claim starts_at(result, rows, start) and ends_at(result, rows, end)
   claim rules.column_height(result, top) == rows[end - 1].bottom - rows[start].top
-  claim every piece in result { piece.block <= rows[rows.size - 1].block }
+  claim end_within(blocks, result, rows)
   claim never panics
 
   proof bounds.depth_grows(blocks)
@@ -158,14 +165,7 @@ fn cut_pieces(
 
     row = rows[at]
     line_count = min(blocks[row.block].lines.size - row.line, end - at)
-    proof flow.lines_are_rows(
-      blocks,
-      rows[0].block,
-      rows[rows.size - 1].block + 1,
-      rows,
-      at,
-      line_count,
-    )
+    proof flow.lines_are_rows(blocks, rows, at, line_count)
     next = Piece {
       block: row.block,
       first_line: row.line,
@@ -184,9 +184,11 @@ fn cut_pieces(
 }
 
 spec fn is_flow(blocks: [Block], rows: [Row], top: Int) -> Bool {
-  rows.size > 0
-    and are_rows_of(blocks, rows[0].block, rows[rows.size - 1].block + 1, rows)
+  are_rows_of(blocks, rows)
+    and can_cut(blocks, place_above(rows[0]))
+    and can_cut(blocks, place_below(blocks, rows[rows.size - 1]))
     and search.runs_down(rows)
+    and flow.is_in_order(rows)
     and bounds.fit_an_int(blocks)
     and top >= 0
     and bounds.are_rows_within(blocks, rows, top)
@@ -204,6 +206,13 @@ spec fn ends_at(pieces: [Piece], rows: [Row], end: Int) -> Bool {
     and 0 < end <= rows.size
     and pieces[pieces.size - 1].block == rows[end - 1].block
     and pieces[pieces.size - 1].end_line == rows[end - 1].line + 1
+}
+
+// No piece goes on past the last row.
+spec fn end_within(blocks: [Block], pieces: [Piece], rows: [Row]) -> Bool {
+  rows.last() is some(last) and every piece in pieces {
+    not is_before(place_below(blocks, last), rules.end_of(blocks, piece))
+  }
 }
 
 spec fn rows_before(rows: [Row], block: Int) -> Int {
@@ -224,31 +233,34 @@ spec fn suit_code(blocks: [Block], rows: [Row], top: Int, height: Int) -> Bool {
 // Searching the rows before a block is as good as searching the blocks before it by themselves.
 proof fn prefix_decides(
   blocks: [Block],
-  first: Int,
-  end: Int,
+  first: Place,
+  end: Place,
   rows: [Row],
   block: Int,
   column_count: Int,
   top: Int,
   height: Int,
 ) {
-  require bounds.fit_an_int(blocks), 0 <= top <= bounds.depth(blocks, first)
+  require bounds.fit_an_int(blocks), 0 <= top <= bounds.depth(blocks, first.block)
   require suit_code(blocks, rows, top, height)
-  require are_rows_of(blocks, first, end, rows), flow.is_in_block_order(rows), block <= end
-  claim if block > first {
+  require are_rows_between(blocks, first, end, rows), flow.is_in_order(rows)
+  require can_cut(blocks, first), can_cut(blocks, end)
+
+  spec sooner = cut_before(end, block)
+  claim if block > first.block {
     holds_before(rows, block, column_count, height)
-      == rules.can_arrange(blocks, first, block, column_count, top, height)
+      == rules.can_arrange(blocks, first, sooner, column_count, top, height)
   }
 
-  if block > first {
+  if block > first.block {
     prefix = rows[..rows_before(rows, block)]
 
     // No row depends on a later block.
-    prove are_rows_of(blocks, first, block, prefix)
-    optimality.search_misses_nothing(blocks, first, block, prefix, column_count, top, height)
+    prove are_rows_between(blocks, first, sooner, prefix)
+    optimality.search_misses_nothing(blocks, first, sooner, prefix, column_count, top, height)
     if search.can_hold(prefix, 0, column_count, height) {
-      flow.rows_run_down(blocks, first, block, prefix)
-      bounds.rows_are_within(blocks, first, block, prefix)
+      flow.rows_run_down(blocks, prefix)
+      bounds.rows_are_within(blocks, prefix)
       arrange_rest(blocks, prefix, [], 0, column_count, top, height)
     }
   }
@@ -271,7 +283,7 @@ spec fn hold_rows(
     and (every pieces in columns {
       pieces.size <= rows.size
         and rules.is_column(blocks, pieces, top, height)
-        and every piece in pieces { piece.block <= rows[rows.size - 1].block }
+        and end_within(blocks, pieces, rows)
     })
     and every at in 1..columns.size { rules.follows_across(blocks, columns[at - 1], columns[at]) }
 }
@@ -291,8 +303,8 @@ proof fn arrange_rest(
   require search.can_hold(rows, start, column_count - columns.size, height)
   require suit_code(blocks, rows, top, height)
 
-  spec first = rows[0].block
-  spec end = rows[rows.size - 1].block + 1
+  spec first = place_above(rows[0])
+  spec end = place_below(blocks, rows[rows.size - 1])
   claim rules.can_arrange(blocks, first, end, column_count, top, height)
 
   decreases rows.size - start
