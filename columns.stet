@@ -46,6 +46,20 @@ pub fn balance(blocks: [Block], column_count: Int) -> Layout fails Problem {
 // lines as it can, and is balanced.
 pub fn paginate(blocks: [Block], column_count: Int, page_height: Int) -> List<Layout>
     fails Problem | PageProblem {
+  claim if succeeds {
+    rules.are_pages(
+      blocks,
+      column_count,
+      page_height,
+      result,
+      block_start(0),
+      block_start(blocks.size),
+    )
+  }
+
+  claim terminates
+  claim never panics
+
   input.check_input(blocks, column_count)
   paging.fill_pages(blocks, column_count, page_height)
 }

@@ -1,14 +1,14 @@
-// Divides blocks into pages.
-//
-// Whether the rest can be laid out doesn't depend on the number of columns. Any break between
-// columns could end a page instead, and balancing one column into several never moves what's
-// beneath it down. So one pass over all the rows, as if each page were a single column, finds every
-// place where a page may end. The pages are then filled in turn, and none is taken back.
+// Divides blocks into pages. The galley says where a page may end, so they're filled in turn, and
+// none is taken back.
 
+import ./bounds
+import ./cutting
 import ./flow
+import ./galleys { Galley, has_room, is_galley, is_room, is_wide, place_at }
 import ./input { Block }
 import ./reach
-import ./search { Row }
+import ./rules { block_start, extent }
+import ./search { can_hold }
 import ./stacking { Layout, Section }
 import ./stretches
 
@@ -24,36 +24,47 @@ PageProblem is Shown {
   }
 }
 
-// All the blocks in one long column, which is cut into pages.
-data Galley {
-  rows: List<Row>,
-
-  // Whether a page may end before each row, and after the last, and leave a rest that can be laid
-  // out.
-  can_end: List<Bool>,
-
-  // For each row, the next one before which a page can end, and the next one that's full-width. If
-  // there's none, it's the number of rows.
-  next_end: List<Size>,
-  next_wide: List<Size>,
-}
-
 // A section with the row that it ends before. `next_top` is where the next one starts, or none if
 // the page ends here.
 data Placed { section: Section, end: Size, next_top: Int? }
 
 pub fn fill_pages(blocks: [Block], column_count: Int, page_height: Int) -> List<Layout>
     fails PageProblem {
+  proved require bounds.fit_an_int(blocks) and column_count > 0
+  claim if succeeds {
+    rules.are_pages(
+      blocks,
+      column_count,
+      page_height,
+      result,
+      block_start(0),
+      block_start(blocks.size),
+    )
+  }
+
+  claim terminates
+  claim never panics
+
   if page_height < 1 { fail :no_page_height }
   if blocks.is_empty() { return [] }
 
-  galley = galley_of(blocks, page_height)
+  galley = galleys.galley_of(blocks, page_height)
   if not galley.can_end[0] {
-    fail :does_not_fit(stretches.first_misfit(galley.rows, galley.rows.size, page_height))
+    fail :does_not_fit(stretches.first_misfit(galley.rows, Int.max_value(), page_height))
   }
 
   var pages = List<Layout>(), start: Size = 0
   while start < galley.rows.size {
+    invariant start <= galley.rows.size and galley.can_end[start] and pages.size <= start
+    invariant rules.are_pages(
+      blocks,
+      column_count,
+      page_height,
+      pages,
+      block_start(0),
+      place_at(blocks, galley.rows, start),
+    )
+
     (page, end) = fill_page(blocks, galley, start, column_count, page_height)
     pages.push(page)
     start = end
@@ -62,22 +73,67 @@ pub fn fill_pages(blocks: [Block], column_count: Int, page_height: Int) -> List<
   pages
 }
 
-fn galley_of(blocks: [Block], page_height: Int) -> Galley {
-  rows = flow.rows_of(blocks, 0, blocks.size)
-  can_end = search.possible_starts(rows, page_height)
-  next_end = next_marked(can_end[..rows.size])
-  next_wide = next_marked(rows.map(row => blocks[row.block].spans_columns))
-  Galley { rows, can_end, next_end, next_wide }
+// A section can start with this row at `top`, and the page can then be finished.
+spec fn can_start(blocks: [Block], galley: Galley, page_height: Int, start: Int, top: Int) -> Bool {
+  row = galley.rows.get(start) else return false
+  block = blocks.get(row.block) else return false
+
+  has_room(galley, page_height, start, top)
+    and flow.can_cut(blocks, flow.place_above(row))
+    and 0
+      <= top
+      <= bounds.depth(blocks, row.block) + if block.spans_columns { block.margin_top } else { 0 }
 }
 
-// For each index, the next one that's marked, or else the size.
-fn next_marked(marks: [Bool]) -> List<Size> {
-  var next = List<Size>.filled(marks.size, marks.size)
-  for at in reverse 1..marks.size {
-    next[at - 1] = if marks[at] { at } else { next[at] }
-  }
+// The section follows the rules, and holds the rows from `start` up to `end` from `top` down.
+pub spec fn holds_rows(
+  blocks: [Block],
+  galley: Galley,
+  column_count: Int,
+  section: Section,
+  start: Int,
+  end: Int,
+  top: Int,
+) -> Bool {
+  0 <= start < end <= galley.rows.size
+    and rules.is_section(blocks, column_count, section)
+    and extent(blocks, section).first == place_at(blocks, galley.rows, start)
+    and extent(blocks, section).end == place_at(blocks, galley.rows, end)
+    and extent(blocks, section).top == top
+}
 
-  next
+// The next section can start with this row at `top`, just as far beneath `above` as the margins
+// ask.
+spec fn goes_beneath(
+  blocks: [Block],
+  galley: Galley,
+  page_height: Int,
+  above: Section,
+  start: Int,
+  top: Int,
+) -> Bool {
+  can_start(blocks, galley, page_height, start, top)
+    and top >= extent(blocks, above).bottom
+    and (above is :full_width(..) or is_wide(blocks, galley.rows[start]))
+    and rules.is_top_beneath(blocks, above, blocks[galley.rows[start].block], top)
+}
+
+spec fn is_placed(
+  blocks: [Block],
+  galley: Galley,
+  column_count: Int,
+  page_height: Int,
+  start: Int,
+  top: Int,
+  placed: Placed,
+) -> Bool {
+  holds_rows(blocks, galley, column_count, placed.section, start, placed.end, top)
+    and 0 <= extent(blocks, placed.section).bottom <= page_height
+    and if placed.next_top is some(next_top) {
+      goes_beneath(blocks, galley, page_height, placed.section, placed.end, next_top)
+    } else {
+      placed.end < galley.can_end.size and galley.can_end[placed.end]
+    }
 }
 
 // Returns the page that starts at this row, and the row that it ends before.
@@ -88,19 +144,46 @@ fn fill_page(
   column_count: Int,
   page_height: Int,
 ) -> (Layout, Size) {
-  var sections = List<Section>(), at = start, top = 0
+  proved require is_galley(blocks, galley, page_height) and column_count > 0 and page_height > 0
+  proved require start < galley.rows.size and galley.can_end[start]
+  claim start < result.1 <= galley.rows.size and galley.can_end[result.1]
+  claim rules.is_page(blocks, column_count, page_height, result.0)
+  claim rules.page_start(blocks, result.0) == place_at(blocks, galley.rows, start)
+  claim rules.page_end(blocks, result.0) == place_at(blocks, galley.rows, result.1)
+  claim terminates
+  claim never panics
+
+  proof galleys.ends_are_breaks(blocks, galley, page_height, start)
+  proof bounds.depth_grows(blocks)
+  spec first = place_at(blocks, galley.rows, start)
+  var sections = List<Section>(), at = start, top = 0, height = 0
   loop {
+    invariant start + sections.size <= at and can_start(blocks, galley, page_height, at, top)
+    invariant rules.are_stacked(blocks, sections, first, place_at(blocks, galley.rows, at), height)
+    invariant every section in sections { rules.is_section(blocks, column_count, section) }
+    invariant if sections.last() is some(above) {
+      goes_beneath(blocks, galley, page_height, above, at, top)
+    } else {
+      top == 0
+    }
+
+    decreases galley.rows.size - at
+
     placed = if blocks[galley.rows[at].block].spans_columns {
       place_full_width(blocks, galley, at, top, proof_only(column_count), page_height)
     } else {
       place_stretch(blocks, galley, at, top, column_count, page_height)
     }
 
+    prove if sections.last() is some(above) { rules.follows_beneath(blocks, above, placed.section) }
     height = placed.section.bottom()
     sections.push(take placed.section)
     at = placed.end
-    top = placed.next_top else return (Layout { height, sections }, at)
+    top = placed.next_top else break
   }
+
+  proof galleys.ends_are_breaks(blocks, galley, page_height, at)
+  (Layout { height, sections }, at)
 }
 
 fn place_full_width(
@@ -111,10 +194,37 @@ fn place_full_width(
   column_count: ProofOnly<Int>,
   page_height: Int,
 ) -> Placed {
+  proved require is_galley(blocks, galley, page_height) and page_height > 0
+  proved require can_start(blocks, galley, page_height, start, top)
+    and is_wide(blocks, galley.rows[start])
+  claim is_placed(blocks, galley, column_count, page_height, start, top, result)
+  claim never panics
+
+  spec rows = galley.rows
+  spec block = blocks[rows[start].block]
+  proof bounds.depth_grows(blocks)
+  proof flow.lines_are_rows(blocks, rows, start, block.lines.size)
   piece = stacking.whole_piece(blocks, galley.rows[start].block, top)
   section: Section = :full_width(piece)
   end = start + piece.end_line
+  proof galleys.parts_are_rows(blocks, rows, start, end)
+  prove holds_rows(blocks, galley, column_count, section, start, end, top)
   next_top = room_beneath(blocks, galley, section, end, column_count, page_height)
+
+  // The page can't end within the block, so it ends here or has room to go on.
+  prove every later in 0..galley.can_end.size {
+    if is_room(galley, page_height, start, top, later) {
+      piece.top + piece.height <= page_height and (galley.can_end[end] or next_top is not none)
+    }
+  } by {
+    galleys.ends_are_breaks(blocks, galley, page_height, later)
+    flow.lines_are_rows(blocks, rows, start, min(later - start, block.lines.size))
+    prove later >= end
+    if later > end {
+      galleys.room_is_left(blocks, galley, page_height, start, top, end, later)
+    }
+  }
+
   Placed { section, end, next_top }
 }
 
@@ -127,25 +237,91 @@ fn place_stretch(
   column_count: Int,
   page_height: Int,
 ) -> Placed {
+  proved require is_galley(blocks, galley, page_height) and column_count > 0 and page_height > 0
+  proved require can_start(blocks, galley, page_height, start, top)
+    and not is_wide(blocks, galley.rows[start])
+  claim is_placed(blocks, galley, column_count, page_height, start, top, result)
+  claim terminates
+  claim never panics
+
+  proof galleys.stretch_is_narrow(blocks, galley, page_height, start)
   stretch_end = galley.next_wide[start]
+  proof galleys.parts_are_rows(blocks, galley.rows, start, stretch_end)
   rest = galley.rows[start..stretch_end]
   needed = reach.columns_needed(rest, column_count, page_height - top)
 
+  // One column gets this far. A page can end there, or else it's the stretch's end.
+  spec soonest = galleys.soonest_room(galley, page_height, start, top)
+  spec sure = min(soonest, stretch_end) - start
+  proof galleys.one_column_reaches(blocks, galley, column_count, page_height, start, top, needed)
+
   // Only its real columns can say whether the full-width block beneath it fits.
   if needed.size > rest.size and needed[rest.size] is not none {
-    section: Section = :stretch(stretches.pour(blocks, rest, column_count, top))
+    prove rest[..rest.size] == galley.rows[start..stretch_end]
+    section =
+      pour_rows(blocks, galley, start, stretch_end, top, column_count, proof_only(page_height))
     next_top =
       room_beneath(blocks, galley, section, stretch_end, proof_only(column_count), page_height)
     if next_top is not none or galley.can_end[stretch_end] {
       return Placed { section, end: stretch_end, next_top }
     }
+
+    proof if soonest > stretch_end and section is :stretch(stretch) {
+      cutting.columns_push_nothing_down(blocks, galley.rows, start, stretch_end, stretch)
+      galleys.room_is_left(blocks, galley, page_height, start, top, stretch_end, soonest)
+    }
   }
 
+  prove soonest < stretch_end
   var size = needed.size - 1
-  while needed[size] is none or not galley.can_end[start + size] { size -= 1 }
+  while needed[size] is none or not galley.can_end[start + size] {
+    invariant sure <= size < needed.size
 
-  section: Section = :stretch(stretches.pour(blocks, rest[..size], column_count, top))
-  Placed { section, end: start + size, next_top: none }
+    size -= 1
+  }
+
+  end = start + size
+  proof galleys.ends_are_breaks(blocks, galley, page_height, end)
+  prove rest[..size] == galley.rows[start..end]
+  section = pour_rows(blocks, galley, start, end, top, column_count, proof_only(page_height))
+  Placed { section, end, next_top: none }
+}
+
+fn pour_rows(
+  blocks: [Block],
+  galley: Galley,
+  start: Size,
+  end: Size,
+  top: Int,
+  column_count: Int,
+  page_height: ProofOnly<Int>,
+) -> Section {
+  proved require is_galley(blocks, galley, page_height) and column_count > 0
+  proved require can_start(blocks, galley, page_height, start, top)
+    and not is_wide(blocks, galley.rows[start])
+  proved require start < end <= min(galley.next_wide[start], galley.rows.size)
+    and flow.can_cut(blocks, place_at(blocks, galley.rows, end))
+  proved require can_hold(galley.rows[start..end], 0, column_count, page_height - top)
+  claim result is :stretch(..) and bounds.is_section_within(blocks, result)
+  claim holds_rows(blocks, galley, column_count, result, start, end, top)
+  claim 0 <= extent(blocks, result).bottom <= page_height
+  claim terminates
+  claim never panics
+
+  proof galleys.stretch_is_narrow(blocks, galley, page_height, start)
+  proof galleys.parts_are_rows(blocks, galley.rows, start, end)
+  rows = galley.rows[start..end]
+  stretch = stretches.pour(blocks, rows, column_count, top)
+  proof if stretch.height > page_height - top {
+    search.taller_columns_hold(rows, 0, column_count, page_height - top, stretch.height - 1)
+  }
+
+  prove rules.are_narrow(
+    blocks,
+    place_at(blocks, galley.rows, start),
+    place_at(blocks, galley.rows, end),
+  )
+  :stretch(stretch)
 }
 
 // Where the next section starts, if the page has room from there to the next place where it can
@@ -158,8 +334,27 @@ fn room_beneath(
   column_count: ProofOnly<Int>,
   page_height: Int,
 ) -> Int? {
+  proved require is_galley(blocks, galley, page_height)
+    and page_height > 0
+    and end <= galley.rows.size
+  proved require rules.is_section(blocks, column_count, above)
+    and bounds.is_section_within(blocks, above)
+  proved require extent(blocks, above).end == place_at(blocks, galley.rows, end)
+  proved require if galley.rows.get(end) is some(row) {
+    row.line == 0 and (above is :full_width(..) or is_wide(blocks, row))
+  }
+
+  claim if result is some(top) {
+    goes_beneath(blocks, galley, page_height, above, end, top)
+  } else {
+    galleys.leaves_no_room(blocks, galley, page_height, above, end)
+  }
+
+  claim never panics
+
   row = try galley.rows.get(end)
   top = stacking.top_beneath(blocks, above, blocks[row.block], column_count)
+  proof galleys.next_end_decides(blocks, galley, page_height, end, top)
   least = galley.rows[galley.next_end[end] - 1].bottom - row.top
   if least <= page_height - top { top } else { none }
 }

@@ -2,6 +2,7 @@
 // tests/page_model.tests, and has just one answer, since it breaks columns as the package does.
 
 import random
+import ./search { Row }
 import ../tests/drawing { random_blocks }
 
 // Lays out a page with just these rows, if its pieces can have the lines that they need.

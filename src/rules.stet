@@ -2,7 +2,7 @@
 // does.
 
 import ./input { Block }
-import ./stacking { Section }
+import ./stacking { Layout, Section }
 import ./stretches { Piece, Stretch }
 
 // Where a run of lines starts or ends: just above this line of this block. One that ends with a
@@ -308,4 +308,52 @@ pub spec fn are_stacked(
     and extent(blocks, last).end == end
     and extent(blocks, last).bottom == height
     and every at in 1..sections.size { follows_beneath(blocks, sections[at - 1], sections[at]) }
+}
+
+pub spec fn page_start(blocks: [Block], page: Layout) -> Place {
+  if page.sections.first() is some(head) { extent(blocks, head).first } else { block_start(0) }
+}
+
+pub spec fn page_end(blocks: [Block], page: Layout) -> Place {
+  if page.sections.last() is some(foot) { extent(blocks, foot).end } else { block_start(0) }
+}
+
+// The place is just after a block that stays with the next, and there is a next.
+pub spec fn parts_kept_blocks(blocks: [Block], place: Place) -> Bool {
+  place.line == 0 and 0 < place.block < blocks.size and blocks[place.block - 1].keep_with_next
+}
+
+// A page is a layout of some lines that's no taller than was asked. Its pieces see to it that a
+// split at its top or its foot is allowed.
+pub spec fn is_page(blocks: [Block], column_count: Int, page_height: Int, page: Layout) -> Bool {
+  page.sections.size > 0
+    and page.height <= page_height
+    and are_stacked(
+      blocks,
+      page.sections,
+      page_start(blocks, page),
+      page_end(blocks, page),
+      page.height,
+    )
+    and (every section in page.sections { is_section(blocks, column_count, section) })
+    and not parts_kept_blocks(blocks, page_end(blocks, page))
+}
+
+// The pages hold the lines from `first` up to `end`, and each takes up where the last left off.
+pub spec fn are_pages(
+  blocks: [Block],
+  column_count: Int,
+  page_height: Int,
+  pages: [Layout],
+  first: Place,
+  end: Place,
+) -> Bool {
+  last = pages.last() else return first == end
+
+  page_start(blocks, pages[0]) == first
+    and page_end(blocks, last) == end
+    and (every page in pages { is_page(blocks, column_count, page_height, page) })
+    and every at in 1..pages.size {
+      page_start(blocks, pages[at]) == page_end(blocks, pages[at - 1])
+    }
 }

@@ -161,12 +161,25 @@ pub fn fits(rows: [Row], column_count: Int, height: Int) -> Bool {
   steps[0] is some(step) and step.columns <= column_count
 }
 
+// A column can start at just those rows from which one can get to another such start, or to the
+// end.
+pub spec fn are_starts(rows: [Row], height: Int, can_start: [Bool]) -> Bool {
+  can_start.size == rows.size + 1 and can_start[rows.size] and every start in 0..rows.size {
+    can_start[start]
+      == any end in 0..rows.size + 1 { is_run(rows, start, end, height) and can_start[end] }
+  }
+}
+
 // Says for each row, and for the end, whether a column can start there and the rest can follow, in
 // any number of columns.
 pub fn possible_starts(rows: [Row], height: Int) -> List<Bool> {
   proved require runs_down(rows)
+  claim are_starts(rows, height, result)
+  claim result[0] == can_hold(rows, 0, Int.max_value(), height)
 
-  plan(rows, height).map(step => step is not none)
+  steps = plan(rows, height)
+  proof plan_decides(rows, height, steps, 0, Int.max_value())
+  steps.map(step => step is not none)
 }
 
 // The most columns that the rows can fill, up to `column_count`. The rows have to fit.
@@ -417,5 +430,28 @@ proof fn plan_decides(rows: [Row], height: Int, steps: [Step?], start: Int, colu
     can_hold(rows, end, column_count - 1, height) == needs_at_most(steps[end], column_count - 1)
   } by {
     plan_decides(rows, height, steps, end, column_count - 1)
+  }
+}
+
+pub proof fn taller_columns_hold(
+  rows: [Row],
+  start: Int,
+  column_count: Int,
+  height: Int,
+  taller: Int,
+) {
+  require can_hold(rows, start, column_count, height), height <= taller
+  claim can_hold(rows, start, column_count, taller)
+  decreases max(column_count, 0)
+
+  if start != rows.size {
+    prove every end in 0..rows.size + 1 {
+      if is_run(rows, start, end, height) and can_hold(rows, end, column_count - 1, height) {
+        can_hold(rows, start, column_count, taller)
+      }
+    } by {
+      taller_columns_hold(rows, end, column_count - 1, height, taller)
+      prove is_run(rows, start, end, taller)
+    }
   }
 }

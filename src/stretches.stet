@@ -39,6 +39,7 @@ pub fn pour(blocks: [Block], rows: [Row], column_count: Int, top: Int) -> Stretc
   proved require 0 <= top <= bounds.depth(blocks, first.block)
   claim result.height >= 0 and top + result.height <= depth
   claim every pieces in result.columns { bounds.are_pieces_within(blocks, pieces) }
+  claim not search.can_hold(rows, 0, column_count, result.height - 1)
   claim result.top == top and rules.is_balanced(blocks, first, end, column_count, result)
   claim never panics
 

@@ -1,0 +1,295 @@
+// Sets all the blocks in one long column, and finds where it may be cut into pages.
+//
+// Whether the rest can be laid out doesn't depend on the number of columns. Any break between
+// columns could end a page instead, and balancing one column into several never moves what's
+// beneath it down. So one pass over all the rows, as if each page were a single column, finds every
+// place where a page may end.
+
+import ./bounds
+import ./flow
+import ./input { Block }
+import ./reach
+import ./rules { Place, block_start }
+import ./search { Row }
+import ./stacking { Section }
+
+pub data Galley {
+  rows: List<Row>,
+
+  // Whether a page may end before each row, and after the last, and leave a rest that can be laid
+  // out.
+  can_end: List<Bool>,
+
+  // For each row, the next one before which a page can end, and the next one that's full-width. If
+  // there's none, it's the number of rows.
+  next_end: List<Size>,
+  next_wide: List<Size>,
+}
+
+// The rows are the lines of all the blocks.
+pub spec fn are_all_rows(blocks: [Block], rows: [Row]) -> Bool {
+  bounds.fit_an_int(blocks)
+    and flow.are_rows_between(blocks, block_start(0), block_start(blocks.size), rows)
+    and search.runs_down(rows)
+    and search.has_ordered_minimums(rows)
+    and flow.is_in_order(rows)
+    and flow.has_minimums_in_blocks(rows)
+}
+
+pub spec fn is_galley(blocks: [Block], galley: Galley, page_height: Int) -> Bool {
+  rows = galley.rows
+
+  are_all_rows(blocks, rows)
+    and search.are_starts(rows, page_height, galley.can_end)
+    and are_next_marked(galley.can_end[..rows.size], galley.next_end)
+    and are_next_marked(rows.map(row => is_wide(blocks, row)), galley.next_wide)
+}
+
+pub spec fn is_wide(blocks: [Block], row: Row) -> Bool {
+  row.block < blocks.size and blocks[row.block].spans_columns
+}
+
+spec fn are_next_marked(marks: [Bool], next: [Size]) -> Bool {
+  next.size == marks.size and every at in 0..marks.size { is_next_marked(marks, at, next[at]) }
+}
+
+spec fn is_next_marked(marks: [Bool], at: Int, next: Int) -> Bool {
+  0 <= at < next <= marks.size
+    and (next == marks.size or marks[next])
+    and every between in at + 1..next { not marks[between] }
+}
+
+// The place just above a row, or after the last.
+pub spec fn place_at(blocks: [Block], rows: [Row], at: Int) -> Place {
+  if rows.get(at) is some(row) { flow.place_above(row) } else { block_start(blocks.size) }
+}
+
+// If this row is put at `top`, one column can get from it to a place where the page can end.
+pub spec fn has_room(galley: Galley, page_height: Int, start: Int, top: Int) -> Bool {
+  any end in 0..galley.can_end.size { is_room(galley, page_height, start, top, end) }
+}
+
+pub spec fn is_room(galley: Galley, page_height: Int, start: Int, top: Int, end: Int) -> Bool {
+  0 <= start < end <= galley.rows.size < galley.can_end.size
+    and galley.can_end[end]
+    and end - start >= galley.rows[start].min_rows
+    and top + galley.rows[end - 1].bottom - galley.rows[start].top <= page_height
+}
+
+pub spec fn soonest_room(galley: Galley, page_height: Int, start: Int, top: Int) -> Int {
+  opaque
+
+  claim if has_room(galley, page_height, start, top) {
+    is_room(galley, page_height, start, top, result)
+  }
+
+  for end in 0..galley.can_end.size {
+    invariant every sooner in 0..end { not is_room(galley, page_height, start, top, sooner) }
+
+    if is_room(galley, page_height, start, top, end) { return end }
+  }
+
+  0
+}
+
+// There's no row from `end` on, or no room for them beneath the section.
+pub spec fn leaves_no_room(
+  blocks: [Block],
+  galley: Galley,
+  page_height: Int,
+  above: Section,
+  end: Int,
+) -> Bool {
+  row = galley.rows.get(end) else return true
+  blocks.get(row.block) is some(next) and any top: Int {
+    rules.is_top_beneath(blocks, above, next, top) and not has_room(galley, page_height, end, top)
+  }
+}
+
+pub fn galley_of(blocks: [Block], page_height: Int) -> Galley {
+  proved require bounds.fit_an_int(blocks) and blocks.size > 0
+  claim is_galley(blocks, result, page_height)
+  claim result.can_end[0] == search.can_hold(result.rows, 0, Int.max_value(), page_height)
+  claim never panics
+
+  rows = flow.rows_of(blocks, 0, blocks.size)
+  proof flow.rows_run_down(blocks, rows)
+  can_end = search.possible_starts(rows, page_height)
+  next_end = next_marked(can_end[..rows.size])
+  next_wide = next_marked(rows.map(row => blocks[row.block].spans_columns))
+  Galley { rows, can_end, next_end, next_wide }
+}
+
+// For each index, the next one that's marked, or else the size.
+fn next_marked(marks: [Bool]) -> List<Size> {
+  claim are_next_marked(marks, result)
+  claim never panics
+
+  var next = List<Size>.filled(marks.size, marks.size)
+  for at in reverse 1..marks.size {
+    invariant next.size == marks.size
+    invariant every done in max(at - 1, 0)..marks.size { is_next_marked(marks, done, next[done]) }
+
+    next[at - 1] = if marks[at] { at } else { next[at] }
+  }
+
+  next
+}
+
+// What it means that a page can end before this row.
+pub proof fn ends_are_breaks(blocks: [Block], galley: Galley, page_height: Int, at: Int) {
+  require is_galley(blocks, galley, page_height), 0 <= at <= galley.rows.size, galley.can_end[at]
+
+  spec place = place_at(blocks, galley.rows, at)
+  claim search.is_break(galley.rows, at)
+  claim flow.can_cut(blocks, place) and not rules.parts_kept_blocks(blocks, place)
+  claim at == galley.rows.size or has_room(galley, page_height, at, 0)
+
+  if at < galley.rows.size {
+    prove every end in 0..galley.rows.size + 1 {
+      if search.is_run(galley.rows, at, end, page_height) and galley.can_end[end] {
+        is_room(galley, page_height, at, 0, end)
+      }
+    }
+  }
+}
+
+// Some of the rows are the lines between the places at their ends.
+pub proof fn parts_are_rows(blocks: [Block], rows: [Row], start: Int, end: Int) {
+  require are_all_rows(blocks, rows), 0 <= start < end <= rows.size
+
+  spec part = rows[start..end]
+  claim flow.are_rows_between(
+    blocks,
+    place_at(blocks, rows, start),
+    place_at(blocks, rows, end),
+    part,
+  )
+  claim search.runs_down(part) and search.has_ordered_minimums(part)
+  claim rules.is_before(place_at(blocks, rows, start), place_at(blocks, rows, end))
+
+  prove flow.are_rows_of(blocks, part)
+  flow.rows_run_down(blocks, part)
+}
+
+// The rows from one that isn't full-width up to the next that is.
+pub proof fn stretch_is_narrow(blocks: [Block], galley: Galley, page_height: Int, start: Int) {
+  spec rows = galley.rows
+
+  require is_galley(blocks, galley, page_height), 0 <= start < rows.size
+  require not is_wide(blocks, rows[start])
+
+  spec end = galley.next_wide[start]
+  claim start < end <= rows.size
+  claim end == rows.size
+    or (is_wide(blocks, rows[end])
+      and rows[end].line == 0
+      and rows[end].block == rows[end - 1].block + 1)
+  claim every at in start..end { not is_wide(blocks, rows[at]) }
+  claim every block in rows[start].block..=rows[end - 1].block {
+    not blocks[block].spans_columns
+  } by {
+    block_has_a_row(blocks, rows, start, end - 1, block)
+  }
+
+  prove is_next_marked(rows.map(row => is_wide(blocks, row)), start, end)
+}
+
+proof fn block_has_a_row(blocks: [Block], rows: [Row], start: Int, last: Int, block: Int) {
+  require flow.are_rows_of(blocks, rows), 0 <= start <= last < rows.size
+  require rows[start].block <= block <= rows[last].block
+  claim any at in start..last + 1 { rows[at].block == block }
+  decreases last
+
+  if block < rows[last].block { block_has_a_row(blocks, rows, start, last - 1, block) }
+}
+
+// The next place where a page can end is the one that needs the least room.
+pub proof fn next_end_decides(
+  blocks: [Block],
+  galley: Galley,
+  page_height: Int,
+  start: Int,
+  top: Int,
+) {
+  spec rows = galley.rows
+
+  require is_galley(blocks, galley, page_height), 0 <= start < rows.size, rows[start].line == 0
+
+  spec end = galley.next_end[start]
+  claim start < end <= rows.size
+  claim has_room(galley, page_height, start, top)
+    == (top + rows[end - 1].bottom - rows[start].top <= page_height)
+
+  prove is_next_marked(galley.can_end[..rows.size], start, end)
+  ends_are_breaks(blocks, galley, page_height, end)
+  flow.lines_are_rows(blocks, rows, start, min(end - start, blocks[rows[start].block].lines.size))
+  prove end - start >= rows[start].min_rows
+  prove if top + rows[end - 1].bottom - rows[start].top <= page_height {
+    is_room(galley, page_height, start, top, end)
+  }
+
+  prove every later in 0..galley.can_end.size {
+    if is_room(galley, page_height, start, top, later) { later >= end }
+  }
+}
+
+// A block on the way to `end` has room too, if it's no lower than in the one column.
+pub proof fn room_is_left(
+  blocks: [Block],
+  galley: Galley,
+  page_height: Int,
+  start: Int,
+  top: Int,
+  middle: Int,
+  end: Int,
+) {
+  spec rows = galley.rows
+
+  require is_galley(blocks, galley, page_height), is_room(galley, page_height, start, top, end)
+  require start < middle < end, rows[middle].line == 0
+
+  claim every higher: Int {
+    if higher <= top + rows[middle].top - rows[start].top {
+      has_room(galley, page_height, middle, higher)
+    }
+  } by {
+    next_end_decides(blocks, galley, page_height, middle, higher)
+    prove is_next_marked(galley.can_end[..rows.size], middle, galley.next_end[middle])
+    prove galley.next_end[middle] <= end
+  }
+}
+
+// A stretch's first column can get to a place where the page can end, or else to the stretch's end.
+pub proof fn one_column_reaches(
+  blocks: [Block],
+  galley: Galley,
+  column_count: Int,
+  page_height: Int,
+  start: Int,
+  top: Int,
+  needed: [Size?],
+) {
+  spec rows = galley.rows
+
+  require is_galley(blocks, galley, page_height), has_room(galley, page_height, start, top)
+  require 0 <= start < galley.next_wide[start] <= rows.size,
+    not is_wide(blocks, rows[start]),
+    column_count > 0
+
+  spec rest = rows[start..galley.next_wide[start]]
+  spec soonest = soonest_room(galley, page_height, start, top)
+  spec size = min(soonest - start, rest.size)
+
+  require reach.is_reach(rest, column_count, page_height - top, needed)
+
+  claim 0 < size < needed.size and needed[size] is not none
+
+  stretch_is_narrow(blocks, galley, page_height, start)
+  ends_are_breaks(blocks, galley, page_height, soonest)
+  prove size >= rows[start].min_rows
+  prove search.is_run(rest[..size], 0, size, page_height - top)
+  prove search.can_hold(rest[..size], size, column_count - 1, page_height - top)
+  prove search.can_hold(rest[..size], 0, column_count, page_height - top)
+  prove search.is_break(rest, size)
+}
