@@ -1,7 +1,8 @@
 // What a caller can count on, worded from their side. These follow from the claims on `balance`, so
 // a slip in a rule of src/rules.stet that let a layout do such harm would show up here.
 
-import ./columns { Block, Stretch }
+import ./columns { Block, PageProblem, Stretch }
+import ./src/bounds
 import ./src/optimality
 import ./src/reading
 import ./src/rules { block_start, cut_before }
@@ -109,4 +110,31 @@ pub proof fn nothing_is_shorter(
     stretch.top,
     stretch.height - 1,
   )
+}
+
+// Content is refused as not fitting only if no pages could hold it, and the block that's named is
+// the reason: the blocks before it are accepted, and with it they're refused.
+pub fn refusal_is_fair(blocks: [Block], column_count: Int, page_height: Int) -> Bool {
+  claim result
+  claim never panics
+
+  at = misfit(blocks, column_count, page_height) else return true
+  proof bounds.depth_grows(blocks)
+  is_accepted(blocks[..at], column_count, page_height)
+    and not is_accepted(blocks[..at + 1], column_count, page_height)
+}
+
+fn misfit(blocks: [Block], column_count: Int, page_height: Int) -> Int? {
+  claim if result is not none { not rules.can_paginate(blocks, column_count, page_height) }
+
+  _ = columns.paginate(blocks, column_count, page_height) catch problem {
+    return if problem is PageProblem(:does_not_fit(at)) { at } else { none }
+  }
+
+  none
+}
+
+fn is_accepted(blocks: [Block], column_count: Int, page_height: Int) -> Bool {
+  _ = columns.paginate(blocks, column_count, page_height) catch _ { return false }
+  true
 }

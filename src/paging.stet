@@ -3,6 +3,7 @@
 
 import ./bounds
 import ./cutting
+import ./dividing
 import ./flow
 import ./galleys { Galley, has_room, is_galley, is_room, is_wide, place_at }
 import ./input { Block }
@@ -24,6 +25,18 @@ PageProblem is Shown {
   }
 }
 
+// The blocks really have this problem. If it names one, those before it fit, and with it they
+// don't.
+pub spec fn is_page_problem(blocks: [Block], page_height: Int, problem: PageProblem) -> Bool {
+  match problem {
+    :no_page_height => page_height < 1
+    :does_not_fit(at) => page_height > 0
+      and 0 <= at < blocks.size
+      and rules.fit_single_columns(blocks[..at], page_height)
+      and not rules.fit_single_columns(blocks[..at + 1], page_height)
+  }
+}
+
 // A section with the row that it ends before. `next_top` is where the next one starts, or none if
 // the page ends here.
 data Placed { section: Section, end: Size, next_top: Int? }
@@ -31,6 +44,9 @@ data Placed { section: Section, end: Size, next_top: Int? }
 pub fn fill_pages(blocks: [Block], column_count: Int, page_height: Int) -> List<Layout>
     fails PageProblem {
   proved require bounds.fit_an_int(blocks) and column_count > 0
+  claim succeeds == (page_height > 0 and rules.can_paginate(blocks, column_count, page_height))
+  claim succeeds == (page_height > 0 and rules.fit_single_columns(blocks, page_height))
+  claim if fails PageProblem(problem) { is_page_problem(blocks, page_height, problem) }
   claim if succeeds {
     rules.are_pages(
       blocks,
@@ -46,11 +62,21 @@ pub fn fill_pages(blocks: [Block], column_count: Int, page_height: Int) -> List<
   claim never panics
 
   if page_height < 1 { fail :no_page_height }
-  if blocks.is_empty() { return [] }
+  if blocks.is_empty() {
+    proof dividing.no_blocks_paginate(blocks, column_count, page_height, [])
+    return []
+  }
 
   galley = galleys.galley_of(blocks, page_height)
+  proof dividing.galley_misses_nothing(blocks, galley, column_count, page_height)
+  proof stretches.first_blocks_decide(blocks, galley.rows, blocks.size, page_height)
+  prove blocks[..blocks.size] == blocks
+    and galley.rows[..stretches.rows_before(galley.rows, blocks.size)] == galley.rows
   if not galley.can_end[0] {
-    fail :does_not_fit(stretches.first_misfit(galley.rows, Int.max_value(), page_height))
+    block = stretches.first_misfit(galley.rows, Int.max_value(), page_height)
+    proof stretches.first_blocks_decide(blocks, galley.rows, block, page_height)
+    proof stretches.first_blocks_decide(blocks, galley.rows, block + 1, page_height)
+    fail :does_not_fit(block)
   }
 
   var pages = List<Layout>(), start: Size = 0

@@ -357,3 +357,24 @@ pub spec fn are_pages(
       page_start(blocks, pages[at]) == page_end(blocks, pages[at - 1])
     }
 }
+
+// There's some way of dividing all the blocks into such pages.
+pub spec fn can_paginate(blocks: [Block], column_count: Int, page_height: Int) -> Bool {
+  any pages: List<Layout> {
+    are_pages(blocks, column_count, page_height, pages, block_start(0), block_start(blocks.size))
+  }
+}
+
+// The blocks would fit on pages that were each one column. `paginate` claims that this is the same
+// as `can_paginate`, for any number of columns.
+pub spec fn fit_single_columns(blocks: [Block], page_height: Int) -> Bool {
+  blocks.size == 0
+    or can_arrange(
+      blocks,
+      block_start(0),
+      block_start(blocks.size),
+      Int.max_value(),
+      0,
+      page_height,
+    )
+}

@@ -5,7 +5,7 @@ import ./flow { are_rows_between, are_rows_of, can_cut, place_above, place_below
 import ./input { Block }
 import ./optimality
 import ./reach
-import ./rules { Place, cut_before, is_before }
+import ./rules { Place, block_start, cut_before, is_before }
 import ./search { Row }
 
 // A block, or the part of one that's in one column. It has the lines from `first_line` up to but
@@ -216,11 +216,11 @@ spec fn end_within(blocks: [Block], pieces: [Piece], rows: [Row]) -> Bool {
   }
 }
 
-spec fn rows_before(rows: [Row], block: Int) -> Int {
+pub spec fn rows_before(rows: [Row], block: Int) -> Int {
   rows.find_where(row => row.block >= block) else rows.size
 }
 
-spec fn holds_before(rows: [Row], block: Int, column_count: Int, height: Int) -> Bool {
+pub spec fn holds_before(rows: [Row], block: Int, column_count: Int, height: Int) -> Bool {
   search.can_hold(rows[..rows_before(rows, block)], 0, column_count, height)
 }
 
@@ -264,6 +264,36 @@ proof fn prefix_decides(
       bounds.rows_are_within(blocks, prefix)
       arrange_rest(blocks, prefix, [], 0, column_count, top, height)
     }
+  }
+}
+
+// The same goes for the galley's rows, and the blocks before one as a caller would give them.
+pub proof fn first_blocks_decide(blocks: [Block], rows: [Row], block: Int, height: Int) {
+  require bounds.fit_an_int(blocks), suit_code(blocks, rows, 0, height), 0 <= block <= blocks.size
+  require are_rows_between(blocks, block_start(0), block_start(blocks.size), rows),
+    flow.is_in_order(rows)
+  claim (block == 0 or holds_before(rows, block, Int.max_value(), height))
+    == rules.fit_single_columns(blocks[..block], height)
+
+  if block > 0 {
+    fewer = blocks[..block]
+    prefix = rows[..rows_before(rows, block)]
+    bounds.depth_grows(blocks)
+    prove fewer[..fewer.size] == fewer and bounds.fit_an_int(fewer)
+    prove are_rows_between(blocks, block_start(0), block_start(block), prefix)
+    prove every row in prefix { row.block < block }
+    prove are_rows_between(fewer, block_start(0), block_start(block), prefix)
+    prefix_decides(
+      fewer,
+      block_start(0),
+      block_start(block),
+      prefix,
+      block,
+      Int.max_value(),
+      0,
+      height,
+    )
+    prove prefix[..rows_before(prefix, block)] == prefix
   }
 }
 
