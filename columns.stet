@@ -66,6 +66,10 @@ pub fn paginate(blocks: [Block], column_count: Int, page_height: Int) -> List<La
     )
   }
 
+  claim if succeeds {
+    every page in result { rules.is_full(blocks, column_count, page_height, page) }
+  }
+
   claim terminates
   claim never panics
 

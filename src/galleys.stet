@@ -9,7 +9,7 @@ import ./bounds
 import ./flow
 import ./input { Block }
 import ./reach
-import ./rules { Place, block_start }
+import ./rules { Place, block_start, extent }
 import ./search { Row }
 import ./stacking { Section }
 
@@ -62,6 +62,23 @@ spec fn is_next_marked(marks: [Bool], at: Int, next: Int) -> Bool {
 // The place just above a row, or after the last.
 pub spec fn place_at(blocks: [Block], rows: [Row], at: Int) -> Place {
   if rows.get(at) is some(row) { flow.place_above(row) } else { block_start(blocks.size) }
+}
+
+// The section follows the rules, and holds the rows from `start` up to `end` from `top` down.
+pub spec fn holds_rows(
+  blocks: [Block],
+  galley: Galley,
+  column_count: Int,
+  section: Section,
+  start: Int,
+  end: Int,
+  top: Int,
+) -> Bool {
+  0 <= start < end <= galley.rows.size
+    and rules.is_section(blocks, column_count, section)
+    and extent(blocks, section).first == place_at(blocks, galley.rows, start)
+    and extent(blocks, section).end == place_at(blocks, galley.rows, end)
+    and extent(blocks, section).top == top
 }
 
 // If this row is put at `top`, one column can get from it to a place where the page can end.

@@ -5,7 +5,8 @@ import ./bounds
 import ./cutting
 import ./dividing
 import ./flow
-import ./galleys { Galley, has_room, is_galley, is_room, is_wide, place_at }
+import ./fullness
+import ./galleys { Galley, has_room, holds_rows, is_galley, is_room, is_wide, place_at }
 import ./input { Block }
 import ./reach
 import ./rules { block_start, extent }
@@ -58,6 +59,10 @@ pub fn fill_pages(blocks: [Block], column_count: Int, page_height: Int) -> List<
     )
   }
 
+  claim if succeeds {
+    every page in result { rules.is_full(blocks, column_count, page_height, page) }
+  }
+
   claim terminates
   claim never panics
 
@@ -90,6 +95,7 @@ pub fn fill_pages(blocks: [Block], column_count: Int, page_height: Int) -> List<
       block_start(0),
       place_at(blocks, galley.rows, start),
     )
+    invariant every page in pages { rules.is_full(blocks, column_count, page_height, page) }
 
     (page, end) = fill_page(blocks, galley, start, column_count, page_height)
     pages.push(page)
@@ -109,23 +115,6 @@ spec fn can_start(blocks: [Block], galley: Galley, page_height: Int, start: Int,
     and 0
       <= top
       <= bounds.depth(blocks, row.block) + if block.spans_columns { block.margin_top } else { 0 }
-}
-
-// The section follows the rules, and holds the rows from `start` up to `end` from `top` down.
-pub spec fn holds_rows(
-  blocks: [Block],
-  galley: Galley,
-  column_count: Int,
-  section: Section,
-  start: Int,
-  end: Int,
-  top: Int,
-) -> Bool {
-  0 <= start < end <= galley.rows.size
-    and rules.is_section(blocks, column_count, section)
-    and extent(blocks, section).first == place_at(blocks, galley.rows, start)
-    and extent(blocks, section).end == place_at(blocks, galley.rows, end)
-    and extent(blocks, section).top == top
 }
 
 // The next section can start with this row at `top`, just as far beneath `above` as the margins
@@ -158,7 +147,11 @@ spec fn is_placed(
     and if placed.next_top is some(next_top) {
       goes_beneath(blocks, galley, page_height, placed.section, placed.end, next_top)
     } else {
-      placed.end < galley.can_end.size and galley.can_end[placed.end]
+      placed.end < galley.can_end.size
+        and galley.can_end[placed.end]
+        and fullness.goes_furthest(
+          blocks, galley, column_count, page_height, placed.section, start, placed.end,
+        )
     }
 }
 
@@ -174,6 +167,7 @@ fn fill_page(
   proved require start < galley.rows.size and galley.can_end[start]
   claim start < result.1 <= galley.rows.size and galley.can_end[result.1]
   claim rules.is_page(blocks, column_count, page_height, result.0)
+  claim rules.is_full(blocks, column_count, page_height, result.0)
   claim rules.page_start(blocks, result.0) == place_at(blocks, galley.rows, start)
   claim rules.page_end(blocks, result.0) == place_at(blocks, galley.rows, result.1)
   claim terminates
@@ -201,15 +195,19 @@ fn fill_page(
       place_stretch(blocks, galley, at, top, column_count, page_height)
     }
 
-    prove if sections.last() is some(above) { rules.follows_beneath(blocks, above, placed.section) }
-    height = placed.section.bottom()
-    sections.push(take placed.section)
-    at = placed.end
-    top = placed.next_top else break
-  }
+    Placed { section, end, next_top } = take placed
+    prove if sections.last() is some(above) { rules.follows_beneath(blocks, above, section) }
+    height = section.bottom()
+    sections.push(section)
+    top = next_top else {
+      page = Layout { height, sections }
+      proof galleys.ends_are_breaks(blocks, galley, page_height, end)
+      proof fullness.page_is_full(blocks, galley, column_count, page_height, page, at, end)
+      return (page, end)
+    }
 
-  proof galleys.ends_are_breaks(blocks, galley, page_height, at)
-  (Layout { height, sections }, at)
+    at = end
+  }
 }
 
 fn place_full_width(
@@ -281,9 +279,10 @@ fn place_stretch(
   spec sure = min(soonest, stretch_end) - start
   proof galleys.one_column_reaches(blocks, galley, column_count, page_height, start, top, needed)
 
+  prove rest[..rest.size] == galley.rows[start..stretch_end]
+
   // Only its real columns can say whether the full-width block beneath it fits.
   if needed.size > rest.size and needed[rest.size] is not none {
-    prove rest[..rest.size] == galley.rows[start..stretch_end]
     section =
       pour_rows(blocks, galley, start, stretch_end, top, column_count, proof_only(page_height))
     next_top =
@@ -302,6 +301,9 @@ fn place_stretch(
   var size = needed.size - 1
   while needed[size] is none or not galley.can_end[start + size] {
     invariant sure <= size < needed.size
+    invariant every more in size + 1..needed.size {
+      needed[more] is none or not galley.can_end[start + more]
+    }
 
     size -= 1
   }
@@ -309,6 +311,16 @@ fn place_stretch(
   end = start + size
   proof galleys.ends_are_breaks(blocks, galley, page_height, end)
   prove rest[..size] == galley.rows[start..end]
+  prove every later in end + 1..stretch_end + 1 {
+    if galley.can_end[later] {
+      not can_hold(galley.rows[start..later], 0, column_count, page_height - top)
+    }
+  } by {
+    galleys.ends_are_breaks(blocks, galley, page_height, later)
+    prove rest[..later - start] == galley.rows[start..later]
+      and search.is_break(rest, later - start)
+  }
+
   section = pour_rows(blocks, galley, start, end, top, column_count, proof_only(page_height))
   Placed { section, end, next_top: none }
 }

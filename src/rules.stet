@@ -358,6 +358,56 @@ pub spec fn are_pages(
     }
 }
 
+// The section at `at` is a stretch that was arranged to squeeze in the block beneath it. That block
+// would be lower beneath another arrangement of the same lines that's just as well balanced, which
+// is `own` unless that stops short of them.
+pub spec fn is_squeezed(
+  blocks: [Block],
+  column_count: Int,
+  sections: [Section],
+  at: Int,
+  own: Section,
+) -> Bool {
+  section = sections.get(at) else return false
+  below = sections.get(at + 1) else return false
+  wide = blocks.get(extent(blocks, below).first.block) else return false
+
+  section is :stretch(..) and any other: Section {
+    other is :stretch(stretch)
+      and is_section(blocks, column_count, other)
+      and extent(blocks, other).first == extent(blocks, section).first
+      and extent(blocks, other).end == extent(blocks, section).end
+      and stretch.top == extent(blocks, section).top
+      and (other == own or is_before(extent(blocks, own).end, extent(blocks, other).end))
+      and any pieces in stretch.columns {
+        pieces.last() is some(foot) and clearance(blocks, foot, wide) > extent(blocks, below).top
+      }
+  }
+}
+
+// With the same sections above its last, the page couldn't take more lines and leave a rest that
+// can be laid out, unless it squeezed a full-width block in.
+pub spec fn is_full(blocks: [Block], column_count: Int, page_height: Int, page: Layout) -> Bool {
+  last = page.sections.size - 1
+
+  last >= 0 and every others: List<Layout> {
+    if are_pages(
+      blocks,
+      column_count,
+      page_height,
+      others,
+      page_start(blocks, page),
+      block_start(blocks.size),
+    )
+        and others.first() is some(longer)
+        and is_before(page_end(blocks, page), page_end(blocks, longer))
+        and longer.sections.size > last
+        and every at in 0..last { longer.sections[at] == page.sections[at] } {
+      is_squeezed(blocks, column_count, longer.sections, last, page.sections[last])
+    }
+  }
+}
+
 // There's some way of dividing all the blocks into such pages.
 pub spec fn can_paginate(blocks: [Block], column_count: Int, page_height: Int) -> Bool {
   any pages: List<Layout> {

@@ -1,0 +1,270 @@
+// Shows that a page takes as many lines as it can, if its last section goes as far as the galley
+// allows.
+
+import ./cutting { row_at }
+import ./dividing
+import ./galleys { Galley, holds_rows, is_galley, is_wide, leaves_no_room, place_at }
+import ./input { Block }
+import ./optimality
+import ./rules { block_start, extent, is_before, page_end, page_start }
+import ./search { can_hold }
+import ./spacing
+import ./stacking { Layout, Section }
+
+// The section holds the rows from `start` up to `end`. A stretch can't get to a later place where a
+// page can end, and there's no room to go on beneath all of it.
+pub spec fn goes_furthest(
+  blocks: [Block],
+  galley: Galley,
+  column_count: Int,
+  page_height: Int,
+  section: Section,
+  start: Int,
+  end: Int,
+) -> Bool {
+  if section is :full_width(..) {
+    return leaves_no_room(blocks, galley, page_height, section, end)
+  }
+
+  stretch_end = galley.next_wide.get(start) else return false
+  top = extent(blocks, section).top
+
+  0 <= start < end <= stretch_end <= galley.rows.size < galley.can_end.size
+    and (every later in end + 1..stretch_end + 1 {
+      not (galley.can_end[later]
+        and can_hold(galley.rows[start..later], 0, column_count, page_height - top))
+    })
+    and if can_hold(galley.rows[start..stretch_end], 0, column_count, page_height - top) {
+      any whole: Section {
+        whole is :stretch(..)
+          and holds_rows(blocks, galley, column_count, whole, start, stretch_end, top)
+          and (whole == section or end < stretch_end)
+          and leaves_no_room(blocks, galley, page_height, whole, stretch_end)
+      }
+    }
+}
+
+pub proof fn page_is_full(
+  blocks: [Block],
+  galley: Galley,
+  column_count: Int,
+  page_height: Int,
+  page: Layout,
+  start: Int,
+  end: Int,
+) {
+  require is_galley(blocks, galley, page_height),
+    rules.is_page(blocks, column_count, page_height, page)
+
+  spec last = page.sections.size - 1
+  spec own = page.sections[last]
+
+  require holds_rows(blocks, galley, column_count, own, start, end, extent(blocks, own).top)
+  require goes_furthest(blocks, galley, column_count, page_height, own, start, end)
+
+  claim rules.is_full(blocks, column_count, page_height, page)
+
+  prove every others: List<Layout> {
+    if rules.are_pages(
+      blocks,
+      column_count,
+      page_height,
+      others,
+      page_start(blocks, page),
+      block_start(blocks.size),
+    )
+        and others.first() is some(longer)
+        and is_before(page_end(blocks, page), page_end(blocks, longer))
+        and longer.sections.size > last
+        and every at in 0..last { longer.sections[at] == page.sections[at] } {
+      rules.is_squeezed(blocks, column_count, longer.sections, last, own)
+    }
+  } by {
+    prove rules.is_page(blocks, column_count, page_height, others[0])
+    dividing.pages_lead_on(
+      blocks,
+      galley,
+      column_count,
+      page_height,
+      others,
+      page_start(blocks, page),
+      0,
+    )
+    if last > 0 {
+      sections_start_alike(blocks, page.sections[last - 1], own, others[0].sections[last])
+    }
+
+    longer_is_squeezed(blocks, galley, column_count, page_height, others[0], last, own, start, end)
+  }
+}
+
+proof fn sections_start_alike(blocks: [Block], above: Section, one: Section, other: Section) {
+  require rules.follows_beneath(blocks, above, one), rules.follows_beneath(blocks, above, other)
+  claim extent(blocks, one).first == extent(blocks, other).first
+  claim extent(blocks, one).top == extent(blocks, other).top
+}
+
+// The longer page has a section that starts where `own` does.
+proof fn longer_is_squeezed(
+  blocks: [Block],
+  galley: Galley,
+  column_count: Int,
+  page_height: Int,
+  longer: Layout,
+  at: Int,
+  own: Section,
+  start: Int,
+  end: Int,
+) {
+  spec rows = galley.rows
+  spec top = extent(blocks, own).top
+
+  require is_galley(blocks, galley, page_height),
+    rules.is_page(blocks, column_count, page_height, longer)
+  require holds_rows(blocks, galley, column_count, own, start, end, top)
+  require goes_furthest(blocks, galley, column_count, page_height, own, start, end)
+  require 0 <= at < longer.sections.size
+
+  spec theirs = longer.sections[at]
+
+  require extent(blocks, theirs).first == extent(blocks, own).first,
+    extent(blocks, theirs).top == top
+  require is_before(extent(blocks, own).end, page_end(blocks, longer))
+  require galley.can_end[row_at(rows, page_end(blocks, longer))]
+  require every section in longer.sections {
+    dividing.leads_on(
+      blocks,
+      galley,
+      page_height,
+      extent(blocks, section).first,
+      extent(blocks, section).top,
+    )
+  }
+
+  claim rules.is_squeezed(blocks, column_count, longer.sections, at, own)
+
+  spec their_end = row_at(rows, extent(blocks, theirs).end)
+  spacing.sections_run_down(
+    blocks,
+    column_count,
+    longer.sections,
+    page_start(blocks, longer),
+    page_end(blocks, longer),
+    longer.height,
+  )
+  section_is_held(blocks, galley, column_count, page_height, theirs, start)
+  section_is_held(blocks, galley, column_count, page_height, own, start)
+  cutting.row_is_found(blocks, rows, end)
+  if their_end > end { galleys.parts_are_rows(blocks, rows, end, their_end) }
+  if their_end < end { galleys.parts_are_rows(blocks, rows, their_end, end) }
+  prove at + 1 < longer.sections.size
+
+  below = longer.sections[at + 1]
+  prove rules.follows_beneath(blocks, theirs, below)
+  prove galleys.has_room(galley, page_height, their_end, extent(blocks, below).top)
+  prove their_end < rows.size and rows[their_end].block == extent(blocks, below).first.block
+  if own is :stretch(..) {
+    galleys.stretch_is_narrow(blocks, galley, page_height, start)
+    prove their_end == galley.next_wide[start]
+    if end < their_end {
+      prove is_before(extent(blocks, own).end, extent(blocks, theirs).end)
+    }
+
+    prove every whole: Section {
+      if whole is :stretch(..)
+          and holds_rows(blocks, galley, column_count, whole, start, their_end, top)
+          and (whole == own or end < their_end)
+          and leaves_no_room(blocks, galley, page_height, whole, their_end) {
+        rules.is_squeezed(blocks, column_count, longer.sections, at, own)
+      }
+    } by {
+      room_is_higher(blocks, galley, page_height, whole, their_end, extent(blocks, below).top)
+    }
+  } else {
+    prove theirs == own
+    room_is_higher(blocks, galley, page_height, own, end, extent(blocks, below).top)
+  }
+}
+
+// If there's room at `top` and none beneath the section, the section pushes the next one lower.
+proof fn room_is_higher(
+  blocks: [Block],
+  galley: Galley,
+  page_height: Int,
+  above: Section,
+  end: Int,
+  top: Int,
+) {
+  require leaves_no_room(blocks, galley, page_height, above, end),
+    galleys.has_room(galley, page_height, end, top)
+  require 0 <= end < galley.rows.size, galley.rows[end].block < blocks.size
+
+  spec next = blocks[galley.rows[end].block]
+  claim any lower: Int {
+    lower > top and rules.is_top_beneath(blocks, above, next, lower)
+  }
+
+  prove every lower: Int {
+    if lower <= top { galleys.has_room(galley, page_height, end, lower) }
+  } by {
+    dividing.higher_has_room(galley, page_height, end, top, lower)
+  }
+}
+
+// A section that starts with this row is of the row's kind, and a stretch is one that the search
+// would have found room for.
+proof fn section_is_held(
+  blocks: [Block],
+  galley: Galley,
+  column_count: Int,
+  page_height: Int,
+  section: Section,
+  start: Int,
+) {
+  spec rows = galley.rows
+  spec room = extent(blocks, section)
+
+  require is_galley(blocks, galley, page_height), rules.is_section(blocks, column_count, section)
+  require 0 <= start < rows.size, room.first == place_at(blocks, rows, start)
+
+  spec end = row_at(rows, room.end)
+  claim start < end and place_at(blocks, rows, end) == room.end
+  claim (section is :full_width(..)) == is_wide(blocks, rows[start])
+  claim if section is :stretch(..) { end <= galley.next_wide[start] }
+  claim if section is :stretch(..) and room.bottom <= page_height {
+    can_hold(rows[start..end], 0, column_count, page_height - room.top)
+  }
+
+  cutting.row_is_found(blocks, rows, start)
+  match section {
+    :full_width(piece) => cutting.piece_is_rows(blocks, rows, piece)
+    :stretch(stretch) => {
+      last = stretch.columns[stretch.columns.size - 1]
+      cutting.piece_is_rows(blocks, rows, last[last.size - 1])
+      prove start < end and not is_wide(blocks, rows[start])
+      galleys.stretch_is_narrow(blocks, galley, page_height, start)
+      galleys.parts_are_rows(blocks, rows, start, end)
+      if room.bottom <= page_height {
+        prove rules.can_arrange(
+          blocks, room.first, room.end, column_count, room.top, stretch.height,
+        )
+        optimality.search_misses_nothing(
+          blocks,
+          room.first,
+          room.end,
+          rows[start..end],
+          column_count,
+          room.top,
+          stretch.height,
+        )
+        search.taller_columns_hold(
+          rows[start..end],
+          0,
+          column_count,
+          stretch.height,
+          page_height - room.top,
+        )
+      }
+    }
+  }
+}
