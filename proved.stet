@@ -1,7 +1,8 @@
-// What a caller can count on, worded from their side. These follow from the claims on `balance`, so
-// a slip in a rule of src/rules.stet that let a layout do such harm would show up here.
+// What a caller can count on, worded from their side. These follow from the claims on `balance` and
+// `paginate`, so a slip in a rule of src/rules.stet that let a layout do such harm would show up
+// here.
 
-import ./columns { Block, PageProblem, Stretch }
+import ./columns { Block, PageProblem, Section, Stretch }
 import ./src/bounds
 import ./src/optimality
 import ./src/reading
@@ -27,18 +28,22 @@ pub proof fn reads_in_order(blocks: [Block], column_count: Int) {
   }
 }
 
+spec fn keep_clear(sections: [Section], height: Int) -> Bool {
+  every at, section in sections {
+    every pieces in columns_of(section) {
+      every place, piece in pieces {
+        0 <= piece.top <= bottom(piece) <= height
+          and (every higher in 0..place { bottom(pieces[higher]) <= piece.top })
+          and every above in 0..at { ends_by(sections[above], piece.top) }
+      }
+    }
+  }
+}
+
 // Nothing is drawn over anything else, or outside the layout's height.
 pub proof fn nothing_overlaps(blocks: [Block], column_count: Int) {
   claim if columns.balance(blocks, column_count) returns layout {
-    every at, section in layout.sections {
-      every pieces in columns_of(section) {
-        every place, piece in pieces {
-          0 <= piece.top <= bottom(piece) <= layout.height
-            and (every higher in 0..place { bottom(pieces[higher]) <= piece.top })
-            and every above in 0..at { ends_by(layout.sections[above], piece.top) }
-        }
-      }
-    }
+    keep_clear(layout.sections, layout.height)
   }
 
   if columns.balance(blocks, column_count) returns layout {
@@ -110,6 +115,44 @@ pub proof fn nothing_is_shorter(
     stretch.top,
     stretch.height - 1,
   )
+}
+
+// Reading page after page gives every line of every block once, in the order it was given.
+pub proof fn pages_read_in_order(blocks: [Block], column_count: Int, page_height: Int) {
+  claim if columns.paginate(blocks, column_count, page_height) returns pages {
+    reading.lines_on_pages(pages) == reading.lines_given(blocks, blocks.size)
+  }
+
+  if columns.paginate(blocks, column_count, page_height) returns pages {
+    reading.pages_read_in_order(
+      blocks,
+      column_count,
+      page_height,
+      pages,
+      block_start(blocks.size),
+      pages.size,
+    )
+  }
+}
+
+// Nothing is drawn over anything else on its page, or off the paper.
+pub proof fn nothing_overlaps_on_a_page(blocks: [Block], column_count: Int, page_height: Int) {
+  claim if columns.paginate(blocks, column_count, page_height) returns pages {
+    every page in pages { keep_clear(page.sections, page_height) }
+  }
+
+  if columns.paginate(blocks, column_count, page_height) returns pages {
+    prove every page in pages { keep_clear(page.sections, page_height) } by {
+      spacing.sections_run_down(
+        blocks,
+        column_count,
+        page.sections,
+        rules.page_start(blocks, page),
+        rules.page_end(blocks, page),
+        page.height,
+      )
+    }
+  }
 }
 
 // Content is refused as not fitting only if no pages could hold it, and the block that's named is

@@ -2,7 +2,7 @@
 
 import ./input { Block }
 import ./rules { Place, end_of, extent, start_of }
-import ./stacking { Section }
+import ./stacking { Layout, Section }
 import ./stretches { Piece }
 
 pub spec data Line { block: Int, index: Int }
@@ -20,6 +20,10 @@ pub spec fn lines_given(blocks: [Block], end: Int) -> [Line] {
 // The lines that a reader meets, going down each column and then across, a section at a time.
 pub spec fn lines_read(sections: [Section]) -> [Line] {
   sections.flat_map(section => read_section(section))
+}
+
+pub spec fn lines_on_pages(pages: [Layout]) -> [Line] {
+  pages.flat_map(page => lines_read(page.sections))
 }
 
 spec fn read_section(section: Section) -> [Line] {
@@ -42,6 +46,38 @@ spec fn read_piece(piece: Piece) -> [Line] {
 // The lines that were given before this place.
 spec fn lines_before(blocks: [Block], place: Place) -> [Line] {
   lines_given(blocks, place.block) + lines_of(place.block, 0, place.line)
+}
+
+// Reading the first `count` pages gives the blocks as far as they go.
+pub proof fn pages_read_in_order(
+  blocks: [Block],
+  column_count: Int,
+  page_height: Int,
+  pages: [Layout],
+  end: Place,
+  count: Int,
+) {
+  require rules.are_pages(blocks, column_count, page_height, pages, rules.block_start(0), end),
+    0 <= count <= pages.size
+  claim lines_on_pages(pages[..count]) == lines_before(
+    blocks,
+    if count > 0 { rules.page_end(blocks, pages[count - 1]) } else { rules.block_start(0) },
+  )
+  decreases count
+
+  if count > 0 {
+    page = pages[count - 1]
+    pages_read_in_order(blocks, column_count, page_height, pages, end, count - 1)
+    sections_read_in_order(
+      blocks,
+      column_count,
+      page.sections,
+      rules.page_start(blocks, page),
+      rules.page_end(blocks, page),
+      page.height,
+      page.sections.size,
+    )
+  }
 }
 
 // Reading the first `count` sections gives the blocks as far as they go.
