@@ -143,3 +143,19 @@ test "each refusal's message says what's wrong, and with which block" {
   expect "{PageProblem.no_page_height}" == "the page height has to be at least 1"
   expect "{PageProblem.does_not_fit(7)}" == "block 7 can't be placed on pages of this height"
 }
+
+// This has no `else`, so it wouldn't compile if `balance` could fail in a new way.
+fn block_at_fault(blocks: [Block]) -> Int? {
+  _ = columns.balance(blocks, 2) catch problem {
+    return match problem {
+      :no_columns | :too_tall => none
+      :no_lines(at) | :negative_number(at) | :split_outside_block(at) => at
+    }
+  }
+
+  none
+}
+
+test "a caller that handles each refusal of balance needs no new case" {
+  expect block_at_fault([solid(20), solid(-1)]) == 1
+}
