@@ -34,14 +34,15 @@ pub spec fn goes_furthest(
       not (galley.can_end[later]
         and can_hold(galley.rows[start..later], 0, column_count, page_height - top))
     })
-    and if can_hold(galley.rows[start..stretch_end], 0, column_count, page_height - top) {
-      any whole: Section {
-        whole is :stretch(..)
-          and holds_rows(blocks, galley, column_count, whole, start, stretch_end, top)
-          and (whole == section or end < stretch_end)
-          and leaves_no_room(blocks, galley, page_height, whole, stretch_end)
-      }
-    }
+    and if can_hold(galley.rows[start..stretch_end], 0, column_count, page_height - top)
+        and galleys.could_take_whole(blocks, galley, column_count, page_height, start, top) {
+          any whole: Section {
+            whole is :stretch(..)
+              and holds_rows(blocks, galley, column_count, whole, start, stretch_end, top)
+              and (whole == section or end < stretch_end)
+              and leaves_no_room(blocks, galley, page_height, whole, stretch_end)
+          }
+        }
 }
 
 pub proof fn page_is_full(
@@ -104,6 +105,14 @@ proof fn sections_start_alike(blocks: [Block], above: Section, one: Section, oth
   claim extent(blocks, one).top == extent(blocks, other).top
 }
 
+proof fn top_margin_is_kept(blocks: [Block], column_count: Int, above: Section, below: Section) {
+  require above is :stretch(..), rules.is_section(blocks, column_count, above)
+  require rules.follows_beneath(blocks, above, below)
+
+  spec next = extent(blocks, below)
+  claim extent(blocks, above).bottom + blocks[next.first.block].margin_top <= next.top
+}
+
 // The longer page has a section that starts where `own` does.
 proof fn longer_is_squeezed(
   blocks: [Block],
@@ -152,8 +161,8 @@ proof fn longer_is_squeezed(
     page_end(blocks, longer),
     longer.height,
   )
-  section_is_held(blocks, galley, column_count, page_height, theirs, start)
-  section_is_held(blocks, galley, column_count, page_height, own, start)
+  section_is_held(blocks, galley, column_count, page_height, theirs, start, page_height)
+  section_is_held(blocks, galley, column_count, page_height, own, start, page_height)
   cutting.row_is_found(blocks, rows, end)
   if their_end > end { galleys.parts_are_rows(blocks, rows, end, their_end) }
   if their_end < end { galleys.parts_are_rows(blocks, rows, their_end, end) }
@@ -166,6 +175,13 @@ proof fn longer_is_squeezed(
   if own is :stretch(..) {
     galleys.stretch_is_narrow(blocks, galley, page_height, start)
     prove their_end == galley.next_wide[start]
+    galleys.next_end_decides(blocks, galley, page_height, their_end, extent(blocks, below).top)
+    least = rows[galley.next_end[their_end] - 1].bottom - rows[their_end].top
+    lowest = page_height - blocks[rows[their_end].block].margin_top - least
+    top_margin_is_kept(blocks, column_count, theirs, below)
+    prove extent(blocks, below).top + least <= page_height
+    section_is_held(blocks, galley, column_count, page_height, theirs, start, lowest)
+    prove galleys.could_take_whole(blocks, galley, column_count, page_height, start, top)
     if end < their_end {
       prove is_before(extent(blocks, own).end, extent(blocks, theirs).end)
     }
@@ -212,7 +228,7 @@ proof fn room_is_higher(
 }
 
 // A section that starts with this row is of the row's kind, and a stretch is one that the search
-// would have found room for.
+// would have found room for, above any level that it doesn't pass.
 proof fn section_is_held(
   blocks: [Block],
   galley: Galley,
@@ -220,6 +236,7 @@ proof fn section_is_held(
   page_height: Int,
   section: Section,
   start: Int,
+  lowest: Int,
 ) {
   spec rows = galley.rows
   spec room = extent(blocks, section)
@@ -231,8 +248,8 @@ proof fn section_is_held(
   claim start < end and place_at(blocks, rows, end) == room.end
   claim (section is :full_width(..)) == is_wide(blocks, rows[start])
   claim if section is :stretch(..) { end <= galley.next_wide[start] }
-  claim if section is :stretch(..) and room.bottom <= page_height {
-    can_hold(rows[start..end], 0, column_count, page_height - room.top)
+  claim if section is :stretch(..) and room.bottom <= lowest {
+    can_hold(rows[start..end], 0, column_count, lowest - room.top)
   }
 
   cutting.row_is_found(blocks, rows, start)
@@ -244,7 +261,7 @@ proof fn section_is_held(
       prove start < end and not is_wide(blocks, rows[start])
       galleys.stretch_is_narrow(blocks, galley, page_height, start)
       galleys.parts_are_rows(blocks, rows, start, end)
-      if room.bottom <= page_height {
+      if room.bottom <= lowest {
         prove rules.can_arrange(
           blocks, room.first, room.end, column_count, room.top, stretch.height,
         )
@@ -262,7 +279,7 @@ proof fn section_is_held(
           0,
           column_count,
           stretch.height,
-          page_height - room.top,
+          lowest - room.top,
         )
       }
     }

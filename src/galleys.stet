@@ -109,6 +109,27 @@ pub spec fn soonest_room(galley: Galley, page_height: Int, start: Int, top: Int)
   0
 }
 
+// The page could end with the whole stretch that starts at this row, or its columns could be short
+// enough for the page to go on beneath them, if they had no bottom margins.
+pub spec fn could_take_whole(
+  blocks: [Block],
+  galley: Galley,
+  column_count: Int,
+  page_height: Int,
+  start: Int,
+  top: Int,
+) -> Bool {
+  end = galley.next_wide.get(start) else return false
+  if galley.can_end.get(end) == true { return true }
+
+  row = galley.rows.get(end) else return false
+  wide = blocks.get(row.block) else return false
+  page_end = galley.next_end.get(end) else return false
+  last = galley.rows.get(page_end - 1) else return false
+  height = page_height - top - wide.margin_top - (last.bottom - row.top)
+  0 <= start <= end and search.can_hold(galley.rows[start..end], 0, column_count, height)
+}
+
 // There's no row from `end` on, or no room for them beneath the section.
 pub spec fn leaves_no_room(
   blocks: [Block],
@@ -301,6 +322,9 @@ pub proof fn one_column_reaches(
   require reach.is_reach(rest, column_count, page_height - top, needed)
 
   claim 0 < size < needed.size and needed[size] is not none
+  claim if size == rest.size {
+    could_take_whole(blocks, galley, column_count, page_height, start, top)
+  }
 
   stretch_is_narrow(blocks, galley, page_height, start)
   ends_are_breaks(blocks, galley, page_height, soonest)
@@ -309,4 +333,16 @@ pub proof fn one_column_reaches(
   prove search.can_hold(rest[..size], size, column_count - 1, page_height - top)
   prove search.can_hold(rest[..size], 0, column_count, page_height - top)
   prove search.is_break(rest, size)
+
+  end = start + rest.size
+  if soonest > end {
+    beneath = top + rows[end].top - rows[start].top
+    room_is_left(blocks, galley, page_height, start, top, end, soonest)
+    next_end_decides(blocks, galley, page_height, end, beneath)
+    least = rows[galley.next_end[end] - 1].bottom - rows[end].top
+    height = page_height - top - blocks[rows[end].block].margin_top - least
+    prove search.is_run(rest, 0, size, height)
+      and search.can_hold(rest, size, column_count - 1, height)
+    prove search.can_hold(rest, 0, column_count, height)
+  }
 }

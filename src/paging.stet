@@ -282,7 +282,8 @@ fn place_stretch(
   prove rest[..rest.size] == galley.rows[start..stretch_end]
 
   // Only its real columns can say whether the full-width block beneath it fits.
-  if needed.size > rest.size and needed[rest.size] is not none {
+  is_held = needed.size > rest.size and needed[rest.size] is not none
+  if is_held and is_worth_balancing(blocks, galley, start, top, column_count, page_height) {
     section =
       pour_rows(blocks, galley, start, stretch_end, top, column_count, proof_only(page_height))
     next_top =
@@ -325,6 +326,31 @@ fn place_stretch(
   Placed { section, end, next_top: none }
 }
 
+// Balancing takes many passes, which are wasted if the whole stretch fits, but has to stay with a
+// block that doesn't. This finds that out in one, unless it's a bottom margin that decides.
+fn is_worth_balancing(
+  blocks: [Block],
+  galley: Galley,
+  start: Size,
+  top: Int,
+  column_count: Int,
+  page_height: Int,
+) -> Bool {
+  proved require is_galley(blocks, galley, page_height) and 0 <= top <= page_height
+  proved require start < galley.rows.size and not is_wide(blocks, galley.rows[start])
+  claim result == galleys.could_take_whole(blocks, galley, column_count, page_height, start, top)
+  claim never panics
+
+  proof galleys.stretch_is_narrow(blocks, galley, page_height, start)
+  end = galley.next_wide[start]
+  if galley.can_end[end] { return true }
+
+  proof galleys.parts_are_rows(blocks, galley.rows, start, end)
+  proof galleys.next_end_decides(blocks, galley, page_height, end, top)
+  beneath = blocks[galley.rows[end].block].margin_top + least_room(galley, end)
+  search.fits(galley.rows[start..end], column_count, page_height - top - beneath)
+}
+
 fn pour_rows(
   blocks: [Block],
   galley: Galley,
@@ -362,8 +388,7 @@ fn pour_rows(
   :stretch(stretch)
 }
 
-// Where the next section starts, if the page has room from there to the next place where it can
-// end. What lies between has no usable break, so it's as tall as in the galley.
+// Where the next section starts, if the page has room to go on.
 fn room_beneath(
   blocks: [Block],
   galley: Galley,
@@ -393,6 +418,11 @@ fn room_beneath(
   row = try galley.rows.get(end)
   top = stacking.top_beneath(blocks, above, blocks[row.block], column_count)
   proof galleys.next_end_decides(blocks, galley, page_height, end, top)
-  least = galley.rows[galley.next_end[end] - 1].bottom - row.top
-  if least <= page_height - top { top } else { none }
+  if least_room(galley, end) <= page_height - top { top } else { none }
+}
+
+// The height from this row to the next place where a page can end. What lies between has no usable
+// break, so it's as tall on a page as in the galley.
+inline fn least_room(galley: Galley, start: Size) -> Int {
+  galley.rows[galley.next_end[start] - 1].bottom - galley.rows[start].top
 }

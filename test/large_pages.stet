@@ -54,12 +54,16 @@ fn check_drawn() {
   var blocks = List.filled_by(size, at => column[at % column.size])
   check("drawn heights on one page", blocks, 10, height, 1, height)
 
-  // The whole stretch is balanced, and then again without the blocks that go overleaf.
   blocks.append([
     Block { lines: [0], keep_with_next: true },
     Block { lines: [1], spans_columns: true },
   ])
   check("drawn heights that stay with a picture overleaf", blocks, 10, height, 2, 1)
+
+  // It takes the real columns to show that this margin is too much, so the whole stretch is
+  // balanced, and then again without the block that goes overleaf.
+  blocks[size].margin_bottom = 1
+  check("the same, where a bottom margin decides", blocks, 10, height + 1, 2, 2)
   check_refused(
     "drawn heights and a block that's too tall",
     blocks + [Block { lines: [height + 1] }],
