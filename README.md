@@ -1,22 +1,22 @@
 # columns
 
-A Stet package that pours ordered blocks into side-by-side columns of the least possible height, as for an index, a menu or a footer. It splits paragraphs only where you allow, and restarts the columns beneath full-width blocks. You measure and draw, and it says where each piece goes.
+A Stet package that pours ordered blocks into side-by-side columns of the least possible height, as for an index, a menu or a footer. It splits paragraphs only where you allow, and restarts the columns beneath full-width blocks. It can also divide long content into pages. You measure and draw, and it says where each piece goes.
 
 ## Using it
 Add it with `stet add DIR layout/columns`, where DIR is this folder.
 
 ```stet
-import layout/columns { Block }
+import layout/columns { Block, Layout }
 
-fn main() {
-  blocks: List<Block> = [
-    Block { lines: [30], margin_bottom: 10, spans_columns: true },
-    Block { lines: [20], margin_bottom: 4, keep_with_next: true },
-    Block { lines: List.filled(7, 16), splits: :anywhere, min_lines_before: 2, min_lines_after: 2 },
-    Block { lines: [40], margin_top: 8 },
-  ]
+const blocks: List<Block> = [
+  Block { lines: [30], margin_bottom: 10, spans_columns: true },
+  Block { lines: [20], margin_bottom: 4, keep_with_next: true },
+  Block { lines: List.filled(7, 16), splits: :anywhere, min_lines_before: 2, min_lines_after: 2 },
+  Block { lines: [40], margin_top: 8 },
+]
 
-  for section in columns.balance(blocks, 2).sections {
+fn print_layout(layout: Layout) {
+  for section in layout.sections {
     match section {
       :full_width(piece) => Console.print("across: block {piece.block} at {piece.top}")
       :stretch(stretch) => {
@@ -34,6 +34,8 @@ fn main() {
     }
   }
 }
+
+fn main() { print_layout(columns.balance(blocks, 2)) }
 ```
 ```text
 across: block 0 at 0
@@ -44,10 +46,37 @@ column 1: block 3, lines 0..1, at 96
 96 high, because of block 3
 ```
 
+That layout is 136 high. To put the same blocks on pages of 135:
+
+```stet
+fn main() {
+  pages = columns.paginate(blocks, 2, 135) catch columns.PageProblem(:does_not_fit(block)) {
+    Console.print("block {block} needs a taller page")
+    return
+  }
+
+  for at, page in pages {
+    Console.print("page {at + 1} is {page.height} high")
+    print_layout(page)
+  }
+}
+```
+```text
+page 1 is 112 high
+across: block 0 at 0
+column 0: block 1, lines 0..1, at 40
+column 0: block 2, lines 0..3, at 64
+column 1: block 2, lines 3..7, at 40
+72 high, because of block 2
+page 2 is 40 high
+column 0: block 3, lines 0..1, at 0
+40 high, because of block 3
+```
+
 `stet run demo/main.stet` draws a menu in three columns.
 
 ## What you give
-`balance(blocks, column_count)` is the only call. Lengths are whole numbers, in any one unit.
+The calls are `balance(blocks, column_count)` and `paginate(blocks, column_count, page_height)`. Lengths are whole numbers, in any one unit.
 
 | A block's field | Default | Meaning |
 |-|-|-|
@@ -55,10 +84,14 @@ column 1: block 3, lines 0..1, at 96
 | `margin_top`, `margin_bottom` | 0 | Adjoining margins merge into the larger. They don't count at a column's top or foot. |
 | `splits` | `:nowhere` | Or `:anywhere`, or `:after([2, 5])` for after the second and fifth lines. |
 | `min_lines_before`, `min_lines_after` | 1 | The fewest lines in the piece on that side of a split (orphans and widows). |
-| `keep_with_next` | false | The block ends in the column where the next one starts. |
+| `keep_with_next` | false | The block ends in the column where the next one starts. If either is full-width, they're just kept on one page. |
 | `spans_columns` | false | The block runs across all the columns, which restart beneath it. |
 
-It fails with a `Problem` if there are no columns, a block has no lines, a number is negative, a split point isn't between two lines, or all the lengths add up to more than an Int holds.
+Either call fails with a `Problem` if there are no columns, a block has no lines, a number is negative, a split point isn't between two lines, or all the lengths add up to more than an Int holds.
+
+If there's no such problem, `paginate` may fail with a `PageProblem`:
+- `:no_page_height` if the page height is below 1.
+- `:does_not_fit(block)` if there's no way to divide the content into pages. No rule is relaxed to make it fit. This is the first block that can't be placed: those before it, given alone, would be accepted, and with it they wouldn't.
 
 ## What you get
 A `Layout` has its `height`, and its `sections` from the top. Each is a full-width `Piece`, or a `Stretch` of the blocks between those, which has:
@@ -68,10 +101,19 @@ A `Layout` has its `height`, and its `sections` from the top. Each is a full-wid
 
 A `Piece` has its `block`'s index, its lines from `first_line` up to but not including `end_line`, its `top` and its `height`. Indexes start at 0, and every `top` is measured from the top of the layout.
 
-The time grows with the number of lines, times the logarithm of their total height, so a finer unit is slower. However many columns you ask for, a million lines in pixels take up to a second and a half, or two seconds where the heights and marks have no pattern. Those take up to three seconds in 65536ths of a pixel, and nearly four at the largest lengths.
+## Pages
+`paginate` returns a `Layout` for each page, in order. None is empty or taller than you asked, and with no blocks there are no pages. Tops are measured from the page's top, while block and line numbers still refer to the whole input.
+- A page ends between blocks, or where a paragraph may be split, with its minimum lines on both sides. It never ends within a full-width block, or just after a block that stays with the next, unless that's the last.
+- From the first on, each page takes as many lines as it can, including those of no height, so long as the rest can still be laid out. That alone decides, even if another choice would save a page later. So if `balance` gives a layout that has some blocks and fits, that's the only page.
+- Every page is balanced, including the last. The part of a stretch that's on a page is a `Stretch` of its own, whose limiting block counts only the lines on that page. Its columns aren't rearranged to squeeze in a full-width block beneath.
+
+## Speed
+The time grows with the number of lines, times the logarithm of their total height, so a finer unit is slower. However many columns you ask for, `balance` lays out a million lines in pixels in about a second, or up to two where the heights and marks have no pattern. Those take about three seconds in 65536ths of a pixel or at the largest lengths.
+
+`paginate` takes about as long on very large pages. On pages of ordinary size, a million lines take less than a second, even as one paragraph, and refusing them takes about a tenth of one. The slow case is a stretch that stays with a full-width block, where only a bottom margin keeps that block off the page. That part of the stretch is balanced twice, so if one page has all million lines, and they have no pattern, it takes three to four seconds.
 
 ## What's proved
-These hold of every layout that `balance` returns. src/rules.stet states them, and proved.stet checks that those rules add up to what a caller expects.
+These hold of every layout that `balance` returns, and of every page, for the lines that are on it. src/rules.stet states them, and proved.stet checks that those rules add up to what a caller expects.
 - No smaller whole-number height would hold a stretch in that many columns under the same rules.
 - No layout of a stretch that has the same height and follows the same rules uses more of the columns that you asked for.
 - No layout of a stretch that has the same height and number of columns, and follows the same rules, has a taller shortest column.
@@ -84,14 +126,23 @@ These hold of every layout that `balance` returns. src/rules.stet states them, a
 - The first section starts at 0, and the layout's height ends at the bottom of the last.
 - No shorter columns hold a stretch as far as its limiting block. The blocks before that one do fit in shorter columns under the same rules, and so do those before any earlier one.
 
-These hold of every call. src/input.stet states the first two.
-- It refuses just the input that's listed above.
+These hold of the pages that `paginate` returns.
+- No page is empty or taller than you asked, and no piece lies outside that height.
+- Reading page after page gives the original order, with no line lost or repeated.
+- A page ends within a block only where that allows a split, with the requested lines on each side. None but the last ends just after a block that stays with the next.
+- With the same sections above its last one, no page could take more lines and leave a rest that can be laid out. The exception is a longer page that squeezes in a full-width block, by breaking the stretch above it in one way where another that's just as well balanced would put the block lower. The package doesn't search among those.
+
+These hold of every call. src/input.stet and src/paging.stet state the refusals.
+- It refuses just the input that's listed above. Content is refused as not fitting only if no way of dividing it into pages keeps the rules. The blocks before the one that's named would be accepted, and with it they wouldn't.
+- A `PageProblem` is reported only where the input has no `Problem`, and `:does_not_fit` only where the page height is at least 1.
 - The input really has the `Problem` that's reported. If that names a block, the block has that problem, and the blocks before it would be accepted. If it's `:too_tall`, the blocks up to some point are otherwise sound, and add up to too much.
 - It ends, and doesn't panic: no sum overflows, and no index is out of range. Running out of memory isn't covered.
 
 ## What's only tested
-- That "the same rules" in the proofs allow every layout that this page does. If src/rules.stet were too strict, a height could be proved least and still be beaten. So layouts of up to ten lines are compared with a separate model that tries every set of breaks, and stretches of sixty with one that tries every column.
+- That "the same rules" in the proofs allow every layout that this page does. If src/rules.stet were too strict, a height could be proved least and still be beaten. So layouts of up to ten lines are compared with a separate model that tries every set of breaks, and stretches of sixty with one that tries every column. Pages of up to eight lines in all are compared with a model that tries every end for a page and every set of breaks.
+- That the exception about squeezing is no wider than it has to be: a page takes all that it can with its columns broken just as they would be anywhere else. Inputs of forty lines are compared with a slow version that lays out every run of lines.
+- That a layout which fits comes back unchanged as the only page.
 - That identical blocks are shared as evenly as their number allows, with the longer columns first. Tests draw stretches of up to thirty, with all kinds of heights and margins.
 - Which layout is chosen, where several are as short, as full and as level as that: how evenly the other columns end in some examples, and that asking for more columns than can be used changes nothing.
 - Which `Problem` is reported where one block has several, and the messages.
-- The speed. test/large.stet lays out a million lines in several shapes, and checks the height, the number of columns and the shortest one. It prints the times, and sets no limit on them.
+- The speed. test/large.stet lays out a million lines in several shapes, and checks the height, the number of columns and the shortest one. test/large_pages.stet does so on pages, and checks their number, the last one's height and the block that a refusal names. They print the times, and set no limit on them.

@@ -1,4 +1,5 @@
-// Pours ordered blocks into side-by-side columns of the least possible height.
+// Pours ordered blocks into side-by-side columns of the least possible height, in one layout or on
+// pages.
 
 pub module
 

@@ -14,7 +14,8 @@ pub data Block {
   min_lines_before: Int = 1,
   min_lines_after: Int = 1,
 
-  // Keeps this block's last line in the same column as the next block's first.
+  // Keeps this block's last line in the same column as the next block's first, or on the same page
+  // if either is full-width.
   keep_with_next: Bool = false,
 
   // Runs across all the columns, which start again beneath it. Such a block is never split.

@@ -9,12 +9,13 @@ import ./rules { Place, block_start, cut_before, is_before }
 import ./search { Row }
 
 // A block, or the part of one that's in one column. It has the lines from `first_line` up to but
-// not including `end_line`. Its top is measured from the top of the whole layout.
+// not including `end_line`. Its top is measured from the top of its layout or page.
 pub data Piece { block: Size, first_line: Size, end_line: Size, top: Int, height: Int }
 
 pub fn Piece.bottom(self) -> Int { @top + @height }
 
-// A run of blocks with no full-width one among them, which flow through one set of columns.
+// A run of blocks with no full-width one among them, which flow through one set of columns. On a
+// page, it has just the lines that are on that page.
 pub data Stretch {
   top: Int,
   height: Int,
