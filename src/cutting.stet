@@ -36,10 +36,6 @@ pub proof fn piece_is_rows(blocks: [Block], rows: [Row], piece: Piece) {
   claim piece.height == rows[end - 1].bottom - rows[start].top
 
   spec line_count = piece.end_line - piece.first_line
-  prove start < rows.size
-  prove if start > 0 {
-    flow.place_below(blocks, rows[start - 1]) == flow.place_above(rows[start])
-  }
 
   prove flow.place_above(rows[start]) == start_of(piece)
   flow.lines_are_rows(blocks, rows, start, line_count)
@@ -78,8 +74,6 @@ proof fn piece_is_no_lower(
     left = stretch.columns[column - 1]
     piece_is_no_lower(blocks, rows, first, end, stretch, column - 1, left.size - 1)
     piece_is_rows(blocks, rows, left[left.size - 1])
-    prove rules.follows_across(blocks, left, pieces)
-    prove end_of(blocks, left[left.size - 1]) == start_of(pieces[at])
   }
 }
 
@@ -106,9 +100,7 @@ pub proof fn columns_push_nothing_down(
     foot = pieces[pieces.size - 1]
     piece_is_no_lower(blocks, rows, first, last, stretch, column, pieces.size - 1)
     piece_is_rows(blocks, rows, foot)
-    row_is_found(blocks, rows, start)
     after = row_at(rows, end_of(blocks, foot))
-    prove after <= end
     prove foot.top + foot.height <= stretch.top + rows[after - 1].bottom - rows[start].top
     prove rows[end - 1].bottom + blocks[rows[end].block].margin_top <= rows[end].top
     prove if rules.ends_block(blocks, foot, foot.block) {

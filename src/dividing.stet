@@ -51,14 +51,6 @@ spec fn is_followed(blocks: [Block], galley: Galley, page_height: Int, piece: Pi
 pub proof fn higher_has_room(galley: Galley, page_height: Int, start: Int, top: Int, higher: Int) {
   require has_room(galley, page_height, start, top), higher <= top
   claim has_room(galley, page_height, start, higher)
-
-  prove is_room(
-    galley,
-    page_height,
-    start,
-    higher,
-    galleys.soonest_room(galley, page_height, start, top),
-  )
 }
 
 // The pieces on the two sides of a split each see to their own minimum.
@@ -86,23 +78,10 @@ proof fn piece_leads_on(blocks: [Block], galley: Galley, page_height: Int, piece
   require is_followed(blocks, galley, page_height, piece)
   claim leads_on(blocks, galley, page_height, start_of(piece), piece.top)
 
-  spec start = row_at(galley.rows, start_of(piece))
-  spec end = row_at(galley.rows, end_of(blocks, piece))
   spec bottom = piece.top + piece.height
   cutting.piece_is_rows(blocks, galley.rows, piece)
   if bottom <= page_height and can_turn(blocks, galley, page_height, end_of(blocks, piece)) {
     page_can_end(blocks, galley, page_height, piece)
-    prove is_room(galley, page_height, start, piece.top, end)
-  } else {
-    gap = rules.gap(blocks[piece.block], blocks[piece.block + 1])
-    prove end < galley.rows.size and galley.rows[end].top == galley.rows[end - 1].bottom + gap
-    prove is_room(
-      galley,
-      page_height,
-      start,
-      piece.top,
-      galleys.soonest_room(galley, page_height, end, bottom + gap),
-    )
   }
 }
 
@@ -122,8 +101,6 @@ proof fn column_leads_on(
 
   if at + 1 < pieces.size {
     column_leads_on(blocks, galley, page_height, pieces, top, height, at + 1)
-    prove rules.follows_down(blocks, pieces[at], pieces[at + 1])
-    prove end_of(blocks, pieces[at]) == start_of(pieces[at + 1])
   }
 
   piece_leads_on(blocks, galley, page_height, pieces[at])
@@ -236,9 +213,6 @@ proof fn foot_is_followed(
 
   foot = foot_of(above) else never
   prove end_of(blocks, foot) == next.first and rules.is_piece(blocks, foot)
-  prove rules.ends_block(blocks, foot, foot.block)
-  top = foot.top + foot.height + rules.gap(blocks[foot.block], blocks[foot.block + 1])
-  higher_has_room(galley, page_height, row_at(galley.rows, next.first), next.top, top)
 }
 
 proof fn section_leads_on(
@@ -305,8 +279,6 @@ pub proof fn pages_lead_on(
 
   if at + 1 < pages.size {
     pages_lead_on(blocks, galley, column_count, page_height, pages, first, at + 1)
-    prove rules.is_page(blocks, column_count, page_height, pages[at + 1])
-    prove extent(blocks, pages[at + 1].sections[0]).first == end
   }
 
   prove rules.is_page(blocks, column_count, page_height, page)
@@ -362,13 +334,4 @@ pub proof fn no_blocks_paginate(
 ) {
   require blocks.size == 0, pages.size == 0
   claim rules.can_paginate(blocks, column_count, page_height)
-
-  prove rules.are_pages(
-    blocks,
-    column_count,
-    page_height,
-    pages,
-    block_start(0),
-    block_start(blocks.size),
-  )
 }

@@ -100,7 +100,6 @@ pub fn rows_of(blocks: [Block], first: Size, end: Size) -> List<Row> {
     add_rows(edit rows, blocks[at], at, top)
   }
 
-  proof lines_are_rows(blocks, rows, 0, blocks[first].lines.size)
   rows
 }
 
@@ -199,11 +198,6 @@ pub proof fn rows_run_down(blocks: [Block], rows: [Row]) {
   claim is_in_order(rows)
   claim has_minimums_in_blocks(rows)
 
-  prove every later in 0..rows.size {
-    every at in 0..later { rows[at].bottom <= rows[later].top }
-  }
-
-  rows_are_in_order(blocks, rows)
   blocks_take_their_rows(blocks, rows)
 }
 

@@ -81,7 +81,6 @@ pub proof fn page_is_full(
       rules.is_squeezed(blocks, column_count, longer.sections, last, own)
     }
   } by {
-    prove rules.is_page(blocks, column_count, page_height, others[0])
     dividing.pages_lead_on(
       blocks,
       galley,
@@ -163,14 +162,10 @@ proof fn longer_is_squeezed(
   )
   section_is_held(blocks, galley, column_count, page_height, theirs, start, page_height)
   section_is_held(blocks, galley, column_count, page_height, own, start, page_height)
-  cutting.row_is_found(blocks, rows, end)
-  if their_end > end { galleys.parts_are_rows(blocks, rows, end, their_end) }
   if their_end < end { galleys.parts_are_rows(blocks, rows, their_end, end) }
-  prove at + 1 < longer.sections.size
 
   below = longer.sections[at + 1]
   prove rules.follows_beneath(blocks, theirs, below)
-  prove galleys.has_room(galley, page_height, their_end, extent(blocks, below).top)
   prove their_end < rows.size and rows[their_end].block == extent(blocks, below).first.block
   if own is :stretch(..) {
     galleys.stretch_is_narrow(blocks, galley, page_height, start)
@@ -179,12 +174,8 @@ proof fn longer_is_squeezed(
     least = rows[galley.next_end[their_end] - 1].bottom - rows[their_end].top
     lowest = page_height - blocks[rows[their_end].block].margin_top - least
     top_margin_is_kept(blocks, column_count, theirs, below)
-    prove extent(blocks, below).top + least <= page_height
     section_is_held(blocks, galley, column_count, page_height, theirs, start, lowest)
     prove galleys.could_take_whole(blocks, galley, column_count, page_height, start, top)
-    if end < their_end {
-      prove is_before(extent(blocks, own).end, extent(blocks, theirs).end)
-    }
 
     prove every whole: Section {
       if whole is :stretch(..)
@@ -193,11 +184,8 @@ proof fn longer_is_squeezed(
           and leaves_no_room(blocks, galley, page_height, whole, their_end) {
         rules.is_squeezed(blocks, column_count, longer.sections, at, own)
       }
-    } by {
-      room_is_higher(blocks, galley, page_height, whole, their_end, extent(blocks, below).top)
     }
   } else {
-    prove theirs == own
     room_is_higher(blocks, galley, page_height, own, end, extent(blocks, below).top)
   }
 }
@@ -218,12 +206,6 @@ proof fn room_is_higher(
   spec next = blocks[galley.rows[end].block]
   claim any lower: Int {
     lower > top and rules.is_top_beneath(blocks, above, next, lower)
-  }
-
-  prove every lower: Int {
-    if lower <= top { galleys.has_room(galley, page_height, end, lower) }
-  } by {
-    dividing.higher_has_room(galley, page_height, end, top, lower)
   }
 }
 
@@ -258,13 +240,9 @@ proof fn section_is_held(
     :stretch(stretch) => {
       last = stretch.columns[stretch.columns.size - 1]
       cutting.piece_is_rows(blocks, rows, last[last.size - 1])
-      prove start < end and not is_wide(blocks, rows[start])
       galleys.stretch_is_narrow(blocks, galley, page_height, start)
       galleys.parts_are_rows(blocks, rows, start, end)
       if room.bottom <= lowest {
-        prove rules.can_arrange(
-          blocks, room.first, room.end, column_count, room.top, stretch.height,
-        )
         optimality.search_misses_nothing(
           blocks,
           room.first,

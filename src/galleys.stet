@@ -165,7 +165,6 @@ fn next_marked(marks: [Bool]) -> List<Size> {
 
   var next = List<Size>.filled(marks.size, marks.size)
   for at in reverse 1..marks.size {
-    invariant next.size == marks.size
     invariant every done in max(at - 1, 0)..marks.size { is_next_marked(marks, done, next[done]) }
 
     next[at - 1] = if marks[at] { at } else { next[at] }
@@ -182,14 +181,6 @@ pub proof fn ends_are_breaks(blocks: [Block], galley: Galley, page_height: Int, 
   claim search.is_break(galley.rows, at)
   claim flow.can_cut(blocks, place) and not rules.parts_kept_blocks(blocks, place)
   claim at == galley.rows.size or has_room(galley, page_height, at, 0)
-
-  if at < galley.rows.size {
-    prove every end in 0..galley.rows.size + 1 {
-      if search.is_run(galley.rows, at, end, page_height) and galley.can_end[end] {
-        is_room(galley, page_height, at, 0, end)
-      }
-    }
-  }
 }
 
 // Some of the rows are the lines between the places at their ends.
@@ -205,9 +196,6 @@ pub proof fn parts_are_rows(blocks: [Block], rows: [Row], start: Int, end: Int) 
   )
   claim search.runs_down(part) and search.has_ordered_minimums(part)
   claim rules.is_before(place_at(blocks, rows, start), place_at(blocks, rows, end))
-
-  prove flow.are_rows_of(blocks, part)
-  flow.rows_run_down(blocks, part)
 }
 
 // The rows from one that isn't full-width up to the next that is.
@@ -229,8 +217,6 @@ pub proof fn stretch_is_narrow(blocks: [Block], galley: Galley, page_height: Int
   } by {
     block_has_a_row(blocks, rows, start, end - 1, block)
   }
-
-  prove is_next_marked(rows.map(row => is_wide(blocks, row)), start, end)
 }
 
 proof fn block_has_a_row(blocks: [Block], rows: [Row], start: Int, last: Int, block: Int) {
@@ -260,16 +246,8 @@ pub proof fn next_end_decides(
     == (top + rows[end - 1].bottom - rows[start].top <= page_height)
 
   prove is_next_marked(galley.can_end[..rows.size], start, end)
-  ends_are_breaks(blocks, galley, page_height, end)
   flow.lines_are_rows(blocks, rows, start, min(end - start, blocks[rows[start].block].lines.size))
   prove end - start >= rows[start].min_rows
-  prove if top + rows[end - 1].bottom - rows[start].top <= page_height {
-    is_room(galley, page_height, start, top, end)
-  }
-
-  prove every later in 0..galley.can_end.size {
-    if is_room(galley, page_height, start, top, later) { later >= end }
-  }
 }
 
 // A block on the way to `end` has room too, if it's no lower than in the one column.
@@ -293,8 +271,6 @@ pub proof fn room_is_left(
     }
   } by {
     next_end_decides(blocks, galley, page_height, middle, higher)
-    prove is_next_marked(galley.can_end[..rows.size], middle, galley.next_end[middle])
-    prove galley.next_end[middle] <= end
   }
 }
 

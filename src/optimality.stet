@@ -219,9 +219,10 @@ pub proof fn more_blocks_need_the_height(
       not can_arrange(blocks, first, cut_before(end, later), column_count, top, shorter)
     }
   } by {
-    // If they fit, so would the lines before `block`, and so they would at one unit less than
-    // `height`.
+    // If they fit, so would the lines before `block`.
     fewer_blocks_fit(blocks, first, cut_before(end, later), column_count, top, shorter)
+
+    // And so they would at one unit less than `height`.
     taller_columns_hold(
       blocks,
       first,

@@ -75,18 +75,16 @@ pub fn fill_pages(blocks: [Block], column_count: Int, page_height: Int) -> List<
   galley = galleys.galley_of(blocks, page_height)
   proof dividing.galley_misses_nothing(blocks, galley, column_count, page_height)
   proof stretches.first_blocks_decide(blocks, galley.rows, blocks.size, page_height)
-  prove blocks[..blocks.size] == blocks
-    and galley.rows[..stretches.rows_before(galley.rows, blocks.size)] == galley.rows
   if not galley.can_end[0] {
     block = stretches.first_misfit(galley.rows, Int.max_value(), page_height)
-    proof stretches.first_blocks_decide(blocks, galley.rows, block, page_height)
     proof stretches.first_blocks_decide(blocks, galley.rows, block + 1, page_height)
     fail :does_not_fit(block)
   }
 
   var pages = List<Layout>(), start: Size = 0
   while start < galley.rows.size {
-    invariant start <= galley.rows.size and galley.can_end[start] and pages.size <= start
+    // The rest can always be laid out.
+    invariant start <= galley.rows.size and galley.can_end[start]
     invariant rules.are_pages(
       blocks,
       column_count,
@@ -95,7 +93,6 @@ pub fn fill_pages(blocks: [Block], column_count: Int, page_height: Int) -> List<
       block_start(0),
       place_at(blocks, galley.rows, start),
     )
-    invariant every page in pages { rules.is_full(blocks, column_count, page_height, page) }
 
     (page, end) = fill_page(blocks, galley, start, column_count, page_height)
     pages.push(page)
@@ -232,7 +229,6 @@ fn place_full_width(
   section: Section = :full_width(piece)
   end = start + piece.end_line
   proof galleys.parts_are_rows(blocks, rows, start, end)
-  prove holds_rows(blocks, galley, column_count, section, start, end, top)
   next_top = room_beneath(blocks, galley, section, end, column_count, page_height)
 
   // The page can't end within the block, so it ends here or has room to go on.
@@ -270,7 +266,6 @@ fn place_stretch(
 
   proof galleys.stretch_is_narrow(blocks, galley, page_height, start)
   stretch_end = galley.next_wide[start]
-  proof galleys.parts_are_rows(blocks, galley.rows, start, stretch_end)
   rest = galley.rows[start..stretch_end]
   needed = reach.columns_needed(rest, column_count, page_height - top)
 
@@ -278,8 +273,6 @@ fn place_stretch(
   spec soonest = galleys.soonest_room(galley, page_height, start, top)
   spec sure = min(soonest, stretch_end) - start
   proof galleys.one_column_reaches(blocks, galley, column_count, page_height, start, top, needed)
-
-  prove rest[..rest.size] == galley.rows[start..stretch_end]
 
   // Only its real columns can say whether the full-width block beneath it fits.
   is_held = needed.size > rest.size and needed[rest.size] is not none
@@ -298,13 +291,11 @@ fn place_stretch(
     }
   }
 
+  // The page ends within the stretch, at the furthest place that it can reach and can end at.
   prove soonest < stretch_end
   var size = needed.size - 1
   while needed[size] is none or not galley.can_end[start + size] {
     invariant sure <= size < needed.size
-    invariant every more in size + 1..needed.size {
-      needed[more] is none or not galley.can_end[start + more]
-    }
 
     size -= 1
   }
@@ -318,8 +309,6 @@ fn place_stretch(
     }
   } by {
     galleys.ends_are_breaks(blocks, galley, page_height, later)
-    prove rest[..later - start] == galley.rows[start..later]
-      and search.is_break(rest, later - start)
   }
 
   section = pour_rows(blocks, galley, start, end, top, column_count, proof_only(page_height))
@@ -341,7 +330,6 @@ fn is_worth_balancing(
   claim result == galleys.could_take_whole(blocks, galley, column_count, page_height, start, top)
   claim never panics
 
-  proof galleys.stretch_is_narrow(blocks, galley, page_height, start)
   end = galley.next_wide[start]
   if galley.can_end[end] { return true }
 
@@ -351,6 +339,7 @@ fn is_worth_balancing(
   search.fits(galley.rows[start..end], column_count, page_height - top - beneath)
 }
 
+// Balances the rows from `start` up to `end`, which are known to fit beneath `top`.
 fn pour_rows(
   blocks: [Block],
   galley: Galley,

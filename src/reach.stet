@@ -37,9 +37,11 @@ pub fn columns_needed(rows: [Row], column_count: Int, height: Int) -> List<Size?
   var needed: List<Size?> = [0], start: Size = 0
   for end in 1..rows.size + 1 {
     invariant needed.size == end and start < end
+
+    // The counts so far are right and never fall, and no start that was passed is of any more use.
     invariant are_counted(rows, column_count, height, needed)
-    invariant are_passed(rows, height, needed, start, end - 1)
-    invariant never_fall(needed)
+      and never_fall(needed)
+      and are_passed(rows, height, needed, start, end - 1)
     invariant every at in 0..end {
       every later in start..end {
         if needed[at] is some(count) and needed[later] is some(other) { count <= other + 1 }
@@ -49,8 +51,6 @@ pub fn columns_needed(rows: [Row], column_count: Int, height: Int) -> List<Size?
     // An earlier start never needs more columns before it, so the earliest that fits is the best.
     while start < end
         and (needed[start] is none or rows[end - 1].bottom - rows[start].top > height) {
-      invariant start <= end and are_passed(rows, height, needed, start, end - 1)
-
       start += 1
     }
 
@@ -136,20 +136,6 @@ proof fn start_decides(rows: [Row], column_count: Int, height: Int, needed: [Siz
       can_reach(rows, end, count, height)
         == (end - start >= rows[start].min_rows and before < count)
     }
-  } by {
-    prove every later in 0..end {
-      if is_last_run(rows, later, end, height) and can_reach(rows, later, count - 1, height) {
-        end - start >= rows[start].min_rows and before < count
-      }
-    } by {
-      prove is_counted(rows, later, column_count, height, needed[later])
-      filling.minimums_are_ordered(rows, start, later)
-    }
-
-    prove is_counted(rows, start, column_count, height, needed[start])
-    prove if end - start >= rows[start].min_rows and before < count {
-      is_last_run(rows, start, end, height) and can_reach(rows, start, count - 1, height)
-    }
   }
 }
 
@@ -194,8 +180,6 @@ proof fn is_out_of_reach(
     } by {
       if sooner >= needed.size {
         is_out_of_reach(rows, column_count, height, needed, start, sooner, count - 1)
-      } else {
-        prove is_counted(rows, sooner, column_count, height, needed[sooner])
       }
     }
   }
@@ -243,13 +227,6 @@ proof fn reached_rows_are_held(
         can_hold(rows[..end], 0, column_count, height)
       }
     } by {
-      prove search.is_run(rows[..end], start, middle, height)
-      prove every more in after + 1..column_count + 1 {
-        can_hold(rows[..end], start, more, height)
-      } by {
-        prove can_hold(rows[..end], middle, more - 1, height)
-      }
-
       reached_rows_are_held(rows, end, start, column_count, after + 1, height)
     }
   }
@@ -280,13 +257,6 @@ proof fn held_rows_are_reached(
         can_reach(rows, end, column_count, height)
       }
     } by {
-      prove is_last_run(rows, middle, next, height)
-      prove every more in column_count - after + 1..column_count + 1 {
-        can_reach(rows, next, more, height)
-      } by {
-        prove can_reach(rows, middle, more - 1, height)
-      }
-
       held_rows_are_reached(rows, end, next, column_count, after - 1, height)
     }
   }

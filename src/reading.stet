@@ -114,8 +114,6 @@ proof fn section_reads_in_order(blocks: [Block], column_count: Int, section: Sec
       blocks, first, end, stretch.columns, stretch.top, stretch.height, stretch.columns.size,
     )
   }
-
-  if section is :full_width(piece) { piece_reads_in_order(blocks, piece) }
 }
 
 proof fn columns_read_in_order(
@@ -158,14 +156,7 @@ proof fn column_reads_in_order(
 
   decreases count
 
-  piece_reads_in_order(blocks, foot)
   if count > 1 {
     column_reads_in_order(blocks, pieces, top, height, count - 1)
   }
-}
-
-proof fn piece_reads_in_order(blocks: [Block], piece: Piece) {
-  require rules.is_piece(blocks, piece)
-  claim lines_before(blocks, start_of(piece)) + read_piece(piece)
-    == lines_before(blocks, end_of(blocks, piece))
 }

@@ -451,7 +451,6 @@ pub proof fn taller_columns_hold(
       }
     } by {
       taller_columns_hold(rows, end, column_count - 1, height, taller)
-      prove is_run(rows, start, end, taller)
     }
   }
 }

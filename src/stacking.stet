@@ -75,7 +75,6 @@ pub fn whole_piece(blocks: [Block], block: Size, top: Int) -> Piece {
   claim never panics
 
   proof bounds.depth_grows(blocks)
-  proof bounds.lines_add_up(blocks[block])
   lines = blocks[block].lines
   Piece { block, first_line: 0, end_line: lines.size, top, height: lines.sum() }
 }

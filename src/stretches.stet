@@ -47,7 +47,6 @@ pub fn pour(blocks: [Block], rows: [Row], column_count: Int, top: Int) -> Stretc
   proof flow.rows_run_down(blocks, rows)
   proof bounds.rows_are_within(blocks, rows)
   height = search.least_height(rows, column_count)
-  prove top + height <= depth
   used = search.usable_columns(rows, column_count, height)
   least = search.best_shortest_column(rows, used, height)
   breaks = search.choose_breaks(rows, used, least, height)
@@ -89,7 +88,6 @@ pub fn first_misfit(rows: [Row], column_count: Int, height: Int) -> Size {
   reached = reach.columns_needed(rows, column_count, height).size - 1
   block = rows[min(reached, rows.size - 1)].block
   prove rows_before(rows, block + 1) > min(reached, rows.size - 1)
-  prove rows_before(rows, block) <= reached
   prove reach.is_clean_end(rows, rows_before(rows, block))
   block
 }
