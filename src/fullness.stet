@@ -26,7 +26,7 @@ pub spec fn goes_furthest(
     return leaves_no_room(blocks, galley, page_height, section, end)
   }
 
-  stretch_end = galley.next_wide.get(start) else return false
+  stretch_end = galley.stretch_end.get(start) else return false
   top = extent(blocks, section).top
 
   0 <= start < end <= stretch_end <= galley.rows.size < galley.can_end.size
@@ -169,7 +169,7 @@ proof fn longer_is_squeezed(
   prove their_end < rows.size and rows[their_end].block == extent(blocks, below).first.block
   if own is :stretch(..) {
     galleys.stretch_is_narrow(blocks, galley, page_height, start)
-    prove their_end == galley.next_wide[start]
+    prove their_end == galley.stretch_end[start]
     galleys.next_end_decides(blocks, galley, page_height, their_end, extent(blocks, below).top)
     least = rows[galley.next_end[their_end] - 1].bottom - rows[their_end].top
     lowest = page_height - blocks[rows[their_end].block].margin_top - least
@@ -229,7 +229,7 @@ proof fn section_is_held(
   spec end = row_at(rows, room.end)
   claim start < end and place_at(blocks, rows, end) == room.end
   claim (section is :full_width(..)) == is_wide(blocks, rows[start])
-  claim if section is :stretch(..) { end <= galley.next_wide[start] }
+  claim if section is :stretch(..) { end <= galley.stretch_end[start] }
   claim if section is :stretch(..) and room.bottom <= lowest {
     can_hold(rows[start..end], 0, column_count, lowest - room.top)
   }

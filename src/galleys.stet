@@ -20,10 +20,10 @@ pub data Galley {
   // out.
   can_end: List<Bool>,
 
-  // For each row, the next one before which a page can end, and the next one that's full-width. If
-  // there's none, it's the number of rows.
+  // For each row, the next one before which a page can end, and the next one before which a stretch
+  // has to. If there's none, it's the number of rows.
   next_end: List<Size>,
-  next_wide: List<Size>,
+  stretch_end: List<Size>,
 }
 
 // The rows are the lines of all the blocks.
@@ -42,7 +42,7 @@ pub spec fn is_galley(blocks: [Block], galley: Galley, page_height: Int) -> Bool
   are_all_rows(blocks, rows)
     and search.are_starts(rows, page_height, galley.can_end)
     and are_next_marked(galley.can_end[..rows.size], galley.next_end)
-    and are_next_marked(rows.map(row => is_wide(blocks, row)), galley.next_wide)
+    and are_next_marked(rows.map(row => is_wide(blocks, row)), galley.stretch_end)
 }
 
 pub spec fn is_wide(blocks: [Block], row: Row) -> Bool {
@@ -119,7 +119,7 @@ pub spec fn could_take_whole(
   start: Int,
   top: Int,
 ) -> Bool {
-  end = galley.next_wide.get(start) else return false
+  end = galley.stretch_end.get(start) else return false
   if galley.can_end.get(end) == true { return true }
 
   row = galley.rows.get(end) else return false
@@ -154,8 +154,8 @@ pub fn galley_of(blocks: [Block], page_height: Int) -> Galley {
   proof flow.rows_run_down(blocks, rows)
   can_end = search.possible_starts(rows, page_height)
   next_end = next_marked(can_end[..rows.size])
-  next_wide = next_marked(rows.map(row => blocks[row.block].spans_columns))
-  Galley { rows, can_end, next_end, next_wide }
+  stretch_end = next_marked(rows.map(row => blocks[row.block].spans_columns))
+  Galley { rows, can_end, next_end, stretch_end }
 }
 
 // For each index, the next one that's marked, or else the size.
@@ -205,7 +205,7 @@ pub proof fn stretch_is_narrow(blocks: [Block], galley: Galley, page_height: Int
   require is_galley(blocks, galley, page_height), 0 <= start < rows.size
   require not is_wide(blocks, rows[start])
 
-  spec end = galley.next_wide[start]
+  spec end = galley.stretch_end[start]
   claim start < end <= rows.size
   claim end == rows.size
     or (is_wide(blocks, rows[end])
@@ -287,11 +287,11 @@ pub proof fn one_column_reaches(
   spec rows = galley.rows
 
   require is_galley(blocks, galley, page_height), has_room(galley, page_height, start, top)
-  require 0 <= start < galley.next_wide[start] <= rows.size,
+  require 0 <= start < galley.stretch_end[start] <= rows.size,
     not is_wide(blocks, rows[start]),
     column_count > 0
 
-  spec rest = rows[start..galley.next_wide[start]]
+  spec rest = rows[start..galley.stretch_end[start]]
   spec soonest = soonest_room(galley, page_height, start, top)
   spec size = min(soonest - start, rest.size)
 

@@ -265,7 +265,7 @@ fn place_stretch(
   claim never panics
 
   proof galleys.stretch_is_narrow(blocks, galley, page_height, start)
-  stretch_end = galley.next_wide[start]
+  stretch_end = galley.stretch_end[start]
   rest = galley.rows[start..stretch_end]
   needed = reach.columns_needed(rest, column_count, page_height - top)
 
@@ -330,7 +330,7 @@ fn is_worth_balancing(
   claim result == galleys.could_take_whole(blocks, galley, column_count, page_height, start, top)
   claim never panics
 
-  end = galley.next_wide[start]
+  end = galley.stretch_end[start]
   if galley.can_end[end] { return true }
 
   proof galleys.parts_are_rows(blocks, galley.rows, start, end)
@@ -352,7 +352,7 @@ fn pour_rows(
   proved require is_galley(blocks, galley, page_height) and column_count > 0
   proved require can_start(blocks, galley, page_height, start, top)
     and not is_wide(blocks, galley.rows[start])
-  proved require start < end <= min(galley.next_wide[start], galley.rows.size)
+  proved require start < end <= min(galley.stretch_end[start], galley.rows.size)
     and flow.can_cut(blocks, place_at(blocks, galley.rows, end))
   proved require can_hold(galley.rows[start..end], 0, column_count, page_height - top)
   claim result is :stretch(..) and bounds.is_section_within(blocks, result)
