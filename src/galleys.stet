@@ -4,6 +4,9 @@
 // columns could end a page instead, and balancing one column into several never moves what's
 // beneath it down. So one pass over all the rows, as if each page were a single column, finds every
 // place where a page may end.
+//
+// Nor does it depend on which blocks start a page, unless the one before stays with such a block.
+// Otherwise a page can be cut in two there, and both parts still fit.
 
 import ./bounds
 import ./flow
@@ -21,7 +24,7 @@ pub data Galley {
   can_end: List<Bool>,
 
   // For each row, the next one before which a page can end, and the next one before which a stretch
-  // has to. If there's none, it's the number of rows.
+  // has to, since it's full-width or starts a page. If there's none, it's the number of rows.
   next_end: List<Size>,
   stretch_end: List<Size>,
 }
@@ -154,8 +157,13 @@ pub fn galley_of(blocks: [Block], page_height: Int) -> Galley {
   proof flow.rows_run_down(blocks, rows)
   can_end = search.possible_starts(rows, page_height)
   next_end = next_marked(can_end[..rows.size])
-  stretch_end = next_marked(rows.map(row => blocks[row.block].spans_columns))
+  stretch_end =
+    next_marked(rows.map(row => blocks[row.block].spans_columns or starts_page(blocks, row)))
   Galley { rows, can_end, next_end, stretch_end }
+}
+
+pub inline fn starts_page(blocks: [Block], row: Row) -> Bool {
+  row.line == 0 and blocks[row.block].starts_page
 }
 
 // For each index, the next one that's marked, or else the size.

@@ -20,6 +20,10 @@ pub data Block {
 
   // Runs across all the columns, which start again beneath it. Such a block is never split.
   spans_columns: Bool = false,
+
+  // Begins at the top of a page, so the block before it can't stay with it. A layout with no pages
+  // ignores this.
+  starts_page: Bool = false,
 }
 
 // Where a block may be split. `:after([2, 5])` allows it after the second line and after the fifth.

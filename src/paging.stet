@@ -74,12 +74,7 @@ pub fn fill_pages(blocks: [Block], column_count: Int, page_height: Int) -> List<
 
   galley = galleys.galley_of(blocks, page_height)
   proof dividing.galley_misses_nothing(blocks, galley, column_count, page_height)
-  proof stretches.first_blocks_decide(blocks, galley.rows, blocks.size, page_height)
-  if not galley.can_end[0] {
-    block = stretches.first_misfit(galley.rows, Int.max_value(), page_height)
-    proof stretches.first_blocks_decide(blocks, galley.rows, block + 1, page_height)
-    fail :does_not_fit(block)
-  }
+  if first_unplaced(blocks, galley, page_height) is some(block) { fail :does_not_fit(block) }
 
   var pages = List<Layout>(), start: Size = 0
   while start < galley.rows.size {
@@ -100,6 +95,22 @@ pub fn fill_pages(blocks: [Block], column_count: Int, page_height: Int) -> List<
   }
 
   pages
+}
+
+// The first block that can't be put on pages along with those before it. Either there's no room for
+// it, or it starts a page and the one before has to stay with it.
+fn first_unplaced(blocks: [Block], galley: Galley, page_height: Int) -> Size? {
+  misfit = if galley.can_end[0] {
+    blocks.size
+  } else {
+    stretches.first_misfit(galley.rows, Int.max_value(), page_height)
+  }
+
+  for at in 1..misfit {
+    if blocks[at].starts_page and blocks[at - 1].keep_with_next { return at }
+  }
+
+  if misfit < blocks.size { misfit } else { none }
 }
 
 // A section can start with this row at `top`, and the page can then be finished.
@@ -377,7 +388,7 @@ fn pour_rows(
   :stretch(stretch)
 }
 
-// Where the next section starts, if the page has room to go on.
+// Where the next section starts, if the page may go on and has room to.
 fn room_beneath(
   blocks: [Block],
   galley: Galley,
@@ -405,6 +416,8 @@ fn room_beneath(
   claim never panics
 
   row = try galley.rows.get(end)
+  if galleys.starts_page(blocks, row) { return none }
+
   top = stacking.top_beneath(blocks, above, blocks[row.block], column_count)
   proof galleys.next_end_decides(blocks, galley, page_height, end, top)
   if least_room(galley, end) <= page_height - top { top } else { none }

@@ -5,7 +5,11 @@ import columns { Block, Layout, PageProblem, Piece, Section, Stretch }
 fn solid(height: Int) -> Block { Block { lines: [height] } }
 fn wide(height: Int) -> Block { Block { lines: [height], spans_columns: true } }
 fn kept(block: Block) -> Block { Block { ..block, keep_with_next: true } }
+fn marked(block: Block) -> Block { Block { ..block, starts_page: true } }
 fn links(count: Size) -> List<Block> { List.filled(count, solid(20)) }
+
+// The first of these starts a page.
+fn chapter(link_count: Size) -> List<Block> { [marked(solid(20))] + links(link_count - 1) }
 
 // Its lines are 10 high, and it needs `least` of them on each side of a split.
 fn paragraph(line_count: Size, least: Int) -> Block {
@@ -121,6 +125,66 @@ test "a page takes the lines of no height that come next, unless a margin puts t
 test "the last block may stay with the next, and a full-width block isn't split between pages" {
   expect sketch([kept(each(solid(20), wide(20)))]) == ["20: 0@0"]
   expect sketch([Block { ..paragraph(11, 1), spans_columns: true }]) fails :does_not_fit(0)
+}
+
+test "a marked block starts a page, even if everything would have fitted on one" {
+  blocks = links(4) + chapter(2)
+  expect sketch(blocks) == ["40: 0@0 1@20 | 2@0 3@20", "20: 4@0 | 5@0"]
+  expect limiting_blocks(blocks) == [2, 4]
+  expect sketch(links(6)) == ["60: 0@0 1@20 2@40 | 3@0 4@20 5@40"]
+}
+
+test "a layout with no pages ignores the mark" {
+  layout = columns.balance(links(4) + chapter(2), 2)
+  expect layout == columns.balance(links(6), 2) and layout.height == 60
+}
+
+test "a marked full-width heading starts its page with no margin above it" {
+  heading = Block { ..marked(kept(wide(20))), margin_top: 10, margin_bottom: 10 }
+  expect sketch(links(3) + [heading] + links(4))
+    == ["40: 0@0 1@20 | 2@0", "70: 3@0 / 4@30 5@50 | 6@30 7@50"]
+}
+
+test "a marked block of either width starts a page after a full-width one" {
+  next = Block { ..marked(each(solid(20), wide(20))), margin_top: 7 }
+  expect sketch([Block { ..wide(20), margin_bottom: 5 }, next]) == ["20: 0@0", "20: 1@0"]
+}
+
+test "the pages before a marked block still take as many lines as they can" {
+  expect sketch(links(12) + chapter(1))
+    == ["100: 0@0 1@20 2@40 3@60 4@80 | 5@0 6@20 7@40 8@60 9@80", "20: 10@0 | 11@0", "20: 12@0"]
+}
+
+test "the mark never makes an empty page" {
+  expect sketch(links(10) + chapter(10)) == sketch(links(20))
+  expect columns.paginate(links(10) + chapter(10), 2, 100).map(page => page.height) == [100, 100]
+  expect sketch(List.filled(3, marked(solid(20)))) == ["20: 0@0", "20: 1@0", "20: 2@0"]
+}
+
+test "a block of no height may start a page, or have one to itself before a marked block" {
+  expect sketch([solid(0), marked(solid(0)), solid(20)]) == ["0: 0@0", "20: 1@0 | 2@0"]
+}
+
+test "a marked paragraph may still be split across columns and pages" {
+  expect sketch([solid(20), marked(paragraph(25, 2))])
+    == ["20: 0@0", "100: 1[0..10]@0 | 1[10..20]@0", "30: 1[20..23]@0 | 1[23..25]@0"]
+}
+
+test "a marked block that's too tall is refused" {
+  expect sketch([solid(20), marked(solid(101)), solid(20)]) fails :does_not_fit(1)
+}
+
+test "a marked block is refused at any height if the one before stays with it" {
+  blocks = [solid(20), kept(each(solid(20), wide(20))), marked(each(solid(20), wide(20)))]
+  expect sketch(blocks, each(100, Int.max_value())) fails :does_not_fit(2)
+  expect columns.balance(blocks, 2).height <= 60
+}
+
+test "of such a block and one that's too tall, the first is named" {
+  pair: List<Block> = [kept(solid(20)), marked(solid(20))]
+  expect sketch(pair + [solid(101)]) fails :does_not_fit(1)
+  expect sketch([solid(101)] + pair) fails :does_not_fit(0)
+  expect sketch(pair + pair) fails :does_not_fit(1)
 }
 
 test "no blocks make no pages" { expect columns.paginate([], 2, 100).is_empty() }
