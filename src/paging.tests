@@ -3,11 +3,12 @@
 
 import random
 import ./search { Row }
-import ../tests/drawing { random_blocks }
+import ../tests/drawing { random_blocks, with_page_marks }
 
 // Lays out a page with just these rows, if its pieces can have the lines that they need.
 fn lay_out(blocks: [Block], rows: [Row], column_count: Int) -> Layout? {
   if rows[0].min_rows > rows.size { return none }
+  if rows[1..].any(row => row.line == 0 and blocks[row.block].starts_page) { return none }
 
   var sections = List<Section>(), at: Size = 0
   while at < rows.size {
@@ -51,7 +52,7 @@ fn slow_pages(blocks: [Block], column_count: Int, page_height: Int) -> List<Layo
   rests[0]
 }
 
-test "pages are those that laying out every run of lines finds" (seed: u64) {
+fn check_pages(seed: u64, has_marks: Bool) {
   var rng = random.new(seed), blocks = List<Block>()
   for part in 0..4 { blocks.append(random_blocks(seed +% u64(part), 10)) }
   for edit block in blocks {
@@ -59,6 +60,7 @@ test "pages are those that laying out every run of lines finds" (seed: u64) {
     if rng.below(8) == 0 { block.spans_columns = true }
   }
 
+  if has_marks { blocks = with_page_marks(blocks, seed) }
   for column_count in 1..=4 {
     page_height = 15 + rng.below(35)
     if slow_pages(blocks, column_count, page_height) is some(pages) {
@@ -72,4 +74,12 @@ test "pages are those that laying out every run of lines finds" (seed: u64) {
       expect fill_pages(blocks, column_count, page_height) fails :does_not_fit(refused)
     }
   }
+}
+
+test "pages are those that laying out every run of lines finds" (seed: u64) {
+  check_pages(seed, has_marks: false)
+}
+
+test "so are those of blocks that are marked to start a page" (seed: u64) {
+  check_pages(seed, has_marks: true)
 }

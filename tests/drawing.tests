@@ -40,3 +40,17 @@ pub fn random_blocks(seed: u64, total_lines: Size = 10) -> List<Block> {
 
   blocks
 }
+
+// Marks a few, some or all of the blocks to start a page. Most of those before them are let go, or
+// nearly all long inputs would be refused.
+pub fn with_page_marks(take blocks: List<Block>, seed: u64) -> List<Block> {
+  var rng = random.new(seed +% 1), marked = blocks
+  odds = 1 + rng.below(6)
+  for at in 0..marked.size {
+    if rng.below(odds) > 0 { continue }
+    marked[at].starts_page = true
+    if at > 0 and rng.below(8) > 0 { marked[at - 1].keep_with_next = false }
+  }
+
+  marked
+}

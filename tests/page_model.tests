@@ -2,7 +2,7 @@
 // columns.
 
 import columns { Block, Layout, Piece, Stretch }
-import ./drawing { random_blocks }
+import ./drawing { random_blocks, with_page_marks }
 
 data Line { block: Size, index: Size }
 data Arrangement { height: Int, columns: List<List<Piece>> }
@@ -147,6 +147,10 @@ fn model_of(blocks: [Block], column_count: Int) -> Model {
   choices = List.filled_by(lines.size, start => List.filled_by(lines.size + 1, end => {
     if end <= start or (end < lines.size and not can_break_before(blocks, lines[end])) {
       List<Layout>()
+    } else if lines[start + 1..end].any(
+      line => line.index == 0 and blocks[line.block].starts_page
+    ) {
+      List<Layout>()
     } else {
       layouts(blocks, lines[start..end], column_count, [])
     }
@@ -209,6 +213,13 @@ test "pages are among those that trying every break finds, or none can be found"
   }
 }
 
+test "so are those of blocks that are marked to start a page" (seed: u64) {
+  blocks = with_page_marks(random_blocks(seed, 8), seed)
+  for column_count in 1..=3 {
+    check_heights(blocks, column_count, List.filled_by(24, at => at + 1) + [Int.max_value()])
+  }
+}
+
 test "so are those whose lengths add up to nearly the largest Int" (seed: u64) {
   small = random_blocks(seed, 6)
   total = small.sum(block => block.margin_top + block.lines.sum() + block.margin_bottom)
@@ -229,5 +240,38 @@ test "a layout that fits comes back unchanged as the only page" (seed: u64) {
   for column_count in 1..=5 {
     layout = columns.balance(blocks, column_count)
     expect columns.paginate(blocks, column_count, max(layout.height, 1)) == [layout]
+  }
+}
+
+test "a layout with no pages is the same whichever blocks are marked" (seed: u64) {
+  blocks = with_page_marks(random_blocks(seed, 60), seed)
+  unmarked = blocks.map(block => Block { ..block, starts_page: false })
+  for column_count in 1..=5 {
+    expect columns.balance(blocks, column_count) == columns.balance(unmarked, column_count)
+  }
+}
+
+fn first_piece(page: Layout) -> Piece {
+  match page.sections[0] {
+    :full_width(piece) => piece
+    :stretch(stretch) => stretch.columns[0][0]
+  }
+}
+
+test "marking blocks that would have started a page anyway changes nothing" (seed: u64) {
+  blocks = random_blocks(seed, 60)
+  for column_count in 1..=3 {
+    for page_height in [20, 30, 45, 70, 200] {
+      pages = columns.paginate(blocks, column_count, page_height) catch :does_not_fit(..) {
+        continue
+      }
+
+      var marked = copy blocks
+      for page in pages {
+        if first_piece(page).first_line > 0 { continue }
+        marked[first_piece(page).block].starts_page = true
+        expect columns.paginate(marked, column_count, page_height) == pages
+      }
+    }
   }
 }
