@@ -72,6 +72,18 @@ fn check_drawn() {
   )
 }
 
+// The heights have no pattern, and every chapter has the same ones.
+fn check_chapters(chapter_size: Size) {
+  var rng = random.new(1), chapter = List<Block>()
+  for at in 0..chapter_size {
+    chapter.push(Block { lines: [1 + rng.below(1000)], starts_page: at == 0 })
+  }
+
+  blocks = List.filled_by(size, at => chapter[at % chapter_size])
+  height = columns.balance(chapter, 3).height
+  check("chapters of {chapter_size}", blocks, 3, Int.max_value(), size / chapter_size, height)
+}
+
 fn main() {
   entry = Block { lines: [16], margin_top: 4 }
   entries = List.filled(size, entry)
@@ -80,6 +92,16 @@ fn main() {
   check("a column for each entry", entries, Int.max_value(), 700, 1, 16)
   check("an index on one page", entries, 4, Int.max_value(), 1, size / 4 * 20 - 4)
   check_drawn()
+
+  for chapter_size in [1, 2, 10, 1000, size / 2] { check_chapters(chapter_size) }
+  title = Block { ..entry, starts_page: true }
+  check("an index and then a chapter", entries + [title], 3, 700, size.ceil_div(105) + 1, 16)
+  check_refused(
+    "an index that stays with a chapter",
+    entries + [Block { ..entry, keep_with_next: true }, title],
+    700,
+    size + 1,
+  )
 
   paragraph = Block {
     lines: List.filled(size, 16),
