@@ -44,13 +44,13 @@ pub fn balance(blocks: [Block], column_count: Int) -> Layout fails Problem {
 }
 
 // Lays the blocks out on pages that are at most `page_height` high. Each page in turn takes as many
-// lines as it can, and is balanced.
+// lines as it can, up to a block that's marked to start the next, and is balanced.
 pub fn paginate(blocks: [Block], column_count: Int, page_height: Int) -> List<Layout>
     fails Problem | PageProblem {
   spec is_sound = input.is_acceptable(blocks, column_count)
   claim succeeds
     == (is_sound and page_height > 0 and rules.can_paginate(blocks, column_count, page_height))
-  claim succeeds == (is_sound and page_height > 0 and rules.fit_single_columns(blocks, page_height))
+  claim succeeds == (is_sound and page_height > 0 and rules.fit_pages(blocks, page_height))
   claim if fails input.Problem(problem) { input.is_first_problem(blocks, column_count, problem) }
   claim if fails paging.PageProblem(problem) {
     is_sound and paging.is_page_problem(blocks, page_height, problem)

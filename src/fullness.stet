@@ -5,6 +5,7 @@ import ./cutting { row_at }
 import ./dividing
 import ./galleys { Galley, holds_rows, is_galley, is_wide, leaves_no_room, place_at }
 import ./input { Block }
+import ./marking
 import ./optimality
 import ./rules { block_start, extent, is_before, page_end, page_start }
 import ./search { can_hold }
@@ -160,6 +161,8 @@ proof fn longer_is_squeezed(
     page_end(blocks, longer),
     longer.height,
   )
+  marking.sections_are_on_the_page(blocks, column_count, page_height, longer)
+  prove rules.passes_no_mark(blocks, extent(blocks, theirs).first, extent(blocks, theirs).end)
   section_is_held(blocks, galley, column_count, page_height, theirs, start, page_height)
   section_is_held(blocks, galley, column_count, page_height, own, start, page_height)
   if their_end < end { galleys.parts_are_rows(blocks, rows, their_end, end) }
@@ -167,6 +170,7 @@ proof fn longer_is_squeezed(
   below = longer.sections[at + 1]
   prove rules.follows_beneath(blocks, theirs, below)
   prove their_end < rows.size and rows[their_end].block == extent(blocks, below).first.block
+  prove not galleys.is_marked(blocks, rows[their_end])
   if own is :stretch(..) {
     galleys.stretch_is_narrow(blocks, galley, page_height, start)
     prove their_end == galley.stretch_end[start]
@@ -202,6 +206,7 @@ proof fn room_is_higher(
   require leaves_no_room(blocks, galley, page_height, above, end),
     galleys.has_room(galley, page_height, end, top)
   require 0 <= end < galley.rows.size, galley.rows[end].block < blocks.size
+  require not galleys.is_marked(blocks, galley.rows[end])
 
   spec next = blocks[galley.rows[end].block]
   claim any lower: Int {
@@ -229,7 +234,10 @@ proof fn section_is_held(
   spec end = row_at(rows, room.end)
   claim start < end and place_at(blocks, rows, end) == room.end
   claim (section is :full_width(..)) == is_wide(blocks, rows[start])
-  claim if section is :stretch(..) { end <= galley.stretch_end[start] }
+  claim if section is :stretch(..) and rules.passes_no_mark(blocks, room.first, room.end) {
+    end <= galley.stretch_end[start]
+  }
+
   claim if section is :stretch(..) and room.bottom <= lowest {
     can_hold(rows[start..end], 0, column_count, lowest - room.top)
   }

@@ -45,11 +45,25 @@ pub spec fn is_galley(blocks: [Block], galley: Galley, page_height: Int) -> Bool
   are_all_rows(blocks, rows)
     and search.are_starts(rows, page_height, galley.can_end)
     and are_next_marked(galley.can_end[..rows.size], galley.next_end)
-    and are_next_marked(rows.map(row => is_wide(blocks, row)), galley.stretch_end)
+    and are_next_marked(
+      rows.map(row => is_wide(blocks, row) or is_marked(blocks, row)),
+      galley.stretch_end,
+    )
 }
 
 pub spec fn is_wide(blocks: [Block], row: Row) -> Bool {
   row.block < blocks.size and blocks[row.block].spans_columns
+}
+
+// It's the first line of a block that's marked to start a page.
+pub spec fn is_marked(blocks: [Block], row: Row) -> Bool {
+  row.line == 0 and row.block < blocks.size and blocks[row.block].starts_page
+}
+
+pub spec fn can_end_at_marks(blocks: [Block], galley: Galley) -> Bool {
+  galley.rows.size < galley.can_end.size and every at in 0..galley.rows.size {
+    if is_marked(blocks, galley.rows[at]) { galley.can_end[at] }
+  }
 }
 
 spec fn are_next_marked(marks: [Bool], next: [Size]) -> Bool {
@@ -133,7 +147,7 @@ pub spec fn could_take_whole(
   0 <= start <= end and search.can_hold(galley.rows[start..end], 0, column_count, height)
 }
 
-// There's no row from `end` on, or no room for them beneath the section.
+// There's no row from `end` on, or they start a page, or there's no room beneath the section.
 pub spec fn leaves_no_room(
   blocks: [Block],
   galley: Galley,
@@ -142,6 +156,8 @@ pub spec fn leaves_no_room(
   end: Int,
 ) -> Bool {
   row = galley.rows.get(end) else return true
+  if is_marked(blocks, row) { return true }
+
   blocks.get(row.block) is some(next) and any top: Int {
     rules.is_top_beneath(blocks, above, next, top) and not has_room(galley, page_height, end, top)
   }
@@ -206,7 +222,7 @@ pub proof fn parts_are_rows(blocks: [Block], rows: [Row], start: Int, end: Int) 
   claim rules.is_before(place_at(blocks, rows, start), place_at(blocks, rows, end))
 }
 
-// The rows from one that isn't full-width up to the next that is.
+// The rows from one that isn't full-width up to the next that is, or that starts a page.
 pub proof fn stretch_is_narrow(blocks: [Block], galley: Galley, page_height: Int, start: Int) {
   spec rows = galley.rows
 
@@ -216,7 +232,7 @@ pub proof fn stretch_is_narrow(blocks: [Block], galley: Galley, page_height: Int
   spec end = galley.stretch_end[start]
   claim start < end <= rows.size
   claim end == rows.size
-    or (is_wide(blocks, rows[end])
+    or ((is_wide(blocks, rows[end]) or is_marked(blocks, rows[end]))
       and rows[end].line == 0
       and rows[end].block == rows[end - 1].block + 1)
   claim every at in start..end { not is_wide(blocks, rows[at]) }
@@ -227,13 +243,47 @@ pub proof fn stretch_is_narrow(blocks: [Block], galley: Galley, page_height: Int
   }
 }
 
+// A stretch that goes no further than the galley says has no block that would interrupt it.
+pub proof fn stretch_is_unbroken(
+  blocks: [Block],
+  galley: Galley,
+  page_height: Int,
+  start: Int,
+  end: Int,
+) {
+  spec rows = galley.rows
+
+  require is_galley(blocks, galley, page_height), 0 <= start < end <= rows.size
+  require not is_wide(blocks, rows[start]), end <= galley.stretch_end[start]
+
+  spec first = place_at(blocks, rows, start)
+  spec last = place_at(blocks, rows, end)
+  claim rules.are_narrow(blocks, first, last) and rules.passes_no_mark(blocks, first, last)
+
+  prove last == flow.place_below(blocks, rows[end - 1])
+  prove every at in start + 1..end {
+    not is_wide(blocks, rows[at]) and not is_marked(blocks, rows[at])
+  }
+
+  prove every block in rows[start].block + 1..=rows[end - 1].block {
+    not blocks[block].spans_columns and not blocks[block].starts_page
+  } by {
+    block_has_a_row(blocks, rows, start, end - 1, block)
+  }
+}
+
 proof fn block_has_a_row(blocks: [Block], rows: [Row], start: Int, last: Int, block: Int) {
   require flow.are_rows_of(blocks, rows), 0 <= start <= last < rows.size
   require rows[start].block <= block <= rows[last].block
-  claim any at in start..last + 1 { rows[at].block == block }
+  claim any at in start..last + 1 {
+    rows[at].block == block and (at == start or rows[at].line == 0)
+  }
+
   decreases last
 
-  if block < rows[last].block { block_has_a_row(blocks, rows, start, last - 1, block) }
+  if start < last and block <= rows[last - 1].block {
+    block_has_a_row(blocks, rows, start, last - 1, block)
+  }
 }
 
 // The next place where a page can end is the one that needs the least room.
@@ -298,6 +348,7 @@ pub proof fn one_column_reaches(
   require 0 <= start < galley.stretch_end[start] <= rows.size,
     not is_wide(blocks, rows[start]),
     column_count > 0
+  require can_end_at_marks(blocks, galley)
 
   spec rest = rows[start..galley.stretch_end[start]]
   spec soonest = soonest_room(galley, page_height, start, top)
@@ -319,7 +370,7 @@ pub proof fn one_column_reaches(
   prove search.is_break(rest, size)
 
   end = start + rest.size
-  if soonest > end {
+  if soonest > end and not galley.can_end[end] {
     beneath = top + rows[end].top - rows[start].top
     room_is_left(blocks, galley, page_height, start, top, end, soonest)
     next_end_decides(blocks, galley, page_height, end, beneath)

@@ -8,6 +8,7 @@ import ./flow
 import ./fullness
 import ./galleys { Galley, has_room, holds_rows, is_galley, is_room, is_wide, place_at }
 import ./input { Block }
+import ./marking
 import ./reach
 import ./rules { block_start, extent }
 import ./search { can_hold }
@@ -33,8 +34,8 @@ pub spec fn is_page_problem(blocks: [Block], page_height: Int, problem: PageProb
     :no_page_height => page_height < 1
     :does_not_fit(at) => page_height > 0
       and 0 <= at < blocks.size
-      and rules.fit_single_columns(blocks[..at], page_height)
-      and not rules.fit_single_columns(blocks[..at + 1], page_height)
+      and rules.fit_pages(blocks[..at], page_height)
+      and not rules.fit_pages(blocks[..at + 1], page_height)
   }
 }
 
@@ -46,7 +47,7 @@ pub fn fill_pages(blocks: [Block], column_count: Int, page_height: Int) -> List<
     fails PageProblem {
   proved require bounds.fit_an_int(blocks) and column_count > 0
   claim succeeds == (page_height > 0 and rules.can_paginate(blocks, column_count, page_height))
-  claim succeeds == (page_height > 0 and rules.fit_single_columns(blocks, page_height))
+  claim succeeds == (page_height > 0 and rules.fit_pages(blocks, page_height))
   claim if fails PageProblem(problem) { is_page_problem(blocks, page_height, problem) }
   claim if succeeds {
     rules.are_pages(
@@ -74,8 +75,10 @@ pub fn fill_pages(blocks: [Block], column_count: Int, page_height: Int) -> List<
 
   galley = galleys.galley_of(blocks, page_height)
   proof dividing.galley_misses_nothing(blocks, galley, column_count, page_height)
+  proof marking.pages_need_free_marks(blocks, column_count, page_height)
   if first_unplaced(blocks, galley, page_height) is some(block) { fail :does_not_fit(block) }
 
+  proof marking.pages_can_end_at_marks(blocks, galley, page_height)
   var pages = List<Layout>(), start: Size = 0
   while start < galley.rows.size {
     // The rest can always be laid out.
@@ -100,13 +103,34 @@ pub fn fill_pages(blocks: [Block], column_count: Int, page_height: Int) -> List<
 // The first block that can't be put on pages along with those before it. Either there's no room for
 // it, or it starts a page and the one before has to stay with it.
 fn first_unplaced(blocks: [Block], galley: Galley, page_height: Int) -> Size? {
+  proved require is_galley(blocks, galley, page_height) and page_height > 0
+  proved require galley.can_end[0] == can_hold(galley.rows, 0, Int.max_value(), page_height)
+  claim (result is none) == (galley.can_end[0] and rules.are_marks_free(blocks))
+  claim (result is none) == rules.fit_pages(blocks, page_height)
+  claim if result is some(block) { is_page_problem(blocks, page_height, :does_not_fit(block)) }
+  claim never panics
+
+  proof stretches.first_blocks_decide(blocks, galley.rows, blocks.size, page_height)
   misfit = if galley.can_end[0] {
     blocks.size
   } else {
     stretches.first_misfit(galley.rows, Int.max_value(), page_height)
   }
 
+  proof stretches.first_blocks_decide(
+    blocks,
+    galley.rows,
+    min(misfit + 1, blocks.size),
+    page_height,
+  )
+  prove every block in 0..=misfit { rules.fit_single_columns(blocks[..block], page_height) } by {
+    stretches.first_blocks_decide(blocks, galley.rows, block, page_height)
+    stretches.fewer_blocks_are_held(blocks, galley.rows, block, misfit, page_height)
+  }
+
   for at in 1..misfit {
+    invariant rules.are_marks_free(blocks[..at])
+
     if blocks[at].starts_page and blocks[at - 1].keep_with_next { return at }
   }
 
@@ -136,6 +160,7 @@ spec fn goes_beneath(
   top: Int,
 ) -> Bool {
   can_start(blocks, galley, page_height, start, top)
+    and not galleys.is_marked(blocks, galley.rows[start])
     and top >= extent(blocks, above).bottom
     and (above is :full_width(..) or is_wide(blocks, galley.rows[start]))
     and rules.is_top_beneath(blocks, above, blocks[galley.rows[start].block], top)
@@ -152,6 +177,11 @@ spec fn is_placed(
 ) -> Bool {
   holds_rows(blocks, galley, column_count, placed.section, start, placed.end, top)
     and 0 <= extent(blocks, placed.section).bottom <= page_height
+    and rules.passes_no_mark(
+      blocks,
+      extent(blocks, placed.section).first,
+      extent(blocks, placed.section).end,
+    )
     and if placed.next_top is some(next_top) {
       goes_beneath(blocks, galley, page_height, placed.section, placed.end, next_top)
     } else {
@@ -172,6 +202,7 @@ fn fill_page(
   page_height: Int,
 ) -> (Layout, Size) {
   proved require is_galley(blocks, galley, page_height) and column_count > 0 and page_height > 0
+  proved require galleys.can_end_at_marks(blocks, galley)
   proved require start < galley.rows.size and galley.can_end[start]
   claim start < result.1 <= galley.rows.size and galley.can_end[result.1]
   claim rules.is_page(blocks, column_count, page_height, result.0)
@@ -189,6 +220,7 @@ fn fill_page(
     invariant start + sections.size <= at and can_start(blocks, galley, page_height, at, top)
     invariant rules.are_stacked(blocks, sections, first, place_at(blocks, galley.rows, at), height)
     invariant every section in sections { rules.is_section(blocks, column_count, section) }
+    invariant rules.passes_no_mark(blocks, first, place_at(blocks, galley.rows, at))
     invariant if sections.last() is some(above) {
       goes_beneath(blocks, galley, page_height, above, at, top)
     } else {
@@ -229,6 +261,7 @@ fn place_full_width(
   proved require is_galley(blocks, galley, page_height) and page_height > 0
   proved require can_start(blocks, galley, page_height, start, top)
     and is_wide(blocks, galley.rows[start])
+  proved require galleys.can_end_at_marks(blocks, galley)
   claim is_placed(blocks, galley, column_count, page_height, start, top, result)
   claim never panics
 
@@ -271,6 +304,7 @@ fn place_stretch(
   proved require is_galley(blocks, galley, page_height) and column_count > 0 and page_height > 0
   proved require can_start(blocks, galley, page_height, start, top)
     and not is_wide(blocks, galley.rows[start])
+  proved require galleys.can_end_at_marks(blocks, galley)
   claim is_placed(blocks, galley, column_count, page_height, start, top, result)
   claim terminates
   claim never panics
@@ -369,10 +403,11 @@ fn pour_rows(
   claim result is :stretch(..) and bounds.is_section_within(blocks, result)
   claim holds_rows(blocks, galley, column_count, result, start, end, top)
   claim 0 <= extent(blocks, result).bottom <= page_height
+  claim rules.passes_no_mark(blocks, extent(blocks, result).first, extent(blocks, result).end)
   claim terminates
   claim never panics
 
-  proof galleys.stretch_is_narrow(blocks, galley, page_height, start)
+  proof galleys.stretch_is_unbroken(blocks, galley, page_height, start, end)
   proof galleys.parts_are_rows(blocks, galley.rows, start, end)
   rows = galley.rows[start..end]
   stretch = stretches.pour(blocks, rows, column_count, top)
@@ -380,11 +415,6 @@ fn pour_rows(
     search.taller_columns_hold(rows, 0, column_count, page_height - top, stretch.height - 1)
   }
 
-  prove rules.are_narrow(
-    blocks,
-    place_at(blocks, galley.rows, start),
-    place_at(blocks, galley.rows, end),
-  )
   :stretch(stretch)
 }
 
@@ -404,7 +434,8 @@ fn room_beneath(
     and bounds.is_section_within(blocks, above)
   proved require extent(blocks, above).end == place_at(blocks, galley.rows, end)
   proved require if galley.rows.get(end) is some(row) {
-    row.line == 0 and (above is :full_width(..) or is_wide(blocks, row))
+    row.line == 0
+      and (above is :full_width(..) or is_wide(blocks, row) or galleys.is_marked(blocks, row))
   }
 
   claim if result is some(top) {

@@ -323,8 +323,17 @@ pub spec fn parts_kept_blocks(blocks: [Block], place: Place) -> Bool {
   place.line == 0 and 0 < place.block < blocks.size and blocks[place.block - 1].keep_with_next
 }
 
-// A page is a layout of some lines that's no taller than was asked. Its pieces see to it that a
-// split at its top or its foot is allowed.
+// No block that's marked to start a page begins after `first` and before `end`.
+pub spec fn passes_no_mark(blocks: [Block], first: Place, end: Place) -> Bool {
+  every at, block in blocks {
+    if is_before(first, block_start(at)) and is_before(block_start(at), end) {
+      not block.starts_page
+    }
+  }
+}
+
+// A page is a layout of some lines that's no taller than was asked, and has no marked block's start
+// but at its own. Its pieces see to it that a split at its top or its foot is allowed.
 pub spec fn is_page(blocks: [Block], column_count: Int, page_height: Int, page: Layout) -> Bool {
   page.sections.size > 0
     and page.height <= page_height
@@ -337,6 +346,7 @@ pub spec fn is_page(blocks: [Block], column_count: Int, page_height: Int, page: 
     )
     and (every section in page.sections { is_section(blocks, column_count, section) })
     and not parts_kept_blocks(blocks, page_end(blocks, page))
+    and passes_no_mark(blocks, page_start(blocks, page), page_end(blocks, page))
 }
 
 // The pages hold the lines from `first` up to `end`, and each takes up where the last left off.
@@ -415,8 +425,19 @@ pub spec fn can_paginate(blocks: [Block], column_count: Int, page_height: Int) -
   }
 }
 
-// The blocks would fit on pages that were each one column. `paginate` claims that this is the same
-// as `can_paginate`, for any number of columns.
+// `paginate` claims that this is the same as `can_paginate`, for any number of columns.
+pub spec fn fit_pages(blocks: [Block], page_height: Int) -> Bool {
+  are_marks_free(blocks) and fit_single_columns(blocks, page_height)
+}
+
+// No block stays with one that's marked to start a page.
+pub spec fn are_marks_free(blocks: [Block]) -> Bool {
+  every at in 1..blocks.size {
+    not (blocks[at].starts_page and blocks[at - 1].keep_with_next)
+  }
+}
+
+// The blocks would fit on pages that were each one column, if none were marked.
 pub spec fn fit_single_columns(blocks: [Block], page_height: Int) -> Bool {
   blocks.size == 0
     or can_arrange(

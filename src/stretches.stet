@@ -296,6 +296,31 @@ pub proof fn first_blocks_decide(blocks: [Block], rows: [Row], block: Int, heigh
   }
 }
 
+// If the galley's rows before a block fit, so do those before an earlier one.
+pub proof fn fewer_blocks_are_held(
+  blocks: [Block],
+  rows: [Row],
+  sooner: Int,
+  block: Int,
+  height: Int,
+) {
+  spec first = block_start(0)
+  spec end = block_start(blocks.size)
+
+  require bounds.fit_an_int(blocks),
+    suit_code(blocks, rows, 0, height),
+    sooner <= block <= blocks.size
+  require are_rows_between(blocks, first, end, rows), flow.is_in_order(rows)
+
+  claim if sooner > 0 and holds_before(rows, block, Int.max_value(), height) {
+    holds_before(rows, sooner, Int.max_value(), height)
+  }
+
+  prefix_decides(blocks, first, end, rows, block, Int.max_value(), 0, height)
+  prefix_decides(blocks, first, end, rows, sooner, Int.max_value(), 0, height)
+  optimality.fewer_blocks_fit(blocks, first, block_start(block), Int.max_value(), 0, height)
+}
+
 // The columns follow the rules, and hold the rows before `end`.
 spec fn hold_rows(
   blocks: [Block],
