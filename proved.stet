@@ -2,8 +2,9 @@
 // `paginate`, so a slip in a rule of src/rules.stet that let a layout do such harm would show up
 // here.
 
-import ./columns { Block, PageProblem, Section, Stretch }
+import ./columns { Block, Layout, PageProblem, Section, Stretch }
 import ./src/bounds
+import ./src/marking
 import ./src/optimality
 import ./src/reading
 import ./src/rules { block_start, cut_before }
@@ -151,6 +152,45 @@ pub proof fn nothing_overlaps_on_a_page(blocks: [Block], column_count: Int, page
         rules.page_end(blocks, page),
         page.height,
       )
+    }
+  }
+}
+
+// The first thing that's read on the page is this block's first line, and it's at the very top.
+spec fn opens_with(page: Layout, block: Int) -> Bool {
+  page.sections.first() is some(section)
+    and columns_of(section).first() is some(pieces)
+    and pieces.first() is some(piece)
+    and piece.block == block
+    and piece.first_line == 0
+    and piece.top == 0
+}
+
+// Every marked block begins at the top of a page, with nothing before it. That never takes it away
+// from a block that was to stay with it.
+pub proof fn marked_blocks_open_pages(blocks: [Block], column_count: Int, page_height: Int) {
+  claim if columns.paginate(blocks, column_count, page_height) returns pages {
+    every at, block in blocks {
+      if block.starts_page {
+        (any page in pages { opens_with(page, at) })
+          and (at == 0 or not blocks[at - 1].keep_with_next)
+      }
+    }
+  }
+
+  if columns.paginate(blocks, column_count, page_height) returns pages {
+    prove every at, block in blocks {
+      if block.starts_page {
+        any page in pages { opens_with(page, at) }
+      }
+    } by {
+      marking.marked_block_starts_a_page(blocks, column_count, page_height, pages, at, pages.size)
+      prove every page in pages {
+        if rules.page_start(blocks, page) == block_start(at) { opens_with(page, at) }
+      } by {
+        prove rules.is_page(blocks, column_count, page_height, page)
+        prove rules.is_section(blocks, column_count, page.sections[0])
+      }
     }
   }
 }
