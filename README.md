@@ -51,7 +51,7 @@ That layout is 136 high. To put the same blocks on pages of 135:
 ```stet
 fn main() {
   pages = columns.paginate(blocks, 2, 135) catch columns.PageProblem(:does_not_fit(block)) {
-    Console.print("block {block} needs a taller page")
+    Console.print("block {block} can't be placed")
     return
   }
 
@@ -86,12 +86,13 @@ The calls are `balance(blocks, column_count)` and `paginate(blocks, column_count
 | `min_lines_before`, `min_lines_after` | 1 | The fewest lines in the piece on that side of a split (orphans and widows). |
 | `keep_with_next` | false | The block ends in the column where the next one starts. If either is full-width, they're just kept on one page. |
 | `spans_columns` | false | The block runs across all the columns, which restart beneath it. |
+| `starts_page` | false | The block begins at the top of a page, as a chapter's title does. `balance` ignores it. |
 
 Either call fails with a `Problem` if there are no columns, a block has no lines, a number is negative, a split point isn't between two lines, or all the lengths add up to more than an Int holds.
 
 If there's no such problem, `paginate` may fail with a `PageProblem`:
 - `:no_page_height` if the page height is below 1.
-- `:does_not_fit(block)` if there's no way to divide the content into pages. No rule is relaxed to make it fit. This is the first block that can't be placed: those before it, given alone, would be accepted, and with it they wouldn't.
+- `:does_not_fit(block)` if there's no way to divide the content into pages. No rule is relaxed to make it fit. This is the first block that can't be placed: those before it, given alone, would be accepted, and with it they wouldn't. Usually it needs a taller page. But no height will do if it has `starts_page` and the block before has `keep_with_next`, so take one of those off.
 
 ## What you get
 A `Layout` has its `height`, and its `sections` from the top. Each is a full-width `Piece`, or a `Stretch` of the blocks between those, which has:
@@ -104,13 +105,14 @@ A `Piece` has its `block`'s index, its lines from `first_line` up to but not inc
 ## Pages
 `paginate` returns a `Layout` for each page, in order. None is empty or taller than you asked, and with no blocks there are no pages. Tops are measured from the page's top, while block and line numbers still refer to the whole input.
 - A page ends between blocks, or where a paragraph may be split, with its minimum lines on both sides. It never ends within a full-width block, or just after a block that stays with the next, unless that's the last.
-- From the first on, each page takes as many lines as it can, including those of no height, so long as the rest can still be laid out. That alone decides, even if another choice would save a page later. So if `balance` gives a layout that has some blocks and fits, that's the only page.
+- A block with `starts_page` is the first thing on its page, at 0, whether or not it's full-width. The page before ends there, even if it has room left. The mark never makes an empty page, so it changes nothing on the first block, or on one that would have started a page anyway. A marked paragraph may still be split across columns and pages.
+- Otherwise, from the first on, each page takes as many lines as it can, including those of no height, so long as the rest can still be laid out. That alone decides, even if another choice would save a page later. So if `balance` gives a layout that has some blocks and fits, and none after the first is marked, that's the only page.
 - Every page is balanced, including the last. The part of a stretch that's on a page is a `Stretch` of its own, whose limiting block counts only the lines on that page. Its columns aren't rearranged to squeeze in a full-width block beneath.
 
 ## Speed
 The time grows with the number of lines, times the logarithm of their total height, so a finer unit is slower. However many columns you ask for, `balance` lays out a million lines in pixels in about a second, or up to two where the heights and marks have no pattern. Those take about three seconds in 65536ths of a pixel or at the largest lengths.
 
-`paginate` takes about as long on very large pages. On pages of ordinary size, a million lines take less than a second, even as one paragraph, and refusing them takes about a tenth of one. The slow case is a stretch that stays with a full-width block, where only a bottom margin keeps that block off the page. That part of the stretch is balanced twice, so if one page has all million lines, and they have no pattern, it takes three to four seconds.
+`paginate` takes about as long on very large pages. On pages of ordinary size, a million lines take less than a second, even as one paragraph, and refusing them takes about a tenth of one. With every block marked to start a page, they take about a second. The slow case is a stretch that stays with a full-width block, where only a bottom margin keeps that block off the page. That part of the stretch is balanced twice, so if one page has all million lines, and they have no pattern, it takes three to four seconds.
 
 ## What's proved
 These hold of every layout that `balance` returns, and of every page, for the lines that are on it. src/rules.stet states them, and proved.stet checks that those rules add up to what a caller expects.
@@ -130,10 +132,11 @@ These hold of the pages that `paginate` returns.
 - No page is empty or taller than you asked, and no piece lies outside that height.
 - Reading page after page gives the original order, with no line lost or repeated.
 - A page ends within a block only where that allows a split, with the requested lines on each side. None but the last ends just after a block that stays with the next.
-- With the same sections above its last one, no page could take more lines and leave a rest that can be laid out. The exception is a longer page that squeezes in a full-width block, by breaking the stretch above it in one way where another that's just as well balanced would put the block lower. The package doesn't search among those.
+- Every marked block begins at the top of a page, at 0, with nothing before it.
+- With the same sections above its last one, no page could take more lines without passing a marked block's start, and leave a rest that can be laid out. The exception is a longer page that squeezes in a full-width block, by breaking the stretch above it in one way where another that's just as well balanced would put the block lower. The package doesn't search among those.
 
 These hold of every call. src/input.stet and src/paging.stet state the refusals.
-- It refuses just the input that's listed above. Content is refused as not fitting only if no way of dividing it into pages keeps the rules. The blocks before the one that's named would be accepted, and with it they wouldn't.
+- It refuses just the input that's listed above. Content is refused as not fitting only if no way of dividing it into pages keeps the rules. A mark causes a refusal only where the block before stays with the marked one. The blocks before the one that's named would be accepted, and with it they wouldn't.
 - A `PageProblem` is reported only where the input has no `Problem`, and `:does_not_fit` only where the page height is at least 1.
 - The input really has the `Problem` that's reported. If that names a block, the block has that problem, and the blocks before it would be accepted. If it's `:too_tall`, the blocks up to some point are otherwise sound, and add up to too much.
 - It ends, and doesn't panic: no sum overflows, and no index is out of range. Running out of memory isn't covered.
@@ -141,7 +144,8 @@ These hold of every call. src/input.stet and src/paging.stet state the refusals.
 ## What's only tested
 - That "the same rules" in the proofs allow every layout that this page does. If src/rules.stet were too strict, a height could be proved least and still be beaten. So layouts of up to ten lines are compared with a separate model that tries every set of breaks, and stretches of sixty with one that tries every column. Pages of up to eight lines in all are compared with a model that tries every end for a page and every set of breaks.
 - That the exception about squeezing is no wider than it has to be: a page takes all that it can with its columns broken just as they would be anywhere else. Inputs of forty lines are compared with a slow version that lays out every run of lines.
-- That a layout which fits comes back unchanged as the only page.
+- That a layout which fits, and has no marks, comes back unchanged as the only page.
+- That the mark changes nothing in what `balance` returns, or on a block that would have started a page anyway. Tests draw inputs of sixty lines. The comparisons of pages above are made both with marks and without.
 - That identical blocks are shared as evenly as their number allows, with the longer columns first. Tests draw stretches of up to thirty, with all kinds of heights and margins.
 - Which layout is chosen, where several are as short, as full and as level as that: how evenly the other columns end in some examples, and that asking for more columns than can be used changes nothing.
 - Which `Problem` is reported where one block has several, and the messages.
