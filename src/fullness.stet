@@ -173,7 +173,6 @@ proof fn longer_is_squeezed(
   prove not galleys.is_marked(blocks, rows[their_end])
   if own is :stretch(..) {
     galleys.stretch_is_narrow(blocks, galley, page_height, start)
-    prove their_end == galley.stretch_end[start]
     galleys.next_end_decides(blocks, galley, page_height, their_end, extent(blocks, below).top)
     least = rows[galley.next_end[their_end] - 1].bottom - rows[their_end].top
     lowest = page_height - blocks[rows[their_end].block].margin_top - least
@@ -189,28 +188,6 @@ proof fn longer_is_squeezed(
         rules.is_squeezed(blocks, column_count, longer.sections, at, own)
       }
     }
-  } else {
-    room_is_higher(blocks, galley, page_height, own, end, extent(blocks, below).top)
-  }
-}
-
-// If there's room at `top` and none beneath the section, the section pushes the next one lower.
-proof fn room_is_higher(
-  blocks: [Block],
-  galley: Galley,
-  page_height: Int,
-  above: Section,
-  end: Int,
-  top: Int,
-) {
-  require leaves_no_room(blocks, galley, page_height, above, end),
-    galleys.has_room(galley, page_height, end, top)
-  require 0 <= end < galley.rows.size, galley.rows[end].block < blocks.size
-  require not galleys.is_marked(blocks, galley.rows[end])
-
-  spec next = blocks[galley.rows[end].block]
-  claim any lower: Int {
-    lower > top and rules.is_top_beneath(blocks, above, next, lower)
   }
 }
 

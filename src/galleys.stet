@@ -260,7 +260,6 @@ pub proof fn stretch_is_unbroken(
   spec last = place_at(blocks, rows, end)
   claim rules.are_narrow(blocks, first, last) and rules.passes_no_mark(blocks, first, last)
 
-  prove last == flow.place_below(blocks, rows[end - 1])
   prove every at in start + 1..end {
     not is_wide(blocks, rows[at]) and not is_marked(blocks, rows[at])
   }
@@ -366,7 +365,6 @@ pub proof fn one_column_reaches(
   prove size >= rows[start].min_rows
   prove search.is_run(rest[..size], 0, size, page_height - top)
   prove search.can_hold(rest[..size], size, column_count - 1, page_height - top)
-  prove search.can_hold(rest[..size], 0, column_count, page_height - top)
   prove search.is_break(rest, size)
 
   end = start + rest.size

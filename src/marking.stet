@@ -110,19 +110,12 @@ proof fn page_can_be_cut(blocks: [Block], galley: Galley, page_height: Int, star
   decreases mark - start
 
   if start < mark {
-    galleys.ends_are_breaks(blocks, galley, page_height, start)
     end = galleys.soonest_room(galley, page_height, start, 0)
     if end <= mark {
       page_can_be_cut(blocks, galley, page_height, end, mark)
     } else {
       galleys.room_is_left(blocks, galley, page_height, start, 0, mark, end)
       prove galleys.has_room(galley, page_height, mark, 0)
-      prove search.is_run(
-        rows,
-        mark,
-        galleys.soonest_room(galley, page_height, mark, 0),
-        page_height,
-      )
     }
   }
 }

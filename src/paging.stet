@@ -124,11 +124,11 @@ fn first_unplaced(blocks: [Block], galley: Galley, page_height: Int) -> Size? {
     page_height,
   )
   prove every block in 0..=misfit { rules.fit_single_columns(blocks[..block], page_height) } by {
-    stretches.first_blocks_decide(blocks, galley.rows, block, page_height)
     stretches.fewer_blocks_are_held(blocks, galley.rows, block, misfit, page_height)
   }
 
   for at in 1..misfit {
+    // The blocks so far have room, and none stays with a marked one, so they'd be accepted alone.
     invariant rules.are_marks_free(blocks[..at])
 
     if blocks[at].starts_page and blocks[at - 1].keep_with_next { return at }
