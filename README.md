@@ -107,7 +107,7 @@ A `Piece` has its `block`'s index, its lines from `first_line` up to but not inc
 - A page ends between blocks, or where a paragraph may be split, with its minimum lines on both sides. It never ends within a full-width block, or just after a block that stays with the next, unless that's the last.
 - A block with `starts_page` is the first thing on its page, at 0, whether or not it's full-width. The page before ends there, even if it has room left. The mark never makes an empty page, so it changes nothing on the first block, or on one that would have started a page anyway. A marked paragraph may still be split across columns and pages.
 - Otherwise, from the first on, each page takes as many lines as it can, including those of no height, so long as the rest can still be laid out. That alone decides, even if another choice would save a page later. So if `balance` gives a layout that has some blocks and fits, and none after the first is marked, that's the only page.
-- Every page is balanced, including the last. The part of a stretch that's on a page is a `Stretch` of its own, whose limiting block counts only the lines on that page. Its columns aren't rearranged to squeeze in a full-width block beneath.
+- Every page is balanced, including the last. The part of a stretch that's on a page is a `Stretch` of its own, whose limiting block counts only the lines on that page. Its columns aren't rearranged to make room for what's beneath, even where that would save a page.
 
 ## Speed
 The time grows with the number of lines, times the logarithm of their total height, so a finer unit is slower. However many columns you ask for, `balance` lays out a million lines in pixels in about a second, or up to two where the heights and marks have no pattern. Those take about three seconds in 65536ths of a pixel or at the largest lengths.
@@ -116,7 +116,7 @@ The time grows with the number of lines, times the logarithm of their total heig
 
 ## What's proved
 These hold of every layout that `balance` returns, and of every page, for the lines that are on it. src/rules.stet states them, and proved.stet checks that those rules add up to what a caller expects.
-- No smaller whole-number height would hold a stretch in that many columns under the same rules.
+- No smaller whole-number height would hold a stretch in the columns that you asked for, under the same rules.
 - No layout of a stretch that has the same height and follows the same rules uses more of the columns that you asked for.
 - No layout of a stretch that has the same height and number of columns, and follows the same rules, has a taller shortest column.
 - Reading down and then across gives the original order, with no line lost or repeated.
@@ -124,26 +124,27 @@ These hold of every layout that `balance` returns, and of every page, for the li
 - Within a stretch, a block that stays with the next ends in the column where that one starts.
 - Each column starts at its stretch's top with no margin, its blocks are their merged margins apart, and none sticks out. The stretch ends at the foot of its tallest column.
 - No piece overlaps another in its column or in another section, or lies outside the layout's height.
-- Full-width blocks are whole. A full-width block's top margin merges with the bottom margin of each column or full-width block above, and it's no lower than clearing them all takes. The columns beneath it start just its bottom margin below it.
+- Full-width blocks are whole. A full-width block's top margin merges with the bottom margin of each column or full-width block above, and it's no lower than clearing them all takes. The gap between it and the columns beneath is just its bottom margin.
 - The first section starts at 0, and the layout's height ends at the bottom of the last.
-- No shorter columns hold a stretch as far as its limiting block. The blocks before that one do fit in shorter columns under the same rules, and so do those before any earlier one.
+- The limiting block is the first that doesn't fit in shorter columns: the stretch's blocks before it would, and with it they wouldn't.
 
 These hold of the pages that `paginate` returns.
-- No page is empty or taller than you asked, and no piece lies outside that height.
+- Every page has at least one line, though that may be a line of no height. No page is taller than you asked, and no piece lies outside that height.
 - Reading page after page gives the original order, with no line lost or repeated.
 - A page ends within a block only where that allows a split, with the requested lines on each side. None but the last ends just after a block that stays with the next.
 - Every marked block begins at the top of a page, at 0, with nothing before it.
-- With the same sections above its last one, no page could take more lines without passing a marked block's start, and leave a rest that can be laid out. The exception is a longer page that squeezes in a full-width block, by breaking the stretch above it in one way where another that's just as well balanced would put the block lower. The package doesn't search among those.
+- Each page takes as many lines as it can, up to the next marked block, so long as the rest can still be laid out. There's one exception. A stretch may have several equally well balanced layouts, which put the full-width block beneath it at different heights. The package doesn't look for the one that leaves the most room, so a page may end sooner than it had to.
 
-These hold of every call. src/input.stet and src/paging.stet state the refusals.
-- It refuses just the input that's listed above. Content is refused as not fitting only if no way of dividing it into pages keeps the rules. A mark causes a refusal only where the block before stays with the marked one. The blocks before the one that's named would be accepted, and with it they wouldn't.
+These hold of every call of `balance` or `paginate`. src/input.stet and src/paging.stet state the refusals.
+- It refuses all the input that's listed under "What you give", and no other.
+- Content is refused as not fitting only if no way of dividing it into pages keeps the rules. The blocks before the one that's named would be accepted, and with it they wouldn't. A mark causes a refusal only where the block before stays with the marked one.
 - A `PageProblem` is reported only where the input has no `Problem`, and `:does_not_fit` only where the page height is at least 1.
 - The input really has the `Problem` that's reported. If that names a block, the block has that problem, and the blocks before it would be accepted. If it's `:too_tall`, the blocks up to some point are otherwise sound, and add up to too much.
 - It ends, and doesn't panic: no sum overflows, and no index is out of range. Running out of memory isn't covered.
 
 ## What's only tested
 - That "the same rules" in the proofs allow every layout that this page does. If src/rules.stet were too strict, a height could be proved least and still be beaten. So layouts of up to ten lines are compared with a separate model that tries every set of breaks, and stretches of sixty with one that tries every column. Pages of up to eight lines in all are compared with a model that tries every end for a page and every set of breaks.
-- That the exception about squeezing is no wider than it has to be: a page takes all that it can with its columns broken just as they would be anywhere else. Inputs of forty lines are compared with a slow version that lays out every run of lines.
+- That a page is as full as it can be with the columns that the package chooses, where other columns that are as well balanced would put a full-width block lower. Inputs of forty lines are compared with a slow version that lays out every run of lines.
 - That a layout which fits, and has no marks, comes back unchanged as the only page.
 - That the mark changes nothing in what `balance` returns, or on a block that would have started a page anyway. Tests draw inputs of sixty lines. The comparisons of pages above are made both with marks and without.
 - That identical blocks are shared as evenly as their number allows, with the longer columns first. Tests draw stretches of up to thirty, with all kinds of heights and margins.
