@@ -318,3 +318,34 @@ test "blocks of no height are shared out among others too, but not with a block 
   blocks[3].keep_with_next = true
   expect heights(only_stretch(blocks, 4)) == [5, 100, 40, 40]
 }
+
+const picture = Block { lines: [400] }
+
+test "a caption beneath a picture doesn't spoil the columns before it" {
+  stretch = only_stretch(links(12) + [picture, solid(10)], 4)
+  expect heights(stretch) == [120, 120, 400, 10] and counts(stretch) == [6, 6, 1, 1]
+  expect stretch.limiting_block == 12
+}
+
+test "nor does it where some of those links stay with the next" {
+  var blocks = links(12) + [picture, solid(10)]
+  for at in [5, 6] { blocks[at].keep_with_next = true }
+  expect heights(only_stretch(blocks, 4)) == [100, 140, 400, 10]
+}
+
+test "nor does a link between two pictures" {
+  blocks = links(12) + [picture, solid(20), picture]
+  expect heights(only_stretch(blocks, 5)) == [120, 120, 400, 20, 400]
+}
+
+test "blocks that stay together set the other columns apart, as a picture does" {
+  kept = [24, 360].map(height => Block { ..solid(height), keep_with_next: true })
+  stretch = only_stretch(links(18) + kept + [solid(16), solid(20)], 5)
+  expect heights(stretch) == [120, 120, 120, 400, 20]
+  expect stretch.limiting_block == 20
+}
+
+test "a paragraph before a picture and its caption is split in the middle" {
+  text = Block { ..paragraph(16, 2, 2), lines: List.filled(16, 16) }
+  expect heights(only_stretch([text, picture, solid(10)], 4)) == [128, 128, 400, 10]
+}

@@ -1,4 +1,4 @@
-// Examples of pages. All have two columns.
+// Examples of pages. Those that are sketched have two columns.
 
 import columns { Block, Layout, PageProblem, Piece, Section, Stretch }
 
@@ -168,6 +168,15 @@ test "a block of no height may start a page, or have one to itself before a mark
 test "a marked paragraph may still be split across columns and pages" {
   expect sketch([solid(20), marked(paragraph(25, 2))])
     == ["20: 0@0", "100: 1[0..10]@0 | 1[10..20]@0", "30: 1[20..23]@0 | 1[23..25]@0"]
+}
+
+test "the columns before a picture and its caption are level on a page too" {
+  blocks = links(12) + [solid(400), solid(10)]
+  [first, second] = columns.paginate(blocks + chapter(1), 4, 400) else panic("expected two pages")
+  [:stretch(menu)] = first.sections else panic("expected one stretch")
+  expect menu.columns.map(pieces => pieces[pieces.size - 1].bottom()) == [120, 120, 400, 10]
+  expect first == columns.balance(blocks, 4)
+  expect second.sections.map(section => sketch_section(blocks + chapter(1), section)) == ["14@0"]
 }
 
 test "a marked block that's too tall is refused" {
