@@ -23,6 +23,7 @@
 17. Each page is a layout of the lines that are on it, and the part of a stretch that's on a page keeps all the rules for a stretch, counting only those lines. So a layout that has some blocks and is no taller than the page comes back unchanged as the only page, unless a block after the first is marked to start one.
 18. Whenever I get pages, every block that's marked to start a page begins at the top of one, at 0, with nothing before it. The mark concerns only where the block begins, so it may still be split.
 19. The mark changes nothing on the first block, on one that would have started a page anyway, or in a layout with no pages.
+20. Between two neighboring forced breaks, no layout of the same lines in as many columns, within the stretch's height, has a taller shortest column. A break is forced if every way to lay the stretch out within its height, in any number of columns and under the same rules, has it. The stretch's two ends count as forced.
 
 ## Other rules
 - Where several layouts keep all those rules, each column takes about an equal share of what's left. Columns that can't be used get no share, so asking for more of them changes nothing. A column that has just its share of the height also takes the lines of no height that come next, up to its share of the lines. This is a rule of thumb, and not always the most even layout.

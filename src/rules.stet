@@ -163,6 +163,67 @@ pub spec fn is_level(blocks: [Block], first: Place, end: Place, stretch: Stretch
   }
 }
 
+// Where the column at `at` starts, or `end` for the one after the last.
+pub spec fn break_at(columns: [List<Piece>], end: Place, at: Int) -> Place {
+  if columns.get(at) is some(pieces) and pieces.first() is some(head) {
+    start_of(head)
+  } else {
+    end
+  }
+}
+
+pub spec fn has_break(columns: [List<Piece>], end: Place, place: Place) -> Bool {
+  any at in 0..columns.size + 1 { break_at(columns, end, at) == place }
+}
+
+// Every arrangement of these lines within this height, in any number of columns, has a break at
+// this place. That goes for both their ends.
+pub spec fn is_forced(
+  blocks: [Block],
+  first: Place,
+  end: Place,
+  top: Int,
+  height: Int,
+  place: Place,
+) -> Bool {
+  every columns: List<List<Piece>> {
+    if is_arrangement(blocks, first, end, columns, top, height) { has_break(columns, end, place) }
+  }
+}
+
+// The stretch's columns from `left` up to `right` run from one forced break to the next.
+pub spec fn is_part(
+  blocks: [Block],
+  first: Place,
+  end: Place,
+  stretch: Stretch,
+  left: Int,
+  right: Int,
+) -> Bool {
+  0 <= left < right <= stretch.columns.size and every at in left..right + 1 {
+    is_forced(blocks, first, end, stretch.top, stretch.height, break_at(stretch.columns, end, at))
+      == (at == left or at == right)
+  }
+}
+
+// Each part is as level as just its own lines can be, within the stretch's height.
+pub spec fn has_level_parts(blocks: [Block], first: Place, end: Place, stretch: Stretch) -> Bool {
+  opaque
+
+  every right in 0..stretch.columns.size + 1 {
+    every left in 0..right {
+      if is_part(blocks, first, end, stretch, left, right) {
+        is_level(
+          blocks,
+          break_at(stretch.columns, end, left),
+          break_at(stretch.columns, end, right),
+          Stretch { ..stretch, columns: stretch.columns[left..right] },
+        )
+      }
+    }
+  }
+}
+
 // The stretch ends at the foot of its tallest column, with no margin beneath that.
 pub spec fn reaches_bottom(stretch: Stretch) -> Bool {
   any pieces in stretch.columns {
@@ -171,7 +232,8 @@ pub spec fn reaches_bottom(stretch: Stretch) -> Bool {
 }
 
 // The stretch follows the rules, none that does is shorter, and its limiting block is the reason.
-// It leaves no column blank that could be used, and its shortest is as tall as it can be.
+// It leaves no column blank that could be used, and its shortest is as tall as it can be, as is the
+// shortest between each forced break and the next.
 pub spec fn is_balanced(
   blocks: [Block],
   first: Place,
@@ -187,6 +249,7 @@ pub spec fn is_balanced(
     and not can_arrange(blocks, first, end, column_count, stretch.top, shorter)
     and uses_most_columns(blocks, first, end, column_count, stretch)
     and is_level(blocks, first, end, stretch)
+    and has_level_parts(blocks, first, end, stretch)
     and if stretch.limiting_block is some(block) {
       stretch.height > 0
         and first.block <= block

@@ -86,6 +86,35 @@ fn shortest_column(dealt: [List<Piece>], top: Int) -> Int {
   heights.min() else panic("a stretch has a column")
 }
 
+// The block and line at which each column starts.
+fn heads(dealt: [List<Piece>]) -> List<(Size, Size)> {
+  dealt.map(pieces => (pieces[0].block, pieces[0].first_line))
+}
+
+// Groups the columns, with a new group at each forced break.
+fn parts(dealt: [List<Piece>], forced: [(Size, Size)]) -> List<List<List<Piece>>> {
+  var found = List<List<List<Piece>>>()
+  for at, head in heads(dealt) {
+    if forced.has(head) { found.push([]) }
+    found[found.size - 1].push(dealt[at])
+  }
+
+  found
+}
+
+fn check_parts(blocks: [Block], first: Size, end: Size, stretch: Stretch) {
+  others = arrangements(blocks, first, end, Int.max_value(), stretch.top)
+    .filter(each => each.height <= stretch.height)
+  forced = heads(stretch.columns).filter(head => others.all(each => heads(each.columns).has(head)))
+  own = parts(stretch.columns, forced)
+  for other in others {
+    for at, part in parts(other.columns, forced) {
+      if part.size != own[at].size { continue }
+      expect shortest_column(part, stretch.top) <= shortest_column(own[at], stretch.top)
+    }
+  }
+}
+
 fn check_stretch(blocks: [Block], first: Size, end: Size, column_count: Int, stretch: Stretch) {
   expect stretch.height == least_height(blocks, first, end, column_count)
 
@@ -99,6 +128,7 @@ fn check_stretch(blocks: [Block], first: Size, end: Size, column_count: Int, str
   fullest = shortest.filter(each => each.columns.size == stretch.columns.size)
   expect shortest_column(stretch.columns, stretch.top)
     == fullest.map(each => shortest_column(each.columns, stretch.top)).max()
+  check_parts(blocks, first, end, stretch)
 
   var limiting = first
   while least_height(blocks, first, limiting + 1, column_count) < stretch.height { limiting += 1 }
@@ -230,15 +260,17 @@ fn allowed_columns(blocks: [Block]) -> List<Column> {
   found
 }
 
-// The tallest that the shortest column can be, where just so many of this height hold the lines.
+// The tallest that the shortest column can be, where just so many of this height hold the lines
+// from `start` up to `end`.
 fn best_shortest_column(
   allowed: [Column],
-  line_count: Size,
+  start: Size,
+  end: Size,
   column_count: Int,
   height: Int,
 ) -> Int? {
-  // `best[n]` is the answer for the first n lines and the columns so far.
-  var best = Map.of_pairs([(0, height)])
+  // `best[n]` is the answer for the lines up to n and the columns so far.
+  var best = Map.of_pairs([(Int(start), height)])
   for _ in 0..column_count {
     var next = Map<Int, Int>()
     for column in allowed {
@@ -250,7 +282,39 @@ fn best_shortest_column(
     best = next
   }
 
-  best.get(line_count)
+  best.get(end)
+}
+
+// No columns of this height get from `start` to `end` without a break before the line `at`.
+fn is_forced(allowed: [Column], start: Size, end: Size, height: Int, at: Size) -> Bool {
+  var reached = Set.of([start])
+  for column in allowed {
+    if column.height <= height and column.start != at and reached.has(column.start) {
+      reached.add(column.end)
+    }
+  }
+
+  not reached.has(end)
+}
+
+// The stretch starts with the line `start`. Returns the line that it ends before.
+fn check_long_parts(allowed: [Column], start: Size, stretch: Stretch) -> Size {
+  var breaks: List<Size> = [start]
+  for at, pieces in stretch.columns {
+    breaks.push(breaks[at] + pieces.sum(piece => piece.end_line - piece.first_line))
+  }
+
+  end = breaks[breaks.size - 1]
+  var left: Size = 0
+  for right in 1..breaks.size {
+    at = breaks[right]
+    if at < end and not is_forced(allowed, start, end, stretch.height, at) { continue }
+    expect shortest_column(stretch.columns[left..right], stretch.top)
+      == best_shortest_column(allowed, breaks[left], at, right - left, stretch.height)
+    left = right
+  }
+
+  end
 }
 
 test "a stretch too long to try every break is as short, full and level as it can be" (seed: u64) {
@@ -282,7 +346,48 @@ test "a stretch too long to try every break is as short, full and level as it ca
     [:stretch(stretch)] = columns.balance(blocks, column_count).sections else panic("no stretch")
     expect stretch.height == least and stretch.columns.size == most_columns
     expect shortest_column(stretch.columns, stretch.top)
-      == best_shortest_column(allowed, line_count, most_columns, least)
+      == best_shortest_column(allowed, 0, line_count, most_columns, least)
+    expect check_long_parts(allowed, 0, stretch) == line_count
+  }
+}
+
+// Pictures of about the same height force breaks beside them, and so do some of the tall lines that
+// are put within paragraphs.
+fn random_menu(seed: u64) -> List<Block> {
+  var rng = random.new(seed), blocks = List<Block>()
+  tall = 15 + rng.below(40)
+  for part in 0..2 + rng.below(3) {
+    blocks.append(random_blocks(seed +% u64(part), 1 + rng.below(16)))
+    if rng.below(3) == 0 {
+      edit lines = blocks[rng.below(blocks.size)].lines
+      lines[rng.below(lines.size)] = tall - rng.below(8)
+    } else {
+      blocks.insert(rng.below(blocks.size + 1), Block { lines: [tall - rng.below(3)] })
+    }
+  }
+
+  blocks.map(block => Block { ..block, spans_columns: false })
+}
+
+test "a menu with several pictures is as level as it can be between forced breaks" (seed: u64) {
+  blocks = random_menu(seed)
+  allowed = allowed_columns(blocks)
+  for column_count in 3..=12 {
+    [:stretch(stretch)] = columns.balance(blocks, column_count).sections else panic("no stretch")
+    expect check_long_parts(allowed, 0, stretch) == blocks.sum(block => block.lines.size)
+  }
+}
+
+test "so is the part of it that's on each page" (seed: u64) {
+  blocks = random_menu(seed)
+  allowed = allowed_columns(blocks)
+  least = columns.balance(blocks, Int.max_value()).height
+  for column_count in 3..=6 {
+    var start: Size = 0
+    for page in columns.paginate(blocks, column_count, least + each(0, 10)) {
+      [:stretch(stretch)] = page.sections else panic("no stretch")
+      start = check_long_parts(allowed, start, stretch)
+    }
   }
 }
 

@@ -62,32 +62,62 @@ fn is_long_enough(block: Block, piece: Piece) -> Bool {
 
 fn foot(pieces: [Piece]) -> Piece { pieces[pieces.size - 1] }
 
-// The arrangements that are shortest, then fullest and then most level. There may be none at all.
+// The arrangements that the rules allow, in any number of columns. There may be none at all.
+fn arrangements(blocks: [Block], lines: [Line], top: Int) -> List<Arrangement> {
+  List
+    .filled_by(1 << (lines.size - 1), breaks => deal(blocks, lines, top, breaks))
+    .filter(
+      each => each.columns.all(
+        pieces => pieces.all(piece => is_long_enough(blocks[piece.block], piece))
+      ) and each.columns[1..].all(pieces => can_break_before(blocks, first_line(pieces)))
+    )
+}
+
+fn first_line(pieces: [Piece]) -> Line {
+  Line { block: pieces[0].block, index: pieces[0].first_line }
+}
+
+// Those that are shortest, then fullest and then most level, as a whole and between forced breaks.
 fn best_arrangements(
   blocks: [Block],
   lines: [Line],
   column_count: Int,
   top: Int,
 ) -> List<Arrangement> {
-  allowed = List
-    .filled_by(1 << (lines.size - 1), breaks => deal(blocks, lines, top, breaks))
-    .filter(
-      each => each.columns.size <= column_count
-        and each.columns.all(
-          pieces => pieces.all(piece => is_long_enough(blocks[piece.block], piece))
-        )
-        and each.columns[1..].all(pieces => can_break_before(blocks, Line {
-          block: pieces[0].block,
-          index: pieces[0].first_line,
-        }))
-    )
+  all = arrangements(blocks, lines, top)
+  allowed = all.filter(each => each.columns.size <= column_count)
   best = allowed.map(merit).max()
-  allowed.filter(each => merit(each) == best)
+  allowed.filter(each => merit(each) == best and has_level_parts(each, all))
 }
 
 fn merit(arrangement: Arrangement) -> (Int, Int, Int) {
-  shortest = arrangement.columns.map(pieces => foot(pieces).bottom()).min() else panic("no column")
-  (-arrangement.height, arrangement.columns.size, shortest)
+  (-arrangement.height, arrangement.columns.size, highest_foot(arrangement.columns))
+}
+
+fn highest_foot(dealt: [List<Piece>]) -> Int {
+  dealt.map(pieces => foot(pieces).bottom()).min() else panic("no column")
+}
+
+fn has_level_parts(own: Arrangement, all: [Arrangement]) -> Bool {
+  others = all.filter(other => other.height <= own.height)
+  forced = own.columns
+    .map(pieces => first_line(pieces))
+    .filter(line => others.all(other => other.columns.any(pieces => first_line(pieces) == line)))
+  own_parts = parts(own, forced)
+  others.all(other => every at, part in parts(other, forced) {
+    part.size != own_parts[at].size or highest_foot(part) <= highest_foot(own_parts[at])
+  })
+}
+
+// Groups the columns, with a new group at each forced break.
+fn parts(arrangement: Arrangement, forced: [Line]) -> List<List<List<Piece>>> {
+  var found = List<List<List<Piece>>>()
+  for pieces in arrangement.columns {
+    if forced.has(first_line(pieces)) { found.push([]) }
+    found[found.size - 1].push(pieces)
+  }
+
+  found
 }
 
 // The stretch's first block with which its lines need all its height.
