@@ -27,6 +27,7 @@
 
 ## Other rules
 - Where several layouts keep all those rules, each column takes about an equal share of what's left. Columns that can't be used get no share, so asking for more of them changes nothing. A column that has just its share of the height also takes the lines of no height that come next, up to its share of the lines. This is a rule of thumb, and not always the most even layout.
+- The rule of thumb, applied to the whole stretch, also decides how many columns lie between one forced break and the next. Their breaks are moved only if rule 20 needs it, and then they share just their own lines.
 - A stretch's breaks depend only on its own lines and the number of columns. They don't try to keep the next full-width block high, even where that would get it onto the page.
 - A full-width block is never split, whatever its `splits` says.
 - On a full-width block, or just before one, `keep_with_next` only stops a page from ending there. On the last block it does nothing. It doesn't stop its own block from being split.

@@ -349,3 +349,19 @@ test "a paragraph before a picture and its caption is split in the middle" {
   text = Block { ..paragraph(16, 2, 2), lines: List.filled(16, 16) }
   expect heights(only_stretch([text, picture, solid(10)], 4)) == [128, 128, 400, 10]
 }
+
+test "the links between two pictures are leveled too" {
+  blocks = [solid(10), picture] + links(8) + [picture, solid(10)]
+  expect heights(only_stretch(blocks, 6)) == [10, 400, 80, 80, 400, 10]
+}
+
+test "no column is moved from one side of a picture to the other" {
+  blocks = links(8) + [picture] + links(4) + [picture, solid(10)]
+  expect heights(only_stretch(blocks, 7)) == [160, 400, 40, 20, 20, 400, 10]
+}
+
+test "a full-width block clears the leveled columns where they now end" {
+  var blocks = links(12) + [picture, solid(10), Block { lines: [30], spans_columns: true }]
+  blocks[11].margin_bottom = 300
+  expect outline(blocks, 4) == "stretch 0..400, block 14 420..450 = 450"
+}

@@ -209,11 +209,17 @@ pub fn best_shortest_column(rows: [Row], column_count: Int, height: Int) -> Int 
       and not can_fill(rows, 0, column_count, high + 1, height)
 
     middle = high - (high - low) / 2
-    counts = count_columns(rows, middle, height)
-    if allows(counts[0], column_count) { low = middle } else { high = middle - 1 }
+    if fills(rows, column_count, middle, height) { low = middle } else { high = middle - 1 }
   }
 
   low
+}
+
+pub fn fills(rows: [Row], column_count: Int, least: Int, height: Int) -> Bool {
+  proved require runs_down(rows) and has_ordered_minimums(rows)
+  claim result == can_fill(rows, 0, column_count, least, height)
+
+  allows(count_columns(rows, least, height)[0], column_count)
 }
 
 // Returns the row at which each column starts, and then the number of rows.

@@ -3,6 +3,7 @@
 import ./bounds
 import ./flow { are_rows_between, are_rows_of, can_cut, place_above, place_below }
 import ./input { Block }
+import ./leveling
 import ./optimality
 import ./reach
 import ./rules { Place, block_start, cut_before, is_before }
@@ -49,7 +50,7 @@ pub fn pour(blocks: [Block], rows: [Row], column_count: Int, top: Int) -> Stretc
   height = search.least_height(rows, column_count)
   used = search.usable_columns(rows, column_count, height)
   least = search.best_shortest_column(rows, used, height)
-  breaks = search.choose_breaks(rows, used, least, height)
+  breaks = leveling.level_parts(rows, search.choose_breaks(rows, used, least, height), height)
   columns = cut_columns(blocks, rows, breaks, top, proof_only(least), proof_only(height))
 
   // The foot of the tallest column won't do, since that column may only be full because a tall
