@@ -22,6 +22,31 @@ pub proof fn held_rows_fill(rows: [Row], start: Int, column_count: Int, height: 
   }
 }
 
+pub proof fn lower_least_is_filled(
+  rows: [Row],
+  start: Int,
+  column_count: Int,
+  least: Int,
+  lower: Int,
+  height: Int,
+) {
+  claim if lower <= least and can_fill(rows, start, column_count, least, height) {
+    can_fill(rows, start, column_count, lower, height)
+  }
+
+  decreases max(column_count, 0)
+
+  if column_count > 0 and lower <= least {
+    prove every end in 0..rows.size + 1 {
+      if can_fill(rows, end, column_count - 1, least, height) {
+        can_fill(rows, end, column_count - 1, lower, height)
+      }
+    } by {
+      lower_least_is_filled(rows, end, column_count - 1, least, lower, height)
+    }
+  }
+}
+
 pub proof fn minimums_are_ordered(rows: [Row], start: Int, later: Int) {
   require has_ordered_minimums(rows), 0 <= start <= later < rows.size
   claim start + rows[start].min_rows <= later + rows[later].min_rows

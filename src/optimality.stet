@@ -3,6 +3,7 @@
 
 import ./bounds
 import ./flow { are_rows_between }
+import ./forcing { can_skip }
 import ./input { Block }
 import ./rules { Place, block_start, can_arrange, cut_before, is_arrangement, is_before }
 import ./search { Row, can_fill, can_hold }
@@ -62,6 +63,27 @@ pub proof fn arrangements_fill(
   }
 }
 
+pub proof fn arrangements_skip(
+  blocks: [Block],
+  first: Place,
+  end: Place,
+  rows: [Row],
+  top: Int,
+  height: Int,
+  row: Int,
+) {
+  require are_rows_between(blocks, first, end, rows), 0 <= row < rows.size
+  claim every columns: List<List<Piece>> {
+    if is_arrangement(blocks, first, end, columns, top, height)
+        and not rules.has_break(columns, end, flow.place_above(rows[row])) {
+      can_skip(rows, 0, row, height)
+    }
+  } by {
+    head = Cursor { column: 0, piece: 0, start: 0, row: 0 }
+    follow_pieces(blocks, first, end, rows, columns, columns.size, top, 0, height, head)
+  }
+}
+
 // A piece of an arrangement, with the rows at which its column starts and at which it does.
 spec data Cursor { column: Int, piece: Int, start: Int, row: Int }
 
@@ -75,6 +97,7 @@ spec fn is_cursor(rows: [Row], columns: [List<Piece>], top: Int, at: Cursor) -> 
   0 <= at.start <= at.row < rows.size
     and search.is_break(rows, at.start)
     and (at.row == at.start or at.row - at.start >= rows[at.start].min_rows)
+    and rules.start_of(columns[at.column][0]) == flow.place_above(rows[at.start])
     and piece.block == rows[at.row].block
     and piece.first_line == rows[at.row].line
     and piece.top - top == rows[at.row].top - rows[at.start].top
@@ -100,6 +123,11 @@ proof fn follow_pieces(
     can_fill(rows, at.start, columns.size - at.column, least, height)
   }
 
+  claim every skipped in 0..rows.size {
+    rules.has_break(columns, end, flow.place_above(rows[skipped]))
+      or can_skip(rows, at.start, skipped, height)
+  }
+
   decreases rows.size - at.row
 
   pieces = columns[at.column]
@@ -110,6 +138,8 @@ proof fn follow_pieces(
   flow.lines_are_rows(blocks, rows, at.row, line_count)
   flow.rows_are_in_order(blocks, rows)
   prove row - at.start >= rows[at.start].min_rows
+  prove rules.break_at(columns, end, at.column) == flow.place_above(rows[at.start])
+  prove rules.has_break(columns, end, flow.place_above(rows[at.start]))
   if at.piece + 1 < pieces.size {
     next = Cursor { ..at, piece: at.piece + 1, row }
     follow_pieces(blocks, first, end, rows, columns, column_count, top, least, height, next)

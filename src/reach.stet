@@ -4,7 +4,7 @@
 // columns of three, and five don't. So this answers for every end, and not just for the furthest.
 
 import ./filling
-import ./search { Row, can_hold, has_ordered_minimums, is_break, runs_down }
+import ./search { Row, can_hold, has_ordered_minimums, is_break, is_run, runs_down }
 
 // No row before `end` needs any from there on to be in its column.
 pub spec fn is_clean_end(rows: [Row], end: Int) -> Bool {
@@ -32,6 +32,7 @@ pub spec fn is_reach(rows: [Row], column_count: Int, height: Int, needed: [Size?
 pub fn columns_needed(rows: [Row], column_count: Int, height: Int) -> List<Size?> {
   proved require runs_down(rows) and has_ordered_minimums(rows) and column_count > 0
   claim is_reach(rows, column_count, height, result)
+  claim are_counted(rows, column_count, height, result)
   claim never panics
 
   var needed: List<Size?> = [0], start: Size = 0
@@ -69,6 +70,51 @@ pub fn columns_needed(rows: [Row], column_count: Int, height: Int) -> List<Size?
 
   proof counts_decide(rows, column_count, height, needed)
   needed
+}
+
+// A column can end at just those rows that one gets to from the first, or from another such end.
+pub spec fn are_ends(rows: [Row], height: Int, can_end: [Bool]) -> Bool {
+  can_end.size == rows.size + 1 and can_end[0] and every end in 1..rows.size + 1 {
+    can_end[end] == any start in 0..end { is_run(rows, start, end, height) and can_end[start] }
+  }
+}
+
+// Says for each row, and for the end, whether any number of columns can hold the rows before it and
+// end there. The rows have to fit.
+pub fn possible_ends(rows: [Row], height: Int) -> List<Bool> {
+  proved require runs_down(rows) and has_ordered_minimums(rows)
+  proved require can_hold(rows, 0, Int.max_value(), height)
+  claim are_ends(rows, height, result) and result[rows.size]
+  claim never panics
+
+  needed = columns_needed(rows, Int.max_value(), height)
+  prove rows[..rows.size] == rows
+  prove needed.size == rows.size + 1
+  proof counts_lead_on(rows, height, needed)
+  needed.map(count => count is not none)
+}
+
+proof fn counts_lead_on(rows: [Row], height: Int, needed: [Size?]) {
+  require needed.size == rows.size + 1 <= Int.max_value()
+  require are_counted(rows, Int.max_value(), height, needed)
+  claim needed[0] is not none
+  claim every end in 1..rows.size + 1 {
+    (needed[end] is not none) == any start in 0..end {
+      is_run(rows, start, end, height) and needed[start] is not none
+    }
+  } by {
+    prove is_counted(rows, end, Int.max_value(), height, needed[end])
+    prove (needed[end] is not none)
+      == (is_break(rows, end) and can_reach(rows, end, Int.max_value(), height))
+    prove every start in 0..end {
+      (needed[start] is not none)
+        == (is_break(rows, start) and can_reach(rows, start, Int.max_value() - 1, height))
+    } by {
+      prove is_counted(rows, start, Int.max_value(), height, needed[start])
+    }
+  }
+
+  prove can_reach(rows, 0, 0, height)
 }
 
 // The rows from `start` up to `end` may make up a column, if nothing comes after it.
@@ -252,7 +298,7 @@ proof fn held_rows_are_reached(
 
   if middle < end {
     prove every next in 0..end + 1 {
-      if search.is_run(rows[..end], middle, next, height)
+      if is_run(rows[..end], middle, next, height)
           and can_hold(rows[..end], next, after - 1, height) {
         can_reach(rows, end, column_count, height)
       }

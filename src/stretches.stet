@@ -2,9 +2,11 @@
 
 import ./bounds
 import ./flow { are_rows_between, are_rows_of, can_cut, place_above, place_below }
+import ./forcing { can_skip }
 import ./input { Block }
 import ./leveling
 import ./optimality
+import ./parting
 import ./reach
 import ./rules { Place, block_start, cut_before, is_before }
 import ./search { Row }
@@ -50,7 +52,8 @@ pub fn pour(blocks: [Block], rows: [Row], column_count: Int, top: Int) -> Stretc
   height = search.least_height(rows, column_count)
   used = search.usable_columns(rows, column_count, height)
   least = search.best_shortest_column(rows, used, height)
-  breaks = leveling.level_parts(rows, search.choose_breaks(rows, used, least, height), height)
+  chosen = search.choose_breaks(rows, used, least, height)
+  breaks = leveling.level_parts(rows, chosen, proof_only(least), height)
   columns = cut_columns(blocks, rows, breaks, top, proof_only(least), proof_only(height))
 
   // The foot of the tallest column won't do, since that column may only be full because a tall
@@ -70,6 +73,7 @@ pub fn pour(blocks: [Block], rows: [Row], column_count: Int, top: Int) -> Stretc
 
   stretch = Stretch { top, height, columns, limiting_block }
   proof optimality.least_height_is_reached(blocks, first, end, column_count, stretch)
+  proof parting.parts_are_level(blocks, first, end, rows, breaks, least, stretch)
   stretch
 }
 
@@ -105,7 +109,7 @@ fn cut_columns(
   proved require search.are_breaks(rows, breaks, least, height)
     and breaks[breaks.size - 1] == rows.size
   claim every pieces in result { bounds.are_pieces_within(blocks, pieces) }
-  claim result.size == breaks.size - 1
+  claim result.size == breaks.size - 1 and are_cut_at(rows, breaks, result, top)
   claim every pieces in result { rules.column_height(pieces, top) >= least }
   claim rules.is_arrangement(
     blocks,
@@ -122,6 +126,8 @@ fn cut_columns(
     invariant if at > 0 {
       starts_at(columns[0], rows, 0) and ends_at(columns[at - 1], rows, breaks[at])
     }
+
+    invariant columns.size == at and are_cut_at(rows, breaks, columns, top)
 
     column = cut_pieces(blocks, rows, breaks[at], breaks[at + 1], top, height)
     prove if at > 0 { rules.follows_across(blocks, columns[at - 1], column) }
@@ -184,7 +190,7 @@ fn cut_pieces(
   pieces
 }
 
-spec fn is_flow(blocks: [Block], rows: [Row], top: Int) -> Bool {
+pub spec fn is_flow(blocks: [Block], rows: [Row], top: Int) -> Bool {
   are_rows_of(blocks, rows)
     and can_cut(blocks, place_above(rows[0]))
     and can_cut(blocks, place_below(blocks, rows[rows.size - 1]))
@@ -193,6 +199,15 @@ spec fn is_flow(blocks: [Block], rows: [Row], top: Int) -> Bool {
     and bounds.fit_an_int(blocks)
     and top >= 0
     and bounds.are_rows_within(blocks, rows, top)
+}
+
+// Each column starts at its break, and is as tall as the rows up to the next.
+pub spec fn are_cut_at(rows: [Row], breaks: [Size], columns: [List<Piece>], top: Int) -> Bool {
+  columns.size < breaks.size and every at in 0..columns.size {
+    starts_at(columns[at], rows, breaks[at])
+      and rules.column_height(columns[at], top)
+        == leveling.column_height(rows, breaks[at], breaks[at + 1])
+  }
 }
 
 spec fn starts_at(pieces: [Piece], rows: [Row], start: Int) -> Bool {
@@ -225,7 +240,7 @@ pub spec fn holds_before(rows: [Row], block: Int, column_count: Int, height: Int
 }
 
 // A proof's lists and numbers have no limits. These are small enough to pass to `cut_pieces`.
-spec fn suit_code(blocks: [Block], rows: [Row], top: Int, height: Int) -> Bool {
+pub spec fn suit_code(blocks: [Block], rows: [Row], top: Int, height: Int) -> Bool {
   max(blocks.size, rows.size) <= Size.max_items()
     and top <= Int.max_value()
     and Int.min_value() <= height <= Int.max_value()
@@ -376,5 +391,42 @@ proof fn arrange_rest(
       column = cut_pieces(blocks, rows, start, next, top, proof_only(height))
       arrange_rest(blocks, rows, columns + [column], next, column_count, top, height)
     }
+  }
+}
+
+// So does cutting them at breaks that skip the row at `at`, and then no column starts with it.
+pub proof fn arrange_without(
+  blocks: [Block],
+  rows: [Row],
+  columns: [List<Piece>],
+  start: Int,
+  at: Int,
+  top: Int,
+  height: Int,
+) {
+  require is_flow(blocks, rows, top), hold_rows(blocks, rows, columns, start, top, height)
+  require 0 <= at < rows.size, can_skip(rows, start, at, height)
+  require suit_code(blocks, rows, top, height)
+  require every pieces in columns { not starts_at(pieces, rows, at) }
+
+  spec first = place_above(rows[0])
+  spec end = place_below(blocks, rows[rows.size - 1])
+  spec is_forced = rules.is_forced(blocks, first, end, top, height, place_above(rows[at]))
+  claim not is_forced
+
+  decreases rows.size - start
+
+  if start < rows.size {
+    prove every next in 0..rows.size + 1 {
+      if search.is_run(rows, start, next, height) and can_skip(rows, next, at, height) {
+        not is_forced
+      }
+    } by {
+      column = cut_pieces(blocks, rows, start, next, top, proof_only(height))
+      arrange_without(blocks, rows, columns + [column], next, at, top, height)
+    }
+  } else {
+    prove rules.is_arrangement(blocks, first, end, columns, top, height)
+    prove not rules.has_break(columns, end, place_above(rows[at]))
   }
 }

@@ -1,0 +1,163 @@
+// Shows that the breaks that are forced among rows are just those that the rules call forced, and
+// so that level parts of rows make level parts of a stretch.
+
+import ./flow { are_rows_between, place_above }
+import ./forcing { can_skip }
+import ./input { Block }
+import ./leveling
+import ./optimality
+import ./rules { Place, break_at, column_height, is_arrangement }
+import ./search { Row }
+import ./stretches { Piece, Stretch, are_cut_at }
+
+pub proof fn parts_are_level(
+  blocks: [Block],
+  first: Place,
+  end: Place,
+  rows: [Row],
+  breaks: [Size],
+  least: Int,
+  stretch: Stretch,
+) {
+  spec top = stretch.top
+  spec height = stretch.height
+
+  require are_rows_between(blocks, first, end, rows), stretches.is_flow(blocks, rows, top)
+  require stretches.suit_code(blocks, rows, top, height)
+  require leveling.is_division(rows, breaks, least, height)
+  require leveling.are_level(rows, breaks, breaks.size - 1, height)
+  require stretch.columns.size == breaks.size - 1, are_cut_at(rows, breaks, stretch.columns, top)
+
+  claim rules.has_level_parts(blocks, first, end, stretch)
+
+  leveling.breaks_ascend(rows, breaks, least, height)
+  prove every at in 0..breaks.size {
+    break_at(stretch.columns, end, at) == place_at(rows, end, breaks[at])
+  }
+
+  prove every at in 0..breaks.size {
+    rules.is_forced(blocks, first, end, top, height, break_at(stretch.columns, end, at))
+      == not can_skip(rows, 0, breaks[at], height)
+  } by {
+    same_are_forced(blocks, first, end, rows, top, height, breaks[at])
+  }
+
+  prove every right in 0..stretch.columns.size + 1 {
+    every left in 0..right {
+      if rules.is_part(blocks, first, end, stretch, left, right) {
+        rules.is_level(
+          blocks,
+          break_at(stretch.columns, end, left),
+          break_at(stretch.columns, end, right),
+          Stretch { ..stretch, columns: stretch.columns[left..right] },
+        )
+      }
+    }
+  } by {
+    prove leveling.is_part(rows, breaks, left, right, height)
+    prove leveling.is_level(rows, breaks, left, right, height)
+    part = rows[breaks[left]..breaks[right]]
+    own = Stretch { ..stretch, columns: stretch.columns[left..right] }
+    slice_is_rows(blocks, first, end, rows, breaks[left], breaks[right])
+    prove every at in 0..right - left {
+      not search.can_fill(part, 0, right - left, column_height(own.columns[at], top) + 1, height)
+    } by {
+      prove column_height(own.columns[at], top)
+        == leveling.column_height(rows, breaks[left + at], breaks[left + at + 1])
+    }
+
+    part_is_level(
+      blocks,
+      break_at(stretch.columns, end, left),
+      break_at(stretch.columns, end, right),
+      part,
+      own,
+    )
+  }
+}
+
+// The place just above a row, or `end` after the last.
+spec fn place_at(rows: [Row], end: Place, at: Int) -> Place {
+  if rows.get(at) is some(row) { place_above(row) } else { end }
+}
+
+proof fn slice_is_rows(blocks: [Block], first: Place, end: Place, rows: [Row], from: Int, to: Int) {
+  require are_rows_between(blocks, first, end, rows), search.runs_down(rows)
+  require 0 <= from < to <= rows.size
+  claim are_rows_between(blocks, place_at(rows, end, from), place_at(rows, end, to), rows[from..to])
+  claim search.runs_down(rows[from..to])
+}
+
+proof fn same_are_forced(
+  blocks: [Block],
+  first: Place,
+  end: Place,
+  rows: [Row],
+  top: Int,
+  height: Int,
+  at: Int,
+) {
+  require are_rows_between(blocks, first, end, rows), stretches.is_flow(blocks, rows, top)
+  require stretches.suit_code(blocks, rows, top, height), 0 <= at <= rows.size
+  claim rules.is_forced(blocks, first, end, top, height, place_at(rows, end, at))
+    == not can_skip(rows, 0, at, height)
+
+  if at == rows.size {
+    forcing.end_is_forced(rows, 0, height)
+    prove every columns: List<List<Piece>> { rules.has_break(columns, end, end) } by {
+      prove break_at(columns, end, columns.size) == end
+    }
+  } else if can_skip(rows, 0, at, height) {
+    stretches.arrange_without(blocks, rows, [], 0, at, top, height)
+  } else {
+    optimality.arrangements_skip(blocks, first, end, rows, top, height, at)
+  }
+}
+
+// The shortest column of any other arrangement is the one that's no taller than any of these.
+proof fn part_is_level(blocks: [Block], first: Place, end: Place, rows: [Row], own: Stretch) {
+  require are_rows_between(blocks, first, end, rows), search.runs_down(rows)
+  require every pieces in own.columns {
+    not search.can_fill(rows, 0, own.columns.size, column_height(pieces, own.top) + 1, own.height)
+  }
+
+  claim rules.is_level(blocks, first, end, own)
+
+  prove every columns: List<List<Piece>> {
+    if columns.size == own.columns.size
+        and is_arrangement(blocks, first, end, columns, own.top, own.height) {
+      any short in columns {
+        every pieces in own.columns {
+          column_height(short, own.top) <= column_height(pieces, own.top)
+        }
+      }
+    }
+  } by {
+    shortest = columns[shortest_at(columns, own.top, columns.size)]
+    prove every pieces in own.columns {
+      column_height(shortest, own.top) <= column_height(pieces, own.top)
+    } by {
+      taller = column_height(pieces, own.top) + 1
+      optimality.arrangements_fill(blocks, first, end, rows, own.top, taller, own.height)
+    }
+  }
+}
+
+// Which of the first `count` columns is the shortest.
+spec fn shortest_at(columns: [List<Piece>], top: Int, count: Int) -> Int {
+  require 0 < count <= columns.size
+  claim 0 <= result < count
+  claim every at in 0..count {
+    column_height(columns[result], top) <= column_height(columns[at], top)
+  }
+
+  decreases count
+
+  if count == 1 { return 0 }
+  at = shortest_at(columns, top, count - 1)
+  if column_height(columns[at], top) <= column_height(columns[count - 1], top) {
+    at
+  } else {
+    count - 1
+  }
+}
