@@ -2,10 +2,11 @@
 // `paginate`, so a slip in a rule of src/rules.stet that let a layout do such harm would show up
 // here.
 
-import ./columns { Block, Layout, PageProblem, Section, Stretch }
+import ./columns { Block, Layout, PageProblem, Piece, Section, Stretch }
 import ./src/bounds
 import ./src/marking
 import ./src/optimality
+import ./src/parting
 import ./src/reading
 import ./src/rules { block_start, cut_before }
 import ./src/spacing { bottom, columns_of, ends_by }
@@ -116,6 +117,65 @@ pub proof fn nothing_is_shorter(
     stretch.top,
     stretch.height - 1,
   )
+}
+
+// No column is shorter than it needs to be because of a short one elsewhere. Each lies between two
+// forced breaks, and any other layout of the lines between those, in as many columns, has one
+// that's no taller than it.
+pub proof fn no_column_is_overlooked(
+  blocks: [Block],
+  column_count: Int,
+  stretch: Stretch,
+  column: Int,
+) {
+  spec first = rules.extent(blocks, :stretch(stretch)).first
+  spec end = rules.extent(blocks, :stretch(stretch)).end
+
+  // `balance` and `paginate` claim this of each stretch that they return.
+  require rules.is_section(blocks, column_count, :stretch(stretch))
+  require 0 <= column < stretch.columns.size
+
+  spec is_covered = any left in 0..column + 1 {
+    any right in column + 1..stretch.columns.size + 1 {
+      rules.is_part(blocks, first, end, stretch, left, right)
+        and cannot_be_beaten(blocks, end, stretch, left, right, column)
+    }
+  }
+
+  claim is_covered
+
+  parting.column_is_in_a_part(blocks, first, end, stretch, column)
+  prove every left in 0..column + 1 {
+    every right in column + 1..stretch.columns.size + 1 {
+      if rules.is_part(blocks, first, end, stretch, left, right) {
+        cannot_be_beaten(blocks, end, stretch, left, right, column)
+      }
+    }
+  } by {
+    prove stretch.columns[left..right][column - left] == stretch.columns[column]
+  }
+}
+
+spec fn cannot_be_beaten(
+  blocks: [Block],
+  end: rules.Place,
+  stretch: Stretch,
+  left: Int,
+  right: Int,
+  column: Int,
+) -> Bool {
+  from = rules.break_at(stretch.columns, end, left)
+  to = rules.break_at(stretch.columns, end, right)
+  own = stretch.columns.get(column) else return false
+
+  every others: List<List<Piece>> {
+    if others.size == right - left
+        and rules.is_arrangement(blocks, from, to, others, stretch.top, stretch.height) {
+      any pieces in others {
+        rules.column_height(pieces, stretch.top) <= rules.column_height(own, stretch.top)
+      }
+    }
+  }
 }
 
 // Reading page after page gives every line of every block once, in the order it was given.

@@ -161,3 +161,71 @@ spec fn shortest_at(columns: [List<Piece>], top: Int, count: Int) -> Int {
     count - 1
   }
 }
+
+// Both ends are forced, so there's a nearest forced break on each side of a column.
+pub proof fn column_is_in_a_part(
+  blocks: [Block],
+  first: Place,
+  end: Place,
+  stretch: Stretch,
+  column: Int,
+) {
+  require is_arrangement(blocks, first, end, stretch.columns, stretch.top, stretch.height)
+  require 0 <= column < stretch.columns.size
+  claim any left in 0..column + 1 {
+    any right in column + 1..stretch.columns.size + 1 {
+      rules.is_part(blocks, first, end, stretch, left, right)
+    }
+  }
+
+  prove every columns: List<List<Piece>> {
+    if is_arrangement(blocks, first, end, columns, stretch.top, stretch.height) {
+      rules.has_break(columns, end, first) and rules.has_break(columns, end, end)
+    }
+  } by {
+    prove break_at(columns, end, 0) == first and break_at(columns, end, columns.size) == end
+  }
+
+  widen_to_a_part(blocks, first, end, stretch, column, column, column + 1)
+}
+
+proof fn widen_to_a_part(
+  blocks: [Block],
+  first: Place,
+  end: Place,
+  stretch: Stretch,
+  column: Int,
+  from: Int,
+  to: Int,
+) {
+  require 0 <= from <= column < to <= stretch.columns.size
+  require is_forced_at(blocks, first, end, stretch, 0)
+  require is_forced_at(blocks, first, end, stretch, stretch.columns.size)
+  require every at in from + 1..to { not is_forced_at(blocks, first, end, stretch, at) }
+  claim any left in 0..column + 1 {
+    any right in column + 1..stretch.columns.size + 1 {
+      rules.is_part(blocks, first, end, stretch, left, right)
+    }
+  }
+
+  decreases stretch.columns.size - to + from
+
+  if not is_forced_at(blocks, first, end, stretch, from) {
+    widen_to_a_part(blocks, first, end, stretch, column, from - 1, to)
+  } else if not is_forced_at(blocks, first, end, stretch, to) {
+    widen_to_a_part(blocks, first, end, stretch, column, from, to + 1)
+  } else {
+    prove rules.is_part(blocks, first, end, stretch, from, to)
+  }
+}
+
+spec fn is_forced_at(blocks: [Block], first: Place, end: Place, stretch: Stretch, at: Int) -> Bool {
+  rules.is_forced(
+    blocks,
+    first,
+    end,
+    stretch.top,
+    stretch.height,
+    break_at(stretch.columns, end, at),
+  )
+}
