@@ -8,6 +8,7 @@ const size = 1_000_000
 
 data Outcome { height: Int, columns_used: Int, shortest_column: Int }
 data WrongLayout { shape: Text, outcome: Outcome }
+data WrongColumns { shape: Text }
 
 // `used` and `shortest` are the number of columns and the least of their heights that are expected
 // in the last stretch.
@@ -29,6 +30,17 @@ fn check(shape: Str, blocks: [Block], column_count: Int, height: Int, used: Int,
   Console.print("{shape}: {Clock.monotonic() - started}")
 }
 
+// The blocks are one stretch, whose columns are expected to have just these heights.
+fn check_columns(shape: Str, blocks: [Block], heights: [Int]) {
+  started = Clock.monotonic()
+  [:stretch(stretch)] = columns.balance(blocks, heights.size).sections else panic("no stretch")
+  if stretch.columns.map(pieces => pieces[pieces.size - 1].bottom()) != heights {
+    fail WrongColumns { shape }
+  }
+
+  Console.print("{shape}: {Clock.monotonic() - started}")
+}
+
 // Heights and marks with no pattern are the slowest. Each of the ten columns gets the same ones.
 fn check_drawn(shape: Str, tallest: Int) {
   var rng = random.new(1), column = List<Block>()
@@ -38,7 +50,18 @@ fn check_drawn(shape: Str, tallest: Int) {
   }
 
   height = column.sum(block => block.lines[0])
-  check(shape, List.filled_by(size, at => column[at % column.size]), 10, height, 10, height)
+  blocks = List.filled_by(size, at => column[at % column.size])
+  check(shape, blocks, 10, height, 10, height)
+
+  // The caption is the shortest column, so the ten take a search of their own. It's tall, since a
+  // short one would be quicker to find.
+  picture = height / 4 * 5
+  caption = height / 8 * 7
+  check_columns(
+    "{shape}, a picture and a caption",
+    blocks + [Block { lines: [picture] }, Block { lines: [caption] }],
+    List.filled(10, height) + [picture, caption],
+  )
 }
 
 fn main() {
@@ -84,6 +107,21 @@ fn main() {
     used = min(column_count, size + 1)
     check(shape, before_tall, column_count, size * 20, used, size / (used - 1) * 20 - 4)
   }
+
+  // Each paragraph can fill two columns at most, and has to be leveled by itself.
+  text = Block {
+    lines: List.filled(19, 16),
+    splits: :anywhere,
+    min_lines_before: 7,
+    min_lines_after: 7,
+  }
+
+  figure: List<Block> = [text, Block { lines: [400] }]
+  check_columns(
+    "paragraphs between pictures",
+    List.filled_by(size / 10, at => figure[at % 2]) + [Block { lines: [10] }],
+    List.filled_by(size / 20 * 3, at => [160, 144, 400][at % 3]) + [10],
+  )
 
   nothing = List.filled(size, Block { lines: [0] })
   for column_count in [3, size / 2] {
