@@ -196,6 +196,30 @@ test "of such a block and one that's too tall, the first is named" {
   expect sketch(pair + pair) fails :does_not_fit(1)
 }
 
+fn refusal(blocks: [Block], page_height: Int = 100) -> Text? {
+  _ = columns.paginate(blocks, 2, page_height) catch problem { return "{problem}" }
+  none
+}
+
+test "a refusal doesn't blame the page height where no height would do" {
+  blocks = [solid(20), kept(solid(20)), marked(solid(20))]
+  expect refusal(blocks, each(100, 1_000_000_000))
+    == "block 2 starts a page, but block 1 has to stay with it"
+  expect refusal(blocks, 0) == "the page height has to be at least 1"
+}
+
+test "nor does it where the marked block is also too tall" {
+  expect refusal([kept(solid(20)), marked(solid(each(100, 101)))])
+    == "block 1 starts a page, but block 0 has to stay with it"
+}
+
+test "it does where a taller page would hold the block that it names" {
+  expect refusal([solid(101), kept(solid(20)), marked(solid(20))])
+    == "block 0 can't be placed on pages of this height"
+  expect refusal([solid(20), marked(solid(101))])
+    == "block 1 can't be placed on pages of this height"
+}
+
 test "no blocks make no pages" { expect columns.paginate([], 2, 100).is_empty() }
 
 test "content that doesn't fit is refused, naming the first block that can't be placed" {
