@@ -267,6 +267,17 @@ pub fn refusal_is_fair(blocks: [Block], column_count: Int, page_height: Int) -> 
     and not is_accepted(blocks[..at + 1], column_count, page_height)
 }
 
+// A refusal that blames the page height never sends the caller after a height that doesn't exist:
+// taller pages hold the block that it names, and all those before.
+pub fn taller_pages_would_do(blocks: [Block], column_count: Int, page_height: Int) -> Bool {
+  claim result
+  claim never panics
+
+  at = misfit(blocks, column_count, page_height) else return true
+  proof bounds.depth_grows(blocks)
+  page_height < Int.max_value() and is_accepted(blocks[..at + 1], column_count, Int.max_value())
+}
+
 fn misfit(blocks: [Block], column_count: Int, page_height: Int) -> Int? {
   claim if result is not none { not rules.can_paginate(blocks, column_count, page_height) }
 

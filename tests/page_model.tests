@@ -265,6 +265,19 @@ test "so are those whose lengths add up to nearly the largest Int" (seed: u64) {
   for column_count in [2, Int.max_value()] { check_heights(blocks, column_count, page_heights) }
 }
 
+test "if a refusal blames the page height, taller pages hold the blocks up to there" (seed: u64) {
+  blocks = with_page_marks(random_blocks(seed, 60), seed)
+  for page_height in [5, 10, 20, 45, 1000] {
+    _ = columns.paginate(blocks, 2, page_height) catch problem {
+      if problem is columns.PageProblem(:does_not_fit(at)) {
+        height = columns.balance(blocks[..at + 1], 1).height
+        expect height > page_height
+        expect not columns.paginate(blocks[..at + 1], 2, height).is_empty()
+      }
+    }
+  }
+}
+
 test "a layout that fits comes back unchanged as the only page" (seed: u64) {
   blocks = random_blocks(seed, 60)
   for column_count in 1..=5 {
