@@ -1,7 +1,7 @@
 # Notes
 
 ## Open questions about the spec
-- What should happen where a block stays with the next, and that one is marked to start a page? No pages can keep both rule 15 and rule 18, and the ticket doesn't say that either gives way. So the content is refused as not fitting, naming the marked block, whatever the page height. If the mark should win instead, rule 15 needs that exception.
+None.
 
 ## Rules that must always hold
 1. No smaller whole-number height would hold a stretch in that many columns under the same rules.
@@ -19,11 +19,12 @@
 13. In a stretch of identical blocks that can't be split and don't stay with the next, whatever their height and margins, the columns' counts of blocks differ by one at most, and the larger counts come first. This doesn't cover paragraphs that can be split.
 14. No page is taller than I asked, or empty, and none could have taken more lines while keeping rule 18 and leaving a rest that can be laid out. That alone decides where a page ends, even if another choice would save a page later.
 15. Reading page after page gives the original order, with no line lost or repeated. A split at a page's end keeps rule 3, and no page ends just after a block that stays with the next, even one that's full-width or just before a full-width one. The last page is the exception.
-16. Content is refused as not fitting only if no way of dividing it into pages keeps these rules. The block that's named is the reason: the blocks before it, given alone, would be accepted, and with it they wouldn't.
+16. Sound content is refused only if no way of dividing it into pages keeps these rules. The block that's named is the reason: the blocks before it, given alone, would be accepted, and with it they wouldn't.
 17. Each page is a layout of the lines that are on it, and the part of a stretch that's on a page keeps all the rules for a stretch, counting only those lines. So a layout that has some blocks and is no taller than the page comes back unchanged as the only page, unless a block after the first is marked to start one.
 18. Whenever I get pages, every block that's marked to start a page begins at the top of one, at 0, with nothing before it. The mark concerns only where the block begins, so it may still be split.
 19. The mark changes nothing on the first block, on one that would have started a page anyway, or in a layout with no pages.
 20. Between two neighboring forced breaks, no layout of the same lines in as many columns, within the stretch's height, has a taller shortest column. A break is forced if every way to lay the stretch out within its height, in any number of columns and under the same rules, has it. The stretch's two ends count as forced.
+21. If a refusal blames the page height for a block, taller pages would hold that block and all those before it.
 
 ## Other rules
 - Where several layouts keep all those rules, each column takes about an equal share of what's left. Columns that can't be used get no share, so asking for more of them changes nothing. A column that has just its share of the height also takes the lines of no height that come next, up to its share of the lines. This is a rule of thumb, and not always the most even layout.
@@ -33,7 +34,7 @@
 - On a full-width block, or just before one, `keep_with_next` only stops a page from ending there. On the last block it does nothing. It doesn't stop its own block from being split.
 - No rule is ever relaxed to get a shorter result. A paragraph that's too short for its minimums stays whole.
 - Split points may come in any order and may repeat. A minimum of 0 lines means the same as 1.
-- Of several problems the first is reported: having no columns, and then each block's in turn. For a block the order is no lines, a negative number, a split point outside it, and then being too tall along with the blocks before it. For pages, a page height below 1 comes after all those, and content that doesn't fit comes last.
+- Of several problems the first is reported: having no columns, and then each block's in turn. For a block the order is no lines, a negative number, a split point outside it, and then being too tall along with the blocks before it. For pages, a page height below 1 comes after all those, and the first block that can't be placed comes last.
 - The refusals that only pages have are a type of their own, so `Problem` has just the cases that `balance` can fail with.
 - A block of no height still has its margins, which don't merge through it.
 - A layout or a page has no margin above its first section or below its last. With no blocks, a layout has no sections and a height of 0, and there are no pages.

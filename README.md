@@ -50,8 +50,8 @@ That layout is 136 high. To put the same blocks on pages of 135:
 
 ```stet
 fn main() {
-  pages = columns.paginate(blocks, 2, 135) catch columns.PageProblem(:does_not_fit(block)) {
-    Console.print("block {block} can't be placed")
+  pages = columns.paginate(blocks, 2, 135) catch columns.PageProblem(problem) {
+    Console.print("no pages: {problem}")
     return
   }
 
@@ -92,7 +92,10 @@ Either call fails with a `Problem` if there are no columns, a block has no lines
 
 If there's no such problem, `paginate` may fail with a `PageProblem`:
 - `:no_page_height` if the page height is below 1.
-- `:does_not_fit(block)` if there's no way to divide the content into pages. No rule is relaxed to make it fit. This is the first block that can't be placed: those before it, given alone, would be accepted, and with it they wouldn't. Usually it needs a taller page. But no height will do if it has `starts_page` and the block before has `keep_with_next`, so take one of those off.
+- `:cannot_start_page(block)` if that block has `starts_page`, and the one before has `keep_with_next`. Neither rule gives way, so no height will do, and you have to take one of them off. You get this even if the block is also too tall.
+- `:does_not_fit(block)` if pages of this height can't hold that block. Taller pages would hold it and all those before it. No rule is relaxed to make it fit.
+
+The last two name the first block that can't be placed: those before it, given alone, would be accepted, and with it they wouldn't.
 
 ## What you get
 A `Layout` has its `height`, and its `sections` from the top. Each is a full-width `Piece`, or a `Stretch` of the blocks between those, which has:
@@ -137,8 +140,9 @@ These hold of the pages that `paginate` returns.
 
 These hold of every call of `balance` or `paginate`. src/input.stet and src/paging.stet state the refusals.
 - It refuses all the input that's listed under "What you give", and no other.
-- Content is refused as not fitting only if no way of dividing it into pages keeps the rules. The blocks before the one that's named would be accepted, and with it they wouldn't. A mark causes a refusal only where the block before stays with the marked one.
-- A `PageProblem` is reported only where the input has no `Problem`, and `:does_not_fit` only where the page height is at least 1.
+- Content is refused with `:does_not_fit` or `:cannot_start_page` only if no way of dividing it into pages keeps the rules. The blocks before the one that's named would be accepted, and with it they wouldn't. A mark causes a refusal only where the block before stays with the marked one.
+- After `:does_not_fit`, taller pages would hold the block that's named and all those before it. After `:cannot_start_page`, that block is marked and the one before stays with it.
+- A `PageProblem` is reported only where the input has no `Problem`, and one that names a block only where the page height is at least 1.
 - The input really has the `Problem` that's reported. If that names a block, the block has that problem, and the blocks before it would be accepted. If it's `:too_tall`, the blocks up to some point are otherwise sound, and add up to too much.
 - It ends, and doesn't panic: no sum overflows, and no index is out of range. Running out of memory isn't covered.
 
@@ -150,4 +154,4 @@ These hold of every call of `balance` or `paginate`. src/input.stet and src/pagi
 - That identical blocks are shared as evenly as their number allows, with the longer columns first. Tests draw stretches of up to thirty, with all kinds of heights and margins.
 - Which layout is chosen, where several are as short, as full and as level as that: how evenly the other columns end in some examples, and that asking for more columns than can be used changes nothing.
 - Which `Problem` is reported where one block has several, and the messages.
-- The speed. test/large.stet lays out a million lines in several shapes, and checks the height, the number of columns and the shortest one. test/large_pages.stet does so on pages, and checks their number, the last one's height and the block that a refusal names. They print the times, and set no limit on them.
+- The speed. test/large.stet lays out a million lines in several shapes, and checks the height, the number of columns and the shortest one. test/large_pages.stet does so on pages, and checks their number, the last one's height and each refusal. They print the times, and set no limit on them.

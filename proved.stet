@@ -255,13 +255,17 @@ pub proof fn marked_blocks_open_pages(blocks: [Block], column_count: Int, page_h
   }
 }
 
-// Content is refused as not fitting only if no pages could hold it, and the block that's named is
-// the reason: the blocks before it are accepted, and with it they're refused.
+// Sound content is refused only if no pages could hold it, and the block that's named is the
+// reason: the blocks before it are accepted, and with it they're refused.
 pub fn refusal_is_fair(blocks: [Block], column_count: Int, page_height: Int) -> Bool {
   claim result
   claim never panics
 
-  at = misfit(blocks, column_count, page_height) else return true
+  at = match refusal(blocks, column_count, page_height) {
+    some(:does_not_fit(block) | :cannot_start_page(block)) => block
+    else => return true
+  }
+
   proof bounds.depth_grows(blocks)
   is_accepted(blocks[..at], column_count, page_height)
     and not is_accepted(blocks[..at + 1], column_count, page_height)
@@ -273,16 +277,18 @@ pub fn taller_pages_would_do(blocks: [Block], column_count: Int, page_height: In
   claim result
   claim never panics
 
-  at = misfit(blocks, column_count, page_height) else return true
+  some(:does_not_fit(at)) = refusal(blocks, column_count, page_height) else return true
   proof bounds.depth_grows(blocks)
   page_height < Int.max_value() and is_accepted(blocks[..at + 1], column_count, Int.max_value())
 }
 
-fn misfit(blocks: [Block], column_count: Int, page_height: Int) -> Int? {
-  claim if result is not none { not rules.can_paginate(blocks, column_count, page_height) }
+fn refusal(blocks: [Block], column_count: Int, page_height: Int) -> PageProblem? {
+  claim if result is some(:does_not_fit(_) | :cannot_start_page(_)) {
+    not rules.can_paginate(blocks, column_count, page_height)
+  }
 
   _ = columns.paginate(blocks, column_count, page_height) catch problem {
-    return if problem is PageProblem(:does_not_fit(at)) { at } else { none }
+    return if problem is PageProblem(found) { found } else { none }
   }
 
   none

@@ -15,6 +15,7 @@ import ./reach
 import ./rules { Place, block_start, extent }
 import ./search { Row }
 import ./stacking { Section }
+import ./stretches
 
 pub data Galley {
   rows: List<Row>,
@@ -220,6 +221,24 @@ pub proof fn parts_are_rows(blocks: [Block], rows: [Row], start: Int, end: Int) 
   )
   claim search.runs_down(part) and search.has_ordered_minimums(part)
   claim rules.is_before(place_at(blocks, rows, start), place_at(blocks, rows, end))
+}
+
+// All the lengths add up to an Int, so the blocks before any one fit in a single column that tall.
+pub proof fn tallest_page_holds(blocks: [Block], rows: [Row], block: Int) {
+  spec tallest = Int.max_value()
+
+  require are_all_rows(blocks, rows), stretches.suit_code(blocks, rows, 0, tallest)
+  require 0 < block <= blocks.size
+
+  claim rules.fit_single_columns(blocks[..block], tallest)
+
+  flow.lines_are_rows(blocks, rows, 0, blocks[0].lines.size)
+  prove search.is_run(rows, 0, rows.size, tallest)
+  prove search.can_hold(rows, rows.size, tallest - 1, tallest)
+  prove search.can_hold(rows, 0, tallest, tallest)
+  prove rows[..stretches.rows_before(rows, blocks.size)] == rows
+  stretches.fewer_blocks_are_held(blocks, rows, block, blocks.size, tallest)
+  stretches.first_blocks_decide(blocks, rows, block, tallest)
 }
 
 // The rows from one that isn't full-width up to the next that is, or that starts a page.

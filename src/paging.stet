@@ -16,13 +16,22 @@ import ./stacking { Layout, Section }
 import ./stretches
 
 // Why sound blocks can't be put on pages. A number is the index of the block at fault.
-pub type PageProblem = no_page_height | does_not_fit(Int)
+pub type PageProblem =
+  | no_page_height
+
+  // Taller pages would hold this block and all those before it.
+  | does_not_fit(Int)
+
+  // This block is marked to start a page, but the one before stays with it, so no height will do.
+  | cannot_start_page(Int)
 
 PageProblem is Shown {
   fn text(self) -> Text {
     match self {
       :no_page_height => "the page height has to be at least 1"
       :does_not_fit(at) => "block {at} can't be placed on pages of this height"
+      :cannot_start_page(at) =>
+        "block {at} starts a page, but block {i128(at) - 1} has to stay with it"
     }
   }
 }
@@ -32,11 +41,20 @@ PageProblem is Shown {
 pub spec fn is_page_problem(blocks: [Block], page_height: Int, problem: PageProblem) -> Bool {
   match problem {
     :no_page_height => page_height < 1
-    :does_not_fit(at) => page_height > 0
-      and 0 <= at < blocks.size
-      and rules.fit_pages(blocks[..at], page_height)
-      and not rules.fit_pages(blocks[..at + 1], page_height)
+    :does_not_fit(at) => is_first_unplaced(blocks, page_height, at)
+      and rules.fit_pages(blocks[..at + 1], Int.max_value())
+    :cannot_start_page(at) => is_first_unplaced(blocks, page_height, at)
+      and at > 0
+      and blocks[at].starts_page
+      and blocks[at - 1].keep_with_next
   }
+}
+
+spec fn is_first_unplaced(blocks: [Block], page_height: Int, at: Int) -> Bool {
+  page_height > 0
+    and 0 <= at < blocks.size
+    and rules.fit_pages(blocks[..at], page_height)
+    and not rules.fit_pages(blocks[..at + 1], page_height)
 }
 
 // A section with the row that it ends before. `next_top` is where the next one starts, or none if
@@ -76,7 +94,7 @@ pub fn fill_pages(blocks: [Block], column_count: Int, page_height: Int) -> List<
   galley = galleys.galley_of(blocks, page_height)
   proof dividing.galley_misses_nothing(blocks, galley, column_count, page_height)
   proof marking.pages_need_free_marks(blocks, column_count, page_height)
-  if first_unplaced(blocks, galley, page_height) is some(block) { fail :does_not_fit(block) }
+  if first_problem(blocks, galley, page_height) is some(problem) { fail problem }
 
   proof marking.pages_can_end_at_marks(blocks, galley, page_height)
   var pages = List<Layout>(), start: Size = 0
@@ -100,14 +118,14 @@ pub fn fill_pages(blocks: [Block], column_count: Int, page_height: Int) -> List<
   pages
 }
 
-// The first block that can't be put on pages along with those before it. Either there's no room for
-// it, or it starts a page and the one before has to stay with it.
-fn first_unplaced(blocks: [Block], galley: Galley, page_height: Int) -> Size? {
+// Finds the first block that can't be put on pages along with those before it. Either it starts a
+// page and the one before has to stay with it, or else there's no room for it.
+fn first_problem(blocks: [Block], galley: Galley, page_height: Int) -> PageProblem? {
   proved require is_galley(blocks, galley, page_height) and page_height > 0
   proved require galley.can_end[0] == can_hold(galley.rows, 0, Int.max_value(), page_height)
   claim (result is none) == (galley.can_end[0] and rules.are_marks_free(blocks))
   claim (result is none) == rules.fit_pages(blocks, page_height)
-  claim if result is some(block) { is_page_problem(blocks, page_height, :does_not_fit(block)) }
+  claim if result is some(problem) { is_page_problem(blocks, page_height, problem) }
   claim never panics
 
   proof stretches.first_blocks_decide(blocks, galley.rows, blocks.size, page_height)
@@ -127,14 +145,17 @@ fn first_unplaced(blocks: [Block], galley: Galley, page_height: Int) -> Size? {
     stretches.fewer_blocks_are_held(blocks, galley.rows, block, misfit, page_height)
   }
 
-  for at in 1..misfit {
+  for at in 1..min(misfit + 1, blocks.size) {
     // The blocks so far have room, and none stays with a marked one, so they'd be accepted alone.
     invariant rules.are_marks_free(blocks[..at])
 
-    if blocks[at].starts_page and blocks[at - 1].keep_with_next { return at }
+    if blocks[at].starts_page and blocks[at - 1].keep_with_next { return :cannot_start_page(at) }
   }
 
-  if misfit < blocks.size { misfit } else { none }
+  if misfit == blocks.size { return none }
+
+  proof galleys.tallest_page_holds(blocks, galley.rows, misfit + 1)
+  :does_not_fit(misfit)
 }
 
 // A section can start with this row at `top`, and the page can then be finished.

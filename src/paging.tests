@@ -71,7 +71,11 @@ fn check_pages(seed: u64, has_marks: Bool) {
         refused += 1
       }
 
-      expect fill_pages(blocks, column_count, page_height) fails :does_not_fit(refused)
+      if refused > 0 and blocks[refused].starts_page and blocks[refused - 1].keep_with_next {
+        expect fill_pages(blocks, column_count, page_height) fails :cannot_start_page(refused)
+      } else {
+        expect fill_pages(blocks, column_count, page_height) fails :does_not_fit(refused)
+      }
     }
   }
 }

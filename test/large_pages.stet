@@ -8,7 +8,7 @@ const size = 1_000_000
 
 data Outcome { pages: Int, last_height: Int }
 data WrongPages { shape: Text, outcome: Outcome }
-data WrongRefusal { shape: Text, block: Int }
+data WrongRefusal { shape: Text, problem: PageProblem }
 
 fn check(
   shape: Str,
@@ -28,10 +28,10 @@ fn check(
   Console.print("{shape}: {Clock.monotonic() - started}")
 }
 
-fn check_refused(shape: Str, blocks: [Block], page_height: Int, expected: Int) {
+fn check_refused(shape: Str, blocks: [Block], page_height: Int, expected: PageProblem) {
   started = Clock.monotonic()
-  pages = columns.paginate(blocks, 3, page_height) catch PageProblem(:does_not_fit(block)) {
-    if block != expected { fail WrongRefusal { shape, block } }
+  pages = columns.paginate(blocks, 3, page_height) catch PageProblem(problem) {
+    if problem != expected { fail WrongRefusal { shape, problem } }
     Console.print("{shape}: {Clock.monotonic() - started}")
     return
   }
@@ -68,7 +68,7 @@ fn check_drawn() {
     "drawn heights and a block that's too tall",
     blocks + [Block { lines: [height + 1] }],
     height,
-    size + 2,
+    :does_not_fit(size + 2),
   )
 }
 
@@ -100,7 +100,7 @@ fn main() {
     "an index that stays with a chapter",
     entries + [Block { ..entry, keep_with_next: true }, title],
     700,
-    size + 1,
+    :cannot_start_page(size + 1),
   )
 
   paragraph = Block {
@@ -120,7 +120,7 @@ fn main() {
     "a paragraph that can't be divided",
     [Block { ..strict, min_lines_after: 100_001 }],
     110_000 * 16,
-    0,
+    :does_not_fit(0),
   )
 
   sections = List.filled_by(size, at => Block {
@@ -133,6 +133,6 @@ fn main() {
 
   banners = List.filled(size, Block { lines: [16], spans_columns: true, keep_with_next: true })
   check("full-width blocks all kept together", banners, 3, size * 16, 1, size * 16)
-  check_refused("too many of them", banners, size * 16 - 1, size - 1)
+  check_refused("too many of them", banners, size * 16 - 1, :does_not_fit(size - 1))
   check("no height", List.filled(size, Block { lines: [0] }), 3, 1, 1, 0)
 }

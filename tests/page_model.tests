@@ -207,7 +207,13 @@ fn check_pages(blocks: [Block], models: [Model], column_count: Int, page_height:
   can_finish = model.can_finish(page_height)
   if not can_finish[0] {
     refused = models.find_where(each => not each.can_finish(page_height)[0]) else never
-    expect columns.paginate(blocks, column_count, page_height) fails :does_not_fit(refused - 1)
+    at = refused - 1
+    if at > 0 and blocks[at].starts_page and blocks[at - 1].keep_with_next {
+      expect columns.paginate(blocks, column_count, page_height) fails :cannot_start_page(at)
+    } else {
+      expect columns.paginate(blocks, column_count, page_height) fails :does_not_fit(at)
+    }
+
     return
   }
 

@@ -185,15 +185,15 @@ test "a marked block that's too tall is refused" {
 
 test "a marked block is refused at any height if the one before stays with it" {
   blocks = [solid(20), kept(each(solid(20), wide(20))), marked(each(solid(20), wide(20)))]
-  expect sketch(blocks, each(100, Int.max_value())) fails :does_not_fit(2)
+  expect sketch(blocks, each(100, Int.max_value())) fails :cannot_start_page(2)
   expect columns.balance(blocks, 2).height <= 60
 }
 
 test "of such a block and one that's too tall, the first is named" {
   pair: List<Block> = [kept(solid(20)), marked(solid(20))]
-  expect sketch(pair + [solid(101)]) fails :does_not_fit(1)
+  expect sketch(pair + [solid(101)]) fails :cannot_start_page(1)
   expect sketch([solid(101)] + pair) fails :does_not_fit(0)
-  expect sketch(pair + pair) fails :does_not_fit(1)
+  expect sketch(pair + pair) fails :cannot_start_page(1)
 }
 
 fn refusal(blocks: [Block], page_height: Int = 100) -> Text? {
@@ -239,6 +239,8 @@ test "bad blocks are refused first, and then a page with no height" {
 test "each refusal's message says what's wrong, and with which block" {
   expect "{PageProblem.no_page_height}" == "the page height has to be at least 1"
   expect "{PageProblem.does_not_fit(7)}" == "block 7 can't be placed on pages of this height"
+  expect "{PageProblem.cannot_start_page(7)}"
+    == "block 7 starts a page, but block 6 has to stay with it"
 }
 
 // This has no `else`, so it wouldn't compile if `balance` could fail in a new way.
