@@ -3,6 +3,9 @@
 
 pub module
 
+// A caller that says this too can only be released if each guard in the package is proved.
+must not panic
+
 import ./src/input
 import ./src/paging
 import ./src/rules { block_start }
