@@ -14,7 +14,7 @@ None.
 8. No stretch is made taller, and no rule about splits or staying with the next block is bent, to fill a column or to level the columns. Nor is a column left blank to level them.
 9. A full-width block's top margin merges with the bottom margin of each column above, and it clears them all by no more than one of them needs. A column that ends at a split has no bottom margin. The block's own bottom margin is kept, and the columns beneath start level there, with their own top margins dropped.
 10. A `Problem` is one that the input really has. If it names a block, that block has it, and no earlier block has any.
-11. No input makes a call panic. It gets its layout or its pages, or is refused.
+11. No input makes a call panic. It gets its layout or its pages, or is refused. So a program that says `must not panic` can make either call, on any input, and be released.
 12. No layout of a stretch with the same height and number of columns, under the same rules, has a taller shortest column. A column's height runs from the stretch's top to the foot of its last piece, and columns that are left out don't count.
 13. In a stretch of identical blocks that can't be split and don't stay with the next, whatever their height and margins, the columns' counts of blocks differ by one at most, and the larger counts come first. This doesn't cover paragraphs that can be split.
 14. No page is taller than I asked, or empty, and none could have taken more lines while keeping rule 18 and leaving a rest that can be laid out. That alone decides where a page ends, even if another choice would save a page later.

@@ -75,6 +75,8 @@ column 0: block 3, lines 0..1, at 0
 
 `stet run demo/main.stet` draws a menu in three columns.
 
+A program that says `must not panic` can make both calls, on any input, and be released.
+
 ## What you give
 The calls are `balance(blocks, column_count)` and `paginate(blocks, column_count, page_height)`. Lengths are whole numbers, in any one unit.
 
@@ -103,7 +105,7 @@ A `Layout` has its `height`, and its `sections` from the top. Each is a full-wid
 - `columns`, the pieces in each column. It uses as many columns as any layout of its height can, up to the number that you asked for. Those that can't be used are left out, so there may be fewer. Among such layouts, its shortest column is as tall as it can be, measured from the stretch's top to the foot of the column's last piece. Beyond that, the columns share the content about equally, by a rule of thumb. So the second shortest isn't always the best possible, above all where one column has to be short and a tall block comes later. Identical blocks that can't be split and don't stay with the next are shared as evenly as their number allows, whatever their height and margins, with the longer columns first, as in 3, 2 and 2.
 - `limiting_block`, the block that prevents a shorter result: the stretch's blocks before it would fit in shorter columns, but with it they don't. So it may be a small block that a tall one has to stay with. It's none if the height is 0.
 
-A `Piece` has its `block`'s index, its lines from `first_line` up to but not including `end_line`, its `top` and its `height`. Indexes start at 0, and every `top` is measured from the top of the layout.
+A `Piece` has its `block`'s index, its lines from `first_line` up to but not including `end_line`, its `top` and its `height`. Indexes start at 0, and every `top` is measured from the top of the layout. `piece.bottom()` is its top plus its height. If you make or move a piece yourself, that sum has to fit in an Int.
 
 ## Pages
 `paginate` returns a `Layout` for each page, in order. None is empty or taller than you asked, and with no blocks there are no pages. Tops are measured from the page's top, while block and line numbers still refer to the whole input.
@@ -154,4 +156,5 @@ These hold of every call of `balance` or `paginate`. src/input.stet and src/pagi
 - That identical blocks are shared as evenly as their number allows, with the longer columns first. Tests draw stretches of up to thirty, with all kinds of heights and margins.
 - Which layout is chosen, where several are as short, as full and as level as that: how evenly the other columns end in some examples, and that asking for more columns than can be used changes nothing.
 - Which `Problem` is reported where one block has several, and the messages.
+- That a program which says `must not panic` can be released. slow/no_panic.sh releases and runs one. It takes over a minute, so `stet test --scripts` leaves it out.
 - The speed. test/large.stet lays out a million lines in several shapes, and checks the height, the number of columns and the shortest one. test/large_pages.stet does so on pages, and checks their number, the last one's height and each refusal. They print the times, and set no limit on them.

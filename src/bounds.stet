@@ -7,13 +7,16 @@ import ./search { Row }
 import ./stacking { Section }
 import ./stretches { Piece }
 
+// A `proved require` names this, and not `Int.max_value()`. AGENTS.md says why.
+pub const largest_int = Int.max_value()
+
 // Where the blocks before `end` would end in that one column.
 pub spec fn depth(blocks: [Block], end: Int) -> Int {
   if 0 <= end <= blocks.size { blocks[..end].sum(block => outer_height(block)) } else { 0 }
 }
 
 pub spec fn fit_an_int(blocks: [Block]) -> Bool {
-  are_well_formed(blocks) and depth(blocks, blocks.size) <= Int.max_value()
+  are_well_formed(blocks) and depth(blocks, blocks.size) <= largest_int
 }
 
 // Part of this block ends at `bottom`, and its margin still ends no lower than in the one column.

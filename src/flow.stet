@@ -1,7 +1,7 @@
 // Turns blocks into rows, as if they all stood in one long column. Full-width blocks can be among
 // them, and are as far from their neighbors as in a layout of one column.
 
-import ./bounds
+import ./bounds { largest_int }
 import ./input { Block, are_well_formed, is_well_formed }
 import ./rules { Place, block_start, is_before }
 import ./search { Row, runs_down }
@@ -130,7 +130,7 @@ spec fn has_added(
 
 fn add_rows(edit rows: List<Row>, block: Block, at: Size, block_top: Int) {
   proved require is_well_formed(block)
-  proved require block_top >= 0 and block_top + block.lines.sum() <= Int.max_value()
+  proved require block_top >= 0 and block_top + block.lines.sum() <= largest_int
   claim has_added(old rows, rows, block, at, block_top, block.lines.size)
   claim never panics
 

@@ -3,6 +3,7 @@
 // A break is usable if columns can hold both the rows before it and those after. It's forced if the
 // rows from the usable break before it to the one after are too tall for one column.
 
+import ./bounds { largest_int }
 import ./reach { are_ends }
 import ./search { Row, are_starts, can_hold, has_ordered_minimums, is_run, runs_down }
 
@@ -19,7 +20,7 @@ pub spec fn can_skip(rows: [Row], start: Int, at: Int, height: Int) -> Bool {
 // Says for each row, and for the end, whether the break before it is forced. The rows have to fit.
 pub fn forced_breaks(rows: [Row], height: Int) -> List<Bool> {
   proved require runs_down(rows) and has_ordered_minimums(rows) and rows.size > 0
-  proved require can_hold(rows, 0, Int.max_value(), height)
+  proved require can_hold(rows, 0, largest_int, height)
   claim result.size == rows.size + 1 and result[0] and result[rows.size]
   claim every at in 0..result.size { result[at] == not can_skip(rows, 0, at, height) }
   claim never panics

@@ -180,6 +180,8 @@ pub fn galley_of(blocks: [Block], page_height: Int) -> Galley {
 }
 
 pub inline fn starts_page(blocks: [Block], row: Row) -> Bool {
+  proved require row.block < blocks.size
+
   row.line == 0 and blocks[row.block].starts_page
 }
 

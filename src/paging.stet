@@ -1,7 +1,7 @@
 // Divides blocks into pages. The galley says where a page may end, so they're filled in turn, and
 // none is taken back.
 
-import ./bounds
+import ./bounds { largest_int }
 import ./cutting
 import ./dividing
 import ./flow
@@ -122,7 +122,7 @@ pub fn fill_pages(blocks: [Block], column_count: Int, page_height: Int) -> List<
 // page and the one before has to stay with it, or else there's no room for it.
 fn first_problem(blocks: [Block], galley: Galley, page_height: Int) -> PageProblem? {
   proved require is_galley(blocks, galley, page_height) and page_height > 0
-  proved require galley.can_end[0] == can_hold(galley.rows, 0, Int.max_value(), page_height)
+  proved require galley.can_end[0] == can_hold(galley.rows, 0, largest_int, page_height)
   claim (result is none) == (galley.can_end[0] and rules.are_marks_free(blocks))
   claim (result is none) == rules.fit_pages(blocks, page_height)
   claim if result is some(problem) { is_page_problem(blocks, page_height, problem) }

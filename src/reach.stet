@@ -3,6 +3,7 @@
 // More rows may fit where fewer don't: six lines that need three on each side of a split fit in two
 // columns of three, and five don't. So this answers for every end, and not just for the furthest.
 
+import ./bounds { largest_int }
 import ./filling
 import ./search { Row, can_hold, has_ordered_minimums, is_break, is_run, runs_down }
 
@@ -83,7 +84,7 @@ pub spec fn are_ends(rows: [Row], height: Int, can_end: [Bool]) -> Bool {
 // end there. The rows have to fit.
 pub fn possible_ends(rows: [Row], height: Int) -> List<Bool> {
   proved require runs_down(rows) and has_ordered_minimums(rows)
-  proved require can_hold(rows, 0, Int.max_value(), height)
+  proved require can_hold(rows, 0, largest_int, height)
   claim are_ends(rows, height, result) and result[rows.size]
   claim never panics
 

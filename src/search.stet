@@ -126,10 +126,12 @@ pub spec fn are_counts(rows: [Row], least: Int, height: Int, counts: [Counts?], 
     and every start in from..counts.size { is_counted(rows, start, least, height, counts[start]) }
 }
 
+// A `proved require` reaches this, so it doesn't call `allows`. AGENTS.md says why.
 spec fn is_counted(rows: [Row], start: Int, least: Int, height: Int, counts: Counts?) -> Bool {
   (if counts is some(found) { found.fewest <= found.most <= rows.size - start })
     and every column_count: Int {
-      can_fill(rows, start, column_count, least, height) == allows(counts, column_count)
+      can_fill(rows, start, column_count, least, height)
+        == (counts is some(found) and found.fewest <= column_count <= found.most)
     }
 }
 
@@ -317,12 +319,14 @@ fn allows(counts: Counts?, column_count: Int) -> Bool {
 }
 
 // A column of the rows from `start` up to `end` has the lines and the height that it needs.
-fn is_long_enough(rows: [Row], start: Size, end: Size, least: Int) -> Bool {
+inline fn is_long_enough(rows: [Row], start: Size, end: Size, least: Int) -> Bool {
   end - start >= rows[start].min_rows and rows[end - 1].bottom - rows[start].top >= least
 }
 
 // How far down the one long column a break is.
 fn level(rows: [Row], at: Size) -> Int {
+  proved require rows.size > 0
+
   if at < rows.size { rows[at].top } else { rows[rows.size - 1].bottom }
 }
 

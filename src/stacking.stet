@@ -1,6 +1,6 @@
 // Stacks stretches and full-width blocks down the page.
 
-import ./bounds
+import ./bounds { largest_int }
 import ./flow
 import ./input { Block }
 import ./rules { block_start, extent }
@@ -12,6 +12,11 @@ pub data Layout { height: Int, sections: List<Section> }
 pub type Section = stretch(Stretch) | full_width(Piece)
 
 internal fn Section.bottom(self) -> Int {
+  proved require match self {
+    :stretch(stretch) => 0 <= stretch.top + stretch.height <= largest_int
+    :full_width(piece) => 0 <= piece.top + piece.height <= largest_int
+  }
+
   match self {
     :stretch(stretch) => stretch.top + stretch.height
     :full_width(piece) => piece.bottom()
@@ -75,8 +80,18 @@ pub fn whole_piece(blocks: [Block], block: Size, top: Int) -> Piece {
   claim never panics
 
   proof bounds.depth_grows(blocks)
+  proof bounds.lines_add_up(blocks[block])
   lines = blocks[block].lines
-  Piece { block, first_line: 0, end_line: lines.size, top, height: lines.sum() }
+
+  // A caller that says `must not panic` can't be released with the guard in `lines.sum()`.
+  var height = 0
+  for at, line in lines {
+    invariant height == lines[..at].sum()
+
+    height += line
+  }
+
+  Piece { block, first_line: 0, end_line: lines.size, top, height }
 }
 
 fn stretch_end(blocks: [Block], first: Size) -> Size {

@@ -15,7 +15,12 @@ import ./search { Row }
 // not including `end_line`. Its top is measured from the top of its layout or page.
 pub data Piece { block: Size, first_line: Size, end_line: Size, top: Int, height: Int }
 
-pub fn Piece.bottom(self) -> Int { @top + @height }
+// Only a piece that a caller made or moved can end beyond what an Int holds.
+pub fn Piece.bottom(self) -> Int {
+  require Int.min_value() <= @top + @height <= Int.max_value()
+
+  @top + @height
+}
 
 // A run of blocks with no full-width one among them, which flow through one set of columns. On a
 // page, it has just the lines that are on that page.
