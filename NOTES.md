@@ -36,5 +36,5 @@ None.
 - Split points may come in any order and may repeat. A minimum of 0 lines means the same as 1.
 - Of several problems the first is reported: having no columns, and then each block's in turn. For a block the order is no lines, a negative number, a split point outside it, and then being too tall along with the blocks before it. For pages, a page height below 1 comes after all those, and the first block that can't be placed comes last.
 - The refusals that only pages have are a type of their own, so `Problem` has just the cases that `balance` can fail with.
-- A block of no height still has its margins, which don't merge through it.
+- A block of no height counts as content, so a page that has only such blocks isn't empty under rule 14. It still has its margins, which don't merge through it.
 - A layout or a page has no margin above its first section or below its last. With no blocks, a layout has no sections and a height of 0, and there are no pages.

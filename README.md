@@ -114,6 +114,12 @@ A `Piece` has its `block`'s index, its lines from `first_line` up to but not inc
 - Otherwise, from the first on, each page takes as many lines as it can, including those of no height, so long as the rest can still be laid out. That alone decides, even if another choice would save a page later. So if `balance` gives a layout that has some blocks and fits, and none after the first is marked, that's the only page.
 - Every page is balanced, including the last. The part of a stretch that's on a page is a `Stretch` of its own, whose limiting block counts only the lines on that page. Its columns aren't rearranged to make room for what's beneath, even where that would save a page.
 
+## What may surprise you
+- **A block of no height counts as content, so it can print a blank page or column.** A bookmark's anchor just before a marked first title gets a page to itself, and one before a picture can get a column. To avoid that, give the anchor `keep_with_next`. If the next block has `starts_page`, move that mark onto the anchor, or you'll get `:cannot_start_page`. That block's top margin then counts, since it's no longer the first on its page.
+- **A taller page or another column can, rarely, need more pages.** Each page takes all that it can, which may leave a rest that divides badly. So if you search for the least height that gives some number of pages, don't assume that every greater height gives as few.
+- **Another column can put a full-width block lower,** and so make a layout taller. The breaks are chosen without regard to the bottom margins that such a block has to clear.
+- **`Block` may gain fields.** If you take one apart, end the pattern with `..`, as in `Block { lines, splits, .. } = block`. A pattern that names every field without it stops compiling when one is added.
+
 ## Speed
 The time grows with the number of lines, times the logarithm of their total height, so a finer unit is slower. However many columns you ask for, `balance` lays out a million lines in pixels in about a second, or up to two where the heights and marks have no pattern. Those take about three seconds in 65536ths of a pixel or at the largest lengths.
 

@@ -350,6 +350,12 @@ test "a paragraph before a picture and its caption is split in the middle" {
   expect heights(only_stretch([text, picture, solid(10)], 4)) == [128, 128, 400, 10]
 }
 
+test "an anchor before a picture gets a column, unless it stays with the picture" {
+  expect sketch([solid(0), picture], 2) == "400: 0[0..1]@0 | 1[0..1]@0"
+  expect sketch([Block { ..solid(0), keep_with_next: true }, picture], 2)
+    == "400: 0[0..1]@0 1[0..1]@0"
+}
+
 test "the links between two pictures are leveled too" {
   blocks = [solid(10), picture] + links(8) + [picture, solid(10)]
   expect heights(only_stretch(blocks, 6)) == [10, 400, 80, 80, 400, 10]

@@ -165,6 +165,25 @@ test "a block of no height may start a page, or have one to itself before a mark
   expect sketch([solid(0), marked(solid(0)), solid(20)]) == ["0: 0@0", "20: 1@0 | 2@0"]
 }
 
+test "an anchor before a marked title gets a page, unless it stays with it and takes the mark" {
+  title = kept(wide(30))
+  expect sketch([solid(0), marked(title)] + links(2)) == ["0: 0@0", "50: 1@0 / 2@30 | 3@30"]
+  expect sketch([marked(kept(solid(0))), title] + links(2)) == ["50: 0@0 / 1@0 / 2@30 | 3@30"]
+}
+
+test "a taller page can need more pages" {
+  text = Block { ..paragraph(6, 2), lines: List.filled(6, 20) }
+  blocks = [Block { ..solid(40), margin_bottom: 10 }, solid(20), text, wide(20)]
+  expect sketch(blocks, 60).size == 2 and sketch(blocks, 70).size == 3
+}
+
+test "another column can put a full-width block lower, and so need another page" {
+  spaced = Block { ..solid(60), margin_bottom: 20 }
+  blocks = [solid(60), solid(20), spaced, solid(40), solid(40), wide(20)]
+  expect [3, 4].map(count => columns.balance(blocks, count).height) == [100, 120]
+  expect [3, 4].map(count => columns.paginate(blocks, count, 100).size) == [1, 2]
+}
+
 test "a marked paragraph may still be split across columns and pages" {
   expect sketch([solid(20), marked(paragraph(25, 2))])
     == ["20: 0@0", "100: 1[0..10]@0 | 1[10..20]@0", "30: 1[20..23]@0 | 1[23..25]@0"]
