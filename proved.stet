@@ -151,8 +151,6 @@ pub proof fn no_column_is_overlooked(
         cannot_be_beaten(blocks, end, stretch, left, right, column)
       }
     }
-  } by {
-    prove stretch.columns[left..right][column - left] == stretch.columns[column]
   }
 }
 

@@ -169,8 +169,6 @@ proof fn neighbors_decide(
     prove every end in 0..rows.size + 1 {
       if is_run(rows, before, end, height) and can_start[end] { can_skip(rows, 0, at, height) }
     } by {
-      prove can_end[end] and end >= at
-      prove is_run(rows, before, max(end, after), height)
       unusable_are_skipped(rows, height, can_start, can_end, max(end, after))
       skips_from_the_first(rows, height, can_end, before, at)
     }

@@ -235,10 +235,9 @@ pub proof fn tallest_page_holds(blocks: [Block], rows: [Row], block: Int) {
   claim rules.fit_single_columns(blocks[..block], tallest)
 
   flow.lines_are_rows(blocks, rows, 0, blocks[0].lines.size)
+
+  // One column holds every row.
   prove search.is_run(rows, 0, rows.size, tallest)
-  prove search.can_hold(rows, rows.size, tallest - 1, tallest)
-  prove search.can_hold(rows, 0, tallest, tallest)
-  prove rows[..stretches.rows_before(rows, blocks.size)] == rows
   stretches.fewer_blocks_are_held(blocks, rows, block, blocks.size, tallest)
   stretches.first_blocks_decide(blocks, rows, block, tallest)
 }

@@ -74,6 +74,7 @@ pub fn level_parts(
   is_forced = forcing.forced_breaks(rows, height)
   var leveled = breaks, left: Size = 0
   for right in 1..leveled.size {
+    // The parts so far are level, and no column has become shorter than `least`.
     invariant leveled.size == (old breaks).size and is_division(rows, leveled, least, height)
     invariant left < right and are_level(rows, leveled, left, height)
 
@@ -83,10 +84,7 @@ pub fn level_parts(
       can_skip(rows, 0, row, height)
     }
 
-    invariant left == right - 1 or leveled[right - 1] < rows.size
-
     proof column_skips_its_rows(rows, leveled, right, least, height)
-    prove is_full_run(rows, leveled[right - 1], leveled[right], least, height)
     if not is_forced[leveled[right]] { continue }
 
     spec before = leveled
@@ -134,6 +132,8 @@ fn level_part(
   start = breaks[left]
   part = rows[start..breaks[right]]
   prove runs_down(part) and has_ordered_minimums(part)
+
+  // One pass shows whether there's anything to gain, where the search takes many.
   if shortest == height or not search.fills(part, column_count, shortest + 1, height) {
     proof best_is_level(rows, breaks, left, right, shortest, height)
     return
@@ -224,13 +224,6 @@ proof fn best_is_level(rows: [Row], breaks: [Size], left: Int, right: Int, best:
 proof fn one_column_is_level(rows: [Row], breaks: [Size], left: Int, least: Int, height: Int) {
   require is_division(rows, breaks, least, height), 0 <= left < breaks.size - 1
   claim is_level(rows, breaks, left, left + 1, height)
-
-  prove is_full_run(rows, breaks[left], breaks[left + 1], least, height)
-
-  part = rows[breaks[left]..breaks[left + 1]]
-  own = column_height(rows, breaks[left], breaks[left + 1])
-  prove every end in 0..part.size { not can_fill(part, end, 0, own + 1, height) }
-  prove not can_fill(part, 0, 1, own + 1, height)
 }
 
 proof fn few_columns_are_level(rows: [Row], breaks: [Size], least: Int, height: Int) {
@@ -238,12 +231,7 @@ proof fn few_columns_are_level(rows: [Row], breaks: [Size], least: Int, height: 
   require not can_fill(rows, 0, breaks.size - 1, least + 1, height)
   claim are_level(rows, breaks, breaks.size - 1, height)
 
-  one_column_is_level(rows, breaks, 0, least, height)
-  if breaks.size == 3 {
-    one_column_is_level(rows, breaks, 1, least, height)
-    prove rows[breaks[0]..breaks[2]] == rows
-    best_is_level(rows, breaks, 0, 2, least, height)
-  }
+  if breaks.size == 3 { best_is_level(rows, breaks, 0, 2, least, height) }
 }
 
 // A column of a part's rows is a column of all the rows.
@@ -267,7 +255,6 @@ proof fn new_breaks_divide(
   claim is_division(rows, breaks, least, height)
 
   part = rows[before[left]..before[right]]
-  prove is_full_run(rows, before[left], before[left + 1], least, height)
   prove is_full_run(rows, before[right - 1], before[right], least, height)
   prove every at in left + 1..right + 1 {
     is_full_run(rows, breaks[at - 1], breaks[at], best, height)
@@ -293,18 +280,4 @@ proof fn one_more_is_level(
   claim are_level(rows, breaks, right, height)
 
   breaks_ascend(rows, breaks, least, height)
-  prove every to in 0..right + 1 {
-    every from in 0..to {
-      if is_part(rows, breaks, from, to, height) { is_level(rows, breaks, from, to, height) }
-    }
-  } by {
-    if to <= left {
-      prove is_part(rows, before, from, to, height)
-      prove is_level(rows, before, from, to, height)
-    } else {
-      prove not can_skip(rows, 0, breaks[to], height)
-        and not can_skip(rows, 0, breaks[from], height)
-      prove from == left and to == right
-    }
-  }
 }

@@ -138,7 +138,6 @@ proof fn follow_pieces(
   flow.lines_are_rows(blocks, rows, at.row, line_count)
   flow.rows_are_in_order(blocks, rows)
   prove row - at.start >= rows[at.start].min_rows
-  prove rules.break_at(columns, end, at.column) == flow.place_above(rows[at.start])
   prove rules.has_break(columns, end, flow.place_above(rows[at.start]))
   if at.piece + 1 < pieces.size {
     next = Cursor { ..at, piece: at.piece + 1, row }

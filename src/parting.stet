@@ -31,9 +31,6 @@ pub proof fn parts_are_level(
   claim rules.has_level_parts(blocks, first, end, stretch)
 
   leveling.breaks_ascend(rows, breaks, least, height)
-  prove every at in 0..breaks.size {
-    break_at(stretch.columns, end, at) == place_at(rows, end, breaks[at])
-  }
 
   prove every at in 0..breaks.size {
     rules.is_forced(blocks, first, end, top, height, break_at(stretch.columns, end, at))
@@ -55,16 +52,9 @@ pub proof fn parts_are_level(
     }
   } by {
     prove leveling.is_part(rows, breaks, left, right, height)
-    prove leveling.is_level(rows, breaks, left, right, height)
     part = rows[breaks[left]..breaks[right]]
     own = Stretch { ..stretch, columns: stretch.columns[left..right] }
     slice_is_rows(blocks, first, end, rows, breaks[left], breaks[right])
-    prove every at in 0..right - left {
-      not search.can_fill(part, 0, right - left, column_height(own.columns[at], top) + 1, height)
-    } by {
-      prove column_height(own.columns[at], top)
-        == leveling.column_height(rows, breaks[left + at], breaks[left + at + 1])
-    }
 
     part_is_level(
       blocks,
@@ -104,9 +94,7 @@ proof fn same_are_forced(
 
   if at == rows.size {
     forcing.end_is_forced(rows, 0, height)
-    prove every columns: List<List<Piece>> { rules.has_break(columns, end, end) } by {
-      prove break_at(columns, end, columns.size) == end
-    }
+    prove every columns: List<List<Piece>> { rules.has_break(columns, end, end) }
   } else if can_skip(rows, 0, at, height) {
     stretches.arrange_without(blocks, rows, [], 0, at, top, height)
   } else {
@@ -182,8 +170,6 @@ pub proof fn column_is_in_a_part(
     if is_arrangement(blocks, first, end, columns, stretch.top, stretch.height) {
       rules.has_break(columns, end, first) and rules.has_break(columns, end, end)
     }
-  } by {
-    prove break_at(columns, end, 0) == first and break_at(columns, end, columns.size) == end
   }
 
   widen_to_a_part(blocks, first, end, stretch, column, column, column + 1)

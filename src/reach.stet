@@ -89,8 +89,6 @@ pub fn possible_ends(rows: [Row], height: Int) -> List<Bool> {
   claim never panics
 
   needed = columns_needed(rows, Int.max_value(), height)
-  prove rows[..rows.size] == rows
-  prove needed.size == rows.size + 1
   proof counts_lead_on(rows, height, needed)
   needed.map(count => count is not none)
 }
@@ -103,19 +101,7 @@ proof fn counts_lead_on(rows: [Row], height: Int, needed: [Size?]) {
     (needed[end] is not none) == any start in 0..end {
       is_run(rows, start, end, height) and needed[start] is not none
     }
-  } by {
-    prove is_counted(rows, end, Int.max_value(), height, needed[end])
-    prove (needed[end] is not none)
-      == (is_break(rows, end) and can_reach(rows, end, Int.max_value(), height))
-    prove every start in 0..end {
-      (needed[start] is not none)
-        == (is_break(rows, start) and can_reach(rows, start, Int.max_value() - 1, height))
-    } by {
-      prove is_counted(rows, start, Int.max_value(), height, needed[start])
-    }
   }
-
-  prove can_reach(rows, 0, 0, height)
 }
 
 // The rows from `start` up to `end` may make up a column, if nothing comes after it.

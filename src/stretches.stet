@@ -132,8 +132,6 @@ fn cut_columns(
       starts_at(columns[0], rows, 0) and ends_at(columns[at - 1], rows, breaks[at])
     }
 
-    invariant columns.size == at and are_cut_at(rows, breaks, columns, top)
-
     column = cut_pieces(blocks, rows, breaks[at], breaks[at + 1], top, height)
     prove if at > 0 { rules.follows_across(blocks, columns[at - 1], column) }
     columns.push(column)
