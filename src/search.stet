@@ -203,6 +203,11 @@ pub fn best_shortest_column(rows: [Row], column_count: Int, height: Int) -> Int 
   claim can_fill(rows, 0, column_count, result, height)
   claim not can_fill(rows, 0, column_count, result + 1, height)
 
+  // Unless a tall block is in the way, the answer is within a few rows of an equal share. To try
+  // both sides of that first saves about half the passes over a long list.
+  total = rows[rows.size - 1].bottom - rows[0].top
+  share = total / column_count
+  just_under = share - total / rows.size.ceil_div(16)
   var low = 0, high = height
   while low < high {
     // Every column can reach `low`, and they can't all get past `high`.
@@ -210,7 +215,14 @@ pub fn best_shortest_column(rows: [Row], column_count: Int, height: Int) -> Int 
       and can_fill(rows, 0, column_count, low, height)
       and not can_fill(rows, 0, column_count, high + 1, height)
 
-    middle = high - (high - low) / 2
+    middle = if low < just_under <= high {
+      just_under
+    } else if low <= share < high {
+      share + 1
+    } else {
+      high - (high - low) / 2
+    }
+
     if fills(rows, column_count, middle, height) { low = middle } else { high = middle - 1 }
   }
 
