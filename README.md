@@ -102,8 +102,10 @@ The last two name the first block that can't be placed: those before it, given a
 ## What you get
 A `Layout` has its `height`, and its `sections` from the top. Each is a full-width `Piece`, or a `Stretch` of the blocks between those, which has:
 - `top` and `height`.
-- `columns`, the pieces in each column. It uses as many columns as any layout of its height can, up to the number that you asked for. Those that can't be used are left out, so there may be fewer. Among such layouts, its shortest column is as tall as it can be, measured from the stretch's top to the foot of the column's last piece. Beyond that, the columns share the content about equally, by a rule of thumb. So the second shortest isn't always the best possible, above all where one column has to be short and a tall block comes later. Identical blocks that can't be split and don't stay with the next are shared as evenly as their number allows, whatever their height and margins, with the longer columns first, as in 3, 2 and 2.
+- `columns`, the pieces in each column. It uses as many columns as any layout of its height can, up to the number that you asked for. Those that can't be used are left out, so there may be fewer. Among such layouts, its shortest column is as tall as it can be, measured from the stretch's top to the foot of the column's last piece. So is the shortest between one forced break and the next (see below). Beyond that, the columns share the content about equally, by a rule of thumb, so they aren't always the most even possible. Identical blocks that can't be split and don't stay with the next are shared as evenly as their number allows, whatever their height and margins, with the longer columns first, as in 3, 2 and 2.
 - `limiting_block`, the block that prevents a shorter result: the stretch's blocks before it would fit in shorter columns, but with it they don't. So it may be a small block that a tall one has to stay with. It's none if the height is 0.
+
+A break is *forced* if every way to lay the stretch out within its height has it, in any number of columns and under the same rules, as on both sides of a picture that sets that height. The stretch's two ends count too. Between one forced break and the next, the shortest column is as tall as in any layout of just those lines, in as many columns, within the stretch's height. So twelve links of 20, a picture of 400 and a caption of 10 end at 120, 120, 400 and 10 in four columns. How many columns go on each side of a forced break is left to the rule of thumb, so one side may still have shorter columns than the other.
 
 A `Piece` has its `block`'s index, its lines from `first_line` up to but not including `end_line`, its `top` and its `height`. Indexes start at 0, and every `top` is measured from the top of the layout. `piece.bottom()` is its top plus its height. If you make or move a piece yourself, that sum has to fit in an Int.
 
@@ -121,15 +123,25 @@ A `Piece` has its `block`'s index, its lines from `first_line` up to but not inc
 - **`Block` may gain fields.** If you take one apart, end the pattern with `..`, as in `Block { lines, splits, .. } = block`. A pattern that names every field without it stops compiling when one is added.
 
 ## Speed
-The time grows with the number of lines, times the logarithm of their total height, so a finer unit is slower. However many columns you ask for, `balance` lays out a million lines in pixels in about a second, or up to two where the heights and marks have no pattern. Those take about three seconds in 65536ths of a pixel or at the largest lengths.
+The time grows with the number of lines, times the logarithm of their total height, so a finer unit is slower. These are the longest times that were measured for a million lines, in any number of columns. A busy machine took up to half as long again.
 
-`paginate` takes about as long on very large pages. On pages of ordinary size, a million lines take less than a second, even as one paragraph, and refusing them takes about a tenth of one. With every block marked to start a page, they take about a second. The slow case is a stretch that stays with a full-width block, where only a bottom margin keeps that block off the page. That part of the stretch is balanced twice, so if one page has all million lines, and they have no pattern, it takes three to four seconds.
+| The lines | In pixels | In 65536ths of a pixel | At the largest lengths |
+|-|-|-|-|
+| Heights and marks with no pattern | 1.8 s | 2.9 s | 4 s |
+| The same, with a picture and a caption beside them | 2.6 s | 4.2 s | 5.6 s |
+| The slow case on pages, with no pattern | 3.7 s | 5.5 s | 7.4 s |
+| The same, with a picture and a caption | 4.7 s | 7.7 s | 10.5 s |
+
+Regular content in pixels, such as an index, takes less than a second.
+
+`paginate` takes about as long as `balance` on very large pages. On pages of ordinary size, a million lines take less than a second, even as one paragraph, and refusing them takes about a tenth of one. With every block marked to start a page, they take less than a second too. The slow case is a stretch that stays with a full-width block, where only a bottom margin keeps that block off the page. That part of the stretch is balanced twice, and the table's times are for one page that has all million lines.
 
 ## What's proved
 These hold of every layout that `balance` returns, and of every page, for the lines that are on it. src/rules.stet states them, and proved.stet checks that those rules add up to what a caller expects.
 - No smaller whole-number height would hold a stretch in the columns that you asked for, under the same rules.
 - No layout of a stretch that has the same height and follows the same rules uses more of the columns that you asked for.
 - No layout of a stretch that has the same height and number of columns, and follows the same rules, has a taller shortest column.
+- Between two neighboring forced breaks, no layout of the same lines in as many columns, within the stretch's height, has a taller shortest column. Every column lies between two such breaks.
 - Reading down and then across gives the original order, with no line lost or repeated.
 - A block is split only where it allows, and with the requested lines on each side.
 - Within a stretch, a block that stays with the next ends in the column where that one starts.
@@ -155,12 +167,12 @@ These hold of every call of `balance` or `paginate`. src/input.stet and src/pagi
 - It ends, and doesn't panic: no sum overflows, and no index is out of range. Running out of memory isn't covered.
 
 ## What's only tested
-- That "the same rules" in the proofs allow every layout that this page does. If src/rules.stet were too strict, a height could be proved least and still be beaten. So layouts of up to ten lines are compared with a separate model that tries every set of breaks, and stretches of sixty with one that tries every column. Pages of up to eight lines in all are compared with a model that tries every end for a page and every set of breaks.
+- That "the same rules" in the proofs allow every layout that this page does. If src/rules.stet were too strict, a height could be proved least and still be beaten. So layouts of up to ten lines are compared with a separate model that tries every set of breaks, and stretches of sixty, and menus with several pictures, with one that tries every column. Pages of up to eight lines in all are compared with a model that tries every end for a page and every set of breaks.
 - That a page is as full as it can be with the columns that the package chooses, where other columns that are as well balanced would put a full-width block lower. Inputs of forty lines are compared with a slow version that lays out every run of lines.
 - That a layout which fits, and has no marks, comes back unchanged as the only page.
 - That the mark changes nothing in what `balance` returns, or on a block that would have started a page anyway. Tests draw inputs of sixty lines. The comparisons of pages above are made both with marks and without.
 - That identical blocks are shared as evenly as their number allows, with the longer columns first. Tests draw stretches of up to thirty, with all kinds of heights and margins.
-- Which layout is chosen, where several are as short, as full and as level as that: how evenly the other columns end in some examples, and that asking for more columns than can be used changes nothing.
+- Which layout is chosen, where several are as short, as full and as level as that: how evenly the other columns end and how many go on each side of a picture, in some examples, and that asking for more columns than can be used changes nothing.
 - Which `Problem` is reported where one block has several, and the messages.
 - That a program which says `must not panic` can be released. slow/no_panic.sh releases and runs one. It takes over a minute, so `stet test --scripts` leaves it out.
-- The speed. test/large.stet lays out a million lines in several shapes, and checks the height, the number of columns and the shortest one. test/large_pages.stet does so on pages, and checks their number, the last one's height and each refusal. They print the times, and set no limit on them.
+- The speed. test/large.stet lays out a million lines in several shapes, and checks the height, the number of columns and the shortest one, or beside pictures every column's height. test/large_pages.stet does so on pages, and checks their number, the last one's height and each refusal. They print the times, and set no limit on them.
