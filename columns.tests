@@ -1,25 +1,9 @@
-fn solid(height: Int) -> Block { Block { lines: [height] } }
+// Examples of layouts with no pages.
 
-// Its lines are 10 high.
-fn paragraph(line_count: Size, min_lines_before: Int = 1, min_lines_after: Int = 1) -> Block {
-  Block { lines: List.filled(line_count, 10), splits: :anywhere, min_lines_before, min_lines_after }
+import ./tests/samples {
+  banner, groups, kept, links, paragraph, picture, prose, readme_blocks, solid, subheading, wide,
 }
-
-fn only_stretch(blocks: [Block], column_count: Int) -> Stretch {
-  [:stretch(stretch)] = balance(blocks, column_count).sections else panic("expected one stretch")
-  stretch
-}
-
-// Gives the height, and then each column's pieces as block[lines]@top.
-fn sketch(blocks: [Block], column_count: Int) -> Text {
-  stretch = only_stretch(blocks, column_count)
-  drawn = stretch.columns.map(pieces => pieces.map(sketch_piece).join(" "))
-  "{stretch.height}: {drawn.join(" | ")}"
-}
-
-fn sketch_piece(piece: Piece) -> Text {
-  "{piece.block}[{piece.first_line}..{piece.end_line}]@{piece.top}"
-}
+import ./tests/sketches { counts, heights, only_stretch, outline, sketch, sketch_section }
 
 test "no blocks take no room" { expect balance([], 3) == Layout { height: 0, sections: [] } }
 
@@ -30,26 +14,26 @@ test "bad input is refused" {
 
 test "blocks keep their order, even where another would be shorter" {
   blocks = [solid(30), solid(30), solid(10), solid(10)]
-  expect sketch(blocks, 2) == "50: 0[0..1]@0 | 1[0..1]@0 2[0..1]@30 3[0..1]@40"
+  expect sketch(blocks, 2) == "50: 0@0 | 1@0 2@30 3@40"
 }
 
 test "adjoining margins merge, and those at a column's ends are dropped" {
   spaced = Block { lines: [10], margin_top: 4, margin_bottom: 7 }
   blocks = [spaced, spaced, spaced, Block { ..spaced, margin_top: 9 }]
-  expect sketch(blocks, 2) == "29: 0[0..1]@0 1[0..1]@17 | 2[0..1]@0 3[0..1]@19"
+  expect sketch(blocks, 2) == "29: 0@0 1@17 | 2@0 3@19"
 }
 
 test "a block is split only where it allows" {
   expect sketch([paragraph(6)], 2) == "30: 0[0..3]@0 | 0[3..6]@0"
   expect sketch([Block { ..paragraph(6), splits: :after([4, 1]) }], 2)
     == "40: 0[0..4]@0 | 0[4..6]@0"
-  expect sketch([Block { ..paragraph(6), splits: :nowhere }], 2) == "60: 0[0..6]@0"
+  expect sketch([Block { ..paragraph(6), splits: :nowhere }], 2) == "60: 0@0"
 }
 
 test "a split leaves the lines that were asked for" {
   expect sketch([paragraph(6, 4, 1)], 2) == "40: 0[0..4]@0 | 0[4..6]@0"
   expect sketch([paragraph(6, 1, 4)], 2) == "40: 0[0..2]@0 | 0[2..6]@0"
-  expect sketch([paragraph(6, 4, each(3, Int.max_value()))], 2) == "60: 0[0..6]@0"
+  expect sketch([paragraph(6, 4, each(3, Int.max_value()))], 2) == "60: 0@0"
 }
 
 test "a piece between two splits meets both minimums" {
@@ -59,35 +43,21 @@ test "a piece between two splits meets both minimums" {
 }
 
 test "a heading stays with the start of its paragraph" {
-  heading = Block { lines: [10], keep_with_next: true }
-  expect sketch([solid(30), heading, paragraph(4, 2, 2)], 2)
-    == "50: 0[0..1]@0 | 1[0..1]@0 2[0..4]@10"
-  expect sketch([heading, paragraph(5, 2, 2)], 2) == "30: 0[0..1]@0 1[0..2]@10 | 1[2..5]@0"
+  heading = kept(solid(10))
+  expect sketch([solid(30), heading, paragraph(4, 2, 2)], 2) == "50: 0@0 | 1@0 2@10"
+  expect sketch([heading, paragraph(5, 2, 2)], 2) == "30: 0@0 1[0..2]@10 | 1[2..5]@0"
 }
 
 test "a block that stays with the next may still be split, and may come last" {
-  kept = Block { ..paragraph(4), keep_with_next: true }
-  expect sketch([kept, solid(40)], 2) == "50: 0[0..3]@0 | 0[3..4]@0 1[0..1]@10"
-  expect sketch([kept], 2) == "20: 0[0..2]@0 | 0[2..4]@0"
+  text = kept(paragraph(4))
+  expect sketch([text, solid(40)], 2) == "50: 0[0..3]@0 | 0[3..4]@0 1@10"
+  expect sketch([text], 2) == "20: 0[0..2]@0 | 0[2..4]@0"
 }
 
 test "the largest numbers don't overflow" {
   most = Int.max_value()
   expect balance([solid(most - 1), solid(1)], 1).height == most
   expect balance([solid(most - 1), solid(1)], each(2, most)).height == most - 1
-}
-
-const banner = Block { lines: [20], margin_top: 5, margin_bottom: 3, spans_columns: true }
-
-// Gives where each section starts and ends, and then the layout's height.
-fn outline(blocks: [Block], column_count: Int) -> Text {
-  layout = balance(blocks, column_count)
-  drawn = layout.sections.map(section => match section {
-    :stretch(stretch) => "stretch {stretch.top}..{stretch.top + stretch.height}"
-    :full_width(piece) => "block {piece.block} {piece.top}..{piece.bottom()}"
-  })
-
-  "{drawn.join(", ")} = {layout.height}"
 }
 
 test "columns restart beneath a full-width block" {
@@ -110,9 +80,9 @@ test "a full-width block clears the bottom margin of every column" {
 }
 
 test "a full-width block isn't split, and needs no keeping" {
-  wide = Block { ..paragraph(4), spans_columns: true, keep_with_next: true }
-  kept = Block { ..paragraph(2), keep_with_next: true }
-  expect outline([kept, wide, kept], 2) == "stretch 0..10, block 1 10..50, stretch 50..60 = 60"
+  across = kept(Block { ..paragraph(4), spans_columns: true })
+  text = kept(paragraph(2))
+  expect outline([text, across, text], 2) == "stretch 0..10, block 1 10..50, stretch 50..60 = 60"
 }
 
 test "a tall block is named, and not one that just uses the room it makes" {
@@ -147,54 +117,43 @@ test "equal items use every column, differ by at most one, and put the longer co
 }
 
 test "what follows a tall block is shared among the other columns" {
-  expect sketch([solid(90), paragraph(6)], 3) == "90: 0[0..1]@0 | 1[0..3]@0 | 1[3..6]@0"
+  expect sketch([solid(90), paragraph(6)], 3) == "90: 0@0 | 1[0..3]@0 | 1[3..6]@0"
 }
 
 test "a block goes to the next column if that's more even" {
-  expect sketch([solid(30), solid(10), solid(15)], 3) == "30: 0[0..1]@0 | 1[0..1]@0 | 2[0..1]@0"
-  stretch = only_stretch([100, 20, 20, 45, 5].map(height => solid(height)), 3)
+  expect sketch([solid(30), solid(10), solid(15)], 3) == "30: 0@0 | 1@0 | 2@0"
+  stretch = only_stretch([100, 20, 20, 45, 5].map(solid), 3)
   expect stretch.columns.map(pieces => pieces.sum(piece => piece.height)) == [100, 40, 50]
 }
 
-// A footer's group of links.
-fn group(height: Int) -> Block { Block { lines: [height], margin_bottom: 24 } }
-
-fn prose(line_count: Size) -> Block {
-  Block { ..paragraph(line_count, 2, 2), lines: List.filled(line_count, 16), margin_bottom: 8 }
-}
-
-const title = Block { lines: [24], margin_bottom: 6, keep_with_next: true }
-
 test "two groups don't share a column while another is blank" {
-  blocks = [204, 84, 84, 124].map(height => group(height))
-  expect sketch(blocks, 4) == "204: 0[0..1]@0 | 1[0..1]@0 | 2[0..1]@0 | 3[0..1]@0"
+  blocks = groups([204, 84, 84, 124], 24)
+  expect sketch(blocks, 4) == "204: 0@0 | 1@0 | 2@0 | 3@0"
   expect only_stretch(blocks, 4).limiting_block == 0
 }
 
 test "short groups before a tall one get a column each, however many more are asked for" {
-  blocks = [64, 64, 64, 64, 184].map(height => group(height))
+  blocks = groups([64, 64, 64, 64, 184], 24)
   column_count = each(5, 6, Int.max_value())
-  expect sketch(blocks, column_count)
-    == "184: 0[0..1]@0 | 1[0..1]@0 | 2[0..1]@0 | 3[0..1]@0 | 4[0..1]@0"
+  expect sketch(blocks, column_count) == "184: 0@0 | 1@0 | 2@0 | 3@0 | 4@0"
   expect only_stretch(blocks, column_count).limiting_block == 4
 }
 
 test "a paragraph is split again to fill a column" {
-  blocks = [title, prose(2), prose(6), prose(3)]
-  expect sketch(blocks, 5)
-    == "62: 0[0..1]@0 1[0..2]@30 | 2[0..2]@0 | 2[2..4]@0 | 2[4..6]@0 | 3[0..3]@0"
+  blocks = [subheading, prose(2), prose(6), prose(3)]
+  expect sketch(blocks, 5) == "62: 0@0 1@30 | 2[0..2]@0 | 2[2..4]@0 | 2[4..6]@0 | 3@0"
   expect only_stretch(blocks, 5).limiting_block == 1
 }
 
 test "no rule is bent to fill a column" {
-  blocks = [title, prose(3), solid(40)]
-  expect sketch(blocks, 4) == "78: 0[0..1]@0 1[0..3]@30 | 2[0..1]@0"
+  blocks = [subheading, prose(3), solid(40)]
+  expect sketch(blocks, 4) == "78: 0@0 1@30 | 2@0"
   expect only_stretch(blocks, 4).limiting_block == 1
 }
 
 test "the stretches on both sides of a full-width block fill their columns" {
-  groups = [64, 64, 164].map(height => group(height))
-  blocks = groups + [Block { lines: [30], spans_columns: true }] + groups
+  footer = groups([64, 64, 164], 24)
+  blocks = footer + [wide(30)] + footer
   expect outline(blocks, 3) == "stretch 0..164, block 3 188..218, stretch 218..382 = 382"
 
   [:stretch(above), _, :stretch(below)] = balance(blocks, 3).sections else panic("no stretches")
@@ -204,87 +163,68 @@ test "the stretches on both sides of a full-width block fill their columns" {
 }
 
 test "seven equal blocks in three columns come out as 3, 2 and 2" {
-  expect sketch(List.filled(7, solid(10)), 3)
-    == "30: 0[0..1]@0 1[0..1]@10 2[0..1]@20 | 3[0..1]@0 4[0..1]@10 | 5[0..1]@0 6[0..1]@10"
+  expect sketch(List.filled(7, solid(10)), 3) == "30: 0@0 1@10 2@20 | 3@0 4@10 | 5@0 6@10"
 }
 
 test "a block of no height fills a column" {
-  expect sketch([solid(0), solid(0), solid(10)], 3) == "10: 0[0..1]@0 | 1[0..1]@0 | 2[0..1]@0"
+  expect sketch([solid(0), solid(0), solid(10)], 3) == "10: 0@0 | 1@0 | 2@0"
 }
 
 test "the content is shared among the columns that can be used, however many are asked for" {
   column_count = each(4, 5, Int.max_value())
   expect sketch([solid(200), paragraph(19, 5, 5)], column_count)
-    == "200: 0[0..1]@0 | 1[0..7]@0 | 1[7..13]@0 | 1[13..19]@0"
+    == "200: 0@0 | 1[0..7]@0 | 1[7..13]@0 | 1[13..19]@0"
 }
 
 test "a column stops short of its share where the rest couldn't fill the others" {
-  blocks = [10, 10, 10, 10, 100].map(height => solid(height))
-  expect sketch(blocks, 4) == "100: 0[0..1]@0 1[0..1]@10 | 2[0..1]@0 | 3[0..1]@0 | 4[0..1]@0"
+  blocks = [10, 10, 10, 10, 100].map(solid)
+  expect sketch(blocks, 4) == "100: 0@0 1@10 | 2@0 | 3@0 | 4@0"
 }
 
 test "a block only has to be taller than the one just before it to move on for evenness" {
-  stretch = only_stretch([100, 30, 10, 25, 20].map(height => solid(height)), 3)
+  stretch = only_stretch([100, 30, 10, 25, 20].map(solid), 3)
   expect stretch.columns.map(pieces => pieces.sum(piece => piece.height)) == [100, 40, 45]
 }
 
 test "the README's example comes out as it shows" {
-  blocks: List<Block> = [
-    Block { lines: [30], margin_bottom: 10, spans_columns: true },
-    Block { lines: [20], margin_bottom: 4, keep_with_next: true },
-    Block { lines: List.filled(7, 16), splits: :anywhere, min_lines_before: 2, min_lines_after: 2 },
-    Block { lines: [40], margin_top: 8 },
-  ]
+  blocks = readme_blocks
   expect outline(blocks, 2) == "block 0 0..30, stretch 40..136 = 136"
 
   [_, :stretch(stretch)] = balance(blocks, 2).sections else panic("no stretch")
-  expect stretch.columns.map(pieces => pieces.map(sketch_piece).join(" "))
-    == ["1[0..1]@40 2[0..4]@64", "2[4..7]@40 3[0..1]@96"]
+  expect sketch_section(blocks, :stretch(stretch)) == "1@40 2[0..4]@64 | 2[4..7]@40 3@96"
   expect stretch.limiting_block == 3
 }
 
-fn links(count: Size) -> List<Block> { List.filled(count, solid(20)) }
-
-// How far beneath the stretch's top each column ends.
-fn heights(stretch: Stretch) -> List<Int> {
-  stretch.columns.map(pieces => pieces[pieces.size - 1].bottom() - stretch.top)
-}
-
-fn counts(stretch: Stretch) -> List<Int> { stretch.columns.map(pieces => pieces.size) }
-
 test "links before a picture are shared between the other columns" {
-  stretch = only_stretch(links(12) + [solid(400)], 3)
+  stretch = only_stretch(links(12) + [picture], 3)
   expect heights(stretch) == [120, 120, 400] and counts(stretch) == [6, 6, 1]
   expect stretch.limiting_block == 12
 }
 
 test "links that stay with the next aren't parted to level the columns" {
-  var blocks = links(12) + [solid(400)]
+  var blocks = links(12) + [picture]
   for at in [5, 6] { blocks[at].keep_with_next = true }
   stretch = only_stretch(blocks, 3)
   expect heights(stretch) == [100, 140, 400] and counts(stretch) == [5, 7, 1]
 }
 
-fn close_group(height: Int) -> Block { Block { lines: [height], margin_bottom: 20 } }
-
 test "a footer's shortest column is as tall as it can be" {
-  stretch = only_stretch([100, 80, 80, 100, 160, 120].map(close_group), 3)
+  stretch = only_stretch(groups([100, 80, 80, 100, 160, 120], 20), 3)
   expect heights(stretch) == [200, 200, 300] and counts(stretch) == [2, 2, 2]
 }
 
 test "a paragraph before a picture is split in the middle" {
   text = Block { ..paragraph(10, 2, 2), lines: List.filled(10, 16) }
-  expect sketch([text, solid(300)], 3) == "300: 0[0..5]@0 | 0[5..10]@0 | 1[0..1]@0"
+  expect sketch([text, solid(300)], 3) == "300: 0[0..5]@0 | 0[5..10]@0 | 1@0"
 }
 
 test "a paragraph with few split points is split at the one that's most level" {
   text = Block { lines: List.filled(12, 16), splits: :after([2, 4, 9]) }
-  expect sketch([text, solid(300)], 3) == "300: 0[0..4]@0 | 0[4..12]@0 | 1[0..1]@0"
+  expect sketch([text, solid(300)], 3) == "300: 0[0..4]@0 | 0[4..12]@0 | 1@0"
 }
 
 test "each stretch is leveled, and a full-width block clears the columns where they end" {
-  wide = Block { lines: [30], spans_columns: true }
-  blocks = [120, 40, 60, 200].map(close_group) + [wide] + links(12) + [solid(400)]
+  blocks = groups([120, 40, 60, 200], 20) + [wide(30)] + links(12) + [picture]
   expect outline(blocks, 3) == "stretch 0..200, block 4 220..250, stretch 250..650 = 650"
 
   [:stretch(above), _, :stretch(below)] = balance(blocks, 3).sections else panic("no stretches")
@@ -319,8 +259,6 @@ test "blocks of no height are shared out among others too, but not with a block 
   expect heights(only_stretch(blocks, 4)) == [5, 100, 40, 40]
 }
 
-const picture = Block { lines: [400] }
-
 test "a caption beneath a picture doesn't spoil the columns before it" {
   stretch = only_stretch(links(12) + [picture, solid(10)], 4)
   expect heights(stretch) == [120, 120, 400, 10] and counts(stretch) == [6, 6, 1, 1]
@@ -339,8 +277,8 @@ test "nor does a link between two pictures" {
 }
 
 test "blocks that stay together set the other columns apart, as a picture does" {
-  kept = [24, 360].map(height => Block { ..solid(height), keep_with_next: true })
-  stretch = only_stretch(links(18) + kept + [solid(16), solid(20)], 5)
+  figure: List<Block> = [kept(solid(24)), kept(solid(360)), solid(16)]
+  stretch = only_stretch(links(18) + figure + links(1), 5)
   expect heights(stretch) == [120, 120, 120, 400, 20]
   expect stretch.limiting_block == 20
 }
@@ -351,9 +289,8 @@ test "a paragraph before a picture and its caption is split in the middle" {
 }
 
 test "an anchor before a picture gets a column, unless it stays with the picture" {
-  expect sketch([solid(0), picture], 2) == "400: 0[0..1]@0 | 1[0..1]@0"
-  expect sketch([Block { ..solid(0), keep_with_next: true }, picture], 2)
-    == "400: 0[0..1]@0 1[0..1]@0"
+  expect sketch([solid(0), picture], 2) == "400: 0@0 | 1@0"
+  expect sketch([kept(solid(0)), picture], 2) == "400: 0@0 1@0"
 }
 
 test "the links between two pictures are leveled too" {
@@ -367,7 +304,7 @@ test "no column is moved from one side of a picture to the other" {
 }
 
 test "a full-width block clears the leveled columns where they now end" {
-  var blocks = links(12) + [picture, solid(10), Block { lines: [30], spans_columns: true }]
+  var blocks = links(12) + [picture, solid(10), wide(30)]
   blocks[11].margin_bottom = 300
   expect outline(blocks, 4) == "stretch 0..400, block 14 420..450 = 450"
 }
