@@ -84,6 +84,6 @@ test "pages are those that laying out every run of lines finds" (seed: u64) {
   check_pages(seed, has_marks: false)
 }
 
-test "so are those of blocks that are marked to start a page" (seed: u64) {
+test "pages of marked blocks are those that laying out every run of lines finds" (seed: u64) {
   check_pages(seed, has_marks: true)
 }

@@ -21,7 +21,7 @@ test "the search stops where the columns are full, or a row is too tall" {
   expect columns_needed(paragraph(1000, 1), Int.max_value(), 0) == [0]
 }
 
-test "it agrees with searching the rows before each break by themselves" {
+test "the columns get to just those breaks whose rows would fit by themselves" {
   rows = paragraph(12, each(1..=4))
   column_count = each(1..=4)
   height = each(0..=6)

@@ -180,7 +180,7 @@ test "a layout is among the best that trying every break finds" (seed: u64) {
   for column_count in 1..=5 { check_layout(blocks, column_count) }
 }
 
-test "so is one whose lengths add up to nearly the largest Int" (seed: u64) {
+test "a layout of nearly the largest lengths is among the best that every break gives" (seed: u64) {
   small = random_blocks(seed)
   total = small.sum(block => block.margin_top + block.lines.sum() + block.margin_bottom)
   scale = Int.max_value() / max(total, 1)
@@ -194,7 +194,7 @@ test "so is one whose lengths add up to nearly the largest Int" (seed: u64) {
   for column_count in [1, 3, Int.max_value()] { check_layout(blocks, column_count) }
 }
 
-test "so is a footer of solid groups, in any number of columns" (seed: u64) {
+test "a footer of solid groups is laid out at its best, in any number of columns" (seed: u64) {
   var rng = random.new(seed), groups = List<Block>()
   for _ in 0..2 + rng.below(6) {
     groups.push(Block { lines: [24 + 20 * rng.below(10)], margin_bottom: 24 })
@@ -204,7 +204,7 @@ test "so is a footer of solid groups, in any number of columns" (seed: u64) {
 }
 
 // A tall block leaves the other columns room to differ.
-test "so is a menu with a picture anywhere in it" (seed: u64) {
+test "a menu with a picture anywhere in it is laid out at its best" (seed: u64) {
   var rng = random.new(seed)
   var blocks = random_blocks(seed, 9).map(block => Block { ..block, spans_columns: false })
   blocks.insert(rng.below(blocks.size + 1), Block { lines: [10 + rng.below(40)] })
@@ -212,7 +212,7 @@ test "so is a menu with a picture anywhere in it" (seed: u64) {
 }
 
 // These are the cases that filling each column in turn gets wrong.
-test "so is that of every paragraph of seven short or tall lines" {
+test "every paragraph of seven short or tall lines is laid out at its best" {
   for tall in 0..128 {
     lines = List.filled_by(7, line => if (tall >> line) % 2 == 1 { 3 } else { 1 })
     for (min_lines_before, min_lines_after) in [(1, 2), (2, 1), (2, 2), (3, 1), (1, 3)] {
@@ -378,7 +378,9 @@ test "a menu with several pictures is as level as it can be between forced break
   }
 }
 
-test "so is the part of it that's on each page" (seed: u64) {
+test "each page of a menu with pictures is as level as it can be between forced breaks" (
+  seed: u64,
+) {
   blocks = random_menu(seed)
   allowed = allowed_columns(blocks)
   least = columns.balance(blocks, Int.max_value()).height

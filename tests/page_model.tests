@@ -249,14 +249,16 @@ test "pages are among those that trying every break finds, or none can be found"
   }
 }
 
-test "so are those of blocks that are marked to start a page" (seed: u64) {
+test "pages of marked blocks are among those that trying every break finds" (seed: u64) {
   blocks = with_page_marks(random_blocks(seed, 8), seed)
   for column_count in 1..=3 {
     check_heights(blocks, column_count, List.filled_by(24, at => at + 1) + [Int.max_value()])
   }
 }
 
-test "so are those whose lengths add up to nearly the largest Int" (seed: u64) {
+test "pages of nearly the largest lengths are among those that trying every break finds" (
+  seed: u64,
+) {
   small = random_blocks(seed, 6)
   total = small.sum(block => block.margin_top + block.lines.sum() + block.margin_bottom)
   scale = Int.max_value() / max(total, 1)

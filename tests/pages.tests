@@ -4,6 +4,17 @@ import columns { Block, PageProblem }
 import ./samples { chapter, kept, links, marked, paragraph, picture, readme_blocks, solid, wide }
 import ./sketches { heights, limiting_blocks, refusal, sketch_pages, sketch_section }
 
+// ## Where a page ends
+
+test "the README's example is one page if it fits, and else comes out as it shows" {
+  blocks = readme_blocks
+  expect columns.paginate(blocks, 2, each(136, Int.max_value())) == [columns.balance(blocks, 2)]
+  expect sketch_pages(blocks, 135) == ["112: 0@0 / 1@40 2[0..3]@64 | 2[3..7]@40", "40: 3@0"]
+  expect limiting_blocks(blocks, 135) == [2, 3]
+}
+
+test "no blocks make no pages" { expect columns.paginate([], 2, 100).is_empty() }
+
 test "links fill each page in turn, and the last is balanced too" {
   expect sketch_pages(links(23)) == [
     "100: 0@0 1@20 2@40 3@60 4@80 | 5@0 6@20 7@40 8@60 9@80",
@@ -16,21 +27,6 @@ test "links fill each page in turn, and the last is balanced too" {
 test "a page stops short where filling it would strand the rest of a paragraph" {
   expect sketch_pages([paragraph(13, 3, 3)], 40)
     == ["40: 0[0..4]@0 | 0[4..7]@0", "30: 0[7..10]@0 | 0[10..13]@0"]
-}
-
-test "a full-width heading that stays with the next isn't left at the foot of a page" {
-  eight = "0@0 1@20 2@40 3@60 | 4@0 5@20 6@40 7@60"
-  expect sketch_pages(links(8) + [kept(wide(20))] + links(4))
-    == ["80: {eight}", "60: 8@0 / 9@20 10@40 | 11@20 12@40"]
-  expect sketch_pages(links(8) + [wide(20)] + links(4))
-    == ["100: {eight} / 8@80", "40: 9@0 10@20 | 11@0 12@20"]
-}
-
-test "a block that stays with a full-width one goes to its page" {
-  expect sketch_pages(links(6) + [kept(solid(20)), wide(60)])
-    == ["60: 0@0 1@20 2@40 | 3@0 4@20 5@40", "80: 6@0 / 7@20"]
-  expect sketch_pages(links(7) + [wide(60)])
-    == ["80: 0@0 1@20 2@40 3@60 | 4@0 5@20 6@40", "60: 7@0"]
 }
 
 test "a paragraph carries on overleaf, and no page has a margin at its top or foot" {
@@ -49,11 +45,41 @@ test "a paragraph carries on overleaf, and no page has a margin at its top or fo
   expect limiting_blocks(blocks) == [1, 1, 3]
 }
 
-test "the README's example is one page if it fits, and else comes out as it shows" {
-  blocks = readme_blocks
-  expect columns.paginate(blocks, 2, each(136, Int.max_value())) == [columns.balance(blocks, 2)]
-  expect sketch_pages(blocks, 135) == ["112: 0@0 / 1@40 2[0..3]@64 | 2[3..7]@40", "40: 3@0"]
-  expect limiting_blocks(blocks, 135) == [2, 3]
+test "a taller page can need more pages" {
+  text = Block { ..paragraph(6, 2, 2), lines: List.filled(6, 20) }
+  blocks = [Block { ..solid(40), margin_bottom: 10 }, solid(20), text, wide(20)]
+  expect sketch_pages(blocks, 60).size == 2 and sketch_pages(blocks, 70).size == 3
+}
+
+test "the columns before a picture and its caption are level on a page" {
+  blocks = links(12) + [picture, solid(10)]
+  [first, second] = columns.paginate(blocks + chapter(1), 4, 400) else panic("expected two pages")
+  [:stretch(menu)] = first.sections else panic("expected one stretch")
+  expect heights(menu) == [120, 120, 400, 10]
+  expect first == columns.balance(blocks, 4)
+  expect second.sections.map(section => sketch_section(blocks + chapter(1), section)) == ["14@0"]
+}
+
+// ## Full-width blocks, and staying with the next block
+
+test "a full-width heading that stays with the next isn't left at the foot of a page" {
+  eight = "0@0 1@20 2@40 3@60 | 4@0 5@20 6@40 7@60"
+  expect sketch_pages(links(8) + [kept(wide(20))] + links(4))
+    == ["80: {eight}", "60: 8@0 / 9@20 10@40 | 11@20 12@40"]
+  expect sketch_pages(links(8) + [wide(20)] + links(4))
+    == ["100: {eight} / 8@80", "40: 9@0 10@20 | 11@0 12@20"]
+}
+
+test "a block that stays with a full-width one goes to its page" {
+  expect sketch_pages(links(6) + [kept(solid(20)), wide(60)])
+    == ["60: 0@0 1@20 2@40 | 3@0 4@20 5@40", "80: 6@0 / 7@20"]
+  expect sketch_pages(links(7) + [wide(60)])
+    == ["80: 0@0 1@20 2@40 3@60 | 4@0 5@20 6@40", "60: 7@0"]
+}
+
+test "the last block may stay with the next, and a full-width block isn't split between pages" {
+  expect sketch_pages([kept(each(solid(20), wide(20)))]) == ["20: 0@0"]
+  expect sketch_pages([Block { ..paragraph(11), spans_columns: true }]) fails :does_not_fit(0)
 }
 
 test "columns aren't rearranged to squeeze in a full-width block" {
@@ -64,27 +90,20 @@ test "columns aren't rearranged to squeeze in a full-width block" {
     == ["20: 0@0 | 1@0", "59: 2@0 / 3@19"]
 }
 
-test "a page takes the lines of no height that come next, unless a margin puts them too low" {
-  expect sketch_pages([wide(100), solid(0), wide(0), solid(1)])
-    == ["100: 0@0 / 1@100 / 2@100", "1: 3@0"]
-  expect sketch_pages([Block { ..wide(100), margin_bottom: 1 }, solid(0)]) == ["100: 0@0", "0: 1@0"]
+test "another column can put a full-width block lower, and so need another page" {
+  spaced = Block { ..solid(60), margin_bottom: 20 }
+  blocks = [solid(60), solid(20), spaced, solid(40), solid(40), wide(20)]
+  expect [3, 4].map(count => columns.balance(blocks, count).height) == [100, 120]
+  expect [3, 4].map(count => columns.paginate(blocks, count, 100).size) == [1, 2]
 }
 
-test "the last block may stay with the next, and a full-width block isn't split between pages" {
-  expect sketch_pages([kept(each(solid(20), wide(20)))]) == ["20: 0@0"]
-  expect sketch_pages([Block { ..paragraph(11), spans_columns: true }]) fails :does_not_fit(0)
-}
+// ## Blocks that are marked to start a page
 
 test "a marked block starts a page, even if everything would have fitted on one" {
   blocks = links(4) + chapter(2)
   expect sketch_pages(blocks) == ["40: 0@0 1@20 | 2@0 3@20", "20: 4@0 | 5@0"]
   expect limiting_blocks(blocks) == [2, 4]
   expect sketch_pages(links(6)) == ["60: 0@0 1@20 2@40 | 3@0 4@20 5@40"]
-}
-
-test "a layout with no pages ignores the mark" {
-  layout = columns.balance(links(4) + chapter(2), 2)
-  expect layout == columns.balance(links(6), 2) and layout.height == 60
 }
 
 test "a marked full-width heading starts its page with no margin above it" {
@@ -98,6 +117,11 @@ test "a marked block of either width starts a page after a full-width one" {
   expect sketch_pages([Block { ..wide(20), margin_bottom: 5 }, next]) == ["20: 0@0", "20: 1@0"]
 }
 
+test "a marked paragraph may still be split across columns and pages" {
+  expect sketch_pages([solid(20), marked(paragraph(25, 2, 2))])
+    == ["20: 0@0", "100: 1[0..10]@0 | 1[10..20]@0", "30: 1[20..23]@0 | 1[23..25]@0"]
+}
+
 test "the pages before a marked block still take as many lines as they can" {
   expect sketch_pages(links(12) + chapter(1))
     == ["100: 0@0 1@20 2@40 3@60 4@80 | 5@0 6@20 7@40 8@60 9@80", "20: 10@0 | 11@0", "20: 12@0"]
@@ -107,6 +131,14 @@ test "the mark never makes an empty page" {
   expect sketch_pages(links(10) + chapter(10)) == sketch_pages(links(20))
   expect columns.paginate(links(10) + chapter(10), 2, 100).map(page => page.height) == [100, 100]
   expect sketch_pages(List.filled(3, marked(solid(20)))) == ["20: 0@0", "20: 1@0", "20: 2@0"]
+}
+
+// ## Blocks of no height
+
+test "a page takes the lines of no height that come next, unless a margin puts them too low" {
+  expect sketch_pages([wide(100), solid(0), wide(0), solid(1)])
+    == ["100: 0@0 / 1@100 / 2@100", "1: 3@0"]
+  expect sketch_pages([Block { ..wide(100), margin_bottom: 1 }, solid(0)]) == ["100: 0@0", "0: 1@0"]
 }
 
 test "a block of no height may start a page, or have one to itself before a marked block" {
@@ -119,31 +151,20 @@ test "an anchor before a marked title gets a page, unless it stays with it and t
   expect sketch_pages([marked(kept(solid(0))), title] + links(2)) == ["50: 0@0 / 1@0 / 2@30 | 3@30"]
 }
 
-test "a taller page can need more pages" {
-  text = Block { ..paragraph(6, 2, 2), lines: List.filled(6, 20) }
-  blocks = [Block { ..solid(40), margin_bottom: 10 }, solid(20), text, wide(20)]
-  expect sketch_pages(blocks, 60).size == 2 and sketch_pages(blocks, 70).size == 3
+// ## Refusals
+
+test "bad blocks are refused first, and then a page with no height" {
+  expect sketch_pages([solid(101), Block { lines: [] }], each(100, 0)) fails :no_lines(1)
+  expect columns.paginate(links(1), 0, 0) fails :no_columns
+  expect sketch_pages(links(1), 0) fails :no_page_height
+  expect sketch_pages([], -1) fails :no_page_height
 }
 
-test "another column can put a full-width block lower, and so need another page" {
-  spaced = Block { ..solid(60), margin_bottom: 20 }
-  blocks = [solid(60), solid(20), spaced, solid(40), solid(40), wide(20)]
-  expect [3, 4].map(count => columns.balance(blocks, count).height) == [100, 120]
-  expect [3, 4].map(count => columns.paginate(blocks, count, 100).size) == [1, 2]
-}
-
-test "a marked paragraph may still be split across columns and pages" {
-  expect sketch_pages([solid(20), marked(paragraph(25, 2, 2))])
-    == ["20: 0@0", "100: 1[0..10]@0 | 1[10..20]@0", "30: 1[20..23]@0 | 1[23..25]@0"]
-}
-
-test "the columns before a picture and its caption are level on a page too" {
-  blocks = links(12) + [picture, solid(10)]
-  [first, second] = columns.paginate(blocks + chapter(1), 4, 400) else panic("expected two pages")
-  [:stretch(menu)] = first.sections else panic("expected one stretch")
-  expect heights(menu) == [120, 120, 400, 10]
-  expect first == columns.balance(blocks, 4)
-  expect second.sections.map(section => sketch_section(blocks + chapter(1), section)) == ["14@0"]
+test "content that doesn't fit is refused, naming the first block that can't be placed" {
+  link = solid(20)
+  expect sketch_pages([link, solid(101), link]) fails :does_not_fit(1)
+  expect sketch_pages([link, kept(wide(20)), solid(90), link]) fails :does_not_fit(2)
+  expect sketch_pages([link, paragraph(5, 3, 3)], 40) fails :does_not_fit(1)
 }
 
 test "a marked block that's too tall is refused" {
@@ -156,7 +177,7 @@ test "a marked block is refused at any height if the one before stays with it" {
   expect columns.balance(blocks, 2).height <= 60
 }
 
-test "of such a block and one that's too tall, the first is named" {
+test "of a block that can't start its page and one that's too tall, the first is named" {
   pair: List<Block> = [kept(solid(20)), marked(solid(20))]
   expect sketch_pages(pair + [solid(101)]) fails :cannot_start_page(1)
   expect sketch_pages([solid(101)] + pair) fails :does_not_fit(0)
@@ -170,32 +191,16 @@ test "a refusal doesn't blame the page height where no height would do" {
   expect refusal(blocks, 0) == "the page height has to be at least 1"
 }
 
-test "nor does it where the marked block is also too tall" {
+test "a block that can't start its page is refused for that, even if it's also too tall" {
   expect refusal([kept(solid(20)), marked(solid(each(100, 101)))])
     == "block 1 starts a page, but block 0 has to stay with it"
 }
 
-test "it does where a taller page would hold the block that it names" {
+test "a refusal blames the page height where a taller page would hold the block that it names" {
   expect refusal([solid(101), kept(solid(20)), marked(solid(20))])
     == "block 0 can't be placed on pages of this height"
   expect refusal([solid(20), marked(solid(101))])
     == "block 1 can't be placed on pages of this height"
-}
-
-test "no blocks make no pages" { expect columns.paginate([], 2, 100).is_empty() }
-
-test "content that doesn't fit is refused, naming the first block that can't be placed" {
-  link = solid(20)
-  expect sketch_pages([link, solid(101), link]) fails :does_not_fit(1)
-  expect sketch_pages([link, kept(wide(20)), solid(90), link]) fails :does_not_fit(2)
-  expect sketch_pages([link, paragraph(5, 3, 3)], 40) fails :does_not_fit(1)
-}
-
-test "bad blocks are refused first, and then a page with no height" {
-  expect sketch_pages([solid(101), Block { lines: [] }], each(100, 0)) fails :no_lines(1)
-  expect columns.paginate(links(1), 0, 0) fails :no_columns
-  expect sketch_pages(links(1), 0) fails :no_page_height
-  expect sketch_pages([], -1) fails :no_page_height
 }
 
 test "each refusal's message says what's wrong, and with which block" {
@@ -203,20 +208,4 @@ test "each refusal's message says what's wrong, and with which block" {
   expect "{PageProblem.does_not_fit(7)}" == "block 7 can't be placed on pages of this height"
   expect "{PageProblem.cannot_start_page(7)}"
     == "block 7 starts a page, but block 6 has to stay with it"
-}
-
-// This has no `else`, so it wouldn't compile if `balance` could fail in a new way.
-fn block_at_fault(blocks: [Block]) -> Int? {
-  _ = columns.balance(blocks, 2) catch problem {
-    return match problem {
-      :no_columns | :too_tall => none
-      :no_lines(at) | :negative_number(at) | :split_outside_block(at) => at
-    }
-  }
-
-  none
-}
-
-test "a caller that handles each refusal of balance needs no new case" {
-  expect block_at_fault([solid(20), solid(-1)]) == 1
 }

@@ -78,3 +78,16 @@ pub fn refusal(blocks: [Block], page_height: Int = 100) -> Text? {
   _ = columns.paginate(blocks, 2, page_height) catch problem { return "{problem}" }
   none
 }
+
+// The block that a refusal of `balance` names. This has no `else`, so it wouldn't compile if that
+// call could fail in a new way.
+pub fn block_at_fault(blocks: [Block]) -> Int? {
+  _ = columns.balance(blocks, 2) catch problem {
+    return match problem {
+      :no_columns | :too_tall => none
+      :no_lines(at) | :negative_number(at) | :split_outside_block(at) => at
+    }
+  }
+
+  none
+}
