@@ -250,6 +250,14 @@ test "blocks that stay together set the other columns apart, as a picture does" 
   expect stretch.limiting_block == 20
 }
 
+test "a tall line within a paragraph sets the other columns apart, as a picture does" {
+  text = Block { lines: List.filled(12, 20) + [400, 10], splits: :anywhere }
+  expect sketch([text], 4) == "400: 0[0..6]@0 | 0[6..12]@0 | 0[12..13]@0 | 0[13..14]@0"
+
+  stretch = only_stretch([text], 4)
+  expect heights(stretch) == [120, 120, 400, 10] and stretch.limiting_block == 0
+}
+
 test "the links between two pictures are leveled" {
   blocks = [solid(10), picture] + links(8) + [picture, solid(10)]
   expect heights(only_stretch(blocks, 6)) == [10, 400, 80, 80, 400, 10]
@@ -311,6 +319,16 @@ test "a block only has to be taller than the one just before it to move on for e
 
 test "nothing limits a stretch with no height" {
   expect only_stretch([solid(0), solid(0)], 2).limiting_block is none
+}
+
+test "margins don't merge through a block of no height" {
+  blocks = [
+    Block { ..solid(20), margin_bottom: 10 },
+    Block { ..solid(0), margin_top: 4, margin_bottom: 6 },
+    Block { ..solid(20), margin_top: 8 },
+  ]
+  expect sketch(blocks, 1) == "58: 0@0 1@30 2@38"
+  expect balance(blocks, 1).height == 58
 }
 
 test "a block of no height fills a column" {

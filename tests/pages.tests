@@ -45,6 +45,17 @@ test "a paragraph carries on overleaf, and no page has a margin at its top or fo
   expect limiting_blocks(blocks) == [1, 1, 3]
 }
 
+test "a page ends within a paragraph only at one of its split points" {
+  text = Block { ..paragraph(12), splits: :after([3, 5, 9]) }
+  expect sketch_pages([text], 40) == ["30: 0[0..3]@0 | 0[3..5]@0", "40: 0[5..9]@0 | 0[9..12]@0"]
+  expect sketch_pages([text], 39) fails :does_not_fit(0)
+}
+
+test "a split between pages leaves the lines that were asked for on each side" {
+  expect sketch_pages([paragraph(10, 3, 2)], 40) == ["40: 0[0..4]@0 | 0[4..8]@0", "20: 0[8..10]@0"]
+  expect sketch_pages([paragraph(10, 2, 3)], 40) == ["40: 0[0..4]@0 | 0[4..7]@0", "30: 0[7..10]@0"]
+}
+
 test "a taller page can need more pages" {
   text = Block { ..paragraph(6, 2, 2), lines: List.filled(6, 20) }
   blocks = [Block { ..solid(40), margin_bottom: 10 }, solid(20), text, wide(20)]
@@ -75,6 +86,17 @@ test "a block that stays with a full-width one goes to its page" {
     == ["60: 0@0 1@20 2@40 | 3@0 4@20 5@40", "80: 6@0 / 7@20"]
   expect sketch_pages(links(7) + [wide(60)])
     == ["80: 0@0 1@20 2@40 3@60 | 4@0 5@20 6@40", "60: 7@0"]
+}
+
+test "a paragraph that stays with the next block takes its last lines overleaf with it" {
+  blocks: List<Block> = [kept(paragraph(10, 2, 2)), solid(30)]
+  expect sketch_pages(blocks, 50) == ["40: 0[0..4]@0 | 0[4..8]@0", "50: 0[8..10]@0 1@20"]
+  expect limiting_blocks(blocks, 50) == [0, 1]
+}
+
+test "a full-width block goes overleaf whole, even if it says that it may be split" {
+  expect sketch_pages(links(8) + [Block { ..paragraph(4), spans_columns: true }])
+    == ["80: 0@0 1@20 2@40 3@60 | 4@0 5@20 6@40 7@60", "40: 8@0"]
 }
 
 test "the last block may stay with the next, and a full-width block isn't split between pages" {
@@ -151,6 +173,12 @@ test "an anchor before a marked title gets a page, unless it stays with it and t
   expect sketch_pages([marked(kept(solid(0))), title] + links(2)) == ["50: 0@0 / 1@0 / 2@30 | 3@30"]
 }
 
+test "a title keeps its top margin beneath an anchor that takes its mark" {
+  title = Block { ..kept(wide(30)), margin_top: 12 }
+  expect sketch_pages(links(1) + [marked(kept(solid(0))), title] + links(2))
+    == ["20: 0@0", "62: 1@0 / 2@12 / 3@42 | 4@42"]
+}
+
 // ## Refusals
 
 test "bad blocks are refused first, and then a page with no height" {
@@ -158,6 +186,11 @@ test "bad blocks are refused first, and then a page with no height" {
   expect columns.paginate(links(1), 0, 0) fails :no_columns
   expect sketch_pages(links(1), 0) fails :no_page_height
   expect sketch_pages([], -1) fails :no_page_height
+}
+
+test "lengths that add up to too much are refused for that, whatever the page height" {
+  expect refusal([solid(Int.max_value()), solid(20)], each(100, 0))
+    == "the heights and margins add up to more than an Int holds"
 }
 
 test "content that doesn't fit is refused, naming the first block that can't be placed" {
