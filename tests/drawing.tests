@@ -1,4 +1,4 @@
-// Draws blocks with all kinds of heights, margins and marks, for the models to lay out.
+// Draws blocks with all kinds of heights, margins and settings, for the tests to lay out.
 
 import columns { Block, Splits }
 import random
@@ -53,4 +53,46 @@ pub fn with_page_marks(take blocks: List<Block>, seed: u64) -> List<Block> {
   }
 
   marked
+}
+
+// Pictures of about the same height force breaks beside them, and so do some of the tall lines that
+// are put within paragraphs.
+pub fn random_menu(seed: u64) -> List<Block> {
+  var rng = random.new(seed), blocks = List<Block>()
+  tall = 15 + rng.below(40)
+  for run in 0..2 + rng.below(3) {
+    blocks.append(random_blocks(seed +% u64(run), 1 + rng.below(16)))
+    if rng.below(3) == 0 {
+      edit lines = blocks[rng.below(blocks.size)].lines
+      lines[rng.below(lines.size)] = tall - rng.below(8)
+    } else {
+      blocks.insert(rng.below(blocks.size + 1), Block { lines: [tall - rng.below(3)] })
+    }
+  }
+
+  blocks.map(block => Block { ..block, spans_columns: false })
+}
+
+// Draws a block that can't be split, for any of the reasons, and doesn't stay with the next. Each
+// of its lengths is often 0, and `copies` of it can nearly fill an Int.
+pub fn random_whole_block(edit rng: random.Rng, copies: Size) -> Block {
+  line_count = 1 + rng.below(4)
+  longest = [1, 3, 100, Int.max_value() / copies / (line_count + 2)][rng.below(4)]
+  var lengths = List<Int>()
+  for _ in 0..line_count + 2 {
+    lengths.push(if rng.below(2) == 0 { 0 } else { 1 + rng.below(longest) })
+  }
+
+  block = Block { lines: lengths[2..], margin_top: lengths[0], margin_bottom: lengths[1] }
+  before = 1 + rng.below(line_count)
+  match rng.below(3) {
+    0 => block
+    1 => Block { ..block, splits: :after([]), min_lines_before: rng.below(9) }
+    else => Block {
+      ..block,
+      splits: :anywhere,
+      min_lines_before: before,
+      min_lines_after: line_count + 1 - before,
+    }
+  }
 }

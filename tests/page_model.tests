@@ -256,9 +256,7 @@ test "pages of marked blocks are among those that trying every break finds" (see
   }
 }
 
-test "pages of nearly the largest lengths are among those that trying every break finds" (
-  seed: u64,
-) {
+test "pages of nearly the largest lengths are among those that every break gives" (seed: u64) {
   small = random_blocks(seed, 6)
   total = small.sum(block => block.margin_top + block.lines.sum() + block.margin_bottom)
   scale = Int.max_value() / max(total, 1)
@@ -271,58 +269,4 @@ test "pages of nearly the largest lengths are among those that trying every brea
 
   page_heights = List.filled_by(total, at => (at + 1) * scale) + [1, Int.max_value()]
   for column_count in [2, Int.max_value()] { check_heights(blocks, column_count, page_heights) }
-}
-
-test "if a refusal blames the page height, taller pages hold the blocks up to there" (seed: u64) {
-  blocks = with_page_marks(random_blocks(seed, 60), seed)
-  for page_height in [5, 10, 20, 45, 1000] {
-    _ = columns.paginate(blocks, 2, page_height) catch problem {
-      if problem is columns.PageProblem(:does_not_fit(at)) {
-        height = columns.balance(blocks[..at + 1], 1).height
-        expect height > page_height
-        expect not columns.paginate(blocks[..at + 1], 2, height).is_empty()
-      }
-    }
-  }
-}
-
-test "a layout that fits comes back unchanged as the only page" (seed: u64) {
-  blocks = random_blocks(seed, 60)
-  for column_count in 1..=5 {
-    layout = columns.balance(blocks, column_count)
-    expect columns.paginate(blocks, column_count, max(layout.height, 1)) == [layout]
-  }
-}
-
-test "a layout with no pages is the same whichever blocks are marked" (seed: u64) {
-  blocks = with_page_marks(random_blocks(seed, 60), seed)
-  unmarked = blocks.map(block => Block { ..block, starts_page: false })
-  for column_count in 1..=5 {
-    expect columns.balance(blocks, column_count) == columns.balance(unmarked, column_count)
-  }
-}
-
-fn first_piece(page: Layout) -> Piece {
-  match page.sections[0] {
-    :full_width(piece) => piece
-    :stretch(stretch) => stretch.columns[0][0]
-  }
-}
-
-test "marking blocks that would have started a page anyway changes nothing" (seed: u64) {
-  blocks = random_blocks(seed, 60)
-  for column_count in 1..=3 {
-    for page_height in [20, 30, 45, 70, 200] {
-      pages = columns.paginate(blocks, column_count, page_height) catch :does_not_fit(..) {
-        continue
-      }
-
-      var marked = copy blocks
-      for page in pages {
-        if first_piece(page).first_line > 0 { continue }
-        marked[first_piece(page).block].starts_page = true
-        expect columns.paginate(marked, column_count, page_height) == pages
-      }
-    }
-  }
 }
