@@ -3,8 +3,8 @@
 
 import columns { Block, Stretch }
 import random
+import ./arrangements { highest_foot, is_split_point }
 import ./drawing { random_blocks, random_menu }
-import ./layout_model { is_split_point, shortest_column }
 
 // A column with a stretch's lines from `start` up to `end`, counted through all its blocks.
 data Column { start: Size, end: Size, height: Int }
@@ -93,7 +93,7 @@ fn check_parts(allowed: [Column], start: Size, stretch: Stretch) -> Size {
   for right in 1..breaks.size {
     at = breaks[right]
     if at < end and not is_forced(allowed, start, end, stretch.height, at) { continue }
-    expect shortest_column(stretch.columns[left..right], stretch.top)
+    expect highest_foot(stretch.columns[left..right]) - stretch.top
       == best_shortest_column(allowed, breaks[left], at, right - left, stretch.height)
     left = right
   }
@@ -129,7 +129,7 @@ test "a stretch too long to try every break is as short, full and level as it ca
 
     [:stretch(stretch)] = columns.balance(blocks, column_count).sections else panic("no stretch")
     expect stretch.height == least and stretch.columns.size == most_columns
-    expect shortest_column(stretch.columns, stretch.top)
+    expect highest_foot(stretch.columns) - stretch.top
       == best_shortest_column(allowed, 0, line_count, most_columns, least)
     expect check_parts(allowed, 0, stretch) == line_count
   }
@@ -144,9 +144,7 @@ test "a menu with several pictures is as level as it can be between forced break
   }
 }
 
-test "each page of a menu with pictures is as level as it can be between forced breaks" (
-  seed: u64,
-) {
+test "each page of a menu is as level as it can be between forced breaks" (seed: u64) {
   blocks = random_menu(seed)
   allowed = allowed_columns(blocks)
   least = columns.balance(blocks, Int.max_value()).height

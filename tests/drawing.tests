@@ -96,3 +96,20 @@ pub fn random_whole_block(edit rng: random.Rng, copies: Size) -> Block {
     }
   }
 }
+
+pub fn total_length(blocks: [Block]) -> Int {
+  blocks.sum(block => block.margin_top + block.lines.sum() + block.margin_bottom)
+}
+
+// The most that all the lengths can be multiplied by, and still add up to an Int.
+pub fn largest_scale(blocks: [Block]) -> Int { Int.max_value() / max(total_length(blocks), 1) }
+
+pub fn scaled_to_largest_int(blocks: [Block]) -> List<Block> {
+  scale = largest_scale(blocks)
+  blocks.map(block => Block {
+    ..block,
+    lines: block.lines.map(height => height * scale),
+    margin_top: block.margin_top * scale,
+    margin_bottom: block.margin_bottom * scale,
+  })
+}

@@ -2,79 +2,12 @@
 // columns.
 
 import columns { Block, Layout, Piece, Stretch }
-import ./drawing { random_blocks, with_page_marks }
-
-data Line { block: Size, index: Size }
-data Arrangement { height: Int, columns: List<List<Piece>> }
-
-fn lines_of(blocks: [Block]) -> List<Line> {
-  var lines = List<Line>()
-  for block, each in blocks {
-    for index in 0..each.lines.size { lines.push(Line { block, index }) }
-  }
-
-  lines
+import ./arrangements {
+  Arrangement, Line, arrangements, bottom, can_break_before, deal, foot, has_level_parts,
+  highest_foot, limiting_block, lines_of, top_beneath,
 }
-
-// Deals the lines out one at a time. Each bit of `breaks` says whether a column ends after a line.
-fn deal(blocks: [Block], lines: [Line], top: Int, breaks: Int) -> Arrangement {
-  var dealt: List<List<Piece>> = [[]], y = top, height = 0
-  for at, Line { block, index } in lines {
-    edit pieces = dealt[dealt.size - 1]
-    if index == 0 and not pieces.is_empty() {
-      y += max(blocks[block - 1].margin_bottom, blocks[block].margin_top)
-    }
-
-    if index == 0 or pieces.is_empty() {
-      pieces.push(Piece { block, first_line: index, end_line: index, top: y, height: 0 })
-    }
-
-    edit piece = pieces[pieces.size - 1]
-    piece.end_line += 1
-    piece.height += blocks[block].lines[index]
-    y += blocks[block].lines[index]
-    height = max(height, y - top)
-    if (breaks >> at) % 2 == 1 {
-      dealt.push([])
-      y = top
-    }
-  }
-
-  Arrangement { height, columns: dealt }
-}
-
-// Whether a column or a page may end just before this line, if the pieces are long enough.
-fn can_break_before(blocks: [Block], line: Line) -> Bool {
-  if line.index == 0 { return not blocks[line.block - 1].keep_with_next }
-
-  not blocks[line.block].spans_columns and match blocks[line.block].splits {
-    :nowhere => false
-    :anywhere => true
-    :after(points) => points.has(line.index)
-  }
-}
-
-fn is_long_enough(block: Block, piece: Piece) -> Bool {
-  line_count = piece.end_line - piece.first_line
-  (piece.first_line == 0 or line_count >= block.min_lines_after)
-    and (piece.end_line == block.lines.size or line_count >= block.min_lines_before)
-}
-
-fn foot(pieces: [Piece]) -> Piece { pieces[pieces.size - 1] }
-
-// The arrangements that the rules allow, in any number of columns. There may be none at all.
-fn arrangements(blocks: [Block], lines: [Line], top: Int) -> List<Arrangement> {
-  List
-    .filled_by(1 << (lines.size - 1), breaks => deal(blocks, lines, top, breaks))
-    .filter(
-      each => each.columns.all(
-        pieces => pieces.all(piece => is_long_enough(blocks[piece.block], piece))
-      ) and each.columns[1..].all(pieces => can_break_before(blocks, first_line(pieces)))
-    )
-}
-
-fn first_line(pieces: [Piece]) -> Line {
-  Line { block: pieces[0].block, index: pieces[0].first_line }
+import ./drawing {
+  largest_scale, random_blocks, scaled_to_largest_int, total_length, with_page_marks,
 }
 
 // Those that are shortest, then fullest and then most level, as a whole and between forced breaks.
@@ -94,58 +27,9 @@ fn merit(arrangement: Arrangement) -> (Int, Int, Int) {
   (-arrangement.height, arrangement.columns.size, highest_foot(arrangement.columns))
 }
 
-fn highest_foot(dealt: [List<Piece>]) -> Int {
-  dealt.map(pieces => foot(pieces).bottom()).min() else panic("no column")
-}
-
-fn has_level_parts(own: Arrangement, all: [Arrangement]) -> Bool {
-  others = all.filter(other => other.height <= own.height)
-  forced = own.columns
-    .map(pieces => first_line(pieces))
-    .filter(line => others.all(other => other.columns.any(pieces => first_line(pieces) == line)))
-  own_parts = parts(own, forced)
-  others.all(other => every at, part in parts(other, forced) {
-    part.size != own_parts[at].size or highest_foot(part) <= highest_foot(own_parts[at])
-  })
-}
-
-// Groups the columns, with a new group at each forced break.
-fn parts(arrangement: Arrangement, forced: [Line]) -> List<List<List<Piece>>> {
-  var found = List<List<List<Piece>>>()
-  for pieces in arrangement.columns {
-    if forced.has(first_line(pieces)) { found.push([]) }
-    found[found.size - 1].push(pieces)
-  }
-
-  found
-}
-
-// The stretch's first block with which its lines need all its height.
-fn limiting_block(blocks: [Block], lines: [Line], column_count: Int, height: Int) -> Size? {
-  if height == 0 { return none }
-
-  lines.map(line => line.block).first_where(block => {
-    so_far = lines.filter(line => line.block <= block)
-    best_arrangements(blocks, so_far, column_count, 0)[0].height == height
-  })
-}
-
-// Where a section that begins with `next` starts, beneath these pieces.
-fn top_beneath(blocks: [Block], feet: [Piece], next: Block) -> Int {
-  margin_top = if next.spans_columns { next.margin_top } else { 0 }
-  tops = feet.map(piece => {
-    block = blocks[piece.block]
-    piece.bottom()
-      + max(margin_top, if piece.end_line == block.lines.size { block.margin_bottom } else { 0 })
-  })
-
-  tops.max() else 0
-}
-
 // Every balanced layout of these lines, beneath the pieces in `feet`.
 fn layouts(blocks: [Block], lines: [Line], column_count: Int, feet: [Piece]) -> List<Layout> {
-  head = lines.first()
-    else return [Layout { height: feet.map(piece => piece.bottom()).max() else 0, sections: [] }]
+  head = lines.first() else return [Layout { height: feet.map(bottom).max() else 0, sections: [] }]
 
   block = blocks[head.block]
   top = top_beneath(blocks, feet, block)
@@ -258,15 +142,8 @@ test "pages of marked blocks are among those that trying every break finds" (see
 
 test "pages of nearly the largest lengths are among those that every break gives" (seed: u64) {
   small = random_blocks(seed, 6)
-  total = small.sum(block => block.margin_top + block.lines.sum() + block.margin_bottom)
-  scale = Int.max_value() / max(total, 1)
-  blocks = small.map(block => Block {
-    ..block,
-    lines: block.lines.map(height => height * scale),
-    margin_top: block.margin_top * scale,
-    margin_bottom: block.margin_bottom * scale,
-  })
-
-  page_heights = List.filled_by(total, at => (at + 1) * scale) + [1, Int.max_value()]
+  scale = largest_scale(small)
+  blocks = scaled_to_largest_int(small)
+  page_heights = List.filled_by(total_length(small), at => (at + 1) * scale) + [1, Int.max_value()]
   for column_count in [2, Int.max_value()] { check_heights(blocks, column_count, page_heights) }
 }
