@@ -2,9 +2,7 @@
 // quadratic.
 
 import columns { Block }
-import random
-
-const size = 1_000_000
+import ./large_blocks { drawn_column, entry, repeated, size }
 
 data Outcome { height: Int, columns_used: Int, shortest_column: Int }
 data WrongLayout { shape: Text, outcome: Outcome }
@@ -41,16 +39,11 @@ fn check_columns(shape: Str, blocks: [Block], heights: [Int]) {
   Console.print("{shape}: {Clock.monotonic() - started}")
 }
 
-// Heights and marks with no pattern are the slowest. Each of the ten columns gets the same ones.
+// Each of the ten columns gets the same drawn blocks.
 fn check_drawn(shape: Str, tallest: Int) {
-  var rng = random.new(1), column = List<Block>()
-  for at in 1..=size / 10 {
-    is_kept = at < size / 10 and rng.below(2) == 0
-    column.push(Block { lines: [1 + rng.below(tallest)], keep_with_next: is_kept })
-  }
-
+  column = drawn_column(tallest)
   height = column.sum(block => block.lines[0])
-  blocks = List.filled_by(size, at => column[at % column.size])
+  blocks = repeated(column)
   check(shape, blocks, 10, height, 10, height)
 
   // The caption is the shortest column, so the ten take a search of their own. It's tall, since a
@@ -65,7 +58,6 @@ fn check_drawn(shape: Str, tallest: Int) {
 }
 
 fn main() {
-  entry = Block { lines: [16], margin_top: 4 }
   entries = List.filled(size, entry)
   check("an index", entries, 4, size / 4 * 20 - 4, 4, size / 4 * 20 - 4)
   check("a column for each entry", entries, Int.max_value(), 16, size, 16)

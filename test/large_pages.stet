@@ -3,8 +3,7 @@
 
 import columns { Block, PageProblem }
 import random
-
-const size = 1_000_000
+import ./large_blocks { drawn_column, entry, repeated, size }
 
 data Outcome { pages: Int, last_height: Int }
 data WrongPages { shape: Text, outcome: Outcome }
@@ -42,16 +41,11 @@ fn check_refused(shape: Str, blocks: [Block], page_height: Int, expected: PagePr
   }
 }
 
-// Heights and marks with no pattern are the slowest. Each run of a tenth of them is the same.
+// Each of the ten columns gets the same drawn blocks.
 fn check_drawn() {
-  var rng = random.new(1), column = List<Block>()
-  for at in 1..=size / 10 {
-    is_kept = at < size / 10 and rng.below(2) == 0
-    column.push(Block { lines: [1 + rng.below(1000)], keep_with_next: is_kept })
-  }
-
+  column = drawn_column(1000)
   height = column.sum(block => block.lines[0])
-  var blocks = List.filled_by(size, at => column[at % column.size])
+  var blocks = repeated(column)
   check("drawn heights on one page", blocks, 10, height, 1, height)
 
   blocks.append([
@@ -79,13 +73,12 @@ fn check_chapters(chapter_size: Size) {
     chapter.push(Block { lines: [1 + rng.below(1000)], starts_page: at == 0 })
   }
 
-  blocks = List.filled_by(size, at => chapter[at % chapter_size])
+  blocks = repeated(chapter)
   height = columns.balance(chapter, 3).height
   check("chapters of {chapter_size}", blocks, 3, Int.max_value(), size / chapter_size, height)
 }
 
 fn main() {
-  entry = Block { lines: [16], margin_top: 4 }
   entries = List.filled(size, entry)
   check("an index", entries, 3, 700, size.ceil_div(105), (size % 105).ceil_div(3) * 20 - 4)
   check("a page for each entry", entries, 1, 16, size, 16)
