@@ -3,22 +3,22 @@
 // here.
 
 import ./columns { Block, Layout, PageProblem, Piece, Section, Stretch }
-import ./src/bounds
-import ./src/marking
-import ./src/optimality
-import ./src/parting
-import ./src/reading
 import ./src/rules { block_start, cut_before }
-import ./src/spacing { bottom, columns_of, ends_by }
+import ./src/proofs/arrangements
+import ./src/proofs/bounds
+import ./src/proofs/no_overlap { bottom, columns_of, ends_by }
+import ./src/proofs/page_marks
+import ./src/proofs/reading_order
+import ./src/proofs/stretch_parts
 
 // Reading down and then across gives every line of every block once, in the order it was given.
 pub proof fn reads_in_order(blocks: [Block], column_count: Int) {
   claim if columns.balance(blocks, column_count) returns layout {
-    reading.lines_read(layout.sections) == reading.lines_given(blocks, blocks.size)
+    reading_order.lines_read(layout.sections) == reading_order.lines_given(blocks, blocks.size)
   }
 
   if columns.balance(blocks, column_count) returns layout {
-    reading.sections_read_in_order(
+    reading_order.sections_read_in_order(
       blocks,
       column_count,
       layout.sections,
@@ -49,7 +49,7 @@ pub proof fn nothing_overlaps(blocks: [Block], column_count: Int) {
   }
 
   if columns.balance(blocks, column_count) returns layout {
-    spacing.sections_run_down(
+    no_overlap.sections_run_down(
       blocks,
       column_count,
       layout.sections,
@@ -100,7 +100,7 @@ pub proof fn nothing_is_shorter(
     )
   }
 
-  optimality.more_blocks_need_the_height(
+  arrangements.more_blocks_need_the_height(
     blocks,
     first,
     end,
@@ -109,7 +109,7 @@ pub proof fn nothing_is_shorter(
     stretch.top,
     stretch.height,
   )
-  optimality.fewer_blocks_fit(
+  arrangements.fewer_blocks_fit(
     blocks,
     first,
     block_start(limiting),
@@ -144,7 +144,7 @@ pub proof fn no_column_is_overlooked(
 
   claim is_covered
 
-  parting.column_is_in_a_part(blocks, first, end, stretch, column)
+  stretch_parts.column_is_in_a_part(blocks, first, end, stretch, column)
   prove every left in 0..column + 1 {
     every right in column + 1..stretch.columns.size + 1 {
       if rules.is_part(blocks, first, end, stretch, left, right) {
@@ -179,11 +179,11 @@ spec fn cannot_be_beaten(
 // Reading page after page gives every line of every block once, in the order it was given.
 pub proof fn pages_read_in_order(blocks: [Block], column_count: Int, page_height: Int) {
   claim if columns.paginate(blocks, column_count, page_height) returns pages {
-    reading.lines_on_pages(pages) == reading.lines_given(blocks, blocks.size)
+    reading_order.lines_on_pages(pages) == reading_order.lines_given(blocks, blocks.size)
   }
 
   if columns.paginate(blocks, column_count, page_height) returns pages {
-    reading.pages_read_in_order(
+    reading_order.pages_read_in_order(
       blocks,
       column_count,
       page_height,
@@ -202,7 +202,7 @@ pub proof fn nothing_overlaps_on_a_page(blocks: [Block], column_count: Int, page
 
   if columns.paginate(blocks, column_count, page_height) returns pages {
     prove every page in pages { keep_clear(page.sections, page_height) } by {
-      spacing.sections_run_down(
+      no_overlap.sections_run_down(
         blocks,
         column_count,
         page.sections,
@@ -242,7 +242,9 @@ pub proof fn marked_blocks_open_pages(blocks: [Block], column_count: Int, page_h
         any page in pages { opens_with(page, at) }
       }
     } by {
-      marking.marked_block_starts_a_page(blocks, column_count, page_height, pages, at, pages.size)
+      page_marks.marked_block_starts_a_page(
+        blocks, column_count, page_height, pages, at, pages.size,
+      )
       prove every page in pages {
         if rules.page_start(blocks, page) == block_start(at) { opens_with(page, at) }
       } by {

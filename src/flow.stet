@@ -1,10 +1,10 @@
 // Turns blocks into rows, as if they all stood in one long column. Full-width blocks can be among
 // them, and are as far from their neighbors as in a layout of one column.
 
-import ./bounds { largest_int }
 import ./input { Block, are_well_formed, is_well_formed }
 import ./rules { Place, block_start, is_before }
 import ./search { Row, runs_down }
+import ./proofs/bounds { largest_int }
 
 // The block can be split after this many lines, and has enough on each side.
 pub spec fn can_split(block: Block, lines_before: Int) -> Bool {

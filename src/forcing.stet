@@ -3,9 +3,9 @@
 // A break is usable if columns can hold both the rows before it and those after. It's forced if the
 // rows from the usable break before it to the one after are too tall for one column.
 
-import ./bounds { largest_int }
 import ./reach { are_ends }
 import ./search { Row, are_starts, can_hold, has_ordered_minimums, is_run, runs_down }
+import ./proofs/bounds { largest_int }
 
 // Some choice of breaks gets the rows from `start` on into columns, and has none at `at`.
 pub spec fn can_skip(rows: [Row], start: Int, at: Int, height: Int) -> Bool {

@@ -8,7 +8,6 @@
 // Nor does it depend on which blocks start a page, unless the one before stays with such a block.
 // Otherwise a page can be cut in two there, and both parts still fit.
 
-import ./bounds
 import ./flow
 import ./input { Block }
 import ./reach
@@ -16,6 +15,7 @@ import ./rules { Place, block_start, extent }
 import ./search { Row }
 import ./stacking { Section }
 import ./stretches
+import ./proofs/bounds
 
 pub data Galley {
   rows: List<Row>,

@@ -3,9 +3,9 @@
 // No column can take lines from across a forced break. So a short column in one part is no reason
 // for another to be uneven, though it settles how tall the shortest of them all can be.
 
-import ./filling
 import ./forcing { can_skip }
 import ./search { Row, are_breaks, can_fill, has_ordered_minimums, is_full_run, runs_down }
+import ./proofs/column_counts
 
 // The breaks get all the rows into columns that are from `least` to `height` high.
 pub spec fn is_division(rows: [Row], breaks: [Size], least: Int, height: Int) -> Bool {
@@ -139,9 +139,9 @@ fn level_part(
     return
   }
 
-  proof filling.lower_least_is_filled(part, 0, column_count, shortest + 1, 0, height)
+  proof column_counts.lower_least_is_filled(part, 0, column_count, shortest + 1, 0, height)
   best = search.best_shortest_column(part, column_count, height)
-  proof filling.lower_least_is_filled(part, 0, column_count, shortest + 1, best + 1, height)
+  proof column_counts.lower_least_is_filled(part, 0, column_count, shortest + 1, best + 1, height)
   better = search.choose_breaks(part, column_count, best, height)
   proof breaks_ascend(part, better, best, height)
   for at in 1..column_count {
@@ -217,7 +217,7 @@ proof fn best_is_level(rows: [Row], breaks: [Size], left: Int, right: Int, best:
     not can_fill(part, 0, right - left, column_height(rows, breaks[at], breaks[at + 1]) + 1, height)
   } by {
     taller = column_height(rows, breaks[at], breaks[at + 1]) + 1
-    filling.lower_least_is_filled(part, 0, right - left, taller, best + 1, height)
+    column_counts.lower_least_is_filled(part, 0, right - left, taller, best + 1, height)
   }
 }
 

@@ -1,19 +1,19 @@
 // Divides blocks into pages. The galley says where a page may end, so they're filled in turn, and
 // none is taken back.
 
-import ./bounds { largest_int }
-import ./cutting
-import ./dividing
 import ./flow
-import ./fullness
 import ./galleys { Galley, has_room, holds_rows, is_galley, is_room, is_wide, place_at }
 import ./input { Block }
-import ./marking
 import ./reach
 import ./rules { block_start, extent }
 import ./search { can_hold }
 import ./stacking { Layout, Section }
 import ./stretches
+import ./proofs/bounds { largest_int }
+import ./proofs/full_pages
+import ./proofs/galley_pieces
+import ./proofs/page_ends
+import ./proofs/page_marks
 
 // Why sound blocks can't be put on pages. A number is the index of the block at fault.
 pub type PageProblem =
@@ -87,16 +87,16 @@ pub fn fill_pages(blocks: [Block], column_count: Int, page_height: Int) -> List<
 
   if page_height < 1 { fail :no_page_height }
   if blocks.is_empty() {
-    proof dividing.no_blocks_paginate(blocks, column_count, page_height, [])
+    proof page_ends.no_blocks_paginate(blocks, column_count, page_height, [])
     return []
   }
 
   galley = galleys.galley_of(blocks, page_height)
-  proof dividing.galley_misses_nothing(blocks, galley, column_count, page_height)
-  proof marking.pages_need_free_marks(blocks, column_count, page_height)
+  proof page_ends.galley_misses_nothing(blocks, galley, column_count, page_height)
+  proof page_marks.pages_need_free_marks(blocks, column_count, page_height)
   if first_problem(blocks, galley, page_height) is some(problem) { fail problem }
 
-  proof marking.pages_can_end_at_marks(blocks, galley, page_height)
+  proof page_marks.pages_can_end_at_marks(blocks, galley, page_height)
   var pages = List<Layout>(), start: Size = 0
   while start < galley.rows.size {
     // The rest can always be laid out.
@@ -208,7 +208,7 @@ spec fn is_placed(
     } else {
       placed.end < galley.can_end.size
         and galley.can_end[placed.end]
-        and fullness.goes_furthest(
+        and full_pages.goes_furthest(
           blocks, galley, column_count, page_height, placed.section, start, placed.end,
         )
     }
@@ -263,7 +263,7 @@ fn fill_page(
     top = next_top else {
       page = Layout { height, sections }
       proof galleys.ends_are_breaks(blocks, galley, page_height, end)
-      proof fullness.page_is_full(blocks, galley, column_count, page_height, page, at, end)
+      proof full_pages.page_is_full(blocks, galley, column_count, page_height, page, at, end)
       return (page, end)
     }
 
@@ -352,7 +352,7 @@ fn place_stretch(
     }
 
     proof if soonest > stretch_end and section is :stretch(stretch) {
-      cutting.columns_push_nothing_down(blocks, galley.rows, start, stretch_end, stretch)
+      galley_pieces.columns_push_nothing_down(blocks, galley.rows, start, stretch_end, stretch)
       galleys.room_is_left(blocks, galley, page_height, start, top, stretch_end, soonest)
     }
   }

@@ -3,9 +3,9 @@
 // More rows may fit where fewer don't: six lines that need three on each side of a split fit in two
 // columns of three, and five don't. So this answers for every end, and not just for the furthest.
 
-import ./bounds { largest_int }
-import ./filling
 import ./search { Row, can_hold, has_ordered_minimums, is_break, is_run, runs_down }
+import ./proofs/bounds { largest_int }
+import ./proofs/column_counts
 
 // No row before `end` needs any from there on to be in its column.
 pub spec fn is_clean_end(rows: [Row], end: Int) -> Bool {

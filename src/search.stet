@@ -6,7 +6,7 @@
 //
 // A second search, at that height, finds how tall the shortest column can be.
 
-import ./filling
+import ./proofs/column_counts
 
 // A line of a block, with all that the search needs to know about it.
 pub data Row {
@@ -191,7 +191,7 @@ pub fn usable_columns(rows: [Row], column_count: Int, height: Int) -> Int {
   claim result <= column_count and can_fill(rows, 0, result, 0, height)
   claim every more in result + 1..column_count + 1 { not can_fill(rows, 0, more, 0, height) }
 
-  proof filling.held_rows_fill(rows, 0, column_count, height)
+  proof column_counts.held_rows_fill(rows, 0, column_count, height)
   counts = count_columns(rows, 0, height)[0] else never
   min(column_count, counts.most)
 }
@@ -435,7 +435,7 @@ fn count_columns(rows: [Row], least: Int, height: Int) -> List<Counts?> {
     if is_long_enough(rows, start, furthest, least)
         and counts[furthest] is some(far)
         and counts[soonest] is some(near) {
-      proof filling.ends_decide(rows, least, height, counts, start, soonest, furthest)
+      proof column_counts.ends_decide(rows, least, height, counts, start, soonest, furthest)
       counts[start] = Counts { fewest: far.fewest + 1, most: near.most + 1 }
     }
   }

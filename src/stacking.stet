@@ -1,10 +1,10 @@
 // Stacks stretches and full-width blocks down the page.
 
-import ./bounds { largest_int }
 import ./flow
 import ./input { Block }
 import ./rules { block_start, extent }
 import ./stretches { Piece, Stretch }
+import ./proofs/bounds { largest_int }
 
 // The sections are in order from the top, and the height ends at the bottom of the last one.
 pub data Layout { height: Int, sections: List<Section> }

@@ -1,15 +1,15 @@
 // Balances one stretch of blocks.
 
-import ./bounds
 import ./flow { are_rows_between, are_rows_of, can_cut, place_above, place_below }
 import ./forcing { can_skip }
 import ./input { Block }
 import ./leveling
-import ./optimality
-import ./parting
 import ./reach
 import ./rules { Place, block_start, cut_before, is_before }
 import ./search { Row }
+import ./proofs/arrangements
+import ./proofs/bounds
+import ./proofs/stretch_parts
 
 // A block, or the part of one that's in one column. It has the lines from `first_line` up to but
 // not including `end_line`. Its top is measured from the top of its layout or page.
@@ -69,16 +69,16 @@ pub fn pour(blocks: [Block], rows: [Row], column_count: Int, top: Int) -> Stretc
     none
   }
 
-  proof optimality.search_misses_nothing(blocks, first, end, rows, column_count, top, height - 1)
-  proof optimality.arrangements_fill(blocks, first, end, rows, top, 0, height)
-  proof optimality.arrangements_fill(blocks, first, end, rows, top, least + 1, height)
+  proof arrangements.search_misses_nothing(blocks, first, end, rows, column_count, top, height - 1)
+  proof arrangements.arrangements_fill(blocks, first, end, rows, top, 0, height)
+  proof arrangements.arrangements_fill(blocks, first, end, rows, top, least + 1, height)
   spec limit = limiting_block else first.block
   proof prefix_decides(blocks, first, end, rows, limit, column_count, top, height - 1)
   proof prefix_decides(blocks, first, end, rows, limit + 1, column_count, top, height - 1)
 
   stretch = Stretch { top, height, columns, limiting_block }
-  proof optimality.least_height_is_reached(blocks, first, end, column_count, stretch)
-  proof parting.parts_are_level(blocks, first, end, rows, breaks, least, stretch)
+  proof arrangements.least_height_is_reached(blocks, first, end, column_count, stretch)
+  proof stretch_parts.parts_are_level(blocks, first, end, rows, breaks, least, stretch)
   stretch
 }
 
@@ -276,7 +276,7 @@ proof fn prefix_decides(
 
     // No row depends on a later block.
     prove are_rows_between(blocks, first, sooner, prefix)
-    optimality.search_misses_nothing(blocks, first, sooner, prefix, column_count, top, height)
+    arrangements.search_misses_nothing(blocks, first, sooner, prefix, column_count, top, height)
     if search.can_hold(prefix, 0, column_count, height) {
       flow.rows_run_down(blocks, prefix)
       bounds.rows_are_within(blocks, prefix)
@@ -337,7 +337,7 @@ pub proof fn fewer_blocks_are_held(
 
   prefix_decides(blocks, first, end, rows, block, Int.max_value(), 0, height)
   prefix_decides(blocks, first, end, rows, sooner, Int.max_value(), 0, height)
-  optimality.fewer_blocks_fit(blocks, first, block_start(block), Int.max_value(), 0, height)
+  arrangements.fewer_blocks_fit(blocks, first, block_start(block), Int.max_value(), 0, height)
 }
 
 // The columns follow the rules, and hold the rows before `end`.

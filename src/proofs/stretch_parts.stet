@@ -1,14 +1,14 @@
 // Shows that the breaks that are forced among rows are just those that the rules call forced, and
 // so that level parts of rows make level parts of a stretch.
 
-import ./flow { are_rows_between, place_above }
-import ./forcing { can_skip }
-import ./input { Block }
-import ./leveling
-import ./optimality
-import ./rules { Place, break_at, column_height, is_arrangement }
-import ./search { Row }
-import ./stretches { Piece, Stretch, are_cut_at }
+import ../flow { are_rows_between, place_above }
+import ../forcing { can_skip }
+import ../input { Block }
+import ../leveling
+import ../rules { Place, break_at, column_height, is_arrangement }
+import ../search { Row }
+import ../stretches { Piece, Stretch, are_cut_at }
+import ./arrangements
 
 pub proof fn parts_are_level(
   blocks: [Block],
@@ -98,7 +98,7 @@ proof fn same_are_forced(
   } else if can_skip(rows, 0, at, height) {
     stretches.arrange_without(blocks, rows, [], 0, at, top, height)
   } else {
-    optimality.arrangements_skip(blocks, first, end, rows, top, height, at)
+    arrangements.arrangements_skip(blocks, first, end, rows, top, height, at)
   }
 }
 
@@ -126,7 +126,7 @@ proof fn part_is_level(blocks: [Block], first: Place, end: Place, rows: [Row], o
       column_height(shortest, own.top) <= column_height(pieces, own.top)
     } by {
       taller = column_height(pieces, own.top) + 1
-      optimality.arrangements_fill(blocks, first, end, rows, own.top, taller, own.height)
+      arrangements.arrangements_fill(blocks, first, end, rows, own.top, taller, own.height)
     }
   }
 }

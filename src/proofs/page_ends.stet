@@ -1,14 +1,14 @@
 // Shows that the galley misses no way of dividing the blocks into pages. It reads any pages that
 // follow the rules from the last piece back, and finds room for one column at each.
 
-import ./cutting { row_at }
-import ./galleys { Galley, has_room, is_galley, is_room }
-import ./input { Block }
-import ./rules { Place, block_start, end_of, extent, start_of }
-import ./spacing
-import ./stacking { Layout, Section }
-import ./stretches { Piece }
-import ./search
+import ../galleys { Galley, has_room, is_galley, is_room }
+import ../input { Block }
+import ../rules { Place, block_start, end_of, extent, start_of }
+import ../search
+import ../stacking { Layout, Section }
+import ../stretches { Piece }
+import ./galley_pieces { row_at }
+import ./no_overlap
 
 // A piece may start here at `top`, and has room to get to a place where the page can end.
 pub spec fn leads_on(
@@ -61,7 +61,7 @@ proof fn page_can_end(blocks: [Block], galley: Galley, page_height: Int, piece: 
   spec end = row_at(galley.rows, end_of(blocks, piece))
   claim galley.can_end[end]
 
-  cutting.piece_is_rows(blocks, galley.rows, piece)
+  galley_pieces.piece_is_rows(blocks, galley.rows, piece)
   if end < galley.rows.size {
     prove search.is_break(galley.rows, end)
     prove search.is_run(
@@ -79,7 +79,7 @@ proof fn piece_leads_on(blocks: [Block], galley: Galley, page_height: Int, piece
   claim leads_on(blocks, galley, page_height, start_of(piece), piece.top)
 
   spec bottom = piece.top + piece.height
-  cutting.piece_is_rows(blocks, galley.rows, piece)
+  galley_pieces.piece_is_rows(blocks, galley.rows, piece)
   if bottom <= page_height and can_turn(blocks, galley, page_height, end_of(blocks, piece)) {
     page_can_end(blocks, galley, page_height, piece)
   }
@@ -176,7 +176,7 @@ proof fn sections_lead_on(
 
   decreases page.sections.size - at
 
-  spacing.sections_run_down(
+  no_overlap.sections_run_down(
     blocks,
     column_count,
     page.sections,
@@ -313,7 +313,7 @@ pub proof fn galley_misses_nothing(
     }
   } by {
     pages_lead_on(blocks, galley, column_count, page_height, pages, block_start(0), 0)
-    cutting.row_is_found(blocks, galley.rows, 0)
+    galley_pieces.row_is_found(blocks, galley.rows, 0)
     prove rules.is_page(blocks, column_count, page_height, pages[0])
     prove extent(blocks, pages[0].sections[0]).first == block_start(0)
     prove search.is_run(

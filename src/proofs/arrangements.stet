@@ -1,14 +1,14 @@
 // Shows that the search over rows considers every arrangement that the rules allow, and what
 // follows from that about a stretch's height and its limiting block.
 
+import ../flow { are_rows_between }
+import ../forcing { can_skip }
+import ../input { Block }
+import ../rules { Place, block_start, can_arrange, cut_before, is_arrangement, is_before }
+import ../search { Row, can_fill, can_hold }
+import ../stretches { Piece, Stretch }
 import ./bounds
-import ./flow { are_rows_between }
-import ./forcing { can_skip }
-import ./input { Block }
-import ./rules { Place, block_start, can_arrange, cut_before, is_arrangement, is_before }
-import ./search { Row, can_fill, can_hold }
-import ./spacing
-import ./stretches { Piece, Stretch }
+import ./no_overlap
 
 pub proof fn search_misses_nothing(
   blocks: [Block],
@@ -169,7 +169,7 @@ pub proof fn least_height_is_reached(
       piece.top + piece.height <= pieces[pieces.size - 1].top + pieces[pieces.size - 1].height
     }
   } by {
-    spacing.column_runs_down(blocks, pieces, stretch.top, stretch.height)
+    no_overlap.column_runs_down(blocks, pieces, stretch.top, stretch.height)
   }
 }
 

@@ -1,11 +1,11 @@
 // Shows that no length overflows. Nothing is lower than it would be if all the blocks stood in one
 // column with no margins merged, and the input check has found that to fit in an Int.
 
-import ./flow { are_rows_of }
-import ./input { Block, are_well_formed, outer_height }
-import ./search { Row }
-import ./stacking { Section }
-import ./stretches { Piece }
+import ../flow { are_rows_of }
+import ../input { Block, are_well_formed, outer_height }
+import ../search { Row }
+import ../stacking { Section }
+import ../stretches { Piece }
 
 // A `proved require` names this, and not `Int.max_value()`. AGENTS.md says why.
 pub const largest_int = Int.max_value()

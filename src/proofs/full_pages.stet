@@ -1,16 +1,16 @@
 // Shows that a page takes as many lines as it can, if its last section goes as far as the galley
 // allows.
 
-import ./cutting { row_at }
-import ./dividing
-import ./galleys { Galley, holds_rows, is_galley, is_wide, leaves_no_room, place_at }
-import ./input { Block }
-import ./marking
-import ./optimality
-import ./rules { block_start, extent, is_before, page_end, page_start }
-import ./search { can_hold }
-import ./spacing
-import ./stacking { Layout, Section }
+import ../galleys { Galley, holds_rows, is_galley, is_wide, leaves_no_room, place_at }
+import ../input { Block }
+import ../rules { block_start, extent, is_before, page_end, page_start }
+import ../search { can_hold }
+import ../stacking { Layout, Section }
+import ./arrangements
+import ./galley_pieces { row_at }
+import ./no_overlap
+import ./page_ends
+import ./page_marks
 
 // The section holds the rows from `start` up to `end`. A stretch can't get to a later place where a
 // page can end, and there's no room to go on beneath all of it.
@@ -82,7 +82,7 @@ pub proof fn page_is_full(
       rules.is_squeezed(blocks, column_count, longer.sections, last, own)
     }
   } by {
-    dividing.pages_lead_on(
+    page_ends.pages_lead_on(
       blocks,
       galley,
       column_count,
@@ -141,7 +141,7 @@ proof fn longer_is_squeezed(
   require is_before(extent(blocks, own).end, page_end(blocks, longer))
   require galley.can_end[row_at(rows, page_end(blocks, longer))]
   require every section in longer.sections {
-    dividing.leads_on(
+    page_ends.leads_on(
       blocks,
       galley,
       page_height,
@@ -153,7 +153,7 @@ proof fn longer_is_squeezed(
   claim rules.is_squeezed(blocks, column_count, longer.sections, at, own)
 
   spec their_end = row_at(rows, extent(blocks, theirs).end)
-  spacing.sections_run_down(
+  no_overlap.sections_run_down(
     blocks,
     column_count,
     longer.sections,
@@ -161,7 +161,7 @@ proof fn longer_is_squeezed(
     page_end(blocks, longer),
     longer.height,
   )
-  marking.sections_are_on_the_page(blocks, column_count, page_height, longer)
+  page_marks.sections_are_on_the_page(blocks, column_count, page_height, longer)
   prove rules.passes_no_mark(blocks, extent(blocks, theirs).first, extent(blocks, theirs).end)
   section_is_held(blocks, galley, column_count, page_height, theirs, start, page_height)
   section_is_held(blocks, galley, column_count, page_height, own, start, page_height)
@@ -219,16 +219,16 @@ proof fn section_is_held(
     can_hold(rows[start..end], 0, column_count, lowest - room.top)
   }
 
-  cutting.row_is_found(blocks, rows, start)
+  galley_pieces.row_is_found(blocks, rows, start)
   match section {
-    :full_width(piece) => cutting.piece_is_rows(blocks, rows, piece)
+    :full_width(piece) => galley_pieces.piece_is_rows(blocks, rows, piece)
     :stretch(stretch) => {
       last = stretch.columns[stretch.columns.size - 1]
-      cutting.piece_is_rows(blocks, rows, last[last.size - 1])
+      galley_pieces.piece_is_rows(blocks, rows, last[last.size - 1])
       galleys.stretch_is_narrow(blocks, galley, page_height, start)
       galleys.parts_are_rows(blocks, rows, start, end)
       if room.bottom <= lowest {
-        optimality.search_misses_nothing(
+        arrangements.search_misses_nothing(
           blocks,
           room.first,
           room.end,

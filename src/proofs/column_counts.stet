@@ -1,7 +1,7 @@
 // Shows that the numbers of columns which some rows can fill have no gaps between them, and follow
 // from the first column's soonest and furthest ends.
 
-import ./search { Row, can_fill, can_hold, has_ordered_minimums, is_full_run, runs_down }
+import ../search { Row, can_fill, can_hold, has_ordered_minimums, is_full_run, runs_down }
 
 pub proof fn held_rows_fill(rows: [Row], start: Int, column_count: Int, height: Int) {
   require runs_down(rows), can_hold(rows, start, column_count, height)
