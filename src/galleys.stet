@@ -10,10 +10,10 @@
 
 import ./flow
 import ./input { Block }
+import ./output { Section }
 import ./reach
 import ./rules { Place, block_start, extent }
 import ./search { Row }
-import ./stacking { Section }
 import ./stretches
 import ./proofs/bounds
 

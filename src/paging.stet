@@ -4,10 +4,11 @@
 import ./flow
 import ./galleys { Galley, has_room, holds_rows, is_galley, is_room, is_wide, place_at }
 import ./input { Block }
+import ./output { Layout, Section }
 import ./reach
 import ./rules { block_start, extent }
 import ./search { can_hold }
-import ./stacking { Layout, Section }
+import ./stacking
 import ./stretches
 import ./proofs/bounds { largest_int }
 import ./proofs/full_pages

@@ -4,6 +4,7 @@
 import random
 import ./search { Row }
 import ../tests/drawing { random_blocks, with_page_marks }
+import ./output { Layout, Section }
 
 // Lays out a page with just these rows, if its pieces can have the lines that they need.
 fn lay_out(blocks: [Block], rows: [Row], column_count: Int) -> Layout? {

@@ -2,8 +2,7 @@
 // does.
 
 import ./input { Block }
-import ./stacking { Layout, Section }
-import ./stretches { Piece, Stretch }
+import ./output { Layout, Piece, Section, Stretch }
 
 // Where a run of lines starts or ends: just above this line of this block. One that ends with a
 // whole block ends at the start of the next, even if there's none.

@@ -2,26 +2,10 @@
 
 import ./flow
 import ./input { Block }
+import ./output { Layout, Piece, Section }
 import ./rules { block_start, extent }
-import ./stretches { Piece, Stretch }
-import ./proofs/bounds { largest_int }
-
-// The sections are in order from the top, and the height ends at the bottom of the last one.
-pub data Layout { height: Int, sections: List<Section> }
-
-pub type Section = stretch(Stretch) | full_width(Piece)
-
-internal fn Section.bottom(self) -> Int {
-  proved require match self {
-    :stretch(stretch) => 0 <= stretch.top + stretch.height <= largest_int
-    :full_width(piece) => 0 <= piece.top + piece.height <= largest_int
-  }
-
-  match self {
-    :stretch(stretch) => stretch.top + stretch.height
-    :full_width(piece) => piece.bottom()
-  }
-}
+import ./stretches
+import ./proofs/bounds
 
 pub fn stack(blocks: [Block], column_count: Int) -> Layout {
   proved require bounds.fit_an_int(blocks) and column_count > 0

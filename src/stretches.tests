@@ -1,3 +1,5 @@
+import ./output { Piece }
+
 // A paragraph of twelve lines that needs three on each side of a split, and a picture.
 const blocks: List<Block> = [
   Block { lines: List.filled(12, 10), splits: :anywhere, min_lines_before: 3, min_lines_after: 3 },

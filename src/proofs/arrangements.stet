@@ -4,9 +4,10 @@
 import ../flow { are_rows_between }
 import ../forcing { can_skip }
 import ../input { Block }
-import ../rules { Place, block_start, can_arrange, cut_before, is_arrangement, is_before }
+import ../output { Piece, Stretch }
+import ../rules { Place, block_start, can_arrange, cut_before, is_arrangement }
 import ../search { Row, can_fill, can_hold }
-import ../stretches { Piece, Stretch }
+import ../stretches
 import ./bounds
 import ./no_overlap
 

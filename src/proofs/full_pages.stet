@@ -3,9 +3,9 @@
 
 import ../galleys { Galley, holds_rows, is_galley, is_wide, leaves_no_room, place_at }
 import ../input { Block }
+import ../output { Layout, Section }
 import ../rules { block_start, extent, is_before, page_end, page_start }
 import ../search { can_hold }
-import ../stacking { Layout, Section }
 import ./arrangements
 import ./galley_pieces { row_at }
 import ./no_overlap

@@ -1,12 +1,11 @@
 // Shows that the galley misses no way of dividing the blocks into pages. It reads any pages that
 // follow the rules from the last piece back, and finds room for one column at each.
 
-import ../galleys { Galley, has_room, is_galley, is_room }
+import ../galleys { Galley, has_room, is_galley }
 import ../input { Block }
+import ../output { Layout, Piece, Section }
 import ../rules { Place, block_start, end_of, extent, start_of }
 import ../search
-import ../stacking { Layout, Section }
-import ../stretches { Piece }
 import ./galley_pieces { row_at }
 import ./no_overlap
 

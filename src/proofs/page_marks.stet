@@ -1,11 +1,11 @@
 // Shows that a block which is marked to start a page does so on any pages that follow the rules,
 // and that the galley lets a page end before it.
 
-import ../galleys { Galley, is_galley, is_marked, is_room }
+import ../galleys { Galley, is_galley, is_marked }
 import ../input { Block }
+import ../output { Layout }
 import ../rules { block_start, extent, is_before, page_end, page_start }
 import ../search
-import ../stacking { Layout }
 
 // It can't begin partway down a page, so if one of the first `count` pages gets past its start,
 // one of them begins with it.

@@ -5,9 +5,10 @@ import ../flow { are_rows_between, place_above }
 import ../forcing { can_skip }
 import ../input { Block }
 import ../leveling
+import ../output { Piece, Stretch }
 import ../rules { Place, break_at, column_height, is_arrangement }
 import ../search { Row }
-import ../stretches { Piece, Stretch, are_cut_at }
+import ../stretches { are_cut_at }
 import ./arrangements
 
 pub proof fn parts_are_level(
