@@ -8,6 +8,7 @@
 // Nor does it depend on which blocks start a page, unless the one before stays with such a block.
 // Otherwise a page can be cut in two there, and both parts still fit.
 
+import ./cutting
 import ./flow
 import ./input { Block }
 import ./output { Section }
@@ -229,7 +230,7 @@ pub proof fn parts_are_rows(blocks: [Block], rows: [Row], start: Int, end: Int) 
 pub proof fn tallest_page_holds(blocks: [Block], rows: [Row], block: Int) {
   spec tallest = Int.max_value()
 
-  require are_all_rows(blocks, rows), stretches.suit_code(blocks, rows, 0, tallest)
+  require are_all_rows(blocks, rows), cutting.suit_code(blocks, rows, 0, tallest)
   require 0 < block <= blocks.size
 
   claim rules.fit_single_columns(blocks[..block], tallest)

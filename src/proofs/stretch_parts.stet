@@ -1,6 +1,7 @@
 // Shows that the breaks that are forced among rows are just those that the rules call forced, and
 // so that level parts of rows make level parts of a stretch.
 
+import ../cutting { are_cut_at }
 import ../flow { are_rows_between, place_above }
 import ../forcing { can_skip }
 import ../input { Block }
@@ -8,7 +9,6 @@ import ../leveling
 import ../output { Piece, Stretch }
 import ../rules { Place, break_at, column_height, is_arrangement }
 import ../search { Row }
-import ../stretches { are_cut_at }
 import ./arrangements
 
 pub proof fn parts_are_level(
@@ -23,8 +23,8 @@ pub proof fn parts_are_level(
   spec top = stretch.top
   spec height = stretch.height
 
-  require are_rows_between(blocks, first, end, rows), stretches.is_flow(blocks, rows, top)
-  require stretches.suit_code(blocks, rows, top, height)
+  require are_rows_between(blocks, first, end, rows), cutting.is_flow(blocks, rows, top)
+  require cutting.suit_code(blocks, rows, top, height)
   require leveling.is_division(rows, breaks, least, height)
   require leveling.are_level(rows, breaks, breaks.size - 1, height)
   require stretch.columns.size == breaks.size - 1, are_cut_at(rows, breaks, stretch.columns, top)
@@ -88,8 +88,8 @@ proof fn same_are_forced(
   height: Int,
   at: Int,
 ) {
-  require are_rows_between(blocks, first, end, rows), stretches.is_flow(blocks, rows, top)
-  require stretches.suit_code(blocks, rows, top, height), 0 <= at <= rows.size
+  require are_rows_between(blocks, first, end, rows), cutting.is_flow(blocks, rows, top)
+  require cutting.suit_code(blocks, rows, top, height), 0 <= at <= rows.size
   claim rules.is_forced(blocks, first, end, top, height, place_at(rows, end, at))
     == not can_skip(rows, 0, at, height)
 
@@ -97,7 +97,7 @@ proof fn same_are_forced(
     forcing.end_is_forced(rows, 0, height)
     prove every columns: List<List<Piece>> { rules.has_break(columns, end, end) }
   } else if can_skip(rows, 0, at, height) {
-    stretches.arrange_without(blocks, rows, [], 0, at, top, height)
+    cutting.arrange_without(blocks, rows, [], 0, at, top, height)
   } else {
     arrangements.arrangements_skip(blocks, first, end, rows, top, height, at)
   }
