@@ -4,8 +4,8 @@
 
 import ./columns { Block, Layout, PageProblem, Piece, Section, Stretch }
 import ./src/rules { block_start, cut_before }
-import ./src/proofs/arrangements
 import ./src/proofs/bounds
+import ./src/proofs/fewer_blocks
 import ./src/proofs/no_overlap { bottom, columns_of, ends_by }
 import ./src/proofs/page_marks
 import ./src/proofs/reading_order
@@ -100,7 +100,7 @@ pub proof fn nothing_is_shorter(
     )
   }
 
-  arrangements.more_blocks_need_the_height(
+  fewer_blocks.more_blocks_need_the_height(
     blocks,
     first,
     end,
@@ -109,7 +109,7 @@ pub proof fn nothing_is_shorter(
     stretch.top,
     stretch.height,
   )
-  arrangements.fewer_blocks_fit(
+  fewer_blocks.fewer_blocks_fit(
     blocks,
     first,
     block_start(limiting),

@@ -15,8 +15,8 @@ import ./output { Section }
 import ./reach
 import ./rules { Place, block_start, extent }
 import ./search { Row }
-import ./stretches
 import ./proofs/bounds
+import ./proofs/fewer_blocks
 
 pub data Galley {
   rows: List<Row>,
@@ -239,8 +239,8 @@ pub proof fn tallest_page_holds(blocks: [Block], rows: [Row], block: Int) {
 
   // One column holds every row.
   prove search.is_run(rows, 0, rows.size, tallest)
-  stretches.fewer_blocks_are_held(blocks, rows, block, blocks.size, tallest)
-  stretches.first_blocks_decide(blocks, rows, block, tallest)
+  fewer_blocks.fewer_blocks_are_held(blocks, rows, block, blocks.size, tallest)
+  fewer_blocks.first_blocks_decide(blocks, rows, block, tallest)
 }
 
 // The rows from one that isn't full-width up to the next that is, or that starts a page.

@@ -11,6 +11,7 @@ import ./search { can_hold }
 import ./stacking
 import ./stretches
 import ./proofs/bounds { largest_int }
+import ./proofs/fewer_blocks
 import ./proofs/full_pages
 import ./proofs/galley_pieces
 import ./proofs/page_ends
@@ -129,21 +130,21 @@ fn first_problem(blocks: [Block], galley: Galley, page_height: Int) -> PageProbl
   claim if result is some(problem) { is_page_problem(blocks, page_height, problem) }
   claim never panics
 
-  proof stretches.first_blocks_decide(blocks, galley.rows, blocks.size, page_height)
+  proof fewer_blocks.first_blocks_decide(blocks, galley.rows, blocks.size, page_height)
   misfit = if galley.can_end[0] {
     blocks.size
   } else {
-    stretches.first_misfit(galley.rows, Int.max_value(), page_height)
+    reach.first_misfit(galley.rows, Int.max_value(), page_height)
   }
 
-  proof stretches.first_blocks_decide(
+  proof fewer_blocks.first_blocks_decide(
     blocks,
     galley.rows,
     min(misfit + 1, blocks.size),
     page_height,
   )
   prove every block in 0..=misfit { rules.fit_single_columns(blocks[..block], page_height) } by {
-    stretches.fewer_blocks_are_held(blocks, galley.rows, block, misfit, page_height)
+    fewer_blocks.fewer_blocks_are_held(blocks, galley.rows, block, misfit, page_height)
   }
 
   for at in 1..min(misfit + 1, blocks.size) {

@@ -3,9 +3,10 @@
 // More rows may fit where fewer don't: six lines that need three on each side of a split fit in two
 // columns of three, and five don't. So this answers for every end, and not just for the furthest.
 
+import ./flow
 import ./search { Row, can_hold, has_ordered_minimums, is_break, is_run, runs_down }
 import ./proofs/bounds { largest_int }
-import ./proofs/column_counts
+import ./proofs/fewer_blocks { holds_before, rows_before }
 
 // No row before `end` needs any from there on to be in its column.
 pub spec fn is_clean_end(rows: [Row], end: Int) -> Bool {
@@ -293,4 +294,24 @@ proof fn held_rows_are_reached(
       held_rows_are_reached(rows, end, next, column_count, after - 1, height)
     }
   }
+}
+
+// The first block that doesn't fit in these columns along with those before it.
+pub fn first_misfit(rows: [Row], column_count: Int, height: Int) -> Size {
+  proved require runs_down(rows) and has_ordered_minimums(rows) and column_count > 0
+  proved require flow.is_in_order(rows) and flow.has_minimums_in_blocks(rows) and rows.size > 0
+  proved require not can_hold(rows, 0, column_count, height)
+  claim rows[0].block <= result <= rows[rows.size - 1].block
+  claim not holds_before(rows, result + 1, column_count, height)
+  claim result == rows[0].block or holds_before(rows, result, column_count, height)
+  claim never panics
+
+  // A column that gets to the end of a block has all the lines that it needs, so the blocks before
+  // the first row that no column gets to do fit. If they get to every row, it's the last piece
+  // that's short of lines.
+  reached = columns_needed(rows, column_count, height).size - 1
+  block = rows[min(reached, rows.size - 1)].block
+  prove rows_before(rows, block + 1) > min(reached, rows.size - 1)
+  prove is_clean_end(rows, rows_before(rows, block))
+  block
 }

@@ -1,11 +1,11 @@
 // Shows that the search over rows considers every arrangement that the rules allow, and what
-// follows from that about a stretch's height and its limiting block.
+// follows from that about a stretch's height.
 
 import ../flow { are_rows_between }
 import ../forcing { can_skip }
 import ../input { Block }
 import ../output { Piece, Stretch }
-import ../rules { Place, block_start, can_arrange, cut_before, is_arrangement }
+import ../rules { Place, block_start, can_arrange, is_arrangement }
 import ../search { Row, can_fill, can_hold }
 import ../stretches
 import ./bounds
@@ -230,97 +230,5 @@ pub proof fn taller_columns_hold(
   require height <= taller
   claim if can_arrange(blocks, first, end, column_count, top, height) {
     can_arrange(blocks, first, end, column_count, top, taller)
-  }
-}
-
-pub proof fn more_blocks_need_the_height(
-  blocks: [Block],
-  first: Place,
-  end: Place,
-  block: Int,
-  column_count: Int,
-  top: Int,
-  height: Int,
-) {
-  require first.block < block
-  require not can_arrange(blocks, first, cut_before(end, block), column_count, top, height - 1)
-  claim every later in block..=end.block + 1 {
-    every shorter in 0..height {
-      not can_arrange(blocks, first, cut_before(end, later), column_count, top, shorter)
-    }
-  } by {
-    // If they fit, so would the lines before `block`.
-    fewer_blocks_fit(blocks, first, cut_before(end, later), column_count, top, shorter)
-
-    // And so they would at one unit less than `height`.
-    taller_columns_hold(
-      blocks,
-      first,
-      cut_before(end, block),
-      column_count,
-      top,
-      shorter,
-      height - 1,
-    )
-  }
-}
-
-pub proof fn fewer_blocks_fit(
-  blocks: [Block],
-  first: Place,
-  end: Place,
-  column_count: Int,
-  top: Int,
-  height: Int,
-) {
-  claim every sooner in first.block + 1..=end.block {
-    if can_arrange(blocks, first, end, column_count, top, height) {
-      can_arrange(blocks, first, block_start(sooner), column_count, top, height)
-    }
-  } by {
-    prove every columns: List<List<Piece>> {
-      if columns.size <= column_count and is_arrangement(blocks, first, end, columns, top, height) {
-        can_arrange(blocks, first, block_start(sooner), column_count, top, height)
-      }
-    } by {
-      cut_short(blocks, first, end, columns, column_count, top, height, sooner, 0, 0)
-    }
-  }
-}
-
-// Reads on from a piece to the one that ends the blocks before `sooner`, and drops the rest.
-proof fn cut_short(
-  blocks: [Block],
-  first: Place,
-  end: Place,
-  columns: [List<Piece>],
-  column_count: Int,
-  top: Int,
-  height: Int,
-  sooner: Int,
-  column: Int,
-  at: Int,
-) {
-  require is_arrangement(blocks, first, end, columns, top, height), sooner <= end.block
-  require columns.size <= min(column_count, Size.max_items()),
-    every pieces in columns { pieces.size <= Size.max_items() }
-  require 0 <= column < columns.size, 0 <= at < columns[column].size
-  require every left in 0..column {
-    every piece in columns[left] { piece.block < sooner }
-  }
-
-  require every place in 0..=at { columns[column][place].block < sooner }
-  claim can_arrange(blocks, first, block_start(sooner), column_count, top, height)
-  decreases (columns.size - column, columns[column].size - at)
-
-  pieces = columns[column]
-  if rules.ends_block(blocks, pieces[at], sooner - 1) {
-    kept = columns[..column] + [pieces[..at + 1]]
-    prove kept.size <= column_count
-      and is_arrangement(blocks, first, block_start(sooner), kept, top, height)
-  } else if at + 1 < pieces.size {
-    cut_short(blocks, first, end, columns, column_count, top, height, sooner, column, at + 1)
-  } else {
-    cut_short(blocks, first, end, columns, column_count, top, height, sooner, column + 1, 0)
   }
 }
