@@ -11,7 +11,7 @@ import ./rules
 import ./search { Row }
 import ./proofs/arrangements
 import ./proofs/bounds
-import ./proofs/fewer_blocks
+import ./proofs/fewer_blocks { prefix_decides }
 import ./proofs/stretch_parts
 
 // Pours the rows into columns that start at `top`. They may begin and end within a paragraph.
@@ -51,17 +51,8 @@ pub fn pour(blocks: [Block], rows: [Row], column_count: Int, top: Int) -> Stretc
   proof arrangements.arrangements_fill(blocks, first, end, rows, top, 0, height)
   proof arrangements.arrangements_fill(blocks, first, end, rows, top, least + 1, height)
   spec limit = limiting_block else first.block
-  proof fewer_blocks.prefix_decides(blocks, first, end, rows, limit, column_count, top, height - 1)
-  proof fewer_blocks.prefix_decides(
-    blocks,
-    first,
-    end,
-    rows,
-    limit + 1,
-    column_count,
-    top,
-    height - 1,
-  )
+  proof prefix_decides(blocks, first, end, rows, limit, column_count, top, height - 1)
+  proof prefix_decides(blocks, first, end, rows, limit + 1, column_count, top, height - 1)
 
   stretch = Stretch { top, height, columns, limiting_block }
   proof arrangements.least_height_is_reached(blocks, first, end, column_count, stretch)
