@@ -49,6 +49,55 @@ Problem is Shown {
   }
 }
 
+// Once this has passed, no sum of the blocks' lengths can overflow.
+pub fn check_input(blocks: [Block], column_count: Int) fails Problem {
+  claim succeeds == is_acceptable(blocks, column_count)
+  claim if fails Problem(problem) { is_first_problem(blocks, column_count, problem) }
+
+  if column_count < 1 { fail :no_columns }
+
+  var total = 0
+  for at, block in blocks {
+    invariant total >= 0 and total == blocks[..at].sum(each => outer_height(each))
+
+    check_block(block, at)
+    total = add_lengths(total, block) else fail :too_tall
+  }
+}
+
+fn check_block(block: Block, at: Int) fails Problem {
+  claim succeeds == is_well_formed(block)
+  claim if fails Problem(problem) { is_problem_of(block, at, problem) }
+
+  if block.lines.is_empty() { fail :no_lines(at) }
+
+  is_negative = block.lines.any(height => height < 0)
+    or min(block.margin_top, block.margin_bottom) < 0
+    or min(block.min_lines_before, block.min_lines_after) < 0
+  if is_negative { fail :negative_number(at) }
+
+  if block.splits is :after(points) and not points.all(point => 0 < point < block.lines.size) {
+    fail :split_outside_block(at)
+  }
+}
+
+// Adds a block's margins and lines to a total, or returns none if that overflows.
+fn add_lengths(total: Int, block: Block) -> Int? {
+  proved require total >= 0 and is_well_formed(block)
+  claim if result is some(added) {
+    added == total + outer_height(block)
+  } else {
+    total + outer_height(block) > Int.max_value()
+  }
+
+  var sum = try total.checked_add(block.margin_top)
+  for height in block.lines { sum = try sum.checked_add(height) }
+
+  sum.checked_add(block.margin_bottom)
+}
+
+// ## The refusals, as the claims on `balance` and `paginate` state them
+
 pub spec fn is_well_formed(block: Block) -> Bool {
   block.lines.size > 0
     and (every height in block.lines { height >= 0 })
@@ -110,51 +159,4 @@ spec fn has_negative_number(block: Block) -> Bool {
     or block.margin_bottom < 0
     or block.min_lines_before < 0
     or block.min_lines_after < 0
-}
-
-// Once this has passed, no sum of the blocks' lengths can overflow.
-pub fn check_input(blocks: [Block], column_count: Int) fails Problem {
-  claim succeeds == is_acceptable(blocks, column_count)
-  claim if fails Problem(problem) { is_first_problem(blocks, column_count, problem) }
-
-  if column_count < 1 { fail :no_columns }
-
-  var total = 0
-  for at, block in blocks {
-    invariant total >= 0 and total == blocks[..at].sum(each => outer_height(each))
-
-    check_block(block, at)
-    total = add_lengths(total, block) else fail :too_tall
-  }
-}
-
-fn check_block(block: Block, at: Int) fails Problem {
-  claim succeeds == is_well_formed(block)
-  claim if fails Problem(problem) { is_problem_of(block, at, problem) }
-
-  if block.lines.is_empty() { fail :no_lines(at) }
-
-  is_negative = block.lines.any(height => height < 0)
-    or min(block.margin_top, block.margin_bottom) < 0
-    or min(block.min_lines_before, block.min_lines_after) < 0
-  if is_negative { fail :negative_number(at) }
-
-  if block.splits is :after(points) and not points.all(point => 0 < point < block.lines.size) {
-    fail :split_outside_block(at)
-  }
-}
-
-// Adds a block's margins and lines to a total, or returns none if that overflows.
-fn add_lengths(total: Int, block: Block) -> Int? {
-  proved require total >= 0 and is_well_formed(block)
-  claim if result is some(added) {
-    added == total + outer_height(block)
-  } else {
-    total + outer_height(block) > Int.max_value()
-  }
-
-  var sum = try total.checked_add(block.margin_top)
-  for height in block.lines { sum = try sum.checked_add(height) }
-
-  sum.checked_add(block.margin_bottom)
 }

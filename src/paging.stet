@@ -1,8 +1,10 @@
 // Divides blocks into pages. The galley says where a page may end, so they're filled in turn, and
 // none is taken back.
 
+part proofs/paging
+
 import ./flow
-import ./galleys { Galley, has_room, holds_rows, is_galley, is_room, is_wide, place_at }
+import ./galleys { Galley, holds_rows, is_galley, is_room, is_wide, place_at }
 import ./input { Block }
 import ./output { Layout, Section }
 import ./reach
@@ -36,27 +38,6 @@ PageProblem is Shown {
         "block {at} starts a page, but block {i128(at) - 1} has to stay with it"
     }
   }
-}
-
-// The blocks really have this problem. If it names one, those before it fit, and with it they
-// don't.
-pub spec fn is_page_problem(blocks: [Block], page_height: Int, problem: PageProblem) -> Bool {
-  match problem {
-    :no_page_height => page_height < 1
-    :does_not_fit(at) => is_first_unplaced(blocks, page_height, at)
-      and rules.fit_pages(blocks[..at + 1], Int.max_value())
-    :cannot_start_page(at) => is_first_unplaced(blocks, page_height, at)
-      and at > 0
-      and blocks[at].starts_page
-      and blocks[at - 1].keep_with_next
-  }
-}
-
-spec fn is_first_unplaced(blocks: [Block], page_height: Int, at: Int) -> Bool {
-  page_height > 0
-    and 0 <= at < blocks.size
-    and rules.fit_pages(blocks[..at], page_height)
-    and not rules.fit_pages(blocks[..at + 1], page_height)
 }
 
 // A section with the row that it ends before. `next_top` is where the next one starts, or none if
@@ -158,62 +139,6 @@ fn first_problem(blocks: [Block], galley: Galley, page_height: Int) -> PageProbl
 
   proof galleys.tallest_page_holds(blocks, galley.rows, misfit + 1)
   :does_not_fit(misfit)
-}
-
-// A section can start with this row at `top`, and the page can then be finished.
-spec fn can_start(blocks: [Block], galley: Galley, page_height: Int, start: Int, top: Int) -> Bool {
-  row = galley.rows.get(start) else return false
-  block = blocks.get(row.block) else return false
-
-  has_room(galley, page_height, start, top)
-    and flow.can_cut(blocks, flow.place_above(row))
-    and 0
-      <= top
-      <= bounds.depth(blocks, row.block) + if block.spans_columns { block.margin_top } else { 0 }
-}
-
-// The next section can start with this row at `top`, just as far beneath `above` as the margins
-// ask.
-spec fn goes_beneath(
-  blocks: [Block],
-  galley: Galley,
-  page_height: Int,
-  above: Section,
-  start: Int,
-  top: Int,
-) -> Bool {
-  can_start(blocks, galley, page_height, start, top)
-    and not galleys.is_marked(blocks, galley.rows[start])
-    and top >= extent(blocks, above).bottom
-    and (above is :full_width(..) or is_wide(blocks, galley.rows[start]))
-    and rules.is_top_beneath(blocks, above, blocks[galley.rows[start].block], top)
-}
-
-spec fn is_placed(
-  blocks: [Block],
-  galley: Galley,
-  column_count: Int,
-  page_height: Int,
-  start: Int,
-  top: Int,
-  placed: Placed,
-) -> Bool {
-  holds_rows(blocks, galley, column_count, placed.section, start, placed.end, top)
-    and 0 <= extent(blocks, placed.section).bottom <= page_height
-    and rules.passes_no_mark(
-      blocks,
-      extent(blocks, placed.section).first,
-      extent(blocks, placed.section).end,
-    )
-    and if placed.next_top is some(next_top) {
-      goes_beneath(blocks, galley, page_height, placed.section, placed.end, next_top)
-    } else {
-      placed.end < galley.can_end.size
-        and galley.can_end[placed.end]
-        and full_pages.goes_furthest(
-          blocks, galley, column_count, page_height, placed.section, start, placed.end,
-        )
-    }
 }
 
 // Returns the page that starts at this row, and the row that it ends before.
@@ -481,4 +406,27 @@ fn room_beneath(
 // break, so it's as tall on a page as in the galley.
 inline fn least_room(galley: Galley, start: Size) -> Int {
   galley.rows[galley.next_end[start] - 1].bottom - galley.rows[start].top
+}
+
+// ## The refusals, as the claims on `paginate` state them
+
+// The blocks really have this problem. If it names one, those before it fit, and with it they
+// don't.
+pub spec fn is_page_problem(blocks: [Block], page_height: Int, problem: PageProblem) -> Bool {
+  match problem {
+    :no_page_height => page_height < 1
+    :does_not_fit(at) => is_first_unplaced(blocks, page_height, at)
+      and rules.fit_pages(blocks[..at + 1], Int.max_value())
+    :cannot_start_page(at) => is_first_unplaced(blocks, page_height, at)
+      and at > 0
+      and blocks[at].starts_page
+      and blocks[at - 1].keep_with_next
+  }
+}
+
+spec fn is_first_unplaced(blocks: [Block], page_height: Int, at: Int) -> Bool {
+  page_height > 0
+    and 0 <= at < blocks.size
+    and rules.fit_pages(blocks[..at], page_height)
+    and not rules.fit_pages(blocks[..at + 1], page_height)
 }

@@ -1,0 +1,67 @@
+// The terms of the claims in src/paging.stet, and the lemmas that prove them.
+
+part of paging
+
+import ../flow
+import ../galleys { Galley, has_room, holds_rows, is_wide }
+import ../input { Block }
+import ../output { Section }
+import ../rules { extent }
+import ./bounds
+import ./full_pages
+
+// A section can start with this row at `top`, and the page can then be finished.
+spec fn can_start(blocks: [Block], galley: Galley, page_height: Int, start: Int, top: Int) -> Bool {
+  row = galley.rows.get(start) else return false
+  block = blocks.get(row.block) else return false
+
+  has_room(galley, page_height, start, top)
+    and flow.can_cut(blocks, flow.place_above(row))
+    and 0
+      <= top
+      <= bounds.depth(blocks, row.block) + if block.spans_columns { block.margin_top } else { 0 }
+}
+
+// The next section can start with this row at `top`, just as far beneath `above` as the margins
+// ask.
+spec fn goes_beneath(
+  blocks: [Block],
+  galley: Galley,
+  page_height: Int,
+  above: Section,
+  start: Int,
+  top: Int,
+) -> Bool {
+  can_start(blocks, galley, page_height, start, top)
+    and not galleys.is_marked(blocks, galley.rows[start])
+    and top >= extent(blocks, above).bottom
+    and (above is :full_width(..) or is_wide(blocks, galley.rows[start]))
+    and rules.is_top_beneath(blocks, above, blocks[galley.rows[start].block], top)
+}
+
+spec fn is_placed(
+  blocks: [Block],
+  galley: Galley,
+  column_count: Int,
+  page_height: Int,
+  start: Int,
+  top: Int,
+  placed: Placed,
+) -> Bool {
+  holds_rows(blocks, galley, column_count, placed.section, start, placed.end, top)
+    and 0 <= extent(blocks, placed.section).bottom <= page_height
+    and rules.passes_no_mark(
+      blocks,
+      extent(blocks, placed.section).first,
+      extent(blocks, placed.section).end,
+    )
+    and if placed.next_top is some(next_top) {
+      goes_beneath(blocks, galley, page_height, placed.section, placed.end, next_top)
+    } else {
+      placed.end < galley.can_end.size
+        and galley.can_end[placed.end]
+        and full_pages.goes_furthest(
+          blocks, galley, column_count, page_height, placed.section, start, placed.end,
+        )
+    }
+}
