@@ -18,29 +18,29 @@ import ./proofs/bounds
 pub data Galley {
   rows: List<Row>,
 
-  // Whether a page may end before each row, and after the last, and leave a rest that can be laid
-  // out.
-  can_end: List<Bool>,
+  // Whether a page can start at each row, and all the rest can follow. So these are the rows before
+  // which a page may end. There's one more for the end of the last page.
+  can_start: List<Bool>,
 
-  // For each row, the next one before which a page can end, and the next one before which a stretch
-  // has to, since it's full-width or starts a page. If there's none, it's the number of rows.
-  next_end: List<Size>,
+  // For each row, the next one at which a page can start, and the next one before which a stretch
+  // has to end, as it's full-width or starts a page. If there's none, it's the number of rows.
+  next_start: List<Size>,
   stretch_end: List<Size>,
 }
 
 pub fn galley_of(blocks: [Block], page_height: Int) -> Galley {
   proved require bounds.fit_an_int(blocks) and blocks.size > 0
   claim is_galley(blocks, result, page_height)
-  claim result.can_end[0] == search.can_hold(result.rows, 0, Int.max_value(), page_height)
+  claim result.can_start[0] == search.can_hold(result.rows, 0, Int.max_value(), page_height)
   claim never panics
 
   rows = flow.rows_of(blocks, 0, blocks.size)
   proof flow.rows_run_down(blocks, rows)
-  can_end = search.possible_starts(rows, page_height)
-  next_end = next_marked(can_end[..rows.size])
+  can_start = search.possible_starts(rows, page_height)
+  next_start = next_marked(can_start[..rows.size])
   stretch_end =
     next_marked(rows.map(row => blocks[row.block].spans_columns or starts_page(blocks, row)))
-  Galley { rows, can_end, next_end, stretch_end }
+  Galley { rows, can_start, next_start, stretch_end }
 }
 
 pub inline fn starts_page(blocks: [Block], row: Row) -> Bool {

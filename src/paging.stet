@@ -79,11 +79,11 @@ pub fn fill_pages(blocks: [Block], column_count: Int, page_height: Int) -> List<
   proof page_marks.pages_need_free_marks(blocks, column_count, page_height)
   if first_problem(blocks, galley, page_height) is some(problem) { fail problem }
 
-  proof page_marks.pages_can_end_at_marks(blocks, galley, page_height)
+  proof page_marks.pages_can_start_at_marks(blocks, galley, page_height)
   var pages = List<Layout>(), start: Size = 0
   while start < galley.rows.size {
     // The rest can always be laid out.
-    invariant start <= galley.rows.size and galley.can_end[start]
+    invariant start <= galley.rows.size and galley.can_start[start]
     invariant rules.are_pages(
       blocks,
       column_count,
@@ -105,14 +105,14 @@ pub fn fill_pages(blocks: [Block], column_count: Int, page_height: Int) -> List<
 // page and the one before has to stay with it, or else there's no room for it.
 fn first_problem(blocks: [Block], galley: Galley, page_height: Int) -> PageProblem? {
   proved require is_galley(blocks, galley, page_height) and page_height > 0
-  proved require galley.can_end[0] == can_hold(galley.rows, 0, largest_int, page_height)
-  claim (result is none) == (galley.can_end[0] and rules.are_marks_free(blocks))
+  proved require galley.can_start[0] == can_hold(galley.rows, 0, largest_int, page_height)
+  claim (result is none) == (galley.can_start[0] and rules.are_marks_free(blocks))
   claim (result is none) == rules.fit_pages(blocks, page_height)
   claim if result is some(problem) { is_page_problem(blocks, page_height, problem) }
   claim never panics
 
   proof fewer_blocks.first_blocks_decide(blocks, galley.rows, blocks.size, page_height)
-  misfit = if galley.can_end[0] {
+  misfit = if galley.can_start[0] {
     blocks.size
   } else {
     reach.first_misfit(galley.rows, Int.max_value(), page_height)
@@ -150,9 +150,9 @@ fn fill_page(
   page_height: Int,
 ) -> (Layout, Size) {
   proved require is_galley(blocks, galley, page_height) and column_count > 0 and page_height > 0
-  proved require galleys.can_end_at_marks(blocks, galley)
-  proved require start < galley.rows.size and galley.can_end[start]
-  claim start < result.1 <= galley.rows.size and galley.can_end[result.1]
+  proved require galleys.can_start_at_marks(blocks, galley)
+  proved require start < galley.rows.size and galley.can_start[start]
+  claim start < result.1 <= galley.rows.size and galley.can_start[result.1]
   claim rules.is_page(blocks, column_count, page_height, result.0)
   claim rules.is_full(blocks, column_count, page_height, result.0)
   claim rules.page_start(blocks, result.0) == place_at(blocks, galley.rows, start)
@@ -160,12 +160,12 @@ fn fill_page(
   claim terminates
   claim never panics
 
-  proof galleys.ends_are_breaks(blocks, galley, page_height, start)
+  proof galleys.starts_are_breaks(blocks, galley, page_height, start)
   proof bounds.depth_grows(blocks)
   spec first = place_at(blocks, galley.rows, start)
   var sections = List<Section>(), at = start, top = 0, height = 0
   loop {
-    invariant start + sections.size <= at and can_start(blocks, galley, page_height, at, top)
+    invariant start + sections.size <= at and can_place(blocks, galley, page_height, at, top)
     invariant rules.are_stacked(blocks, sections, first, place_at(blocks, galley.rows, at), height)
     invariant every section in sections { rules.is_section(blocks, column_count, section) }
     invariant rules.passes_no_mark(blocks, first, place_at(blocks, galley.rows, at))
@@ -189,7 +189,7 @@ fn fill_page(
     sections.push(section)
     top = next_top else {
       page = Layout { height, sections }
-      proof galleys.ends_are_breaks(blocks, galley, page_height, end)
+      proof galleys.starts_are_breaks(blocks, galley, page_height, end)
       proof full_pages.page_is_full(blocks, galley, column_count, page_height, page, at, end)
       return (page, end)
     }
@@ -207,9 +207,9 @@ fn place_full_width(
   page_height: Int,
 ) -> Placed {
   proved require is_galley(blocks, galley, page_height) and page_height > 0
-  proved require can_start(blocks, galley, page_height, start, top)
+  proved require can_place(blocks, galley, page_height, start, top)
     and is_wide(blocks, galley.rows[start])
-  proved require galleys.can_end_at_marks(blocks, galley)
+  proved require galleys.can_start_at_marks(blocks, galley)
   claim is_placed(blocks, galley, column_count, page_height, start, top, result)
   claim never panics
 
@@ -224,12 +224,12 @@ fn place_full_width(
   next_top = room_beneath(blocks, galley, section, end, column_count, page_height)
 
   // The page can't end within the block, so it ends here or has room to go on.
-  prove every later in 0..galley.can_end.size {
+  prove every later in 0..galley.can_start.size {
     if is_room(galley, page_height, start, top, later) {
-      piece.top + piece.height <= page_height and (galley.can_end[end] or next_top is not none)
+      piece.top + piece.height <= page_height and (galley.can_start[end] or next_top is not none)
     }
   } by {
-    galleys.ends_are_breaks(blocks, galley, page_height, later)
+    galleys.starts_are_breaks(blocks, galley, page_height, later)
     flow.lines_are_rows(blocks, rows, start, min(later - start, block.lines.size))
     prove later >= end
     if later > end {
@@ -250,9 +250,9 @@ fn place_stretch(
   page_height: Int,
 ) -> Placed {
   proved require is_galley(blocks, galley, page_height) and column_count > 0 and page_height > 0
-  proved require can_start(blocks, galley, page_height, start, top)
+  proved require can_place(blocks, galley, page_height, start, top)
     and not is_wide(blocks, galley.rows[start])
-  proved require galleys.can_end_at_marks(blocks, galley)
+  proved require galleys.can_start_at_marks(blocks, galley)
   claim is_placed(blocks, galley, column_count, page_height, start, top, result)
   claim terminates
   claim never panics
@@ -274,7 +274,7 @@ fn place_stretch(
       pour_rows(blocks, galley, start, stretch_end, top, column_count, proof_only(page_height))
     next_top =
       room_beneath(blocks, galley, section, stretch_end, proof_only(column_count), page_height)
-    if next_top is not none or galley.can_end[stretch_end] {
+    if next_top is not none or galley.can_start[stretch_end] {
       return Placed { section, end: stretch_end, next_top }
     }
 
@@ -287,21 +287,21 @@ fn place_stretch(
   // The page ends within the stretch, at the furthest place that it can reach and can end at.
   prove soonest < stretch_end
   var size = needed.size - 1
-  while needed[size] is none or not galley.can_end[start + size] {
+  while needed[size] is none or not galley.can_start[start + size] {
     invariant sure <= size < needed.size
 
     size -= 1
   }
 
   end = start + size
-  proof galleys.ends_are_breaks(blocks, galley, page_height, end)
+  proof galleys.starts_are_breaks(blocks, galley, page_height, end)
   prove rest[..size] == galley.rows[start..end]
   prove every later in end + 1..stretch_end + 1 {
-    if galley.can_end[later] {
+    if galley.can_start[later] {
       not can_hold(galley.rows[start..later], 0, column_count, page_height - top)
     }
   } by {
-    galleys.ends_are_breaks(blocks, galley, page_height, later)
+    galleys.starts_are_breaks(blocks, galley, page_height, later)
   }
 
   section = pour_rows(blocks, galley, start, end, top, column_count, proof_only(page_height))
@@ -324,10 +324,10 @@ fn is_worth_balancing(
   claim never panics
 
   end = galley.stretch_end[start]
-  if galley.can_end[end] { return true }
+  if galley.can_start[end] { return true }
 
   proof galleys.parts_are_rows(blocks, galley.rows, start, end)
-  proof galleys.next_end_decides(blocks, galley, page_height, end, top)
+  proof galleys.next_start_decides(blocks, galley, page_height, end, top)
   beneath = blocks[galley.rows[end].block].margin_top + least_room(galley, end)
   search.fits(galley.rows[start..end], column_count, page_height - top - beneath)
 }
@@ -343,7 +343,7 @@ fn pour_rows(
   page_height: ProofOnly<Int>,
 ) -> Section {
   proved require is_galley(blocks, galley, page_height) and column_count > 0
-  proved require can_start(blocks, galley, page_height, start, top)
+  proved require can_place(blocks, galley, page_height, start, top)
     and not is_wide(blocks, galley.rows[start])
   proved require start < end <= min(galley.stretch_end[start], galley.rows.size)
     and flow.can_cut(blocks, place_at(blocks, galley.rows, end))
@@ -398,14 +398,14 @@ fn room_beneath(
   if galleys.starts_page(blocks, row) { return none }
 
   top = stacking.top_beneath(blocks, above, blocks[row.block], column_count)
-  proof galleys.next_end_decides(blocks, galley, page_height, end, top)
+  proof galleys.next_start_decides(blocks, galley, page_height, end, top)
   if least_room(galley, end) <= page_height - top { top } else { none }
 }
 
 // The height from this row to the next place where a page can end. What lies between has no usable
 // break, so it's as tall on a page as in the galley.
 inline fn least_room(galley: Galley, start: Size) -> Int {
-  galley.rows[galley.next_end[start] - 1].bottom - galley.rows[start].top
+  galley.rows[galley.next_start[start] - 1].bottom - galley.rows[start].top
 }
 
 // ## The refusals, as the claims on `paginate` state them

@@ -190,10 +190,10 @@ fn choose_end(
     last_break = end
     if counts[end] is none { continue }
 
-    can_end = is_long_enough(rows, start, end, least)
+    is_allowed = is_long_enough(rows, start, end, least)
       and rows[end - 1].bottom - rows[start].top <= height
       and allows(counts[end], columns_left - 1)
-    if not can_end {
+    if not is_allowed {
       // No later end would do either, and to look at them all for each column would be quadratic.
       if chosen > start { break }
       continue
@@ -261,8 +261,8 @@ fn plan(rows: [Row], height: Int) -> List<Step?> {
       end -= 1
     }
 
-    can_start = start == 0 or rows[start - 1].can_break_after
-    if can_start and end - start >= row.min_rows and steps[end] is some(rest) {
+    is_after_break = start == 0 or rows[start - 1].can_break_after
+    if is_after_break and end - start >= row.min_rows and steps[end] is some(rest) {
       steps[start] = Step { columns: rest.columns + 1, end }
     }
   }

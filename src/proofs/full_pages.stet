@@ -30,9 +30,9 @@ pub spec fn goes_furthest(
   stretch_end = galley.stretch_end.get(start) else return false
   top = extent(blocks, section).top
 
-  0 <= start < end <= stretch_end <= galley.rows.size < galley.can_end.size
+  0 <= start < end <= stretch_end <= galley.rows.size < galley.can_start.size
     and (every later in end + 1..stretch_end + 1 {
-      not (galley.can_end[later]
+      not (galley.can_start[later]
         and can_hold(galley.rows[start..later], 0, column_count, page_height - top))
     })
     and if can_hold(galley.rows[start..stretch_end], 0, column_count, page_height - top)
@@ -139,7 +139,7 @@ proof fn longer_is_squeezed(
   require extent(blocks, theirs).first == extent(blocks, own).first,
     extent(blocks, theirs).top == top
   require is_before(extent(blocks, own).end, page_end(blocks, longer))
-  require galley.can_end[row_at(rows, page_end(blocks, longer))]
+  require galley.can_start[row_at(rows, page_end(blocks, longer))]
   require every section in longer.sections {
     page_ends.leads_on(
       blocks,
@@ -173,8 +173,8 @@ proof fn longer_is_squeezed(
   prove not galleys.is_marked(blocks, rows[their_end])
   if own is :stretch(..) {
     galleys.stretch_is_narrow(blocks, galley, page_height, start)
-    galleys.next_end_decides(blocks, galley, page_height, their_end, extent(blocks, below).top)
-    least = rows[galley.next_end[their_end] - 1].bottom - rows[their_end].top
+    galleys.next_start_decides(blocks, galley, page_height, their_end, extent(blocks, below).top)
+    least = rows[galley.next_start[their_end] - 1].bottom - rows[their_end].top
     lowest = page_height - blocks[rows[their_end].block].margin_top - least
     top_margin_is_kept(blocks, column_count, theirs, below)
     section_is_held(blocks, galley, column_count, page_height, theirs, start, lowest)

@@ -26,8 +26,8 @@ pub spec fn is_galley(blocks: [Block], galley: Galley, page_height: Int) -> Bool
   rows = galley.rows
 
   are_all_rows(blocks, rows)
-    and search.are_starts(rows, page_height, galley.can_end)
-    and are_next_marked(galley.can_end[..rows.size], galley.next_end)
+    and search.are_starts(rows, page_height, galley.can_start)
+    and are_next_marked(galley.can_start[..rows.size], galley.next_start)
     and are_next_marked(
       rows.map(row => is_wide(blocks, row) or is_marked(blocks, row)),
       galley.stretch_end,
@@ -43,9 +43,9 @@ pub spec fn is_marked(blocks: [Block], row: Row) -> Bool {
   row.line == 0 and row.block < blocks.size and blocks[row.block].starts_page
 }
 
-pub spec fn can_end_at_marks(blocks: [Block], galley: Galley) -> Bool {
-  galley.rows.size < galley.can_end.size and every at in 0..galley.rows.size {
-    if is_marked(blocks, galley.rows[at]) { galley.can_end[at] }
+pub spec fn can_start_at_marks(blocks: [Block], galley: Galley) -> Bool {
+  galley.rows.size < galley.can_start.size and every at in 0..galley.rows.size {
+    if is_marked(blocks, galley.rows[at]) { galley.can_start[at] }
   }
 }
 
@@ -83,12 +83,12 @@ pub spec fn holds_rows(
 
 // If this row is put at `top`, one column can get from it to a place where the page can end.
 pub spec fn has_room(galley: Galley, page_height: Int, start: Int, top: Int) -> Bool {
-  any end in 0..galley.can_end.size { is_room(galley, page_height, start, top, end) }
+  any end in 0..galley.can_start.size { is_room(galley, page_height, start, top, end) }
 }
 
 pub spec fn is_room(galley: Galley, page_height: Int, start: Int, top: Int, end: Int) -> Bool {
-  0 <= start < end <= galley.rows.size < galley.can_end.size
-    and galley.can_end[end]
+  0 <= start < end <= galley.rows.size < galley.can_start.size
+    and galley.can_start[end]
     and end - start >= galley.rows[start].min_rows
     and top + galley.rows[end - 1].bottom - galley.rows[start].top <= page_height
 }
@@ -100,7 +100,7 @@ pub spec fn soonest_room(galley: Galley, page_height: Int, start: Int, top: Int)
     is_room(galley, page_height, start, top, result)
   }
 
-  for end in 0..galley.can_end.size {
+  for end in 0..galley.can_start.size {
     invariant every sooner in 0..end { not is_room(galley, page_height, start, top, sooner) }
 
     if is_room(galley, page_height, start, top, end) { return end }
@@ -120,11 +120,11 @@ pub spec fn could_take_whole(
   top: Int,
 ) -> Bool {
   end = galley.stretch_end.get(start) else return false
-  if galley.can_end.get(end) == true { return true }
+  if galley.can_start.get(end) == true { return true }
 
   row = galley.rows.get(end) else return false
   wide = blocks.get(row.block) else return false
-  page_end = galley.next_end.get(end) else return false
+  page_end = galley.next_start.get(end) else return false
   last = galley.rows.get(page_end - 1) else return false
   height = page_height - top - wide.margin_top - (last.bottom - row.top)
   0 <= start <= end and search.can_hold(galley.rows[start..end], 0, column_count, height)
@@ -146,9 +146,9 @@ pub spec fn leaves_no_room(
   }
 }
 
-// What it means that a page can end before this row.
-pub proof fn ends_are_breaks(blocks: [Block], galley: Galley, page_height: Int, at: Int) {
-  require is_galley(blocks, galley, page_height), 0 <= at <= galley.rows.size, galley.can_end[at]
+// What it means that a page can start at this row.
+pub proof fn starts_are_breaks(blocks: [Block], galley: Galley, page_height: Int, at: Int) {
+  require is_galley(blocks, galley, page_height), 0 <= at <= galley.rows.size, galley.can_start[at]
 
   spec place = place_at(blocks, galley.rows, at)
   claim search.is_break(galley.rows, at)
@@ -252,7 +252,7 @@ proof fn block_has_a_row(blocks: [Block], rows: [Row], start: Int, last: Int, bl
 }
 
 // The next place where a page can end is the one that needs the least room.
-pub proof fn next_end_decides(
+pub proof fn next_start_decides(
   blocks: [Block],
   galley: Galley,
   page_height: Int,
@@ -263,12 +263,12 @@ pub proof fn next_end_decides(
 
   require is_galley(blocks, galley, page_height), 0 <= start < rows.size, rows[start].line == 0
 
-  spec end = galley.next_end[start]
+  spec end = galley.next_start[start]
   claim start < end <= rows.size
   claim has_room(galley, page_height, start, top)
     == (top + rows[end - 1].bottom - rows[start].top <= page_height)
 
-  prove is_next_marked(galley.can_end[..rows.size], start, end)
+  prove is_next_marked(galley.can_start[..rows.size], start, end)
   flow.lines_are_rows(blocks, rows, start, min(end - start, blocks[rows[start].block].lines.size))
   prove end - start >= rows[start].min_rows
 }
@@ -293,7 +293,7 @@ pub proof fn room_is_left(
       has_room(galley, page_height, middle, higher)
     }
   } by {
-    next_end_decides(blocks, galley, page_height, middle, higher)
+    next_start_decides(blocks, galley, page_height, middle, higher)
   }
 }
 
@@ -313,7 +313,7 @@ pub proof fn one_column_reaches(
   require 0 <= start < galley.stretch_end[start] <= rows.size,
     not is_wide(blocks, rows[start]),
     column_count > 0
-  require can_end_at_marks(blocks, galley)
+  require can_start_at_marks(blocks, galley)
 
   spec rest = rows[start..galley.stretch_end[start]]
   spec soonest = soonest_room(galley, page_height, start, top)
@@ -327,18 +327,18 @@ pub proof fn one_column_reaches(
   }
 
   stretch_is_narrow(blocks, galley, page_height, start)
-  ends_are_breaks(blocks, galley, page_height, soonest)
+  starts_are_breaks(blocks, galley, page_height, soonest)
   prove size >= rows[start].min_rows
   prove search.is_run(rest[..size], 0, size, page_height - top)
   prove search.can_hold(rest[..size], size, column_count - 1, page_height - top)
   prove search.is_break(rest, size)
 
   end = start + rest.size
-  if soonest > end and not galley.can_end[end] {
+  if soonest > end and not galley.can_start[end] {
     beneath = top + rows[end].top - rows[start].top
     room_is_left(blocks, galley, page_height, start, top, end, soonest)
-    next_end_decides(blocks, galley, page_height, end, beneath)
-    least = rows[galley.next_end[end] - 1].bottom - rows[end].top
+    next_start_decides(blocks, galley, page_height, end, beneath)
+    least = rows[galley.next_start[end] - 1].bottom - rows[end].top
     height = page_height - top - blocks[rows[end].block].margin_top - least
     prove search.is_run(rest, 0, size, height)
       and search.can_hold(rest, size, column_count - 1, height)

@@ -58,7 +58,7 @@ proof fn page_can_end(blocks: [Block], galley: Galley, page_height: Int, piece: 
   require can_turn(blocks, galley, page_height, end_of(blocks, piece))
 
   spec end = row_at(galley.rows, end_of(blocks, piece))
-  claim galley.can_end[end]
+  claim galley.can_start[end]
 
   galley_pieces.piece_is_rows(blocks, galley.rows, piece)
   if end < galley.rows.size {
@@ -261,7 +261,7 @@ pub proof fn pages_lead_on(
 
   spec page = pages[at]
   spec end = rules.page_end(blocks, page)
-  claim galley.can_end[row_at(galley.rows, end)]
+  claim galley.can_start[row_at(galley.rows, end)]
   claim every place, section in page.sections {
     leads_on(
       blocks,
@@ -297,7 +297,7 @@ pub proof fn galley_misses_nothing(
   page_height: Int,
 ) {
   require is_galley(blocks, galley, page_height)
-  claim if rules.can_paginate(blocks, column_count, page_height) { galley.can_end[0] }
+  claim if rules.can_paginate(blocks, column_count, page_height) { galley.can_start[0] }
 
   prove every pages: List<Layout> {
     if rules.are_pages(
@@ -308,7 +308,7 @@ pub proof fn galley_misses_nothing(
       block_start(0),
       block_start(blocks.size),
     ) {
-      galley.can_end[0]
+      galley.can_start[0]
     }
   } by {
     pages_lead_on(blocks, galley, column_count, page_height, pages, block_start(0), 0)

@@ -86,12 +86,12 @@ pub proof fn sections_are_on_the_page(
   }
 }
 
-pub proof fn pages_can_end_at_marks(blocks: [Block], galley: Galley, page_height: Int) {
-  require is_galley(blocks, galley, page_height), galley.can_end[0], rules.are_marks_free(blocks)
-  claim galleys.can_end_at_marks(blocks, galley)
+pub proof fn pages_can_start_at_marks(blocks: [Block], galley: Galley, page_height: Int) {
+  require is_galley(blocks, galley, page_height), galley.can_start[0], rules.are_marks_free(blocks)
+  claim galleys.can_start_at_marks(blocks, galley)
 
   prove every at in 1..galley.rows.size {
-    if is_marked(blocks, galley.rows[at]) { galley.can_end[at] }
+    if is_marked(blocks, galley.rows[at]) { galley.can_start[at] }
   } by {
     page_can_be_cut(blocks, galley, page_height, 0, at)
   }
@@ -103,9 +103,9 @@ proof fn page_can_be_cut(blocks: [Block], galley: Galley, page_height: Int, star
   spec rows = galley.rows
 
   require is_galley(blocks, galley, page_height), 0 <= start <= mark < rows.size
-  require galley.can_end[start], rows[mark].line == 0, search.is_break(rows, mark)
+  require galley.can_start[start], rows[mark].line == 0, search.is_break(rows, mark)
 
-  claim galley.can_end[mark]
+  claim galley.can_start[mark]
 
   decreases mark - start
 

@@ -11,7 +11,7 @@ import ./bounds
 import ./full_pages
 
 // A section can start with this row at `top`, and the page can then be finished.
-spec fn can_start(blocks: [Block], galley: Galley, page_height: Int, start: Int, top: Int) -> Bool {
+spec fn can_place(blocks: [Block], galley: Galley, page_height: Int, start: Int, top: Int) -> Bool {
   row = galley.rows.get(start) else return false
   block = blocks.get(row.block) else return false
 
@@ -32,7 +32,7 @@ spec fn goes_beneath(
   start: Int,
   top: Int,
 ) -> Bool {
-  can_start(blocks, galley, page_height, start, top)
+  can_place(blocks, galley, page_height, start, top)
     and not galleys.is_marked(blocks, galley.rows[start])
     and top >= extent(blocks, above).bottom
     and (above is :full_width(..) or is_wide(blocks, galley.rows[start]))
@@ -58,8 +58,8 @@ spec fn is_placed(
     and if placed.next_top is some(next_top) {
       goes_beneath(blocks, galley, page_height, placed.section, placed.end, next_top)
     } else {
-      placed.end < galley.can_end.size
-        and galley.can_end[placed.end]
+      placed.end < galley.can_start.size
+        and galley.can_start[placed.end]
         and full_pages.goes_furthest(
           blocks, galley, column_count, page_height, placed.section, start, placed.end,
         )
