@@ -37,9 +37,9 @@ pub fn galley_of(blocks: [Block], page_height: Int) -> Galley {
   rows = flow.rows_of(blocks, 0, blocks.size)
   proof flow.rows_run_down(blocks, rows)
   can_start = search.possible_starts(rows, page_height)
-  next_start = next_marked(can_start[..rows.size])
+  next_start = next_true(can_start[..rows.size])
   stretch_end =
-    next_marked(rows.map(row => blocks[row.block].spans_columns or starts_page(blocks, row)))
+    next_true(rows.map(row => blocks[row.block].spans_columns or starts_page(blocks, row)))
   Galley { rows, can_start, next_start, stretch_end }
 }
 
@@ -49,16 +49,16 @@ pub inline fn starts_page(blocks: [Block], row: Row) -> Bool {
   row.line == 0 and blocks[row.block].starts_page
 }
 
-// For each index, the next one that's marked, or else the size.
-fn next_marked(marks: [Bool]) -> List<Size> {
-  claim are_next_marked(marks, result)
+// For each index, the next one whose flag is true, or else the size.
+fn next_true(flags: [Bool]) -> List<Size> {
+  claim are_next_true(flags, result)
   claim never panics
 
-  var next = List<Size>.filled(marks.size, marks.size)
-  for at in reverse 1..marks.size {
-    invariant every done in max(at - 1, 0)..marks.size { is_next_marked(marks, done, next[done]) }
+  var next = List<Size>.filled(flags.size, flags.size)
+  for at in reverse 1..flags.size {
+    invariant every done in max(at - 1, 0)..flags.size { is_next_true(flags, done, next[done]) }
 
-    next[at - 1] = if marks[at] { at } else { next[at] }
+    next[at - 1] = if flags[at] { at } else { next[at] }
   }
 
   next

@@ -4,7 +4,7 @@
 part proofs/paging
 
 import ./flow
-import ./galleys { Galley, holds_rows, is_galley, is_room, is_wide, place_at }
+import ./galleys { Galley, holds_rows, is_full_width, is_galley, is_room, place_at }
 import ./input { Block }
 import ./output { Layout, Section }
 import ./reach
@@ -106,7 +106,7 @@ pub fn fill_pages(blocks: [Block], column_count: Int, page_height: Int) -> List<
 fn first_problem(blocks: [Block], galley: Galley, page_height: Int) -> PageProblem? {
   proved require is_galley(blocks, galley, page_height) and page_height > 0
   proved require galley.can_start[0] == can_hold(galley.rows, 0, largest_int, page_height)
-  claim (result is none) == (galley.can_start[0] and rules.are_marks_free(blocks))
+  claim (result is none) == (galley.can_start[0] and rules.are_page_marks_free(blocks))
   claim (result is none) == rules.fit_pages(blocks, page_height)
   claim if result is some(problem) { is_page_problem(blocks, page_height, problem) }
   claim never panics
@@ -130,7 +130,7 @@ fn first_problem(blocks: [Block], galley: Galley, page_height: Int) -> PageProbl
 
   for at in 1..min(misfit + 1, blocks.size) {
     // The blocks so far have room, and none stays with a marked one, so they'd be accepted alone.
-    invariant rules.are_marks_free(blocks[..at])
+    invariant rules.are_page_marks_free(blocks[..at])
 
     if blocks[at].starts_page and blocks[at - 1].keep_with_next { return :cannot_start_page(at) }
   }
@@ -150,7 +150,7 @@ fn fill_page(
   page_height: Int,
 ) -> (Layout, Size) {
   proved require is_galley(blocks, galley, page_height) and column_count > 0 and page_height > 0
-  proved require galleys.can_start_at_marks(blocks, galley)
+  proved require galleys.can_start_at_page_marks(blocks, galley)
   proved require start < galley.rows.size and galley.can_start[start]
   claim start < result.1 <= galley.rows.size and galley.can_start[result.1]
   claim rules.is_page(blocks, column_count, page_height, result.0)
@@ -168,7 +168,7 @@ fn fill_page(
     invariant start + sections.size <= at and can_place(blocks, galley, page_height, at, top)
     invariant rules.are_stacked(blocks, sections, first, place_at(blocks, galley.rows, at), height)
     invariant every section in sections { rules.is_section(blocks, column_count, section) }
-    invariant rules.passes_no_mark(blocks, first, place_at(blocks, galley.rows, at))
+    invariant rules.passes_no_page_mark(blocks, first, place_at(blocks, galley.rows, at))
     invariant if sections.last() is some(above) {
       goes_beneath(blocks, galley, page_height, above, at, top)
     } else {
@@ -208,8 +208,8 @@ fn place_full_width(
 ) -> Placed {
   proved require is_galley(blocks, galley, page_height) and page_height > 0
   proved require can_place(blocks, galley, page_height, start, top)
-    and is_wide(blocks, galley.rows[start])
-  proved require galleys.can_start_at_marks(blocks, galley)
+    and is_full_width(blocks, galley.rows[start])
+  proved require galleys.can_start_at_page_marks(blocks, galley)
   claim is_placed(blocks, galley, column_count, page_height, start, top, result)
   claim never panics
 
@@ -251,8 +251,8 @@ fn place_stretch(
 ) -> Placed {
   proved require is_galley(blocks, galley, page_height) and column_count > 0 and page_height > 0
   proved require can_place(blocks, galley, page_height, start, top)
-    and not is_wide(blocks, galley.rows[start])
-  proved require galleys.can_start_at_marks(blocks, galley)
+    and not is_full_width(blocks, galley.rows[start])
+  proved require galleys.can_start_at_page_marks(blocks, galley)
   claim is_placed(blocks, galley, column_count, page_height, start, top, result)
   claim terminates
   claim never panics
@@ -319,7 +319,7 @@ fn is_worth_balancing(
   page_height: Int,
 ) -> Bool {
   proved require is_galley(blocks, galley, page_height) and 0 <= top <= page_height
-  proved require start < galley.rows.size and not is_wide(blocks, galley.rows[start])
+  proved require start < galley.rows.size and not is_full_width(blocks, galley.rows[start])
   claim result == galleys.could_take_whole(blocks, galley, column_count, page_height, start, top)
   claim never panics
 
@@ -344,14 +344,14 @@ fn pour_rows(
 ) -> Section {
   proved require is_galley(blocks, galley, page_height) and column_count > 0
   proved require can_place(blocks, galley, page_height, start, top)
-    and not is_wide(blocks, galley.rows[start])
+    and not is_full_width(blocks, galley.rows[start])
   proved require start < end <= min(galley.stretch_end[start], galley.rows.size)
     and flow.can_cut(blocks, place_at(blocks, galley.rows, end))
   proved require can_hold(galley.rows[start..end], 0, column_count, page_height - top)
   claim result is :stretch(..) and bounds.is_section_within(blocks, result)
   claim holds_rows(blocks, galley, column_count, result, start, end, top)
   claim 0 <= extent(blocks, result).bottom <= page_height
-  claim rules.passes_no_mark(blocks, extent(blocks, result).first, extent(blocks, result).end)
+  claim rules.passes_no_page_mark(blocks, extent(blocks, result).first, extent(blocks, result).end)
   claim terminates
   claim never panics
 
@@ -383,7 +383,9 @@ fn room_beneath(
   proved require extent(blocks, above).end == place_at(blocks, galley.rows, end)
   proved require if galley.rows.get(end) is some(row) {
     row.line == 0
-      and (above is :full_width(..) or is_wide(blocks, row) or galleys.is_marked(blocks, row))
+      and (above is :full_width(..)
+        or is_full_width(blocks, row)
+        or galleys.row_starts_page(blocks, row))
   }
 
   claim if result is some(top) {

@@ -386,7 +386,7 @@ pub spec fn parts_kept_blocks(blocks: [Block], place: Place) -> Bool {
 }
 
 // No block that's marked to start a page begins after `first` and before `end`.
-pub spec fn passes_no_mark(blocks: [Block], first: Place, end: Place) -> Bool {
+pub spec fn passes_no_page_mark(blocks: [Block], first: Place, end: Place) -> Bool {
   every at, block in blocks {
     if is_before(first, block_start(at)) and is_before(block_start(at), end) {
       not block.starts_page
@@ -408,7 +408,7 @@ pub spec fn is_page(blocks: [Block], column_count: Int, page_height: Int, page: 
     )
     and (every section in page.sections { is_section(blocks, column_count, section) })
     and not parts_kept_blocks(blocks, page_end(blocks, page))
-    and passes_no_mark(blocks, page_start(blocks, page), page_end(blocks, page))
+    and passes_no_page_mark(blocks, page_start(blocks, page), page_end(blocks, page))
 }
 
 // The pages hold the lines from `first` up to `end`, and each takes up where the last left off.
@@ -489,11 +489,11 @@ pub spec fn can_paginate(blocks: [Block], column_count: Int, page_height: Int) -
 
 // `paginate` claims that this is the same as `can_paginate`, for any number of columns.
 pub spec fn fit_pages(blocks: [Block], page_height: Int) -> Bool {
-  are_marks_free(blocks) and fit_single_columns(blocks, page_height)
+  are_page_marks_free(blocks) and fit_single_columns(blocks, page_height)
 }
 
 // No block stays with one that's marked to start a page.
-pub spec fn are_marks_free(blocks: [Block]) -> Bool {
+pub spec fn are_page_marks_free(blocks: [Block]) -> Bool {
   every at in 1..blocks.size {
     not (blocks[at].starts_page and blocks[at - 1].keep_with_next)
   }

@@ -1,7 +1,7 @@
 // Shows that a page takes as many lines as it can, if its last section goes as far as the galley
 // allows.
 
-import ../galleys { Galley, holds_rows, is_galley, is_wide, leaves_no_room, place_at }
+import ../galleys { Galley, holds_rows, is_full_width, is_galley, leaves_no_room, place_at }
 import ../input { Block }
 import ../output { Layout, Section }
 import ../rules { block_start, extent, is_before, page_end, page_start }
@@ -162,7 +162,7 @@ proof fn longer_is_squeezed(
     longer.height,
   )
   page_marks.sections_are_on_the_page(blocks, column_count, page_height, longer)
-  prove rules.passes_no_mark(blocks, extent(blocks, theirs).first, extent(blocks, theirs).end)
+  prove rules.passes_no_page_mark(blocks, extent(blocks, theirs).first, extent(blocks, theirs).end)
   section_is_held(blocks, galley, column_count, page_height, theirs, start, page_height)
   section_is_held(blocks, galley, column_count, page_height, own, start, page_height)
   if their_end < end { galleys.parts_are_rows(blocks, rows, their_end, end) }
@@ -170,7 +170,7 @@ proof fn longer_is_squeezed(
   below = longer.sections[at + 1]
   prove rules.follows_beneath(blocks, theirs, below)
   prove their_end < rows.size and rows[their_end].block == extent(blocks, below).first.block
-  prove not galleys.is_marked(blocks, rows[their_end])
+  prove not galleys.row_starts_page(blocks, rows[their_end])
   if own is :stretch(..) {
     galleys.stretch_is_narrow(blocks, galley, page_height, start)
     galleys.next_start_decides(blocks, galley, page_height, their_end, extent(blocks, below).top)
@@ -210,8 +210,8 @@ proof fn section_is_held(
 
   spec end = row_at(rows, room.end)
   claim start < end and place_at(blocks, rows, end) == room.end
-  claim (section is :full_width(..)) == is_wide(blocks, rows[start])
-  claim if section is :stretch(..) and rules.passes_no_mark(blocks, room.first, room.end) {
+  claim (section is :full_width(..)) == is_full_width(blocks, rows[start])
+  claim if section is :stretch(..) and rules.passes_no_page_mark(blocks, room.first, room.end) {
     end <= galley.stretch_end[start]
   }
 

@@ -86,7 +86,7 @@ pub proof fn columns_push_nothing_down(
   stretch: Stretch,
 ) {
   require are_all_rows(blocks, rows), 0 <= start < end < rows.size
-  require rows[end].line == 0, galleys.is_wide(blocks, rows[end])
+  require rows[end].line == 0, galleys.is_full_width(blocks, rows[end])
 
   spec first = place_at(blocks, rows, start)
   spec last = place_at(blocks, rows, end)

@@ -27,36 +27,36 @@ pub spec fn is_galley(blocks: [Block], galley: Galley, page_height: Int) -> Bool
 
   are_all_rows(blocks, rows)
     and search.are_starts(rows, page_height, galley.can_start)
-    and are_next_marked(galley.can_start[..rows.size], galley.next_start)
-    and are_next_marked(
-      rows.map(row => is_wide(blocks, row) or is_marked(blocks, row)),
+    and are_next_true(galley.can_start[..rows.size], galley.next_start)
+    and are_next_true(
+      rows.map(row => is_full_width(blocks, row) or row_starts_page(blocks, row)),
       galley.stretch_end,
     )
 }
 
-pub spec fn is_wide(blocks: [Block], row: Row) -> Bool {
+pub spec fn is_full_width(blocks: [Block], row: Row) -> Bool {
   row.block < blocks.size and blocks[row.block].spans_columns
 }
 
-// It's the first line of a block that's marked to start a page.
-pub spec fn is_marked(blocks: [Block], row: Row) -> Bool {
+// It's the first line of a block that's marked to start a page. This is the spec of `starts_page`.
+pub spec fn row_starts_page(blocks: [Block], row: Row) -> Bool {
   row.line == 0 and row.block < blocks.size and blocks[row.block].starts_page
 }
 
-pub spec fn can_start_at_marks(blocks: [Block], galley: Galley) -> Bool {
+pub spec fn can_start_at_page_marks(blocks: [Block], galley: Galley) -> Bool {
   galley.rows.size < galley.can_start.size and every at in 0..galley.rows.size {
-    if is_marked(blocks, galley.rows[at]) { galley.can_start[at] }
+    if row_starts_page(blocks, galley.rows[at]) { galley.can_start[at] }
   }
 }
 
-spec fn are_next_marked(marks: [Bool], next: [Size]) -> Bool {
-  next.size == marks.size and every at in 0..marks.size { is_next_marked(marks, at, next[at]) }
+spec fn are_next_true(flags: [Bool], next: [Size]) -> Bool {
+  next.size == flags.size and every at in 0..flags.size { is_next_true(flags, at, next[at]) }
 }
 
-spec fn is_next_marked(marks: [Bool], at: Int, next: Int) -> Bool {
-  0 <= at < next <= marks.size
-    and (next == marks.size or marks[next])
-    and every between in at + 1..next { not marks[between] }
+spec fn is_next_true(flags: [Bool], at: Int, next: Int) -> Bool {
+  0 <= at < next <= flags.size
+    and (next == flags.size or flags[next])
+    and every between in at + 1..next { not flags[between] }
 }
 
 // The place just above a row, or after the last.
@@ -139,7 +139,7 @@ pub spec fn leaves_no_room(
   end: Int,
 ) -> Bool {
   row = galley.rows.get(end) else return true
-  if is_marked(blocks, row) { return true }
+  if row_starts_page(blocks, row) { return true }
 
   blocks.get(row.block) is some(next) and any top: Int {
     rules.is_top_beneath(blocks, above, next, top) and not has_room(galley, page_height, end, top)
@@ -193,15 +193,15 @@ pub proof fn stretch_is_narrow(blocks: [Block], galley: Galley, page_height: Int
   spec rows = galley.rows
 
   require is_galley(blocks, galley, page_height), 0 <= start < rows.size
-  require not is_wide(blocks, rows[start])
+  require not is_full_width(blocks, rows[start])
 
   spec end = galley.stretch_end[start]
   claim start < end <= rows.size
   claim end == rows.size
-    or ((is_wide(blocks, rows[end]) or is_marked(blocks, rows[end]))
+    or ((is_full_width(blocks, rows[end]) or row_starts_page(blocks, rows[end]))
       and rows[end].line == 0
       and rows[end].block == rows[end - 1].block + 1)
-  claim every at in start..end { not is_wide(blocks, rows[at]) }
+  claim every at in start..end { not is_full_width(blocks, rows[at]) }
   claim every block in rows[start].block..=rows[end - 1].block {
     not blocks[block].spans_columns
   } by {
@@ -220,14 +220,14 @@ pub proof fn stretch_is_unbroken(
   spec rows = galley.rows
 
   require is_galley(blocks, galley, page_height), 0 <= start < end <= rows.size
-  require not is_wide(blocks, rows[start]), end <= galley.stretch_end[start]
+  require not is_full_width(blocks, rows[start]), end <= galley.stretch_end[start]
 
   spec first = place_at(blocks, rows, start)
   spec last = place_at(blocks, rows, end)
-  claim rules.are_narrow(blocks, first, last) and rules.passes_no_mark(blocks, first, last)
+  claim rules.are_narrow(blocks, first, last) and rules.passes_no_page_mark(blocks, first, last)
 
   prove every at in start + 1..end {
-    not is_wide(blocks, rows[at]) and not is_marked(blocks, rows[at])
+    not is_full_width(blocks, rows[at]) and not row_starts_page(blocks, rows[at])
   }
 
   prove every block in rows[start].block + 1..=rows[end - 1].block {
@@ -268,7 +268,7 @@ pub proof fn next_start_decides(
   claim has_room(galley, page_height, start, top)
     == (top + rows[end - 1].bottom - rows[start].top <= page_height)
 
-  prove is_next_marked(galley.can_start[..rows.size], start, end)
+  prove is_next_true(galley.can_start[..rows.size], start, end)
   flow.lines_are_rows(blocks, rows, start, min(end - start, blocks[rows[start].block].lines.size))
   prove end - start >= rows[start].min_rows
 }
@@ -311,9 +311,9 @@ pub proof fn one_column_reaches(
 
   require is_galley(blocks, galley, page_height), has_room(galley, page_height, start, top)
   require 0 <= start < galley.stretch_end[start] <= rows.size,
-    not is_wide(blocks, rows[start]),
+    not is_full_width(blocks, rows[start]),
     column_count > 0
-  require can_start_at_marks(blocks, galley)
+  require can_start_at_page_marks(blocks, galley)
 
   spec rest = rows[start..galley.stretch_end[start]]
   spec soonest = soonest_room(galley, page_height, start, top)

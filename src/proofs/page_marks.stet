@@ -1,7 +1,7 @@
 // Shows that a block which is marked to start a page does so on any pages that follow the rules,
 // and that the galley lets a page end before it.
 
-import ../galleys { Galley, is_galley, is_marked }
+import ../galleys { Galley, is_galley, row_starts_page }
 import ../input { Block }
 import ../output { Layout }
 import ../rules { block_start, extent, is_before, page_end, page_start }
@@ -37,7 +37,9 @@ pub proof fn marked_block_starts_a_page(
 
 // So the page before ends just after the block before, which can't be one that stays with the next.
 pub proof fn pages_need_free_marks(blocks: [Block], column_count: Int, page_height: Int) {
-  claim if rules.can_paginate(blocks, column_count, page_height) { rules.are_marks_free(blocks) }
+  claim if rules.can_paginate(blocks, column_count, page_height) {
+    rules.are_page_marks_free(blocks)
+  }
 
   prove every pages: List<Layout> {
     if rules.are_pages(
@@ -48,7 +50,7 @@ pub proof fn pages_need_free_marks(blocks: [Block], column_count: Int, page_heig
       block_start(0),
       block_start(blocks.size),
     ) {
-      rules.are_marks_free(blocks)
+      rules.are_page_marks_free(blocks)
     }
   } by {
     prove every block in 1..blocks.size {
@@ -87,11 +89,13 @@ pub proof fn sections_are_on_the_page(
 }
 
 pub proof fn pages_can_start_at_marks(blocks: [Block], galley: Galley, page_height: Int) {
-  require is_galley(blocks, galley, page_height), galley.can_start[0], rules.are_marks_free(blocks)
-  claim galleys.can_start_at_marks(blocks, galley)
+  require is_galley(blocks, galley, page_height),
+    galley.can_start[0],
+    rules.are_page_marks_free(blocks)
+  claim galleys.can_start_at_page_marks(blocks, galley)
 
   prove every at in 1..galley.rows.size {
-    if is_marked(blocks, galley.rows[at]) { galley.can_start[at] }
+    if row_starts_page(blocks, galley.rows[at]) { galley.can_start[at] }
   } by {
     page_can_be_cut(blocks, galley, page_height, 0, at)
   }

@@ -3,7 +3,7 @@
 part of paging
 
 import ../flow
-import ../galleys { Galley, has_room, holds_rows, is_wide }
+import ../galleys { Galley, has_room, holds_rows, is_full_width }
 import ../input { Block }
 import ../output { Section }
 import ../rules { extent }
@@ -33,9 +33,9 @@ spec fn goes_beneath(
   top: Int,
 ) -> Bool {
   can_place(blocks, galley, page_height, start, top)
-    and not galleys.is_marked(blocks, galley.rows[start])
+    and not galleys.row_starts_page(blocks, galley.rows[start])
     and top >= extent(blocks, above).bottom
-    and (above is :full_width(..) or is_wide(blocks, galley.rows[start]))
+    and (above is :full_width(..) or is_full_width(blocks, galley.rows[start]))
     and rules.is_top_beneath(blocks, above, blocks[galley.rows[start].block], top)
 }
 
@@ -50,7 +50,7 @@ spec fn is_placed(
 ) -> Bool {
   holds_rows(blocks, galley, column_count, placed.section, start, placed.end, top)
     and 0 <= extent(blocks, placed.section).bottom <= page_height
-    and rules.passes_no_mark(
+    and rules.passes_no_page_mark(
       blocks,
       extent(blocks, placed.section).first,
       extent(blocks, placed.section).end,
