@@ -14,15 +14,15 @@ pub fn cut_columns(
   rows: [Row],
   breaks: [Size],
   top: Int,
-  least: ProofOnly<Int>,
+  shortest: ProofOnly<Int>,
   height: ProofOnly<Int>,
 ) -> List<List<Piece>> {
   proved require is_flow(blocks, rows, top)
-  proved require search.are_breaks(rows, breaks, least, height)
+  proved require search.are_breaks(rows, breaks, shortest, height)
     and breaks[breaks.size - 1] == rows.size
   claim every pieces in result { bounds.are_pieces_within(blocks, pieces) }
   claim result.size == breaks.size - 1 and are_cut_at(rows, breaks, result, top)
-  claim every pieces in result { rules.column_height(pieces, top) >= least }
+  claim every pieces in result { rules.column_height(pieces, top) >= shortest }
   claim rules.is_arrangement(
     blocks,
     place_above(rows[0]),

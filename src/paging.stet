@@ -328,7 +328,7 @@ fn is_worth_balancing(
 
   proof galleys.parts_are_rows(blocks, galley.rows, start, end)
   proof galleys.next_start_decides(blocks, galley, page_height, end, top)
-  beneath = blocks[galley.rows[end].block].margin_top + least_room(galley, end)
+  beneath = blocks[galley.rows[end].block].margin_top + room_needed(galley, end)
   search.fits(galley.rows[start..end], column_count, page_height - top - beneath)
 }
 
@@ -401,12 +401,12 @@ fn room_beneath(
 
   top = stacking.top_beneath(blocks, above, blocks[row.block], column_count)
   proof galleys.next_start_decides(blocks, galley, page_height, end, top)
-  if least_room(galley, end) <= page_height - top { top } else { none }
+  if room_needed(galley, end) <= page_height - top { top } else { none }
 }
 
 // The height from this row to the next place where a page can end. What lies between has no usable
 // break, so it's as tall on a page as in the galley.
-inline fn least_room(galley: Galley, start: Size) -> Int {
+inline fn room_needed(galley: Galley, start: Size) -> Int {
   galley.rows[galley.next_start[start] - 1].bottom - galley.rows[start].top
 }
 

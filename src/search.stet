@@ -117,29 +117,29 @@ pub fn best_shortest_column(rows: [Row], column_count: Int, height: Int) -> Int 
   low
 }
 
-pub fn fills(rows: [Row], column_count: Int, least: Int, height: Int) -> Bool {
+pub fn fills(rows: [Row], column_count: Int, shortest: Int, height: Int) -> Bool {
   proved require runs_down(rows) and has_ordered_minimums(rows)
-  claim result == can_fill(rows, 0, column_count, least, height)
+  claim result == can_fill(rows, 0, column_count, shortest, height)
 
-  allows(count_columns(rows, least, height)[0], column_count)
+  allows(count_columns(rows, shortest, height)[0], column_count)
 }
 
 // Returns the row at which each column starts, and then the number of rows.
-pub fn choose_breaks(rows: [Row], column_count: Int, least: Int, height: Int) -> List<Size> {
+pub fn choose_breaks(rows: [Row], column_count: Int, shortest: Int, height: Int) -> List<Size> {
   proved require runs_down(rows) and has_ordered_minimums(rows)
-  proved require can_fill(rows, 0, column_count, least, height)
-  claim are_breaks(rows, result, least, height) and result[result.size - 1] == rows.size
+  proved require can_fill(rows, 0, column_count, shortest, height)
+  claim are_breaks(rows, result, shortest, height) and result[result.size - 1] == rows.size
   claim result.size - 1 == column_count
 
-  counts = count_columns(rows, least, height)
+  counts = count_columns(rows, shortest, height)
   var breaks: List<Size> = [0], start: Size = 0, columns_left = column_count
   while start < rows.size {
-    invariant are_breaks(rows, breaks, least, height) and breaks[breaks.size - 1] == start
+    invariant are_breaks(rows, breaks, shortest, height) and breaks[breaks.size - 1] == start
 
     // The rest can always fill just the columns that are left.
-    invariant start <= rows.size and can_fill(rows, start, columns_left, least, height)
+    invariant start <= rows.size and can_fill(rows, start, columns_left, shortest, height)
 
-    start = choose_end(rows, counts, start, columns_left, least, height)
+    start = choose_end(rows, counts, start, columns_left, shortest, height)
     breaks.push(start)
     columns_left -= 1
   }
@@ -147,50 +147,50 @@ pub fn choose_breaks(rows: [Row], column_count: Int, least: Int, height: Int) ->
   breaks
 }
 
-// Picks an end that keeps this column and the rest from `least` to `height` high. Where there are
-// several, the column ends as soon as it has its share of what's left.
+// Picks an end that keeps this column and the rest from `shortest` to `height` high. Where there
+// are several, the column ends as soon as it has its share of what's left.
 fn choose_end(
   rows: [Row],
   counts: [Counts?],
   start: Size,
   columns_left: Int,
-  least: Int,
+  shortest: Int,
   height: Int,
 ) -> Size {
-  proved require runs_down(rows) and are_counts(rows, least, height, counts, 0)
-  proved require start < rows.size and can_fill(rows, start, columns_left, least, height)
-  claim is_full_run(rows, start, result, least, height)
-  claim can_fill(rows, result, columns_left - 1, least, height)
+  proved require runs_down(rows) and are_counts(rows, shortest, height, counts, 0)
+  proved require start < rows.size and can_fill(rows, start, columns_left, shortest, height)
+  claim is_tall_run(rows, start, result, shortest, height)
+  claim can_fill(rows, result, columns_left - 1, shortest, height)
 
-  goal = rows[start].top + (level(rows, rows.size) - rows[start].top).ceil_div(columns_left)
+  goal = rows[start].top + (break_offset(rows, rows.size) - rows[start].top).ceil_div(columns_left)
   row_goal = start + (rows.size - start).ceil_div(columns_left)
   var chosen = start, last_gain = 0, last_break = start
   for end in start + 1..rows.size + 1 {
     invariant if chosen == start {
       every at in start + 1..end {
-        not (is_full_run(rows, start, at, least, height)
-          and can_fill(rows, at, columns_left - 1, least, height))
+        not (is_tall_run(rows, start, at, shortest, height)
+          and can_fill(rows, at, columns_left - 1, shortest, height))
       }
     } else {
       chosen < end
-        and is_full_run(rows, start, chosen, least, height)
-        and can_fill(rows, chosen, columns_left - 1, least, height)
+        and is_tall_run(rows, start, chosen, shortest, height)
+        and can_fill(rows, chosen, columns_left - 1, shortest, height)
     }
 
     // Rows of no height are shared out by number, so a column that's just at its goal goes on to
     // take those.
-    if chosen > start and level(rows, chosen) == goal {
+    if chosen > start and break_offset(rows, chosen) == goal {
       if chosen >= row_goal or rows[end - 1].bottom > rows[end - 1].top { break }
     }
 
     if end < rows.size and not rows[end - 1].can_break_after { continue }
 
     // This is what the column gained since the break before, even if it couldn't have ended there.
-    own_gain = level(rows, end) - level(rows, last_break)
+    own_gain = break_offset(rows, end) - break_offset(rows, last_break)
     last_break = end
     if counts[end] is none { continue }
 
-    is_allowed = is_long_enough(rows, start, end, least)
+    is_allowed = is_long_enough(rows, start, end, shortest)
       and rows[end - 1].bottom - rows[start].top <= height
       and allows(counts[end], columns_left - 1)
     if not is_allowed {
@@ -201,8 +201,8 @@ fn choose_end(
 
     // A block that's taller than the one before it goes to the side of the goal that has most of
     // it. Others round up, so that a list of equal items has its longer columns first.
-    gain = level(rows, end) - level(rows, chosen)
-    shortfall = goal - level(rows, chosen)
+    gain = break_offset(rows, end) - break_offset(rows, chosen)
+    shortfall = goal - break_offset(rows, chosen)
     is_too_far = gain > last_gain and gain - shortfall >= shortfall
     if chosen > start and is_too_far { break }
 
@@ -219,12 +219,12 @@ fn allows(counts: Counts?, column_count: Int) -> Bool {
 }
 
 // A column of the rows from `start` up to `end` has the lines and the height that it needs.
-inline fn is_long_enough(rows: [Row], start: Size, end: Size, least: Int) -> Bool {
-  end - start >= rows[start].min_rows and rows[end - 1].bottom - rows[start].top >= least
+inline fn is_long_enough(rows: [Row], start: Size, end: Size, shortest: Int) -> Bool {
+  end - start >= rows[start].min_rows and rows[end - 1].bottom - rows[start].top >= shortest
 }
 
 // How far down the one long column a break is.
-fn level(rows: [Row], at: Size) -> Int {
+fn break_offset(rows: [Row], at: Size) -> Int {
   proved require rows.size > 0
 
   if at < rows.size { rows[at].top } else { rows[rows.size - 1].bottom }
@@ -273,9 +273,9 @@ fn plan(rows: [Row], height: Int) -> List<Step?> {
 // Returns the counts for each row and for the end, or none where no column can start. The soonest
 // end leads to the most columns, and the furthest to the fewest. It takes one pass, since neither
 // is ever later for a column that starts earlier.
-fn count_columns(rows: [Row], least: Int, height: Int) -> List<Counts?> {
+fn count_columns(rows: [Row], shortest: Int, height: Int) -> List<Counts?> {
   proved require runs_down(rows) and has_ordered_minimums(rows)
-  claim are_counts(rows, least, height, result, 0)
+  claim are_counts(rows, shortest, height, result, 0)
   claim never panics
 
   var counts = List<Counts?>.filled(rows.size + 1, none)
@@ -284,7 +284,7 @@ fn count_columns(rows: [Row], least: Int, height: Int) -> List<Counts?> {
   // `reach` is the first end that makes a column long enough, whether or not the rest can go on.
   var furthest = rows.size, soonest = rows.size, reach = rows.size
   for start in reverse 0..rows.size {
-    invariant are_counts(rows, least, height, counts, start)
+    invariant are_counts(rows, shortest, height, counts, start)
     invariant every at in 0..counts.size {
       counts[at] is none or (at >= start and is_break(rows, at))
     }
@@ -296,7 +296,7 @@ fn count_columns(rows: [Row], least: Int, height: Int) -> List<Counts?> {
     invariant start <= reach <= soonest <= rows.size
       and counts[soonest] is not none
       and every at in reach..soonest { counts[at] is none }
-    invariant reach == rows.size or (start < reach and is_long_enough(rows, start, reach, least))
+    invariant reach == rows.size or (start < reach and is_long_enough(rows, start, reach, shortest))
 
     if start > 0 and not rows[start - 1].can_break_after { continue }
 
@@ -310,20 +310,20 @@ fn count_columns(rows: [Row], least: Int, height: Int) -> List<Counts?> {
       furthest -= 1
     }
 
-    while is_long_enough(rows, start, reach - 1, least) {
+    while is_long_enough(rows, start, reach - 1, shortest) {
       invariant start < reach <= soonest <= rows.size
         and counts[soonest] is not none
         and every at in reach..soonest { counts[at] is none }
-      invariant reach == rows.size or is_long_enough(rows, start, reach, least)
+      invariant reach == rows.size or is_long_enough(rows, start, reach, shortest)
 
       reach -= 1
       if counts[reach] is not none { soonest = reach }
     }
 
-    if is_long_enough(rows, start, furthest, least)
+    if is_long_enough(rows, start, furthest, shortest)
         and counts[furthest] is some(far)
         and counts[soonest] is some(near) {
-      proof column_counts.ends_decide(rows, least, height, counts, start, soonest, furthest)
+      proof column_counts.ends_decide(rows, shortest, height, counts, start, soonest, furthest)
       counts[start] = Counts { fewest: far.fewest + 1, most: near.most + 1 }
     }
   }

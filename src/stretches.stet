@@ -34,10 +34,10 @@ pub fn pour(blocks: [Block], rows: [Row], column_count: Int, top: Int) -> Stretc
   proof bounds.rows_are_within(blocks, rows)
   height = search.least_height(rows, column_count)
   used = search.usable_columns(rows, column_count, height)
-  least = search.best_shortest_column(rows, used, height)
-  chosen = search.choose_breaks(rows, used, least, height)
-  breaks = leveling.level_parts(rows, chosen, proof_only(least), height)
-  columns = cutting.cut_columns(blocks, rows, breaks, top, proof_only(least), proof_only(height))
+  shortest = search.best_shortest_column(rows, used, height)
+  chosen = search.choose_breaks(rows, used, shortest, height)
+  breaks = leveling.level_parts(rows, chosen, proof_only(shortest), height)
+  columns = cutting.cut_columns(blocks, rows, breaks, top, proof_only(shortest), proof_only(height))
 
   // The foot of the tallest column won't do, since that column may only be full because a tall
   // block elsewhere gave it the room.
@@ -49,13 +49,13 @@ pub fn pour(blocks: [Block], rows: [Row], column_count: Int, top: Int) -> Stretc
 
   proof arrangements.search_misses_nothing(blocks, first, end, rows, column_count, top, height - 1)
   proof arrangements.arrangements_fill(blocks, first, end, rows, top, 0, height)
-  proof arrangements.arrangements_fill(blocks, first, end, rows, top, least + 1, height)
+  proof arrangements.arrangements_fill(blocks, first, end, rows, top, shortest + 1, height)
   spec limit = limiting_block else first.block
   proof prefix_decides(blocks, first, end, rows, limit, column_count, top, height - 1)
   proof prefix_decides(blocks, first, end, rows, limit + 1, column_count, top, height - 1)
 
   stretch = Stretch { top, height, columns, limiting_block }
   proof arrangements.least_height_is_reached(blocks, first, end, column_count, stretch)
-  proof stretch_parts.parts_are_level(blocks, first, end, rows, breaks, least, stretch)
+  proof stretch_parts.parts_are_level(blocks, first, end, rows, breaks, shortest, stretch)
   stretch
 }

@@ -113,7 +113,7 @@ test "a stretch too long to try every break is as short, full and level as it ca
   allowed = allowed_columns(blocks)
 
   // `heights[n]` is the least height that gets the first n lines into just the columns so far.
-  var heights = Map.of_pairs([(0, 0)]), least = Int.max_value(), most_columns = 0
+  var heights = Map.of_pairs([(0, 0)]), least_height = Int.max_value(), most_columns = 0
   for column_count in 1..=12 {
     var next = Map<Int, Int>()
     for column in allowed {
@@ -122,15 +122,15 @@ test "a stretch too long to try every break is as short, full and level as it ca
     }
 
     heights = next
-    if heights.get(line_count) is some(height) and height <= least {
-      least = height
+    if heights.get(line_count) is some(height) and height <= least_height {
+      least_height = height
       most_columns = column_count
     }
 
     [:stretch(stretch)] = columns.balance(blocks, column_count).sections else panic("no stretch")
-    expect stretch.height == least and stretch.columns.size == most_columns
+    expect stretch.height == least_height and stretch.columns.size == most_columns
     expect highest_foot(stretch.columns) - stretch.top
-      == best_shortest_column(allowed, 0, line_count, most_columns, least)
+      == best_shortest_column(allowed, 0, line_count, most_columns, least_height)
     expect check_parts(allowed, 0, stretch) == line_count
   }
 }
@@ -147,10 +147,10 @@ test "a menu with several pictures is as level as it can be between forced break
 test "each page of a menu is as level as it can be between forced breaks" (seed: u64) {
   blocks = random_menu(seed)
   allowed = allowed_columns(blocks)
-  least = columns.balance(blocks, Int.max_value()).height
+  least_height = columns.balance(blocks, Int.max_value()).height
   for column_count in 3..=6 {
     var start: Size = 0
-    for page in columns.paginate(blocks, column_count, least + each(0, 10)) {
+    for page in columns.paginate(blocks, column_count, least_height + each(0, 10)) {
       [:stretch(stretch)] = page.sections else panic("no stretch")
       start = check_parts(allowed, start, stretch)
     }

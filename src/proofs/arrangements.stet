@@ -40,8 +40,8 @@ pub proof fn search_misses_nothing(
 }
 
 // Every column is at least this high.
-spec fn all_reach(columns: [List<Piece>], top: Int, least: Int) -> Bool {
-  least <= 0 or every pieces in columns { rules.column_height(pieces, top) >= least }
+spec fn all_reach(columns: [List<Piece>], top: Int, shortest: Int) -> Bool {
+  shortest <= 0 or every pieces in columns { rules.column_height(pieces, top) >= shortest }
 }
 
 pub proof fn arrangements_fill(
@@ -50,17 +50,18 @@ pub proof fn arrangements_fill(
   end: Place,
   rows: [Row],
   top: Int,
-  least: Int,
+  shortest: Int,
   height: Int,
 ) {
   require are_rows_between(blocks, first, end, rows), search.runs_down(rows)
   claim every columns: List<List<Piece>> {
-    if is_arrangement(blocks, first, end, columns, top, height) and all_reach(columns, top, least) {
-      can_fill(rows, 0, columns.size, least, height)
+    if is_arrangement(blocks, first, end, columns, top, height)
+        and all_reach(columns, top, shortest) {
+      can_fill(rows, 0, columns.size, shortest, height)
     }
   } by {
     head = Cursor { column: 0, piece: 0, start: 0, row: 0 }
-    follow_pieces(blocks, first, end, rows, columns, columns.size, top, least, height, head)
+    follow_pieces(blocks, first, end, rows, columns, columns.size, top, shortest, height, head)
   }
 }
 
@@ -113,15 +114,15 @@ proof fn follow_pieces(
   columns: [List<Piece>],
   column_count: Int,
   top: Int,
-  least: Int,
+  shortest: Int,
   height: Int,
   at: Cursor,
 ) {
   require are_rows_between(blocks, first, end, rows), is_cursor(rows, columns, top, at)
   require is_arrangement(blocks, first, end, columns, top, height), columns.size <= column_count
   claim can_hold(rows, at.start, column_count - at.column, height)
-  claim if search.runs_down(rows) and all_reach(columns, top, least) {
-    can_fill(rows, at.start, columns.size - at.column, least, height)
+  claim if search.runs_down(rows) and all_reach(columns, top, shortest) {
+    can_fill(rows, at.start, columns.size - at.column, shortest, height)
   }
 
   claim every skipped in 0..rows.size {
@@ -142,11 +143,11 @@ proof fn follow_pieces(
   prove rules.has_break(columns, end, flow.place_above(rows[at.start]))
   if at.piece + 1 < pieces.size {
     next = Cursor { ..at, piece: at.piece + 1, row }
-    follow_pieces(blocks, first, end, rows, columns, column_count, top, least, height, next)
+    follow_pieces(blocks, first, end, rows, columns, column_count, top, shortest, height, next)
   } else if at.column + 1 < columns.size {
     prove rules.is_piece(blocks, columns[at.column + 1][0])
     next = Cursor { column: at.column + 1, piece: 0, start: row, row }
-    follow_pieces(blocks, first, end, rows, columns, column_count, top, least, height, next)
+    follow_pieces(blocks, first, end, rows, columns, column_count, top, shortest, height, next)
   } else {
     prove search.is_run(rows, at.start, row, height)
   }

@@ -1,7 +1,7 @@
 // Shows that the numbers of columns which some rows can fill have no gaps between them, and follow
 // from the first column's soonest and furthest ends.
 
-import ../search { Row, can_fill, can_hold, has_ordered_minimums, is_full_run, runs_down }
+import ../search { Row, can_fill, can_hold, has_ordered_minimums, is_tall_run, runs_down }
 
 pub proof fn held_rows_fill(rows: [Row], start: Int, column_count: Int, height: Int) {
   require runs_down(rows), can_hold(rows, start, column_count, height)
@@ -22,27 +22,27 @@ pub proof fn held_rows_fill(rows: [Row], start: Int, column_count: Int, height: 
   }
 }
 
-pub proof fn lower_least_is_filled(
+pub proof fn shorter_columns_fill(
   rows: [Row],
   start: Int,
   column_count: Int,
-  least: Int,
+  shortest: Int,
   lower: Int,
   height: Int,
 ) {
-  claim if lower <= least and can_fill(rows, start, column_count, least, height) {
+  claim if lower <= shortest and can_fill(rows, start, column_count, shortest, height) {
     can_fill(rows, start, column_count, lower, height)
   }
 
   decreases max(column_count, 0)
 
-  if column_count > 0 and lower <= least {
+  if column_count > 0 and lower <= shortest {
     prove every end in 0..rows.size + 1 {
-      if can_fill(rows, end, column_count - 1, least, height) {
+      if can_fill(rows, end, column_count - 1, shortest, height) {
         can_fill(rows, end, column_count - 1, lower, height)
       }
     } by {
-      lower_least_is_filled(rows, end, column_count - 1, least, lower, height)
+      shorter_columns_fill(rows, end, column_count - 1, shortest, lower, height)
     }
   }
 }
@@ -64,15 +64,16 @@ proof fn fill_between(
   later: Int,
   more: Int,
   count: Int,
-  least: Int,
+  shortest: Int,
   height: Int,
 ) {
   require runs_down(rows), has_ordered_minimums(rows)
   require start <= later, fewer <= count <= more
-  require can_fill(rows, start, fewer, least, height), can_fill(rows, later, more, least, height)
+  require can_fill(rows, start, fewer, shortest, height),
+    can_fill(rows, later, more, shortest, height)
 
-  spec both_fill =
-    can_fill(rows, start, count, least, height) and can_fill(rows, later, count, least, height)
+  spec both_fill = can_fill(rows, start, count, shortest, height)
+    and can_fill(rows, later, count, shortest, height)
   claim both_fill
 
   decreases max(more, 0)
@@ -80,25 +81,25 @@ proof fn fill_between(
   if fewer < more {
     minimums_are_ordered(rows, start, later)
     prove every end in 0..rows.size + 1 {
-      if is_full_run(rows, start, end, least, height)
-          and can_fill(rows, end, fewer - 1, least, height) {
+      if is_tall_run(rows, start, end, shortest, height)
+          and can_fill(rows, end, fewer - 1, shortest, height) {
         both_fill
       }
     } by {
       prove every next in 0..rows.size + 1 {
-        if is_full_run(rows, later, next, least, height)
-            and can_fill(rows, next, more - 1, least, height) {
+        if is_tall_run(rows, later, next, shortest, height)
+            and can_fill(rows, next, more - 1, shortest, height) {
           both_fill
         }
       } by {
         if end <= next {
-          fill_between(rows, end, fewer - 1, next, more - 1, count - 1, least, height)
+          fill_between(rows, end, fewer - 1, next, more - 1, count - 1, shortest, height)
         } else {
           // The later column lies within the other, so either can take the other's end.
-          prove is_full_run(rows, start, next, least, height)
-            and is_full_run(rows, later, end, least, height)
+          prove is_tall_run(rows, start, next, shortest, height)
+            and is_tall_run(rows, later, end, shortest, height)
           if count > fewer {
-            fill_between(rows, later, fewer, next, more - 1, count - 1, least, height)
+            fill_between(rows, later, fewer, next, more - 1, count - 1, shortest, height)
           }
         }
       }
@@ -110,7 +111,7 @@ proof fn fill_between(
 // soonest end's most.
 pub proof fn ends_decide(
   rows: [Row],
-  least: Int,
+  shortest: Int,
   height: Int,
   counts: [search.Counts?],
   start: Int,
@@ -118,12 +119,12 @@ pub proof fn ends_decide(
   furthest: Int,
 ) {
   require runs_down(rows), has_ordered_minimums(rows)
-  require search.are_counts(rows, least, height, counts, start + 1)
-  require is_full_run(rows, start, soonest, least, height)
-  require is_full_run(rows, start, furthest, least, height)
+  require search.are_counts(rows, shortest, height, counts, start + 1)
+  require is_tall_run(rows, start, soonest, shortest, height)
+  require is_tall_run(rows, start, furthest, shortest, height)
   require counts[soonest] is not none, counts[furthest] is not none
   require every end in start + 1..rows.size + 1 {
-    if is_full_run(rows, start, end, least, height) and counts[end] is not none {
+    if is_tall_run(rows, start, end, shortest, height) and counts[end] is not none {
       soonest <= end <= furthest
     }
   }
@@ -132,30 +133,30 @@ pub proof fn ends_decide(
   spec near = counts[soonest] else never
   claim far.fewest <= near.most
   claim every count: Int {
-    can_fill(rows, start, count, least, height) == (far.fewest < count <= near.most + 1)
+    can_fill(rows, start, count, shortest, height) == (far.fewest < count <= near.most + 1)
   }
 
-  prove can_fill(rows, start, far.fewest + 1, least, height)
+  prove can_fill(rows, start, far.fewest + 1, shortest, height)
   prove every count: Int {
-    if can_fill(rows, start, count, least, height) { far.fewest < count <= near.most + 1 }
+    if can_fill(rows, start, count, shortest, height) { far.fewest < count <= near.most + 1 }
   } by {
     prove every end in start + 1..rows.size + 1 {
-      if is_full_run(rows, start, end, least, height)
-          and can_fill(rows, end, count - 1, least, height) {
+      if is_tall_run(rows, start, end, shortest, height)
+          and can_fill(rows, end, count - 1, shortest, height) {
         far.fewest < count <= near.most + 1
       }
     } by {
       if count <= far.fewest {
-        fill_between(rows, end, count - 1, furthest, far.fewest, count - 1, least, height)
+        fill_between(rows, end, count - 1, furthest, far.fewest, count - 1, shortest, height)
       } else if count > near.most + 1 {
-        fill_between(rows, soonest, near.most, end, count - 1, count - 1, least, height)
+        fill_between(rows, soonest, near.most, end, count - 1, count - 1, shortest, height)
       }
     }
   }
 
   prove every count in far.fewest + 1..near.most + 2 {
-    can_fill(rows, start, count, least, height)
+    can_fill(rows, start, count, shortest, height)
   } by {
-    fill_between(rows, start, far.fewest + 1, start, near.most + 1, count, least, height)
+    fill_between(rows, start, far.fewest + 1, start, near.most + 1, count, shortest, height)
   }
 }

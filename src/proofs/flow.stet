@@ -16,11 +16,11 @@ pub spec fn can_split(block: Block, lines_before: Int) -> Bool {
 // The row says what its block does about its line.
 spec fn is_row_of(block: Block, row: Row) -> Bool {
   lines_left = block.lines.size - row.line
-  least = max(block.min_lines_before, if row.line > 0 { block.min_lines_after } else { 0 })
+  min_lines = max(block.min_lines_before, if row.line > 0 { block.min_lines_after } else { 0 })
 
   lines_left > 0
     and row.bottom == row.top + block.lines[row.line]
-    and row.min_rows == min(max(least, 1), lines_left)
+    and row.min_rows == min(max(min_lines, 1), lines_left)
     and row.can_break_after
       == if lines_left == 1 { not block.keep_with_next } else { can_split(block, row.line + 1) }
 }

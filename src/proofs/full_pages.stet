@@ -174,8 +174,8 @@ proof fn longer_is_squeezed(
   if own is :stretch(..) {
     galleys.stretch_is_narrow(blocks, galley, page_height, start)
     galleys.next_start_decides(blocks, galley, page_height, their_end, extent(blocks, below).top)
-    least = rows[galley.next_start[their_end] - 1].bottom - rows[their_end].top
-    lowest = page_height - blocks[rows[their_end].block].margin_top - least
+    height_needed = rows[galley.next_start[their_end] - 1].bottom - rows[their_end].top
+    lowest = page_height - blocks[rows[their_end].block].margin_top - height_needed
     top_margin_is_kept(blocks, column_count, theirs, below)
     section_is_held(blocks, galley, column_count, page_height, theirs, start, lowest)
     prove galleys.could_take_whole(blocks, galley, column_count, page_height, start, top)
@@ -192,7 +192,7 @@ proof fn longer_is_squeezed(
 }
 
 // A section that starts with this row is of the row's kind, and a stretch is one that the search
-// would have found room for, above any level that it doesn't pass.
+// would have found room for, above any limit that it doesn't pass.
 proof fn section_is_held(
   blocks: [Block],
   galley: Galley,

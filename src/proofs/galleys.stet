@@ -338,8 +338,8 @@ pub proof fn one_column_reaches(
     beneath = top + rows[end].top - rows[start].top
     room_is_left(blocks, galley, page_height, start, top, end, soonest)
     next_start_decides(blocks, galley, page_height, end, beneath)
-    least = rows[galley.next_start[end] - 1].bottom - rows[end].top
-    height = page_height - top - blocks[rows[end].block].margin_top - least
+    height_needed = rows[galley.next_start[end] - 1].bottom - rows[end].top
+    height = page_height - top - blocks[rows[end].block].margin_top - height_needed
     prove search.is_run(rest, 0, size, height)
       and search.can_hold(rest, size, column_count - 1, height)
     prove search.can_hold(rest, 0, column_count, height)

@@ -13,10 +13,10 @@ pub spec fn columns_of(section: Section) -> [List<Piece>] {
   }
 }
 
-// No piece of the section reaches below this level.
-pub spec fn ends_by(section: Section, level: Int) -> Bool {
+// No piece of the section reaches below this limit.
+pub spec fn ends_by(section: Section, limit: Int) -> Bool {
   every pieces in columns_of(section) {
-    every piece in pieces { bottom(piece) <= level }
+    every piece in pieces { bottom(piece) <= limit }
   }
 }
 

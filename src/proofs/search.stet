@@ -39,27 +39,33 @@ pub spec fn can_hold(rows: [Row], start: Int, column_count: Int, height: Int) ->
   }
 }
 
-// They may make up a column that's also at least `least` high.
-pub spec fn is_full_run(rows: [Row], start: Int, end: Int, least: Int, height: Int) -> Bool {
-  is_run(rows, start, end, height) and rows[end - 1].bottom - rows[start].top >= least
+// They may make up a column that's also at least `shortest` high.
+pub spec fn is_tall_run(rows: [Row], start: Int, end: Int, shortest: Int, height: Int) -> Bool {
+  is_run(rows, start, end, height) and rows[end - 1].bottom - rows[start].top >= shortest
 }
 
 // Some choice of breaks gets the rows from `start` on into exactly this many columns, each of them
-// from `least` to `height` high.
-pub spec fn can_fill(rows: [Row], start: Int, column_count: Int, least: Int, height: Int) -> Bool {
+// from `shortest` to `height` high.
+pub spec fn can_fill(
+  rows: [Row],
+  start: Int,
+  column_count: Int,
+  shortest: Int,
+  height: Int,
+) -> Bool {
   decreases max(column_count, 0)
 
   if start == rows.size { return column_count == 0 }
   column_count > 0 and any end in 0..rows.size + 1 {
-    is_full_run(rows, start, end, least, height)
-      and can_fill(rows, end, column_count - 1, least, height)
+    is_tall_run(rows, start, end, shortest, height)
+      and can_fill(rows, end, column_count - 1, shortest, height)
   }
 }
 
-pub spec fn are_breaks(rows: [Row], breaks: [Size], least: Int, height: Int) -> Bool {
-  breaks.size > 0
-    and breaks[0] == 0
-    and every at in 1..breaks.size { is_full_run(rows, breaks[at - 1], breaks[at], least, height) }
+pub spec fn are_breaks(rows: [Row], breaks: [Size], shortest: Int, height: Int) -> Bool {
+  breaks.size > 0 and breaks[0] == 0 and every at in 1..breaks.size {
+    is_tall_run(rows, breaks[at - 1], breaks[at], shortest, height)
+  }
 }
 
 // Each step leads on to one that needs a column less.
@@ -92,17 +98,23 @@ spec fn is_plan(rows: [Row], height: Int, steps: [Step?], from: Int) -> Bool {
 }
 
 // From `from` on, each row has just the numbers of columns that it can fill.
-pub spec fn are_counts(rows: [Row], least: Int, height: Int, counts: [Counts?], from: Int) -> Bool {
-  from >= 0
-    and counts.size == rows.size + 1
-    and every start in from..counts.size { is_counted(rows, start, least, height, counts[start]) }
+pub spec fn are_counts(
+  rows: [Row],
+  shortest: Int,
+  height: Int,
+  counts: [Counts?],
+  from: Int,
+) -> Bool {
+  from >= 0 and counts.size == rows.size + 1 and every start in from..counts.size {
+    is_counted(rows, start, shortest, height, counts[start])
+  }
 }
 
 // A `proved require` reaches this, so it doesn't call `allows`. AGENTS.md says why.
-spec fn is_counted(rows: [Row], start: Int, least: Int, height: Int, counts: Counts?) -> Bool {
+spec fn is_counted(rows: [Row], start: Int, shortest: Int, height: Int, counts: Counts?) -> Bool {
   (if counts is some(found) { found.fewest <= found.most <= rows.size - start })
     and every column_count: Int {
-      can_fill(rows, start, column_count, least, height)
+      can_fill(rows, start, column_count, shortest, height)
         == (counts is some(found) and found.fewest <= column_count <= found.most)
     }
 }

@@ -17,7 +17,7 @@ pub proof fn parts_are_level(
   end: Place,
   rows: [Row],
   breaks: [Size],
-  least: Int,
+  shortest: Int,
   stretch: Stretch,
 ) {
   spec top = stretch.top
@@ -25,13 +25,13 @@ pub proof fn parts_are_level(
 
   require are_rows_between(blocks, first, end, rows), cutting.is_flow(blocks, rows, top)
   require cutting.suit_code(blocks, rows, top, height)
-  require leveling.is_division(rows, breaks, least, height)
+  require leveling.is_division(rows, breaks, shortest, height)
   require leveling.are_level(rows, breaks, breaks.size - 1, height)
   require stretch.columns.size == breaks.size - 1, are_cut_at(rows, breaks, stretch.columns, top)
 
   claim rules.has_level_parts(blocks, first, end, stretch)
 
-  leveling.breaks_ascend(rows, breaks, least, height)
+  leveling.breaks_ascend(rows, breaks, shortest, height)
 
   prove every at in 0..breaks.size {
     rules.is_forced(blocks, first, end, top, height, break_at(stretch.columns, end, at))
