@@ -78,5 +78,5 @@ pub fn paginate(blocks: [Block], column_count: Int, page_height: Int) -> List<La
   claim never panics
 
   input.check_input(blocks, column_count)
-  paging.fill_pages(blocks, column_count, page_height)
+  paging.make_pages(blocks, column_count, page_height)
 }

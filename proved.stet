@@ -33,9 +33,9 @@ pub proof fn reads_in_order(blocks: [Block], column_count: Int) {
 spec fn keep_clear(sections: [Section], height: Int) -> Bool {
   every at, section in sections {
     every pieces in columns_of(section) {
-      every place, piece in pieces {
+      every index, piece in pieces {
         0 <= piece.top <= bottom(piece) <= height
-          and (every higher in 0..place { bottom(pieces[higher]) <= piece.top })
+          and (every higher in 0..index { bottom(pieces[higher]) <= piece.top })
           and every above in 0..at { ends_by(sections[above], piece.top) }
       }
     }
@@ -60,8 +60,8 @@ pub proof fn nothing_overlaps(blocks: [Block], column_count: Int) {
   }
 }
 
-// No smaller height holds a stretch, or any part of it that includes the limiting block. Each part
-// that ends before that block does fit in shorter columns, so no earlier one could be named
+// No smaller height holds a stretch, or any prefix of it that includes the limiting block. Each
+// prefix that ends before that block does fit in shorter columns, so no earlier one could be named
 // instead.
 pub proof fn nothing_is_shorter(
   blocks: [Block],
@@ -76,12 +76,12 @@ pub proof fn nothing_is_shorter(
   require rules.is_section(blocks, column_count, :stretch(stretch))
   require stretch.limiting_block == limiting
 
-  claim every part_end in limiting + 1..=end.block + 1 {
+  claim every prefix_end in limiting + 1..=end.block + 1 {
     every height in 0..stretch.height {
       not rules.can_arrange(
         blocks,
         first,
-        cut_before(end, part_end),
+        cut_before(end, prefix_end),
         column_count,
         stretch.top,
         height,
@@ -89,11 +89,11 @@ pub proof fn nothing_is_shorter(
     }
   }
 
-  claim every part_end in first.block + 1..=limiting {
+  claim every prefix_end in first.block + 1..=limiting {
     rules.can_arrange(
       blocks,
       first,
-      block_start(part_end),
+      block_start(prefix_end),
       column_count,
       stretch.top,
       stretch.height - 1,

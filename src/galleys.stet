@@ -6,7 +6,7 @@
 // place where a page may end.
 //
 // Nor does it depend on which blocks start a page, unless the one before stays with such a block.
-// Otherwise a page can be cut in two there, and both parts still fit.
+// Otherwise a page can be cut in two there, and both new pages still fit.
 
 part proofs/galleys
 

@@ -33,8 +33,8 @@ pub data Stretch {
   limiting_block: Size?,
 }
 
-// A block, or the part of one that's in one column. It has the lines from `first_line` up to but
-// not including `end_line`. Its top is measured from the top of its layout or page.
+// A block, or as much of one as is in one column. It has the lines from `first_line` up to but not
+// including `end_line`. Its top is measured from the top of its layout or page.
 pub data Piece { block: Size, first_line: Size, end_line: Size, top: Int, height: Int }
 
 // Only a piece that a caller made or moved can end beyond what an Int holds.

@@ -1,10 +1,10 @@
-// Divides blocks into pages. The galley says where a page may end, so they're filled in turn, and
+// Divides blocks into pages. The galley says where a page may end, so they're made in turn, and
 // none is taken back.
 
 part proofs/paging
 
 import ./flow
-import ./galleys { Galley, holds_rows, is_full_width, is_galley, is_room, place_at }
+import ./galleys { Galley, is_full_width, is_galley, is_room, place_at, section_holds_rows }
 import ./input { Block }
 import ./output { Layout, Section }
 import ./reach
@@ -44,7 +44,7 @@ PageProblem is Shown {
 // the page ends here.
 data Placed { section: Section, end: Size, next_top: Int? }
 
-pub fn fill_pages(blocks: [Block], column_count: Int, page_height: Int) -> List<Layout>
+pub fn make_pages(blocks: [Block], column_count: Int, page_height: Int) -> List<Layout>
     fails PageProblem {
   proved require bounds.fit_an_int(blocks) and column_count > 0
   claim succeeds == (page_height > 0 and rules.can_paginate(blocks, column_count, page_height))
@@ -93,7 +93,7 @@ pub fn fill_pages(blocks: [Block], column_count: Int, page_height: Int) -> List<
       place_at(blocks, galley.rows, start),
     )
 
-    (page, end) = fill_page(blocks, galley, start, column_count, page_height)
+    (page, end) = make_page(blocks, galley, start, column_count, page_height)
     pages.push(page)
     start = end
   }
@@ -142,7 +142,7 @@ fn first_problem(blocks: [Block], galley: Galley, page_height: Int) -> PageProbl
 }
 
 // Returns the page that starts at this row, and the row that it ends before.
-fn fill_page(
+fn make_page(
   blocks: [Block],
   galley: Galley,
   start: Size,
@@ -349,7 +349,7 @@ fn pour_rows(
     and flow.can_cut(blocks, place_at(blocks, galley.rows, end))
   proved require can_hold(galley.rows[start..end], 0, column_count, page_height - top)
   claim result is :stretch(..) and bounds.is_section_within(blocks, result)
-  claim holds_rows(blocks, galley, column_count, result, start, end, top)
+  claim section_holds_rows(blocks, galley, column_count, result, start, end, top)
   claim 0 <= extent(blocks, result).bottom <= page_height
   claim rules.passes_no_page_mark(blocks, extent(blocks, result).first, extent(blocks, result).end)
   claim terminates

@@ -55,7 +55,7 @@ fn slow_pages(blocks: [Block], column_count: Int, page_height: Int) -> List<Layo
 
 fn check_pages(seed: u64, has_marks: Bool) {
   var rng = random.new(seed), blocks = List<Block>()
-  for part in 0..4 { blocks.append(random_blocks(seed +% u64(part), 10)) }
+  for run in 0..4 { blocks.append(random_blocks(seed +% u64(run), 10)) }
   for edit block in blocks {
     block.margin_bottom *= 1 + rng.below(4)
     if rng.below(8) == 0 { block.spans_columns = true }
@@ -65,7 +65,7 @@ fn check_pages(seed: u64, has_marks: Bool) {
   for column_count in 1..=4 {
     page_height = 15 + rng.below(35)
     if slow_pages(blocks, column_count, page_height) is some(pages) {
-      expect fill_pages(blocks, column_count, page_height) == pages
+      expect make_pages(blocks, column_count, page_height) == pages
     } else {
       var refused = 0
       while slow_pages(blocks[..refused + 1], column_count, page_height) is not none {
@@ -73,9 +73,9 @@ fn check_pages(seed: u64, has_marks: Bool) {
       }
 
       if refused > 0 and blocks[refused].starts_page and blocks[refused - 1].keep_with_next {
-        expect fill_pages(blocks, column_count, page_height) fails :cannot_start_page(refused)
+        expect make_pages(blocks, column_count, page_height) fails :cannot_start_page(refused)
       } else {
-        expect fill_pages(blocks, column_count, page_height) fails :does_not_fit(refused)
+        expect make_pages(blocks, column_count, page_height) fails :does_not_fit(refused)
       }
     }
   }

@@ -16,7 +16,7 @@ import ./proofs/fewer_blocks { holds_before, rows_before }
 pub fn columns_needed(rows: [Row], column_count: Int, height: Int) -> List<Size?> {
   proved require runs_down(rows) and has_ordered_minimums(rows) and column_count > 0
   claim is_reach(rows, column_count, height, result)
-  claim are_counted(rows, column_count, height, result)
+  claim are_fewest_needed(rows, column_count, height, result)
   claim never panics
 
   var needed: List<Size?> = [0], start: Size = 0
@@ -24,7 +24,7 @@ pub fn columns_needed(rows: [Row], column_count: Int, height: Int) -> List<Size?
     invariant needed.size == end and start < end
 
     // The counts so far are right and never fall, and no start that was passed is of any more use.
-    invariant are_counted(rows, column_count, height, needed)
+    invariant are_fewest_needed(rows, column_count, height, needed)
       and never_fall(needed)
       and are_passed(rows, height, needed, start, end - 1)
     invariant every at in 0..end {

@@ -381,7 +381,7 @@ pub spec fn page_end(blocks: [Block], page: Layout) -> Place {
 }
 
 // The place is just after a block that stays with the next, and there is a next.
-pub spec fn parts_kept_blocks(blocks: [Block], place: Place) -> Bool {
+pub spec fn separates_kept_blocks(blocks: [Block], place: Place) -> Bool {
   place.line == 0 and 0 < place.block < blocks.size and blocks[place.block - 1].keep_with_next
 }
 
@@ -407,7 +407,7 @@ pub spec fn is_page(blocks: [Block], column_count: Int, page_height: Int, page: 
       page.height,
     )
     and (every section in page.sections { is_section(blocks, column_count, section) })
-    and not parts_kept_blocks(blocks, page_end(blocks, page))
+    and not separates_kept_blocks(blocks, page_end(blocks, page))
     and passes_no_page_mark(blocks, page_start(blocks, page), page_end(blocks, page))
 }
 

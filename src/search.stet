@@ -281,8 +281,8 @@ fn count_columns(rows: [Row], shortest: Int, height: Int) -> List<Counts?> {
   var counts = List<Counts?>.filled(rows.size + 1, none)
   counts[rows.size] = Counts { fewest: 0, most: 0 }
 
-  // `reach` is the first end that makes a column long enough, whether or not the rest can go on.
-  var furthest = rows.size, soonest = rows.size, reach = rows.size
+  // `long_end` is the first that makes a column long enough, whether or not the rest can go on.
+  var furthest = rows.size, soonest = rows.size, long_end = rows.size
   for start in reverse 0..rows.size {
     invariant are_counts(rows, shortest, height, counts, start)
     invariant every at in 0..counts.size {
@@ -293,10 +293,11 @@ fn count_columns(rows: [Row], shortest: Int, height: Int) -> List<Counts?> {
       counts[at] is none or rows[at - 1].bottom - rows[start].top > height
     }
 
-    invariant start <= reach <= soonest <= rows.size
+    invariant start <= long_end <= soonest <= rows.size
       and counts[soonest] is not none
-      and every at in reach..soonest { counts[at] is none }
-    invariant reach == rows.size or (start < reach and is_long_enough(rows, start, reach, shortest))
+      and every at in long_end..soonest { counts[at] is none }
+    invariant long_end == rows.size
+      or (start < long_end and is_long_enough(rows, start, long_end, shortest))
 
     if start > 0 and not rows[start - 1].can_break_after { continue }
 
@@ -310,14 +311,14 @@ fn count_columns(rows: [Row], shortest: Int, height: Int) -> List<Counts?> {
       furthest -= 1
     }
 
-    while is_long_enough(rows, start, reach - 1, shortest) {
-      invariant start < reach <= soonest <= rows.size
+    while is_long_enough(rows, start, long_end - 1, shortest) {
+      invariant start < long_end <= soonest <= rows.size
         and counts[soonest] is not none
-        and every at in reach..soonest { counts[at] is none }
-      invariant reach == rows.size or is_long_enough(rows, start, reach, shortest)
+        and every at in long_end..soonest { counts[at] is none }
+      invariant long_end == rows.size or is_long_enough(rows, start, long_end, shortest)
 
-      reach -= 1
-      if counts[reach] is not none { soonest = reach }
+      long_end -= 1
+      if counts[long_end] is not none { soonest = long_end }
     }
 
     if is_long_enough(rows, start, furthest, shortest)

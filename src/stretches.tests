@@ -6,7 +6,7 @@ const blocks: List<Block> = [
   Block { lines: [20] },
 ]
 
-test "part of a paragraph is poured with its own line numbers and minimums" {
+test "some lines of a paragraph are poured with their own numbers and minimums" {
   rows = flow.rows_of(blocks, 0, 2)
   expect pour(blocks, rows[3..9], 3, 5).columns == [
     [Piece { block: 0, first_line: 3, end_line: 6, top: 5, height: 30 }],

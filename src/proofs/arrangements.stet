@@ -204,7 +204,7 @@ pub proof fn shorter_before_limiting_block(
       stretch.top,
     ) returns before {
       if before.height >= stretch.height {
-        taller_columns_hold(
+        taller_columns_arrange(
           blocks,
           block_start(first),
           block_start(block),
@@ -219,7 +219,7 @@ pub proof fn shorter_before_limiting_block(
 }
 
 // The rules only say that one unit less won't do. This is why no smaller height will.
-pub proof fn taller_columns_hold(
+pub proof fn taller_columns_arrange(
   blocks: [Block],
   first: Place,
   end: Place,

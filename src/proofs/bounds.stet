@@ -18,7 +18,8 @@ pub spec fn fit_an_int(blocks: [Block]) -> Bool {
   are_well_formed(blocks) and depth(blocks, blocks.size) <= largest_int
 }
 
-// Part of this block ends at `bottom`, and its margin still ends no lower than in the one column.
+// A piece of this block ends at `bottom`, and its margin still ends no lower than in the one
+// column.
 pub spec fn is_within(blocks: [Block], block: Int, bottom: Int) -> Bool {
   0 <= block < blocks.size
     and bottom >= 0

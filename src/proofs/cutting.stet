@@ -53,15 +53,16 @@ spec fn end_within(blocks: [Block], pieces: [Piece], rows: [Row]) -> Bool {
   }
 }
 
-// A proof's lists and numbers have no limits. These are small enough to pass to `cut_pieces`.
-pub spec fn suit_code(blocks: [Block], rows: [Row], top: Int, height: Int) -> Bool {
+// A proof's lists and numbers have no limits, but those of code that runs do. These are small
+// enough for a lemma to pass to `cut_pieces`.
+pub spec fn fit_runtime_limits(blocks: [Block], rows: [Row], top: Int, height: Int) -> Bool {
   max(blocks.size, rows.size) <= Size.max_items()
     and top <= Int.max_value()
     and Int.min_value() <= height <= Int.max_value()
 }
 
 // The columns follow the rules, and hold the rows before `end`.
-spec fn hold_rows(
+spec fn columns_hold_rows(
   blocks: [Block],
   rows: [Row],
   columns: [List<Piece>],
@@ -93,9 +94,9 @@ pub proof fn arrange_rest(
   top: Int,
   height: Int,
 ) {
-  require is_flow(blocks, rows, top), hold_rows(blocks, rows, columns, start, top, height)
+  require is_flow(blocks, rows, top), columns_hold_rows(blocks, rows, columns, start, top, height)
   require search.can_hold(rows, start, column_count - columns.size, height)
-  require suit_code(blocks, rows, top, height)
+  require fit_runtime_limits(blocks, rows, top, height)
 
   spec first = place_above(rows[0])
   spec end = place_below(blocks, rows[rows.size - 1])
@@ -127,9 +128,9 @@ pub proof fn arrange_without(
   top: Int,
   height: Int,
 ) {
-  require is_flow(blocks, rows, top), hold_rows(blocks, rows, columns, start, top, height)
+  require is_flow(blocks, rows, top), columns_hold_rows(blocks, rows, columns, start, top, height)
   require 0 <= at < rows.size, can_skip(rows, start, at, height)
-  require suit_code(blocks, rows, top, height)
+  require fit_runtime_limits(blocks, rows, top, height)
   require every pieces in columns { not starts_at(pieces, rows, at) }
 
   spec first = place_above(rows[0])

@@ -30,7 +30,7 @@ pub proof fn prefix_decides(
   height: Int,
 ) {
   require bounds.fit_an_int(blocks), 0 <= top <= bounds.depth(blocks, first.block)
-  require cutting.suit_code(blocks, rows, top, height)
+  require cutting.fit_runtime_limits(blocks, rows, top, height)
   require are_rows_between(blocks, first, end, rows), flow.is_in_order(rows)
   require can_cut(blocks, first), can_cut(blocks, end)
 
@@ -57,7 +57,7 @@ pub proof fn prefix_decides(
 // The same goes for the galley's rows, and the blocks before one as a caller would give them.
 pub proof fn first_blocks_decide(blocks: [Block], rows: [Row], block: Int, height: Int) {
   require bounds.fit_an_int(blocks),
-    cutting.suit_code(blocks, rows, 0, height),
+    cutting.fit_runtime_limits(blocks, rows, 0, height),
     0 <= block <= blocks.size
   require are_rows_between(blocks, block_start(0), block_start(blocks.size), rows),
     flow.is_in_order(rows)
@@ -98,7 +98,7 @@ pub proof fn fewer_blocks_are_held(
   spec end = block_start(blocks.size)
 
   require bounds.fit_an_int(blocks),
-    cutting.suit_code(blocks, rows, 0, height),
+    cutting.fit_runtime_limits(blocks, rows, 0, height),
     sooner <= block <= blocks.size
   require are_rows_between(blocks, first, end, rows), flow.is_in_order(rows)
 
@@ -131,7 +131,7 @@ pub proof fn more_blocks_need_the_height(
     fewer_blocks_fit(blocks, first, cut_before(end, later), column_count, top, shorter)
 
     // And so they would at one unit less than `height`.
-    arrangements.taller_columns_hold(
+    arrangements.taller_columns_arrange(
       blocks,
       first,
       cut_before(end, block),
@@ -187,7 +187,7 @@ proof fn cut_short(
     every piece in columns[left] { piece.block < sooner }
   }
 
-  require every place in 0..=at { columns[column][place].block < sooner }
+  require every index in 0..=at { columns[column][index].block < sooner }
   claim can_arrange(blocks, first, block_start(sooner), column_count, top, height)
   decreases (columns.size - column, columns[column].size - at)
 

@@ -1,7 +1,7 @@
 // Shows that a page takes as many lines as it can, if its last section goes as far as the galley
 // allows.
 
-import ../galleys { Galley, holds_rows, is_full_width, is_galley, leaves_no_room, place_at }
+import ../galleys { Galley, is_full_width, is_galley, leaves_no_room, place_at, section_holds_rows }
 import ../input { Block }
 import ../output { Layout, Section }
 import ../rules { block_start, extent, is_before, page_end, page_start }
@@ -39,7 +39,7 @@ pub spec fn goes_furthest(
         and galleys.could_take_whole(blocks, galley, column_count, page_height, start, top) {
           any whole: Section {
             whole is :stretch(..)
-              and holds_rows(blocks, galley, column_count, whole, start, stretch_end, top)
+              and section_holds_rows(blocks, galley, column_count, whole, start, stretch_end, top)
               and (whole == section or end < stretch_end)
               and leaves_no_room(blocks, galley, page_height, whole, stretch_end)
           }
@@ -61,7 +61,7 @@ pub proof fn page_is_full(
   spec last = page.sections.size - 1
   spec own = page.sections[last]
 
-  require holds_rows(blocks, galley, column_count, own, start, end, extent(blocks, own).top)
+  require section_holds_rows(blocks, galley, column_count, own, start, end, extent(blocks, own).top)
   require goes_furthest(blocks, galley, column_count, page_height, own, start, end)
 
   claim rules.is_full(blocks, column_count, page_height, page)
@@ -130,7 +130,7 @@ proof fn longer_is_squeezed(
 
   require is_galley(blocks, galley, page_height),
     rules.is_page(blocks, column_count, page_height, longer)
-  require holds_rows(blocks, galley, column_count, own, start, end, top)
+  require section_holds_rows(blocks, galley, column_count, own, start, end, top)
   require goes_furthest(blocks, galley, column_count, page_height, own, start, end)
   require 0 <= at < longer.sections.size
 
@@ -182,7 +182,7 @@ proof fn longer_is_squeezed(
 
     prove every whole: Section {
       if whole is :stretch(..)
-          and holds_rows(blocks, galley, column_count, whole, start, their_end, top)
+          and section_holds_rows(blocks, galley, column_count, whole, start, their_end, top)
           and (whole == own or end < their_end)
           and leaves_no_room(blocks, galley, page_height, whole, their_end) {
         rules.is_squeezed(blocks, column_count, longer.sections, at, own)
@@ -203,20 +203,20 @@ proof fn section_is_held(
   lowest: Int,
 ) {
   spec rows = galley.rows
-  spec room = extent(blocks, section)
+  spec area = extent(blocks, section)
 
   require is_galley(blocks, galley, page_height), rules.is_section(blocks, column_count, section)
-  require 0 <= start < rows.size, room.first == place_at(blocks, rows, start)
+  require 0 <= start < rows.size, area.first == place_at(blocks, rows, start)
 
-  spec end = row_at(rows, room.end)
-  claim start < end and place_at(blocks, rows, end) == room.end
+  spec end = row_at(rows, area.end)
+  claim start < end and place_at(blocks, rows, end) == area.end
   claim (section is :full_width(..)) == is_full_width(blocks, rows[start])
-  claim if section is :stretch(..) and rules.passes_no_page_mark(blocks, room.first, room.end) {
+  claim if section is :stretch(..) and rules.passes_no_page_mark(blocks, area.first, area.end) {
     end <= galley.stretch_end[start]
   }
 
-  claim if section is :stretch(..) and room.bottom <= lowest {
-    can_hold(rows[start..end], 0, column_count, lowest - room.top)
+  claim if section is :stretch(..) and area.bottom <= lowest {
+    can_hold(rows[start..end], 0, column_count, lowest - area.top)
   }
 
   galley_pieces.row_is_found(blocks, rows, start)
@@ -227,14 +227,14 @@ proof fn section_is_held(
       galley_pieces.piece_is_rows(blocks, rows, last[last.size - 1])
       galleys.stretch_is_narrow(blocks, galley, page_height, start)
       galleys.parts_are_rows(blocks, rows, start, end)
-      if room.bottom <= lowest {
+      if area.bottom <= lowest {
         arrangements.search_misses_nothing(
           blocks,
-          room.first,
-          room.end,
+          area.first,
+          area.end,
           rows[start..end],
           column_count,
-          room.top,
+          area.top,
           stretch.height,
         )
         search.taller_columns_hold(
@@ -242,7 +242,7 @@ proof fn section_is_held(
           0,
           column_count,
           stretch.height,
-          lowest - room.top,
+          lowest - area.top,
         )
       }
     }

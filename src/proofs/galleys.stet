@@ -65,7 +65,7 @@ pub spec fn place_at(blocks: [Block], rows: [Row], at: Int) -> Place {
 }
 
 // The section follows the rules, and holds the rows from `start` up to `end` from `top` down.
-pub spec fn holds_rows(
+pub spec fn section_holds_rows(
   blocks: [Block],
   galley: Galley,
   column_count: Int,
@@ -152,7 +152,7 @@ pub proof fn starts_are_breaks(blocks: [Block], galley: Galley, page_height: Int
 
   spec place = place_at(blocks, galley.rows, at)
   claim search.is_break(galley.rows, at)
-  claim flow.can_cut(blocks, place) and not rules.parts_kept_blocks(blocks, place)
+  claim flow.can_cut(blocks, place) and not rules.separates_kept_blocks(blocks, place)
   claim at == galley.rows.size or has_room(galley, page_height, at, 0)
 }
 
@@ -175,7 +175,7 @@ pub proof fn parts_are_rows(blocks: [Block], rows: [Row], start: Int, end: Int) 
 pub proof fn tallest_page_holds(blocks: [Block], rows: [Row], block: Int) {
   spec tallest = Int.max_value()
 
-  require are_all_rows(blocks, rows), cutting.suit_code(blocks, rows, 0, tallest)
+  require are_all_rows(blocks, rows), cutting.fit_runtime_limits(blocks, rows, 0, tallest)
   require 0 < block <= blocks.size
 
   claim rules.fit_single_columns(blocks[..block], tallest)

@@ -24,9 +24,9 @@ pub spec fn ends_by(section: Section, limit: Int) -> Bool {
 spec fn is_tidy(blocks: [Block], section: Section) -> Bool {
   extent(blocks, section).top <= extent(blocks, section).bottom
     and every pieces in columns_of(section) {
-      every place, piece in pieces {
+      every index, piece in pieces {
         extent(blocks, section).top <= piece.top <= bottom(piece) <= extent(blocks, section).bottom
-          and every higher in 0..place { bottom(pieces[higher]) <= piece.top }
+          and every higher in 0..index { bottom(pieces[higher]) <= piece.top }
       }
     }
 }
@@ -62,9 +62,9 @@ proof fn section_is_tidy(blocks: [Block], column_count: Int, section: Section) {
 
   if section is :stretch(stretch) {
     prove every pieces in stretch.columns {
-      every place, piece in pieces {
+      every index, piece in pieces {
         stretch.top <= piece.top <= bottom(piece)
-          and every higher in 0..place { bottom(pieces[higher]) <= piece.top }
+          and every higher in 0..index { bottom(pieces[higher]) <= piece.top }
       }
     } by {
       column_runs_down(blocks, pieces, stretch.top, stretch.height)

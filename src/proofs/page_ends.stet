@@ -25,7 +25,7 @@ pub spec fn leads_on(
 // Nothing comes after this place, or a new page could take up from it.
 spec fn can_turn(blocks: [Block], galley: Galley, page_height: Int, place: Place) -> Bool {
   place == block_start(blocks.size)
-    or (not rules.parts_kept_blocks(blocks, place)
+    or (not rules.separates_kept_blocks(blocks, place)
       and leads_on(blocks, galley, page_height, place, 0))
 }
 
@@ -221,14 +221,14 @@ proof fn section_leads_on(
   page_height: Int,
   section: Section,
 ) {
-  spec room = extent(blocks, section)
+  spec area = extent(blocks, section)
 
   require is_galley(blocks, galley, page_height), rules.is_section(blocks, column_count, section)
-  require 0 <= room.top, room.bottom <= page_height
-  require can_turn(blocks, galley, page_height, room.end)
+  require 0 <= area.top, area.bottom <= page_height
+  require can_turn(blocks, galley, page_height, area.end)
     or (foot_of(section) is some(foot) and is_followed(blocks, galley, page_height, foot))
 
-  claim leads_on(blocks, galley, page_height, room.first, room.top)
+  claim leads_on(blocks, galley, page_height, area.first, area.top)
 
   match section {
     :full_width(piece) => piece_leads_on(blocks, galley, page_height, piece)
@@ -236,8 +236,8 @@ proof fn section_leads_on(
       blocks,
       galley,
       page_height,
-      room.first,
-      room.end,
+      area.first,
+      area.end,
       stretch.columns,
       stretch.top,
       stretch.height,
@@ -262,7 +262,7 @@ pub proof fn pages_lead_on(
   spec page = pages[at]
   spec end = rules.page_end(blocks, page)
   claim galley.can_start[row_at(galley.rows, end)]
-  claim every place, section in page.sections {
+  claim every index, section in page.sections {
     leads_on(
       blocks,
       galley,
@@ -271,7 +271,7 @@ pub proof fn pages_lead_on(
       extent(blocks, section).top,
     )
   } by {
-    sections_lead_on(blocks, galley, column_count, page_height, page, place)
+    sections_lead_on(blocks, galley, column_count, page_height, page, index)
   }
 
   decreases pages.size - at

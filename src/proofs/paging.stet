@@ -3,7 +3,7 @@
 part of paging
 
 import ../flow
-import ../galleys { Galley, has_room, holds_rows, is_full_width }
+import ../galleys { Galley, has_room, is_full_width, section_holds_rows }
 import ../input { Block }
 import ../output { Section }
 import ../rules { extent }
@@ -48,7 +48,7 @@ spec fn is_placed(
   top: Int,
   placed: Placed,
 ) -> Bool {
-  holds_rows(blocks, galley, column_count, placed.section, start, placed.end, top)
+  section_holds_rows(blocks, galley, column_count, placed.section, start, placed.end, top)
     and 0 <= extent(blocks, placed.section).bottom <= page_height
     and rules.passes_no_page_mark(
       blocks,

@@ -33,7 +33,7 @@ pub spec fn are_ends(rows: [Row], height: Int, can_end: [Bool]) -> Bool {
 
 proof fn counts_lead_on(rows: [Row], height: Int, needed: [Size?]) {
   require needed.size == rows.size + 1 <= Int.max_value()
-  require are_counted(rows, Int.max_value(), height, needed)
+  require are_fewest_needed(rows, Int.max_value(), height, needed)
   claim needed[0] is not none
   claim every end in 1..rows.size + 1 {
     (needed[end] is not none) == any start in 0..end {
@@ -60,7 +60,13 @@ spec fn can_reach(rows: [Row], end: Int, column_count: Int, height: Int) -> Bool
   }
 }
 
-spec fn is_counted(rows: [Row], end: Int, column_count: Int, height: Int, needed: Size?) -> Bool {
+spec fn is_fewest_needed(
+  rows: [Row],
+  end: Int,
+  column_count: Int,
+  height: Int,
+  needed: Size?,
+) -> Bool {
   (if needed is some(fewest) { fewest <= min(end, column_count) })
     and (if end > 0 and is_clean_end(rows, end) { can_reach(rows, end, column_count, height) })
     and every count: Int {
@@ -71,8 +77,10 @@ spec fn is_counted(rows: [Row], end: Int, column_count: Int, height: Int, needed
     }
 }
 
-spec fn are_counted(rows: [Row], column_count: Int, height: Int, needed: [Size?]) -> Bool {
-  every end in 0..needed.size { is_counted(rows, end, column_count, height, needed[end]) }
+spec fn are_fewest_needed(rows: [Row], column_count: Int, height: Int, needed: [Size?]) -> Bool {
+  every end in 0..needed.size {
+    is_fewest_needed(rows, end, column_count, height, needed[end])
+  }
 }
 
 // No column that starts before `start` can take this row, or a later one.
@@ -97,7 +105,7 @@ proof fn start_decides(rows: [Row], column_count: Int, height: Int, needed: [Siz
   spec end = needed.size
 
   require has_ordered_minimums(rows), 0 <= start < end <= rows.size
-  require are_counted(rows, column_count, height, needed), never_fall(needed)
+  require are_fewest_needed(rows, column_count, height, needed), never_fall(needed)
   require are_passed(rows, height, needed, start, end - 1), column_count <= Int.max_value()
   require needed[start] is not none, rows[end - 1].bottom - rows[start].top <= height
 
@@ -119,7 +127,7 @@ proof fn nothing_is_further(
   start: Int,
 ) {
   require 0 < needed.size, 0 < column_count <= Int.max_value()
-  require are_counted(rows, column_count, height, needed), never_fall(needed)
+  require are_fewest_needed(rows, column_count, height, needed), never_fall(needed)
   require are_passed(rows, height, needed, start, needed.size - 1)
   require start == needed.size or (needed[start] is some(before) and before >= column_count)
   claim every end in needed.size..rows.size + 1 {
@@ -139,7 +147,7 @@ proof fn is_out_of_reach(
   count: Int,
 ) {
   require 0 < needed.size <= end, count <= column_count <= Int.max_value()
-  require are_counted(rows, column_count, height, needed), never_fall(needed)
+  require are_fewest_needed(rows, column_count, height, needed), never_fall(needed)
   require are_passed(rows, height, needed, start, needed.size - 1)
   require start == needed.size or (needed[start] is some(before) and before >= column_count)
   claim not can_reach(rows, end, count, height)
@@ -158,7 +166,7 @@ proof fn is_out_of_reach(
 
 proof fn counts_decide(rows: [Row], column_count: Int, height: Int, needed: [Size?]) {
   require 0 < needed.size <= rows.size + 1, 0 < column_count <= Int.max_value()
-  require are_counted(rows, column_count, height, needed)
+  require are_fewest_needed(rows, column_count, height, needed)
   require every end in needed.size..rows.size + 1 { not can_reach(rows, end, column_count, height) }
   claim is_reach(rows, column_count, height, needed)
 

@@ -24,7 +24,7 @@ pub proof fn parts_are_level(
   spec height = stretch.height
 
   require are_rows_between(blocks, first, end, rows), cutting.is_flow(blocks, rows, top)
-  require cutting.suit_code(blocks, rows, top, height)
+  require cutting.fit_runtime_limits(blocks, rows, top, height)
   require leveling.is_division(rows, breaks, shortest, height)
   require leveling.are_level(rows, breaks, breaks.size - 1, height)
   require stretch.columns.size == breaks.size - 1, are_cut_at(rows, breaks, stretch.columns, top)
@@ -89,7 +89,7 @@ proof fn same_are_forced(
   at: Int,
 ) {
   require are_rows_between(blocks, first, end, rows), cutting.is_flow(blocks, rows, top)
-  require cutting.suit_code(blocks, rows, top, height), 0 <= at <= rows.size
+  require cutting.fit_runtime_limits(blocks, rows, top, height), 0 <= at <= rows.size
   claim rules.is_forced(blocks, first, end, top, height, place_at(rows, end, at))
     == not can_skip(rows, 0, at, height)
 
