@@ -7,6 +7,7 @@ part proofs/leveling
 
 import ./forcing { can_skip }
 import ./search { Row, can_fill, has_ordered_minimums, is_tall_run, runs_down }
+import ./sharing
 import ./proofs/column_counts
 
 // Moves the breaks within each part whose shortest column could be taller, and leaves the others.
@@ -108,7 +109,7 @@ fn level_part(
     best + 1,
     height,
   )
-  better = search.choose_breaks(part, column_count, best, height)
+  better = sharing.choose_breaks(part, column_count, best, height)
   proof breaks_ascend(part, better, best, height)
   for at in 1..column_count {
     invariant differ_between(old breaks, breaks, left, right)

@@ -9,6 +9,7 @@ import ./output { Stretch }
 import ./reach
 import ./rules
 import ./search { Row }
+import ./sharing
 import ./proofs/arrangements
 import ./proofs/bounds
 import ./proofs/fewer_blocks { prefix_decides }
@@ -35,7 +36,7 @@ pub fn pour(blocks: [Block], rows: [Row], column_count: Int, top: Int) -> Stretc
   height = search.least_height(rows, column_count)
   used = search.usable_columns(rows, column_count, height)
   shortest = search.best_shortest_column(rows, used, height)
-  chosen = search.choose_breaks(rows, used, shortest, height)
+  chosen = sharing.choose_breaks(rows, used, shortest, height)
   breaks = leveling.level_parts(rows, chosen, proof_only(shortest), height)
   columns = cutting.cut_columns(blocks, rows, breaks, top, proof_only(shortest), proof_only(height))
 
