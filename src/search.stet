@@ -129,7 +129,7 @@ pub fn allows(counts: Counts?, column_count: Int) -> Bool {
 }
 
 // A column of the rows from `start` up to `end` has the lines and the height that it needs.
-pub inline fn is_long_enough(rows: [Row], start: Size, end: Size, shortest: Int) -> Bool {
+inline fn is_long_enough(rows: [Row], start: Size, end: Size, shortest: Int) -> Bool {
   end - start >= rows[start].min_rows and rows[end - 1].bottom - rows[start].top >= shortest
 }
 

@@ -1,6 +1,6 @@
-// A paragraph whose lines are 1 high, and which needs `min_lines` of them on each side of a split.
 import ./sharing
 
+// A paragraph whose lines are 1 high, and which needs `min_lines` of them on each side of a split.
 fn paragraph_rows(size: Size, min_lines: Int) -> List<Row> {
   List.filled_by(size, at => Row {
     block: 0,

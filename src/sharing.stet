@@ -1,8 +1,15 @@
 // Chooses where the columns break, once the search has settled their number and their heights.
+//
+// `is_allowed_end` says where a column may end, and is all that the proofs rely on. Among those
+// ends a rule of thumb, `should_go_on`, gives each column about an equal share of what's left.
 
 import ./search {
   Counts, Row, are_breaks, are_counts, can_fill, has_ordered_minimums, is_tall_run, runs_down,
 }
+
+// Where a column would end if it took an equal share of what's left, rounded up. `offset` goes by
+// height, as `break_offset` measures it, and `row` by the number of rows.
+data Share { offset: Int, row: Int }
 
 // Returns the row at which each column starts, and then the number of rows.
 pub fn choose_breaks(rows: [Row], column_count: Int, shortest: Int, height: Int) -> List<Size> {
@@ -27,8 +34,7 @@ pub fn choose_breaks(rows: [Row], column_count: Int, shortest: Int, height: Int)
   breaks
 }
 
-// Picks an end that keeps this column and the rest from `shortest` to `height` high. Where there
-// are several, the column ends as soon as it has its share of what's left.
+// Starts from the column's soonest allowed end, and moves on while the rule of thumb says to.
 fn choose_end(
   rows: [Row],
   counts: [Counts?],
@@ -42,56 +48,104 @@ fn choose_end(
   claim is_tall_run(rows, start, result, shortest, height)
   claim can_fill(rows, result, columns_left - 1, shortest, height)
 
-  goal = rows[start].top + (break_offset(rows, rows.size) - rows[start].top).ceil_div(columns_left)
-  row_goal = start + (rows.size - start).ceil_div(columns_left)
-  var chosen = start, last_gain = 0, last_break = start
-  for end in start + 1..rows.size + 1 {
-    invariant if chosen == start {
-      every at in start + 1..end {
-        not (is_tall_run(rows, start, at, shortest, height)
-          and can_fill(rows, at, columns_left - 1, shortest, height))
-      }
-    } else {
-      chosen < end
-        and is_tall_run(rows, start, chosen, shortest, height)
-        and can_fill(rows, chosen, columns_left - 1, shortest, height)
+  var end = start + 1
+  while not is_allowed_end(rows, counts, start, end, columns_left, shortest, height) {
+    invariant start < end <= rows.size and every at in start + 1..end {
+      not (is_tall_run(rows, start, at, shortest, height)
+        and can_fill(rows, at, columns_left - 1, shortest, height))
     }
 
-    // Rows of no height are shared out by number, so a column that's just at its goal goes on to
-    // take those.
-    if chosen > start and break_offset(rows, chosen) == goal {
-      if chosen >= row_goal or rows[end - 1].bottom > rows[end - 1].top { break }
-    }
-
-    if end < rows.size and not rows[end - 1].can_break_after { continue }
-
-    // This is what the column gained since the break before, even if it couldn't have ended there.
-    own_gain = break_offset(rows, end) - break_offset(rows, last_break)
-    last_break = end
-    if counts[end] is none { continue }
-
-    is_allowed = search.is_long_enough(rows, start, end, shortest)
-      and rows[end - 1].bottom - rows[start].top <= height
-      and search.allows(counts[end], columns_left - 1)
-    if not is_allowed {
-      // No later end would do either, and to look at them all for each column would be quadratic.
-      if chosen > start { break }
-      continue
-    }
-
-    // A block that's taller than the one before it goes to the side of the goal that has most of
-    // it. Others round up, so that a list of equal items has its longer columns first.
-    gain = break_offset(rows, end) - break_offset(rows, chosen)
-    shortfall = goal - break_offset(rows, chosen)
-    is_too_far = gain > last_gain and gain - shortfall >= shortfall
-    if chosen > start and is_too_far { break }
-
-    chosen = end
-    last_gain = own_gain
-    if gain > shortfall { break }
+    end += 1
   }
 
-  chosen
+  share = equal_share(rows, start, columns_left)
+  for next in end + 1..rows.size + 1 {
+    invariant end < next
+      and is_tall_run(rows, start, end, shortest, height)
+      and can_fill(rows, end, columns_left - 1, shortest, height)
+
+    // No column can start here, so this is no place to end.
+    if counts[next] is none { continue }
+
+    // If this end isn't allowed, no later one is, and to look at them all would be quadratic.
+    is_better = is_allowed_end(rows, counts, start, next, columns_left, shortest, height)
+      and should_go_on(rows, start, end, next, share)
+    if not is_better { break }
+    end = next
+  }
+
+  end
+}
+
+// The column keeps the rules and is from `shortest` to `height` high, and the rows after it can
+// fill the other columns in the same way.
+fn is_allowed_end(
+  rows: [Row],
+  counts: [Counts?],
+  start: Size,
+  end: Size,
+  columns_left: Int,
+  shortest: Int,
+  height: Int,
+) -> Bool {
+  proved require runs_down(rows) and are_counts(rows, shortest, height, counts, 0)
+  proved require start < end <= rows.size and can_fill(rows, start, columns_left, shortest, height)
+  claim result
+    == (is_tall_run(rows, start, end, shortest, height)
+      and can_fill(rows, end, columns_left - 1, shortest, height))
+
+  search.allows(counts[end], columns_left - 1)
+    and end - start >= rows[start].min_rows
+    and shortest <= rows[end - 1].bottom - rows[start].top <= height
+}
+
+fn equal_share(rows: [Row], start: Size, columns_left: Int) -> Share {
+  proved require runs_down(rows) and start < rows.size and columns_left > 0
+  claim result.offset >= 0
+
+  top = rows[start].top
+  Share {
+    offset: top + (break_offset(rows, rows.size) - top).ceil_div(columns_left),
+    row: start + (rows.size - start).ceil_div(columns_left),
+  }
+}
+
+// The rule of thumb: whether a column that could end at `end` should take the rows up to `next`.
+fn should_go_on(rows: [Row], start: Size, end: Size, next: Size, share: Share) -> Bool {
+  proved require runs_down(rows) and start < end < next <= rows.size and share.offset >= 0
+
+  // A column with more than its share stops.
+  shortfall = share.offset - break_offset(rows, end)
+  if shortfall < 0 { return false }
+
+  // One with just its share takes only rows of no height, which are shared out by number.
+  if shortfall == 0 and (end >= share.row or rows[end..next].any(row => row.bottom > row.top)) {
+    return false
+  }
+
+  // It takes rows that bring it nearer to its share. It also takes those that add no more height
+  // than its last ones did, so that a list of equal items has its longer columns first.
+  excess = break_offset(rows, next) - share.offset
+  excess < shortfall
+    or height_between(rows, end, next) <= height_between(rows, break_before(rows, start, end), end)
+}
+
+// The column's last break before `end`, even if it couldn't have ended there, or else its start.
+fn break_before(rows: [Row], start: Size, end: Size) -> Size {
+  proved require start < end <= rows.size
+  claim result < end
+
+  var at = end - 1
+  while at > start and not rows[at - 1].can_break_after { at -= 1 }
+
+  at
+}
+
+// How much further down one break is than another, with the margin that's above the second.
+fn height_between(rows: [Row], from: Size, to: Size) -> Int {
+  proved require runs_down(rows) and from < to <= rows.size
+
+  break_offset(rows, to) - break_offset(rows, from)
 }
 
 // How far down the one long column a break is.
