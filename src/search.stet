@@ -84,6 +84,11 @@ pub fn usable_columns(rows: [Row], column_count: Int, height: Int) -> Int {
   min(column_count, counts.most)
 }
 
+// The search for the shortest column first tries this many rows, of average height, under an equal
+// share. Any number gives the same answer. With fewer that guess is more often too high, and with
+// more there's a wider range left to search.
+const rows_under_share = 16
+
 // The tallest that the shortest column can be, where the rows fill just this many.
 pub fn best_shortest_column(rows: [Row], column_count: Int, height: Int) -> Int {
   proved require runs_down(rows) and has_ordered_minimums(rows) and rows.size > 0
@@ -95,7 +100,7 @@ pub fn best_shortest_column(rows: [Row], column_count: Int, height: Int) -> Int 
   // both sides of that first saves about half the passes over a long list.
   total = rows[rows.size - 1].bottom - rows[0].top
   share = total / column_count
-  just_under = share - total / rows.size.ceil_div(16)
+  just_under = share - total / rows.size.ceil_div(rows_under_share)
   var low = 0, high = height
   while low < high {
     // Every column can reach `low`, and they can't all get past `high`.
