@@ -258,34 +258,93 @@ fn place_stretch(
   claim never panics
 
   proof galleys.stretch_is_narrow(blocks, galley, page_height, start)
-  stretch_end = galley.stretch_end[start]
-  rest = galley.rows[start..stretch_end]
+  rest = galley.rows[start..galley.stretch_end[start]]
   needed = reach.columns_needed(rest, column_count, page_height - top)
 
-  // One column gets this far. A page can end there, or else it's the stretch's end.
-  spec soonest = galleys.soonest_room(galley, page_height, start, top)
-  spec sure = min(soonest, stretch_end) - start
+  // One column gets to a place where the page can end, or else to the stretch's end.
   proof galleys.one_column_reaches(blocks, galley, column_count, page_height, start, top, needed)
 
-  // Only its real columns can say whether the full-width block beneath it fits.
   is_held = needed.size > rest.size and needed[rest.size] is not none
-  if is_held and is_worth_balancing(blocks, galley, start, top, column_count, page_height) {
-    section =
-      pour_rows(blocks, galley, start, stretch_end, top, column_count, proof_only(page_height))
-    next_top =
-      room_beneath(blocks, galley, section, stretch_end, proof_only(column_count), page_height)
-    if next_top is not none or galley.can_start[stretch_end] {
-      return Placed { section, end: stretch_end, next_top }
-    }
-
-    proof if soonest > stretch_end and section is :stretch(stretch) {
-      galley_pieces.columns_push_nothing_down(blocks, galley.rows, start, stretch_end, stretch)
-      galleys.room_is_left(blocks, galley, page_height, start, top, stretch_end, soonest)
-    }
+  if is_held {
+    whole = place_whole_stretch(blocks, galley, start, top, column_count, page_height)
+    if whole is some(placed) { return placed }
   }
 
-  // The page ends within the stretch, at the furthest place that it can reach and can end at.
-  prove soonest < stretch_end
+  place_start_of_stretch(blocks, galley, start, top, column_count, page_height, needed)
+}
+
+// Takes all of a stretch that the columns can hold, unless the page can neither end after it nor go
+// on beneath it.
+fn place_whole_stretch(
+  blocks: [Block],
+  galley: Galley,
+  start: Size,
+  top: Int,
+  column_count: Int,
+  page_height: Int,
+) -> Placed? {
+  proved require is_galley(blocks, galley, page_height) and column_count > 0 and page_height > 0
+  proved require can_place(blocks, galley, page_height, start, top)
+    and not is_full_width(blocks, galley.rows[start])
+  proved require galleys.can_start_at_page_marks(blocks, galley)
+  proved require is_stretch_held(galley, column_count, page_height, start, top)
+  claim if result is some(placed) {
+    is_placed(blocks, galley, column_count, page_height, start, top, placed)
+  } else {
+    must_end_within(blocks, galley, column_count, page_height, start, top)
+  }
+
+  claim terminates
+  claim never panics
+
+  proof galleys.stretch_is_narrow(blocks, galley, page_height, start)
+  if not is_worth_balancing(blocks, galley, start, top, column_count, page_height) { return none }
+
+  // Only its real columns can say whether the full-width block beneath it fits.
+  end = galley.stretch_end[start]
+  section = pour_rows(blocks, galley, start, end, top, column_count, proof_only(page_height))
+  next_top = room_beneath(blocks, galley, section, end, proof_only(column_count), page_height)
+  if next_top is not none or galley.can_start[end] { return Placed { section, end, next_top } }
+
+  // If one column had room to get past the stretch, these columns would have had too.
+  spec soonest = galleys.soonest_room(galley, page_height, start, top)
+  proof if soonest > end and section is :stretch(stretch) {
+    galley_pieces.columns_push_nothing_down(blocks, galley.rows, start, end, stretch)
+    galleys.room_is_left(blocks, galley, page_height, start, top, end, soonest)
+  }
+
+  none
+}
+
+// Ends the page within a stretch, at the furthest row that the columns can get to and another page
+// can start at. `needed` is what `reach.columns_needed` says of the stretch's rows.
+fn place_start_of_stretch(
+  blocks: [Block],
+  galley: Galley,
+  start: Size,
+  top: Int,
+  column_count: Int,
+  page_height: Int,
+  needed: [Size?],
+) -> Placed {
+  proved require is_galley(blocks, galley, page_height) and column_count > 0 and page_height > 0
+  proved require can_place(blocks, galley, page_height, start, top)
+    and not is_full_width(blocks, galley.rows[start])
+  proved require start < galley.stretch_end[start] <= galley.rows.size
+
+  spec stretch_end = galley.stretch_end[start]
+  spec rest = galley.rows[start..stretch_end]
+  spec sure = galleys.soonest_room(galley, page_height, start, top) - start
+  proved require reach.is_reach(rest, column_count, page_height - top, needed)
+  proved require 0 < sure < min(needed.size, rest.size) and needed[sure] is not none
+  proved require if is_stretch_held(galley, column_count, page_height, start, top) {
+    must_end_within(blocks, galley, column_count, page_height, start, top)
+  }
+
+  claim is_placed(blocks, galley, column_count, page_height, start, top, result)
+  claim terminates
+  claim never panics
+
   var size = needed.size - 1
   while needed[size] is none or not galley.can_start[start + size] {
     invariant sure <= size < needed.size

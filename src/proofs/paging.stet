@@ -7,6 +7,7 @@ import ../galleys { Galley, has_room, is_full_width, section_holds_rows }
 import ../input { Block }
 import ../output { Section }
 import ../rules { extent }
+import ../search
 import ./bounds
 import ./full_pages
 
@@ -64,4 +65,40 @@ spec fn is_placed(
           blocks, galley, column_count, page_height, placed.section, start, placed.end,
         )
     }
+}
+
+// The columns can hold all the stretch that starts with this row, if it's put at `top`.
+spec fn is_stretch_held(
+  galley: Galley,
+  column_count: Int,
+  page_height: Int,
+  start: Int,
+  top: Int,
+) -> Bool {
+  end = galley.stretch_end.get(start) else return false
+  0 <= start < end <= galley.rows.size
+    and search.can_hold(galley.rows[start..end], 0, column_count, page_height - top)
+}
+
+// The page can't end just after that stretch. If it might have gone on beneath it, the balanced
+// columns left no room, and it can end sooner.
+spec fn must_end_within(
+  blocks: [Block],
+  galley: Galley,
+  column_count: Int,
+  page_height: Int,
+  start: Int,
+  top: Int,
+) -> Bool {
+  end = galley.stretch_end.get(start) else return false
+  if galley.can_start.get(end) == true { return false }
+  if not galleys.could_take_whole(blocks, galley, column_count, page_height, start, top) {
+    return true
+  }
+
+  galleys.soonest_room(galley, page_height, start, top) < end and any whole: Section {
+    whole is :stretch(..)
+      and section_holds_rows(blocks, galley, column_count, whole, start, end, top)
+      and galleys.leaves_no_room(blocks, galley, page_height, whole, end)
+  }
 }
