@@ -5,10 +5,8 @@ import ../flow { are_rows_between }
 import ../forcing { can_skip }
 import ../input { Block }
 import ../output { Piece, Stretch }
-import ../rules { Place, block_start, can_arrange, is_arrangement }
+import ../rules { Place, can_arrange, is_arrangement }
 import ../search { Row, can_fill, can_hold }
-import ../stretches
-import ./bounds
 import ./no_overlap
 
 pub proof fn search_misses_nothing(
@@ -172,64 +170,5 @@ pub proof fn least_height_is_reached(
     }
   } by {
     no_overlap.column_runs_down(blocks, pieces, stretch.top, stretch.height)
-  }
-}
-
-pub proof fn shorter_before_limiting_block(
-  blocks: [Block],
-  first: Size,
-  end: Size,
-  column_count: Int,
-  stretch: Stretch,
-) {
-  require bounds.fit_an_int(blocks),
-    0 <= stretch.top <= bounds.depth(blocks, first),
-    rules.is_balanced(blocks, block_start(first), block_start(end), column_count, stretch)
-  claim if stretch.limiting_block is some(block) and block > first {
-    if stretches.pour(
-      blocks,
-      flow.rows_of(blocks, first, block),
-      column_count,
-      stretch.top,
-    ) returns before {
-      before.height < stretch.height
-    }
-  }
-
-  if stretch.limiting_block is some(block) and block > first {
-    if stretches.pour(
-      blocks,
-      flow.rows_of(blocks, first, block),
-      column_count,
-      stretch.top,
-    ) returns before {
-      if before.height >= stretch.height {
-        taller_columns_arrange(
-          blocks,
-          block_start(first),
-          block_start(block),
-          column_count,
-          stretch.top,
-          stretch.height - 1,
-          before.height - 1,
-        )
-      }
-    }
-  }
-}
-
-// The rules only say that one unit less won't do. This is why no smaller height will.
-pub proof fn taller_columns_arrange(
-  blocks: [Block],
-  first: Place,
-  end: Place,
-  column_count: Int,
-  top: Int,
-  height: Int,
-  taller: Int,
-) {
-  require height <= taller
-  claim if can_arrange(blocks, first, end, column_count, top, height) {
-    can_arrange(blocks, first, end, column_count, top, taller)
   }
 }

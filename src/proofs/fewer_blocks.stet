@@ -131,7 +131,7 @@ pub proof fn more_blocks_need_the_height(
     fewer_blocks_fit(blocks, first, cut_before(end, later), column_count, top, shorter)
 
     // And so they would at one unit less than `height`.
-    arrangements.taller_columns_arrange(
+    taller_columns_arrange(
       blocks,
       first,
       cut_before(end, block),
@@ -200,5 +200,21 @@ proof fn cut_short(
     cut_short(blocks, first, end, columns, column_count, top, height, sooner, column, at + 1)
   } else {
     cut_short(blocks, first, end, columns, column_count, top, height, sooner, column + 1, 0)
+  }
+}
+
+// The rules only say that one unit less won't do. This is why no smaller height will.
+pub proof fn taller_columns_arrange(
+  blocks: [Block],
+  first: Place,
+  end: Place,
+  column_count: Int,
+  top: Int,
+  height: Int,
+  taller: Int,
+) {
+  require height <= taller
+  claim if can_arrange(blocks, first, end, column_count, top, height) {
+    can_arrange(blocks, first, end, column_count, top, taller)
   }
 }

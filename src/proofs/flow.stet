@@ -115,9 +115,7 @@ pub proof fn rows_run_down(blocks: [Block], rows: [Row]) {
 
 pub proof fn rows_are_in_order(blocks: [Block], rows: [Row]) {
   require are_rows_of(blocks, rows)
-  claim every later in 0..rows.size {
-    every at in 0..later { is_before(place_above(rows[at]), place_above(rows[later])) }
-  }
+  claim is_in_order(rows)
 }
 
 proof fn blocks_take_their_rows(blocks: [Block], rows: [Row]) {
