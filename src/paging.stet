@@ -3,8 +3,8 @@
 
 part proofs/paging
 
-import ./flow
-import ./galleys { Galley, is_full_width, is_galley, is_room, place_at, section_holds_rows }
+import ./flow { place_at }
+import ./galleys { Galley, is_full_width, is_galley, is_room, section_holds_rows }
 import ./input { Block }
 import ./output { Layout, Section }
 import ./reach
@@ -220,7 +220,7 @@ fn place_full_width(
   piece = stacking.whole_piece(blocks, galley.rows[start].block, top)
   section: Section = :full_width(piece)
   end = start + piece.end_line
-  proof galleys.parts_are_rows(blocks, rows, start, end)
+  proof flow.slice_is_rows(blocks, rows, start, end)
   next_top = room_beneath(blocks, galley, section, end, column_count, page_height)
 
   // The page can't end within the block, so it ends here or has room to go on.
@@ -385,7 +385,7 @@ fn is_worth_balancing(
   end = galley.stretch_end[start]
   if galley.can_start[end] { return true }
 
-  proof galleys.parts_are_rows(blocks, galley.rows, start, end)
+  proof flow.slice_is_rows(blocks, galley.rows, start, end)
   proof galleys.next_start_decides(blocks, galley, page_height, end, top)
   beneath = blocks[galley.rows[end].block].margin_top + room_needed(galley, end)
   search.fits(galley.rows[start..end], column_count, page_height - top - beneath)
@@ -415,7 +415,7 @@ fn pour_rows(
   claim never panics
 
   proof galleys.stretch_is_unbroken(blocks, galley, page_height, start, end)
-  proof galleys.parts_are_rows(blocks, galley.rows, start, end)
+  proof flow.slice_is_rows(blocks, galley.rows, start, end)
   rows = galley.rows[start..end]
   stretch = stretches.pour(blocks, rows, column_count, top)
   proof if stretch.height > page_height - top {

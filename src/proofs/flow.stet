@@ -56,6 +56,12 @@ pub spec fn place_below(blocks: [Block], row: Row) -> Place {
   Place { block: row.block, line: row.line + 1 }
 }
 
+// The place just above a row, or else just below the last.
+pub spec fn place_at(blocks: [Block], rows: [Row], at: Int) -> Place {
+  if rows.get(at) is some(row) { return place_above(row) }
+  if rows.last() is some(last) { place_below(blocks, last) } else { block_start(0) }
+}
+
 // They're the lines from `first` up to `end`.
 pub spec fn are_rows_between(blocks: [Block], first: Place, end: Place, rows: [Row]) -> Bool {
   are_rows_of(blocks, rows)
@@ -154,4 +160,18 @@ pub proof fn lines_are_rows(blocks: [Block], rows: [Row], at: Int, line_count: I
   decreases line_count
 
   if line_count > 1 { lines_are_rows(blocks, rows, at, line_count - 1) }
+}
+
+// Some of the rows are the lines between the places at their ends.
+pub proof fn slice_is_rows(blocks: [Block], rows: [Row], start: Int, end: Int) {
+  require are_rows_of(blocks, rows), runs_down(rows), 0 <= start < end <= rows.size
+
+  spec slice = rows[start..end]
+  spec first = place_at(blocks, rows, start)
+  spec last = place_at(blocks, rows, end)
+  claim are_rows_between(blocks, first, last, slice) and is_before(first, last)
+  claim runs_down(slice)
+  claim if search.has_ordered_minimums(rows) { search.has_ordered_minimums(slice) }
+
+  rows_are_in_order(blocks, rows)
 }

@@ -1,7 +1,8 @@
 // Shows that a page takes as many lines as it can, if its last section goes as far as the galley
 // allows.
 
-import ../galleys { Galley, is_full_width, is_galley, leaves_no_room, place_at, section_holds_rows }
+import ../flow { place_at }
+import ../galleys { Galley, is_full_width, is_galley, leaves_no_room, section_holds_rows }
 import ../input { Block }
 import ../output { Layout, Section }
 import ../rules { block_start, extent, is_before, page_end, page_start }
@@ -165,7 +166,7 @@ proof fn longer_is_squeezed(
   prove rules.passes_no_page_mark(blocks, extent(blocks, theirs).first, extent(blocks, theirs).end)
   section_is_held(blocks, galley, column_count, page_height, theirs, start, page_height)
   section_is_held(blocks, galley, column_count, page_height, own, start, page_height)
-  if their_end < end { galleys.parts_are_rows(blocks, rows, their_end, end) }
+  if their_end < end { flow.slice_is_rows(blocks, rows, their_end, end) }
 
   below = longer.sections[at + 1]
   prove rules.follows_beneath(blocks, theirs, below)
@@ -226,7 +227,7 @@ proof fn section_is_held(
       last = stretch.columns[stretch.columns.size - 1]
       galley_pieces.piece_is_rows(blocks, rows, last[last.size - 1])
       galleys.stretch_is_narrow(blocks, galley, page_height, start)
-      galleys.parts_are_rows(blocks, rows, start, end)
+      flow.slice_is_rows(blocks, rows, start, end)
       if area.bottom <= lowest {
         arrangements.search_misses_nothing(
           blocks,

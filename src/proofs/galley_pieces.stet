@@ -1,7 +1,7 @@
 // Shows how the pieces of any layout that follows the rules lie along the galley.
 
-import ../flow
-import ../galleys { are_all_rows, place_at }
+import ../flow { place_at }
+import ../galleys { are_all_rows }
 import ../input { Block }
 import ../output { Piece, Stretch }
 import ../rules { Place, end_of, is_before, start_of }

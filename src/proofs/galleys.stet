@@ -3,11 +3,11 @@
 part of galleys
 
 import ../cutting
-import ../flow
+import ../flow { place_at }
 import ../input { Block }
 import ../output { Section }
 import ../reach
-import ../rules { Place, block_start, extent }
+import ../rules { block_start, extent }
 import ../search { Row }
 import ./bounds
 import ./fewer_blocks
@@ -57,11 +57,6 @@ spec fn is_next_true(flags: [Bool], at: Int, next: Int) -> Bool {
   0 <= at < next <= flags.size
     and (next == flags.size or flags[next])
     and every between in at + 1..next { not flags[between] }
-}
-
-// The place just above a row, or after the last.
-pub spec fn place_at(blocks: [Block], rows: [Row], at: Int) -> Place {
-  if rows.get(at) is some(row) { flow.place_above(row) } else { block_start(blocks.size) }
 }
 
 // The section follows the rules, and holds the rows from `start` up to `end` from `top` down.
@@ -154,21 +149,6 @@ pub proof fn starts_are_breaks(blocks: [Block], galley: Galley, page_height: Int
   claim search.is_break(galley.rows, at)
   claim flow.can_cut(blocks, place) and not rules.separates_kept_blocks(blocks, place)
   claim at == galley.rows.size or has_room(galley, page_height, at, 0)
-}
-
-// Some of the rows are the lines between the places at their ends.
-pub proof fn parts_are_rows(blocks: [Block], rows: [Row], start: Int, end: Int) {
-  require are_all_rows(blocks, rows), 0 <= start < end <= rows.size
-
-  spec part = rows[start..end]
-  claim flow.are_rows_between(
-    blocks,
-    place_at(blocks, rows, start),
-    place_at(blocks, rows, end),
-    part,
-  )
-  claim search.runs_down(part) and search.has_ordered_minimums(part)
-  claim rules.is_before(place_at(blocks, rows, start), place_at(blocks, rows, end))
 }
 
 // All the lengths add up to an Int, so the blocks before any one fit in a single column that tall.

@@ -55,7 +55,7 @@ pub proof fn parts_are_level(
     prove leveling.is_part(rows, breaks, left, right, height)
     part = rows[breaks[left]..breaks[right]]
     own = Stretch { ..stretch, columns: stretch.columns[left..right] }
-    slice_is_rows(blocks, first, end, rows, breaks[left], breaks[right])
+    flow.slice_is_rows(blocks, rows, breaks[left], breaks[right])
 
     part_is_level(
       blocks,
@@ -65,18 +65,6 @@ pub proof fn parts_are_level(
       own,
     )
   }
-}
-
-// The place just above a row, or `end` after the last.
-spec fn place_at(rows: [Row], end: Place, at: Int) -> Place {
-  if rows.get(at) is some(row) { place_above(row) } else { end }
-}
-
-proof fn slice_is_rows(blocks: [Block], first: Place, end: Place, rows: [Row], from: Int, to: Int) {
-  require are_rows_between(blocks, first, end, rows), search.runs_down(rows)
-  require 0 <= from < to <= rows.size
-  claim are_rows_between(blocks, place_at(rows, end, from), place_at(rows, end, to), rows[from..to])
-  claim search.runs_down(rows[from..to])
 }
 
 proof fn same_are_forced(
@@ -90,7 +78,7 @@ proof fn same_are_forced(
 ) {
   require are_rows_between(blocks, first, end, rows), cutting.is_flow(blocks, rows, top)
   require cutting.fit_runtime_limits(blocks, rows, top, height), 0 <= at <= rows.size
-  claim rules.is_forced(blocks, first, end, top, height, place_at(rows, end, at))
+  claim rules.is_forced(blocks, first, end, top, height, flow.place_at(blocks, rows, at))
     == not can_skip(rows, 0, at, height)
 
   if at == rows.size {
