@@ -257,7 +257,7 @@ fn place_stretch(
   claim terminates
   claim never panics
 
-  proof galleys.stretch_is_narrow(blocks, galley, page_height, start)
+  proof galleys.stretch_is_unbroken(blocks, galley, page_height, start, galley.stretch_end[start])
   rest = galley.rows[start..galley.stretch_end[start]]
   needed = reach.columns_needed(rest, column_count, page_height - top)
 
@@ -297,7 +297,7 @@ fn place_whole_stretch(
   claim terminates
   claim never panics
 
-  proof galleys.stretch_is_narrow(blocks, galley, page_height, start)
+  proof galleys.stretch_is_unbroken(blocks, galley, page_height, start, galley.stretch_end[start])
   if not is_worth_balancing(blocks, galley, start, top, column_count, page_height) { return none }
 
   // Only its real columns can say whether the full-width block beneath it fits.

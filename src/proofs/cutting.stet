@@ -83,8 +83,9 @@ spec fn columns_hold_rows(
     and every at in 1..columns.size { rules.follows_across(blocks, columns[at - 1], columns[at]) }
 }
 
-// If the search can hold the rows from `start` on, cutting them at its breaks finishes an
-// arrangement.
+// Cutting the rows from `start` on, at any breaks that the search allows, finishes an arrangement.
+// If those breaks can skip a row, so can the arrangement. This is the converse of
+// `arrangements.follow_pieces`.
 pub proof fn arrange_rest(
   blocks: [Block],
   rows: [Row],
@@ -95,62 +96,47 @@ pub proof fn arrange_rest(
   height: Int,
 ) {
   require is_flow(blocks, rows, top), columns_hold_rows(blocks, rows, columns, start, top, height)
-  require search.can_hold(rows, start, column_count - columns.size, height)
   require fit_runtime_limits(blocks, rows, top, height)
 
   spec first = place_above(rows[0])
   spec end = place_below(blocks, rows[rows.size - 1])
-  claim rules.can_arrange(blocks, first, end, column_count, top, height)
+  spec can_arrange = rules.can_arrange(blocks, first, end, column_count, top, height)
+  claim if search.can_hold(rows, start, column_count - columns.size, height) { can_arrange }
+  claim every skipped in 0..rows.size {
+    if can_skip(rows, start, skipped, height) and none_start_at(columns, rows, skipped) {
+      not rules.is_forced(blocks, first, end, top, height, place_above(rows[skipped]))
+    }
+  }
 
   decreases rows.size - start
 
   if start < rows.size {
     prove every next in 0..rows.size + 1 {
-      if search.is_run(rows, start, next, height)
-          and search.can_hold(rows, next, column_count - columns.size - 1, height) {
-        rules.can_arrange(blocks, first, end, column_count, top, height)
+      if search.is_run(rows, start, next, height) {
+        (if search.can_hold(rows, next, column_count - columns.size - 1, height) { can_arrange })
+          and every skipped in 0..rows.size {
+            if skipped != start
+                and can_skip(rows, next, skipped, height)
+                and none_start_at(columns, rows, skipped) {
+              not rules.is_forced(blocks, first, end, top, height, place_above(rows[skipped]))
+            }
+          }
       }
     } by {
       // The code that cuts a real column also cuts the one that shows an arrangement to exist.
       column = cut_pieces(blocks, rows, start, next, top, proof_only(height))
       arrange_rest(blocks, rows, columns + [column], next, column_count, top, height)
     }
+  } else {
+    prove rules.is_arrangement(blocks, first, end, columns, top, height)
+    prove every skipped in 0..rows.size {
+      if none_start_at(columns, rows, skipped) {
+        not rules.has_break(columns, end, place_above(rows[skipped]))
+      }
+    }
   }
 }
 
-// So does cutting them at breaks that skip the row at `at`, and then no column starts with it.
-pub proof fn arrange_without(
-  blocks: [Block],
-  rows: [Row],
-  columns: [List<Piece>],
-  start: Int,
-  at: Int,
-  top: Int,
-  height: Int,
-) {
-  require is_flow(blocks, rows, top), columns_hold_rows(blocks, rows, columns, start, top, height)
-  require 0 <= at < rows.size, can_skip(rows, start, at, height)
-  require fit_runtime_limits(blocks, rows, top, height)
-  require every pieces in columns { not starts_at(pieces, rows, at) }
-
-  spec first = place_above(rows[0])
-  spec end = place_below(blocks, rows[rows.size - 1])
-  spec is_forced = rules.is_forced(blocks, first, end, top, height, place_above(rows[at]))
-  claim not is_forced
-
-  decreases rows.size - start
-
-  if start < rows.size {
-    prove every next in 0..rows.size + 1 {
-      if search.is_run(rows, start, next, height) and can_skip(rows, next, at, height) {
-        not is_forced
-      }
-    } by {
-      column = cut_pieces(blocks, rows, start, next, top, proof_only(height))
-      arrange_without(blocks, rows, columns + [column], next, at, top, height)
-    }
-  } else {
-    prove rules.is_arrangement(blocks, first, end, columns, top, height)
-    prove not rules.has_break(columns, end, place_above(rows[at]))
-  }
+spec fn none_start_at(columns: [List<Piece>], rows: [Row], at: Int) -> Bool {
+  every pieces in columns { not starts_at(pieces, rows, at) }
 }

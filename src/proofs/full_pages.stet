@@ -173,7 +173,7 @@ proof fn longer_is_squeezed(
   prove their_end < rows.size and rows[their_end].block == extent(blocks, below).first.block
   prove not galleys.row_starts_page(blocks, rows[their_end])
   if own is :stretch(..) {
-    galleys.stretch_is_narrow(blocks, galley, page_height, start)
+    galleys.stretch_is_unbroken(blocks, galley, page_height, start, galley.stretch_end[start])
     galleys.next_start_decides(blocks, galley, page_height, their_end, extent(blocks, below).top)
     height_needed = rows[galley.next_start[their_end] - 1].bottom - rows[their_end].top
     lowest = page_height - blocks[rows[their_end].block].margin_top - height_needed
@@ -226,7 +226,7 @@ proof fn section_is_held(
     :stretch(stretch) => {
       last = stretch.columns[stretch.columns.size - 1]
       galley_pieces.piece_is_rows(blocks, rows, last[last.size - 1])
-      galleys.stretch_is_narrow(blocks, galley, page_height, start)
+      galleys.stretch_is_unbroken(blocks, galley, page_height, start, galley.stretch_end[start])
       flow.slice_is_rows(blocks, rows, start, end)
       if area.bottom <= lowest {
         arrangements.search_misses_nothing(

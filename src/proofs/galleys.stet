@@ -168,28 +168,8 @@ pub proof fn tallest_page_holds(blocks: [Block], rows: [Row], block: Int) {
   fewer_blocks.first_blocks_decide(blocks, rows, block, tallest)
 }
 
-// The rows from one that isn't full-width up to the next that is, or that starts a page.
-pub proof fn stretch_is_narrow(blocks: [Block], galley: Galley, page_height: Int, start: Int) {
-  spec rows = galley.rows
-
-  require is_galley(blocks, galley, page_height), 0 <= start < rows.size
-  require not is_full_width(blocks, rows[start])
-
-  spec end = galley.stretch_end[start]
-  claim start < end <= rows.size
-  claim end == rows.size
-    or ((is_full_width(blocks, rows[end]) or row_starts_page(blocks, rows[end]))
-      and rows[end].line == 0
-      and rows[end].block == rows[end - 1].block + 1)
-  claim every at in start..end { not is_full_width(blocks, rows[at]) }
-  claim every block in rows[start].block..=rows[end - 1].block {
-    not blocks[block].spans_columns
-  } by {
-    block_has_a_row(blocks, rows, start, end - 1, block)
-  }
-}
-
-// A stretch that goes no further than the galley says has no block that would interrupt it.
+// A stretch that goes no further than the galley says has no block that would interrupt it. Where
+// it has to end, there is one, unless the rows have run out.
 pub proof fn stretch_is_unbroken(
   blocks: [Block],
   galley: Galley,
@@ -199,12 +179,19 @@ pub proof fn stretch_is_unbroken(
 ) {
   spec rows = galley.rows
 
-  require is_galley(blocks, galley, page_height), 0 <= start < end <= rows.size
-  require not is_full_width(blocks, rows[start]), end <= galley.stretch_end[start]
+  require is_galley(blocks, galley, page_height), 0 <= start < rows.size
+  require not is_full_width(blocks, rows[start]), start < end <= galley.stretch_end[start]
 
   spec first = place_at(blocks, rows, start)
   spec last = place_at(blocks, rows, end)
+  claim end <= rows.size
   claim rules.are_narrow(blocks, first, last) and rules.passes_no_page_mark(blocks, first, last)
+  claim every at in start..end { not is_full_width(blocks, rows[at]) }
+  claim if end == galley.stretch_end[start] and end < rows.size {
+    (is_full_width(blocks, rows[end]) or row_starts_page(blocks, rows[end]))
+      and rows[end].line == 0
+      and rows[end].block == rows[end - 1].block + 1
+  }
 
   prove every at in start + 1..end {
     not is_full_width(blocks, rows[at]) and not row_starts_page(blocks, rows[at])
@@ -306,7 +293,7 @@ pub proof fn one_column_reaches(
     could_take_whole(blocks, galley, column_count, page_height, start, top)
   }
 
-  stretch_is_narrow(blocks, galley, page_height, start)
+  stretch_is_unbroken(blocks, galley, page_height, start, galley.stretch_end[start])
   starts_are_breaks(blocks, galley, page_height, soonest)
   prove size >= rows[start].min_rows
   prove search.is_run(rest[..size], 0, size, page_height - top)

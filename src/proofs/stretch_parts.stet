@@ -85,7 +85,7 @@ proof fn same_are_forced(
     forcing.end_is_forced(rows, 0, height)
     prove every columns: List<List<Piece>> { rules.has_break(columns, end, end) }
   } else if can_skip(rows, 0, at, height) {
-    cutting.arrange_without(blocks, rows, [], 0, at, top, height)
+    cutting.arrange_rest(blocks, rows, [], 0, rows.size, top, height)
   } else {
     arrangements.arrangements_skip(blocks, first, end, rows, top, height, at)
   }
