@@ -128,7 +128,7 @@ pub spec fn can_arrange(
 }
 
 // No arrangement of the stretch's height uses more of the `column_count` columns than it does.
-pub spec fn uses_most_columns(
+spec fn uses_most_columns(
   blocks: [Block],
   first: Place,
   end: Place,

@@ -20,7 +20,7 @@ pub spec fn fit_an_int(blocks: [Block]) -> Bool {
 
 // A piece of this block ends at `bottom`, and its margin still ends no lower than in the one
 // column.
-pub spec fn is_within(blocks: [Block], block: Int, bottom: Int) -> Bool {
+spec fn is_within(blocks: [Block], block: Int, bottom: Int) -> Bool {
   0 <= block < blocks.size
     and bottom >= 0
     and bottom + blocks[block].margin_bottom <= depth(blocks, block + 1)

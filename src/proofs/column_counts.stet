@@ -47,7 +47,7 @@ pub proof fn shorter_columns_fill(
   }
 }
 
-pub proof fn minimums_are_ordered(rows: [Row], start: Int, later: Int) {
+proof fn minimums_are_ordered(rows: [Row], start: Int, later: Int) {
   require has_ordered_minimums(rows), 0 <= start <= later < rows.size
   claim start + rows[start].min_rows <= later + rows[later].min_rows
   decreases later - start

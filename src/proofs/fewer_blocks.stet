@@ -204,7 +204,7 @@ proof fn cut_short(
 }
 
 // The rules only say that one unit less won't do. This is why no smaller height will.
-pub proof fn taller_columns_arrange(
+proof fn taller_columns_arrange(
   blocks: [Block],
   first: Place,
   end: Place,

@@ -7,7 +7,7 @@ import ../rules { Place, block_start, is_before }
 import ../search { Row, runs_down }
 
 // The block can be split after this many lines, and has enough on each side.
-pub spec fn can_split(block: Block, lines_before: Int) -> Bool {
+spec fn can_split(block: Block, lines_before: Int) -> Bool {
   rules.is_split_point(block, lines_before)
     and lines_before >= block.min_lines_before
     and block.lines.size - lines_before >= block.min_lines_after

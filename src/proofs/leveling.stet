@@ -26,7 +26,7 @@ pub spec fn is_part(rows: [Row], breaks: [Size], left: Int, right: Int, height: 
 }
 
 // Their rows can't fill as many columns that are all taller than one of them.
-pub spec fn is_level(rows: [Row], breaks: [Size], left: Int, right: Int, height: Int) -> Bool {
+spec fn is_level(rows: [Row], breaks: [Size], left: Int, right: Int, height: Int) -> Bool {
   0 <= left < right < breaks.size
     and breaks[left] <= breaks[right] <= rows.size
     and every at in left..right {

@@ -47,7 +47,7 @@ spec fn is_followed(blocks: [Block], galley: Galley, page_height: Int, piece: Pi
     )
 }
 
-pub proof fn higher_has_room(galley: Galley, page_height: Int, start: Int, top: Int, higher: Int) {
+proof fn higher_has_room(galley: Galley, page_height: Int, start: Int, top: Int, higher: Int) {
   require has_room(galley, page_height, start, top), higher <= top
   claim has_room(galley, page_height, start, higher)
 }

@@ -5,7 +5,7 @@ part of reach
 import ../search { Row, can_hold, has_ordered_minimums, is_break, is_run }
 
 // No row before `end` needs any from there on to be in its column.
-pub spec fn is_clean_end(rows: [Row], end: Int) -> Bool {
+spec fn is_clean_end(rows: [Row], end: Int) -> Bool {
   every at, row in rows {
     if at < end { at + row.min_rows <= end }
   }

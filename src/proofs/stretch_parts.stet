@@ -2,7 +2,7 @@
 // so that level parts of rows make level parts of a stretch.
 
 import ../cutting { are_cut_at }
-import ../flow { are_rows_between, place_above }
+import ../flow { are_rows_between }
 import ../forcing { can_skip }
 import ../input { Block }
 import ../leveling
