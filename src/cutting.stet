@@ -9,6 +9,7 @@ import ./rules
 import ./search { Row }
 import ./proofs/bounds
 
+// Returns the pieces of each column, with the top of every column at `top`.
 pub fn cut_columns(
   blocks: [Block],
   rows: [Row],

@@ -43,6 +43,8 @@ pub fn rows_of(blocks: [Block], first: Size, end: Size) -> List<Row> {
   rows
 }
 
+// The space between two blocks in one column. `rules.gap` says the same, and is kept apart from
+// this so that one slip can't change both.
 pub fn gap(above: Block, below: Block) -> Int {
   if above.spans_columns and not below.spans_columns { return above.margin_bottom }
   max(above.margin_bottom, below.margin_top)
@@ -68,7 +70,7 @@ fn add_rows(edit rows: List<Row>, block: Block, at: Size, block_top: Int) {
       is_split_point[before] and before >= block.min_lines_before and after >= block.min_lines_after
     }
 
-    min_rows = shortest_piece(block, line)
+    min_rows = fewest_lines(block, line)
     rows.push(Row { block: at, line, top, bottom: top + height, min_rows, can_break_after })
     top += height
   }
@@ -91,7 +93,7 @@ fn split_points(block: Block) -> List<Bool> {
 
 // The fewest lines in a piece that starts at this one. Unless it finishes the block, it comes
 // before a split, and it may come after one as well.
-fn shortest_piece(block: Block, line: Size) -> Int {
+fn fewest_lines(block: Block, line: Size) -> Int {
   after_split = if line > 0 { block.min_lines_after } else { 0 }
   min(max(1, max(block.min_lines_before, after_split)), block.lines.size - line)
 }

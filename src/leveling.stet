@@ -8,7 +8,7 @@ part proofs/leveling
 import ./forcing { can_skip }
 import ./search { Row, can_fill, has_ordered_minimums, is_tall_run, runs_down }
 import ./sharing
-import ./proofs/column_counts
+import ./proofs/column_counts { shorter_columns_fill }
 
 // Moves the breaks within each part whose shortest column could be taller, and leaves the others.
 // The shortest of all the columns is already as tall as it can be, which is `shortest`.
@@ -99,16 +99,9 @@ fn level_part(
     return
   }
 
-  proof column_counts.shorter_columns_fill(part, 0, column_count, own_shortest + 1, 0, height)
+  proof shorter_columns_fill(part, 0, column_count, own_shortest + 1, 0, height)
   best = search.best_shortest_column(part, column_count, height)
-  proof column_counts.shorter_columns_fill(
-    part,
-    0,
-    column_count,
-    own_shortest + 1,
-    best + 1,
-    height,
-  )
+  proof shorter_columns_fill(part, 0, column_count, own_shortest + 1, best + 1, height)
   better = sharing.choose_breaks(part, column_count, best, height)
   proof breaks_ascend(part, better, best, height)
   for at in 1..column_count {

@@ -4,7 +4,9 @@
 part proofs/paging
 
 import ./flow { place_at }
-import ./galleys { Galley, is_full_width, is_galley, is_room, section_holds_rows }
+import ./galleys {
+  Galley, is_full_width, is_galley, is_room, section_holds_rows, stretch_is_unbroken,
+}
 import ./input { Block }
 import ./output { Layout, Section }
 import ./reach
@@ -13,7 +15,7 @@ import ./search { can_hold }
 import ./stacking
 import ./stretches
 import ./proofs/bounds { largest_int }
-import ./proofs/fewer_blocks
+import ./proofs/fewer_blocks { first_blocks_decide }
 import ./proofs/full_pages
 import ./proofs/galley_pieces
 import ./proofs/page_ends
@@ -44,6 +46,7 @@ PageProblem is Shown {
 // the page ends here.
 data Placed { section: Section, end: Size, next_top: Int? }
 
+// Lays out sound blocks on pages. This is the work of `paginate`.
 pub fn make_pages(blocks: [Block], column_count: Int, page_height: Int) -> List<Layout>
     fails PageProblem {
   proved require bounds.fit_an_int(blocks) and column_count > 0
@@ -77,7 +80,7 @@ pub fn make_pages(blocks: [Block], column_count: Int, page_height: Int) -> List<
   galley = galleys.galley_of(blocks, page_height)
   proof page_ends.galley_misses_nothing(blocks, galley, column_count, page_height)
   proof page_marks.pages_need_free_marks(blocks, column_count, page_height)
-  if first_problem(blocks, galley, page_height) is some(problem) { fail problem }
+  if first_page_problem(blocks, galley, page_height) is some(problem) { fail problem }
 
   proof page_marks.pages_can_start_at_marks(blocks, galley, page_height)
   var pages = List<Layout>(), start: Size = 0
@@ -103,7 +106,7 @@ pub fn make_pages(blocks: [Block], column_count: Int, page_height: Int) -> List<
 
 // Finds the first block that can't be put on pages along with those before it. Either it starts a
 // page and the one before has to stay with it, or else there's no room for it.
-fn first_problem(blocks: [Block], galley: Galley, page_height: Int) -> PageProblem? {
+fn first_page_problem(blocks: [Block], galley: Galley, page_height: Int) -> PageProblem? {
   proved require is_galley(blocks, galley, page_height) and page_height > 0
   proved require galley.can_start[0] == can_hold(galley.rows, 0, largest_int, page_height)
   claim (result is none) == (galley.can_start[0] and rules.are_page_marks_free(blocks))
@@ -111,19 +114,14 @@ fn first_problem(blocks: [Block], galley: Galley, page_height: Int) -> PageProbl
   claim if result is some(problem) { is_page_problem(blocks, page_height, problem) }
   claim never panics
 
-  proof fewer_blocks.first_blocks_decide(blocks, galley.rows, blocks.size, page_height)
+  proof first_blocks_decide(blocks, galley.rows, blocks.size, page_height)
   misfit = if galley.can_start[0] {
     blocks.size
   } else {
     reach.first_misfit(galley.rows, Int.max_value(), page_height)
   }
 
-  proof fewer_blocks.first_blocks_decide(
-    blocks,
-    galley.rows,
-    min(misfit + 1, blocks.size),
-    page_height,
-  )
+  proof first_blocks_decide(blocks, galley.rows, min(misfit + 1, blocks.size), page_height)
   prove every block in 0..=misfit { rules.fit_single_columns(blocks[..block], page_height) } by {
     fewer_blocks.fewer_blocks_are_held(blocks, galley.rows, block, misfit, page_height)
   }
@@ -257,7 +255,7 @@ fn place_stretch(
   claim terminates
   claim never panics
 
-  proof galleys.stretch_is_unbroken(blocks, galley, page_height, start, galley.stretch_end[start])
+  proof stretch_is_unbroken(blocks, galley, page_height, start, galley.stretch_end[start])
   rest = galley.rows[start..galley.stretch_end[start]]
   needed = reach.columns_needed(rest, column_count, page_height - top)
 
@@ -297,7 +295,7 @@ fn place_whole_stretch(
   claim terminates
   claim never panics
 
-  proof galleys.stretch_is_unbroken(blocks, galley, page_height, start, galley.stretch_end[start])
+  proof stretch_is_unbroken(blocks, galley, page_height, start, galley.stretch_end[start])
   if not is_worth_balancing(blocks, galley, start, top, column_count, page_height) { return none }
 
   // Only its real columns can say whether the full-width block beneath it fits.
@@ -414,7 +412,7 @@ fn pour_rows(
   claim terminates
   claim never panics
 
-  proof galleys.stretch_is_unbroken(blocks, galley, page_height, start, end)
+  proof stretch_is_unbroken(blocks, galley, page_height, start, end)
   proof flow.slice_is_rows(blocks, galley.rows, start, end)
   rows = galley.rows[start..end]
   stretch = stretches.pour(blocks, rows, column_count, top)

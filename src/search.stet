@@ -32,6 +32,7 @@ data Step { columns: Size, end: Size }
 // The numbers of columns that a row and those after it can fill. There are no gaps between these.
 pub data Counts { fewest: Size, most: Size }
 
+// The least height at which `column_count` columns, or fewer, hold the rows.
 pub fn least_height(rows: [Row], column_count: Int) -> Int {
   require rows.size > 0, column_count > 0
   proved require runs_down(rows) and rows[0].min_rows <= rows.size
@@ -51,6 +52,7 @@ pub fn least_height(rows: [Row], column_count: Int) -> Int {
   high
 }
 
+// Whether `column_count` columns of this height, or fewer, can hold the rows.
 pub fn fits(rows: [Row], column_count: Int, height: Int) -> Bool {
   proved require runs_down(rows)
   claim result == can_hold(rows, 0, column_count, height)
@@ -122,6 +124,7 @@ pub fn best_shortest_column(rows: [Row], column_count: Int, height: Int) -> Int 
   low
 }
 
+// Whether the rows can fill just this many columns, each of them from `shortest` to `height` high.
 pub fn fills(rows: [Row], column_count: Int, shortest: Int, height: Int) -> Bool {
   proved require runs_down(rows) and has_ordered_minimums(rows)
   claim result == can_fill(rows, 0, column_count, shortest, height)

@@ -1,4 +1,4 @@
-// Stacks stretches and full-width blocks down the page.
+// Stacks stretches and full-width blocks, one beneath another.
 
 import ./flow
 import ./input { Block }
@@ -7,6 +7,7 @@ import ./rules { block_start, extent }
 import ./stretches
 import ./proofs/bounds
 
+// Lays out sound blocks with no pages. This is the work of `balance`.
 pub fn stack(blocks: [Block], column_count: Int) -> Layout {
   proved require bounds.fit_an_int(blocks) and column_count > 0
   claim rules.are_stacked(

@@ -1,4 +1,5 @@
-// The terms of the claims in src/paging.stet, and the lemmas that prove them.
+// The terms of the claims in src/paging.stet. Their lemmas are in galleys.stet,
+// galley_pieces.stet, page_ends.stet, page_marks.stet and full_pages.stet.
 
 part of paging
 

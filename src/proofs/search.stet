@@ -1,4 +1,5 @@
-// The terms of the claims in src/search.stet, and the lemmas that prove them.
+// The terms of the claims in src/search.stet, and the lemmas that prove them. Those about
+// `count_columns` are in column_counts.stet.
 
 part of search
 
