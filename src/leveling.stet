@@ -34,8 +34,10 @@ pub fn level_parts(
   is_forced = forcing.forced_breaks(rows, height)
   var leveled = breaks, left: Size = 0
   for right in 1..leveled.size {
-    // The parts so far are level, and no column has become shorter than `shortest`.
+    // No column has become shorter than `shortest`.
     invariant leveled.size == (old breaks).size and is_division(rows, leveled, shortest, height)
+
+    // The parts so far are level.
     invariant left < right and are_level(rows, leveled, left, height)
 
     // The last forced break is at `left`.

@@ -255,7 +255,6 @@ fn place_stretch(
   claim terminates
   claim never panics
 
-  proof stretch_is_unbroken(blocks, galley, page_height, start, galley.stretch_end[start])
   rest = galley.rows[start..galley.stretch_end[start]]
   needed = reach.columns_needed(rest, column_count, page_height - top)
 
@@ -352,13 +351,10 @@ fn place_start_of_stretch(
 
   end = start + size
   proof galleys.starts_are_breaks(blocks, galley, page_height, end)
-  prove rest[..size] == galley.rows[start..end]
   prove every later in end + 1..stretch_end + 1 {
     if galley.can_start[later] {
       not can_hold(galley.rows[start..later], 0, column_count, page_height - top)
     }
-  } by {
-    galleys.starts_are_breaks(blocks, galley, page_height, later)
   }
 
   section = pour_rows(blocks, galley, start, end, top, column_count, proof_only(page_height))

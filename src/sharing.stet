@@ -48,22 +48,12 @@ fn choose_end(
   claim is_tall_run(rows, start, result, shortest, height)
   claim can_fill(rows, result, columns_left - 1, shortest, height)
 
+  // Some end is allowed, since the rows from `start` on can fill the columns that are left.
   var end = start + 1
-  while not is_allowed_end(rows, counts, start, end, columns_left, shortest, height) {
-    invariant start < end <= rows.size and every at in start + 1..end {
-      not (is_tall_run(rows, start, at, shortest, height)
-        and can_fill(rows, at, columns_left - 1, shortest, height))
-    }
-
-    end += 1
-  }
+  while not is_allowed_end(rows, counts, start, end, columns_left, shortest, height) { end += 1 }
 
   share = equal_share(rows, start, columns_left)
   for next in end + 1..rows.size + 1 {
-    invariant end < next
-      and is_tall_run(rows, start, end, shortest, height)
-      and can_fill(rows, end, columns_left - 1, shortest, height)
-
     // No column can start here, so this is no place to end.
     if counts[next] is none { continue }
 

@@ -179,7 +179,6 @@ proof fn longer_is_squeezed(
     lowest = page_height - blocks[rows[their_end].block].margin_top - height_needed
     top_margin_is_kept(blocks, column_count, theirs, below)
     section_is_held(blocks, galley, column_count, page_height, theirs, start, lowest)
-    prove galleys.could_take_whole(blocks, galley, column_count, page_height, start, top)
 
     prove every whole: Section {
       if whole is :stretch(..)

@@ -193,10 +193,6 @@ pub proof fn stretch_is_unbroken(
       and rows[end].block == rows[end - 1].block + 1
   }
 
-  prove every at in start + 1..end {
-    not is_full_width(blocks, rows[at]) and not row_starts_page(blocks, rows[at])
-  }
-
   prove every block in rows[start].block + 1..=rows[end - 1].block {
     not blocks[block].spans_columns and not blocks[block].starts_page
   } by {

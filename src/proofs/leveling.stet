@@ -156,12 +156,9 @@ proof fn new_breaks_divide(
   claim every at in left..right { best <= column_height(rows, breaks[at], breaks[at + 1]) }
   claim is_division(rows, breaks, shortest, height)
 
-  part = rows[before[left]..before[right]]
   prove is_tall_run(rows, before[right - 1], before[right], shortest, height)
   prove every at in left + 1..right + 1 {
     is_tall_run(rows, breaks[at - 1], breaks[at], best, height)
-  } by {
-    prove is_tall_run(part, better[at - left - 1], better[at - left], best, height)
   }
 }
 

@@ -55,8 +55,9 @@ pub proof fn parts_are_level(
     prove leveling.is_part(rows, breaks, left, right, height)
     part = rows[breaks[left]..breaks[right]]
     own = Stretch { ..stretch, columns: stretch.columns[left..right] }
-    flow.slice_is_rows(blocks, rows, breaks[left], breaks[right])
 
+    // The part's rows are the lines between its two breaks.
+    flow.slice_is_rows(blocks, rows, breaks[left], breaks[right])
     part_is_level(
       blocks,
       break_at(stretch.columns, end, left),
