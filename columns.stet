@@ -7,19 +7,19 @@ pub module
 must not panic
 
 import ./src/input
-import ./src/output
 import ./src/paging
 import ./src/rules { block_start }
 import ./src/stacking
+import ./src/stretches
 
 pub type Block = input.Block
 pub type Splits = input.Splits
 pub type Problem = input.Problem
 pub type PageProblem = paging.PageProblem
-pub type Piece = output.Piece
-pub type Stretch = output.Stretch
-pub type Section = output.Section
-pub type Layout = output.Layout
+pub type Piece = stretches.Piece
+pub type Stretch = stretches.Stretch
+pub type Section = stacking.Section
+pub type Layout = stacking.Layout
 
 // Lays the blocks out in at most `column_count` columns, with each stretch as short as it can be.
 pub fn balance(blocks: [Block], column_count: Int) -> Layout fails Problem {

@@ -4,9 +4,9 @@ part proofs/cutting
 
 import ./flow { place_above, place_below }
 import ./input { Block }
-import ./output { Piece }
 import ./rules
 import ./search { Row }
+import ./stretches { Piece }
 import ./proofs/bounds
 
 // Returns the pieces of each column, with the top of every column at `top`.

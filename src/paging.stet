@@ -8,12 +8,11 @@ import ./galleys {
   Galley, is_full_width, is_galley, is_room, section_holds_rows, stretch_is_unbroken,
 }
 import ./input { Block }
-import ./output { Layout, Section }
+import ./pouring
 import ./reach
 import ./rules { block_start, extent }
 import ./search { can_hold }
-import ./stacking
-import ./stretches
+import ./stacking { Layout, Section }
 import ./proofs/bounds { largest_int }
 import ./proofs/fewer_blocks { first_blocks_decide }
 import ./proofs/full_pages
@@ -411,7 +410,7 @@ fn pour_rows(
   proof stretch_is_unbroken(blocks, galley, page_height, start, end)
   proof flow.slice_is_rows(blocks, galley.rows, start, end)
   rows = galley.rows[start..end]
-  stretch = stretches.pour(blocks, rows, column_count, top)
+  stretch = pouring.pour(blocks, rows, column_count, top)
   proof if stretch.height > page_height - top {
     search.taller_columns_hold(rows, 0, column_count, page_height - top, stretch.height - 1)
   }

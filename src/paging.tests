@@ -4,7 +4,7 @@
 import random
 import ./search { Row }
 import ../tests/drawing { random_blocks, with_page_marks }
-import ./output { Layout, Section }
+import ./stacking { Layout, Section }
 
 // Lays out a page with just these rows, if its pieces can have the lines that they need.
 fn lay_out(blocks: [Block], rows: [Row], column_count: Int) -> Layout? {
@@ -25,7 +25,7 @@ fn lay_out(blocks: [Block], rows: [Row], column_count: Int) -> Layout? {
       at += block.lines.size
     } else {
       size = rows[at..].find_where(row => blocks[row.block].spans_columns) else (rows.size - at)
-      sections.push(:stretch(stretches.pour(blocks, rows[at..at + size], column_count, top)))
+      sections.push(:stretch(pouring.pour(blocks, rows[at..at + size], column_count, top)))
       at += size
     }
   }

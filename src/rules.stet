@@ -2,7 +2,8 @@
 // does.
 
 import ./input { Block }
-import ./output { Layout, Piece, Section, Stretch }
+import ./stacking { Layout, Section }
+import ./stretches { Piece, Stretch }
 
 // Where a run of lines starts or ends: just above this line of this block. One that ends with a
 // whole block ends at the start of the next, even if there's none.

@@ -2,10 +2,27 @@
 
 import ./flow
 import ./input { Block }
-import ./output { Layout, Piece, Section }
+import ./pouring
 import ./rules { block_start, extent }
-import ./stretches
-import ./proofs/bounds
+import ./stretches { Piece, Stretch }
+import ./proofs/bounds { largest_int }
+
+// The sections are in order from the top, and the height ends at the bottom of the last one.
+pub data Layout { height: Int, sections: List<Section> }
+
+pub type Section = stretch(Stretch) | full_width(Piece)
+
+internal fn Section.bottom(self) -> Int {
+  proved require match self {
+    :stretch(stretch) => 0 <= stretch.top + stretch.height <= largest_int
+    :full_width(piece) => 0 <= piece.top + piece.height <= largest_int
+  }
+
+  match self {
+    :stretch(stretch) => stretch.top + stretch.height
+    :full_width(piece) => piece.bottom()
+  }
+}
 
 // Lays out sound blocks with no pages. This is the work of `balance`.
 pub fn stack(blocks: [Block], column_count: Int) -> Layout {
@@ -49,7 +66,7 @@ pub fn stack(blocks: [Block], column_count: Int) -> Layout {
       first += 1
     } else {
       end = stretch_end(blocks, first)
-      stretch = stretches.pour(blocks, flow.rows_of(blocks, first, end), column_count, top)
+      stretch = pouring.pour(blocks, flow.rows_of(blocks, first, end), column_count, top)
       height = top + stretch.height
       prove rules.is_section(blocks, column_count, :stretch(stretch))
       sections.push(:stretch(stretch))

@@ -4,9 +4,9 @@
 import ../flow { are_rows_between }
 import ../forcing { can_skip }
 import ../input { Block }
-import ../output { Piece, Stretch }
 import ../rules { Place, can_arrange, is_arrangement }
 import ../search { Row, can_fill, can_hold }
+import ../stretches { Piece, Stretch }
 import ./no_overlap
 
 pub proof fn search_misses_nothing(

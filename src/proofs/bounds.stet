@@ -3,8 +3,9 @@
 
 import ../flow { are_rows_of }
 import ../input { Block, are_well_formed, outer_height }
-import ../output { Piece, Section }
 import ../search { Row }
+import ../stacking { Section }
+import ../stretches { Piece }
 
 // A `proved require` names this, and not `Int.max_value()`. AGENTS.md says why.
 pub const largest_int = Int.max_value()

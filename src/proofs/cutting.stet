@@ -7,9 +7,9 @@ import ../flow { are_rows_of, can_cut, place_above, place_below }
 import ../forcing { can_skip }
 import ../input { Block }
 import ../leveling
-import ../output { Piece }
 import ../rules { is_before }
 import ../search { Row }
+import ../stretches { Piece }
 import ./bounds
 
 pub spec fn is_flow(blocks: [Block], rows: [Row], top: Int) -> Bool {

@@ -4,9 +4,9 @@
 import ../cutting
 import ../flow { are_rows_between, can_cut }
 import ../input { Block }
-import ../output { Piece }
 import ../rules { Place, block_start, can_arrange, cut_before, is_arrangement }
 import ../search { Row }
+import ../stretches { Piece }
 import ./arrangements
 import ./bounds
 

@@ -4,9 +4,9 @@
 import ../flow { place_at }
 import ../galleys { Galley, is_full_width, is_galley, leaves_no_room, section_holds_rows }
 import ../input { Block }
-import ../output { Layout, Section }
 import ../rules { block_start, extent, is_before, page_end, page_start }
 import ../search { can_hold }
+import ../stacking { Layout, Section }
 import ./arrangements
 import ./galley_pieces { row_at }
 import ./no_overlap

@@ -3,9 +3,9 @@
 import ../flow { place_at }
 import ../galleys { are_all_rows }
 import ../input { Block }
-import ../output { Piece, Stretch }
 import ../rules { Place, end_of, is_before, start_of }
 import ../search { Row }
+import ../stretches { Piece, Stretch }
 
 // The first row that isn't before this place.
 pub spec fn row_at(rows: [Row], place: Place) -> Int {

@@ -5,10 +5,10 @@ part of galleys
 import ../cutting
 import ../flow { place_at }
 import ../input { Block }
-import ../output { Section }
 import ../reach
 import ../rules { block_start, extent }
 import ../search { Row }
+import ../stacking { Section }
 import ./bounds
 import ./fewer_blocks
 

@@ -1,8 +1,9 @@
 // Shows that the pieces of a layout which follows the rules keep clear of each other.
 
 import ../input { Block, are_well_formed }
-import ../output { Piece, Section }
 import ../rules { Place, extent }
+import ../stacking { Section }
+import ../stretches { Piece }
 
 pub spec fn bottom(piece: Piece) -> Int { piece.top + piece.height }
 

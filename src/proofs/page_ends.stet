@@ -3,9 +3,10 @@
 
 import ../galleys { Galley, has_room, is_galley }
 import ../input { Block }
-import ../output { Layout, Piece, Section }
 import ../rules { Place, block_start, end_of, extent, start_of }
 import ../search
+import ../stacking { Layout, Section }
+import ../stretches { Piece }
 import ./galley_pieces { row_at }
 import ./no_overlap
 

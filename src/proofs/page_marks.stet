@@ -3,9 +3,9 @@
 
 import ../galleys { Galley, is_galley, row_starts_page }
 import ../input { Block }
-import ../output { Layout }
 import ../rules { block_start, extent, is_before, page_end, page_start }
 import ../search
+import ../stacking { Layout }
 
 // It can't begin partway down a page, so if one of the first `count` pages gets past its start,
 // one of them begins with it.

@@ -6,9 +6,9 @@ part of paging
 import ../flow
 import ../galleys { Galley, has_room, is_full_width, section_holds_rows }
 import ../input { Block }
-import ../output { Section }
 import ../rules { extent }
 import ../search
+import ../stacking { Section }
 import ./bounds
 import ./full_pages
 

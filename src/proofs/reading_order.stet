@@ -1,8 +1,9 @@
 // Shows that a layout which follows the rules reads as its blocks were given.
 
 import ../input { Block }
-import ../output { Layout, Piece, Section }
 import ../rules { Place, end_of, extent, start_of }
+import ../stacking { Layout, Section }
+import ../stretches { Piece }
 
 pub spec data Line { block: Int, index: Int }
 

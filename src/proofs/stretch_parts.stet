@@ -6,9 +6,9 @@ import ../flow { are_rows_between }
 import ../forcing { can_skip }
 import ../input { Block }
 import ../leveling
-import ../output { Piece, Stretch }
 import ../rules { Place, break_at, column_height, is_arrangement }
 import ../search { Row }
+import ../stretches { Piece, Stretch }
 import ./arrangements
 
 pub proof fn parts_are_level(

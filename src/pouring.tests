@@ -1,4 +1,4 @@
-import ./output { Piece }
+import ./stretches { Piece }
 
 // A paragraph of twelve lines that needs three on each side of a split, and a picture.
 const blocks: List<Block> = [
